@@ -1,0 +1,62 @@
+// The secretary's table of plots.
+import fields
+import icons { Icon }
+import extra/data_table { DataTable, column }
+import ../../src/plots { ListedPlot }
+import ./plot_forms { NewPlotDialog }
+import ./plot_picture { PlotPicture }
+import ./shell { Shell }
+
+// The table searches and filters by these words.
+data Row { plot: ListedPlot, size: Text, sun: Text, beds: Text, status: Text }
+
+Row is fields.Fields
+
+fn Row.new(plot: ListedPlot) -> Row {
+  kind = plot.details.kind
+  status = if plot.holder is none { "Vacant" } else { "In use" }
+  Row { plot, size: kind.size.label, sun: kind.sun.label, beds: kind.beds.label, status }
+}
+
+view PlotsScreen() at "/plots" in Shell {
+  live all_plots = await Server.plots.list()
+  live columns = [
+    column("plot.details.name", "Plot"),
+    column("size", "Size", filter: true),
+    column("sun", "Sun", filter: true),
+    column("beds", "Beds", filter: true),
+    column("plot.holder", "Gardener"),
+    column("status", "Status", filter: true),
+  ]
+  live table = data_table.table(
+    @all_plots.map(plot => Row(plot)),
+    row => row.plot.id,
+    @columns,
+    default_sort: "plot.details.name",
+  )
+  var is_adding = false
+
+  <title>"Plots"</title>
+  <header>
+    <hgroup>
+      <h1>"Plots"</h1>
+      vacant = @all_plots.count(plot => plot.holder is none)
+      <p>"{@all_plots.size.with_noun("plot", "plots")}, {vacant} vacant"</p>
+    </hgroup>
+    <button class="primary" on.click={@is_adding = true}>
+      <Icon name={icons.plus}/>"Add a plot"
+    </button>
+  </header>
+  <DataTable table={@table} label="Plots" empty="Add every plot, including those that are in use.">
+    view cell(row, field) {
+      match field {
+        "plot.details.name" => <span class="beside thumbnail">
+          <PlotPicture kind={row.plot.details.kind}/><strong>{row.plot.details.name}</strong>
+        </span>
+        "status" => <span class="badge" class.warning={row.plot.holder is none}>{row.status}</span>
+        else => "{@table.cell_text(row, field)}"
+      }
+    }
+  </DataTable>
+  if @is_adding { <NewPlotDialog on.close={@is_adding = false}/> }
+}

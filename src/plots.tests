@@ -1,0 +1,50 @@
+import test_tabs { css }
+import server/scenarios { TestClient }
+import ../share/kinds { Kind }
+import ./account { joined, signed_in }
+import ./main { play }
+
+pub const sunny = Kind { size: :large, sun: :full, beds: :ground }
+pub const shady = Kind { size: :small, sun: :shade, beds: :raised }
+
+pub fn add_plot(secretary: TestClient, name: Str, kind: Kind, holder: PersonName? = none) -> Text {
+  secretary.send(Server.plots.add(PlotDetails { name, kind }, holder))
+}
+
+test "a secretary records a plot, which is listed and drawn as it is" with scenarios, test_tabs {
+  play(() => {
+    admin = signed_in("admin")
+    _ = add_plot(admin, "Plot 10", sunny)
+    tab = admin.open_tab("/plots")
+    tab.click("Add a plot")
+    tab.type("Plot name", "Plot 9")
+    tab.type("Size", "Small")
+    tab.type("Sun", "Shade")
+    tab.type("Beds", "Raised beds")
+    tab.type("Who gardens it now?", "Olive")
+    tab.click("Add plot")
+
+    expect tab.is_visible("2 plots, 1 vacant")
+    expect tab.texts(css("td strong")) == ["Plot 9", "Plot 10"]
+    expect tab.texts(css("td"))[1..6] == ["Small", "Shade", "Raised beds", "Olive", "In use"]
+    parts = [".plant", ".sun", ".cloud", ".plank"]
+    expect parts.map(part => tab.count(css("svg[aria-label^=Small] {part}"))) == [1, 0, 1, 2]
+    expect parts.map(part => tab.count(css("svg[aria-label^=Large] {part}"))) == [3, 1, 0, 0]
+  })
+}
+
+test "two plots can't share a name, however it's typed" with scenarios {
+  play(() => {
+    admin = signed_in("admin")
+    _ = add_plot(admin, "Plot 1", sunny)
+    expect add_plot(admin, " plot 1", shady) fails e and e.message == "Another plot has that name."
+  })
+}
+
+test "a member can't list or add plots" with scenarios {
+  play(() => {
+    ann = joined("ann")
+    expect ann.send(Server.plots.list()) fails e and e.kind is :forbidden
+    expect add_plot(ann, "Plot 1", sunny) fails e and e.kind is :forbidden
+  })
+}
