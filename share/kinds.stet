@@ -1,4 +1,4 @@
-// The kinds of plot that there are.
+// The kinds of plot that there are, and which of them suit someone.
 
 pub table PlotSize | label: Str {
   small            | "Small"
@@ -22,3 +22,40 @@ pub data Kind { size: PlotSize, sun: Sun, beds: Beds }
 pub fn Kind.label(self) -> Text {
   "{@size.label}, {@sun.label.lower_ascii()}, {@beds.label.lower_ascii()}"
 }
+
+pub fn every_kind() -> List<Kind> {
+  var all = List<Kind>()
+  for beds in Beds.all {
+    for size in PlotSize.all {
+      for sun in Sun.all { all.push(Kind { size, sun, beds }) }
+    }
+  }
+
+  all
+}
+
+pub type SizeTicks = List<PlotSize> where 1 <= it.size <= 3, "Tick at least one size."
+pub type SunTicks = List<Sun> where 1 <= it.size <= 3, "Tick at least one amount of sun."
+pub type BedTicks = List<Beds> where 1 <= it.size <= 2, "Tick at least one kind of bed."
+
+// What someone has ticked.
+pub data Wishes { sizes: SizeTicks, suns: SunTicks, beds: BedTicks }
+
+pub const anything = Wishes {
+  sizes: [:small, :medium, :large],
+  suns: [:full, :partial, :shade],
+  beds: [:ground, :raised],
+}
+
+pub fn Kind.suits(self, wishes: Wishes) -> Bool {
+  // The list's claims all call this, so only this claim would notice a slip in it.
+  claim result
+    == ((any size in wishes.sizes { size == @size })
+      and (any sun in wishes.suns { sun == @sun })
+      and (any beds in wishes.beds { beds == @beds }))
+
+  wishes.sizes.has(@size) and wishes.suns.has(@sun) and wishes.beds.has(@beds)
+}
+
+expect Set.of(every_kind()).size == 18
+expect every_kind().all(kind => kind.suits(anything))

@@ -1,5 +1,6 @@
 // The rows that the server saves. A form shows the message that follows each `where`.
-import ../share/kinds { Kind }
+import time
+import ../share/kinds { Kind, Wishes }
 
 pub type PersonName = Text
   where not it.is_blank() and it.char_count() <= 100, "Enter a name of up to 100 characters."
@@ -17,3 +18,23 @@ pub data PlotDetails { name: PlotName, kind: Kind, note: Note = "" }
 pub data Holder { name: PersonName, account_id: Text? = none }
 
 pub data Plot { details: PlotDetails, holder: Holder? = none }
+
+// ## Applicants
+
+// The list goes by the day that each wait counts from. Tickets settle the order within a day.
+pub data Place { since: time.Date, ticket: Int }
+
+// `has_declined` is true from a first decline until the second, which wipes the slate.
+pub data Standing { place: Place, has_declined: Bool = false }
+
+pub type ApplicantStatus = waiting | placed | left
+
+// One stay on the list. Someone who leaves and comes back is a new applicant. Those from a paper
+// list may have no account.
+pub data Applicant {
+  id: Text,
+  account_id: Text?,
+  wishes: Wishes,
+  standing: Standing,
+  status: ApplicantStatus = :waiting,
+}

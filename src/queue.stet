@@ -1,0 +1,73 @@
+// The rules of the waiting list, on plain values. A `line` is everyone who is waiting, in any
+// order.
+import time
+import ../share/kinds { Kind }
+import ./records { Applicant, Place, Standing }
+
+pub fn is_ahead(first: Place, second: Place) -> Bool {
+  // The other claims call this, so only this one would notice a slip in it.
+  claim result
+    == (first.since < second.since
+      or (first.since == second.since and first.ticket < second.ticket))
+
+  (first.since, first.ticket) < (second.since, second.ticket)
+}
+
+// Counts from 1.
+pub fn position(line: [Applicant], place: Place) -> Int {
+  1 + line.count(other => is_ahead(other.standing.place, place))
+}
+
+// Only those who would take this kind of plot are in the way of it.
+pub fn position_for(line: [Applicant], place: Place, kind: Kind) -> Int {
+  claim 1 <= result <= position(line, place)
+
+  1 + line.count(other => is_ahead(other.standing.place, place) and kind.suits(other.wishes))
+}
+
+// The longest-waiting applicant whom this kind of plot suits, apart from the ids in `left_out`.
+pub fn next_for(line: [Applicant], kind: Kind, left_out: [Text]) -> Applicant? {
+  claim if result is some(next) {
+    line.has(next) and kind.suits(next.wishes) and not left_out.has(next.id)
+  }
+
+  // Nobody it suits is passed over, either for someone behind them or to leave it empty.
+  claim every other in line {
+    if kind.suits(other.wishes) and not left_out.has(other.id) {
+      result is some(next) and not is_ahead(other.standing.place, next.standing.place)
+    }
+  }
+
+  line
+    .filter(applicant => kind.suits(applicant.wishes) and not left_out.has(applicant.id))
+    .min_by(applicant => (applicant.standing.place.since, applicant.standing.place.ticket))
+}
+
+// The place for someone who has waited since that day. It follows any others of the same day.
+pub fn place_on(line: [Applicant], since: time.Date) -> Place {
+  claim result.since == since
+  claim every other in line { other.standing.place.ticket < result.ticket }
+
+  last_ticket = line.map(other => other.standing.place.ticket).max() else 0
+  Place { since, ticket: last_ticket + 1 }
+}
+
+pub fn back_of(line: [Applicant], today: time.Date) -> Place {
+  claim every other in line { is_ahead(other.standing.place, result) }
+
+  // A change of time zone can make today earlier than the day that someone joined.
+  latest = line.map(other => other.standing.place.since).max() else today
+  place_on(line, if latest < today { today } else { latest })
+}
+
+pub fn after_declining(line: [Applicant], standing: Standing, today: time.Date) -> Standing {
+  claim result.has_declined != standing.has_declined
+  claim if standing.has_declined {
+    every other in line { is_ahead(other.standing.place, result.place) }
+  } else {
+    result.place == standing.place
+  }
+
+  if standing.has_declined { return Standing { place: back_of(line, today) } }
+  Standing { place: standing.place, has_declined: true }
+}
