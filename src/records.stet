@@ -7,6 +7,19 @@ pub type PersonName = Text
 
 pub type Note = Text where it.char_count() <= 500, "Keep it to 500 characters."
 
+// ## The garden
+
+pub type GardenName = Text
+  where not it.is_blank() and it.char_count() <= 60, "Enter a name of up to 60 characters."
+
+pub type ReplyDays = Int where 1 <= it <= 90, "Choose from 1 to 90 days."
+
+pub data Settings {
+  name: GardenName = "Community garden",
+  time_zone: Text = "UTC",
+  reply_days: ReplyDays = 14,
+}
+
 // ## Plots
 
 pub type PlotName = Text

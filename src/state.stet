@@ -5,10 +5,11 @@ import server/members
 import server/saved_state
 import server/store
 import ./access
-import ./records { PersonName, Plot }
+import ./records { PersonName, Plot, Settings }
 import ./roles { Role }
 
 pub type State {
+  pub settings: Settings = Settings {},
   pub names: store.Table<Text, PersonName> = store.Table(),  // by account id
   pub plots: store.Table<Text, Plot, store.InMemory, PlotIndexes> = store.Table(),
 }
@@ -45,11 +46,16 @@ pub State is saved_state.Stored {
   // nothing is saved. To add a rule, copy one of these, and test it in state.tests.
   fn rules(before: State, after: State, edit tx: saved_state.Tx) {
     // A new table won't compile until it's listed here. Give it a rule, or write `name: _`.
-    State { names, plots } = after
+    State { settings, names, plots } = after
     is_secretary = access.is_secretary(tx.role)
 
     only_own_name = names.all_changes(before.names, (member_id, _, _) => member_id == tx.user_id)
     tx.guard_rule("only a secretary sets someone else's name", only_own_name or is_secretary)
+
+    tx.guard_rule(
+      "only a secretary changes the settings",
+      settings == before.settings or is_secretary,
+    )
 
     same_plots = plots.all_changes(before.plots, (_, _, _) => false)
     tx.guard_rule("only a secretary records plots", same_plots or is_secretary)

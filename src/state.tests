@@ -22,3 +22,8 @@ test "only a secretary records plots" {
   expect is_allowed("sec", Role.secretary.rank(), current => current.plots.put("1", plot))
   expect not is_allowed("ann", current => current.plots.put("1", plot))
 }
+
+test "only a secretary changes the settings" {
+  expect is_allowed("sec", Role.secretary.rank(), current => { current.settings.reply_days = 1 })
+  expect not is_allowed("ann", current => { current.settings.reply_days = 1 })
+}

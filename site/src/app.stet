@@ -7,8 +7,9 @@ import ./layout { Layout }
 import ./people_screen
 import ./plots_screen
 import ./reset_screens
+import ./settings_screen
 import ./shell { Shell }
-import ./sign_in { SignInForm }
+import ./welcome { Welcome }
 
 // The page's settings, which an ordinary app leaves as they are.
 const config = site.Config {}
@@ -20,7 +21,7 @@ view Home() at "/" in Shell { <h1>"Welcome"</h1> }
 view ErrorPage(error: CallError) at else in Layout {
   // If a session has just ended, the layout is already offering a sign-in.
   if error.kind is :signed_out and not Server.session_ended {
-    <SignInForm/>
+    <Welcome/>
   } else {
     <main class="flow narrow">
       <h1>{error.message}</h1>

@@ -6,9 +6,11 @@ import widgets/dialog
 import widgets/menus
 import widgets/toasts
 import ../../src/account
+import ../../src/garden
 import ./layout { Layout }
 
 pub view Shell(children: view()) in Layout {
+  live garden_name = await Server.garden.name()
   live name = await Server.account.my_name()
   live is_secretary = await Server.account.is_secretary()
 
@@ -16,7 +18,7 @@ pub view Shell(children: view()) in Layout {
 
   <div class="shell">
     <header>
-      <a class="brand" href="/"><Icon name={icons.sprout}/>"Community garden"</a>
+      <a class="brand" href="/"><Icon name={icons.sprout}/>{@garden_name}</a>
       if @is_secretary {
         <nav>
           <NavLink screen="plots" icon={icons.fence}>"Plots"</NavLink>
@@ -44,6 +46,7 @@ view AccountMenu(name: Str, is_secretary: Bool) {
       <span class="wide-only">{name}</span>
     }
     if is_secretary {
+      <menus.MenuLink href="/settings">"Garden settings"</menus.MenuLink>
       <menus.MenuLink href="/people">"People"</menus.MenuLink>
     }
     <menus.MenuLink href="/account">"Your account"</menus.MenuLink>

@@ -1,0 +1,47 @@
+// The garden's settings, and its calendar.
+import calls { Edit }
+import time
+import tzdata
+import zone
+import server/backend { Now, Staff, User }
+import ./records { GardenName, ReplyDays }
+import ./state { State }
+
+pub data Settings { name: GardenName, time_zone: Text, reply_days: ReplyDays }
+
+fn shown(saved: records.Settings) -> Settings {
+  Settings { name: saved.name, time_zone: saved.time_zone, reply_days: saved.reply_days }
+}
+
+fn time_zone(db: State) -> zone.Zone {
+  tzdata.load(db.settings.time_zone) else panic("only a known time zone is saved")
+}
+
+// The garden's date at that moment.
+pub fn day_of(db: State, moment: Moment) -> time.Date { time_zone(db).to_local(moment).date }
+
+export query name(db: State) -> Text by anyone { db.settings.name }
+
+export query today(_: User, now: Now, db: State) -> time.Date { day_of(db, now) }
+
+export query settings(_: Staff, db: State) -> Settings { shown(db.settings) }
+
+export query time_zones(_: Staff, _db: State) -> List<Text> { tzdata.names() }
+
+export mutation change(_: Staff, edit db: State, edited: Edit<Settings>) -> Settings {
+  chosen = edited.over(shown(db.settings))
+  if tzdata.load(chosen.time_zone) is none {
+    fail calls.invalid(
+      "Choose a time zone from the list, such as Europe/London.",
+      field: "time_zone",
+    )
+  }
+
+  db.settings = records.Settings {
+    name: chosen.name,
+    time_zone: chosen.time_zone,
+    reply_days: chosen.reply_days,
+  }
+
+  chosen
+}

@@ -1,0 +1,34 @@
+import test_tabs { open_tab }
+import server/scenarios { TestClient }
+import ./account { signed_in }
+import ./main { play }
+import ./queue { date }
+
+pub fn move_garden(secretary: TestClient, time_zone: Str) {
+  saved = secretary.send(Server.garden.settings())
+  _ = secretary.send(Server.garden.change(Edit.of(saved, Settings { ..saved, time_zone })))
+}
+
+test "a secretary names the garden, and visitors see that" with scenarios, test_tabs {
+  play(() => {
+    tab = signed_in("admin").open_tab("/settings")
+    tab.type("Garden's name", "Mill Lane")
+    tab.type("Time zone", "Narnia")
+    tab.click("Save")
+    expect tab.is_visible("Choose a time zone from the list, such as Europe/London.")
+    tab.type("Time zone", "new york")
+    tab.click("America/New_York")
+    tab.click("Save")
+    expect signed_in("admin").send(Server.garden.settings()).time_zone == "America/New_York"
+    expect open_tab("/").is_visible("Mill Lane")
+  })
+}
+
+test "today is the garden's day, and not the server's" with scenarios {
+  play(() => {
+    admin = signed_in("admin")
+    expect admin.send(Server.garden.today()) == date("2027-03-01")
+    move_garden(admin, "Pacific/Honolulu")
+    expect admin.send(Server.garden.today()) == date("2027-02-28")
+  })
+}
