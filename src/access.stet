@@ -1,5 +1,54 @@
 // Who may see and do what. An export that's only for secretaries takes `Staff`, and every other
-// gets its rows from here.
+// gets a person's rows from here.
+import calls
+import server/backend { User }
+import server/private_rows
+import ./records { Applicant, Contact }
 import ./roles { Role }
+import ./state { State }
 
 pub fn is_secretary(rank: Int) -> Bool { rank >= Role.secretary.rank() }
+
+// Whether this account may change the applicant's ticks and answer their offers.
+pub fn speaks_for(account_id: Str, rank: Int, applicant: Applicant) -> Bool {
+  claim if result and applicant.account_id is some(owner) { owner == account_id }
+  claim if result and applicant.account_id is none { rank > Role.member.rank() }
+
+  if applicant.account_id is some(owner) { owner == account_id } else { is_secretary(rank) }
+}
+
+fn may_see(account_id: Str, rank: Int, applicant: Applicant) -> Bool {
+  is_secretary(rank) or applicant.account_id == account_id
+}
+
+pub fn visible_applicant(db: State, user: User, id: Str) -> Applicant {
+  if db.applicants.get(id) is some(found) and may_see(user.id, user.role, found) { return found }
+  fail calls.not_found("There's no such applicant.")
+}
+
+pub fn applicant_to_speak_for(db: State, user: User, id: Str) -> Applicant {
+  applicant = visible_applicant(db, user, id)
+  if not speaks_for(user.id, user.role, applicant) {
+    fail calls.forbidden("They have an account, so only they can do that.")
+  }
+
+  applicant
+}
+
+// The user's entry on the list, if they're waiting.
+pub fn own_applicant(db: State, user: User) -> Applicant? {
+  db.applicants.all_with_key(it => it.waiting_account, user.id).values().first()
+}
+
+// This is the only way to look inside a saved contact.
+pub fn contact(db: State, account_id: Str, rank: Int, applicant_id: Str) -> Contact {
+  claim if succeeds {
+    rank > Role.member.rank() or db.applicants.row(applicant_id)?.account_id == account_id
+  }
+
+  applicant = db.applicants.get(applicant_id) else fail calls.not_found()
+  if not may_see(account_id, rank, applicant) { fail calls.not_found() }
+  stored = db.contacts.get(applicant_id) else panic("every applicant has a contact")
+  copy (stored.read(private_rows.read_as(applicant_id))
+    else panic("an applicant owns their contact"))
+}

@@ -51,3 +51,8 @@ pub data Applicant {
   standing: Standing,
   status: ApplicantStatus = :waiting,
 }
+
+pub type Phone = Text where it.char_count() <= 40, "Enter a number of up to 40 characters."
+
+// The note may say why someone needs raised beds, so it's only for them and the secretary.
+pub data Contact { name: PersonName, phone: Phone, note: Note }

@@ -2,16 +2,20 @@
 // synced to a log on disk before the reply is sent.
 import unicode
 import server/members
+import server/private_rows { Private }
 import server/saved_state
 import server/store
 import ./access
-import ./records { PersonName, Plot, Settings }
+import ./records { Applicant, Contact, PersonName, Plot, Settings }
 import ./roles { Role }
+import ./rules
 
 pub type State {
   pub settings: Settings = Settings {},
   pub names: store.Table<Text, PersonName> = store.Table(),  // by account id
   pub plots: store.Table<Text, Plot, store.InMemory, PlotIndexes> = store.Table(),
+  pub applicants: store.Table<Text, Applicant, store.InMemory, ApplicantIndexes> = store.Table(),
+  pub contacts: store.Table<Text, Private<Contact>> = store.Table(),  // by applicant id
 }
 
 pub State is store.Tables
@@ -22,6 +26,32 @@ pub PlotIndexes is store.Indexes<Text, Plot> {
   fn add_keys(edit self, _id: Text, plot: Plot) {
     @name.add_unique(unicode.name_key(plot.details.name))
   }
+}
+
+pub data ApplicantIndexes { waiting_account: store.Index<Text> }
+
+pub ApplicantIndexes is store.Indexes<Text, Applicant> {
+  fn add_keys(edit self, _id: Text, applicant: Applicant) {
+    if applicant.status is :waiting and applicant.account_id is some(id) {
+      @waiting_account.add(id)
+    }
+  }
+}
+
+// Everyone who is waiting, in no particular order.
+pub fn State.line(self) -> List<Applicant> {
+  claim every applicant in result { applicant.status is :waiting }
+  claim every id: Text {
+    if @applicants.row(id) is some(applicant) and applicant.status is :waiting {
+      result.has(applicant)
+    }
+  }
+
+  @applicants.all().values().filter(applicant => applicant.status is :waiting)
+}
+
+pub fn State.is_waiting(self, account_id: Str) -> Bool {
+  @applicants.count_by(it => it.waiting_account, account_id) > 0
 }
 
 pub const database = saved_state.Database<State>.new()
@@ -46,7 +76,7 @@ pub State is saved_state.Stored {
   // nothing is saved. To add a rule, copy one of these, and test it in state.tests.
   fn rules(before: State, after: State, edit tx: saved_state.Tx) {
     // A new table won't compile until it's listed here. Give it a rule, or write `name: _`.
-    State { settings, names, plots } = after
+    State { settings, names, plots, applicants: _, contacts: _ } = after
     is_secretary = access.is_secretary(tx.role)
 
     only_own_name = names.all_changes(before.names, (member_id, _, _) => member_id == tx.user_id)
@@ -59,5 +89,22 @@ pub State is saved_state.Stored {
 
     same_plots = plots.all_changes(before.plots, (_, _, _) => false)
     tx.guard_rule("only a secretary records plots", same_plots or is_secretary)
+
+    tx.guard_rule(
+      "members join as themselves, at the back",
+      rules.newcomers_go_last(before, after, tx),
+    )
+    tx.guard_rule(
+      "an entry and its ticks are its owner's",
+      rules.entries_are_their_owners(before, after, tx),
+    )
+  }
+
+  // These are also tested on all the rows when a new release starts.
+  fn invariants(before: State, after: State, edit checks: saved_state.Checks) {
+    checks.guard_rule(
+      "an account is on the list only once",
+      rules.accounts_wait_once(before, after),
+    )
   }
 }

@@ -1,29 +1,90 @@
-// These tests break each rule in `State.rules` on purpose. The mutations never do, so nothing else
-// would notice if a rule were weakened or removed. The same works for a rule that you add.
+// These tests break each rule on purpose. The mutations never do, so nothing else would notice if a
+// rule were weakened or removed.
 import ./plots { sunny }
+import ./queue { date, only_sun, waiting }
 
-// Returns whether the rules let `user_id` make this edit.
-fn is_allowed(user_id: Str, role: Int = 0, make_edit: fn(edit State)) -> Bool {
-  before = State {}
-  var after = copy before, tx = saved_state.fake_tx(user_id, Moment.epoch(), role)
-  make_edit(edit after)
-  saved_state.run_rules(before, after, edit tx)
-  tx.broken_rule is none  // It's an Error, whose text() is the rule's message, or else its name.
+// Ann, Bo and Cy are waiting, in that order, and Cy has no account. Plots 1 and 2 are vacant.
+fn small_garden() -> State {
+  var garden = State {}
+  garden.applicants.insert("ann", waiting("ann", "2020-01-01", 1))
+  garden.applicants.insert("bo", waiting("bo", "2021-01-01", 2))
+  garden.applicants.insert("cy", Applicant { ..waiting("cy", "2022-01-01", 3), account_id: none })
+  for id in ["1", "2"] {
+    garden.plots.insert(id, Plot { details: records.PlotDetails { name: id, kind: sunny } })
+  }
+
+  garden
 }
 
-test "only staff can set someone else's name" {
-  expect is_allowed("ann", current => current.names.put("ann", "Ann"))
-  expect not is_allowed("bo", current => current.names.put("ann", "Ann"))
-  expect is_allowed("bo", Role.secretary.rank(), current => current.names.put("ann", "Ann"))
+// Returns the name of the first rule that the edit breaks, or "ok". The secretary is "sec".
+fn verdict(
+  before: State,
+  user_id: Str,
+  now: Moment = Moment.epoch(),
+  make_edit: fn(edit State),
+) -> Text {
+  role = if user_id == "sec" { Role.secretary } else { Role.member }
+  var after = copy before, tx = saved_state.fake_tx(user_id, now, role.rank())
+  make_edit(edit after)
+  saved_state.run_rules(before, after, edit tx)
+  if tx.broken_rule is some(rule) { "{rule.text()}" } else { "ok" }
+}
+
+fn edit_applicant(edit db: State, id: Str, make_edit: fn(edit Applicant)) {
+  expect db.applicants.update(id, make_edit)
+}
+
+test "only a secretary sets someone else's name" {
+  expect verdict(small_garden(), each("ann", "sec"), db => db.names.put("ann", "Ann")) == "ok"
+  expect verdict(small_garden(), "bo", db => db.names.put("ann", "Ann")).contains("else's name")
 }
 
 test "only a secretary records plots" {
-  plot = Plot { details: records.PlotDetails { name: "Plot 1", kind: sunny } }
-  expect is_allowed("sec", Role.secretary.rank(), current => current.plots.put("1", plot))
-  expect not is_allowed("ann", current => current.plots.put("1", plot))
+  expect verdict(small_garden(), "sec", db => db.plots.remove("1")) == "ok"
+  expect verdict(small_garden(), "ann", db => db.plots.remove("1")).contains("records plots")
+  plot = Plot { details: records.PlotDetails { name: "3", kind: sunny } }
+  expect verdict(small_garden(), "ann", db => db.plots.put(each("1", "3"), plot))
+    .contains("records plots")
 }
 
 test "only a secretary changes the settings" {
-  expect is_allowed("sec", Role.secretary.rank(), current => { current.settings.reply_days = 1 })
-  expect not is_allowed("ann", current => { current.settings.reply_days = 1 })
+  expect verdict(small_garden(), "sec", db => { db.settings.reply_days = 1 }) == "ok"
+  expect verdict(small_garden(), "ann", db => { db.settings.reply_days = 1 }).contains("settings")
+}
+
+test "an account is on the list only once" {
+  again = Applicant { ..waiting("ann", "2027-01-01", 4), id: "again" }
+  expect verdict(small_garden(), "ann", db => db.applicants.put("again", again))
+    .contains("only once")
+}
+
+test "members join as themselves, at the back" {
+  (early, late) = (waiting("di", "2021-06-01", 4), waiting("di", "2027-01-01", 4))
+  expect verdict(small_garden(), "di", db => db.applicants.put("di", late)) == "ok"
+  expect verdict(small_garden(), "sec", db => db.applicants.put("di", early)) == "ok"
+  expect verdict(small_garden(), "di", db => db.applicants.put("di", early)).contains("at the back")
+  expect verdict(small_garden(), "bo", db => db.applicants.put("di", late))
+    .contains("as themselves")
+}
+
+test "an entry and its ticks are its owner's" {
+  (user_id, owner, may) = each(
+    ("ann", "ann", true),
+    ("sec", "cy", true),
+    ("bo", "ann", false),
+    ("sec", "ann", false),
+    ("bo", "cy", false),
+  )
+  result = verdict(small_garden(), user_id, db => edit_applicant(edit db, owner, row => {
+    row.wishes = only_sun
+  }))
+
+  expect result == if may { "ok" } else { "an entry and its ticks are its owner's" }
+}
+
+test "not even a secretary can erase an entry, or take it from its account" {
+  expect verdict(small_garden(), "sec", db => db.applicants.remove("ann")).contains("its owner's")
+  expect verdict(small_garden(), "sec", db => edit_applicant(edit db, "ann", row => {
+    row.account_id = none
+  })).contains("its owner's")
 }

@@ -1,0 +1,124 @@
+// Joining the list, seeing where you stand, changing your ticks and leaving.
+import calls { Edit }
+import time
+import server/backend { Tx, User }
+import server/private_rows { Private }
+import ../share/kinds { Kind, Wishes, every_kind }
+import ./access
+import ./garden
+import ./queue
+import ./records { Applicant, ApplicantStatus, Contact, Note, PersonName, Phone, Place, Standing }
+import ./state { State }
+
+// What an applicant fills in.
+pub data Application { name: PersonName, phone: Phone = "", note: Note = "", wishes: Wishes }
+
+// Where someone stands for one kind of plot, or would if they ticked it. The garden has
+// `plot_count` plots of that kind.
+pub data Prospect { kind: Kind, position: Int, plot_count: Int }
+
+pub data Entry {
+  id: Text,
+  account_id: Text?,
+  application: Application,
+  status: ApplicantStatus,
+  since: time.Date,
+  has_declined: Bool,
+  position: Int,
+  waiting_count: Int,
+  prospects: List<Prospect>,
+}
+
+fn prospects_at(db: State, line: [Applicant], place: Place) -> List<Prospect> {
+  plots = db.plots.all().values()
+  every_kind().map(kind => Prospect {
+    kind,
+    position: queue.position_for(line, place, kind),
+    plot_count: plots.count(plot => plot.details.kind == kind),
+  })
+}
+
+fn application_of(db: State, user: User, applicant: Applicant) -> Application {
+  Contact { name, phone, note } = access.contact(db, user.id, user.role, applicant.id)
+  Application { name, phone, note, wishes: applicant.wishes }
+}
+
+fn entry_of(db: State, user: User, applicant: Applicant) -> Entry {
+  (line, place) = (db.line(), applicant.standing.place)
+  Entry {
+    id: applicant.id,
+    account_id: applicant.account_id,
+    application: application_of(db, user, applicant),
+    status: applicant.status,
+    since: place.since,
+    has_declined: applicant.standing.has_declined,
+    position: queue.position(line, place),
+    waiting_count: line.size,
+    prospects: prospects_at(db, line, place),
+  }
+}
+
+export query mine(user: User, db: State) -> Entry? {
+  entry_of(db, user, try access.own_applicant(db, user))
+}
+
+export query one(user: User, db: State, id: Text) -> Entry {
+  entry_of(db, user, access.visible_applicant(db, user, id))
+}
+
+export query newcomer_prospects(_: User, db: State) -> List<Prospect> {
+  line = db.line()
+
+  // The back is behind everyone on any day, so this needn't follow the clock.
+  prospects_at(db, line, queue.back_of(line, time.date(Moment.epoch())))
+}
+
+export mutation join(user: User, edit db: State, edit tx: Tx, application: Application) {
+  if db.is_waiting(user.id) { fail calls.invalid("You're already on the list.") }
+  place = queue.back_of(db.line(), garden.day_of(db, tx.now))
+  _ = enroll(edit db, edit tx, application, user.id, place)
+}
+
+// Adds an applicant, and returns their id.
+pub fn enroll(
+  edit db: State,
+  edit tx: Tx,
+  application: Application,
+  account_id: Text?,
+  place: Place,
+) -> Text {
+  id = tx.new_id()
+  standing = Standing { place }
+  db.applicants.insert(id, Applicant { id, account_id, wishes: application.wishes, standing })
+  db.contacts.put(id, private_contact(id, application))
+  id
+}
+
+fn private_contact(applicant_id: Str, application: Application) -> Private<Contact> {
+  Application { name, phone, note, .. } = application
+  Private(applicant_id, Contact { name, phone, note })
+}
+
+export mutation change(
+  user: User,
+  edit db: State,
+  id: Text,
+  edited: Edit<Application>,
+) -> Application {
+  saved = access.applicant_to_speak_for(db, user, id)
+  check_is_waiting(saved)
+  application = edited.over(application_of(db, user, saved))
+  db.applicants.put(id, Applicant { ..saved, wishes: application.wishes })
+  db.contacts.put(id, private_contact(id, application))
+  application
+}
+
+export mutation leave(user: User, edit db: State, id: Text) {
+  saved = access.applicant_to_speak_for(db, user, id)
+  check_is_waiting(saved)
+  db.applicants.put(id, Applicant { ..saved, status: :left })
+}
+
+pub fn check_is_waiting(applicant: Applicant) {
+  if applicant.status is not :waiting { fail calls.invalid("That entry is no longer on the list.") }
+}

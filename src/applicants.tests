@@ -1,0 +1,76 @@
+import tasks
+import server/scenarios { TestClient, anonymous }
+import ../share/kinds { anything }
+import ./account { joined, signed_in }
+import ./main { play }
+import ./plots { add_plot, shady, sunny }
+import ./queue { only_sun }
+
+// Returns a new member who has joined the list.
+pub fn applied(name: Str, wishes: Wishes = anything) -> TestClient {
+  member = joined(name)
+  member.send(Server.applicants.join(Application { name, wishes }))
+  member
+}
+
+pub fn entry(member: TestClient) -> Entry {
+  member.send(Server.applicants.mine()) else panic("they aren't on the list")
+}
+
+pub fn tick(member: TestClient, wishes: Wishes) {
+  Entry { id, application, .. } = entry(member)
+  _ = member.send(Server.applicants.change(id, Edit.of(application, Application {
+    ..application,
+    wishes,
+  })))
+}
+
+test "changing your ticks keeps your place, and moves others up for what you dropped"
+    with scenarios {
+  play(() => {
+    _ = add_plot(signed_in("admin"), "Plot 1", shady)
+    (ann, bo) = (applied("ann"), applied("bo"))
+    tick(ann, only_sun)
+    expect (entry(ann).position, entry(bo).position) == (1, 2)
+    expect entry(bo).prospects.has(Prospect { kind: shady, position: 1, plot_count: 1 })
+    expect entry(bo).prospects.has(Prospect { kind: sunny, position: 2, plot_count: 0 })
+  })
+}
+
+test "someone who leaves and comes back starts at the back" with scenarios {
+  play(() => {
+    (ann, bo) = (applied("ann"), applied("bo"))
+    first_stay = entry(ann)
+    ann.send(Server.applicants.leave(first_stay.id))
+    ann.send(Server.applicants.join(first_stay.application))
+    expect (entry(ann).position, entry(bo).position, entry(bo).waiting_count) == (2, 1, 2)
+    expect ann.send(Server.applicants.leave(first_stay.id)) fails e
+      and e.message == "That entry is no longer on the list."
+  })
+}
+
+test "joining from two devices at once makes one entry" with scenarios {
+  play(() => {
+    ann = joined("ann")
+    joining = Server.applicants.join(Application { name: "ann", wishes: anything })
+    simulate(only: [], () => {
+      replies = tasks.map_index(2, _ => ann.post_call(joining))
+      expect replies.count(reply => reply.contains("You're already on the list.")) == 1
+    })
+
+    expect entry(ann).waiting_count == 1
+  })
+}
+
+test "only its owner changes an entry, and only they and the secretary see it" with scenarios {
+  play(() => {
+    (anns, bo, admin) = (entry(applied("ann")), applied("bo"), signed_in("admin"))
+    changing = Server.applicants.change(anns.id, Edit.of(anns.application, entry(bo).application))
+    expect anonymous().send(Server.applicants.one(anns.id)) fails e and e.kind is :signed_out
+    expect bo.send(Server.applicants.one(anns.id)) fails e and e.kind is :not_found
+    expect bo.send(Server.applicants.leave(anns.id)) fails e and e.kind is :not_found
+    expect bo.send(changing) fails e and e.kind is :not_found
+    expect admin.send(changing) fails e and e.kind is :forbidden
+    expect admin.send(Server.applicants.one(anns.id)).application == anns.application
+  })
+}
