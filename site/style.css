@@ -19,6 +19,9 @@ h2 { font-family: var(--font-heading); font-size: 1.4rem }
 .beside { display: flex; align-items: center; gap: 1rem }
 .beside > div { flex: 1; min-width: 0; overflow-wrap: anywhere }
 .thumbnail { --picture-width: 2.6rem; gap: 0.75rem }
+.eyebrow { color: var(--primary-text); font-size: 0.8rem; font-weight: 600; letter-spacing: 0.06em; text-transform: uppercase }
+.slim { max-width: 30rem }
+.halves { --column-width: 24rem; align-items: start }
 .short-fields { --column-width: 7rem; --gap: 0.75rem }
 
 .sign-in { width: 100%; max-width: 24rem; margin-inline: auto }

@@ -1,4 +1,5 @@
 import tasks
+import test_tabs { css }
 import server/scenarios { TestClient, anonymous }
 import ../share/kinds { anything }
 import ./account { joined, signed_in }
@@ -72,5 +73,29 @@ test "only its owner changes an entry, and only they and the secretary see it" w
     expect bo.send(changing) fails e and e.kind is :not_found
     expect admin.send(changing) fails e and e.kind is :forbidden
     expect admin.send(Server.applicants.one(anns.id)).application == anns.application
+  })
+}
+
+// ## Through the page
+
+test "a newcomer sees where they'd start, and has to tick something in each row"
+    with scenarios, test_tabs {
+  play(() => {
+    admin = signed_in("admin")
+    for i, kind in [sunny, sunny, shady] { _ = add_plot(admin, "Plot {i}", kind, "Olive") }
+    _ = (applied("ann", only_sun), applied("bo", only_sun), applied("cy"))
+    tab = joined("di").open_tab("/")
+    for label in ["Small", "Shade", "Join the list"] { tab.click(label) }
+    expect tab.is_visible("Tick at least one kind of bed.")
+
+    tab.click("Raised beds")
+    expect tab.texts(css(".ticked p")) == ["2nd for 1 plot"]
+    expect tab.texts(css(".unticked p")) == ["4th if ticked, for 2 plots"]
+    tab.click("Join the list")
+    expect tab.is_visible("You're on the list.")
+
+    // Raised beds are the second table, in which Small is the first row and Shade the last column.
+    expect tab.texts(css("table + table tbody tr:first-child td:last-child p"))
+      == ["2nd for 1 plot"]
   })
 }

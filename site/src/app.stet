@@ -1,9 +1,12 @@
 // The page. Each screen is a view with an address. To add one, write it in a file of its own and
 // import that file here.
 import calls { CallError }
+import router
 import site
+import ../../src/account
 import ./account_screen
 import ./layout { Layout }
+import ./my_place_screen
 import ./people_screen
 import ./plots_screen
 import ./reset_screens
@@ -14,7 +17,15 @@ import ./welcome { Welcome }
 // The page's settings, which an ordinary app leaves as they are.
 const config = site.Config {}
 
-view Home() at "/" in Shell { <h1>"Welcome"</h1> }
+view Home() at "/" in Shell {
+  live is_secretary = await Server.account.is_secretary()
+
+  task go_to_first_screen {
+    router.replace(if @is_secretary { "/plots" } else { "/my-place" })
+  }
+
+  <p class="sr-only">"Opening your first screen."</p>
+}
 
 // This takes a screen's place if there's no such address, or if a query that the screen awaits is
 // refused.

@@ -48,6 +48,7 @@ view AccountMenu(name: Str, is_secretary: Bool) {
     if is_secretary {
       <menus.MenuLink href="/settings">"Garden settings"</menus.MenuLink>
       <menus.MenuLink href="/people">"People"</menus.MenuLink>
+      <menus.MenuLink href="/my-place">"My own place"</menus.MenuLink>
     }
     <menus.MenuLink href="/account">"Your account"</menus.MenuLink>
     <menus.MenuItem on.click={Server.sign_out("/")}>"Sign out"</menus.MenuItem>
