@@ -57,5 +57,31 @@ pub fn Kind.suits(self, wishes: Wishes) -> Bool {
   wishes.sizes.has(@size) and wishes.suns.has(@sun) and wishes.beds.has(@beds)
 }
 
+// Leaves out any row in which everything is ticked.
+pub fn Wishes.label(self) -> Text {
+  parts = [
+    choice_label(
+      PlotSize.all.filter(it => @sizes.has(it)).map(it => Text(it.label)),
+      PlotSize.all.size,
+    ),
+    choice_label(Sun.all.filter(it => @suns.has(it)).map(it => Text(it.label)), Sun.all.size),
+    choice_label(Beds.all.filter(it => @beds.has(it)).map(it => Text(it.label)), Beds.all.size),
+  ].filter_map(part => copy part)
+
+  if parts.is_empty() { "Any plot" } else { parts.join(" · ") }
+}
+
+fn choice_label(ticked: [Text], choice_count: Int) -> Text? {
+  if ticked.size == choice_count { return none }
+  var label = Text(try ticked.first())
+  for other in ticked[1..] { label.add(" or {other.lower_ascii()}") }
+  label
+}
+
+expect anything.label() == "Any plot"
+
+expect Wishes { ..anything, sizes: [:large, :small], beds: [:raised] }.label()
+  == "Small or large · Raised beds"
+
 expect Set.of(every_kind()).size == 18
 expect every_kind().all(kind => kind.suits(anything))

@@ -24,6 +24,20 @@ h2 { font-family: var(--font-heading); font-size: 1.4rem }
 .halves { --column-width: 24rem; align-items: start }
 .short-fields { --column-width: 7rem; --gap: 0.75rem }
 
+/* The one thing on a screen that someone came to see. */
+.banner {
+  --picture-width: clamp(4.5rem, 16vw, 9.5rem);
+  gap: clamp(1rem, 3vw, 2rem);
+  padding: clamp(1rem, 3vw, 1.75rem);
+  border-radius: 18px;
+  background: var(--leaf-wash);
+}
+
+.banner > div { display: grid; gap: 0.35rem }
+.banner h1 { font-size: clamp(1.6rem, 4vw, 2.6rem); line-height: 1.1 }
+.lead { font-size: 1.1rem; font-weight: 600 }
+.roomy { width: 32rem }
+
 .sign-in { width: 100%; max-width: 24rem; margin-inline: auto }
 .signed-out { visibility: hidden }
 .sign-in-again { width: 26rem; border: 0; background: none; box-shadow: none }

@@ -46,10 +46,10 @@ const only_for_admins = """
 fn set_up_users(name: Str) -> Customer {
   (user, signed_out, admin) = (applied(name), joined("old-{name}"), signed_in("admin"))
   expect signed_out.post("/_calls/sign_out", "").status() == 204
-  tick(user, only_sun)
-  _ = user.send(Server.applicants.one(entry(user).id))
   ((clerk, _), (leaver, leaver_id)) =
     (invited("clerk-{name}", :secretary), invited("left-{name}", :secretary))
+  tick(user, only_sun)
+  _ = user.send(Server.applicants.one(entry(user).id))
   Customer {
     people: [user],
     staff: [copy admin, copy clerk],  // They may see every user's data.

@@ -1,6 +1,6 @@
 import tasks
 import test_tabs { css }
-import server/scenarios { TestClient, anonymous }
+import server/scenarios { TestClient, anonymous, day, wait }
 import ../share/kinds { anything }
 import ./account { joined, signed_in }
 import ./main { play }
@@ -97,5 +97,41 @@ test "a newcomer sees where they'd start, and has to tick something in each row"
     // Raised beds are the second table, in which Small is the first row and Shade the last column.
     expect tab.texts(css("table + table tbody tr:first-child td:last-child p"))
       == ["2nd for 1 plot"]
+  })
+}
+
+test "an applicant sees their real position beside their overall one" with scenarios, test_tabs {
+  play(() => {
+    admin = signed_in("admin")
+    for i, kind in [sunny, shady] { _ = add_plot(admin, "Plot {i}", kind, "Olive") }
+    _ = (
+      applied("ann", only_sun),
+      applied("bo", only_sun),
+      applied("cy", Wishes { ..anything, sizes: [:small] }),
+    )
+    (di, _) = (applied("di"), applied("ed"))
+    wait(day * 3)
+    tab = di.open_tab("/")
+
+    // Di would be first for a large plot in the shade, but the garden has none.
+    expect tab.texts(css(".banner h1, .banner .lead"))
+      == ["You're 2nd in line", "Small, shade, raised beds"]
+    expect tab.is_visible("Of the 3 ahead of you overall, 2 wouldn't take a plot like this.")
+    expect tab.texts(css(".stats dd"))[..5]
+      == ["4th", "of 5 waiting", "3 days", "since Mar 1, 2027", "0 of 2"]
+    expect tab.texts(css(".ticked strong")) == ["3rd", "2nd"]
+  })
+}
+
+test "an applicant is told if their ticks rule out every plot, and can leave"
+    with scenarios, test_tabs {
+  play(() => {
+    _ = add_plot(signed_in("admin"), "Plot 1", shady)
+    tab = applied("ann").open_tab("/")
+    for label in ["Change my ticks", "Raised beds", "Save"] { tab.click(label) }
+    expect tab.is_visible("No plot here suits you yet")
+      and tab.is_visible("You'd accept: Open ground")
+    for label in ["Leave the list", "Leave"] { tab.click(label) }
+    expect tab.is_visible("Join the waiting list")
   })
 }

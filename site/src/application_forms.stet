@@ -1,8 +1,9 @@
 // The forms in which someone ticks what they'd accept.
 import editing { Draft }
+import widgets/dialog
 import widgets/toasts
 import ../../share/kinds { Beds, PlotSize, Sun }
-import ../../src/applicants { Application, Prospect }
+import ../../src/applicants { Application, Entry, Prospect }
 import ./layout { Field }
 import ./position_grid { PositionGrid }
 
@@ -35,6 +36,29 @@ pub view JoinForm(name: Str, prospects: [Prospect]) {
       <PositionGrid prospects={prospects} wishes={@draft.wishes.value()}/>
     </div>
   </div>
+}
+
+pub view ApplicationDialog(entry: Entry, on.close) {
+  var draft = Draft.of(entry.application)
+
+  <dialog.Dialog aria-label="Ticks and details" class="roomy" on.close={on.close()}>
+    <form
+      edits={edit @draft}
+      key={entry.id}
+      on.submit={
+        await Server.applicants.change(entry.id, form)
+        on.close()
+      }
+    >
+      <hgroup><h2>"Ticks and details"</h2><p>"Changing these never costs a place."</p></hgroup>
+      <WishFields application={edit @draft}/>
+      <ContactFields application={edit @draft}/>
+      <footer>
+        <button type="button" on.click={on.close()}>"Cancel"</button>
+        <button class="primary">"Save"</button>
+      </footer>
+    </form>
+  </dialog.Dialog>
 }
 
 view WishFields(edit application: Draft<Application>) {

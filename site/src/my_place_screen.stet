@@ -1,19 +1,60 @@
 // A member's own screen.
+import time
+import widgets/dialog
 import ../../src/account
-import ../../src/applicants
-import ./application_forms { JoinForm }
+import ../../src/applicants { Entry }
+import ../../src/garden
+import ./application_forms { ApplicationDialog, JoinForm }
 import ./position_grid { PositionGrid }
 import ./shell { Shell }
+import ./standing { Figures, Headline }
+import ./welcome { HowItWorks }
 
 view MyPlaceScreen() at "/my-place" in Shell {
   live name = await Server.account.my_name()
+  live today = await Server.garden.today()
   live mine = await Server.applicants.mine()
   live prospects = await Server.applicants.newcomer_prospects()
 
   <title>"My place"</title>
   if @mine is some(entry) {
-    <PositionGrid prospects={entry.prospects} wishes={entry.application.wishes}/>
+    <Waiting entry={entry} today={@today}/>
   } else {
     <JoinForm name={@name} prospects={@prospects}/>
+  }
+}
+
+view Waiting(entry: Entry, today: time.Date) {
+  var is_editing = false
+
+  <Headline entry={entry}/>
+  <Figures entry={entry} today={today}/>
+  <section>
+    <header>
+      <hgroup>
+        <h2>"Your position for each kind of plot"</h2>
+        <p>"The green ones suit you. The others show where you'd be if you ticked them."</p>
+      </hgroup>
+      <button on.click={@is_editing = true}>"Change my ticks"</button>
+    </header>
+    <p>"You'd accept: " <strong>{entry.application.wishes.label()}</strong></p>
+    <PositionGrid prospects={entry.prospects} wishes={entry.application.wishes}/>
+  </section>
+  <div class="columns halves">
+    <section>
+      <h2>"How the list works"</h2>
+      <HowItWorks/>
+      <p><button on.click={await leave(entry.id)}>"Leave the list"</button></p>
+    </section>
+  </div>
+  if @is_editing {
+    <ApplicationDialog entry={entry} on.close={@is_editing = false}/>
+  }
+}
+
+fn leave(id: Text) {
+  detail = "If you join again, you'll start at the back."
+  if await dialog.confirm("Give up your place?", detail, accept: "Leave", is_destructive: true) {
+    await Server.applicants.leave(id)
   }
 }

@@ -1,0 +1,63 @@
+// Where an applicant stands. They and the secretary see the same figures.
+import locale
+import time
+import ../../share/wording { ordinal, wait_between }
+import ../../src/applicants { Entry, Prospect }
+import ./plot_picture { PlotPicture }
+
+// The kind that they're nearest to getting. If several tie, it's the one with the most plots.
+fn best_prospect(entry: Entry) -> Prospect? {
+  entry.prospects
+    .filter(it => it.plot_count > 0 and it.kind.suits(entry.application.wishes))
+    .min_by(it => (it.position, -it.plot_count))
+}
+
+pub view Headline(entry: Entry) {
+  <div class="banner beside">
+    if best_prospect(entry) is some(best) {
+      <PlotPicture kind={best.kind}/>
+      <div>
+        <p class="eyebrow">"Your best chance"</p>
+        <h1>"You're {ordinal(best.position)} in line"</h1>
+        <p class="lead">{best.kind.label()}</p>
+        if best.position < entry.position {
+          <p>
+            "Of the {entry.position - 1} ahead of you overall, {entry.position - best.position} wouldn't take a plot like this."
+          </p>
+        }
+      </div>
+    } else {
+      <div>
+        <h1>"No plot here suits you yet"</h1>
+        <p>
+          "None of the garden's plots matches your ticks. You can tick more without losing your place."
+        </p>
+      </div>
+    }
+  </div>
+}
+
+pub view Figures(entry: Entry, today: time.Date) {
+  <dl class="stats">
+    <div>
+      <dt>"Overall"</dt>
+      <dd>{ordinal(entry.position)}</dd>
+      <dd>"of {entry.waiting_count} waiting"</dd>
+    </div>
+    <div>
+      <dt>"Waiting for"</dt>
+      <dd>{wait_between(entry.since, today)}</dd>
+      <dd>"since {locale.date(entry.since)}"</dd>
+    </div>
+    <div>
+      <dt>"Offers declined"</dt>
+      if entry.has_declined {
+        <dd>"1 of 2"</dd>
+        <dd class="warning">"Another means going to the back"</dd>
+      } else {
+        <dd>"0 of 2"</dd>
+        <dd>"The second means going to the back"</dd>
+      }
+    </div>
+  </dl>
+}
