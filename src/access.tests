@@ -56,6 +56,7 @@ fn set_up_users(name: Str) -> Customer {
     staff_only: [
       "/_calls/people/*",
       "/_calls/plots/*",
+      "/_calls/roster/*",
       "/_calls/garden/* except /_calls/garden/name /_calls/garden/today",
     ],
     refused: [(signed_out, "/_calls/account/my_name"), (clerk, only_for_admins)],

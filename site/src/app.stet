@@ -6,6 +6,7 @@ import site
 import ../../src/account
 import ./account_screen
 import ./layout { Layout }
+import ./list_screen
 import ./my_place_screen
 import ./people_screen
 import ./plots_screen

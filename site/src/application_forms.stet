@@ -1,9 +1,11 @@
 // The forms in which someone ticks what they'd accept.
 import editing { Draft }
+import time
 import widgets/dialog
 import widgets/toasts
 import ../../share/kinds { Beds, PlotSize, Sun }
 import ../../src/applicants { Application, Entry, Prospect }
+import ../../src/roster
 import ./layout { Field }
 import ./position_grid { PositionGrid }
 
@@ -56,6 +58,35 @@ pub view ApplicationDialog(entry: Entry, on.close) {
       <footer>
         <button type="button" on.click={on.close()}>"Cancel"</button>
         <button class="primary">"Save"</button>
+      </footer>
+    </form>
+  </dialog.Dialog>
+}
+
+pub view PaperEntryDialog(today: time.Date, on.close) {
+  var draft = Draft<Application>.blank()
+
+  <dialog.Dialog aria-label="New entry" class="roomy" on.close={on.close()}>
+    <form
+      edits={edit @draft}
+      key="paper"
+      on.submit={
+        _ = await Server.roster.add(form)
+        on.close()
+      }
+    >
+      <hgroup>
+        <h2>"New entry"</h2>
+        <p>
+          "For someone on your paper list, or who isn't online. You'll pass on their offers and record their answers."
+        </p>
+      </hgroup>
+      <ContactFields application={edit @draft}/>
+      <Field label="On the list since" name="since" type="date" value={today} required/>
+      <WishFields application={edit @draft}/>
+      <footer>
+        <button type="button" on.click={on.close()}>"Cancel"</button>
+        <button class="primary">"Add to the list"</button>
       </footer>
     </form>
   </dialog.Dialog>

@@ -1,0 +1,64 @@
+// The secretary's table of everyone who is waiting.
+import fields
+import icons { Icon }
+import locale
+import extra/data_table { DataTable, column }
+import ../../src/garden
+import ../../src/roster { Listed }
+import ./application_forms { PaperEntryDialog }
+import ./shell { Shell }
+
+data Row { person: Listed, accepts: Text }
+
+Row is fields.Fields
+
+view ListScreen() at "/list" in Shell {
+  live everyone = await Server.roster.list()
+  live today = await Server.garden.today()
+  live columns = [
+    column("person.position", "#", width: 64, cell_class: "card-top"),
+    column("person.name", "Name", cell_class: "card-top"),
+    column("person.since", "Waiting since"),
+    column("accepts", "Would accept", cell_class: "wrap"),
+    column("notes", "Notes", has_data: false),
+  ]
+  live rows = @everyone.map(person => Row { person, accepts: person.wishes.label() })
+  live table =
+    data_table.table(@rows, row => row.person.id, @columns, default_sort: "person.position")
+  var is_adding = false
+
+  <title>"Waiting list"</title>
+  <header>
+    <hgroup>
+      <h1>"Waiting list"</h1>
+      <p>"{@everyone.size.with_noun("person", "people")} waiting"</p>
+    </hgroup>
+    <button class="primary" on.click={@is_adding = true}>
+      <Icon name={icons.plus}/>"Add someone"
+    </button>
+  </header>
+  <DataTable
+    table={@table}
+    label="Waiting list"
+    empty="Nobody is waiting. Share this site's address, or add people from your paper list."
+  >
+    view cell(row, field) {
+      match field {
+        "person.name" => <a class="row-link" href="/list/{row.person.id}">{row.person.name}</a>
+        "person.since" => "{locale.date(row.person.since)}"
+        "notes" => <Badges person={row.person}/>
+        else => "{@table.cell_text(row, field)}"
+      }
+    }
+  </DataTable>
+  if @is_adding {
+    <PaperEntryDialog today={@today} on.close={@is_adding = false}/>
+  }
+}
+
+view Badges(person: Listed) {
+  <span class="row">
+    if person.has_declined { <span class="badge warning">"Declined once"</span> }
+    if not person.has_account { <span class="badge">"No account"</span> }
+  </span>
+}
