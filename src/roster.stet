@@ -7,6 +7,7 @@ import ./access
 import ./applicants { Application }
 import ./garden
 import ./queue
+import ./records { Applicant }
 import ./state { State }
 
 pub data Listed {
@@ -50,4 +51,37 @@ export mutation add(
 
   place = queue.place_on(db.line(), since)
   applicants.enroll(edit db, edit tx, application, none, place)
+}
+
+fn waiting_applicant(db: State, id: Str) -> Applicant {
+  applicant = db.applicants.get(id) else fail calls.not_found("There's no such applicant.")
+  applicants.check_is_waiting(applicant)
+  applicant
+}
+
+// Hands an entry to the account that its applicant has since created.
+export mutation link(staff: Staff, edit db: State, edit tx: Tx, id: Text, account_id: Text) {
+  saved = waiting_applicant(db, id)
+  if saved.account_id is not none { fail calls.invalid("This entry already has an account.") }
+
+  // Otherwise a secretary could backdate an entry, and then take it.
+  if account_id == staff.id {
+    fail calls.forbidden("Ask another secretary to link your own account.")
+  }
+
+  account = tx.members.get(account_id) else fail calls.invalid("There's no such account.")
+  if account.invited or account.disabled {
+    fail calls.invalid("That account can't sign in, so it couldn't answer an offer.")
+  }
+
+  if db.is_waiting(account_id) {
+    fail calls.invalid("That account has an entry of its own. Take that one off the list first.")
+  }
+
+  db.applicants.put(id, Applicant { ..saved, account_id })
+}
+
+export mutation remove(_: Staff, edit db: State, id: Text) {
+  saved = waiting_applicant(db, id)
+  db.applicants.put(id, Applicant { ..saved, status: :left })
 }

@@ -1,9 +1,10 @@
 import test_tabs { css }
 import server/scenarios { TestClient }
 import ../share/kinds { anything }
-import ./account { signed_in }
+import ./account { joined, signed_in }
 import ./applicants { applied, entry }
 import ./main { play }
+import ./people { id_of }
 import ./queue { date, only_sun }
 
 pub fn add_from_paper(
@@ -45,5 +46,55 @@ test "a paper entry follows others of its day, and can't be dated oddly" with sc
     expect add_from_paper(admin, "Quin", "0024-03-01") fails e and e.message == "Check the year."
     expect add_from_paper(ann, "ann", "2020-03-01") fails e and e.kind is :forbidden
     expect names_in_order(admin) == ["ann", "Pearl"]
+  })
+}
+
+test "the secretary edits a paper entry, and hands it to its new account"
+    with scenarios, test_tabs {
+  play(() => {
+    (admin, _, pearl) = (signed_in("admin"), applied("ann"), joined("pearl"))
+    _ = add_from_paper(admin, "Pearl", "2024-05-02")
+    tab = admin.open_tab("/list")
+    for label in ["Pearl", "Edit", "Large"] { tab.click(label) }
+    tab.type("Phone (optional)", "555 0101")
+    for label in ["Save", "Link to an account"] { tab.click(label) }
+    tab.type("Their account", "pearl")
+    for label in ["pearl (pearl@example.com)", "Link"] { tab.click(label) }
+
+    expect tab.is_visible("pearl@example.com · 555 0101") and not tab.is_visible("Edit")
+    expect tab.texts(css(".stats dd"))[..3] == ["1st", "of 2 waiting", "2 yr 9 mo"]
+    expect entry(pearl).position == 1
+      and entry(pearl).application.wishes.label() == "Small or medium"
+  })
+}
+
+test "an entry is linked only once, to someone else who can use it and isn't waiting"
+    with scenarios {
+  play(() => {
+    (admin, ann, _) = (signed_in("admin"), applied("ann"), joined("bo"))
+    admin.send(Server.people.invite("cy", "cy@example.com", :member))
+    pearls = add_from_paper(admin, "Pearl", "2024-05-02")
+    for (name, why) in [
+      ("admin", "Ask another"),
+      ("ann", "an entry of its own"),
+      ("cy", "can't sign in"),
+    ] {
+      expect admin.send(Server.roster.link(pearls, id_of(admin, name))) fails e
+        and e.message.contains(why)
+    }
+
+    expect admin.send(Server.roster.link(entry(ann).id, id_of(admin, "bo"))) fails e
+      and e.message == "This entry already has an account."
+  })
+}
+
+test "the secretary takes someone off the list, and the rest move up" with scenarios, test_tabs {
+  play(() => {
+    (ann, bo) = (applied("ann"), applied("bo"))
+    expect bo.send(Server.roster.remove(entry(ann).id)) fails e and e.kind is :forbidden
+    tab = signed_in("admin").open_tab("/list")
+    for label in ["ann", "Take off the list"] { tab.click(label) }
+    tab.click("Take them off")
+    expect tab.is_visible("No longer on the list") and entry(bo).position == 1
   })
 }

@@ -5,6 +5,7 @@ import router
 import site
 import ../../src/account
 import ./account_screen
+import ./applicant_screen
 import ./layout { Layout }
 import ./list_screen
 import ./my_place_screen

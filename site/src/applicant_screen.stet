@@ -1,0 +1,113 @@
+// One applicant, as the secretary sees them.
+import widgets/combobox { Option, SearchableSelect }
+import widgets/dialog
+import ../../src/applicants { Entry }
+import ../../src/garden
+import ../../src/people { Person }
+import ../../src/roster
+import ./application_forms { ApplicationDialog }
+import ./layout { Field }
+import ./position_grid { PositionGrid }
+import ./shell { Shell }
+import ./standing { Figures }
+
+type Chore = editing | linking | removing
+
+view ApplicantScreen(id: Text) at "/list/{id}" in Shell {
+  live entry = await Server.applicants.one(id)
+  live accounts = await Server.people.list()
+  live today = await Server.garden.today()
+  live application = @entry.application
+
+  <title>{@application.name}</title>
+  <header>
+    <hgroup>
+      <h1>{@application.name}</h1>
+      <p>{contact_line(@entry, @accounts)}</p>
+    </hgroup>
+    match @entry.status {
+      :waiting => <Chores entry={@entry} accounts={@accounts}/>
+      :placed => <span class="badge success">"Got a plot"</span>
+      :left => <span class="badge">"No longer on the list"</span>
+    }
+  </header>
+  if not @application.note.is_blank() { <blockquote>{@application.note}</blockquote> }
+  if @entry.status is :waiting {
+    <Figures entry={@entry} today={@today}/>
+    <section>
+      <h2>"Position for each kind of plot"</h2>
+      <p>"Would accept: " <strong>{@application.wishes.label()}</strong></p>
+      <PositionGrid prospects={@entry.prospects} wishes={@application.wishes}/>
+    </section>
+  }
+}
+
+fn contact_line(entry: Entry, accounts: [Person]) -> Text {
+  email = match accounts.first_where(it => it.id == entry.account_id) {
+    some(account) if account.is_disabled => "{account.email} (disabled)"
+    some(account) => "{account.email}"
+    none => "No account"
+  }
+
+  if entry.application.phone.is_blank() { email } else { "{email} · {entry.application.phone}" }
+}
+
+view Chores(entry: Entry, accounts: [Person]) {
+  var chore: Chore? = none
+
+  <div class="row">
+    if entry.account_id is none {
+      <button on.click={@chore = :editing}>"Edit"</button>
+      <button on.click={@chore = :linking}>"Link to an account"</button>
+    }
+    <button on.click={@chore = :removing}>"Take off the list"</button>
+  </div>
+
+  open = @chore else return
+
+  match open {
+    :editing => <ApplicationDialog entry={entry} on.close={@chore = none}/>
+    :linking => <LinkDialog entry={entry} accounts={accounts} on.close={@chore = none}/>
+    :removing => <RemoveDialog entry={entry} on.close={@chore = none}/>
+  }
+}
+
+view LinkDialog(entry: Entry, accounts: [Person], on.close) {
+  live options = accounts.map(it => Option { value: it.id, label: "{it.name} ({it.email})" })
+
+  <dialog.Dialog aria-label="Link this entry" on.close={on.close()}>
+    <form
+      on.submit={
+        await Server.roster.link(entry.id, form)
+        on.close()
+      }
+    >
+      <h2>"Link this entry"</h2>
+      <p>
+        "{entry.application.name} will keep this place, and answer offers online. A link can't be undone, so check the email address."
+      </p>
+      <div>
+        <label>
+          "Their account" <SearchableSelect name="account_id" options={@options} required/>
+        </label>
+      </div>
+      <footer>
+        <button type="button" on.click={on.close()}>"Cancel"</button>
+        <button class="primary">"Link"</button>
+      </footer>
+    </form>
+  </dialog.Dialog>
+}
+
+view RemoveDialog(entry: Entry, on.close) {
+  <dialog.Dialog aria-label="Remove this entry" on.close={on.close()}>
+    <form on.submit={await Server.roster.remove(entry.id)}>
+      <h2>"Take {entry.application.name} off the list?"</h2>
+      <p>"If they join again, they'll start at the back."</p>
+      <footer>
+        <button type="button" on.click={on.close()}>"Cancel"</button>
+        <button class="danger">"Take them off"</button>
+      </footer>
+    </form>
+  </dialog.Dialog>
+}
