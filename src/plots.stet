@@ -1,5 +1,5 @@
 // The secretary's record of the garden's plots.
-import calls
+import calls { Edit, Seen }
 import unicode
 import server/backend { Staff, Tx }
 import ./records { Holder, PersonName, Plot }
@@ -7,10 +7,15 @@ import ./state { State }
 
 pub type PlotDetails = records.PlotDetails
 
-pub data ListedPlot { key id: Text, details: PlotDetails, holder: Text? }
+pub data ListedPlot { key id: Text, details: PlotDetails, holder: Text?, last_holder: Text? }
 
 fn listed(id: Str, plot: Plot) -> ListedPlot {
-  ListedPlot { id, details: plot.details, holder: plot.holder?.name }
+  ListedPlot {
+    id,
+    details: plot.details,
+    holder: plot.holder?.name,
+    last_holder: plot.last_holder?.name,
+  }
 }
 
 export query list(_: Staff, db: State) -> List<ListedPlot> {
@@ -29,6 +34,49 @@ export mutation add(
   check_name_is_free(db, id, details.name)
   db.plots.insert(id, Plot { details, holder: holder.map(name => Holder { name }) })
   id
+}
+
+export mutation change(
+  _: Staff,
+  edit db: State,
+  id: Text,
+  edited: Edit<PlotDetails>,
+) -> PlotDetails {
+  saved = plot_to_change(db, id)
+  details = edited.over(saved.details)
+  check_name_is_free(db, id, details.name)
+  db.plots.put(id, Plot { ..saved, details })
+  details
+}
+
+export mutation vacate(_: Staff, edit db: State, seen: Seen<ListedPlot>) {
+  saved = plot_as_seen(db, seen)
+  if saved.holder is none { fail calls.invalid("That plot is already vacant.") }
+  db.plots.put(seen.value.id, saved.vacated())
+}
+
+// Undoes `vacate`, after a slip or a change of heart.
+export mutation give_back(_: Staff, edit db: State, seen: Seen<ListedPlot>) {
+  saved = plot_as_seen(db, seen)
+  if saved.holder is not none { fail calls.invalid("That plot is in use.") }
+  holder = saved.last_holder else fail calls.invalid("Nobody has given up that plot.")
+  db.plots.put(seen.value.id, Plot { ..saved, holder, last_holder: none })
+}
+
+export mutation delete(_: Staff, edit db: State, seen: Seen<ListedPlot>) {
+  saved = plot_as_seen(db, seen)
+  if saved.holder is not none { fail calls.invalid("That plot is in use.") }
+  db.plots.remove(seen.value.id)
+}
+
+pub fn plot_to_change(db: State, id: Str) -> Plot {
+  db.plots.get(id) else fail calls.not_found("That plot has been deleted.")
+}
+
+fn plot_as_seen(db: State, seen: Seen<ListedPlot>) -> Plot {
+  saved = plot_to_change(db, seen.value.id)
+  seen.check_unchanged(listed(seen.value.id, saved))
+  saved
 }
 
 fn check_name_is_free(db: State, id: Str, name: Str) {

@@ -11,6 +11,11 @@ pub fn add_plot(secretary: TestClient, name: Str, kind: Kind, holder: PersonName
   secretary.send(Server.plots.add(PlotDetails { name, kind }, holder))
 }
 
+pub fn seen_plot(secretary: TestClient, id: Str) -> Seen<ListedPlot> {
+  all = secretary.send(Server.plots.list())
+  Seen.of(all.first_where(it => it.id == id) else panic("there's no such plot"))
+}
+
 test "a secretary records a plot, which is listed and drawn as it is" with scenarios, test_tabs {
   play(() => {
     admin = signed_in("admin")
@@ -46,5 +51,38 @@ test "a member can't list or add plots" with scenarios {
     ann = joined("ann")
     expect ann.send(Server.plots.list()) fails e and e.kind is :forbidden
     expect add_plot(ann, "Plot 1", sunny) fails e and e.kind is :forbidden
+  })
+}
+
+test "a plot is edited, given up, given back, and in the end deleted" with scenarios, test_tabs {
+  play(() => {
+    admin = signed_in("admin")
+    _ = add_plot(admin, "Plot 1", sunny, "Olive")
+    tab = admin.open_tab("/plots")
+    for label in ["Actions for Plot 1", "Edit"] { tab.click(label) }
+    tab.type("Sun", "Shade")
+    for label in ["Save", "Actions for Plot 1", "Mark as given up", "Yes, it's vacant"] {
+      tab.click(label)
+    }
+
+    expect tab.texts(css("td"))[1..6] == ["Large", "Shade", "Open ground", "", "Vacant"]
+
+    for label in ["Actions for Plot 1", "Give back to Olive", "Give it back"] { tab.click(label) }
+    expect tab.texts(css("td"))[4..6] == ["Olive", "In use"]
+
+    for label in ["Actions for Plot 1", "Mark as given up", "Yes, it's vacant"] { tab.click(label) }
+    for label in ["Actions for Plot 1", "Delete", "Delete it"] { tab.click(label) }
+    expect tab.is_visible("0 plots, 0 vacant")
+  })
+}
+
+test "a plot isn't deleted while it's in use, or from an old screen" with scenarios {
+  play(() => {
+    admin = signed_in("admin")
+    id = add_plot(admin, "Plot 1", sunny, "Olive")
+    in_use = seen_plot(admin, id)
+    expect admin.send(Server.plots.delete(in_use)) fails e and e.message == "That plot is in use."
+    admin.send(Server.plots.vacate(in_use))
+    expect admin.send(Server.plots.delete(in_use)) fails e and e.code == "changed_elsewhere"
   })
 }

@@ -30,7 +30,13 @@ pub data PlotDetails { name: PlotName, kind: Kind, note: Note = "" }
 // Whoever gardens a plot. They have no account here if they got it before the app was in use.
 pub data Holder { name: PersonName, account_id: Text? = none }
 
-pub data Plot { details: PlotDetails, holder: Holder? = none }
+pub data Plot {
+  details: PlotDetails,
+  holder: Holder? = none,
+  last_holder: Holder? = none,  // While it's vacant, this is who gave it up.
+}
+
+pub fn Plot.vacated(self) -> Plot { Plot { ..self, holder: none, last_holder: @holder } }
 
 // ## Applicants
 

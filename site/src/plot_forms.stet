@@ -2,7 +2,7 @@
 import editing { Draft }
 import widgets/dialog
 import ../../share/kinds { Beds, Kind, PlotSize, Sun }
-import ../../src/plots { PlotDetails }
+import ../../src/plots { ListedPlot, PlotDetails }
 import ./layout { Field }
 import ./plot_picture { PlotPicture }
 
@@ -26,6 +26,28 @@ pub view NewPlotDialog(on.close) {
       <footer>
         <button type="button" on.click={on.close()}>"Cancel"</button>
         <button class="primary">"Add plot"</button>
+      </footer>
+    </form>
+  </dialog.Dialog>
+}
+
+pub view EditPlotDialog(plot: ListedPlot, on.close) {
+  var draft = Draft.of(plot.details)
+
+  <dialog.Dialog aria-label="Edit plot" on.close={on.close()}>
+    <form
+      edits={edit @draft}
+      key={plot.id}
+      on.submit={
+        await Server.plots.change(plot.id, form)
+        on.close()
+      }
+    >
+      <h2>"Edit plot"</h2>
+      <PlotFields plot={edit @draft}/>
+      <footer>
+        <button type="button" on.click={on.close()}>"Cancel"</button>
+        <button class="primary">"Save"</button>
       </footer>
     </form>
   </dialog.Dialog>

@@ -3,7 +3,8 @@ import fields
 import icons { Icon }
 import extra/data_table { DataTable, column }
 import ../../src/plots { ListedPlot }
-import ./plot_forms { NewPlotDialog }
+import ./plot_forms { EditPlotDialog, NewPlotDialog }
+import ./plot_menu { PlotMenu }
 import ./plot_picture { PlotPicture }
 import ./shell { Shell }
 
@@ -27,6 +28,7 @@ view PlotsScreen() at "/plots" in Shell {
     column("beds", "Beds", filter: true),
     column("plot.holder", "Gardener"),
     column("status", "Status", filter: true),
+    data_table.actions_column("Actions"),
   ]
   live table = data_table.table(
     @all_plots.map(plot => Row(plot)),
@@ -35,6 +37,7 @@ view PlotsScreen() at "/plots" in Shell {
     default_sort: "plot.details.name",
   )
   var is_adding = false
+  var editing_id: Text? = none
 
   <title>"Plots"</title>
   <header>
@@ -54,9 +57,13 @@ view PlotsScreen() at "/plots" in Shell {
           <PlotPicture kind={row.plot.details.kind}/><strong>{row.plot.details.name}</strong>
         </span>
         "status" => <span class="badge" class.warning={row.plot.holder is none}>{row.status}</span>
+        "actions" => <PlotMenu plot={row.plot} on.edit={@editing_id = row.plot.id}/>
         else => "{@table.cell_text(row, field)}"
       }
     }
   </DataTable>
+  if @all_plots.first_where(it => it.id == @editing_id) is some(plot) {
+    <EditPlotDialog plot={plot} on.close={@editing_id = none}/>
+  }
   if @is_adding { <NewPlotDialog on.close={@is_adding = false}/> }
 }
