@@ -55,6 +55,7 @@ fn set_up_users(name: Str) -> Customer {
     staff: [copy admin, copy clerk],  // They may see every user's data.
     staff_only: [
       "/_calls/people/*",
+      "/_calls/offers/*",
       "/_calls/plots/*",
       "/_calls/roster/*",
       "/_calls/garden/* except /_calls/garden/name /_calls/garden/today",

@@ -116,6 +116,10 @@ export mutation change(
 export mutation leave(user: User, edit db: State, id: Text) {
   saved = access.applicant_to_speak_for(db, user, id)
   check_is_waiting(saved)
+  if db.has_offer(id) {
+    fail calls.invalid("You've been offered a plot. Answer that first.")
+  }
+
   db.applicants.put(id, Applicant { ..saved, status: :left })
 }
 

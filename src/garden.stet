@@ -20,6 +20,11 @@ fn time_zone(db: State) -> zone.Zone {
 // The garden's date at that moment.
 pub fn day_of(db: State, moment: Moment) -> time.Date { time_zone(db).to_local(moment).date }
 
+// The garden's midnight at the end of that day.
+pub fn end_of(db: State, day: time.Date) -> Moment {
+  time_zone(db).start_of_day(day.plus_days(1) else panic("the calendar has run out"))
+}
+
 export query name(db: State) -> Text by anyone { db.settings.name }
 
 export query today(_: User, now: Now, db: State) -> time.Date { day_of(db, now) }

@@ -70,6 +70,10 @@ export mutation delete(_: Staff, edit db: State, seen: Seen<ListedPlot>) {
 }
 
 pub fn plot_to_change(db: State, id: Str) -> Plot {
+  if db.is_on_offer(id) {
+    fail calls.invalid("That plot is on offer. Withdraw the offer first.")
+  }
+
   db.plots.get(id) else fail calls.not_found("That plot has been deleted.")
 }
 

@@ -62,3 +62,18 @@ pub type Phone = Text where it.char_count() <= 40, "Enter a number of up to 40 c
 
 // The note may say why someone needs raised beds, so it's only for them and the secretary.
 pub data Contact { name: PersonName, phone: Phone, note: Note }
+
+// ## Offers
+
+pub type OfferStatus = open | accepted | declined | expired | withdrawn
+
+// An offer keeps the plot as it was described, in case that's later edited or deleted.
+// `expires_at` is the midnight that ends `reply_by`, so a later change of time zone can't move it.
+pub data Offer {
+  plot_id: Text,
+  applicant_id: Text,
+  plot: PlotDetails,
+  reply_by: time.Date,
+  expires_at: Moment,
+  status: OfferStatus = :open,
+}

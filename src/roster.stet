@@ -83,5 +83,9 @@ export mutation link(staff: Staff, edit db: State, edit tx: Tx, id: Text, accoun
 
 export mutation remove(_: Staff, edit db: State, id: Text) {
   saved = waiting_applicant(db, id)
+  if db.has_offer(id) {
+    fail calls.invalid("They have an offer. Withdraw that first.")
+  }
+
   db.applicants.put(id, Applicant { ..saved, status: :left })
 }

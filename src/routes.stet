@@ -5,6 +5,7 @@ import ./account
 import ./account_mail
 import ./applicants
 import ./garden
+import ./offers
 import ./people
 import ./plots
 import ./reset
@@ -23,6 +24,7 @@ pub fn add(edit router: backend.Router) {
   account.add_routes(edit router)
   applicants.add_routes(edit router)
   garden.add_routes(edit router)
+  offers.add_routes(edit router)
   people.add_routes(edit router)
   plots.add_routes(edit router)
   reset.add_routes(edit router)

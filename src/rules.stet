@@ -36,3 +36,37 @@ pub fn entries_are_their_owners(before: State, after: State, tx: Tx) -> Bool {
       and (was.account_id is none or now.account_id == was.account_id)
   })
 }
+
+// ## Offers
+
+pub fn one_offer_each(before: State, after: State) -> Bool {
+  after.offers.all_new_values(
+    before.offers,
+    offer => (offer.status, offer.plot_id, offer.applicant_id),
+    ((status, plot_id, applicant_id)) => {
+      if status is not :open { return true }
+      after.offers.count_by(it => it.plot, plot_id) <= 1
+        and after.offers.count_by(it => it.applicant, applicant_id) <= 1
+    },
+  )
+}
+
+pub fn offers_go_to_the_next(before: State, after: State, tx: Tx) -> Bool {
+  after.offers.all_changes(before.offers, (_, old_row, new_row) => {
+    (none, some(offer)) = (old_row, new_row) else return true
+    plot = before.plots.get(offer.plot_id) else return false
+    access.is_secretary(tx.role)
+      and offer.status is :open
+      and plot.holder is none
+      and offer.plot == plot.details
+      and before.next_for(plot)?.id == offer.applicant_id
+  })
+}
+
+// ## Plots
+
+pub fn offered_plots_are_fixed(before: State, after: State) -> Bool {
+  after.plots.all_changes(before.plots, (id, was, now) => {
+    not before.is_on_offer(id) or now?.details == was?.details
+  })
+}

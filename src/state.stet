@@ -6,7 +6,8 @@ import server/private_rows { Private }
 import server/saved_state
 import server/store
 import ./access
-import ./records { Applicant, Contact, PersonName, Plot, Settings }
+import ./queue
+import ./records { Applicant, Contact, Offer, PersonName, Plot, Settings }
 import ./roles { Role }
 import ./rules
 
@@ -16,6 +17,7 @@ pub type State {
   pub plots: store.Table<Text, Plot, store.InMemory, PlotIndexes> = store.Table(),
   pub applicants: store.Table<Text, Applicant, store.InMemory, ApplicantIndexes> = store.Table(),
   pub contacts: store.Table<Text, Private<Contact>> = store.Table(),  // by applicant id
+  pub offers: store.Table<Text, Offer, store.InMemory, OfferIndexes> = store.Table(),
 }
 
 pub State is store.Tables
@@ -38,6 +40,17 @@ pub ApplicantIndexes is store.Indexes<Text, Applicant> {
   }
 }
 
+// These have only the offers that are open.
+pub data OfferIndexes { plot: store.Index<Text>, applicant: store.Index<Text> }
+
+pub OfferIndexes is store.Indexes<Text, Offer> {
+  fn add_keys(edit self, _id: Text, offer: Offer) {
+    if offer.status is not :open { return }
+    @plot.add_unique(offer.plot_id)
+    @applicant.add_unique(offer.applicant_id)
+  }
+}
+
 // Everyone who is waiting, in no particular order.
 pub fn State.line(self) -> List<Applicant> {
   claim every applicant in result { applicant.status is :waiting }
@@ -52,6 +65,26 @@ pub fn State.line(self) -> List<Applicant> {
 
 pub fn State.is_waiting(self, account_id: Str) -> Bool {
   @applicants.count_by(it => it.waiting_account, account_id) > 0
+}
+
+pub fn State.is_on_offer(self, plot_id: Str) -> Bool {
+  @offers.count_by(it => it.plot, plot_id) > 0
+}
+
+pub fn State.has_offer(self, applicant_id: Str) -> Bool {
+  @offers.count_by(it => it.applicant, applicant_id) > 0
+}
+
+// The applicants who can't be offered this plot just now, even if it suits them.
+fn State.left_out_of(self, _plot: Plot) -> List<Text> {
+  @offers.all()
+    .values()
+    .filter(offer => offer.status is :open)
+    .map(offer => copy offer.applicant_id)
+}
+
+pub fn State.next_for(self, plot: Plot) -> Applicant? {
+  queue.next_for(@line(), plot.details.kind, @left_out_of(plot))
 }
 
 pub const database = saved_state.Database<State>.new()
@@ -76,7 +109,7 @@ pub State is saved_state.Stored {
   // nothing is saved. To add a rule, copy one of these, and test it in state.tests.
   fn rules(before: State, after: State, edit tx: saved_state.Tx) {
     // A new table won't compile until it's listed here. Give it a rule, or write `name: _`.
-    State { settings, names, plots, applicants: _, contacts: _ } = after
+    State { settings, names, plots, applicants: _, contacts: _, offers: _ } = after
     is_secretary = access.is_secretary(tx.role)
 
     only_own_name = names.all_changes(before.names, (member_id, _, _) => member_id == tx.user_id)
@@ -98,10 +131,23 @@ pub State is saved_state.Stored {
       "an entry and its ticks are its owner's",
       rules.entries_are_their_owners(before, after, tx),
     )
+
+    tx.guard_rule(
+      "a secretary offers a vacant plot to whoever is next for it",
+      rules.offers_go_to_the_next(before, after, tx),
+    )
+    tx.guard_rule(
+      "a plot doesn't change while it's on offer",
+      rules.offered_plots_are_fixed(before, after),
+    )
   }
 
   // These are also tested on all the rows when a new release starts.
   fn invariants(before: State, after: State, edit checks: saved_state.Checks) {
+    checks.guard_rule(
+      "a plot has only one live offer, and so does a person",
+      rules.one_offer_each(before, after),
+    )
     checks.guard_rule(
       "an account is on the list only once",
       rules.accounts_wait_once(before, after),

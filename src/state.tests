@@ -88,3 +88,41 @@ test "not even a secretary can erase an entry, or take it from its account" {
     row.account_id = none
   })).contains("its owner's")
 }
+
+const deadline = Moment.epoch() + 24h
+
+fn offer(plot_id: Str, applicant_id: Str) -> Offer {
+  plot = records.PlotDetails { name: plot_id, kind: sunny }
+  Offer { plot_id, applicant_id, plot, reply_by: date("1970-01-01"), expires_at: deadline }
+}
+
+// Plot 1 is on offer to Ann, under the id "a".
+fn with_offer() -> State {
+  var garden = small_garden()
+  garden.offers.insert("a", offer("1", "ann"))
+  garden
+}
+
+test "a secretary offers a vacant plot to whoever is next for it" {
+  expect verdict(small_garden(), "sec", db => db.offers.put("b", offer("1", "ann"))) == "ok"
+  expect verdict(with_offer(), "sec", db => db.offers.put("b", offer("2", "bo"))) == "ok"
+  expect verdict(small_garden(), "ann", db => db.offers.put("b", offer("1", "ann")))
+    .contains("a secretary offers")
+  expect verdict(small_garden(), "sec", db => db.offers.put("b", offer("1", "bo")))
+    .contains("is next")
+
+  var in_use = small_garden()
+  expect in_use.plots.update("1", plot => { plot.holder = records.Holder { name: "Olive" } })
+  expect verdict(in_use, "sec", db => db.offers.put("b", offer("1", "ann"))).contains("vacant")
+}
+
+test "a plot has only one live offer, and so does a person" {
+  before = with_offer()
+  var after = copy before
+  after.offers.put("b", each(offer("1", "bo"), offer("2", "ann")))
+  expect not rules.one_offer_each(before, after)
+}
+
+test "a plot doesn't change while it's on offer" {
+  expect verdict(with_offer(), "sec", db => db.plots.remove("1")).contains("while it's on offer")
+}

@@ -1,0 +1,71 @@
+// What the secretary does with offers.
+import calls { Seen }
+import time
+import server/backend { Staff, Tx }
+import ./garden
+import ./plots
+import ./records { Offer, ReplyDays }
+import ./state { State }
+
+// The pairing that the secretary was shown.
+pub data Proposal { plot_id: Text, applicant_id: Text }
+
+// Returns the offer's id.
+export mutation make(
+  _: Staff,
+  edit db: State,
+  edit tx: Tx,
+  seen: Seen<Proposal>,
+  reply_by: time.Date,
+) -> Text {
+  plot_id = seen.value.plot_id
+  if db.is_on_offer(plot_id) { fail calls.invalid("That plot is already on offer.") }
+  plot = plots.plot_to_change(db, plot_id)
+  if plot.holder is not none { fail calls.invalid("That plot is in use.") }
+  next = db.next_for(plot) else fail calls.invalid("There's nobody left to offer that plot to.")
+  seen.check_unchanged(
+    Proposal { plot_id, applicant_id: next.id },
+    "The list has changed, and someone else is next for that plot.",
+  )
+
+  expires_at = deadline(db, tx.now, reply_by)
+  id = tx.new_id()
+  db.offers.insert(id, Offer {
+    plot_id,
+    applicant_id: next.id,
+    plot: plot.details,
+    reply_by,
+    expires_at,
+  })
+
+  id
+}
+
+fn deadline(db: State, now: Moment, reply_by: time.Date) -> Moment {
+  days = time.days_between(garden.day_of(db, now), reply_by)
+  if ReplyDays.of(days) is none {
+    fail calls.invalid("Choose a day from tomorrow to 90 days ahead.", field: "reply_by")
+  }
+
+  garden.end_of(db, reply_by)
+}
+
+export mutation withdraw(_: Staff, edit db: State, edit tx: Tx, id: Text) {
+  offer = db.offers.get(id) else fail calls.not_found("There's no such offer.")
+  check_is_live(offer, tx.now)
+  db.offers.put(id, Offer { ..offer, status: :withdrawn })
+}
+
+// This goes by the clock too, since an offer may not have been marked as expired yet.
+pub fn check_is_live(offer: Offer, now: Moment) {
+  claim succeeds == (offer.status is :open and now < offer.expires_at)
+
+  match offer.status {
+    :open if now < offer.expires_at => {}
+    :open | :expired =>
+      fail calls.invalid("This offer has run out, since its reply date has passed.")
+    :accepted => fail calls.invalid("This offer has already been accepted.")
+    :declined => fail calls.invalid("This offer has already been declined.")
+    :withdrawn => fail calls.invalid("This offer has been withdrawn.")
+  }
+}
