@@ -3,9 +3,12 @@
 import calls
 import server/backend { User }
 import server/private_rows
-import ./records { Applicant, Contact }
+import ./records { Applicant, Contact, Offer }
 import ./roles { Role }
 import ./state { State }
+
+// A stranger is told the same whether or not the row exists.
+const unknown = "That can't be found on the waiting list."
 
 pub fn is_secretary(rank: Int) -> Bool { rank >= Role.secretary.rank() }
 
@@ -23,7 +26,7 @@ fn may_see(account_id: Str, rank: Int, applicant: Applicant) -> Bool {
 
 pub fn visible_applicant(db: State, user: User, id: Str) -> Applicant {
   if db.applicants.get(id) is some(found) and may_see(user.id, user.role, found) { return found }
-  fail calls.not_found("There's no such applicant.")
+  fail calls.not_found(unknown)
 }
 
 pub fn applicant_to_speak_for(db: State, user: User, id: Str) -> Applicant {
@@ -33,6 +36,12 @@ pub fn applicant_to_speak_for(db: State, user: User, id: Str) -> Applicant {
   }
 
   applicant
+}
+
+pub fn offer_to_answer(db: State, user: User, id: Str) -> (Offer, Applicant) {
+  offer = db.offers.get(id) else fail calls.not_found(unknown)
+  applicant = applicant_to_speak_for(db, user, offer.applicant_id)
+  (offer, applicant)
 }
 
 // The user's entry on the list, if they're waiting.

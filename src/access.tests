@@ -1,11 +1,16 @@
+import calls { Edit }
 import server/access_test { Customer }
 import server/scenarios { anonymous }
 import server/two_worlds
+import ../share/kinds { Kind, Wishes, anything }
 import ./account { joined, signed_in }
-import ./applicants { applied, entry, tick }
+import ./applicants { Application, applied, entry, tick }
 import ./main { play }
+import ./offers { offer_new_plot, offering }
 import ./people { invited }
+import ./plots { add_plot, sunny }
 import ./queue { only_sun }
+import ./replies
 
 // This fails if a user can see or change what's another's, or use what's only for staff. It finds
 // each export by itself, so keep it when you replace the example. If the app is meant to share
@@ -15,7 +20,10 @@ test "each route keeps users apart" with scenarios {
   access_test.run(play, set_up_users, [
     :shared("/_calls/account/join"),
     :shared("/_calls/reset/*"),
-    :shared_reply("/_calls/applicants/newcomer_prospects"),  // It counts everyone who is waiting.
+    // These count the garden's plots and applicants. The last test shows that they name nobody
+    // else.
+    :shared_reply("/_calls/applicants/newcomer_prospects"),
+    :shared_reply("/_calls/applicants/mine /_calls/applicants/one"),
   ])
 }
 
@@ -35,6 +43,26 @@ test "only staff can tell what a member's email address is" with scenarios {
   })
 }
 
+test "other applicants can't tell someone's name, phone or note" with scenarios {
+  set_time_limit(5m)
+  two_worlds.run(play, worlds => {
+    (admin, ann, bo) = (signed_in("admin"), joined("ann"), joined("bo"))
+    first = Application { name: "Ann Ash", phone: "555 0101", note: "A bad back", wishes: only_sun }
+    second = Application { name: "Amy Elm", wishes: only_sun }
+    _ = worlds.secretly_either(
+      owner: ann,
+      outsiders: [copy bo, anonymous()],
+      () => ann.post_call(Server.applicants.join(first)),
+      () => ann.post_call(Server.applicants.join(second)),
+    )
+
+    bo.send(Server.applicants.join(Application { name: "Bo", wishes: only_sun }))
+    _ = bo.post_call(Server.applicants.one(entry(ann).id))
+    _ = bo.post_call(Server.applicants.change(entry(ann).id, Edit.of(first, first)))
+    ann.send(Server.replies.accept(offer_new_plot(admin, "Plot 1", ann)))
+  })
+}
+
 // List what a lower role may use after `except`, so that a route that's added later is refused too.
 const only_for_admins = """
   /_calls/people/* except /_calls/people/list /_calls/people/invite /_calls/people/withdraw
@@ -48,7 +76,11 @@ fn set_up_users(name: Str) -> Customer {
   expect signed_out.post("/_calls/sign_out", "").status() == 204
   ((clerk, _), (leaver, leaver_id)) =
     (invited("clerk-{name}", :secretary), invited("left-{name}", :secretary))
-  tick(user, only_sun)
+
+  // Each user wants a plot that nobody else does, so that they're next whoever has joined before.
+  kind = Kind { ..sunny, sun: if name == access_test.names[0] { :partial } else { :shade } }
+  tick(user, Wishes { ..anything, suns: [kind.sun] })
+  _ = admin.send(offering(add_plot(admin, "Plot of {name}", kind), entry(user).id))
   _ = user.send(Server.applicants.one(entry(user).id))
   Customer {
     people: [user],

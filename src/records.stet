@@ -33,7 +33,8 @@ pub data Holder { name: PersonName, account_id: Text? = none }
 pub data Plot {
   details: PlotDetails,
   holder: Holder? = none,
-  last_holder: Holder? = none,  // While it's vacant, this is who gave it up.
+  last_holder: Holder? = none,   // While it's vacant, this is who gave it up.
+  declined_by: List<Text> = [],  // The applicants who have declined it since it was last accepted.
 }
 
 pub fn Plot.vacated(self) -> Plot { Plot { ..self, holder: none, last_holder: @holder } }

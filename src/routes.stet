@@ -8,6 +8,7 @@ import ./garden
 import ./offers
 import ./people
 import ./plots
+import ./replies
 import ./reset
 import ./roster
 import ./state { database }
@@ -27,6 +28,7 @@ pub fn add(edit router: backend.Router) {
   offers.add_routes(edit router)
   people.add_routes(edit router)
   plots.add_routes(edit router)
+  replies.add_routes(edit router)
   reset.add_routes(edit router)
   roster.add_routes(edit router)
   backend.add_sign_out(edit router, database)

@@ -3,6 +3,7 @@
 import server/saved_state { Tx }
 import ./access
 import ./queue
+import ./records { Offer }
 import ./state { State }
 
 // ## Applicants
@@ -37,6 +38,15 @@ pub fn entries_are_their_owners(before: State, after: State, tx: Tx) -> Bool {
   })
 }
 
+pub fn only_declining_costs(before: State, after: State) -> Bool {
+  after.applicants.all_changes(before.applicants, (id, old_row, new_row) => {
+    (some(was), some(now)) = (old_row, new_row) else return true
+    if now.standing == was.standing { return true }
+    (offer_id, _) = before.offers.find(it => it.applicant, id) else return false
+    after.offers.get(offer_id)?.status == :declined
+  })
+}
+
 // ## Offers
 
 pub fn one_offer_each(before: State, after: State) -> Bool {
@@ -63,7 +73,69 @@ pub fn offers_go_to_the_next(before: State, after: State, tx: Tx) -> Bool {
   })
 }
 
+pub fn offers_end_properly(before: State, after: State, tx: Tx) -> Bool {
+  after.offers.all_changes(before.offers, (_, old_row, new_row) => {
+    was = old_row else return true
+    now = new_row else return false
+    if was.status is not :open or not has_same_terms(was, now) { return false }
+    is_in_time = tx.now < was.expires_at
+    match now.status {
+      :open => true
+      :expired => not is_in_time
+      :withdrawn => access.is_secretary(tx.role)
+      :accepted | :declined => is_in_time
+        and before.applicants.get(was.applicant_id) is some(applicant)
+        and access.speaks_for(tx.user_id, tx.role, applicant)
+    }
+  })
+}
+
+fn has_same_terms(was: Offer, now: Offer) -> Bool {
+  now.plot_id == was.plot_id
+    and now.applicant_id == was.applicant_id
+    and now.plot == was.plot
+    and now.expires_at == was.expires_at
+}
+
+pub fn declines_are_counted(before: State, after: State) -> Bool {
+  after.offers.all_changes(before.offers, (_, _, new_row) => {
+    offer = new_row else return true
+    if offer.status is not :declined { return true }
+    was = before.applicants.get(offer.applicant_id)?.standing else return false
+    now = after.applicants.get(offer.applicant_id)?.standing else return false
+    if not was.has_declined { return now.has_declined and now.place == was.place }
+    not now.has_declined
+      and before.line().all(other => queue.is_ahead(other.standing.place, now.place))
+  })
+}
+
+pub fn accepting_gives_the_plot(before: State, after: State) -> Bool {
+  after.offers.all_changes(before.offers, (_, _, new_row) => {
+    offer = new_row else return true
+    if offer.status is not :accepted { return true }
+    applicant = after.applicants.get(offer.applicant_id) else return false
+    holder = after.plots.get(offer.plot_id)?.holder else return false
+    applicant.status is :placed and holder.account_id == applicant.account_id
+  })
+}
+
 // ## Plots
+
+pub fn only_secretaries_record_plots(before: State, after: State, tx: Tx) -> Bool {
+  access.is_secretary(tx.role) or after.plots.all_changes(before.plots, (_, old_row, new_row) => {
+    (some(was), some(now)) = (old_row, new_row) else return false
+    now.details == was.details and (was.holder is none or now.holder == was.holder)
+  })
+}
+
+pub fn plots_go_by_offer(before: State, after: State) -> Bool {
+  after.plots.all_changes(before.plots, (id, old_row, new_row) => {
+    (some(was), some(now)) = (old_row, new_row) else return true
+    if now.holder is none or now.holder == was.holder { return true }
+    (offer_id, _) = before.offers.find(it => it.plot, id) else return now.holder == was.last_holder
+    after.offers.get(offer_id)?.status == :accepted
+  })
+}
 
 pub fn offered_plots_are_fixed(before: State, after: State) -> Bool {
   after.plots.all_changes(before.plots, (id, was, now) => {

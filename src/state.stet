@@ -76,11 +76,9 @@ pub fn State.has_offer(self, applicant_id: Str) -> Bool {
 }
 
 // The applicants who can't be offered this plot just now, even if it suits them.
-fn State.left_out_of(self, _plot: Plot) -> List<Text> {
-  @offers.all()
-    .values()
-    .filter(offer => offer.status is :open)
-    .map(offer => copy offer.applicant_id)
+fn State.left_out_of(self, plot: Plot) -> List<Text> {
+  open = @offers.all().values().filter(offer => offer.status is :open)
+  open.map(offer => copy offer.applicant_id) + plot.declined_by
 }
 
 pub fn State.next_for(self, plot: Plot) -> Applicant? {
@@ -109,7 +107,7 @@ pub State is saved_state.Stored {
   // nothing is saved. To add a rule, copy one of these, and test it in state.tests.
   fn rules(before: State, after: State, edit tx: saved_state.Tx) {
     // A new table won't compile until it's listed here. Give it a rule, or write `name: _`.
-    State { settings, names, plots, applicants: _, contacts: _, offers: _ } = after
+    State { settings, names, plots: _, applicants: _, contacts: _, offers: _ } = after
     is_secretary = access.is_secretary(tx.role)
 
     only_own_name = names.all_changes(before.names, (member_id, _, _) => member_id == tx.user_id)
@@ -120,8 +118,10 @@ pub State is saved_state.Stored {
       settings == before.settings or is_secretary,
     )
 
-    same_plots = plots.all_changes(before.plots, (_, _, _) => false)
-    tx.guard_rule("only a secretary records plots", same_plots or is_secretary)
+    tx.guard_rule(
+      "only a secretary records plots",
+      rules.only_secretaries_record_plots(before, after, tx),
+    )
 
     tx.guard_rule(
       "members join as themselves, at the back",
@@ -139,6 +139,26 @@ pub State is saved_state.Stored {
     tx.guard_rule(
       "a plot doesn't change while it's on offer",
       rules.offered_plots_are_fixed(before, after),
+    )
+    tx.guard_rule(
+      "an offer ends once, in time, and at the right person's word",
+      rules.offers_end_properly(before, after, tx),
+    )
+    tx.guard_rule(
+      "nothing but declining an offer changes a place",
+      rules.only_declining_costs(before, after),
+    )
+    tx.guard_rule(
+      "a first decline is noted, and a second means the back",
+      rules.declines_are_counted(before, after),
+    )
+    tx.guard_rule(
+      "whoever accepts gets the plot and leaves the list",
+      rules.accepting_gives_the_plot(before, after),
+    )
+    tx.guard_rule(
+      "a plot only gets a new gardener by an accepted offer",
+      rules.plots_go_by_offer(before, after),
     )
   }
 

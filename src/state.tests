@@ -126,3 +126,66 @@ test "a plot has only one live offer, and so does a person" {
 test "a plot doesn't change while it's on offer" {
   expect verdict(with_offer(), "sec", db => db.plots.remove("1")).contains("while it's on offer")
 }
+
+fn end_offer(edit db: State, status: records.OfferStatus) {
+  expect db.offers.update("a", row => { row.status = status })
+}
+
+fn decline(edit db: State, standing: records.Standing) {
+  end_offer(edit db, :declined)
+  edit_applicant(edit db, "ann", row => { row.standing = standing })
+}
+
+fn standing(since: Str, has_declined: Bool) -> records.Standing {
+  records.Standing { place: records.Place { since: date(since), ticket: 1 }, has_declined }
+}
+
+test "an offer ends once, in time, and at the right person's word" {
+  noted = standing("2020-01-01", has_declined: true)
+  expect verdict(with_offer(), "ann", deadline - 1ms, db => decline(edit db, noted)) == "ok"
+  expect verdict(
+    with_offer(),
+    "ann",
+    deadline,
+    db => end_offer(edit db, each(:accepted, :declined)),
+  ).contains("in time")
+  expect verdict(with_offer(), "sec", deadline - 1ms, db => end_offer(edit db, :expired))
+    .contains("in time")
+  expect verdict(with_offer(), each("bo", "sec"), db => end_offer(edit db, :declined))
+    .contains("right person")
+  expect verdict(with_offer(), "ann", db => end_offer(edit db, :withdrawn)).contains("right person")
+  expect verdict(with_offer(), "sec", db => db.offers.put("a", offer("1", "bo")))
+    .contains("an offer ends")
+
+  var ended = with_offer()
+  end_offer(edit ended, :expired)
+  expect verdict(ended, "sec", db => end_offer(edit db, :open)).contains("ends once")
+}
+
+test "nothing but declining an offer changes a place" {
+  changed =
+    each(standing("2027-01-01", has_declined: false), standing("2020-01-01", has_declined: true))
+  before = each(small_garden(), with_offer())
+  expect verdict(before, "sec", db => edit_applicant(edit db, "ann", row => {
+    row.standing = changed
+  })).contains("nothing but declining")
+}
+
+test "a first decline is noted, and a second means the back" {
+  (front, back) =
+    (standing("2020-01-01", has_declined: false), standing("2027-01-01", has_declined: false))
+  expect verdict(with_offer(), "ann", db => decline(edit db, each(front, back)))
+    .contains("a first decline")
+
+  var second = with_offer()
+  edit_applicant(edit second, "ann", row => { row.standing.has_declined = true })
+  expect verdict(second, "ann", db => decline(edit db, back)) == "ok"
+  expect verdict(second, "ann", db => decline(edit db, front)).contains("a second means the back")
+}
+
+test "a plot gets a new gardener exactly when its offer is accepted" {
+  expect verdict(with_offer(), "ann", db => end_offer(edit db, :accepted)).contains("gets the plot")
+  friends = Plot { details: offer("1", "ann").plot, holder: records.Holder { name: "A friend" } }
+  expect verdict(each(small_garden(), with_offer()), "sec", db => db.plots.put("1", friends))
+    .contains("by an accepted offer")
+}

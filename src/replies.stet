@@ -1,0 +1,31 @@
+// Accepting and declining. An id is enough to say what was decided, since neither the plot nor the
+// cost of declining it can change while an offer is open.
+import server/backend { Tx, User }
+import ./access
+import ./garden
+import ./offers
+import ./queue
+import ./records { Applicant, Holder, Offer, Plot }
+import ./state { State }
+
+export mutation accept(user: User, edit db: State, edit tx: Tx, id: Text) {
+  (offer, applicant) = access.offer_to_answer(db, user, id)
+  offers.check_is_live(offer, tx.now)
+  plot = db.plots.get(offer.plot_id) else panic("a plot that's on offer can't be deleted")
+  name = access.contact(db, user.id, user.role, offer.applicant_id).name
+  holder = Holder { name, account_id: applicant.account_id }
+
+  db.offers.put(id, Offer { ..offer, status: :accepted })
+  db.plots.put(offer.plot_id, Plot { details: plot.details, holder })
+  db.applicants.put(offer.applicant_id, Applicant { ..applicant, status: :placed })
+}
+
+export mutation decline(user: User, edit db: State, edit tx: Tx, id: Text) {
+  (offer, applicant) = access.offer_to_answer(db, user, id)
+  offers.check_is_live(offer, tx.now)
+  standing = queue.after_declining(db.line(), applicant.standing, garden.day_of(db, tx.now))
+
+  db.offers.put(id, Offer { ..offer, status: :declined })
+  _ = db.plots.update(offer.plot_id, plot => plot.declined_by.push(offer.applicant_id))
+  db.applicants.put(offer.applicant_id, Applicant { ..applicant, standing })
+}
