@@ -87,6 +87,7 @@ fn set_up_users(name: Str) -> Customer {
     staff: [copy admin, copy clerk],  // They may see every user's data.
     staff_only: [
       "/_calls/people/*",
+      "/_calls/expiry/*",
       "/_calls/offers/*",
       "/_calls/plots/*",
       "/_calls/roster/*",

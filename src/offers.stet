@@ -50,10 +50,26 @@ fn deadline(db: State, now: Moment, reply_by: time.Date) -> Moment {
   garden.end_of(db, reply_by)
 }
 
+// Gives the applicant longer to reply.
+export mutation extend(_: Staff, edit db: State, edit tx: Tx, id: Text, reply_by: time.Date) {
+  offer = live_offer(db, id, tx.now)
+  expires_at = deadline(db, tx.now, reply_by)
+  if expires_at <= offer.expires_at {
+    fail calls.invalid("Choose a later day than they have now.", field: "reply_by")
+  }
+
+  db.offers.put(id, Offer { ..offer, reply_by, expires_at })
+}
+
 export mutation withdraw(_: Staff, edit db: State, edit tx: Tx, id: Text) {
-  offer = db.offers.get(id) else fail calls.not_found("There's no such offer.")
-  check_is_live(offer, tx.now)
+  offer = live_offer(db, id, tx.now)
   db.offers.put(id, Offer { ..offer, status: :withdrawn })
+}
+
+fn live_offer(db: State, id: Str, now: Moment) -> Offer {
+  offer = db.offers.get(id) else fail calls.not_found("There's no such offer.")
+  check_is_live(offer, now)
+  offer
 }
 
 // This goes by the clock too, since an offer may not have been marked as expired yet.

@@ -33,8 +33,11 @@ pub data Holder { name: PersonName, account_id: Text? = none }
 pub data Plot {
   details: PlotDetails,
   holder: Holder? = none,
-  last_holder: Holder? = none,   // While it's vacant, this is who gave it up.
-  declined_by: List<Text> = [],  // The applicants who have declined it since it was last accepted.
+  last_holder: Holder? = none,  // While it's vacant, this is who gave it up.
+
+  // The applicants who have declined it, or let its offer run out, since it was last accepted.
+  declined_by: List<Text> = [],
+  missed_by: List<Text> = [],
 }
 
 pub fn Plot.vacated(self) -> Plot { Plot { ..self, holder: none, last_holder: @holder } }

@@ -4,6 +4,7 @@ import server/http
 import ./account
 import ./account_mail
 import ./applicants
+import ./expiry
 import ./garden
 import ./offers
 import ./people
@@ -24,6 +25,7 @@ pub fn config() -> http.Config {
 pub fn add(edit router: backend.Router) {
   account.add_routes(edit router)
   applicants.add_routes(edit router)
+  expiry.add_routes(edit router)
   garden.add_routes(edit router)
   offers.add_routes(edit router)
   people.add_routes(edit router)
@@ -32,6 +34,7 @@ pub fn add(edit router: backend.Router) {
   reset.add_routes(edit router)
   roster.add_routes(edit router)
   backend.add_sign_out(edit router, database)
+  router.background(() => expiry.expire_offers())
   router.background(() => account_mail.send_codes(database))
   router.background(() => account_mail.send_links(database))
 }

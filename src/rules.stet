@@ -77,10 +77,10 @@ pub fn offers_end_properly(before: State, after: State, tx: Tx) -> Bool {
   after.offers.all_changes(before.offers, (_, old_row, new_row) => {
     was = old_row else return true
     now = new_row else return false
-    if was.status is not :open or not has_same_terms(was, now) { return false }
+    if was.status is not :open or not keeps_its_terms(was, now) { return false }
     is_in_time = tx.now < was.expires_at
     match now.status {
-      :open => true
+      :open => now.expires_at == was.expires_at or (is_in_time and access.is_secretary(tx.role))
       :expired => not is_in_time
       :withdrawn => access.is_secretary(tx.role)
       :accepted | :declined => is_in_time
@@ -90,11 +90,11 @@ pub fn offers_end_properly(before: State, after: State, tx: Tx) -> Bool {
   })
 }
 
-fn has_same_terms(was: Offer, now: Offer) -> Bool {
+fn keeps_its_terms(was: Offer, now: Offer) -> Bool {
   now.plot_id == was.plot_id
     and now.applicant_id == was.applicant_id
     and now.plot == was.plot
-    and now.expires_at == was.expires_at
+    and now.expires_at >= was.expires_at
 }
 
 pub fn declines_are_counted(before: State, after: State) -> Bool {

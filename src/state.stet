@@ -41,13 +41,14 @@ pub ApplicantIndexes is store.Indexes<Text, Applicant> {
 }
 
 // These have only the offers that are open.
-pub data OfferIndexes { plot: store.Index<Text>, applicant: store.Index<Text> }
+pub data OfferIndexes { plot: store.Index<Text>, applicant: store.Index<Text>, expires: store.Due }
 
 pub OfferIndexes is store.Indexes<Text, Offer> {
   fn add_keys(edit self, _id: Text, offer: Offer) {
     if offer.status is not :open { return }
     @plot.add_unique(offer.plot_id)
     @applicant.add_unique(offer.applicant_id)
+    @expires.add(offer.expires_at)
   }
 }
 
@@ -78,7 +79,7 @@ pub fn State.has_offer(self, applicant_id: Str) -> Bool {
 // The applicants who can't be offered this plot just now, even if it suits them.
 fn State.left_out_of(self, plot: Plot) -> List<Text> {
   open = @offers.all().values().filter(offer => offer.status is :open)
-  open.map(offer => copy offer.applicant_id) + plot.declined_by
+  open.map(offer => copy offer.applicant_id) + plot.declined_by + plot.missed_by
 }
 
 pub fn State.next_for(self, plot: Plot) -> Applicant? {

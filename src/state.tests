@@ -162,6 +162,16 @@ test "an offer ends once, in time, and at the right person's word" {
   expect verdict(ended, "sec", db => end_offer(edit db, :open)).contains("ends once")
 }
 
+test "only a secretary moves a deadline, and only later" {
+  (earlier, later) = (
+    Offer { ..offer("1", "ann"), expires_at: deadline - 1h },
+    Offer { ..offer("1", "ann"), expires_at: deadline + 1h },
+  )
+  expect verdict(with_offer(), "sec", db => db.offers.put("a", later)) == "ok"
+  expect verdict(with_offer(), "ann", db => db.offers.put("a", later)).contains("an offer ends")
+  expect verdict(with_offer(), "sec", db => db.offers.put("a", earlier)).contains("an offer ends")
+}
+
 test "nothing but declining an offer changes a place" {
   changed =
     each(standing("2027-01-01", has_declined: false), standing("2020-01-01", has_declined: true))

@@ -1,0 +1,27 @@
+// Offers that run out. Missing one costs nothing, but the plot moves on.
+import calls
+import server/backend { Staff, Tx }
+import server/jobs
+import ./plots
+import ./records { Offer, Plot }
+import ./state { State, database }
+
+// Runs until the server stops.
+pub fn expire_offers() {
+  jobs.when_due(database, db => db.offers.times(it => it.expires), expire)
+}
+
+fn expire(edit db: State, edit tx: Tx, id: Str) {
+  offer = db.offers.get(id) else panic("a row that's due is there")
+  if offer.status is not :open or tx.now < offer.expires_at { return }
+
+  db.offers.put(id, Offer { ..offer, status: :expired })
+  _ = db.plots.update(offer.plot_id, plot => plot.missed_by.push(offer.applicant_id))
+}
+
+// Puts everyone who missed this plot back in line for it.
+export mutation ask_again(_: Staff, edit db: State, plot_id: Text) {
+  plot = plots.plot_to_change(db, plot_id)
+  if plot.missed_by.is_empty() { fail calls.invalid("Nobody has missed that plot.") }
+  db.plots.put(plot_id, Plot { ..plot, missed_by: [] })
+}

@@ -1,0 +1,79 @@
+import server/scenarios { checkpoint, day, kill, move_clock, start, wait }
+import ./account { signed_in }
+import ./applicants { applied, entry }
+import ./garden { move_garden }
+import ./main { play }
+import ./offers { offer_new_plot, offering }
+import ./plots { add_plot, sunny }
+import ./queue { date }
+import ./replies
+
+with scenarios
+
+// Moves the date on, and gives the server's jobs time to notice.
+pub fn skip_days(count: Int) {
+  move_clock(day * count)
+  wait(5s)
+}
+
+fn set_clock(moment: Moment) { move_clock(moment - Moment.from_ms(checkpoint().at)) }
+
+test "an offer lasts until the garden's midnight, and no longer" {
+  play(() => {
+    (admin, ann, bo) = (signed_in("admin"), applied("ann"), applied("bo"))
+    move_garden(admin, "America/New_York")
+    (anns, bos) = (offer_new_plot(admin, "Plot 1", ann), offer_new_plot(admin, "Plot 2", bo))
+    midnight = date("2027-03-09").start_of_day() + 5h
+
+    set_clock(midnight - 2s)
+    ann.send(Server.replies.accept(anns))
+    set_clock(midnight)
+    reply = each(Server.replies.accept(bos), Server.replies.decline(bos))
+    expect bo.send(reply) fails e and e.message.contains("has run out")
+  })
+}
+
+test "an offer that runs out moves on and costs nothing, even if the server was down" {
+  play(() => {
+    (admin, ann, bo) = (signed_in("admin"), applied("ann"), applied("bo"))
+    plot = add_plot(admin, "Plot 1", sunny)
+    _ = admin.send(offering(plot, entry(ann).id))
+    kill()
+    skip_days(8)
+    start([])
+    wait(5s)
+    expect entry(ann).position == 1 and not entry(ann).has_declined
+    _ = admin.send(offering(plot, entry(bo).id, "2027-03-20"))
+  })
+}
+
+test "asking again brings back those who missed a plot, but not those who declined it" {
+  play(() => {
+    (admin, ann, bo) = (signed_in("admin"), applied("ann"), applied("bo"))
+    plot = add_plot(admin, "Plot 1", sunny)
+    ann.send(Server.replies.decline(admin.send(offering(plot, entry(ann).id))))
+    missed = admin.send(offering(plot, entry(bo).id))
+    skip_days(8)
+    again = offering(plot, entry(bo).id, "2027-03-20")
+    expect admin.send(again) fails e and e.message.contains("nobody left")
+
+    admin.send(Server.expiry.ask_again(plot))
+    renewed = admin.send(again)
+    expect bo.send(Server.replies.accept(missed)) fails e and e.message.contains("has run out")
+    bo.send(Server.replies.accept(renewed))
+  })
+}
+
+test "a reply date can be put back while the offer is live, but never brought forward" {
+  play(() => {
+    (admin, ann, bo) = (signed_in("admin"), applied("ann"), applied("bo"))
+    (anns, bos) = (offer_new_plot(admin, "Plot 1", ann), offer_new_plot(admin, "Plot 2", bo))
+    expect admin.send(Server.offers.extend(anns, date("2027-03-05"))) fails e
+      and e.field == "reply_by"
+    admin.send(Server.offers.extend(anns, date("2027-03-15")))
+    skip_days(10)
+    expect admin.send(Server.offers.extend(bos, date("2027-03-15"))) fails e
+      and e.message.contains("has run out")
+    ann.send(Server.replies.accept(anns))
+  })
+}
