@@ -32,3 +32,15 @@ test "a wait is rounded down, and is never negative" {
   )
   expect waits == ["0 days", "1 day", "27 days", "1 month", "11 months", "1 year", "2 yr 2 mo"]
 }
+
+pub fn days_left(today: time.Date, last_day: time.Date) -> Text {
+  days = time.days_between(today, last_day)
+  if days < 0 { return "Run out" }
+  if days == 0 { "Last day" } else { "{days.with_noun("day", "days")} left" }
+}
+
+test "the reply date itself is the last day" {
+  last_day = time.Date { year: 2027, month: 3, day: 8 }
+  expect [7, 8, 9].map(day => days_left(last_day.with_day(day), last_day))
+    == ["1 day left", "Last day", "Run out"]
+}

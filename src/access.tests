@@ -77,6 +77,9 @@ fn set_up_users(name: Str) -> Customer {
   ((clerk, _), (leaver, leaver_id)) =
     (invited("clerk-{name}", :secretary), invited("left-{name}", :secretary))
 
+  user.send(Server.applicants.leave(entry(user).id))
+  user.send(Server.applicants.join(Application { name, wishes: anything }))
+
   // Each user wants a plot that nobody else does, so that they're next whoever has joined before.
   kind = Kind { ..sunny, sun: if name == access_test.names[0] { :partial } else { :shade } }
   tick(user, Wishes { ..anything, suns: [kind.sun] })
@@ -87,6 +90,7 @@ fn set_up_users(name: Str) -> Customer {
     staff: [copy admin, copy clerk],  // They may see every user's data.
     staff_only: [
       "/_calls/people/*",
+      "/_calls/desk/*",
       "/_calls/expiry/*",
       "/_calls/offers/*",
       "/_calls/plots/*",

@@ -4,7 +4,8 @@ import time
 import server/backend { Staff, Tx }
 import ./garden
 import ./plots
-import ./records { Offer, ReplyDays }
+import ./queue
+import ./records { Applicant, Offer, Plot, ReplyDays, SkipReason }
 import ./state { State }
 
 // The pairing that the secretary was shown.
@@ -84,4 +85,24 @@ pub fn check_is_live(offer: Offer, now: Moment) {
     :declined => fail calls.invalid("This offer has already been declined.")
     :withdrawn => fail calls.invalid("This offer has been withdrawn.")
   }
+}
+
+// The ids of those who are ahead of whoever is next for this plot, in order, each with the reason.
+// If nobody is next, that's everyone.
+pub fn skipped_for(db: State, plot: Plot) -> List<(Text, SkipReason)> {
+  var skipped = List<(Text, SkipReason)>()
+  for applicant in queue.in_order(db.line()) {
+    reason = skip_reason(db, plot, applicant) else break
+    skipped.push((applicant.id, reason))
+  }
+
+  skipped
+}
+
+fn skip_reason(db: State, plot: Plot, applicant: Applicant) -> SkipReason? {
+  if plot.declined_by.has(applicant.id) { return :declined_it }
+  if not plot.details.kind.suits(applicant.wishes) { return :unsuitable }
+  if plot.missed_by.has(applicant.id) { return :missed_it }
+  if db.has_offer(applicant.id) { return :has_another_offer }
+  none
 }

@@ -13,6 +13,10 @@ pub fn is_ahead(first: Place, second: Place) -> Bool {
   (first.since, first.ticket) < (second.since, second.ticket)
 }
 
+pub fn in_order(line: [Applicant]) -> List<Applicant> {
+  line.sorted_by(applicant => (applicant.standing.place.since, applicant.standing.place.ticket))
+}
+
 // Counts from 1.
 pub fn position(line: [Applicant], place: Place) -> Int {
   1 + line.count(other => is_ahead(other.standing.place, place))

@@ -71,6 +71,9 @@ pub data Contact { name: PersonName, phone: Phone, note: Note }
 
 pub type OfferStatus = open | accepted | declined | expired | withdrawn
 
+// Why a plot went past someone who has waited longer.
+pub type SkipReason = unsuitable | declined_it | missed_it | has_another_offer
+
 // An offer keeps the plot as it was described, in case that's later edited or deleted.
 // `expires_at` is the midnight that ends `reply_by`, so a later change of time zone can't move it.
 pub data Offer {

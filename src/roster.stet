@@ -14,23 +14,34 @@ pub data Listed {
   key id: Text,
   position: Int,
   name: Text,
+  phone: Text,
   since: time.Date,
   wishes: Wishes,
   has_account: Bool,
   has_declined: Bool,
 }
 
-export query list(staff: Staff, db: State) -> List<Listed> {
-  line = db.line()
-  line.map(applicant => Listed {
+pub fn name_of(db: State, staff: Staff, applicant_id: Str) -> Text {
+  access.contact(db, staff.id, staff.role, applicant_id).name
+}
+
+pub fn listed(db: State, staff: Staff, line: [Applicant], applicant: Applicant) -> Listed {
+  contact = access.contact(db, staff.id, staff.role, applicant.id)
+  Listed {
     id: applicant.id,
     position: queue.position(line, applicant.standing.place),
-    name: access.contact(db, staff.id, staff.role, applicant.id).name,
+    name: contact.name,
+    phone: contact.phone,
     since: applicant.standing.place.since,
     wishes: applicant.wishes,
     has_account: applicant.account_id is not none,
     has_declined: applicant.standing.has_declined,
-  })
+  }
+}
+
+export query list(staff: Staff, db: State) -> List<Listed> {
+  line = db.line()
+  line.map(applicant => listed(db, staff, line, applicant))
 }
 
 // Adds someone who has no account, as from a paper list, and returns their id.

@@ -4,6 +4,7 @@ import server/http
 import ./account
 import ./account_mail
 import ./applicants
+import ./desk
 import ./expiry
 import ./garden
 import ./offers
@@ -25,6 +26,7 @@ pub fn config() -> http.Config {
 pub fn add(edit router: backend.Router) {
   account.add_routes(edit router)
   applicants.add_routes(edit router)
+  desk.add_routes(edit router)
   expiry.add_routes(edit router)
   garden.add_routes(edit router)
   offers.add_routes(edit router)

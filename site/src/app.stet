@@ -6,6 +6,7 @@ import site
 import ../../src/account
 import ./account_screen
 import ./applicant_screen
+import ./desk_screen
 import ./layout { Layout }
 import ./list_screen
 import ./my_place_screen
@@ -23,7 +24,7 @@ view Home() at "/" in Shell {
   live is_secretary = await Server.account.is_secretary()
 
   task go_to_first_screen {
-    router.replace(if @is_secretary { "/plots" } else { "/my-place" })
+    router.replace(if @is_secretary { "/offers" } else { "/my-place" })
   }
 
   <p class="sr-only">"Opening your first screen."</p>

@@ -21,6 +21,7 @@ pub view Shell(children: view()) in Layout {
       <a class="brand" href="/"><Icon name={icons.sprout}/>{@garden_name}</a>
       if @is_secretary {
         <nav>
+          <NavLink screen="offers" icon={icons.mail}>"Offers"</NavLink>
           <NavLink screen="list" icon={icons.list_ordered}>"Waiting list"</NavLink>
           <NavLink screen="plots" icon={icons.fence}>"Plots"</NavLink>
         </nav>

@@ -1,0 +1,85 @@
+import test_tabs { css }
+import server/scenarios { becomes_true, wait }
+import ../share/kinds { Kind, Wishes, anything }
+import ./account { signed_in }
+import ./applicants { applied, entry, tick }
+import ./expiry { skip_days }
+import ./main { play }
+import ./offers { offer_new_plot, offering }
+import ./plots { add_plot, shady, sunny }
+import ./queue { only_sun }
+import ./replies
+import ./roster { add_from_paper }
+
+with scenarios, test_tabs
+
+test "the desk names who is next, and says why each earlier person is skipped" {
+  play(() => {
+    (admin, ann, bo, cy) = (signed_in("admin"), applied("ann"), applied("bo"), applied("cy"))
+    _ = (
+      applied("di"),
+      applied("ed", only_sun),
+      add_from_paper(admin, "Pearl", "2020-01-01", only_sun),
+    )
+    (plot, _) = (add_plot(admin, "Plot 1", shady), add_plot(admin, "Plot 3", sunny, "Olive"))
+    ann.send(Server.replies.decline(admin.send(offering(plot, entry(ann).id))))
+    _ = admin.send(offering(plot, entry(bo).id, "2027-03-02"))
+    tick(ann, Wishes { ..anything, sizes: [:small] })
+    _ = admin.send(
+      offering(add_plot(admin, "Plot 2", Kind { ..shady, size: :large }), entry(cy).id)
+    )
+    skip_days(2)
+
+    tab = admin.open_tab("/")
+    expect tab.texts(css(".stats dd")) == ["1", "1", "6", "3"]
+    expect tab.texts(css(".candidate a")) == ["di", "cy"]
+    expect tab.is_visible("5th overall, waiting since Mar 1, 2027")
+    tab.click("4 people are skipped, at no cost to them")
+    expect tab.texts(css("details a")) == ["Pearl", "ann", "bo", "cy"]
+    expect tab.texts(css("details small"))
+      == ["Doesn't suit them", "Declined it", "Missed the reply date", "Considering another plot"]
+
+    tab.click("Go back to those who missed it")
+    expect tab.texts(css(".candidate a")) == ["bo", "cy"]
+  })
+}
+
+test "an offer is made once on a bad network, and is then extended and withdrawn" {
+  play(() => {
+    (admin, _) = (signed_in("admin"), applied("ann"))
+    _ = add_plot(admin, "Plot 1", sunny)
+    tab = admin.open_tab("/")
+    tab.set_network(each(:ok, :lost_reply(1), :repeat(5s)))
+    tab.click("Offer Plot 1 to ann")
+    wait(45s)
+    tab.set_network(:ok)
+    expect tab.is_visible("Reply by Monday, March 15, 2027") and tab.is_visible("14 days left")
+
+    tab.click("Give more time")
+    tab.type("New reply date", "2027-03-20")
+    tab.click("Save")
+    expect tab.is_visible("19 days left")
+    for label in ["Withdraw", "Withdraw it"] { tab.click(label) }
+    expect tab.is_visible("Nobody owes you a reply.") and tab.is_visible("Offer Plot 1 to ann")
+  })
+}
+
+test "an offer isn't made to someone who has just unticked that plot" {
+  play(() => {
+    (admin, ann, _) = (signed_in("admin"), applied("ann"), applied("bo"))
+    _ = add_plot(admin, "Plot 1", shady)
+    tab = admin.open_tab("/")
+    tab.set_network(:late_request(2s))
+    tab.click("Offer Plot 1 to ann")
+    tick(ann, only_sun)
+    expect becomes_true(10s, () => tab.has_text(css("body"), "someone else is next"))
+    expect admin.send(Server.desk.overview()).awaited.is_empty()
+  })
+}
+
+test "a new garden's desk says how to begin, and a member can't open it" {
+  play(() => {
+    expect signed_in("admin").open_tab("/").is_visible("Set up your garden")
+    expect applied("ann").send(Server.desk.overview()) fails e and e.kind is :forbidden
+  })
+}
