@@ -33,6 +33,8 @@ h2 { font-family: var(--font-heading); font-size: 1.4rem }
   background: var(--leaf-wash);
 }
 
+.banner.sunny { background: var(--sun-wash); box-shadow: inset 0 0 0 2px #e9b53a }
+.banner .actions { margin-top: 0.6rem }
 .banner > div { display: grid; gap: 0.35rem }
 .banner h1 { font-size: clamp(1.6rem, 4vw, 2.6rem); line-height: 1.1 }
 .lead { font-size: 1.1rem; font-weight: 600 }

@@ -6,6 +6,7 @@ import server/private_rows { Private }
 import ../share/kinds { Kind, Wishes, every_kind }
 import ./access
 import ./garden
+import ./plots { PlotDetails }
 import ./queue
 import ./records { Applicant, ApplicantStatus, Contact, Note, PersonName, Phone, Place, Standing }
 import ./state { State }
@@ -17,6 +18,8 @@ pub data Application { name: PersonName, phone: Phone = "", note: Note = "", wis
 // `plot_count` plots of that kind.
 pub data Prospect { kind: Kind, position: Int, plot_count: Int }
 
+pub data OpenOffer { id: Text, plot: PlotDetails, reply_by: time.Date }
+
 pub data Entry {
   id: Text,
   account_id: Text?,
@@ -27,6 +30,7 @@ pub data Entry {
   position: Int,
   waiting_count: Int,
   prospects: List<Prospect>,
+  offer: OpenOffer?,
 }
 
 fn prospects_at(db: State, line: [Applicant], place: Place) -> List<Prospect> {
@@ -43,6 +47,11 @@ fn application_of(db: State, user: User, applicant: Applicant) -> Application {
   Application { name, phone, note, wishes: applicant.wishes }
 }
 
+fn open_offer_to(db: State, applicant: Applicant) -> OpenOffer? {
+  (id, offer) = try db.offers.find(it => it.applicant, applicant.id)
+  OpenOffer { id, plot: offer.plot, reply_by: offer.reply_by }
+}
+
 fn entry_of(db: State, user: User, applicant: Applicant) -> Entry {
   (line, place) = (db.line(), applicant.standing.place)
   Entry {
@@ -55,6 +64,7 @@ fn entry_of(db: State, user: User, applicant: Applicant) -> Entry {
     position: queue.position(line, place),
     waiting_count: line.size,
     prospects: prospects_at(db, line, place),
+    offer: open_offer_to(db, applicant),
   }
 }
 

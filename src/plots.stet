@@ -7,19 +7,26 @@ import ./state { State }
 
 pub type PlotDetails = records.PlotDetails
 
-pub data ListedPlot { key id: Text, details: PlotDetails, holder: Text?, last_holder: Text? }
+pub data ListedPlot {
+  key id: Text,
+  details: PlotDetails,
+  holder: Text?,
+  last_holder: Text?,
+  is_on_offer: Bool,
+}
 
-fn listed(id: Str, plot: Plot) -> ListedPlot {
+fn listed(db: State, id: Str, plot: Plot) -> ListedPlot {
   ListedPlot {
     id,
     details: plot.details,
     holder: plot.holder?.name,
     last_holder: plot.last_holder?.name,
+    is_on_offer: db.is_on_offer(id),
   }
 }
 
 export query list(_: Staff, db: State) -> List<ListedPlot> {
-  db.plots.all().map(row => listed(row.key(), row.value()))
+  db.plots.all().map(row => listed(db, row.key(), row.value()))
 }
 
 // `holder` is whoever gardens it already, if anyone does.
@@ -79,7 +86,7 @@ pub fn plot_to_change(db: State, id: Str) -> Plot {
 
 fn plot_as_seen(db: State, seen: Seen<ListedPlot>) -> Plot {
   saved = plot_to_change(db, seen.value.id)
-  seen.check_unchanged(listed(seen.value.id, saved))
+  seen.check_unchanged(listed(db, seen.value.id, saved))
   saved
 }
 

@@ -1,7 +1,9 @@
 import tasks
-import server/scenarios
+import test_tabs { css }
+import server/scenarios { becomes_true, wait }
 import ./account { signed_in }
 import ./applicants { applied, entry, tick }
+import ./expiry { skip_days }
 import ./main { play }
 import ./offers { offer_new_plot, offering }
 import ./plots { add_plot, seen_plot, shady, sunny }
@@ -97,5 +99,59 @@ test "a decline counts once, even if the server crashes or its reply is lost" {
     same_call.send(declining)
     expect ann.send(declining) fails e and e.message.contains("already been declined")
     expect entry(ann).has_declined and entry(ann).position == 1
+  })
+}
+
+// ## Through the page
+
+test "offers arrive on an open screen, which says what each decline will cost" with test_tabs {
+  play(() => {
+    (admin, ann, _) = (signed_in("admin"), applied("ann"), applied("bo"))
+    tab = ann.open_tab("/")
+    for (plot, cost, position, declines) in [
+      ("Plot 1", "A first decline keeps", "1st", "1 of 2"),
+      ("Plot 2", "This is a second", "2nd", "0 of 2"),
+    ] {
+      _ = offer_new_plot(admin, plot, ann)
+      wait(2s)
+      expect tab.is_visible("{plot} is yours if you want it")
+      expect tab.is_visible("Reply by the end of Monday, March 8, 2027. 7 days left.")
+      tab.click("Decline")
+      expect tab.has_text(css("dialog"), cost)
+      tab.click("Yes, decline")
+      figures = tab.texts(css(".stats dd"))
+      expect figures[0] == position and figures[4] == declines
+    }
+  })
+}
+
+test "an expired offer can't be accepted from an old screen" with test_tabs {
+  play(() => {
+    (admin, ann, bo) = (signed_in("admin"), applied("ann"), applied("bo"))
+    plot = add_plot(admin, "Plot 1", sunny)
+    _ = admin.send(offering(plot, entry(ann).id))
+    tab = ann.open_tab("/")
+    tab.set_network(:offline)
+    skip_days(8)
+    _ = admin.send(offering(plot, entry(bo).id, "2027-03-20"))
+
+    for label in ["Accept", "Yes, accept"] { tab.click(label) }
+    tab.set_network(:ok)
+    expect becomes_true(30s, () => tab.has_text(css("body"), "This offer has run out"))
+    expect admin.open_tab("/plots").texts(css("td"))[4..6] == ["", "On offer"]
+    expect admin.open_tab("/list").texts(css("td:last-child")) == ["", "Has an offer"]
+  })
+}
+
+test "the secretary records an answer, but only for someone with no account" with test_tabs {
+  play(() => {
+    admin = signed_in("admin")
+    _ = offer_new_plot(admin, "Plot 1", applied("ann"))
+    plot = add_plot(admin, "Plot 2", sunny)
+    _ = admin.send(offering(plot, add_from_paper(admin, "Pearl", "2020-01-01")))
+    tab = admin.open_tab("/")
+    expect tab.count("Accept") == 1
+    for label in ["Accept", "Yes, accept"] { tab.click(label) }
+    expect seen_plot(admin, plot).value.holder == "Pearl"
   })
 }

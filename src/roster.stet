@@ -19,6 +19,7 @@ pub data Listed {
   wishes: Wishes,
   has_account: Bool,
   has_declined: Bool,
+  has_offer: Bool,
 }
 
 pub fn name_of(db: State, staff: Staff, applicant_id: Str) -> Text {
@@ -36,6 +37,7 @@ pub fn listed(db: State, staff: Staff, line: [Applicant], applicant: Applicant) 
     wishes: applicant.wishes,
     has_account: applicant.account_id is not none,
     has_declined: applicant.standing.has_declined,
+    has_offer: db.has_offer(applicant.id),
   }
 }
 

@@ -11,6 +11,7 @@ import ../../src/offers { Proposal }
 import ../../src/plots { PlotDetails }
 import ../../src/roster { Listed }
 import ./layout { Field }
+import ./offer_reply { ReplyButtons }
 import ./plot_picture { PlotPicture }
 
 pub view OpeningCard(opening: Opening, usual_date: time.Date) {
@@ -86,6 +87,13 @@ pub view AwaitedCard(offer: Awaited, today: time.Date) {
       <span class="badge warning">{days_left(today, offer.reply_by)}</span>
     </p>
     <div class="row">
+      if not offer.person.has_account {
+        <ReplyButtons
+          offer_id={offer.id}
+          subject="{offer.plot.name} for {offer.person.name}"
+          has_declined={offer.person.has_declined}
+        />
+      }
       <button on.click={@is_extending = true}>"Give more time"</button>
       <button class="ghost" on.click={await withdraw(offer)}>"Withdraw"</button>
     </div>

@@ -58,6 +58,7 @@ view ListScreen() at "/list" in Shell {
 
 view Badges(person: Listed) {
   <span class="row">
+    if person.has_offer { <span class="badge success">"Has an offer"</span> }
     if person.has_declined { <span class="badge warning">"Declined once"</span> }
     if not person.has_account { <span class="badge">"No account"</span> }
   </span>

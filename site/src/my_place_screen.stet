@@ -5,6 +5,7 @@ import ../../src/account
 import ../../src/applicants { Entry }
 import ../../src/garden
 import ./application_forms { ApplicationDialog, JoinForm }
+import ./offer_reply { OfferBanner }
 import ./position_grid { PositionGrid }
 import ./shell { Shell }
 import ./standing { Figures, Headline }
@@ -27,7 +28,11 @@ view MyPlaceScreen() at "/my-place" in Shell {
 view Waiting(entry: Entry, today: time.Date) {
   var is_editing = false
 
-  <Headline entry={entry}/>
+  if entry.offer is some(offer) {
+    <OfferBanner offer={offer} has_declined={entry.has_declined} today={today}/>
+  } else {
+    <Headline entry={entry}/>
+  }
   <Figures entry={entry} today={today}/>
   <section>
     <header>

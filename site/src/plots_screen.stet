@@ -15,7 +15,14 @@ Row is fields.Fields
 
 fn Row.new(plot: ListedPlot) -> Row {
   kind = plot.details.kind
-  status = if plot.holder is none { "Vacant" } else { "In use" }
+  status = if plot.is_on_offer {
+    "On offer"
+  } else if plot.holder is none {
+    "Vacant"
+  } else {
+    "In use"
+  }
+
   Row { plot, size: kind.size.label, sun: kind.sun.label, beds: kind.beds.label, status }
 }
 
@@ -57,6 +64,7 @@ view PlotsScreen() at "/plots" in Shell {
           <PlotPicture kind={row.plot.details.kind}/><strong>{row.plot.details.name}</strong>
         </span>
         "status" => <span class="badge" class.warning={row.plot.holder is none}>{row.status}</span>
+        "actions" if row.plot.is_on_offer => {}
         "actions" => <PlotMenu plot={row.plot} on.edit={@editing_id = row.plot.id}/>
         else => "{@table.cell_text(row, field)}"
       }
