@@ -3,7 +3,7 @@
 import calls
 import server/backend { User }
 import server/private_rows
-import ./records { Applicant, Contact, Offer }
+import ./records { Applicant, Contact, Offer, Plot }
 import ./roles { Role }
 import ./state { State }
 
@@ -48,6 +48,9 @@ pub fn offer_to_answer(db: State, user: User, id: Str) -> (Offer, Applicant) {
 pub fn own_applicant(db: State, user: User) -> Applicant? {
   db.applicants.all_with_key(it => it.waiting_account, user.id).values().first()
 }
+
+// The plot that the user gardens, with its id.
+pub fn own_plot(db: State, user: User) -> (Text, Plot)? { db.plots.find(it => it.holder, user.id) }
 
 // This is the only way to look inside a saved contact.
 pub fn contact(db: State, account_id: Str, rank: Int, applicant_id: Str) -> Contact {

@@ -1,10 +1,11 @@
 import calls { Edit }
 import server/access_test { Customer }
-import server/scenarios { anonymous }
+import server/scenarios { TestClient, anonymous }
 import server/two_worlds
 import ../share/kinds { Kind, Wishes, anything }
 import ./account { joined, signed_in }
 import ./applicants { Application, applied, entry, tick }
+import ./holdings
 import ./main { play }
 import ./offers { offer_new_plot, offering }
 import ./people { invited }
@@ -77,14 +78,7 @@ fn set_up_users(name: Str) -> Customer {
   ((clerk, _), (leaver, leaver_id)) =
     (invited("clerk-{name}", :secretary), invited("left-{name}", :secretary))
 
-  user.send(Server.applicants.leave(entry(user).id))
-  user.send(Server.applicants.join(Application { name, wishes: anything }))
-
-  // Each user wants a plot that nobody else does, so that they're next whoever has joined before.
-  kind = Kind { ..sunny, sun: if name == access_test.names[0] { :partial } else { :shade } }
-  tick(user, Wishes { ..anything, suns: [kind.sun] })
-  _ = admin.send(offering(add_plot(admin, "Plot of {name}", kind), entry(user).id))
-  _ = user.send(Server.applicants.one(entry(user).id))
+  go_through_the_list(name, user, admin)
   Customer {
     people: [user],
     staff: [copy admin, copy clerk],  // They may see every user's data.
@@ -100,4 +94,23 @@ fn set_up_users(name: Str) -> Customer {
     refused: [(signed_out, "/_calls/account/my_name"), (clerk, only_for_admins)],
     leavers: [(leaver, admin.new_call(Server.people.set_disabled(leaver_id, true)))],
   }
+}
+
+// The user leaves, gets a plot and gives it up, and ends with an offer to answer.
+fn go_through_the_list(name: Str, user: TestClient, admin: TestClient) {
+  // Each user wants a plot that nobody else does, so that they're next whoever has joined before.
+  kind = Kind { ..sunny, sun: if name == access_test.names[0] { :partial } else { :shade } }
+  joining =
+    Server.applicants.join(Application { name, wishes: Wishes { ..anything, suns: [kind.sun] } })
+  plot = add_plot(admin, "Plot of {name}", kind)
+
+  user.send(Server.applicants.leave(entry(user).id))
+  user.send(joining)
+  user.send(Server.replies.accept(admin.send(offering(plot, entry(user).id))))
+  _ = user.send(Server.holdings.mine())
+  user.send(Server.holdings.give_up(plot))
+  user.send(joining)
+  tick(user, Wishes { ..anything, suns: [kind.sun], sizes: [kind.size] })
+  _ = admin.send(offering(plot, entry(user).id))
+  _ = user.send(Server.applicants.one(entry(user).id))
 }

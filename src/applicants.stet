@@ -85,6 +85,7 @@ export query newcomer_prospects(_: User, db: State) -> List<Prospect> {
 
 export mutation join(user: User, edit db: State, edit tx: Tx, application: Application) {
   if db.is_waiting(user.id) { fail calls.invalid("You're already on the list.") }
+  if db.has_plot(user.id) { fail calls.invalid("You already have a plot.") }
   place = queue.back_of(db.line(), garden.day_of(db, tx.now))
   _ = enroll(edit db, edit tx, application, user.id, place)
 }

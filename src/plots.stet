@@ -67,6 +67,10 @@ export mutation give_back(_: Staff, edit db: State, seen: Seen<ListedPlot>) {
   saved = plot_as_seen(db, seen)
   if saved.holder is not none { fail calls.invalid("That plot is in use.") }
   holder = saved.last_holder else fail calls.invalid("Nobody has given up that plot.")
+  if holder.account_id is some(id) and (db.is_waiting(id) or db.has_plot(id)) {
+    fail calls.invalid("{holder.name} has since joined the list again, or taken another plot.")
+  }
+
   db.plots.put(seen.value.id, Plot { ..saved, holder, last_holder: none })
 }
 

@@ -87,6 +87,7 @@ export mutation link(staff: Staff, edit db: State, edit tx: Tx, id: Text, accoun
     fail calls.invalid("That account can't sign in, so it couldn't answer an offer.")
   }
 
+  if db.has_plot(account_id) { fail calls.invalid("That account already has a plot.") }
   if db.is_waiting(account_id) {
     fail calls.invalid("That account has an entry of its own. Take that one off the list first.")
   }

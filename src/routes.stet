@@ -7,6 +7,7 @@ import ./applicants
 import ./desk
 import ./expiry
 import ./garden
+import ./holdings
 import ./offers
 import ./people
 import ./plots
@@ -29,6 +30,7 @@ pub fn add(edit router: backend.Router) {
   desk.add_routes(edit router)
   expiry.add_routes(edit router)
   garden.add_routes(edit router)
+  holdings.add_routes(edit router)
   offers.add_routes(edit router)
   people.add_routes(edit router)
   plots.add_routes(edit router)

@@ -124,7 +124,8 @@ pub fn accepting_gives_the_plot(before: State, after: State) -> Bool {
 pub fn only_secretaries_record_plots(before: State, after: State, tx: Tx) -> Bool {
   access.is_secretary(tx.role) or after.plots.all_changes(before.plots, (_, old_row, new_row) => {
     (some(was), some(now)) = (old_row, new_row) else return false
-    now.details == was.details and (was.holder is none or now.holder == was.holder)
+    is_own = was.holder?.account_id == tx.user_id
+    now.details == was.details and (was.holder is none or now.holder == was.holder or is_own)
   })
 }
 

@@ -22,11 +22,12 @@ pub type State {
 
 pub State is store.Tables
 
-pub data PlotIndexes { name: store.Index<Text> }
+pub data PlotIndexes { name: store.Index<Text>, holder: store.Index<Text> }
 
 pub PlotIndexes is store.Indexes<Text, Plot> {
   fn add_keys(edit self, _id: Text, plot: Plot) {
     @name.add_unique(unicode.name_key(plot.details.name))
+    if plot.holder?.account_id is some(id) { @holder.add_unique(id) }
   }
 }
 
@@ -66,6 +67,10 @@ pub fn State.line(self) -> List<Applicant> {
 
 pub fn State.is_waiting(self, account_id: Str) -> Bool {
   @applicants.count_by(it => it.waiting_account, account_id) > 0
+}
+
+pub fn State.has_plot(self, account_id: Str) -> Bool {
+  @plots.count_by(it => it.holder, account_id) > 0
 }
 
 pub fn State.is_on_offer(self, plot_id: Str) -> Bool {

@@ -199,3 +199,15 @@ test "a plot gets a new gardener exactly when its offer is accepted" {
   expect verdict(each(small_garden(), with_offer()), "sec", db => db.plots.put("1", friends))
     .contains("by an accepted offer")
 }
+
+test "a member can give up only their own plot" {
+  var before = small_garden()
+  bos = Plot {
+    details: offer("1", "bo").plot,
+    holder: records.Holder { name: "Bo", account_id: "bo" },
+  }
+
+  before.plots.put("1", bos)
+  expect verdict(before, each("bo", "sec"), db => db.plots.put("1", bos.vacated())) == "ok"
+  expect verdict(before, "ann", db => db.plots.put("1", bos.vacated())).contains("only a secretary")
+}

@@ -4,8 +4,10 @@ import widgets/dialog
 import ../../src/account
 import ../../src/applicants { Entry }
 import ../../src/garden
+import ../../src/holdings { Holding }
 import ./application_forms { ApplicationDialog, JoinForm }
 import ./offer_reply { OfferBanner }
+import ./plot_picture { PlotPicture }
 import ./position_grid { PositionGrid }
 import ./shell { Shell }
 import ./standing { Figures, Headline }
@@ -15,11 +17,14 @@ view MyPlaceScreen() at "/my-place" in Shell {
   live name = await Server.account.my_name()
   live today = await Server.garden.today()
   live mine = await Server.applicants.mine()
+  live held = await Server.holdings.mine()
   live prospects = await Server.applicants.newcomer_prospects()
 
   <title>"My place"</title>
   if @mine is some(entry) {
     <Waiting entry={entry} today={@today}/>
+  } else if @held is some(holding) {
+    <Gardening holding={holding}/>
   } else {
     <JoinForm name={@name} prospects={@prospects}/>
   }
@@ -61,5 +66,32 @@ fn leave(id: Text) {
   detail = "If you join again, you'll start at the back."
   if await dialog.confirm("Give up your place?", detail, accept: "Leave", is_destructive: true) {
     await Server.applicants.leave(id)
+  }
+}
+
+view Gardening(holding: Holding) {
+  <div class="banner beside">
+    <PlotPicture kind={holding.plot.kind}/>
+    <div>
+      <p class="eyebrow">"The wait is over"</p>
+      <h1>"{holding.plot.name} is yours"</h1>
+      <p class="lead">{holding.plot.kind.label()}</p>
+      if not holding.plot.note.is_blank() { <p>{holding.plot.note}</p> }
+      <div class="actions">
+        <button on.click={await give_up(holding)}>"Give up my plot"</button>
+      </div>
+    </div>
+  </div>
+}
+
+fn give_up(holding: Holding) {
+  detail = "It will be offered to the next person it suits."
+  if await dialog.confirm(
+    "Give up {holding.plot.name}?",
+    detail,
+    accept: "Give it up",
+    is_destructive: true,
+  ) {
+    await Server.holdings.give_up(holding.id)
   }
 }
