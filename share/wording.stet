@@ -14,6 +14,10 @@ table ordinal_suffix(tens: Int, ones: Int) -> Str {
 expect [1, 2, 3, 4, 11, 13, 21, 112].map(ordinal).join(" ")
   == "1st 2nd 3rd 4th 11th 13th 21st 112th"
 
+pub fn long_date(day: time.Date) -> Text {
+  "{time.month_names[day.month - 1]} {day.day}, {day.year}"
+}
+
 pub fn wait_between(since: time.Date, today: time.Date) -> Text {
   months = since.months_until(today)
   if months < 1 {

@@ -49,6 +49,11 @@ pub fn own_applicant(db: State, user: User) -> Applicant? {
   db.applicants.all_with_key(it => it.waiting_account, user.id).values().first()
 }
 
+// Each of the user's stays on the list, past or present.
+pub fn own_applicant_ids(db: State, user: User) -> List<Text> {
+  db.applicants.all_with_key(it => it.account, user.id).keys()
+}
+
 // The plot that the user gardens, with its id.
 pub fn own_plot(db: State, user: User) -> (Text, Plot)? { db.plots.find(it => it.holder, user.id) }
 

@@ -102,7 +102,7 @@ fn go_through_the_list(name: Str, user: TestClient, admin: TestClient) {
   kind = Kind { ..sunny, sun: if name == access_test.names[0] { :partial } else { :shade } }
   joining =
     Server.applicants.join(Application { name, wishes: Wishes { ..anything, suns: [kind.sun] } })
-  plot = add_plot(admin, "Plot of {name}", kind)
+  plot = add_plot(admin, "{kind.sun.label} corner", kind)
 
   user.send(Server.applicants.leave(entry(user).id))
   user.send(joining)

@@ -6,6 +6,7 @@ import server/private_rows { Private }
 import ../share/kinds { Kind, Wishes, every_kind }
 import ./access
 import ./garden
+import ./history
 import ./plots { PlotDetails }
 import ./queue
 import ./records { Applicant, ApplicantStatus, Contact, Note, PersonName, Phone, Place, Standing }
@@ -87,7 +88,8 @@ export mutation join(user: User, edit db: State, edit tx: Tx, application: Appli
   if db.is_waiting(user.id) { fail calls.invalid("You're already on the list.") }
   if db.has_plot(user.id) { fail calls.invalid("You already have a plot.") }
   place = queue.back_of(db.line(), garden.day_of(db, tx.now))
-  _ = enroll(edit db, edit tx, application, user.id, place)
+  id = enroll(edit db, edit tx, application, user.id, place)
+  history.record(edit db, edit tx, :joined(application.wishes), id)
 }
 
 // Adds an applicant, and returns their id.
@@ -113,6 +115,7 @@ fn private_contact(applicant_id: Str, application: Application) -> Private<Conta
 export mutation change(
   user: User,
   edit db: State,
+  edit tx: Tx,
   id: Text,
   edited: Edit<Application>,
 ) -> Application {
@@ -121,10 +124,14 @@ export mutation change(
   application = edited.over(application_of(db, user, saved))
   db.applicants.put(id, Applicant { ..saved, wishes: application.wishes })
   db.contacts.put(id, private_contact(id, application))
+  if application.wishes != saved.wishes {
+    history.record(edit db, edit tx, :changed_ticks(application.wishes), id)
+  }
+
   application
 }
 
-export mutation leave(user: User, edit db: State, id: Text) {
+export mutation leave(user: User, edit db: State, edit tx: Tx, id: Text) {
   saved = access.applicant_to_speak_for(db, user, id)
   check_is_waiting(saved)
   if db.has_offer(id) {
@@ -132,6 +139,7 @@ export mutation leave(user: User, edit db: State, id: Text) {
   }
 
   db.applicants.put(id, Applicant { ..saved, status: :left })
+  history.record(edit db, edit tx, :left, id)
 }
 
 pub fn check_is_waiting(applicant: Applicant) {

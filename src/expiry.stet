@@ -2,6 +2,7 @@
 import calls
 import server/backend { Staff, Tx }
 import server/jobs
+import ./history
 import ./plots
 import ./records { Offer, Plot }
 import ./state { State, database }
@@ -17,11 +18,13 @@ fn expire(edit db: State, edit tx: Tx, id: Str) {
 
   db.offers.put(id, Offer { ..offer, status: :expired })
   _ = db.plots.update(offer.plot_id, plot => plot.missed_by.push(offer.applicant_id))
+  history.record(edit db, edit tx, :expired, offer.applicant_id, offer.plot.name)
 }
 
 // Puts everyone who missed this plot back in line for it.
-export mutation ask_again(_: Staff, edit db: State, plot_id: Text) {
+export mutation ask_again(_: Staff, edit db: State, edit tx: Tx, plot_id: Text) {
   plot = plots.plot_to_change(db, plot_id)
   if plot.missed_by.is_empty() { fail calls.invalid("Nobody has missed that plot.") }
   db.plots.put(plot_id, Plot { ..plot, missed_by: [] })
+  history.record(edit db, edit tx, :plot_reopened, plot_name: plot.details.name)
 }

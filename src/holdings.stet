@@ -1,7 +1,8 @@
 // The plot that a member gardens.
 import calls
-import server/backend { User }
+import server/backend { Tx, User }
 import ./access
+import ./history
 import ./plots { PlotDetails }
 import ./state { State }
 
@@ -12,8 +13,9 @@ export query mine(user: User, db: State) -> Holding? {
   Holding { id, plot: plot.details }
 }
 
-export mutation give_up(user: User, edit db: State, id: Text) {
+export mutation give_up(user: User, edit db: State, edit tx: Tx, id: Text) {
   (own_id, plot) = access.own_plot(db, user) else fail calls.not_found("You don't have a plot.")
   if own_id != id { fail calls.not_found("That isn't your plot.") }
   db.plots.put(id, plot.vacated())
+  history.record(edit db, edit tx, :plot_vacated, plot_name: plot.details.name)
 }

@@ -3,6 +3,7 @@ import calls { Seen }
 import time
 import server/backend { Staff, Tx }
 import ./garden
+import ./history
 import ./plots
 import ./queue
 import ./records { Applicant, Offer, Plot, ReplyDays, SkipReason }
@@ -30,6 +31,7 @@ export mutation make(
   )
 
   expires_at = deadline(db, tx.now, reply_by)
+  record_skips(edit db, edit tx, plot)
   id = tx.new_id()
   db.offers.insert(id, Offer {
     plot_id,
@@ -39,7 +41,17 @@ export mutation make(
     expires_at,
   })
 
+  history.record(edit db, edit tx, :offered(reply_by), next.id, plot.details.name)
   id
+}
+
+// Those who declined or missed the plot already have that in their history.
+fn record_skips(edit db: State, edit tx: Tx, plot: Plot) {
+  for (applicant_id, reason) in skipped_for(db, plot) {
+    if reason is :unsuitable | :has_another_offer {
+      history.record(edit db, edit tx, :skipped(reason), applicant_id, plot.details.name)
+    }
+  }
 }
 
 fn deadline(db: State, now: Moment, reply_by: time.Date) -> Moment {
@@ -60,11 +72,13 @@ export mutation extend(_: Staff, edit db: State, edit tx: Tx, id: Text, reply_by
   }
 
   db.offers.put(id, Offer { ..offer, reply_by, expires_at })
+  history.record(edit db, edit tx, :extended(reply_by), offer.applicant_id, offer.plot.name)
 }
 
 export mutation withdraw(_: Staff, edit db: State, edit tx: Tx, id: Text) {
   offer = live_offer(db, id, tx.now)
   db.offers.put(id, Offer { ..offer, status: :withdrawn })
+  history.record(edit db, edit tx, :withdrawn, offer.applicant_id, offer.plot.name)
 }
 
 fn live_offer(db: State, id: Str, now: Moment) -> Offer {

@@ -76,7 +76,8 @@ test "an offer holds its plot and its applicant until it's withdrawn, which is f
     expect admin.send(Server.plots.change(plot, shading)) fails e and e.message.contains("on offer")
     expect admin.send(Server.plots.delete(seen_plot(admin, plot))) fails e
       and e.message.contains("on offer")
-    expect admin.send(Server.roster.remove(ann_id)) fails e and e.message.contains("Withdraw")
+    expect admin.send(Server.roster.remove(ann_id, "Moved")) fails e
+      and e.message.contains("Withdraw")
     expect ann.send(Server.applicants.leave(ann_id)) fails e and e.message.contains("Answer")
 
     admin.send(Server.offers.withdraw(offer))

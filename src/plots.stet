@@ -2,6 +2,7 @@
 import calls { Edit, Seen }
 import unicode
 import server/backend { Staff, Tx }
+import ./history
 import ./records { Holder, PersonName, Plot }
 import ./state { State }
 
@@ -40,12 +41,14 @@ export mutation add(
   id = tx.new_id()
   check_name_is_free(db, id, details.name)
   db.plots.insert(id, Plot { details, holder: holder.map(name => Holder { name }) })
+  history.record(edit db, edit tx, :plot_added(details.kind), plot_name: details.name)
   id
 }
 
 export mutation change(
   _: Staff,
   edit db: State,
+  edit tx: Tx,
   id: Text,
   edited: Edit<PlotDetails>,
 ) -> PlotDetails {
@@ -53,17 +56,19 @@ export mutation change(
   details = edited.over(saved.details)
   check_name_is_free(db, id, details.name)
   db.plots.put(id, Plot { ..saved, details })
+  history.record(edit db, edit tx, :plot_changed(details.kind), plot_name: details.name)
   details
 }
 
-export mutation vacate(_: Staff, edit db: State, seen: Seen<ListedPlot>) {
+export mutation vacate(_: Staff, edit db: State, edit tx: Tx, seen: Seen<ListedPlot>) {
   saved = plot_as_seen(db, seen)
   if saved.holder is none { fail calls.invalid("That plot is already vacant.") }
   db.plots.put(seen.value.id, saved.vacated())
+  history.record(edit db, edit tx, :plot_vacated, plot_name: saved.details.name)
 }
 
 // Undoes `vacate`, after a slip or a change of heart.
-export mutation give_back(_: Staff, edit db: State, seen: Seen<ListedPlot>) {
+export mutation give_back(_: Staff, edit db: State, edit tx: Tx, seen: Seen<ListedPlot>) {
   saved = plot_as_seen(db, seen)
   if saved.holder is not none { fail calls.invalid("That plot is in use.") }
   holder = saved.last_holder else fail calls.invalid("Nobody has given up that plot.")
@@ -72,12 +77,14 @@ export mutation give_back(_: Staff, edit db: State, seen: Seen<ListedPlot>) {
   }
 
   db.plots.put(seen.value.id, Plot { ..saved, holder, last_holder: none })
+  history.record(edit db, edit tx, :plot_given_back, plot_name: saved.details.name)
 }
 
-export mutation delete(_: Staff, edit db: State, seen: Seen<ListedPlot>) {
+export mutation delete(_: Staff, edit db: State, edit tx: Tx, seen: Seen<ListedPlot>) {
   saved = plot_as_seen(db, seen)
   if saved.holder is not none { fail calls.invalid("That plot is in use.") }
   db.plots.remove(seen.value.id)
+  history.record(edit db, edit tx, :plot_deleted, plot_name: saved.details.name)
 }
 
 pub fn plot_to_change(db: State, id: Str) -> Plot {

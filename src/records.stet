@@ -84,3 +84,33 @@ pub data Offer {
   expires_at: Moment,
   status: OfferStatus = :open,
 }
+
+// ## History
+
+pub type Reason = Text
+  where not it.is_blank() and it.char_count() <= 200, "Give a reason, in up to 200 characters."
+
+pub type Happening =
+  | joined(Wishes)
+  | entered(since: time.Date)
+  | linked
+  | changed_ticks(Wishes)
+  | left
+  | removed(Reason)
+  | offered(reply_by: time.Date)
+  | skipped(SkipReason)
+  | extended(reply_by: time.Date)
+  | withdrawn
+  | accepted
+  | declined
+  | sent_to_the_back
+  | expired
+  | plot_added(Kind)
+  | plot_changed(Kind)
+  | plot_vacated
+  | plot_given_back
+  | plot_deleted
+  | plot_reopened
+
+// `by_id` is the account that did it, or "" if the server did.
+pub data Event { at: Moment, by_id: Text, what: Happening, applicant_id: Text?, plot_name: Text }

@@ -3,9 +3,10 @@
 import server/backend { Tx, User }
 import ./access
 import ./garden
+import ./history
 import ./offers
 import ./queue
-import ./records { Applicant, Holder, Offer, Plot }
+import ./records { Applicant, Happening, Holder, Offer, Plot }
 import ./state { State }
 
 export mutation accept(user: User, edit db: State, edit tx: Tx, id: Text) {
@@ -18,6 +19,7 @@ export mutation accept(user: User, edit db: State, edit tx: Tx, id: Text) {
   db.offers.put(id, Offer { ..offer, status: :accepted })
   db.plots.put(offer.plot_id, Plot { details: plot.details, holder })
   db.applicants.put(offer.applicant_id, Applicant { ..applicant, status: :placed })
+  history.record(edit db, edit tx, :accepted, offer.applicant_id, offer.plot.name)
 }
 
 export mutation decline(user: User, edit db: State, edit tx: Tx, id: Text) {
@@ -28,4 +30,6 @@ export mutation decline(user: User, edit db: State, edit tx: Tx, id: Text) {
   db.offers.put(id, Offer { ..offer, status: :declined })
   _ = db.plots.update(offer.plot_id, plot => plot.declined_by.push(offer.applicant_id))
   db.applicants.put(offer.applicant_id, Applicant { ..applicant, standing })
+  what: Happening = if standing.has_declined { :declined } else { :sent_to_the_back }
+  history.record(edit db, edit tx, what, offer.applicant_id, offer.plot.name)
 }

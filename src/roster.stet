@@ -6,8 +6,9 @@ import ../share/kinds { Wishes }
 import ./access
 import ./applicants { Application }
 import ./garden
+import ./history
 import ./queue
-import ./records { Applicant }
+import ./records { Applicant, Reason }
 import ./state { State }
 
 pub data Listed {
@@ -20,6 +21,7 @@ pub data Listed {
   has_account: Bool,
   has_declined: Bool,
   has_offer: Bool,
+  missed_count: Int,
 }
 
 pub fn name_of(db: State, staff: Staff, applicant_id: Str) -> Text {
@@ -38,6 +40,7 @@ pub fn listed(db: State, staff: Staff, line: [Applicant], applicant: Applicant) 
     has_account: applicant.account_id is not none,
     has_declined: applicant.standing.has_declined,
     has_offer: db.has_offer(applicant.id),
+    missed_count: db.events.count_by(it => it.missed_by, applicant.id),
   }
 }
 
@@ -63,7 +66,9 @@ export mutation add(
   if since.year < today.year - 100 { fail calls.invalid("Check the year.", field: "since") }
 
   place = queue.place_on(db.line(), since)
-  applicants.enroll(edit db, edit tx, application, none, place)
+  id = applicants.enroll(edit db, edit tx, application, none, place)
+  history.record(edit db, edit tx, :entered(since), id)
+  id
 }
 
 fn waiting_applicant(db: State, id: Str) -> Applicant {
@@ -93,13 +98,15 @@ export mutation link(staff: Staff, edit db: State, edit tx: Tx, id: Text, accoun
   }
 
   db.applicants.put(id, Applicant { ..saved, account_id })
+  history.record(edit db, edit tx, :linked, id)
 }
 
-export mutation remove(_: Staff, edit db: State, id: Text) {
+export mutation remove(_: Staff, edit db: State, edit tx: Tx, id: Text, reason: Reason) {
   saved = waiting_applicant(db, id)
   if db.has_offer(id) {
     fail calls.invalid("They have an offer. Withdraw that first.")
   }
 
   db.applicants.put(id, Applicant { ..saved, status: :left })
+  history.record(edit db, edit tx, :removed(reason), id)
 }

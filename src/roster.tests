@@ -91,9 +91,11 @@ test "an entry is linked only once, to someone else who can use it and isn't wai
 test "the secretary takes someone off the list, and the rest move up" with scenarios, test_tabs {
   play(() => {
     (ann, bo) = (applied("ann"), applied("bo"))
-    expect bo.send(Server.roster.remove(entry(ann).id)) fails e and e.kind is :forbidden
+    expect bo.send(Server.roster.remove(entry(ann).id, "In my way")) fails e
+      and e.kind is :forbidden
     tab = signed_in("admin").open_tab("/list")
     for label in ["ann", "Take off the list"] { tab.click(label) }
+    tab.type("Reason, which they'll see", "Moved away")
     tab.click("Take them off")
     expect tab.is_visible("No longer on the list") and entry(bo).position == 1
   })

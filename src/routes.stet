@@ -7,6 +7,7 @@ import ./applicants
 import ./desk
 import ./expiry
 import ./garden
+import ./history
 import ./holdings
 import ./offers
 import ./people
@@ -30,6 +31,7 @@ pub fn add(edit router: backend.Router) {
   desk.add_routes(edit router)
   expiry.add_routes(edit router)
   garden.add_routes(edit router)
+  history.add_routes(edit router)
   holdings.add_routes(edit router)
   offers.add_routes(edit router)
   people.add_routes(edit router)

@@ -7,7 +7,7 @@ import server/saved_state
 import server/store
 import ./access
 import ./queue
-import ./records { Applicant, Contact, Offer, PersonName, Plot, Settings }
+import ./records { Applicant, Contact, Event, Offer, PersonName, Plot, Settings }
 import ./roles { Role }
 import ./rules
 
@@ -18,6 +18,7 @@ pub type State {
   pub applicants: store.Table<Text, Applicant, store.InMemory, ApplicantIndexes> = store.Table(),
   pub contacts: store.Table<Text, Private<Contact>> = store.Table(),  // by applicant id
   pub offers: store.Table<Text, Offer, store.InMemory, OfferIndexes> = store.Table(),
+  pub events: store.Table<Text, Event, store.InMemory, EventIndexes> = store.Table(),
 }
 
 pub State is store.Tables
@@ -31,13 +32,13 @@ pub PlotIndexes is store.Indexes<Text, Plot> {
   }
 }
 
-pub data ApplicantIndexes { waiting_account: store.Index<Text> }
+pub data ApplicantIndexes { account: store.Index<Text>, waiting_account: store.Index<Text> }
 
 pub ApplicantIndexes is store.Indexes<Text, Applicant> {
   fn add_keys(edit self, _id: Text, applicant: Applicant) {
-    if applicant.status is :waiting and applicant.account_id is some(id) {
-      @waiting_account.add(id)
-    }
+    account_id = applicant.account_id else return
+    @account.add(account_id)
+    if applicant.status is :waiting { @waiting_account.add(account_id) }
   }
 }
 
@@ -50,6 +51,16 @@ pub OfferIndexes is store.Indexes<Text, Offer> {
     @plot.add_unique(offer.plot_id)
     @applicant.add_unique(offer.applicant_id)
     @expires.add(offer.expires_at)
+  }
+}
+
+pub data EventIndexes { applicant: store.Index<Text>, missed_by: store.Index<Text> }
+
+pub EventIndexes is store.Indexes<Text, Event> {
+  fn add_keys(edit self, _id: Text, event: Event) {
+    applicant_id = event.applicant_id else return
+    @applicant.add(applicant_id)
+    if event.what is :expired { @missed_by.add(applicant_id) }
   }
 }
 
@@ -113,7 +124,7 @@ pub State is saved_state.Stored {
   // nothing is saved. To add a rule, copy one of these, and test it in state.tests.
   fn rules(before: State, after: State, edit tx: saved_state.Tx) {
     // A new table won't compile until it's listed here. Give it a rule, or write `name: _`.
-    State { settings, names, plots: _, applicants: _, contacts: _, offers: _ } = after
+    State { settings, names, plots: _, applicants: _, contacts: _, offers: _, events } = after
     is_secretary = access.is_secretary(tx.role)
 
     only_own_name = names.all_changes(before.names, (member_id, _, _) => member_id == tx.user_id)
@@ -166,6 +177,7 @@ pub State is saved_state.Stored {
       "a plot only gets a new gardener by an accepted offer",
       rules.plots_go_by_offer(before, after),
     )
+    tx.guard_rule("the history is never rewritten", events.all_old_rows(before.events, _ => false))
   }
 
   // These are also tested on all the rows when a new release starts.

@@ -211,3 +211,16 @@ test "a member can give up only their own plot" {
   expect verdict(before, each("bo", "sec"), db => db.plots.put("1", bos.vacated())) == "ok"
   expect verdict(before, "ann", db => db.plots.put("1", bos.vacated())).contains("only a secretary")
 }
+
+test "the history is never rewritten" {
+  var before = small_garden()
+  before.events.insert("1", Event {
+    at: deadline,
+    by_id: "sec",
+    what: :linked,
+    applicant_id: "ann",
+    plot_name: "",
+  })
+
+  expect verdict(before, "sec", db => db.events.remove("1")) == "the history is never rewritten"
+}

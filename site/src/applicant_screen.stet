@@ -3,6 +3,7 @@ import widgets/combobox { Option, SearchableSelect }
 import widgets/dialog
 import ../../src/applicants { Entry }
 import ../../src/garden
+import ../../src/history
 import ../../src/people { Person }
 import ../../src/roster
 import ./application_forms { ApplicationDialog }
@@ -10,11 +11,13 @@ import ./layout { Field }
 import ./position_grid { PositionGrid }
 import ./shell { Shell }
 import ./standing { Figures }
+import ./timeline { Timeline }
 
 type Chore = editing | linking | removing
 
 view ApplicantScreen(id: Text) at "/list/{id}" in Shell {
   live entry = await Server.applicants.one(id)
+  live milestones = await Server.history.of_applicant(id)
   live accounts = await Server.people.list()
   live today = await Server.garden.today()
   live application = @entry.application
@@ -40,6 +43,7 @@ view ApplicantScreen(id: Text) at "/list/{id}" in Shell {
       <PositionGrid prospects={@entry.prospects} wishes={@application.wishes}/>
     </section>
   }
+  <Timeline title="History" milestones={@milestones}/>
 }
 
 fn contact_line(entry: Entry, accounts: [Person]) -> Text {
@@ -101,9 +105,10 @@ view LinkDialog(entry: Entry, accounts: [Person], on.close) {
 
 view RemoveDialog(entry: Entry, on.close) {
   <dialog.Dialog aria-label="Remove this entry" on.close={on.close()}>
-    <form on.submit={await Server.roster.remove(entry.id)}>
+    <form on.submit={await Server.roster.remove(entry.id, form)}>
       <h2>"Take {entry.application.name} off the list?"</h2>
       <p>"If they join again, they'll start at the back."</p>
+      <Field label="Reason, which they'll see" name="reason" required/>
       <footer>
         <button type="button" on.click={on.close()}>"Cancel"</button>
         <button class="danger">"Take them off"</button>

@@ -60,6 +60,9 @@ view Badges(person: Listed) {
   <span class="row">
     if person.has_offer { <span class="badge success">"Has an offer"</span> }
     if person.has_declined { <span class="badge warning">"Declined once"</span> }
+    if person.missed_count > 0 {
+      <span class="badge">"Missed {person.missed_count.with_noun("offer", "offers")}"</span>
+    }
     if not person.has_account { <span class="badge">"No account"</span> }
   </span>
 }

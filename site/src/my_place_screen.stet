@@ -4,6 +4,7 @@ import widgets/dialog
 import ../../src/account
 import ../../src/applicants { Entry }
 import ../../src/garden
+import ../../src/history { Milestone }
 import ../../src/holdings { Holding }
 import ./application_forms { ApplicationDialog, JoinForm }
 import ./offer_reply { OfferBanner }
@@ -11,6 +12,7 @@ import ./plot_picture { PlotPicture }
 import ./position_grid { PositionGrid }
 import ./shell { Shell }
 import ./standing { Figures, Headline }
+import ./timeline { Timeline }
 import ./welcome { HowItWorks }
 
 view MyPlaceScreen() at "/my-place" in Shell {
@@ -18,19 +20,22 @@ view MyPlaceScreen() at "/my-place" in Shell {
   live today = await Server.garden.today()
   live mine = await Server.applicants.mine()
   live held = await Server.holdings.mine()
+  live milestones = await Server.history.mine()
   live prospects = await Server.applicants.newcomer_prospects()
 
   <title>"My place"</title>
   if @mine is some(entry) {
-    <Waiting entry={entry} today={@today}/>
+    <Waiting entry={entry} today={@today} milestones={@milestones}/>
   } else if @held is some(holding) {
     <Gardening holding={holding}/>
+    <Timeline title="Your history" milestones={@milestones}/>
   } else {
     <JoinForm name={@name} prospects={@prospects}/>
+    <Timeline title="Your history" milestones={@milestones}/>
   }
 }
 
-view Waiting(entry: Entry, today: time.Date) {
+view Waiting(entry: Entry, today: time.Date, milestones: [Milestone]) {
   var is_editing = false
 
   if entry.offer is some(offer) {
@@ -51,6 +56,7 @@ view Waiting(entry: Entry, today: time.Date) {
     <PositionGrid prospects={entry.prospects} wishes={entry.application.wishes}/>
   </section>
   <div class="columns halves">
+    <Timeline title="Your history" milestones={milestones}/>
     <section>
       <h2>"How the list works"</h2>
       <HowItWorks/>

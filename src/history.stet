@@ -1,0 +1,75 @@
+// The record of what has happened, which lets anyone check that their turn was fair.
+import time
+import server/backend { Tx, User }
+import ../share/wording { long_date }
+import ./access
+import ./garden
+import ./records { Event, Happening }
+import ./state { State }
+
+pub fn record(
+  edit db: State,
+  edit tx: Tx,
+  what: Happening,
+  applicant_id: Text? = none,
+  plot_name: Str = "",
+) {
+  db.events.insert(tx.new_id(), Event {
+    at: tx.now,
+    by_id: tx.user_id,
+    what,
+    applicant_id,
+    plot_name,
+  })
+}
+
+// This names no person, so it can be shown to the applicant as well as the secretary.
+pub fn describe(event: Event) -> Text {
+  plot = event.plot_name
+  match event.what {
+    :joined(wishes) => "Joined the list, for: {wishes.label()}."
+    :entered(since) => "Added by the secretary, as waiting since {long_date(since)}."
+    :linked => "Linked to an account."
+    :changed_ticks(wishes) => "Changed ticks to: {wishes.label()}."
+    :left => "Left the list."
+    :removed(reason) => "Taken off the list by the secretary: {reason}"
+    :offered(reply_by) => "Offered {plot}, to answer by {long_date(reply_by)}."
+    :skipped(:unsuitable) => "Skipped for {plot}, which didn't suit. Place kept."
+    :skipped(:has_another_offer) => "Skipped for {plot} while considering another. Place kept."
+    :skipped(_) => "Not asked again about {plot}."
+    :extended(reply_by) => "Given until {long_date(reply_by)} to answer about {plot}."
+    :withdrawn => "The offer of {plot} was withdrawn. Place kept."
+    :accepted => "Accepted {plot}."
+    :declined => "Declined {plot}. That's a first decline, so place kept."
+    :sent_to_the_back => "Declined {plot}. That's a second decline, so moved to the back."
+    :expired => "The offer of {plot} ran out. Place kept."
+    :plot_added(kind) => "{plot} was added: {kind.label()}."
+    :plot_changed(kind) => "{plot} was edited: {kind.label()}."
+    :plot_vacated => "{plot} was given up."
+    :plot_given_back => "{plot} went back to its last gardener."
+    :plot_deleted => "{plot} was deleted."
+    :plot_reopened => "{plot} was reopened to those who missed it."
+  }
+}
+
+pub data Milestone { key id: Text, day: time.Date, text: Text }
+
+fn timeline(db: State, applicant_ids: [Text]) -> List<Milestone> {
+  var milestones = List<Milestone>()
+  for applicant_id in applicant_ids {
+    for (id, event) in db.events.all_with_key(it => it.applicant, applicant_id).to_list() {
+      milestones.push(Milestone { id, day: garden.day_of(db, event.at), text: describe(event) })
+    }
+  }
+
+  milestones.sorted_by(milestone => milestone.id[..]).reversed()
+}
+
+// Both of these give the newest first.
+export query mine(user: User, db: State) -> List<Milestone> {
+  timeline(db, access.own_applicant_ids(db, user))
+}
+
+export query of_applicant(user: User, db: State, id: Text) -> List<Milestone> {
+  timeline(db, [access.visible_applicant(db, user, id).id])
+}

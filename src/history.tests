@@ -1,0 +1,61 @@
+import test_tabs { css }
+import server/scenarios
+import ../share/kinds { anything }
+import ./account { signed_in }
+import ./applicants { applied, entry, tick }
+import ./expiry { skip_days }
+import ./main { play }
+import ./offers { offer_new_plot, offering }
+import ./plots { add_plot, shady }
+import ./queue { only_sun }
+import ./replies
+import ./roster
+
+with scenarios, test_tabs
+
+test "an applicant can read all that happened to their place, even once it's gone" {
+  play(() => {
+    (admin, ann, bo, cy) =
+      (signed_in("admin"), applied("ann", only_sun), applied("bo"), applied("cy", only_sun))
+    _ = admin.send(offering(add_plot(admin, "Plot 1", shady), entry(bo).id))
+    ann.send(Server.replies.decline(offer_new_plot(admin, "Plot 2", ann)))
+    admin.send(Server.offers.withdraw(offer_new_plot(admin, "Plot 3", ann)))
+    _ = offer_new_plot(admin, "Plot 4", ann)
+    skip_days(8)
+    tick(ann, anything)
+    expect bo.send(Server.history.of_applicant(entry(ann).id)) fails e and e.kind is :not_found
+    admin.send(Server.roster.remove(entry(ann).id, "Moved away."))
+
+    tab = ann.open_tab("/")
+    tab.click("Show earlier")
+    expect tab.texts(css(".timeline p")) == [
+      "Taken off the list by the secretary: Moved away.",
+      "Changed ticks to: Any plot.",
+      "The offer of Plot 4 ran out. Place kept.",
+      "Offered Plot 4, to answer by March 8, 2027.",
+      "The offer of Plot 3 was withdrawn. Place kept.",
+      "Offered Plot 3, to answer by March 8, 2027.",
+      "Declined Plot 2. That's a first decline, so place kept.",
+      "Offered Plot 2, to answer by March 8, 2027.",
+      "Skipped for Plot 1, which didn't suit. Place kept.",
+      "Joined the list, for: Full sun.",
+    ]
+    expect tab.texts(css(".timeline small"))[2..4] == ["Mar 9, 2027", "Mar 1, 2027"]
+
+    // Cy was behind Bo, so Plot 1 never went past them.
+    expect cy.send(Server.history.mine()).size == 1
+  })
+}
+
+test "the secretary sees who has let offers run out" {
+  play(() => {
+    (admin, ann, _) = (signed_in("admin"), applied("ann"), applied("bo"))
+    ann.send(Server.replies.decline(offer_new_plot(admin, "Plot 1", ann)))
+    _ = offer_new_plot(admin, "Plot 2", ann)
+    skip_days(8)
+    tab = admin.open_tab("/list")
+    expect tab.texts(css("td .badge")) == ["Declined once", "Missed 1 offer"]
+    tab.click("ann")
+    expect tab.is_visible("The offer of Plot 2 ran out. Place kept.")
+  })
+}
