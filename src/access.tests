@@ -86,6 +86,7 @@ fn set_up_users(name: Str) -> Customer {
       "/_calls/people/*",
       "/_calls/desk/*",
       "/_calls/expiry/*",
+      "/_calls/minutes/*",
       "/_calls/offers/*",
       "/_calls/plots/*",
       "/_calls/roster/*",

@@ -9,6 +9,7 @@ import ./expiry
 import ./garden
 import ./history
 import ./holdings
+import ./minutes
 import ./offers
 import ./people
 import ./plots
@@ -33,6 +34,7 @@ pub fn add(edit router: backend.Router) {
   garden.add_routes(edit router)
   history.add_routes(edit router)
   holdings.add_routes(edit router)
+  minutes.add_routes(edit router)
   offers.add_routes(edit router)
   people.add_routes(edit router)
   plots.add_routes(edit router)

@@ -7,6 +7,7 @@ import ../../src/account
 import ./account_screen
 import ./applicant_screen
 import ./desk_screen
+import ./history_screen
 import ./layout { Layout }
 import ./list_screen
 import ./my_place_screen

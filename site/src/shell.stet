@@ -24,6 +24,7 @@ pub view Shell(children: view()) in Layout {
           <NavLink screen="offers" icon={icons.mail}>"Offers"</NavLink>
           <NavLink screen="list" icon={icons.list_ordered}>"Waiting list"</NavLink>
           <NavLink screen="plots" icon={icons.fence}>"Plots"</NavLink>
+          <NavLink screen="history" icon={icons.scroll_text}>"History"</NavLink>
         </nav>
       }
       <div class="row end"><AccountMenu name={@name} is_secretary={@is_secretary}/></div>

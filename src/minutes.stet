@@ -1,0 +1,40 @@
+// The whole garden's history, with names, for the secretary.
+import fields
+import text_search
+import extra/data_table { Query, ServerPage }
+import server/backend { Staff }
+import ./account
+import ./garden
+import ./history
+import ./records { Event }
+import ./roster
+import ./state { State }
+
+pub data Minute { key id: Text, at: Moment, applicant: Text, text: Text, done_by: Text }
+
+pub Minute is fields.Fields
+
+// Gives the newest first. Skips would swamp the rest, so they're only in each applicant's history.
+export query list(staff: Staff, db: State, query: Query) -> ServerPage<Minute> {
+  words = query.search_words()
+  var found = List<Minute>()
+  for row in db.events.all().reversed() {
+    event = row.value()
+    if event.what is :skipped(_) { continue }
+    minute = minute_of(db, staff, row.key(), event)
+    searched: Text = "{minute.applicant} {minute.text} {minute.done_by}"
+    if words.all(word => text_search.contains(searched, word)) { found.push(minute) }
+  }
+
+  query.page_of(found)
+}
+
+fn minute_of(db: State, staff: Staff, id: Str, event: Event) -> Minute {
+  Minute {
+    id,
+    at: event.at,
+    applicant: event.applicant_id.map(it => roster.name_of(db, staff, it)) else "",
+    text: history.describe(event),
+    done_by: account.name_of(db, event.by_id),
+  }
+}

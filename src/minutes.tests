@@ -1,0 +1,30 @@
+import test_tabs { css }
+import server/scenarios { wait }
+import ./account { signed_in }
+import ./applicants { applied, entry }
+import ./main { play }
+import ./offers { offering }
+import ./plots { add_plot, shady }
+import ./queue { only_sun }
+import ./roster { add_from_paper }
+
+test "the secretary reads and searches who did what, and a member can't" with scenarios, test_tabs {
+  play(() => {
+    (admin, ann) = (signed_in("admin"), applied("ann"))
+    _ = add_from_paper(admin, "Pearl", "2020-01-31", only_sun)
+    _ = admin.send(offering(add_plot(admin, "Plot 1", shady), entry(ann).id))
+    expect ann.send(Server.minutes.list(Query {})) fails e and e.kind is :forbidden
+
+    tab = admin.open_tab("/history")
+    expect tab.texts(css("td:nth-child(2)")) == ["ann", "", "Pearl", "ann"]
+    expect tab.texts(css("td:nth-child(3)")) == ["Admin", "Admin", "Admin", "ann"]
+    tab.type("Search", "pearl")
+    wait(2s)
+    expect tab.texts(css("td")) == [
+      "Added by the secretary, as waiting since January 31, 2020.",
+      "Pearl",
+      "Admin",
+      "Mar 1, 2027, 9:00 AM",
+    ]
+  })
+}
