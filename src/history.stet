@@ -4,9 +4,11 @@ import server/backend { Tx, User }
 import ../share/wording { long_date }
 import ./access
 import ./garden
+import ./post
 import ./records { Event, Happening }
 import ./state { State }
 
+// Saves an event, and mails anyone who should hear of it.
 pub fn record(
   edit db: State,
   edit tx: Tx,
@@ -14,13 +16,10 @@ pub fn record(
   applicant_id: Text? = none,
   plot_name: Str = "",
 ) {
-  db.events.insert(tx.new_id(), Event {
-    at: tx.now,
-    by_id: tx.user_id,
-    what,
-    applicant_id,
-    plot_name,
-  })
+  (id, event) =
+    (tx.new_id(), Event { at: tx.now, by_id: tx.user_id, what, applicant_id, plot_name })
+  post.announce(db, edit tx, id, event)
+  db.events.insert(id, event)
 }
 
 // This names no person, so it can be shown to the applicant as well as the secretary.
@@ -37,6 +36,7 @@ pub fn describe(event: Event) -> Text {
     :skipped(:unsuitable) => "Skipped for {plot}, which didn't suit. Place kept."
     :skipped(:has_another_offer) => "Skipped for {plot} while considering another. Place kept."
     :skipped(_) => "Not asked again about {plot}."
+    :reminded(_) => "Reminded about {plot}."
     :extended(reply_by) => "Given until {long_date(reply_by)} to answer about {plot}."
     :withdrawn => "The offer of {plot} was withdrawn. Place kept."
     :accepted => "Accepted {plot}."

@@ -2,6 +2,7 @@
 import calls { Seen }
 import time
 import server/backend { Staff, Tx }
+import ./expiry
 import ./garden
 import ./history
 import ./plots
@@ -39,6 +40,7 @@ export mutation make(
     plot: plot.details,
     reply_by,
     expires_at,
+    remind_at: expiry.reminder_time(tx.now, expires_at),
   })
 
   history.record(edit db, edit tx, :offered(reply_by), next.id, plot.details.name)
@@ -71,7 +73,8 @@ export mutation extend(_: Staff, edit db: State, edit tx: Tx, id: Text, reply_by
     fail calls.invalid("Choose a later day than they have now.", field: "reply_by")
   }
 
-  db.offers.put(id, Offer { ..offer, reply_by, expires_at })
+  remind_at = expiry.reminder_time(tx.now, expires_at)
+  db.offers.put(id, Offer { ..offer, reply_by, expires_at, remind_at })
   history.record(edit db, edit tx, :extended(reply_by), offer.applicant_id, offer.plot.name)
 }
 

@@ -82,6 +82,7 @@ pub data Offer {
   plot: PlotDetails,
   reply_by: time.Date,
   expires_at: Moment,
+  remind_at: Moment? = none,
   status: OfferStatus = :open,
 }
 
@@ -99,6 +100,7 @@ pub type Happening =
   | removed(Reason)
   | offered(reply_by: time.Date)
   | skipped(SkipReason)
+  | reminded(reply_by: time.Date)
   | extended(reply_by: time.Date)
   | withdrawn
   | accepted

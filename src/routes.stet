@@ -13,6 +13,7 @@ import ./minutes
 import ./offers
 import ./people
 import ./plots
+import ./post
 import ./replies
 import ./reset
 import ./roster
@@ -43,6 +44,8 @@ pub fn add(edit router: backend.Router) {
   roster.add_routes(edit router)
   backend.add_sign_out(edit router, database)
   router.background(() => expiry.expire_offers())
+  router.background(() => expiry.send_reminders())
+  router.background(() => post.deliver_letters())
   router.background(() => account_mail.send_codes(database))
   router.background(() => account_mail.send_links(database))
 }

@@ -43,7 +43,7 @@ pub ApplicantIndexes is store.Indexes<Text, Applicant> {
 }
 
 // These have only the offers that are open.
-pub data OfferIndexes { plot: store.Index<Text>, applicant: store.Index<Text>, expires: store.Due }
+pub data OfferIndexes { plot: store.Index<Text>, applicant: store.Index<Text>, expires: store.Due, reminds: store.Due }
 
 pub OfferIndexes is store.Indexes<Text, Offer> {
   fn add_keys(edit self, _id: Text, offer: Offer) {
@@ -51,6 +51,7 @@ pub OfferIndexes is store.Indexes<Text, Offer> {
     @plot.add_unique(offer.plot_id)
     @applicant.add_unique(offer.applicant_id)
     @expires.add(offer.expires_at)
+    @reminds.add(offer.remind_at)
   }
 }
 

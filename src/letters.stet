@@ -1,0 +1,47 @@
+// What the mail about an event says. Most events get none.
+import ../share/wording { long_date }
+import ./records { Event }
+
+pub data Letter { subject: Text, body: Text }
+
+pub fn to_applicant(event: Event) -> Letter? {
+  plot = event.plot_name
+  match event.what {
+    :offered(reply_by) => Letter {
+      subject: "You've been offered a plot",
+      body: "{plot} is yours if you want it. Please accept or decline by the end of {long_date(reply_by)}.",
+    }
+    :reminded(reply_by) => Letter {
+      subject: "Your offer runs out soon",
+      body: "You have until the end of {long_date(reply_by)} to accept or decline {plot}.",
+    }
+    :extended(reply_by) => Letter {
+      subject: "You have longer to reply",
+      body: "You now have until the end of {long_date(reply_by)} to accept or decline {plot}.",
+    }
+    :withdrawn => Letter {
+      subject: "Your offer has been withdrawn",
+      body: "The secretary has withdrawn the offer of {plot}. You've kept your place.",
+    }
+    :expired => Letter {
+      subject: "Your offer has run out",
+      body: "The reply date for {plot} has passed. You've kept your place.",
+    }
+    :removed(reason) => Letter {
+      subject: "You've been taken off the waiting list",
+      body: "The secretary gave this reason: {reason}",
+    }
+    else => none
+  }
+}
+
+pub fn to_secretaries(event: Event) -> Letter? {
+  plot = event.plot_name
+  match event.what {
+    :accepted => Letter { subject: "An offer was accepted", body: "{plot} has a new gardener." }
+    :declined | :sent_to_the_back => Letter { subject: "An offer was declined", body: "{plot} can be offered again." }
+    :expired => Letter { subject: "An offer has run out", body: "{plot} can be offered again." }
+    :plot_vacated => Letter { subject: "A plot was given up", body: "{plot} can now be offered." }
+    else => none
+  }
+}

@@ -1,0 +1,76 @@
+// Mails people about what has happened. Each letter is saved with its event, so it outlasts a
+// restart or an outage.
+import error
+import json { Json }
+import smtp
+import server/backend { Tx }
+import server/jobs
+import server/mail
+import ./access
+import ./letters
+import ./mail_settings { Mailer }
+import ./records { Event }
+import ./state { State, database }
+
+data Delivery { event_id: Text, account_id: Text, is_for_secretary: Bool }
+
+Delivery is Json { is_saved = true }
+
+data Outbox {}
+
+Outbox is jobs.Queue {
+  name = "letters"
+  Value = Delivery
+}
+
+pub fn announce(db: State, edit tx: Tx, event_id: Str, event: Event) {
+  if letters.to_applicant(event) is not none and account_of(db, event) is some(account_id) {
+    Outbox {}.add(edit tx, account_id, Delivery { event_id, account_id, is_for_secretary: false })
+  }
+
+  if letters.to_secretaries(event) is none { return }
+  for member in tx.members.list().items {
+    if not access.is_secretary(member.role) or member.id == event.by_id { continue }
+    Outbox {}.add(edit tx, member.id, Delivery {
+      event_id,
+      account_id: member.id,
+      is_for_secretary: true,
+    })
+  }
+}
+
+fn account_of(db: State, event: Event) -> Text? {
+  db.applicants.get(try event.applicant_id)?.account_id
+}
+
+// Runs until the server stops. If the settings are wrong, account_mail logs that, and letters wait.
+pub fn deliver_letters() {
+  mailer = mail_settings.mailer() catch _ { return }
+  site_url = mail_settings.site_url() catch _ { return }
+  Outbox {}.run_calls(database, :one_peer, job => deliver(mailer, site_url, job))
+}
+
+fn deliver(mailer: Mailer, site_url: Href, job: jobs.Job<Delivery>) {
+  member = database.members().get(job.value.account_id) else return
+  if member.disabled or member.invited { return }
+  address =
+    smtp.Address.parse_international(member.name) else fail jobs.give_up(error.other("bad address"))
+
+  event = database.state().events.get(job.value.event_id) else panic("events are never erased")
+  written = if job.value.is_for_secretary {
+    letters.to_secretaries(event)
+  } else {
+    letters.to_applicant(event)
+  }
+
+  letter = written else return
+  garden_name = database.state().settings.name
+  message = smtp.Mail {
+    sender: smtp.Mailbox { name: "", address: mailer.sender },
+    to: [smtp.Mailbox { name: "", address }],
+    subject: letter.subject,
+    text: "{letter.body}\n\n{garden_name}\n{site_url}\n",
+  }
+
+  jobs.require_sent(mail.try_send_smtp(mailer.relay, job.idempotency_key, message))
+}

@@ -1,0 +1,46 @@
+import server/scenarios { Checkpoint, checkpoint, kill, last_as_reply, set_peer, start, wait }
+import ./account { signed_in }
+import ./applicants { applied }
+import ./expiry { skip_days }
+import ./main { play }
+import ./offers { offer_new_plot }
+import ./replies
+
+with scenarios
+
+fn subjects(name: Str, since: Checkpoint) -> List<Text> {
+  sent = since.outgoing_calls("MAIL {name}@example.com")
+  List.filled_by(sent.size, i => Text(last_as_reply(sent[..i + 1]).header("subject")))
+}
+
+test "an offer is mailed, even through an outage and a restart" {
+  play(() => {
+    (admin, ann, _) = (signed_in("admin"), applied("ann"), applied("bo"))
+    set_peer("smtp", :down)
+    _ = offer_new_plot(admin, "Plot 1", ann)
+    kill()
+    since = checkpoint()
+    set_peer("smtp", :ok)
+    start([])
+    wait(2m)
+    expect subjects("ann", since) == ["You've been offered a plot"]
+    expect subjects(each("bo", "admin"), since).is_empty()
+    expect last_as_reply(since.outgoing_calls("MAIL")).contains("by the end of March 8, 2027")
+  })
+}
+
+test "someone who doesn't answer is reminded once, and the secretary hears how each offer ends" {
+  play(() => {
+    (admin, ann, bo) = (signed_in("admin"), applied("ann"), applied("bo"))
+    (_, bos) = (offer_new_plot(admin, "Plot 1", ann), offer_new_plot(admin, "Plot 2", bo))
+    wait(10s)
+    since = checkpoint()
+    bo.send(Server.replies.accept(bos))
+    skip_days(5)
+    expect subjects("ann", since).is_empty()
+    for _ in 0..3 { skip_days(1) }
+    expect subjects("ann", since) == ["Your offer runs out soon", "Your offer has run out"]
+    expect subjects("admin", since) == ["An offer was accepted", "An offer has run out"]
+    expect subjects("bo", since).is_empty()
+  })
+}
