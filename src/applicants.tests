@@ -119,6 +119,7 @@ test "an applicant sees their real position beside their overall one" with scena
     expect tab.is_visible("Of the 3 ahead of you overall, 2 wouldn't take a plot like this.")
     expect tab.texts(css(".stats dd"))[..5]
       == ["4th", "of 5 waiting", "3 days", "since Mar 1, 2027", "0 of 2"]
+    expect tab.count(css(".rival")) == 1 and tab.count(css(".bystander")) == 2
     expect tab.texts(css(".ticked strong")) == ["3rd", "2nd"]
   })
 }

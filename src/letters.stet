@@ -39,7 +39,10 @@ pub fn to_secretaries(event: Event) -> Letter? {
   plot = event.plot_name
   match event.what {
     :accepted => Letter { subject: "An offer was accepted", body: "{plot} has a new gardener." }
-    :declined | :sent_to_the_back => Letter { subject: "An offer was declined", body: "{plot} can be offered again." }
+    :declined | :sent_to_the_back => Letter {
+      subject: "An offer was declined",
+      body: "{plot} can be offered again.",
+    }
     :expired => Letter { subject: "An offer has run out", body: "{plot} can be offered again." }
     :plot_vacated => Letter { subject: "A plot was given up", body: "{plot} can now be offered." }
     else => none

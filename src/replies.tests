@@ -139,6 +139,7 @@ test "an expired offer can't be accepted from an old screen" with test_tabs {
     tab.set_network(:ok)
     expect becomes_true(30s, () => tab.has_text(css("body"), "This offer has run out"))
     expect admin.open_tab("/plots").texts(css("td"))[4..6] == ["", "On offer"]
+    expect admin.open_tab("/plots").is_visible("1 plot, 0 vacant, 1 on offer")
     expect admin.open_tab("/list").texts(css("td:last-child")) == ["Missed 1 offer", "Has an offer"]
   })
 }

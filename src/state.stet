@@ -42,8 +42,15 @@ pub ApplicantIndexes is store.Indexes<Text, Applicant> {
   }
 }
 
+pub data Reminder {}
+
 // These have only the offers that are open.
-pub data OfferIndexes { plot: store.Index<Text>, applicant: store.Index<Text>, expires: store.Due, reminds: store.Due }
+pub data OfferIndexes {
+  plot: store.Index<Text>,
+  applicant: store.Index<Text>,
+  expires: store.Due,
+  reminds: store.Due<Reminder>,
+}
 
 pub OfferIndexes is store.Indexes<Text, Offer> {
   fn add_keys(edit self, _id: Text, offer: Offer) {

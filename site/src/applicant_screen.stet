@@ -80,6 +80,7 @@ view LinkDialog(entry: Entry, accounts: [Person], on.close) {
   live options = accounts.map(it => Option { value: it.id, label: "{it.name} ({it.email})" })
 
   <dialog.Dialog aria-label="Link this entry" on.close={on.close()}>
+    // allow(unchecked-edit): The server refuses to replace a link.
     <form
       on.submit={
         await Server.roster.link(entry.id, form)

@@ -1,7 +1,7 @@
 .ticks { display: flex; flex-flow: row wrap; gap: 0.5rem }
 
 .ticks label {
-  padding: 0.6rem 0.8rem;
+  padding: 0.6rem clamp(0.45rem, 2vw, 0.8rem);
   border: 1px solid var(--border);
   border-radius: var(--radius);
   cursor: pointer;

@@ -1,3 +1,4 @@
+h3, p, .card > * { margin: 0 }
 h3 { font-family: var(--font-heading); font-size: 1.3rem }
 
 .candidate {
@@ -9,4 +10,5 @@ h3 { font-family: var(--font-heading); font-size: 1.3rem }
   overflow-wrap: anywhere;
 }
 
-.offer-form { align-items: end }
+.offer-form > button { align-self: end }
+details { border: 0 }

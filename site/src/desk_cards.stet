@@ -116,6 +116,7 @@ fn withdraw(offer: Awaited) {
 
 view ExtendDialog(offer: Awaited, on.close) {
   <dialog.Dialog aria-label="More time" on.close={on.close()}>
+    // allow(unchecked-edit): The server only takes a later day, so this can't undo another's.
     <form
       on.submit={
         await Server.offers.extend(offer.id, form)

@@ -44,7 +44,9 @@ view ListScreen() at "/list" in Shell {
   >
     view cell(row, field) {
       match field {
-        "person.name" => <a class="row-link" href="/list/{row.person.id}">{row.person.name}</a>
+        "person.name" => <a class="row-link" href="/list/{row.person.id}">
+          <strong>{row.person.name}</strong>
+        </a>
         "person.since" => "{locale.date(row.person.since)}"
         "notes" => <Badges person={row.person}/>
         else => "{@table.cell_text(row, field)}"

@@ -50,8 +50,12 @@ view PlotsScreen() at "/plots" in Shell {
   <header>
     <hgroup>
       <h1>"Plots"</h1>
-      vacant = @all_plots.count(plot => plot.holder is none)
-      <p>"{@all_plots.size.with_noun("plot", "plots")}, {vacant} vacant"</p>
+      vacant = @all_plots.count(plot => plot.holder is none and not plot.is_on_offer)
+      on_offer = @all_plots.count(plot => plot.is_on_offer)
+      <p>
+        "{@all_plots.size.with_noun("plot", "plots")}, {vacant} vacant"
+        if on_offer > 0 { ", {on_offer} on offer" }
+      </p>
     </hgroup>
     <button class="primary" on.click={@is_adding = true}>
       <Icon name={icons.plus}/>"Add a plot"

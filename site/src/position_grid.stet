@@ -4,7 +4,7 @@ import ../../share/wording { ordinal }
 import ../../src/applicants { Prospect }
 import ./plot_picture { PlotPicture }
 
-pub view PositionGrid(prospects: [Prospect], wishes: Wishes?) {
+pub view PositionGrid(prospects: [Prospect], wishes: read Wishes?) {
   <div class="grids">
     for beds in Beds.all {
       <table>

@@ -1,4 +1,5 @@
 // Where an applicant stands. They and the secretary see the same figures.
+import icons { Icon }
 import locale
 import time
 import ../../share/wording { ordinal, wait_between }
@@ -21,6 +22,7 @@ pub view Headline(entry: Entry) {
         <h1>"You're {ordinal(best.position)} in line"</h1>
         <p class="lead">{best.kind.label()}</p>
         if best.position < entry.position {
+          <Crowd rivals={best.position - 1} bystanders={entry.position - best.position}/>
           <p>
             "Of the {entry.position - 1} ahead of you overall, {entry.position - best.position} wouldn't take a plot like this."
           </p>
@@ -34,6 +36,21 @@ pub view Headline(entry: Entry) {
         </p>
       </div>
     }
+  </div>
+}
+
+// Beyond this, the figures would fill a phone's screen.
+const largest_crowd = 60
+
+// A figure for each person who is ahead. Those who wouldn't take the plot are faint.
+view Crowd(rivals: Int, bystanders: Int) {
+  if rivals + bystanders > largest_crowd { return }
+  <div class="crowd" aria-hidden="true">
+    for _ in 0..rivals { <span class="rival"><Icon name={icons.user_round}/></span> }
+    for _ in 0..bystanders {
+      <span class="bystander"><Icon name={icons.user_round}/></span>
+    }
+    <span class="you">"You"</span>
   </div>
 }
 

@@ -8,6 +8,8 @@ li {
   overflow-wrap: anywhere;
 }
 
+p { margin: 0 }
+small { color: var(--muted-foreground) }
 li:last-child { border-color: transparent }
 
 li::before {

@@ -11,8 +11,8 @@
 }
 
 .welcome > .stack { gap: 1.5rem; --picture-width: 6rem }
-h1 { font-size: clamp(2rem, 5vw, 3rem); line-height: 1.1 }
+h1 { margin: 0; font-size: clamp(2rem, 5vw, 3rem); line-height: 1.1 }
 
-.how-it-works { display: grid; gap: 0.9rem; margin: 0; padding: 0; list-style: none }
+.how-it-works { display: grid; gap: 0.9rem; margin: 0 0 1.25rem; padding: 0; list-style: none }
 .how-it-works li { display: flex; gap: 0.75rem }
 .how-it-works :global(svg) { flex: none; width: 1.3rem; height: 1.3rem; color: var(--primary-text) }
