@@ -13,6 +13,7 @@ export mutation accept(user: User, edit db: State, edit tx: Tx, id: Text) {
   (offer, applicant) = access.offer_to_answer(db, user, id)
   offers.check_is_live(offer, tx.now)
   plot = db.plots.get(offer.plot_id) else panic("a plot that's on offer can't be deleted")
+  if plot.holder is not none { panic("a plot that's on offer is vacant") }
   name = access.contact(db, user.id, user.role, offer.applicant_id).name
   holder = Holder { name, account_id: applicant.account_id }
 

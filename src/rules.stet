@@ -140,6 +140,6 @@ pub fn plots_go_by_offer(before: State, after: State) -> Bool {
 
 pub fn offered_plots_are_fixed(before: State, after: State) -> Bool {
   after.plots.all_changes(before.plots, (id, was, now) => {
-    not before.is_on_offer(id) or now?.details == was?.details
+    was is none or not before.is_on_offer(id) or now?.details == was?.details
   })
 }

@@ -100,14 +100,27 @@ pub fn State.has_offer(self, applicant_id: Str) -> Bool {
   @offers.count_by(it => it.applicant, applicant_id) > 0
 }
 
-// The applicants who can't be offered this plot just now, even if it suits them.
-fn State.left_out_of(self, plot: Plot) -> List<Text> {
-  open = @offers.all().values().filter(offer => offer.status is :open)
-  open.map(offer => copy offer.applicant_id) + plot.declined_by + plot.missed_by
+spec fn could_have(db: State, plot: Plot, applicant: Applicant) -> Bool {
+  plot.details.kind.suits(applicant.wishes)
+    and not plot.declined_by.has(applicant.id)
+    and not plot.missed_by.has(applicant.id)
+    and not db.has_offer(applicant.id)
 }
 
 pub fn State.next_for(self, plot: Plot) -> Applicant? {
-  queue.next_for(@line(), plot.details.kind, @left_out_of(plot))
+  claim if result is some(next) { next.status is :waiting and could_have(self, plot, next) }
+
+  // Nobody who could have the plot is passed over.
+  claim every id: Text {
+    if @applicants.row(id) is some(other)
+        and other.status is :waiting
+        and could_have(self, plot, other) {
+      result is some(next) and not queue.is_ahead(other.standing.place, next.standing.place)
+    }
+  }
+
+  free = @line().filter(applicant => not @has_offer(applicant.id))
+  queue.next_for(free, plot.details.kind, plot.declined_by + plot.missed_by)
 }
 
 pub const database = saved_state.Database<State>.new()
@@ -117,8 +130,7 @@ pub const store_options: saved_state.Options = saved_state.Options {
   members: members.Options {
     token_transport: :cookie,
     names: :confirmed_emails,
-    // So that an admin who leaves can be removed by another. Any admin can then demote or disable
-    // the rest, so say that in your README.
+    // This lets an admin who leaves be removed by another.
     top_role: Role.admin.rank(),
   },
 }
@@ -128,75 +140,102 @@ pub State is saved_state.Stored {
   keeps_jobs = true
   staff_role = Role.secretary.rank()  // The lowest rank for an export that takes `Staff`.
 
-  // This runs after every change, whichever mutation, job or sign-up made it. If a rule is broken,
-  // nothing is saved. To add a rule, copy one of these, and test it in state.tests.
+  // These are checked after every change, and proved for every mutation and job, including any
+  // that's added later. state.tests breaks each on purpose.
   fn rules(before: State, after: State, edit tx: saved_state.Tx) {
     // A new table won't compile until it's listed here. Give it a rule, or write `name: _`.
     State { settings, names, plots: _, applicants: _, contacts: _, offers: _, events } = after
     is_secretary = access.is_secretary(tx.role)
 
-    only_own_name = names.all_changes(before.names, (member_id, _, _) => member_id == tx.user_id)
-    tx.guard_rule("only a secretary sets someone else's name", only_own_name or is_secretary)
-
-    tx.guard_rule(
-      "only a secretary changes the settings",
-      settings == before.settings or is_secretary,
-    )
-
-    tx.guard_rule(
-      "only a secretary records plots",
-      rules.only_secretaries_record_plots(before, after, tx),
-    )
-
-    tx.guard_rule(
-      "members join as themselves, at the back",
-      rules.newcomers_go_last(before, after, tx),
-    )
-    tx.guard_rule(
-      "an entry and its ticks are its owner's",
-      rules.entries_are_their_owners(before, after, tx),
-    )
-
-    tx.guard_rule(
+    fair_turns = tx.keeps_rule(
       "a secretary offers a vacant plot to whoever is next for it",
       rules.offers_go_to_the_next(before, after, tx),
     )
-    tx.guard_rule(
-      "a plot doesn't change while it's on offer",
-      rules.offered_plots_are_fixed(before, after),
-    )
-    tx.guard_rule(
+    proved require fair_turns
+
+    proper_endings = tx.keeps_rule(
       "an offer ends once, in time, and at the right person's word",
       rules.offers_end_properly(before, after, tx),
     )
-    tx.guard_rule(
+    proved require proper_endings
+
+    places_kept = tx.keeps_rule(
       "nothing but declining an offer changes a place",
       rules.only_declining_costs(before, after),
     )
-    tx.guard_rule(
+    proved require places_kept
+
+    declines_counted = tx.keeps_rule(
       "a first decline is noted, and a second means the back",
       rules.declines_are_counted(before, after),
     )
-    tx.guard_rule(
+    proved require declines_counted
+
+    plot_given = tx.keeps_rule(
       "whoever accepts gets the plot and leaves the list",
       rules.accepting_gives_the_plot(before, after),
     )
-    tx.guard_rule(
+    proved require plot_given
+
+    no_favors = tx.keeps_rule(
       "a plot only gets a new gardener by an accepted offer",
       rules.plots_go_by_offer(before, after),
     )
-    tx.guard_rule("the history is never rewritten", events.all_old_rows(before.events, _ => false))
+    proved require no_favors
+
+    plots_fixed = tx.keeps_rule(
+      "a plot doesn't change while it's on offer",
+      rules.offered_plots_are_fixed(before, after),
+    )
+    proved require plots_fixed
+
+    plots_guarded = tx.keeps_rule(
+      "only a secretary records plots",
+      rules.only_secretaries_record_plots(before, after, tx),
+    )
+    proved require plots_guarded
+
+    no_jumping = tx.keeps_rule(
+      "members join as themselves, at the back",
+      rules.newcomers_go_last(before, after, tx),
+    )
+    proved require no_jumping
+
+    entries_guarded = tx.keeps_rule(
+      "an entry and its ticks are its owner's",
+      rules.entries_are_their_owners(before, after, tx),
+    )
+    proved require entries_guarded
+
+    history_fixed = tx.keeps_rule(
+      "the history is never rewritten",
+      events.all_old_rows(before.events, _ => false),
+    )
+    proved require history_fixed
+
+    settings_guarded = tx.keeps_rule(
+      "only a secretary changes the settings",
+      settings == before.settings or is_secretary,
+    )
+    proved require settings_guarded
+
+    // This one is only checked.
+    only_own_name = names.all_changes(before.names, (member_id, _, _) => member_id == tx.user_id)
+    tx.guard_rule("only a secretary sets someone else's name", only_own_name or is_secretary)
   }
 
   // These are also tested on all the rows when a new release starts.
   fn invariants(before: State, after: State, edit checks: saved_state.Checks) {
-    checks.guard_rule(
+    one_offer = checks.keeps_rule(
       "a plot has only one live offer, and so does a person",
       rules.one_offer_each(before, after),
     )
-    checks.guard_rule(
+    proved require one_offer
+
+    one_entry = checks.keeps_rule(
       "an account is on the list only once",
       rules.accounts_wait_once(before, after),
     )
+    proved require one_entry
   }
 }
