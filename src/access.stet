@@ -10,7 +10,11 @@ import ./state { State }
 // A stranger is told the same whether or not the row exists.
 const unknown = "That can't be found on the waiting list."
 
-pub fn is_secretary(rank: Int) -> Bool { rank >= Role.secretary.rank() }
+pub fn is_secretary(rank: Int) -> Bool {
+  claim result == (rank > Role.member.rank())
+
+  rank >= Role.secretary.rank()
+}
 
 // Whether this account may change the applicant's ticks and answer their offers.
 pub fn speaks_for(account_id: Str, rank: Int, applicant: Applicant) -> Bool {

@@ -47,6 +47,14 @@ pub fn next_for(line: [Applicant], kind: Kind, left_out: [Text]) -> Applicant? {
     .min_by(applicant => (applicant.standing.place.since, applicant.standing.place.ticket))
 }
 
+// Being shown as first for a kind of plot means being offered the next one, or sharing a place with
+// whoever is. `place_on` never gives out a place that's taken.
+pub proof fn first_means_next(line: [Applicant], me: Applicant, kind: Kind) {
+  require line.has(me) and kind.suits(me.wishes)
+  require position_for(line, me.standing.place, kind) == 1
+  claim next_for(line, kind, []) is some(next) and next.standing.place == me.standing.place
+}
+
 // The place for someone who has waited since that day. It follows any others of the same day.
 pub fn place_on(line: [Applicant], since: time.Date) -> Place {
   claim result.since == since

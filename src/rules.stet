@@ -35,6 +35,7 @@ pub fn entries_are_their_owners(before: State, after: State, tx: Tx) -> Bool {
     is_theirs = access.speaks_for(tx.user_id, tx.role, was)
     (is_theirs or (access.is_secretary(tx.role) and now.wishes == was.wishes))
       and (was.account_id is none or now.account_id == was.account_id)
+      and (was.status is :waiting or now.status is not :waiting)
   })
 }
 

@@ -100,6 +100,17 @@ pub fn State.has_offer(self, applicant_id: Str) -> Bool {
   @offers.count_by(it => it.applicant, applicant_id) > 0
 }
 
+// The rules rely on the offers' indexes, so this ties those to the rows.
+pub proof fn indexes_have_the_open_offers(db: State, key: Text) {
+  claim db.is_on_offer(key) == any id: Text {
+    db.offers.row(id) is some(offer) and offer.status is :open and offer.plot_id == key
+  }
+
+  claim db.has_offer(key) == any id: Text {
+    db.offers.row(id) is some(offer) and offer.status is :open and offer.applicant_id == key
+  }
+}
+
 spec fn could_have(db: State, plot: Plot, applicant: Applicant) -> Bool {
   plot.details.kind.suits(applicant.wishes)
     and not plot.declined_by.has(applicant.id)

@@ -224,3 +224,11 @@ test "the history is never rewritten" {
 
   expect verdict(before, "sec", db => db.events.remove("1")) == "the history is never rewritten"
 }
+
+test "someone who has left can't step back into their old place" {
+  var before = small_garden()
+  edit_applicant(edit before, "ann", row => { row.status = :left })
+  expect verdict(before, "ann", db => edit_applicant(edit db, "ann", row => {
+    row.status = :waiting
+  })).contains("an entry")
+}
