@@ -10,7 +10,14 @@ import ./records { Event }
 import ./roster
 import ./state { State }
 
-pub data Minute { key id: Text, at: Moment, applicant: Text, text: Text, done_by: Text }
+pub data Minute {
+  key id: Text,
+  at: Moment,
+  applicant_id: Text?,
+  applicant: Text,
+  text: Text,
+  done_by: Text,
+}
 
 pub Minute is fields.Fields
 
@@ -33,6 +40,7 @@ fn minute_of(db: State, staff: Staff, id: Str, event: Event) -> Minute {
   Minute {
     id,
     at: event.at,
+    applicant_id: event.applicant_id,
     applicant: event.applicant_id.map(it => roster.name_of(db, staff, it)) else "",
     text: history.describe(event),
     done_by: account.name_of(db, event.by_id),

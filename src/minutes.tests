@@ -3,9 +3,10 @@ import server/scenarios { wait }
 import ./account { signed_in }
 import ./applicants { applied, entry }
 import ./main { play }
-import ./offers { offering }
+import ./offers { offer_new_plot, offering }
 import ./plots { add_plot, shady }
 import ./queue { only_sun }
+import ./replies
 import ./roster { add_from_paper }
 
 test "the secretary reads and searches who did what, and a member can't" with scenarios, test_tabs {
@@ -26,5 +27,15 @@ test "the secretary reads and searches who did what, and a member can't" with sc
       "Admin",
       "Mar 1, 2027, 9:00 AM",
     ]
+  })
+}
+
+test "the history leads to the details of someone who now has a plot" with scenarios, test_tabs {
+  play(() => {
+    (admin, ann) = (signed_in("admin"), applied("ann"))
+    ann.send(Server.replies.accept(offer_new_plot(admin, "Plot 1", ann)))
+    tab = admin.open_tab("/history?search=accepted")
+    tab.click(css("td a"))
+    expect tab.is_visible("Got a plot") and tab.is_visible("ann@example.com")
   })
 }

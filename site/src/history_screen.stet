@@ -34,10 +34,10 @@ view HistoryScreen(
   </hgroup>
   <DataTable table={@table} label="History" empty="Nothing has happened yet.">
     view cell(minute, field) {
-      if field == "at" {
-        "{locale.date_time(minute.at)}"
-      } else {
-        "{@table.cell_text(minute, field)}"
+      match (field, minute.applicant_id) {
+        ("at", _) => "{locale.date_time(minute.at)}"
+        ("applicant", some(id)) => <a href="/list/{id}">{minute.applicant}</a>
+        else => "{@table.cell_text(minute, field)}"
       }
     }
   </DataTable>
