@@ -50,6 +50,14 @@ pub fn deliver_letters() {
   Outbox {}.run_calls(database, :one_peer, job => deliver(mailer, site_url, job))
 }
 
+// A letter that has been held up mustn't ask for a reply to an offer that has ended.
+fn is_overtaken(db: State, event: Event) -> Bool {
+  if event.what is not :offered(_) | :reminded(_) | :extended(_) { return false }
+  applicant_id = event.applicant_id else return false
+  (_, offer) = db.offers.find(it => it.applicant, applicant_id) else return true
+  offer.plot.name != event.plot_name
+}
+
 fn deliver(mailer: Mailer, site_url: Href, job: jobs.Job<Delivery>) {
   member = database.members().get(job.value.account_id) else return
   if member.disabled or member.invited { return }
@@ -57,6 +65,7 @@ fn deliver(mailer: Mailer, site_url: Href, job: jobs.Job<Delivery>) {
     smtp.Address.parse_international(member.name) else fail jobs.give_up(error.other("bad address"))
 
   event = database.state().events.get(job.value.event_id) else panic("events are never erased")
+  if is_overtaken(database.state(), event) { return }
   written = if job.value.is_for_secretary {
     letters.to_secretaries(event)
   } else {

@@ -44,3 +44,15 @@ test "someone who doesn't answer is reminded once, and the secretary hears how e
     expect subjects("bo", since).is_empty()
   })
 }
+
+test "an offer that's withdrawn during an outage isn't mailed afterward" {
+  play(() => {
+    (admin, ann) = (signed_in("admin"), applied("ann"))
+    set_peer("smtp", :down)
+    admin.send(Server.offers.withdraw(offer_new_plot(admin, "Plot 1", ann)))
+    since = checkpoint()
+    set_peer("smtp", :ok)
+    wait(2m)
+    expect subjects("ann", since) == ["Your offer has been withdrawn"]
+  })
+}
