@@ -8,10 +8,10 @@
 ## Rules that must always hold
 Offers
 1. A plot has only one live offer, and so does a person.
-2. Only a vacant plot is offered, and only to the longest-waiting person it suits. That leaves out anyone who is considering another plot, or who has declined or missed this one since it fell vacant.
+2. Only a vacant plot is offered, and only to the longest-waiting person it suits. That leaves out anyone who is considering another plot, or who has declined or missed this one since it was last accepted.
 3. Nobody can accept or decline an offer after its reply date, whatever their screen shows.
 4. An offer never runs out early, and one that has ended never changes.
-5. A plot's size, sun and beds don't change while it's on offer.
+5. A plot can't be edited or deleted while it's on offer.
 6. Whoever accepts gets the plot and leaves the list. A vacant plot goes to nobody else, except back to the person who gave it up.
 
 Places
@@ -32,3 +32,14 @@ Who may see and do what
 - A plot suits me if I ticked its size, its sun and its kind of beds.
 - An offer that suited me when it was made counts if I decline it, even if I've changed my ticks since.
 - I can reply until the end of the reply date, in the garden's time zone.
+- A reply date is from tomorrow to 90 days ahead. The secretary can put it back while the offer is live, but never bring it forward.
+- The secretary can go back to those who missed a plot, but not to those who declined it.
+- I can't leave the list, or be taken off it, while I have an offer. If I come back, I start at the back.
+- My position for a kind counts everyone ahead of me who ticked it, even if they have an offer. My "best chance" is among the kinds that the garden has.
+- People who have waited since the same day go in the order that they were entered.
+- I can't join the list while I have a plot that I got through my account.
+- A paper entry can be linked once, to an account that has no entry or plot. A secretary can't link one to their own.
+- Disabling an account doesn't take its entry off the list.
+- I'm mailed when my offer is made, extended or withdrawn or runs out, and if I'm taken off the list. I'm reminded two days before the reply date, unless I've only just been told it.
+- Secretaries are mailed when someone else answers an offer or gives up a plot, and when an offer runs out.
+- An entry's details and history are kept after it leaves the list.
