@@ -83,3 +83,33 @@ test "a new garden's desk says how to begin, and a member can't open it" {
     expect applied("ann").send(Server.desk.overview()) fails e and e.kind is :forbidden
   })
 }
+
+test "the usual reply date follows the settings" {
+  play(() => {
+    (admin, _) = (signed_in("admin"), applied("ann"))
+    for name in ["Plot 1", "Plot 2", "Plot 3"] { _ = add_plot(admin, name, sunny) }
+    tab = admin.open_tab("/settings")
+    tab.type("Days usually given to reply", "5")
+    for label in ["Save", "Offers", "Offer Plot 2 to ann"] { tab.click(label) }
+    expect tab.is_visible("5 days left") and tab.texts(css(".stats dd")) == ["2", "1", "1", "3"]
+    expect tab.count(css(".alert", text: "There's nobody to offer it to just now.")) == 2
+  })
+}
+
+test "the secretary is told what each decline that they record will cost" {
+  play(() => {
+    admin = signed_in("admin")
+    pearl_id = add_from_paper(admin, "Pearl", "2020-01-01")
+    tab = admin.open_tab("/")
+    for (plot, cost) in [("Plot 1", "A first decline keeps"), ("Plot 2", "This is a second")] {
+      _ = admin.send(offering(add_plot(admin, plot, sunny), pearl_id))
+      wait(2s)
+      tab.click("Decline")
+      expect tab.has_text(css("dialog"), cost)
+      tab.click("Yes, decline")
+    }
+
+    tab.visit("/list/{pearl_id}")
+    expect tab.is_visible("Declined Plot 2. That's a second decline, so moved to the back.")
+  })
+}
