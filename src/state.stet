@@ -100,8 +100,12 @@ pub fn State.has_offer(self, applicant_id: Str) -> Bool {
   @offers.count_by(it => it.applicant, applicant_id) > 0
 }
 
-// The rules rely on the offers' indexes, so this ties those to the rows.
-pub proof fn indexes_have_the_open_offers(db: State, key: Text) {
+// The rules rely on the indexes, so this ties those to the rows.
+pub proof fn indexes_match_the_rows(db: State, key: Text) {
+  claim db.is_waiting(key) == any id: Text {
+    db.applicants.row(id) is some(row) and row.status is :waiting and row.account_id == key
+  }
+
   claim db.is_on_offer(key) == any id: Text {
     db.offers.row(id) is some(offer) and offer.status is :open and offer.plot_id == key
   }
