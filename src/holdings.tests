@@ -22,6 +22,7 @@ fn gardener() -> (TestClient, Text) {
 test "a gardener gives up their plot, and the desk names who is next" with scenarios, test_tabs {
   play(() => {
     ((ann, plot), bo) = (gardener(), applied("bo"))
+    expect bo.send(Server.holdings.mine()) is none
     expect bo.send(Server.holdings.give_up(plot)) fails e and e.kind is :not_found
     tab = ann.open_tab("/")
     expect tab.is_visible("Plot 1 is yours")
