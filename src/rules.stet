@@ -144,3 +144,42 @@ pub fn offered_plots_are_fixed(before: State, after: State) -> Bool {
     was is none or not before.is_on_offer(id) or now?.details == was?.details
   })
 }
+
+// The offer that the plot was on before the change, as it is afterward.
+fn fate_of_offer(before: State, after: State, plot_id: Str) -> Offer? {
+  (offer_id, _) = try before.offers.find(it => it.plot, plot_id)
+  after.offers.get(offer_id)
+}
+
+pub fn notes_follow_offers(before: State, after: State, tx: Tx) -> Bool {
+  after.plots.all_changes(before.plots, (id, old_row, new_row) => {
+    now = new_row else return true
+    is_blank = now.declined_by.is_empty() and now.missed_by.is_empty()
+    was = old_row else return is_blank
+    same_declines = now.declined_by == was.declined_by
+    same_misses = now.missed_by == was.missed_by
+    is_reopened = now.missed_by.is_empty() and access.is_secretary(tx.role)
+    offer = fate_of_offer(before, after, id) else {
+      return same_declines and (same_misses or is_reopened)
+    }
+
+    match offer.status {
+      :accepted => is_blank
+      :declined => same_misses and now.declined_by == was.declined_by + [offer.applicant_id]
+      :expired => same_declines and now.missed_by == was.missed_by + [offer.applicant_id]
+      :open | :withdrawn => same_declines and same_misses
+    }
+  })
+}
+
+pub fn declines_and_misses_are_noted(before: State, after: State) -> Bool {
+  after.offers.all_changes(before.offers, (_, _, new_row) => {
+    offer = new_row else return true
+    plot = after.plots.get(offer.plot_id) else return true
+    match offer.status {
+      :declined => plot.declined_by.has(offer.applicant_id)
+      :expired => plot.missed_by.has(offer.applicant_id)
+      :open | :accepted | :withdrawn => true
+    }
+  })
+}

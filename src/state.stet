@@ -210,6 +210,18 @@ pub State is saved_state.Stored {
     )
     proved require plots_guarded
 
+    true_notes = tx.keeps_rule(
+      "a plot notes just those who have declined or missed it",
+      rules.notes_follow_offers(before, after, tx),
+    )
+    proved require true_notes
+
+    full_notes = tx.keeps_rule(
+      "each decline and miss is noted on its plot",
+      rules.declines_and_misses_are_noted(before, after),
+    )
+    proved require full_notes
+
     no_jumping = tx.keeps_rule(
       "members join as themselves, at the back",
       rules.newcomers_go_last(before, after, tx),

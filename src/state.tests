@@ -34,6 +34,10 @@ fn edit_applicant(edit db: State, id: Str, make_edit: fn(edit Applicant)) {
   expect db.applicants.update(id, make_edit)
 }
 
+fn edit_plot(edit db: State, id: Str, make_edit: fn(edit Plot)) {
+  expect db.plots.update(id, make_edit)
+}
+
 test "only a secretary sets someone else's name" {
   expect verdict(small_garden(), each("ann", "sec"), db => db.names.put("ann", "Ann")) == "ok"
   expect verdict(small_garden(), "bo", db => db.names.put("ann", "Ann")).contains("else's name")
@@ -133,6 +137,7 @@ fn end_offer(edit db: State, status: records.OfferStatus) {
 
 fn decline(edit db: State, standing: records.Standing) {
   end_offer(edit db, :declined)
+  edit_plot(edit db, "1", plot => plot.declined_by.push("ann"))
   edit_applicant(edit db, "ann", row => { row.standing = standing })
 }
 
@@ -231,4 +236,88 @@ test "someone who has left can't step back into their old place" {
   expect verdict(before, "ann", db => edit_applicant(edit db, "ann", row => {
     row.status = :waiting
   })).contains("an entry")
+}
+
+// ## Who has declined or missed a plot
+
+fn set_notes(edit db: State, declined_by: List<Text>, missed_by: List<Text>) {
+  edit_plot(edit db, "1", plot => { plot = Plot { ..plot, declined_by, missed_by } })
+}
+
+// Bo has declined plot 1, and Cy has missed it.
+fn with_notes(take garden: State) -> State {
+  set_notes(edit garden, ["bo"], ["cy"])
+  garden
+}
+
+const false_note = "a plot notes just those who have declined or missed it"
+
+test "nobody is noted on a plot without declining or missing it" {
+  (declined_by, missed_by): (List<Text>, List<Text>) = each((["ann"], []), ([], ["ann"]))
+  for before in [small_garden(), with_offer()] {
+    expect verdict(before, "sec", db => set_notes(edit db, declined_by, missed_by)) == false_note
+  }
+
+  expect verdict(with_offer(), "sec", db => {
+    end_offer(edit db, :withdrawn)
+    set_notes(edit db, declined_by, missed_by)
+  }) == false_note
+
+  new_plot = Plot { details: offer("3", "ann").plot, declined_by, missed_by }
+  expect verdict(small_garden(), "sec", db => db.plots.put("3", new_plot)) == false_note
+}
+
+fn verdict_on_decline(declined_by: List<Text>, missed_by: List<Text>) -> Text {
+  verdict(with_notes(with_offer()), "ann", db => {
+    decline(edit db, standing("2020-01-01", has_declined: true))
+    set_notes(edit db, declined_by, missed_by)
+  })
+}
+
+test verdict_on_decline {
+  ["bo", "ann"], ["cy"]       => "ok"
+  ["bo"], ["cy"]              => "each decline and miss is noted on its plot"
+  ["ann"], ["cy"]             => false_note
+  ["bo", "ann", "di"], ["cy"] => false_note
+  ["bo", "ann"], []           => false_note
+  ["bo"], ["cy", "ann"]       => false_note
+}
+
+fn verdict_on_miss(declined_by: List<Text>, missed_by: List<Text>) -> Text {
+  verdict(with_notes(with_offer()), "", deadline, db => {
+    end_offer(edit db, :expired)
+    set_notes(edit db, declined_by, missed_by)
+  })
+}
+
+test verdict_on_miss {
+  ["bo"], ["cy", "ann"] => "ok"
+  ["bo"], ["cy"]        => "each decline and miss is noted on its plot"
+  ["bo"], ["ann"]       => false_note
+  [], ["cy", "ann"]     => false_note
+  ["bo", "ann"], ["cy"] => false_note
+}
+
+test "a secretary can reopen a plot to all who missed it, but never to someone who declined it" {
+  before = with_notes(small_garden())
+  expect verdict(before, "sec", db => set_notes(edit db, ["bo"], [])) == "ok"
+  expect verdict(before, each("cy", ""), db => set_notes(edit db, ["bo"], [])) == false_note
+  expect verdict(before, "sec", db => set_notes(edit db, [], ["cy"])) == false_note
+  expect verdict(before, "sec", db => set_notes(edit db, [], [])) == false_note
+}
+
+fn accept(edit db: State) {
+  end_offer(edit db, :accepted)
+  holder = records.Holder { name: "Ann", account_id: "ann" }
+  db.plots.put("1", Plot { details: offer("1", "ann").plot, holder })
+  edit_applicant(edit db, "ann", row => { row.status = :placed })
+}
+
+test "accepting a plot wipes its notes" {
+  before = with_notes(with_offer())
+  expect verdict(before, "ann", db => accept(edit db)) == "ok"
+  expect verdict(before, "ann", db => {
+    accept(edit db)
+    set_notes(edit db, ["bo"], ["cy"])
+  }) == false_note
 }
