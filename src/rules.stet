@@ -130,12 +130,22 @@ pub fn only_secretaries_record_plots(before: State, after: State, tx: Tx) -> Boo
   })
 }
 
-pub fn plots_go_by_offer(before: State, after: State) -> Bool {
+pub fn plots_go_by_offer(before: State, after: State, tx: Tx) -> Bool {
   after.plots.all_changes(before.plots, (id, old_row, new_row) => {
     (some(was), some(now)) = (old_row, new_row) else return true
     if now.holder is none or now.holder == was.holder { return true }
-    (offer_id, _) = before.offers.find(it => it.plot, id) else return now.holder == was.last_holder
-    after.offers.get(offer_id)?.status == :accepted
+    if was.holder is not none { return false }
+    if fate_of_offer(before, after, id) is some(offer) { return offer.status is :accepted }
+    now.holder == was.last_holder and access.is_secretary(tx.role)
+  })
+}
+
+pub fn last_holder_gave_it_up(before: State, after: State) -> Bool {
+  after.plots.all_changes(before.plots, (_, old_row, new_row) => {
+    now = new_row else return true
+    was = old_row else return now.last_holder is none
+    if now.holder == was.holder { return now.last_holder == was.last_holder }
+    if now.holder is none { now.last_holder == was.holder } else { now.last_holder is none }
   })
 }
 

@@ -194,7 +194,7 @@ pub State is saved_state.Stored {
 
     no_favors = tx.keeps_rule(
       "a plot only gets a new gardener by an accepted offer",
-      rules.plots_go_by_offer(before, after),
+      rules.plots_go_by_offer(before, after, tx),
     )
     proved require no_favors
 
@@ -209,6 +209,12 @@ pub State is saved_state.Stored {
       rules.only_secretaries_record_plots(before, after, tx),
     )
     proved require plots_guarded
+
+    true_last_holder = tx.keeps_rule(
+      "a plot's last gardener is whoever gave it up",
+      rules.last_holder_gave_it_up(before, after),
+    )
+    proved require true_last_holder
 
     true_notes = tx.keeps_rule(
       "a plot notes just those who have declined or missed it",

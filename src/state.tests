@@ -321,3 +321,46 @@ test "accepting a plot wipes its notes" {
     set_notes(edit db, ["bo"], ["cy"])
   }) == false_note
 }
+
+// ## Giving a plot back
+
+const olive = records.Holder { name: "Olive", account_id: "olive" }
+const friend = records.Holder { name: "A friend" }
+
+// Olive gardens plot 1, and has given up plot 2.
+fn with_olive() -> State {
+  var garden = small_garden()
+  edit_plot(edit garden, "1", plot => { plot.holder = olive })
+  edit_plot(edit garden, "2", plot => { plot.last_holder = olive })
+  garden
+}
+
+fn verdict_on_holders(
+  user_id: Str,
+  plot_id: Str,
+  holder: records.Holder?,
+  last_holder: records.Holder?,
+) -> Text {
+  details = records.PlotDetails { name: plot_id, kind: sunny }
+  verdict(with_olive(), user_id, db => db.plots.put(plot_id, Plot { details, holder, last_holder }))
+}
+
+test "a plot's last gardener is whoever gave it up" {
+  expect verdict_on_holders("sec", "1", none, olive) == "ok"
+  refusals = [
+    verdict_on_holders("sec", "1", none, friend),
+    verdict_on_holders("sec", "1", none, none),
+    verdict_on_holders("sec", "1", olive, friend),
+    verdict_on_holders("sec", "2", none, friend),
+    verdict_on_holders("sec", "2", olive, olive),
+    verdict_on_holders("sec", "3", none, friend),
+  ]
+
+  for refusal in refusals { expect refusal.contains("last gardener") }
+}
+
+test "only a secretary gives a plot back, and only to its last gardener" {
+  expect verdict_on_holders("sec", "2", olive, none) == "ok"
+  expect verdict_on_holders("olive", "2", olive, none).contains("by an accepted offer")
+  expect verdict_on_holders("sec", each("1", "2"), friend, none).contains("by an accepted offer")
+}
