@@ -3,10 +3,17 @@
 import server/saved_state { Tx }
 import ./access
 import ./queue
-import ./records { Offer }
+import ./records { Offer, Plot }
 import ./state { State }
 
 // ## Applicants
+
+// Offers and plots name an applicant by key, and the queue goes by `id`.
+pub fn ids_match_keys(before: State, after: State) -> Bool {
+  after.applicants.all_changes(before.applicants, (key, was, now) => {
+    now is none or now?.id == (was?.id else key)
+  })
+}
 
 pub fn accounts_wait_once(before: State, after: State) -> Bool {
   after.applicants.all_new_values(
@@ -41,10 +48,20 @@ pub fn entries_are_their_owners(before: State, after: State, tx: Tx) -> Bool {
 
 pub fn only_declining_costs(before: State, after: State) -> Bool {
   after.applicants.all_changes(before.applicants, (id, old_row, new_row) => {
-    (some(was), some(now)) = (old_row, new_row) else return true
+    now = new_row else return true
+    was = old_row else return not now.standing.has_declined
     if now.standing == was.standing { return true }
-    (offer_id, _) = before.offers.find(it => it.applicant, id) else return false
-    after.offers.get(offer_id)?.status == :declined
+    fate_of_offer_to(before, after, id)?.status == :declined
+  })
+}
+
+pub fn only_accepting_places(before: State, after: State) -> Bool {
+  after.applicants.all_changes(before.applicants, (id, old_row, new_row) => {
+    now = new_row else return true
+    was = old_row else return now.status is :waiting
+    if now.status == was.status { return true }
+    if now.status is not :placed { return was.status is :waiting }
+    fate_of_offer_to(before, after, id)?.status == :accepted
   })
 }
 
@@ -60,6 +77,45 @@ pub fn one_offer_each(before: State, after: State) -> Bool {
         and after.offers.count_by(it => it.applicant, applicant_id) <= 1
     },
   )
+}
+
+// This and the next could each be broken from two sides: by the offer, or by what it names.
+pub fn offered_people_are_waiting(before: State, after: State) -> Bool {
+  offers_fit = after.offers.all_new_values(
+    before.offers,
+    offer => (offer.status, offer.applicant_id),
+    ((status, id)) => status is not :open or after.line().any(applicant => applicant.id == id),
+  )
+
+  applicants_stay = after.applicants.all_changes(before.applicants, (id, was, now) => {
+    if was?.status != :waiting or now?.status == :waiting { return true }
+    fate_of_offer_to(before, after, id)?.status != :open
+  })
+
+  offers_fit and applicants_stay
+}
+
+pub fn offered_plots_are_vacant(before: State, after: State) -> Bool {
+  offers_fit = after.offers.all_new_values(
+    before.offers,
+    offer => (offer.status, offer.plot_id),
+    ((status, id)) => status is not :open or is_vacant(after.plots.get(id)),
+  )
+
+  plots_stay = after.plots.all_changes(before.plots, (id, was, now) => {
+    if not is_vacant(was) or is_vacant(now) { return true }
+    fate_of_offer_of(before, after, id)?.status != :open
+  })
+
+  offers_fit and plots_stay
+}
+
+fn is_vacant(row: Plot?) -> Bool { row is some(plot) and plot.holder is none }
+
+// The offer that the applicant had before the change, as it is afterward.
+fn fate_of_offer_to(before: State, after: State, applicant_id: Str) -> Offer? {
+  (offer_id, _) = try before.offers.find(it => it.applicant, applicant_id)
+  after.offers.get(offer_id)
 }
 
 pub fn offers_go_to_the_next(before: State, after: State, tx: Tx) -> Bool {
@@ -135,7 +191,7 @@ pub fn plots_go_by_offer(before: State, after: State, tx: Tx) -> Bool {
     (some(was), some(now)) = (old_row, new_row) else return true
     if now.holder is none or now.holder == was.holder { return true }
     if was.holder is not none { return false }
-    if fate_of_offer(before, after, id) is some(offer) { return offer.status is :accepted }
+    if fate_of_offer_of(before, after, id) is some(offer) { return offer.status is :accepted }
     now.holder == was.last_holder and access.is_secretary(tx.role)
   })
 }
@@ -156,7 +212,7 @@ pub fn offered_plots_are_fixed(before: State, after: State) -> Bool {
 }
 
 // The offer that the plot was on before the change, as it is afterward.
-fn fate_of_offer(before: State, after: State, plot_id: Str) -> Offer? {
+fn fate_of_offer_of(before: State, after: State, plot_id: Str) -> Offer? {
   (offer_id, _) = try before.offers.find(it => it.plot, plot_id)
   after.offers.get(offer_id)
 }
@@ -169,9 +225,8 @@ pub fn notes_follow_offers(before: State, after: State, tx: Tx) -> Bool {
     same_declines = now.declined_by == was.declined_by
     same_misses = now.missed_by == was.missed_by
     is_reopened = now.missed_by.is_empty() and access.is_secretary(tx.role)
-    offer = fate_of_offer(before, after, id) else {
-      return same_declines and (same_misses or is_reopened)
-    }
+    offer =
+      fate_of_offer_of(before, after, id) else return same_declines and (same_misses or is_reopened)
 
     match offer.status {
       :accepted => is_blank

@@ -74,7 +74,11 @@ pub EventIndexes is store.Indexes<Text, Event> {
 
 // Everyone who is waiting, in no particular order.
 pub fn State.line(self) -> List<Applicant> {
-  claim every applicant in result { applicant.status is :waiting }
+  claim every applicant in result {
+    applicant.status is :waiting
+      and any _, row in @applicants.contents() { identical(row, applicant) }
+  }
+
   claim every id: Text {
     if @applicants.row(id) is some(applicant) and applicant.status is :waiting {
       result.has(applicant)
@@ -123,7 +127,9 @@ spec fn could_have(db: State, plot: Plot, applicant: Applicant) -> Bool {
 }
 
 pub fn State.next_for(self, plot: Plot) -> Applicant? {
-  claim if result is some(next) { next.status is :waiting and could_have(self, plot, next) }
+  claim if result is some(next) {
+    @line().has(next) and next.status is :waiting and could_have(self, plot, next)
+  }
 
   // Nobody who could have the plot is passed over.
   claim every id: Text {
@@ -240,6 +246,12 @@ pub State is saved_state.Stored {
     )
     proved require entries_guarded
 
+    true_status = tx.keeps_rule(
+      "a stay begins as waiting, and only ends as placed by accepting",
+      rules.only_accepting_places(before, after),
+    )
+    proved require true_status
+
     history_fixed = tx.keeps_rule(
       "the history is never rewritten",
       events.all_old_rows(before.events, _ => false),
@@ -270,5 +282,21 @@ pub State is saved_state.Stored {
       rules.accounts_wait_once(before, after),
     )
     proved require one_entry
+
+    own_ids =
+      checks.keeps_rule("an entry is saved under its own id", rules.ids_match_keys(before, after))
+    proved require own_ids
+
+    still_waiting = checks.keeps_rule(
+      "a live offer is to someone who is waiting",
+      rules.offered_people_are_waiting(before, after),
+    )
+    proved require still_waiting
+
+    still_vacant = checks.keeps_rule(
+      "a live offer is of a vacant plot",
+      rules.offered_plots_are_vacant(before, after),
+    )
+    proved require still_vacant
   }
 }

@@ -238,6 +238,66 @@ test "someone who has left can't step back into their old place" {
   })).contains("an entry")
 }
 
+fn set_status(edit db: State, id: Str, status: records.ApplicantStatus) {
+  edit_applicant(edit db, id, row => { row.status = status })
+}
+
+test "only accepting marks someone as placed, and that's never undone" {
+  var has_left = small_garden(), is_placed = with_offer()
+  set_status(edit has_left, "ann", :left)
+  accept(edit is_placed)
+  for before in [small_garden(), with_offer(), has_left] {
+    expect verdict(before, "sec", db => set_status(edit db, "ann", :placed)).contains("a stay")
+  }
+
+  expect verdict(is_placed, "sec", db => set_status(edit db, "ann", :left)).contains("a stay")
+}
+
+test "a newcomer is waiting, and has no decline against them" {
+  di = waiting("di", "2027-01-01", 4)
+  not_waiting = Applicant { ..di, status: each(:placed, :left) }
+  marked = Applicant { ..di, standing: standing("2027-01-01", has_declined: true) }
+  expect verdict(small_garden(), "di", db => db.applicants.put("di", not_waiting))
+    .contains("begins as waiting")
+  expect verdict(small_garden(), "di", db => db.applicants.put("di", marked))
+    .contains("nothing but declining")
+}
+
+test "nobody leaves the list while they have an offer" {
+  user_id = each("ann", "sec")
+  expect verdict(small_garden(), user_id, db => set_status(edit db, "ann", :left)) == "ok"
+  expect verdict(with_offer(), user_id, db => set_status(edit db, "ann", :left))
+    .contains("to someone who is waiting")
+}
+
+// In a change, other rules refuse these first. Only the invariants would find them in a backup.
+test "a live offer needs a vacant plot and someone who is waiting" {
+  var before = with_olive()
+  set_status(edit before, "bo", :left)
+  var after = copy before
+  after.offers.put("a", each(offer("1", "bo"), offer("no such plot", "nobody")))
+  expect not rules.offered_people_are_waiting(before, after)
+  expect not rules.offered_plots_are_vacant(before, after)
+}
+
+test "a plot isn't given back or removed while it's on offer" {
+  before = with_offer()
+  var after = copy before
+  if each(true, false) {
+    after.plots.remove("1")
+  } else {
+    edit_plot(edit after, "1", plot => { plot.holder = olive })
+  }
+
+  expect not rules.offered_plots_are_vacant(before, after)
+}
+
+test "an entry can't take another's id, and so its turn" {
+  expect verdict(small_garden(), "sec", db => edit_applicant(edit db, "ann", row => {
+    row.id = "bo"
+  })) == "an entry is saved under its own id"
+}
+
 // ## Who has declined or missed a plot
 
 fn set_notes(edit db: State, declined_by: List<Text>, missed_by: List<Text>) {
