@@ -48,7 +48,7 @@ pub fn next_for(line: [Applicant], kind: Kind, left_out: [Text]) -> Applicant? {
 }
 
 // Being shown as first for a kind of plot means being offered the next one, or sharing a place with
-// whoever is. `place_on` never gives out a place that's taken.
+// whoever is. `State.invariants` rules out sharing one.
 pub proof fn first_means_next(line: [Applicant], me: Applicant, kind: Kind) {
   require line.has(me) and kind.suits(me.wishes)
   require position_for(line, me.standing.place, kind) == 1

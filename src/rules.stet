@@ -26,6 +26,17 @@ pub fn accounts_wait_once(before: State, after: State) -> Bool {
   )
 }
 
+pub fn places_are_distinct(before: State, after: State) -> Bool {
+  after.applicants.all_new_values(
+    before.applicants,
+    applicant => (applicant.status, applicant.standing.place),
+    ((status, place)) => {
+      if status is not :waiting { return true }
+      after.applicants.count_by(it => it.waiting_place, (place.since, place.ticket)) <= 1
+    },
+  )
+}
+
 pub fn newcomers_go_last(before: State, after: State, tx: Tx) -> Bool {
   after.applicants.all_changes(before.applicants, (_, was, now) => {
     if was is not none or access.is_secretary(tx.role) { return true }

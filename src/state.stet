@@ -1,5 +1,6 @@
 // What the server saves, and the rules that it follows. Rows are held in memory, and each change is
 // synced to a log on disk before the reply is sent.
+import time
 import unicode
 import server/members
 import server/private_rows { Private }
@@ -7,7 +8,7 @@ import server/saved_state
 import server/store
 import ./access
 import ./queue
-import ./records { Applicant, Contact, Event, Offer, PersonName, Plot, Settings }
+import ./records { Applicant, Contact, Event, Offer, PersonName, Place, Plot, Settings }
 import ./roles { Role }
 import ./rules
 
@@ -32,10 +33,16 @@ pub PlotIndexes is store.Indexes<Text, Plot> {
   }
 }
 
-pub data ApplicantIndexes { account: store.Index<Text>, waiting_account: store.Index<Text> }
+pub data ApplicantIndexes {
+  account: store.Index<Text>,
+  waiting_account: store.Index<Text>,
+  waiting_place: store.Index<(time.Date, Int)>,
+}
 
 pub ApplicantIndexes is store.Indexes<Text, Applicant> {
   fn add_keys(edit self, _id: Text, applicant: Applicant) {
+    place = applicant.standing.place
+    if applicant.status is :waiting { @waiting_place.add((place.since, place.ticket)) }
     account_id = applicant.account_id else return
     @account.add(account_id)
     if applicant.status is :waiting { @waiting_account.add(account_id) }
@@ -117,6 +124,13 @@ pub proof fn indexes_match_the_rows(db: State, key: Text) {
   claim db.has_offer(key) == any id: Text {
     db.offers.row(id) is some(offer) and offer.status is :open and offer.applicant_id == key
   }
+}
+
+pub proof fn place_index_matches_the_rows(db: State, place: Place) {
+  claim (db.applicants.count_by(it => it.waiting_place, (place.since, place.ticket)) > 0)
+    == any id: Text {
+      db.applicants.row(id) is some(row) and row.status is :waiting and row.standing.place == place
+    }
 }
 
 spec fn could_have(db: State, plot: Plot, applicant: Applicant) -> Bool {
@@ -282,6 +296,12 @@ pub State is saved_state.Stored {
       rules.accounts_wait_once(before, after),
     )
     proved require one_entry
+
+    own_places = checks.keeps_rule(
+      "no two people who are waiting share a place",
+      rules.places_are_distinct(before, after),
+    )
+    proved require own_places
 
     own_ids =
       checks.keeps_rule("an entry is saved under its own id", rules.ids_match_keys(before, after))

@@ -62,6 +62,14 @@ test "an account is on the list only once" {
     .contains("only once")
 }
 
+test "no two people who are waiting share a place" {
+  twin = Applicant { ..waiting("di", "2020-01-01", 1), account_id: none }
+  var garden = small_garden()
+  expect verdict(garden, "sec", db => db.applicants.put("di", twin)).contains("share a place")
+  set_status(edit garden, "ann", :left)
+  expect verdict(garden, "sec", db => db.applicants.put("di", twin)) == "ok"
+}
+
 test "members join as themselves, at the back" {
   (early, late) = (waiting("di", "2021-06-01", 4), waiting("di", "2027-01-01", 4))
   expect verdict(small_garden(), "di", db => db.applicants.put("di", late)) == "ok"
