@@ -33,6 +33,59 @@ test "an offer lasts until the garden's midnight, and no longer" {
   })
 }
 
+// Each offer is made on March 1. `hours` is from the start of the reply date in UTC to its end in
+// the garden.
+test "an offer lasts until midnight across a change of the clocks" {
+  (time_zone, reply_by, hours) = each(
+    ("America/New_York", "2027-03-13", 29h),  // The clocks go forward two hours later.
+    ("America/New_York", "2027-03-14", 28h),  // This day has 23 hours.
+    ("Australia/Sydney", "2027-04-04", 14h),  // This one has 25.
+    ("Atlantic/Azores", "2027-03-27", 25h),   // Midnight is skipped.
+    ("America/Santiago", "2027-04-03", 28h),  // The hour before midnight comes twice.
+  )
+
+  play(() => {
+    (admin, ann, bo) = (signed_in("admin"), applied("ann"), applied("bo"))
+    move_garden(admin, time_zone)
+    _ = admin.send(offering(add_plot(admin, "Plot 1", sunny), entry(ann).id, reply_by))
+    admin.send(Server.offers.extend(offer_new_plot(admin, "Plot 2", bo), date(reply_by)))
+    expect_offers_to_end(["ann", "bo"], date(reply_by).start_of_day() + hours)
+  })
+}
+
+fn expect_offers_to_end(names: [Str], deadline: Moment) {
+  set_clock(deadline - 10m)
+  members = names.map(name => signed_in(name))
+  set_clock(deadline - 10s)
+  wait(5s)
+  expect members.all(member => entry(member).offer is not none)
+  wait(10s)
+  expect members.all(member => entry(member).offer is none)
+}
+
+test "a change of time zone only moves a deadline once its reply date is saved again" {
+  play(() => {
+    (admin, ann, bo) = (signed_in("admin"), applied("ann"), applied("bo"))
+    (_, bos) = (offer_new_plot(admin, "Plot 1", ann), offer_new_plot(admin, "Plot 2", bo))
+    move_garden(admin, "America/New_York")
+    admin.send(Server.offers.extend(bos, date("2027-03-08")))
+    expect_offers_to_end(["ann"], date("2027-03-09").start_of_day())
+    expect_offers_to_end(["bo"], date("2027-03-09").start_of_day() + 5h)
+  })
+}
+
+// March 7 ends in Pago Pago an hour after March 8 has ended in Kiritimati.
+test "a change of time zone doesn't let a reply date be brought forward" {
+  play(() => {
+    (admin, ann) = (signed_in("admin"), applied("ann"))
+    move_garden(admin, "Pacific/Kiritimati")
+    offer = offer_new_plot(admin, "Plot 1", ann)
+    move_garden(admin, "Pacific/Pago_Pago")
+    expect admin.send(Server.offers.extend(offer, date("2027-03-07"))) fails e
+      and e.field == "reply_by"
+  })
+}
+
 test "an offer that runs out moves on and costs nothing, even if the server was down" {
   play(() => {
     (admin, ann, bo) = (signed_in("admin"), applied("ann"), applied("bo"))

@@ -32,3 +32,19 @@ test "today is the garden's day, and not the server's" with scenarios {
     expect admin.send(Server.garden.today()) == date("2027-02-28")
   })
 }
+
+test "in every time zone, the days around a change of the clocks end just as the date turns" {
+  var db = State {}
+  for name in tzdata.names() {
+    db.settings.time_zone = name
+    clocks = time_zone(db)
+    var moment = date("2027-01-01").start_of_day()
+    for _ in 0..2 {
+      moment = clocks.next_change(moment) else moment
+      for day in [day_of(db, moment - 1ms), day_of(db, moment)] {
+        end = end_of(db, day)
+        expect day_of(db, end - 1ms) == day and day_of(db, end) == day.plus_days(1)
+      }
+    }
+  }
+}

@@ -69,7 +69,9 @@ fn deadline(db: State, now: Moment, reply_by: time.Date) -> Moment {
 export mutation extend(_: Staff, edit db: State, edit tx: Tx, id: Text, reply_by: time.Date) {
   offer = live_offer(db, id, tx.now)
   expires_at = deadline(db, tx.now, reply_by)
-  if expires_at <= offer.expires_at {
+
+  // After a change of time zone, an earlier day can end later.
+  if reply_by < offer.reply_by or expires_at <= offer.expires_at {
     fail calls.invalid("Choose a later day than they have now.", field: "reply_by")
   }
 
