@@ -22,6 +22,13 @@ pub fn day_of(db: State, moment: Moment) -> time.Date { time_zone(db).to_local(m
 
 // The garden's midnight at the end of that day.
 pub fn end_of(db: State, day: time.Date) -> Moment {
+  // It's the first moment at which the garden's calendar shows a later day.
+  claim if 0 < day.year < 9998 {
+    day < day_of(db, result) and every moment: Moment {
+      if moment < result { day_of(db, moment) <= day }
+    }
+  }
+
   time_zone(db).start_of_day(day.plus_days(1) else panic("the calendar has run out"))
 }
 

@@ -66,6 +66,7 @@ pub fn place_on(line: [Applicant], since: time.Date) -> Place {
 
 pub fn back_of(line: [Applicant], today: time.Date) -> Place {
   claim every other in line { is_ahead(other.standing.place, result) }
+  claim every other in line { other.standing.place.ticket < result.ticket }
 
   // A change of time zone can make today earlier than the day that someone joined.
   latest = line.map(other => other.standing.place.since).max() else today
@@ -75,7 +76,10 @@ pub fn back_of(line: [Applicant], today: time.Date) -> Place {
 pub fn after_declining(line: [Applicant], standing: Standing, today: time.Date) -> Standing {
   claim result.has_declined != standing.has_declined
   claim if standing.has_declined {
-    every other in line { is_ahead(other.standing.place, result.place) }
+    every other in line {
+      is_ahead(other.standing.place, result.place)
+        and other.standing.place.ticket < result.place.ticket
+    }
   } else {
     result.place == standing.place
   }

@@ -1,7 +1,9 @@
 // The tests behind `State.rules` and `State.invariants`, which give each its name. Each compares
 // the State before a change with the State after it.
+import time
 import server/saved_state { Tx }
 import ./access
+import ./garden
 import ./queue
 import ./records { Offer, Plot }
 import ./state { State }
@@ -27,14 +29,12 @@ pub fn accounts_wait_once(before: State, after: State) -> Bool {
 }
 
 pub fn places_are_distinct(before: State, after: State) -> Bool {
-  after.applicants.all_new_values(
-    before.applicants,
-    applicant => (applicant.status, applicant.standing.place),
-    ((status, place)) => {
-      if status is not :waiting { return true }
-      after.applicants.count_by(it => it.waiting_place, (place.since, place.ticket)) <= 1
-    },
-  )
+  after.applicants.all_changes(before.applicants, (id, was, new_row) => {
+    now = new_row else return true
+    if now.status is not :waiting { return true }
+    if was?.status == :waiting and was?.standing.place == now.standing.place { return true }
+    not after.is_place_shared(id, now.standing.place)
+  })
 }
 
 pub fn newcomers_go_last(before: State, after: State, tx: Tx) -> Bool {
@@ -162,7 +162,20 @@ fn keeps_its_terms(was: Offer, now: Offer) -> Bool {
   now.plot_id == was.plot_id
     and now.applicant_id == was.applicant_id
     and now.plot == was.plot
+    and now.reply_by >= was.reply_by
     and now.expires_at >= was.expires_at
+}
+
+// People are shown `reply_by`, and the other rules go by `expires_at`.
+pub fn deadlines_end_the_reply_date(before: State, after: State, tx: Tx) -> Bool {
+  after.offers.all_new_values(
+    before.offers,
+    offer => (offer.reply_by, offer.expires_at),
+    ((reply_by, expires_at)) => {
+      expires_at == garden.end_of(after, reply_by)
+        and 1 <= time.days_between(garden.day_of(after, tx.now), reply_by) <= 90
+    },
+  )
 }
 
 pub fn declines_are_counted(before: State, after: State) -> Bool {

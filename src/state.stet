@@ -99,6 +99,15 @@ pub fn State.is_waiting(self, account_id: Str) -> Bool {
   @applicants.count_by(it => it.waiting_account, account_id) > 0
 }
 
+pub fn State.is_place_shared(self, applicant_id: Str, place: Place) -> Bool {
+  claim result == any id, other in @applicants.contents() {
+    id != applicant_id and other.status is :waiting and other.standing.place == place
+  }
+
+  ids = @applicants.all_with_key(it => it.waiting_place, (place.since, place.ticket)).keys()
+  ids.any(id => id != applicant_id)
+}
+
 pub fn State.has_plot(self, account_id: Str) -> Bool {
   @plots.count_by(it => it.holder, account_id) > 0
 }
@@ -124,13 +133,6 @@ pub proof fn indexes_match_the_rows(db: State, key: Text) {
   claim db.has_offer(key) == any id: Text {
     db.offers.row(id) is some(offer) and offer.status is :open and offer.applicant_id == key
   }
-}
-
-pub proof fn place_index_matches_the_rows(db: State, place: Place) {
-  claim (db.applicants.count_by(it => it.waiting_place, (place.since, place.ticket)) > 0)
-    == any id: Text {
-      db.applicants.row(id) is some(row) and row.status is :waiting and row.standing.place == place
-    }
 }
 
 spec fn could_have(db: State, plot: Plot, applicant: Applicant) -> Bool {
@@ -193,6 +195,12 @@ pub State is saved_state.Stored {
       rules.offers_end_properly(before, after, tx),
     )
     proved require proper_endings
+
+    true_deadlines = tx.keeps_rule(
+      "a reply date is 1 to 90 days ahead, and its end is the deadline",
+      rules.deadlines_end_the_reply_date(before, after, tx),
+    )
+    proved require true_deadlines
 
     places_kept = tx.keeps_rule(
       "nothing but declining an offer changes a place",

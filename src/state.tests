@@ -101,11 +101,11 @@ test "not even a secretary can erase an entry, or take it from its account" {
   })).contains("its owner's")
 }
 
-const deadline = Moment.epoch() + 24h
+const deadline = Moment.epoch() + 48h
 
 fn offer(plot_id: Str, applicant_id: Str) -> Offer {
   plot = records.PlotDetails { name: plot_id, kind: sunny }
-  Offer { plot_id, applicant_id, plot, reply_by: date("1970-01-01"), expires_at: deadline }
+  Offer { plot_id, applicant_id, plot, reply_by: date("1970-01-02"), expires_at: deadline }
 }
 
 // Plot 1 is on offer to Ann, under the id "a".
@@ -175,11 +175,33 @@ test "an offer ends once, in time, and at the right person's word" {
   expect verdict(ended, "sec", db => end_offer(edit db, :open)).contains("ends once")
 }
 
+fn dated(reply_by: Str, expires_at: Moment) -> Offer {
+  Offer { ..offer("1", "ann"), reply_by: date(reply_by), expires_at }
+}
+
+test "the deadline that's enforced is the end of the day that's shown" {
+  mismatched = each(dated("1970-01-02", deadline + 1ms), dated("1970-01-03", deadline))
+  for before in [small_garden(), with_offer()] {
+    expect verdict(before, "sec", db => db.offers.put("a", mismatched)).contains("is the deadline")
+  }
+
+  var in_paris = small_garden()
+  in_paris.settings.time_zone = "Europe/Paris"
+  (by_paris, by_utc) = (dated("1970-01-02", deadline - 1h), dated("1970-01-02", deadline))
+  expect verdict(in_paris, "sec", db => db.offers.put("a", by_paris)) == "ok"
+  expect verdict(in_paris, "sec", db => db.offers.put("a", by_utc)).contains("is the deadline")
+}
+
+test "a reply date is 1 to 90 days ahead" {
+  (day, is_allowed) = each(("1970-01-01", false), ("1970-04-01", true), ("1970-04-02", false))
+  new_offer = dated(day, date(day).start_of_day() + 24h)
+  result = verdict(small_garden(), "sec", db => db.offers.put("a", new_offer))
+  expect if is_allowed { result == "ok" } else { result.contains("1 to 90 days") }
+}
+
 test "only a secretary moves a deadline, and only later" {
-  (earlier, later) = (
-    Offer { ..offer("1", "ann"), expires_at: deadline - 1h },
-    Offer { ..offer("1", "ann"), expires_at: deadline + 1h },
-  )
+  earlier = each(dated("1970-01-02", deadline - 1h), dated("1970-01-01", deadline + 1h))
+  later = dated("1970-01-03", deadline + 24h)
   expect verdict(with_offer(), "sec", db => db.offers.put("a", later)) == "ok"
   expect verdict(with_offer(), "ann", db => db.offers.put("a", later)).contains("an offer ends")
   expect verdict(with_offer(), "sec", db => db.offers.put("a", earlier)).contains("an offer ends")
