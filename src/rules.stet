@@ -76,6 +76,26 @@ pub fn only_accepting_places(before: State, after: State) -> Bool {
   })
 }
 
+// ## Contacts
+
+pub fn contacts_are_their_owners(before: State, after: State, tx: Tx) -> Bool {
+  after.contacts.all_changes(before.contacts, (id, _, now) => {
+    applicant = before.applicants.get(id) else after.applicants.get(id) else return false
+    now is not none
+      and applicant.status is :waiting
+      and access.speaks_for(tx.user_id, tx.role, applicant)
+  })
+}
+
+// Without its contact, one entry would break the secretary's whole list.
+pub fn entries_have_contacts(before: State, after: State) -> Bool {
+  are_added = after.applicants.all_changes(before.applicants, (id, was, _) => {
+    was is not none or after.contacts.has(id)
+  })
+
+  are_added and after.contacts.all_changes(before.contacts, (id, _, now) => now?.owner == id)
+}
+
 // ## Offers
 
 pub fn one_offer_each(before: State, after: State) -> Bool {

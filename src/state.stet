@@ -274,6 +274,12 @@ pub State is saved_state.Stored {
     )
     proved require true_status
 
+    contacts_guarded = tx.keeps_rule(
+      "contact details are changed only by their owner, while they wait",
+      rules.contacts_are_their_owners(before, after, tx),
+    )
+    proved require contacts_guarded
+
     history_fixed = tx.keeps_rule(
       "the history is never rewritten",
       events.all_old_rows(before.events, _ => false),
@@ -314,6 +320,12 @@ pub State is saved_state.Stored {
     own_ids =
       checks.keeps_rule("an entry is saved under its own id", rules.ids_match_keys(before, after))
     proved require own_ids
+
+    has_contact = checks.keeps_rule(
+      "each entry has contact details of its own",
+      rules.entries_have_contacts(before, after),
+    )
+    proved require has_contact
 
     still_waiting = checks.keeps_rule(
       "a live offer is to someone who is waiting",

@@ -3,12 +3,21 @@
 import ./plots { sunny }
 import ./queue { date, only_sun, waiting }
 
+fn contact(owner: Str, phone: Str = "") -> Private<Contact> {
+  Private(owner, Contact { name: "Someone", phone, note: "" })
+}
+
+fn enter(edit db: State, applicant: Applicant) {
+  db.applicants.insert(applicant.id, applicant)
+  db.contacts.insert(applicant.id, contact(applicant.id))
+}
+
 // Ann, Bo and Cy are waiting, in that order, and Cy has no account. Plots 1 and 2 are vacant.
 fn small_garden() -> State {
   var garden = State {}
-  garden.applicants.insert("ann", waiting("ann", "2020-01-01", 1))
-  garden.applicants.insert("bo", waiting("bo", "2021-01-01", 2))
-  garden.applicants.insert("cy", Applicant { ..waiting("cy", "2022-01-01", 3), account_id: none })
+  enter(edit garden, waiting("ann", "2020-01-01", 1))
+  enter(edit garden, waiting("bo", "2021-01-01", 2))
+  enter(edit garden, Applicant { ..waiting("cy", "2022-01-01", 3), account_id: none })
   for id in ["1", "2"] {
     garden.plots.insert(id, Plot { details: records.PlotDetails { name: id, kind: sunny } })
   }
@@ -58,25 +67,24 @@ test "only a secretary changes the settings" {
 
 test "an account is on the list only once" {
   again = Applicant { ..waiting("ann", "2027-01-01", 4), id: "again" }
-  expect verdict(small_garden(), "ann", db => db.applicants.put("again", again))
-    .contains("only once")
+  expect verdict(small_garden(), "ann", db => enter(edit db, again)).contains("only once")
 }
 
 test "no two people who are waiting share a place" {
   twin = Applicant { ..waiting("di", "2020-01-01", 1), account_id: none }
   var garden = small_garden()
-  expect verdict(garden, "sec", db => db.applicants.put("di", twin)).contains("share a place")
+  expect verdict(garden, "sec", db => enter(edit db, twin)).contains("share a place")
   set_status(edit garden, "ann", :left)
-  expect verdict(garden, "sec", db => db.applicants.put("di", twin)) == "ok"
+  expect verdict(garden, "sec", db => enter(edit db, twin)) == "ok"
 }
 
 test "members join as themselves, at the back" {
   (early, late) = (waiting("di", "2021-06-01", 4), waiting("di", "2027-01-01", 4))
-  expect verdict(small_garden(), "di", db => db.applicants.put("di", late)) == "ok"
-  expect verdict(small_garden(), "sec", db => db.applicants.put("di", early)) == "ok"
-  expect verdict(small_garden(), "di", db => db.applicants.put("di", early)).contains("at the back")
-  expect verdict(small_garden(), "bo", db => db.applicants.put("di", late))
-    .contains("as themselves")
+  expect verdict(small_garden(), "di", db => enter(edit db, late)) == "ok"
+  on_paper = Applicant { ..early, account_id: none }
+  expect verdict(small_garden(), "sec", db => enter(edit db, on_paper)) == "ok"
+  expect verdict(small_garden(), "di", db => enter(edit db, early)).contains("at the back")
+  expect verdict(small_garden(), "bo", db => enter(edit db, late)).contains("as themselves")
 }
 
 test "an entry and its ticks are its owner's" {
@@ -287,9 +295,9 @@ test "a newcomer is waiting, and has no decline against them" {
   di = waiting("di", "2027-01-01", 4)
   not_waiting = Applicant { ..di, status: each(:placed, :left) }
   marked = Applicant { ..di, standing: standing("2027-01-01", has_declined: true) }
-  expect verdict(small_garden(), "di", db => db.applicants.put("di", not_waiting))
+  expect verdict(small_garden(), "di", db => enter(edit db, not_waiting))
     .contains("begins as waiting")
-  expect verdict(small_garden(), "di", db => db.applicants.put("di", marked))
+  expect verdict(small_garden(), "di", db => enter(edit db, marked))
     .contains("nothing but declining")
 }
 
@@ -453,4 +461,38 @@ test "only a secretary gives a plot back, and only to its last gardener" {
   expect verdict_on_holders("sec", "2", olive, none) == "ok"
   expect verdict_on_holders("olive", "2", olive, none).contains("by an accepted offer")
   expect verdict_on_holders("sec", each("1", "2"), friend, none).contains("by an accepted offer")
+}
+
+// ## Contacts
+
+fn may_change_phone(user_id: Str, applicant_id: Str) -> Bool {
+  changed = contact(applicant_id, "555 0101")
+  result = verdict(small_garden(), user_id, db => db.contacts.put(applicant_id, changed))
+  expect result == "ok" or result.contains("only by their owner")
+  result == "ok"
+}
+
+test may_change_phone {
+  "ann", "ann"    => true
+  "sec", "cy"     => true
+  "bo", "ann"     => false
+  "sec", "ann"    => false
+  "bo", "cy"      => false
+  "", "cy"        => false
+  "sec", "nobody" => false
+}
+
+test "contact details are kept as they were when someone left" {
+  var garden = small_garden()
+  expect verdict(garden, "ann", db => db.contacts.remove("ann")).contains("contact details")
+  set_status(edit garden, "ann", each(:left, :placed))
+  expect verdict(garden, "ann", db => db.contacts.put("ann", contact("ann", "555 0101")))
+    .contains("while they wait")
+}
+
+test "each entry has contact details of its own" {
+  di = waiting("di", "2027-01-01", 4)
+  expect verdict(small_garden(), "di", db => db.applicants.put("di", di)).contains("of its own")
+  expect verdict(small_garden(), "ann", db => db.contacts.put("ann", contact("bo")))
+    .contains("of its own")
 }
