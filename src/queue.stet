@@ -65,6 +65,7 @@ pub fn place_on(line: [Applicant], since: time.Date) -> Place {
 }
 
 pub fn back_of(line: [Applicant], today: time.Date) -> Place {
+  claim result.since >= today
   claim every other in line { is_ahead(other.standing.place, result) }
   claim every other in line { other.standing.place.ticket < result.ticket }
 

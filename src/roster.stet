@@ -78,12 +78,12 @@ fn waiting_applicant(db: State, id: Str) -> Applicant {
 }
 
 // Hands an entry to the account that its applicant has since created.
-export mutation link(staff: Staff, edit db: State, edit tx: Tx, id: Text, account_id: Text) {
+export mutation link(_: Staff, edit db: State, edit tx: Tx, id: Text, account_id: Text) {
   saved = waiting_applicant(db, id)
   if saved.account_id is not none { fail calls.invalid("This entry already has an account.") }
 
   // Otherwise a secretary could backdate an entry, and then take it.
-  if account_id == staff.id {
+  if account_id == tx.user_id {
     fail calls.forbidden("Ask another secretary to link your own account.")
   }
 

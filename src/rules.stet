@@ -28,6 +28,14 @@ pub fn accounts_wait_once(before: State, after: State) -> Bool {
   )
 }
 
+pub fn gardeners_dont_join(before: State, after: State) -> Bool {
+  after.applicants.all_new_values(
+    before.applicants,
+    applicant => applicant.account_id,
+    account_id => not (account_id is some(id) and after.has_plot(id)),
+  )
+}
+
 pub fn places_are_distinct(before: State, after: State) -> Bool {
   after.applicants.all_changes(before.applicants, (id, was, new_row) => {
     now = new_row else return true
@@ -39,9 +47,10 @@ pub fn places_are_distinct(before: State, after: State) -> Bool {
 
 pub fn newcomers_go_last(before: State, after: State, tx: Tx) -> Bool {
   after.applicants.all_changes(before.applicants, (_, was, now) => {
-    if was is not none or access.is_secretary(tx.role) { return true }
-    newcomer = now else return true
+    (none, some(newcomer)) = (was, now) else return true
+    if newcomer.account_id is none { return access.is_secretary(tx.role) }
     newcomer.account_id == tx.user_id
+      and newcomer.standing.place.since >= garden.day_of(before, tx.now)
       and before.line().all(other => queue.is_ahead(other.standing.place, newcomer.standing.place))
   })
 }
@@ -51,8 +60,9 @@ pub fn entries_are_their_owners(before: State, after: State, tx: Tx) -> Bool {
     was = old_row else return true
     now = new_row else return false
     is_theirs = access.speaks_for(tx.user_id, tx.role, was)
+    is_linked = was.account_id is none and now.account_id != tx.user_id
     (is_theirs or (access.is_secretary(tx.role) and now.wishes == was.wishes))
-      and (was.account_id is none or now.account_id == was.account_id)
+      and (now.account_id == was.account_id or is_linked)
       and (was.status is :waiting or now.status is not :waiting)
   })
 }

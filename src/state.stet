@@ -126,6 +126,8 @@ pub proof fn indexes_match_the_rows(db: State, key: Text) {
     db.applicants.row(id) is some(row) and row.status is :waiting and row.account_id == key
   }
 
+  claim db.has_plot(key) == any id: Text { db.plots.row(id)?.holder?.account_id == key }
+
   claim db.is_on_offer(key) == any id: Text {
     db.offers.row(id) is some(offer) and offer.status is :open and offer.plot_id == key
   }
@@ -262,6 +264,12 @@ pub State is saved_state.Stored {
     )
     proved require no_jumping
 
+    no_second_plot = tx.keeps_rule(
+      "nobody who has a plot gets on the list",
+      rules.gardeners_dont_join(before, after),
+    )
+    proved require no_second_plot
+
     entries_guarded = tx.keeps_rule(
       "an entry and its ticks are its owner's",
       rules.entries_are_their_owners(before, after, tx),
@@ -292,9 +300,10 @@ pub State is saved_state.Stored {
     )
     proved require settings_guarded
 
-    // This one is only checked.
     only_own_name = names.all_changes(before.names, (member_id, _, _) => member_id == tx.user_id)
-    tx.guard_rule("only a secretary sets someone else's name", only_own_name or is_secretary)
+    names_guarded =
+      tx.keeps_rule("only a secretary sets someone else's name", only_own_name or is_secretary)
+    proved require names_guarded
   }
 
   // These are also tested on all the rows when a new release starts.

@@ -87,6 +87,31 @@ test "members join as themselves, at the back" {
   expect verdict(small_garden(), "bo", db => enter(edit db, late)).contains("as themselves")
 }
 
+test "nobody backdates their own entry, even as a secretary or at the back" {
+  (user_id, since) = each(("sec", "2021-06-01"), ("sec", "2026-12-31"), ("di", "2026-12-31"))
+  new_year = date("2027-01-01").start_of_day()
+  expect verdict(
+    small_garden(),
+    user_id,
+    new_year,
+    db => enter(edit db, waiting(user_id, since, 4)),
+  ).contains("at the back")
+}
+
+fn may_link(user_id: Str, applicant_id: Str, account_id: Text) -> Bool {
+  verdict(small_garden(), user_id, db => edit_applicant(edit db, applicant_id, row => {
+    row.account_id = account_id
+  })) == "ok"
+}
+
+test may_link {
+  "sec", "cy", "di"  => true
+  "sec", "cy", "sec" => false
+  "sec", "cy", "ann" => false
+  "sec", "ann", "di" => false
+  "di", "cy", "di"   => false
+}
+
 test "an entry and its ticks are its owner's" {
   (user_id, owner, may) = each(
     ("ann", "ann", true),
@@ -461,6 +486,15 @@ test "only a secretary gives a plot back, and only to its last gardener" {
   expect verdict_on_holders("sec", "2", olive, none) == "ok"
   expect verdict_on_holders("olive", "2", olive, none).contains("by an accepted offer")
   expect verdict_on_holders("sec", each("1", "2"), friend, none).contains("by an accepted offer")
+}
+
+test "nobody who has a plot joins the list, or is linked to an entry" {
+  joining = verdict(with_olive(), "olive", db => enter(edit db, waiting("olive", "2027-01-01", 4)))
+  linking = verdict(with_olive(), "sec", db => edit_applicant(edit db, "cy", row => {
+    row.account_id = "olive"
+  }))
+
+  expect joining.contains("who has a plot") and linking.contains("who has a plot")
 }
 
 // ## Contacts
