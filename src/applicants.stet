@@ -34,6 +34,19 @@ pub data Entry {
   offer: OpenOffer?,
 }
 
+// Whether an entry's figures are those that you'd get by counting the saved rows.
+spec fn has_real_positions(db: State, entry: Entry, place: Place) -> Bool {
+  waiting = db.applicants.entries().map(row => row.1).filter(other => other.status is :waiting)
+  entry.waiting_count == waiting.size
+    and entry.position == 1 + waiting.count(other => queue.is_ahead(other.standing.place, place))
+    and every prospect in entry.prospects {
+      prospect.position
+        == 1 + waiting.count(
+          other => queue.is_ahead(other.standing.place, place) and prospect.kind.suits(other.wishes)
+        )
+    }
+}
+
 fn prospects_at(db: State, line: [Applicant], place: Place) -> List<Prospect> {
   plots = db.plots.all().values()
   every_kind().map(kind => Prospect {
@@ -54,6 +67,8 @@ fn open_offer_to(db: State, applicant: Applicant) -> OpenOffer? {
 }
 
 fn entry_of(db: State, user: User, applicant: Applicant) -> Entry {
+  claim if succeeds { has_real_positions(db, result, applicant.standing.place) }
+
   (line, place) = (db.line(), applicant.standing.place)
   Entry {
     id: applicant.id,
@@ -70,10 +85,23 @@ fn entry_of(db: State, user: User, applicant: Applicant) -> Entry {
 }
 
 export query mine(user: User, db: State) -> Entry? {
+  claim if succeeds and result is some(entry) {
+    any _, own in db.applicants.contents() {
+      own.account_id == user.id
+        and own.status is :waiting
+        and has_real_positions(db, entry, own.standing.place)
+    }
+  }
+
   entry_of(db, user, try access.own_applicant(db, user))
 }
 
 export query one(user: User, db: State, id: Text) -> Entry {
+  claim if succeeds {
+    db.applicants.row(id) is some(applicant)
+      and has_real_positions(db, result, applicant.standing.place)
+  }
+
   entry_of(db, user, access.visible_applicant(db, user, id))
 }
 

@@ -26,6 +26,9 @@ pub fn position(line: [Applicant], place: Place) -> Int {
 pub fn position_for(line: [Applicant], place: Place, kind: Kind) -> Int {
   claim 1 <= result <= position(line, place)
 
+  // It's the overall position on a list of just those whom the kind suits.
+  claim result == position(line.filter(other => kind.suits(other.wishes)), place)
+
   1 + line.count(other => is_ahead(other.standing.place, place) and kind.suits(other.wishes))
 }
 
@@ -53,6 +56,24 @@ pub proof fn first_means_next(line: [Applicant], me: Applicant, kind: Kind) {
   require line.has(me) and kind.suits(me.wishes)
   require position_for(line, me.standing.place, kind) == 1
   claim next_for(line, kind, []) is some(next) and next.standing.place == me.standing.place
+}
+
+// Whoever gets the next plot of a kind was shown as first for it.
+pub proof fn next_means_first(line: [Applicant], kind: Kind) {
+  claim if next_for(line, kind, []) is some(next) {
+    position_for(line, next.standing.place, kind) == 1
+  }
+}
+
+// Nobody is shown as level with or ahead of someone who would be offered the plot before them.
+pub proof fn behind_a_rival_shows_as_behind(
+  line: [Applicant],
+  rival: Applicant,
+  mine: Place,
+  kind: Kind,
+) {
+  require line.has(rival) and kind.suits(rival.wishes) and is_ahead(rival.standing.place, mine)
+  claim position_for(line, rival.standing.place, kind) < position_for(line, mine, kind)
 }
 
 // The place for someone who has waited since that day. It follows any others of the same day.

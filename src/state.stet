@@ -81,6 +81,10 @@ pub EventIndexes is store.Indexes<Text, Event> {
 
 // Everyone who is waiting, in no particular order.
 pub fn State.line(self) -> List<Applicant> {
+  claim identical(
+    result,
+    @applicants.entries().map(row => row.1).filter(other => other.status is :waiting),
+  )
   claim every applicant in result {
     applicant.status is :waiting
       and any _, row in @applicants.contents() { identical(row, applicant) }
