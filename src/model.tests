@@ -1,130 +1,355 @@
 // Plays random seasons on the real server and on a paper list, and compares the two after each
-// step. The paper list is written from the brief, and shares no logic with the server.
+// step. The paper list is written from the brief and NOTES.md, and shares no logic with the server.
+// It says which steps are allowed, and the server has to take just those.
+import calls { Edit, ExportCall }
 import random
+import time
 import server/scenarios { TestClient }
-import ../share/kinds { Kind, Sun, Wishes, anything }
-import ./account { signed_in }
-import ./applicants
+import ../share/kinds { Beds, Kind, PlotSize, Sun, Wishes }
+import ./account { joined, signed_in }
+import ./applicants { Application, entry }
 import ./desk
 import ./expiry { skip_days }
-import ./garden
+import ./holdings
 import ./main { play }
 import ./offers { offering }
-import ./plots { add_plot, seen_plot, sunny }
+import ./people { id_of }
+import ./plots { add_plot, seen_plot, shady, sunny }
+import ./queue { date }
+import ./records { SkipReason }
 import ./replies
 import ./roster { add_from_paper }
 
-data Person { id: Text, suns: List<Sun>, declines: Int = 0 }
-data Asked { offer_id: Text, person_id: Text }
+// ## The paper list
+
+// An account is an index into this.
+const member_names: List<Text> = ["ann", "bo", "cy", "di"]
+
+// Days are counted from the first of the season.
+fn calendar(day: Int) -> time.Date {
+  date("2027-03-01").plus_days(day) else panic("it's only 2027")
+}
+
+data Person {
+  id: Text,
+  name: Text,
+  account: Int?,
+  wishes: Wishes,
+  since: Int,
+  declines: Int = 0,
+  misses: Int = 0,
+}
+
+fn Person.would_take(self, kind: Kind) -> Bool {
+  @wishes.sizes.has(kind.size) and @wishes.suns.has(kind.sun) and @wishes.beds.has(kind.beds)
+}
+
+data Asked { offer_id: Text, person_id: Text, last_day: Int }
 
 data Patch {
   id: Text,
-  sun: Sun,
-  is_taken: Bool = false,
+  kind: Kind,
+  gardener: Person? = none,
+  given_up_by: Person? = none,
   asked: Asked? = none,
-  passed: List<Text> = [],
+  declined: List<Text> = [],
+  missed: List<Text> = [],
 }
 
-// `people` is in the list's order.
-data Paper { people: List<Person> = [], patches: List<Patch> = [] }
-
-fn Paper.next(self, patch: Patch) -> Text? {
-  @people.first_where(person => {
-    person.suns.has(patch.sun)
-      and not patch.passed.has(person.id)
-      and not @patches.any(other => other.asked?.person_id == person.id)
-  })?.id
+// `people` is in the list's order, and `diary` has each kind of thing that has happened.
+data Season {
+  admin: TestClient,
+  members: List<TestClient>,
+  today: Int = 0,
+  people: List<Person> = [],
+  patches: List<Patch> = [],
+  diary: Set<Text> = Set(),
 }
 
-fn Paper.add_person(edit self, admin: TestClient, take suns: List<Sun>) {
-  today = admin.send(Server.garden.today())
-  id = add_from_paper(admin, "Someone", "{today}", Wishes { ..anything, suns })
-  @people.push(Person { id, suns })
+fn Season.offer_to(self, person: Person) -> Asked? {
+  copy @patches.first_where(patch => patch.asked?.person_id == person.id)?.asked
 }
 
-// Takes a plot one stage on. If it's on offer, `roll` chooses how that ends.
-fn Paper.advance(edit self, admin: TestClient, index: Int, roll: Int) {
-  var patch = copy @patches[index]
-  if patch.is_taken {
-    admin.send(Server.plots.vacate(seen_plot(admin, patch.id)))
-    patch = Patch { id: patch.id, sun: patch.sun }
-  } else if patch.asked.take() is some(asked) {
-    @end_offer(admin, edit patch, asked, roll)
-  } else if @next(patch) is some(person_id) {
-    tomorrow = admin.send(Server.garden.today()).plus_days(1) else panic("it's only 2027")
-    patch.asked = Asked {
-      offer_id: admin.send(offering(patch.id, person_id, "{tomorrow}")),
-      person_id,
+fn Season.is_free(self, account: Int) -> Bool {
+  not @people.any(it => it.account == account)
+    and not @patches.any(it => it.gardener?.account == account)
+}
+
+// Goes down the list, and returns who is next and who was skipped on the way.
+fn Season.turn(self, patch: Patch) -> (Text?, List<(Text, SkipReason)>) {
+  var skipped = List<(Text, SkipReason)>()
+  for person in @people {
+    reason: SkipReason = if patch.declined.has(person.id) {
+      :declined_it
+    } else if not person.would_take(patch.kind) {
+      :unsuitable
+    } else if patch.missed.has(person.id) {
+      :missed_it
+    } else if @offer_to(person) is not none {
+      :has_another_offer
+    } else {
+      return (person.id, skipped)
     }
+
+    skipped.push((person.id, reason))
+  }
+
+  (none, skipped)
+}
+
+// ## Steps
+
+fn Season.voice_of(self, person: Person) -> TestClient {
+  if person.account is some(account) { copy @members[account] } else { copy @admin }
+}
+
+// Sends the call, which has to be refused unless it's allowed. Returns `is_allowed`.
+fn Season.attempt(
+  edit self,
+  what: Str,
+  take client: TestClient,
+  call: ExportCall<()>,
+  is_allowed: Bool,
+) -> Bool {
+  if is_allowed {
+    client.send(call)
+    _ = @diary.add(what)
+  } else {
+    expect client.send(call) fails e and e.kind is :invalid
+  }
+
+  is_allowed
+}
+
+fn Season.add_on_paper(edit self, name: Str, wishes: Wishes, since: Int) {
+  id = add_from_paper(@admin, name, "{calendar(since)}", wishes)
+  at = @people.count(other => other.since <= since)
+  if at < @people.size { _ = @diary.add("backdated") }
+  @people.insert(at, Person { id, name, account: none, wishes, since })
+}
+
+fn Season.join(edit self, name: Str, wishes: Wishes, account: Int) {
+  joining = Server.applicants.join(Application { name, wishes })
+  if @attempt("joined", @members[account], joining, @is_free(account)) {
+    @people.push(Person { id: entry(@members[account]).id, name, account, wishes, since: @today })
+  }
+}
+
+fn Season.change_ticks(edit self, at: Int, wishes: Wishes) {
+  person = copy @people[at]
+  was = Application { name: person.name, wishes: person.wishes }
+  edited = Edit.of(was, Application { ..was, wishes })
+  _ = @voice_of(person).send(Server.applicants.change(person.id, edited))
+  @people[at].wishes = wishes
+  _ = @diary.add("reticked")
+}
+
+fn Season.leave(edit self, at: Int, is_by_choice: Bool) {
+  person = copy @people[at]
+  may_go = @offer_to(person) is none
+  has_gone = if is_by_choice {
+    @attempt("left", @voice_of(person), Server.applicants.leave(person.id), may_go)
+  } else {
+    @attempt("removed", @admin, Server.roster.remove(person.id, "Moved away"), may_go)
+  }
+
+  if has_gone { _ = @people.remove(at) }
+}
+
+fn Season.link(edit self, at: Int, account: Int) {
+  linking = Server.roster.link(@people[at].id, id_of(@admin, member_names[account]))
+  if @attempt("linked", @admin, linking, @people[at].account is none and @is_free(account)) {
+    @people[at].account = account
+  }
+}
+
+// Takes a plot one stage on. `roll` is from 0 to 5, and chooses how.
+fn Season.advance(edit self, index: Int, roll: Int) {
+  var patch = copy @patches[index]
+  if patch.gardener.take() is some(gardener) {
+    @give_up(edit patch, gardener, is_by_choice: roll < 4)
+  } else if patch.asked.take() is some(asked) {
+    @follow_up(edit patch, asked, roll)
+  } else if @turn(patch).0 is some(person_id) {
+    last_day = @today + 1 + roll / 4
+    offer_id = @admin.send(offering(patch.id, person_id, "{calendar(last_day)}"))
+    patch.asked = Asked { offer_id, person_id, last_day }
   }
 
   @patches[index] = patch
 }
 
-fn Paper.end_offer(edit self, admin: TestClient, edit patch: Patch, asked: Asked, roll: Int) {
+fn Season.give_up(self, edit patch: Patch, gardener: Person, is_by_choice: Bool) {
+  if is_by_choice and gardener.account is some(account) {
+    @members[account].send(Server.holdings.give_up(patch.id))
+  } else {
+    @admin.send(Server.plots.vacate(seen_plot(@admin, patch.id)))
+  }
+
+  patch.given_up_by = gardener
+}
+
+fn Season.follow_up(edit self, edit patch: Patch, asked: Asked, roll: Int) {
   at = @people.find_where(person => person.id == asked.person_id) else panic("they're waiting")
   match roll {
-    0 => admin.send(Server.offers.withdraw(asked.offer_id))
+    0 => @admin.send(Server.offers.withdraw(asked.offer_id))
     1 => {
-      admin.send(Server.replies.accept(asked.offer_id))
-      patch.is_taken = true
-      _ = @people.remove(at)
+      @admin.send(Server.offers.extend(asked.offer_id, calendar(asked.last_day + 1)))
+      patch.asked = Asked { ..asked, last_day: asked.last_day + 1 }
+    }
+    2 => {
+      @voice_of(@people[at]).send(Server.replies.accept(asked.offer_id))
+      patch = Patch { id: patch.id, kind: patch.kind, gardener: @people.remove(at) }
     }
     else => {
-      admin.send(Server.replies.decline(asked.offer_id))
-      patch.passed.push(asked.person_id)
+      @voice_of(@people[at]).send(Server.replies.decline(asked.offer_id))
+      patch.declined.push(asked.person_id)
       @people[at].declines += 1
       if @people[at].declines == 2 {
         person = @people.remove(at)
-        @people.push(Person { ..person, declines: 0 })
+        @people.push(Person { ..person, since: @today, declines: 0 })
+        _ = @diary.add("sent to the back")
       }
     }
   }
 }
 
-fn Paper.let_offers_run_out(edit self) {
-  skip_days(2)
-  for edit patch in @patches {
-    if patch.asked.take() is some(asked) { patch.passed.push(asked.person_id) }
+fn Season.give_back(edit self, index: Int) {
+  patch = copy @patches[index]
+  is_allowed = patch.asked is none
+    and patch.given_up_by is some(last)
+    and (last.account.map(account => @is_free(account)) else true)
+  if @attempt(
+    "given back",
+    @admin,
+    Server.plots.give_back(seen_plot(@admin, patch.id)),
+    is_allowed,
+  ) {
+    @patches[index] = Patch { ..patch, gardener: patch.given_up_by, given_up_by: none }
   }
 }
 
-fn Paper.compare(self, admin: TestClient) {
-  listed = admin.send(Server.roster.list()).sorted_by(it => it.position)
-  expect listed.map(it => (copy it.id, it.has_declined))
-    == @people.map(it => (copy it.id, it.declines == 1))
+fn Season.ask_again(edit self, index: Int) {
+  patch = copy @patches[index]
+  is_allowed = patch.asked is none and not patch.missed.is_empty()
+  if @attempt("asked again", @admin, Server.expiry.ask_again(patch.id), is_allowed) {
+    @patches[index].missed.clear()
+  }
+}
 
-  vacant = @patches.filter(patch => not patch.is_taken and patch.asked is none)
-  expect admin.send(Server.desk.overview()).openings.map(it => copy it.next?.id)
-    == vacant.map(it => @next(it))
+fn Season.let_days_pass(edit self, count: Int) {
+  skip_days(count)
+  @today += count
+  for edit patch in @patches {
+    asked = copy patch.asked else continue
+    if @today <= asked.last_day { continue }
+    patch.asked = none
+    patch.missed.push(asked.person_id)
+    for edit person in @people {
+      if person.id == asked.person_id { person.misses += 1 }
+    }
+  }
+
+  // A session doesn't last a whole season.
+  @admin = signed_in("admin")
+  @members = member_names.map(name => signed_in(name))
+}
+
+fn any_wishes(edit dice: random.Rng) -> Wishes {
+  Wishes {
+    sizes: List.filled_by(3, _ => PlotSize.all[dice.below(3)]),
+    suns: List.filled_by(3, _ => Sun.all[dice.below(3)]),
+    beds: List.filled_by(2, _ => Beds.all[dice.below(2)]),
+  }
+}
+
+fn Season.take_any_step(edit self, edit dice: random.Rng, new_name: Str) {
+  (account, index) = (dice.below(member_names.size), dice.below(@patches.size))
+  match dice.below(32) {
+    0 | 1 => @let_days_pass(1 + dice.below(2))
+    2 | 3 => @add_on_paper(new_name, any_wishes(edit dice), @today - dice.below(6))
+    4 | 5 => @join(new_name, any_wishes(edit dice), account)
+    6..=11 if @people.is_empty() => {}
+    6 | 7 => @change_ticks(dice.below(@people.size), any_wishes(edit dice))
+    8 | 9 => @leave(dice.below(@people.size), is_by_choice: dice.below(2) == 0)
+    10 | 11 => @link(dice.below(@people.size), account)
+    12..=14 => @give_back(index)
+    15 | 16 => @ask_again(index)
+    else => @advance(index, dice.below(6))
+  }
+}
+
+// ## Comparing
+
+fn Season.compare_secretarys_screens(self) {
+  listed = @admin.send(Server.roster.list()).sorted_by(it => it.position)
+  expect listed.size == @people.size
+  for at, person in @people {
+    row = listed[at]
+    expect row.id == person.id and row.position == at + 1 and row.since == calendar(person.since)
+    expect row.name == person.name and row.wishes == person.wishes
+    expect row.has_declined == (person.declines == 1) and row.missed_count == person.misses
+    expect row.has_account == (person.account is not none)
+  }
+
+  openings = @admin.send(Server.desk.overview()).openings
+  vacant = @patches.filter(patch => patch.gardener is none and patch.asked is none)
+  expect openings.map(it => (copy it.next?.id, it.skipped.map(skip => (copy skip.id, skip.reason))))
+    == vacant.map(it => @turn(it))
+  expect @admin.send(Server.plots.list()).map(it => (copy it.holder, copy it.last_holder))
+    == @patches.map(it => (copy it.gardener?.name, copy it.given_up_by?.name))
 
   middle = @people.size / 2
-  person = @people.get(middle) else return
-  for prospect in admin.send(Server.applicants.one(person.id)).prospects {
-    expect prospect.position == 1 + @people[..middle].count(it => it.suns.has(prospect.kind.sun))
+  if @people.get(middle) is some(person) {
+    @compare_entry(@admin.send(Server.applicants.one(person.id)), middle)
+  }
+}
+
+fn Season.compare_members_screen(self, account: Int) {
+  member = @members[account]
+  expect member.send(Server.holdings.mine())?.id
+    == @patches.first_where(it => it.gardener?.account == account)?.id
+  if @people.find_where(it => it.account == account) is some(at) {
+    @compare_entry(entry(member), at)
+  } else {
+    expect member.send(Server.applicants.mine()) is none
+  }
+}
+
+fn Season.compare_entry(self, shown: applicants.Entry, at: Int) {
+  expect shown.id == @people[at].id and shown.position == at + 1
+  expect shown.waiting_count == @people.size
+  expect shown.offer.map(it => (copy it.id, it.reply_by))
+    == @offer_to(@people[at]).map(it => (copy it.offer_id, calendar(it.last_day)))
+  expect Set.of(shown.prospects.map(it => it.kind)).size == 18
+  for prospect in shown.prospects {
+    expect prospect.position == 1 + @people[..at].count(it => it.would_take(prospect.kind))
+    expect prospect.plot_count == @patches.count(it => it.kind == prospect.kind)
   }
 }
 
 test "the server keeps the same list as a careful secretary would on paper" with scenarios {
-  set_time_limit(3m)
+  set_time_limit(5m)
   seed = each(1, 2, 3, 4)
   play(() => {
-    var admin = signed_in("admin"), paper = Paper {}, dice = random.new(seed)
-    for sun in Sun.all {
-      paper.patches.push(Patch { id: add_plot(admin, sun.name, Kind { ..sunny, sun }), sun })
+    var season = Season { admin: signed_in("admin"), members: member_names.map(it => joined(it)) }
+    for i, kind in [sunny, shady, Kind { size: :medium, sun: :partial, beds: :raised }] {
+      season.patches.push(Patch { id: add_plot(season.admin, "Plot {i}", kind), kind })
     }
 
-    for _ in 0..120 {
-      match dice.below(16) {
-        0 => {
-          paper.let_offers_run_out()
-          admin = signed_in("admin")  // A session doesn't last a whole season.
-        }
-        1..=3 => paper.add_person(admin, [Sun.all[dice.below(3)], Sun.all[dice.below(3)]])
-        else => paper.advance(admin, dice.below(3), dice.below(6))
-      }
+    var dice = random.new(seed)
+    for step in 0..400 {
+      season.take_any_step(edit dice, new_name: "Applicant {step}")
+      season.compare_secretarys_screens()
+      season.compare_members_screen(step % member_names.size)
+    }
 
-      paper.compare(admin)
+    // A season that never got to one of these would pass without trying it.
+    for what in [
+      "backdated", "joined", "reticked", "left", "removed", "linked", "sent to the back",
+      "given back", "asked again",
+    ] {
+      expect season.diary.has(what)
     }
   })
 }
