@@ -50,6 +50,8 @@ export mutation make(
 // Those who declined or missed the plot already have that in their history.
 fn record_skips(edit db: State, edit tx: Tx, plot: Plot) {
   for (applicant_id, reason) in skipped_for(db, plot) {
+    invariant db.events.size() >= (old db).events.size()
+
     if reason is :unsuitable | :has_another_offer {
       history.record(edit db, edit tx, :skipped(reason), applicant_id, plot.details.name)
     }

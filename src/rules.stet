@@ -302,3 +302,17 @@ pub fn declines_and_misses_are_noted(before: State, after: State) -> Bool {
     }
   })
 }
+
+// ## History
+
+// The mail goes by the history, so a change that left no line would tell nobody.
+pub fn changes_are_recorded(before: State, after: State) -> Bool {
+  same_offers = after.offers.all_new_values(
+    before.offers,
+    offer => (offer.status, offer.expires_at),
+    _ => false,
+  )
+  same_list = after.applicants.all_changes(before.applicants, (_, _, _) => false)
+  same_plots = after.plots.all_changes(before.plots, (_, _, _) => false)
+  after.events.size() > before.events.size() or (same_offers and same_list and same_plots)
+}

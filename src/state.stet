@@ -298,6 +298,12 @@ pub State is saved_state.Stored {
     )
     proved require history_fixed
 
+    history_kept = tx.keeps_rule(
+      "a change to an entry, a plot or an offer adds to the history",
+      rules.changes_are_recorded(before, after),
+    )
+    proved require history_kept
+
     settings_guarded = tx.keeps_rule(
       "only a secretary changes the settings",
       settings == before.settings or is_secretary,

@@ -25,7 +25,16 @@ fn small_garden() -> State {
   garden
 }
 
-// Returns the name of the first rule that the edit breaks, or "ok". The secretary is "sec".
+const any_event = Event {
+  at: Moment.epoch(),
+  by_id: "sec",
+  what: :linked,
+  applicant_id: "ann",
+  plot_name: "",
+}
+
+// Returns the name of the first rule that the edit breaks, or "ok". The secretary is "sec". The
+// change is given a line in the history, under the id "new".
 fn verdict(
   before: State,
   user_id: Str,
@@ -34,6 +43,7 @@ fn verdict(
 ) -> Text {
   role = if user_id == "sec" { Role.secretary } else { Role.member }
   var after = copy before, tx = saved_state.fake_tx(user_id, now, role.rank())
+  after.events.insert("new", any_event)
   make_edit(edit after)
   saved_state.run_rules(before, after, edit tx)
   if tx.broken_rule is some(rule) { "{rule.text()}" } else { "ok" }
@@ -282,15 +292,19 @@ test "a member can give up only their own plot" {
 
 test "the history is never rewritten" {
   var before = small_garden()
-  before.events.insert("1", Event {
-    at: deadline,
-    by_id: "sec",
-    what: :linked,
-    applicant_id: "ann",
-    plot_name: "",
-  })
-
+  before.events.insert("1", any_event)
   expect verdict(before, "sec", db => db.events.remove("1")) == "the history is never rewritten"
+}
+
+test "a change to an entry, a plot or an offer adds to the history" {
+  expect verdict(with_offer(), "sec", db => {
+    db.events.remove("new")
+    match each("entry", "plot", "offer") {
+      "entry" => set_status(edit db, "bo", :left)
+      "plot" => db.plots.remove("2")
+      else => end_offer(edit db, :withdrawn)
+    }
+  }).contains("adds to the history")
 }
 
 test "someone who has left can't step back into their old place" {
