@@ -88,6 +88,23 @@ test "no two people who are waiting share a place" {
   expect verdict(garden, "sec", db => enter(edit db, twin)) == "ok"
 }
 
+test "nobody moves into a place that's taken" {
+  before = small_garden()
+  var after = copy before
+  edit_applicant(edit after, "bo", row => {
+    row.standing = standing("2020-01-01", has_declined: false)
+  })
+
+  expect not rules.places_are_distinct(before, after)
+}
+
+test "only a secretary makes a paper entry, or takes someone else off the list" {
+  on_paper = Applicant { ..waiting("di", "2027-01-01", 4), account_id: none }
+  expect verdict(small_garden(), "bo", db => enter(edit db, on_paper)).contains("as themselves")
+  expect verdict(small_garden(), "bo", db => set_status(edit db, each("ann", "cy"), :left))
+    .contains("its owner's")
+}
+
 test "members join as themselves, at the back" {
   (early, late) = (waiting("di", "2021-06-01", 4), waiting("di", "2027-01-01", 4))
   expect verdict(small_garden(), "di", db => enter(edit db, late)) == "ok"
@@ -168,7 +185,22 @@ test "a secretary offers a vacant plot to whoever is next for it" {
 
   var in_use = small_garden()
   expect in_use.plots.update("1", plot => { plot.holder = records.Holder { name: "Olive" } })
-  expect verdict(in_use, "sec", db => db.offers.put("b", offer("1", "ann"))).contains("vacant")
+  expect verdict(in_use, "sec", db => db.offers.put("b", offer("1", "ann")))
+    .contains("offers a vacant plot")
+}
+
+test "a new offer is open, and describes the plot as it is" {
+  fair = offer("1", "ann")
+  unfair = each(Offer { ..fair, status: :declined }, Offer { ..fair, plot: offer("2", "ann").plot })
+  expect verdict(small_garden(), "sec", db => db.offers.put("a", unfair))
+    .contains("a secretary offers")
+}
+
+test "an offer isn't erased, or swapped for another plot" {
+  made = offer("1", "ann")
+  swapped = each(Offer { ..made, plot_id: "2" }, Offer { ..made, plot: offer("2", "ann").plot })
+  expect verdict(with_offer(), "sec", db => db.offers.put("a", swapped)).contains("an offer ends")
+  expect verdict(with_offer(), "sec", db => db.offers.remove("a")).contains("an offer ends")
 }
 
 test "a plot has only one live offer, and so does a person" {
@@ -246,6 +278,7 @@ test "only a secretary moves a deadline, and only later" {
   earlier = each(dated("1970-01-02", deadline - 1h), dated("1970-01-01", deadline + 1h))
   later = dated("1970-01-03", deadline + 24h)
   expect verdict(with_offer(), "sec", db => db.offers.put("a", later)) == "ok"
+  expect verdict(with_offer(), "sec", deadline, db => db.offers.put("a", later)).contains("in time")
   expect verdict(with_offer(), "ann", db => db.offers.put("a", later)).contains("an offer ends")
   expect verdict(with_offer(), "sec", db => db.offers.put("a", earlier)).contains("an offer ends")
 }
@@ -262,13 +295,15 @@ test "nothing but declining an offer changes a place" {
 test "a first decline is noted, and a second means the back" {
   (front, back) =
     (standing("2020-01-01", has_declined: false), standing("2027-01-01", has_declined: false))
-  expect verdict(with_offer(), "ann", db => decline(edit db, each(front, back)))
+  back_and_marked = standing("2027-01-01", has_declined: true)
+  expect verdict(with_offer(), "ann", db => decline(edit db, each(front, back, back_and_marked)))
     .contains("a first decline")
 
   var second = with_offer()
   edit_applicant(edit second, "ann", row => { row.standing.has_declined = true })
   expect verdict(second, "ann", db => decline(edit db, back)) == "ok"
-  expect verdict(second, "ann", db => decline(edit db, front)).contains("a second means the back")
+  expect verdict(second, "ann", db => decline(edit db, each(front, back_and_marked)))
+    .contains("a second means the back")
 }
 
 test "a plot gets a new gardener exactly when its offer is accepted" {
@@ -448,6 +483,17 @@ fn accept(edit db: State) {
   holder = records.Holder { name: "Ann", account_id: "ann" }
   db.plots.put("1", Plot { details: offer("1", "ann").plot, holder })
   edit_applicant(edit db, "ann", row => { row.status = :placed })
+}
+
+test "whoever accepts is the one who gets the plot, and doesn't stay on the list" {
+  expect verdict(with_offer(), "ann", db => {
+    accept(edit db)
+    if each(true, false) {
+      edit_plot(edit db, "1", plot => { plot.holder = friend })
+    } else {
+      set_status(edit db, "ann", :waiting)
+    }
+  }).contains("whoever accepts")
 }
 
 test "accepting a plot wipes its notes" {
