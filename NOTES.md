@@ -4,6 +4,7 @@
 - **Should ignoring an offer cost anything?** The brief says that only turning one down does, so an offer that runs out is free. Someone could stay silent to avoid a decline. The secretary sees how many offers each person has missed, and can take them off the list.
 - **Should a second plot wait for someone who is already considering one?** Here it goes to the next person, so that plots don't stand empty and nobody has to decline twice in one week.
 - **May the secretary backdate someone?** Here they may, since a garden usually has a paper list to bring over. It moves later people down, so the history records who did it.
+- **Should changing the time zone move the deadlines of live offers?** Here it doesn't, so one can end hours before or after midnight in the new zone. That's likeliest in a new garden, which starts on UTC. If it would end early, the secretary can mend that by saving the same date under More time.
 
 ## Rules that must always hold
 Offers
@@ -18,22 +19,22 @@ Places
 
 7. Nothing but declining an offer changes my place. Being skipped, changing my ticks, missing a reply date and having an offer withdrawn are all free.
 8. My first decline leaves me where I am. My second puts me behind everyone, with a clean slate.
-9. My account is on the list only once.
+9. My account is on the list only once, and nobody shares my place.
 
 Who may see and do what
 
 10. A visitor sees only the garden's name, and can create an account.
 11. A member sees their own place, offers and history, and counts of the others. They never see another applicant's name or contact details.
-12. Only I can change my ticks or answer my offer. The secretary does those for someone who has no account.
+12. Only I can change my ticks or contact details, or answer my offer. The secretary does those for someone who has no account.
 13. Only a secretary records plots, makes and withdraws offers, backdates an entry, takes someone else off the list or changes the garden's settings. An admin is a secretary who also gives out roles.
 14. The history is never rewritten.
 
 ## Other rules
 - A plot suits me if I ticked its size, its sun and its kind of beds.
 - An offer that suited me when it was made counts if I decline it, even if I've changed my ticks since.
-- I can reply until the end of the reply date, in the garden's time zone.
+- I can reply until the end of the reply date, in the time zone that the garden had when that date was set.
 - A reply date is from tomorrow to 90 days ahead. The secretary can put it back while the offer is live, but never bring it forward.
-- The secretary can go back to those who missed a plot, but not to those who declined it.
+- The secretary can go back to those who missed a plot, but not to those who declined it. A plot that's deleted and added again is a new plot, which nobody has declined.
 - I can't leave the list, or be taken off it, while I have an offer. If I come back, I start at the back.
 - My position for a kind counts everyone ahead of me who ticked it, even if they have an offer. My "best chance" is among the kinds that the garden has.
 - People who have waited since the same day go in the order that they were entered.

@@ -9,24 +9,35 @@ Open http://127.0.0.1:8081 and sign in with those. The first screen lists the st
     stet prove --thorough && stet test --thorough --scripts
 
 ## What's proved
-These hold for every mutation and job, and are also checked at each save (src/state.stet and src/rules.stet).
+The proofs trust Stet's store, sign-in and time zone data.
 
-- A plot has at most one live offer, and so does an applicant.
-- Only a secretary makes an offer, of a vacant plot, to someone it suits. Nobody it suits who has waited longer is passed over, unless they have another offer or are noted as having declined or missed this plot. Keeping those notes is only tested.
-- No offer is answered after its deadline, or runs out before it, and one that has ended never changes. Turning the reply date into that deadline is only tested.
-- Nothing but declining an offer changes someone's place, though they can leave or be taken off, and a secretary can enter someone ahead of them. A first decline keeps the place, and a second puts them behind everyone.
-- Whoever accepts gets the plot and leaves the list.
-- If an applicant has an account, only they can answer their offer or change their ticks.
-- Members join at the back, and an account is on the list only once.
-- A line of the history is never edited or removed. That each change gets a line is only tested.
+**Every mutation and job** keeps these rules, which are also checked at each save (src/state.stet and src/rules.stet). Rows from an older release or a backup aren't proved, but a new release tests them against `State.invariants` before it starts.
 
-Those say what can't happen. That an offer can be made and answered is only tested.
+- A plot has at most one live offer, and so does an applicant. While it's live, the applicant is still waiting, and the plot is vacant and isn't edited or deleted.
+- Only a secretary makes an offer, to someone the plot suits who isn't noted as having declined or missed it. Nobody like that who has waited longer is passed over, unless they have another offer.
+- A plot notes everyone who declines or misses it, and nobody else. The notes last until it's accepted or deleted, though a secretary can clear all of its misses.
+- When a reply date is set, it's 1 to 90 days ahead, and the deadline is the moment that day ends in the garden. Neither is ever brought forward. A later change of time zone doesn't move the deadline (see NOTES.md).
+- No offer is answered after its deadline, or runs out before it, and one that has ended never changes.
+- Nothing but declining an offer changes someone's place, though they can leave or be taken off, and a secretary can enter someone ahead of them. A first decline keeps the place, and a second puts them behind everyone. No two people who are waiting share a place.
+- Whoever accepts leaves the list as placed, and nobody else does. The plot goes to their account, if they have one. That it gets their name is only tested.
+- Once a plot is recorded, the only other way that it gets a gardener is for a secretary to give it back to whoever gave it up.
+- Members and secretaries alike join as themselves, at the back, and not backdated. Only a secretary makes a paper entry or links one, and never to their own account. An account is on the list only once, and can't get on it while it has a plot.
+- If an applicant has an account, only they can answer their offer or change their ticks or contact details. Otherwise only a secretary can. Every entry has contact details, which are never removed.
+- Only a secretary records plots, extends or withdraws an offer, takes someone else off the list, changes the settings or names another's account.
+- A line of the history is never edited or removed, and one is added whenever an entry, a plot, or an offer's status or deadline changes. That it's the right line is only tested.
+
+**The positions that an applicant is sent** are 1 more than the number of people waiting ahead of them: all of those for the overall one, and those who ticked the kind for each kind (src/applicants.stet). Whoever is first for a kind is next for such a plot, and nobody else is, unless someone has another offer or has declined or missed that plot (src/queue.stet).
+
+**Another applicant's saved name, phone and note** make no difference to what a member gets from any query about entries, positions, history or their plot, even to a refusal (src/privacy.stet). That leaves out mutations, mail, a query that's added later, and the copy of a gardener's name on their plot.
 
 ## What's only tested
-- The figures, lists and drawings on each screen, and the mail. Nothing about the page is proved.
-- That applicants can't find out each other's names, phones or notes. It is proved that saved contact details are only read for their owner or a secretary, but not what's then done with them.
+- That a valid request is accepted, and that the job which ends offers runs. The rules above only say what can't happen.
+- That random seasons on the server match a list kept on paper (src/model.tests). They have accounts, backdating, changes of ticks, leaving, linking, giving back and asking again.
+- That the store's rules refuse a bad change (src/state.tests).
+- Deadlines across real changes of the clocks.
+- The secretary's list and its reasons for skipping people, a newcomer's positions, counts of plots, and the mail. Nothing about the page is proved, including its choice of "best chance".
+- The rest of who may see what (src/access.tests).
 - Old screens, people acting at once, lost replies, crashes and restarts.
-- That random seasons on the server match a list kept on paper (src/model.tests).
 
 ## Finding your way
 Start at src/records.stet for the data, src/queue.stet for the order of the list, and src/access.stet for who may see what. The other files in src/ export what the screens in site/src/ call, and share/ has what both sides use.
