@@ -26,7 +26,7 @@ The proofs trust Stet's store, sign-in and time zone data.
 - Only a secretary records plots, extends or withdraws an offer, takes someone else off the list, changes the settings or names another's account.
 - A line of the history is never edited or removed, and one is added whenever an entry, a plot, or an offer's status or deadline changes. That it's the right line is only tested.
 
-**The positions that an applicant is sent** are 1 more than the number of people waiting ahead of them: all of those for the overall one, and those who ticked the kind for each kind (src/applicants.stet). Whoever is first for a kind is next for such a plot, and nobody else is, unless someone has another offer or has declined or missed that plot (src/queue.stet).
+**The positions that an applicant is sent** are 1 more than the number of people waiting ahead of them: all of those for the overall one, and those who ticked the kind for each kind (src/applicants.stet). Whoever is first for a kind that they ticked is next for such a plot, and nobody else is, unless someone has another offer or has declined or missed that plot (src/queue.stet).
 
 **Another applicant's saved name, phone and note** make no difference to what a member gets from any query about entries, positions, history or their plot, even to a refusal (src/privacy.stet). That leaves out mutations, mail, a query that's added later, and the copy of a gardener's name on their plot.
 
