@@ -63,6 +63,20 @@ fn expect_offers_to_end(names: [Str], deadline: Moment) {
   expect members.all(member => entry(member).offer is none)
 }
 
+// The offer is made while the garden is on UTC. `hours` is from the start of its reply date there.
+test "an offer lasts until the garden's date turns, even if its time zone is corrected" {
+  (time_zone, hours) = each(("Australia/Sydney", 23h), ("America/Los_Angeles", 25h))
+  play(() => {
+    (admin, ann, reply_by) = (signed_in("admin"), applied("ann"), date("2027-03-08"))
+    offer = offer_new_plot(admin, "Plot 1", ann)
+    move_garden(admin, time_zone) catch e { expect e.field == "time_zone" }
+    set_clock(reply_by.start_of_day() + hours)
+    is_in_time = ann.send(Server.garden.today()) <= reply_by
+    _ = ann.post_call(Server.replies.accept(offer))
+    expect (admin.send(Server.plots.list())[0].holder == "ann") == is_in_time
+  })
+}
+
 test "a change of time zone only moves a deadline once its reply date is saved again" {
   play(() => {
     (admin, ann, bo) = (signed_in("admin"), applied("ann"), applied("bo"))
