@@ -208,6 +208,14 @@ pub fn deadlines_end_the_reply_date(before: State, after: State, tx: Tx) -> Bool
   )
 }
 
+// A day's end also moves when the garden's calendar does, with no change to any offer.
+pub fn deadlines_survive_the_settings(before: State, after: State) -> Bool {
+  if after.settings.time_zone == before.settings.time_zone { return true }
+  after.offers.all().values().all(offer => {
+    offer.status is not :open or offer.expires_at == garden.end_of(after, offer.reply_by)
+  })
+}
+
 pub fn declines_are_counted(before: State, after: State) -> Bool {
   after.offers.all_changes(before.offers, (_, _, new_row) => {
     offer = new_row else return true

@@ -208,6 +208,12 @@ pub State is saved_state.Stored {
     )
     proved require true_deadlines
 
+    lasting_deadlines = tx.keeps_rule(
+      "in a new time zone, each live offer still ends with its reply date",
+      rules.deadlines_survive_the_settings(before, after),
+    )
+    proved require lasting_deadlines
+
     places_kept = tx.keeps_rule(
       "nothing but declining an offer changes a place",
       rules.only_declining_costs(before, after),

@@ -267,6 +267,15 @@ test "the deadline that's enforced is the end of the day that's shown" {
   expect verdict(in_paris, "sec", db => db.offers.put("a", by_utc)).contains("is the deadline")
 }
 
+test "in a new time zone, each live offer still ends with its reply date" {
+  time_zone = each("Europe/Paris", "America/New_York")
+  var garden = with_offer()
+  expect verdict(garden, "sec", db => { db.settings.time_zone = time_zone })
+    .contains("new time zone")
+  end_offer(edit garden, :withdrawn)
+  expect verdict(garden, "sec", db => { db.settings.time_zone = time_zone }) == "ok"
+}
+
 test "a reply date is 1 to 90 days ahead" {
   (day, is_allowed) = each(("1970-01-01", false), ("1970-04-01", true), ("1970-04-02", false))
   new_offer = dated(day, date(day).start_of_day() + 24h)
