@@ -4,7 +4,7 @@
 - **Should ignoring an offer cost anything?** The brief says that only turning one down does, so an offer that runs out is free. Someone could stay silent to avoid a decline. The secretary sees how many offers each person has missed, and can take them off the list.
 - **Should a second plot wait for someone who is already considering one?** Here it goes to the next person, so that plots don't stand empty and nobody has to decline twice in one week.
 - **May the secretary backdate someone?** Here they may, since a garden usually has a paper list to bring over. It moves later people down, so the history records who did it.
-- **Should changing the time zone move the deadlines of live offers?** Here it doesn't, so one can end hours before or after midnight in the new zone. That's likeliest in a new garden, which starts on UTC. If it would end early, the secretary can mend that by saving the same date under More time.
+- **Is it all right that the time zone can't change while an offer is live?** The secretary has to wait, or withdraw the offers and make them again. The alternative is to move their deadlines, which could end one on the spot.
 
 ## Rules that must always hold
 Offers
@@ -32,7 +32,7 @@ Who may see and do what
 ## Other rules
 - A plot suits me if I ticked its size, its sun and its kind of beds.
 - An offer that suited me when it was made counts if I decline it, even if I've changed my ticks since.
-- I can reply until the end of the reply date, in the time zone that the garden had when that date was set.
+- I can reply until the end of the reply date, in the garden's time zone, which can't be changed while any offer is live.
 - A reply date is from tomorrow to 90 days ahead. The secretary can put it back while the offer is live, but never bring it forward.
 - The secretary can go back to those who missed a plot, but not to those who declined it. A plot that's deleted and added again is a new plot, which nobody has declined.
 - I can't leave the list, or be taken off it, while I have an offer. If I come back, I start at the back.

@@ -77,29 +77,6 @@ test "an offer lasts until the garden's date turns, even if its time zone is cor
   })
 }
 
-test "a change of time zone only moves a deadline once its reply date is saved again" {
-  play(() => {
-    (admin, ann, bo) = (signed_in("admin"), applied("ann"), applied("bo"))
-    (_, bos) = (offer_new_plot(admin, "Plot 1", ann), offer_new_plot(admin, "Plot 2", bo))
-    move_garden(admin, "America/New_York")
-    admin.send(Server.offers.extend(bos, date("2027-03-08")))
-    expect_offers_to_end(["ann"], date("2027-03-09").start_of_day())
-    expect_offers_to_end(["bo"], date("2027-03-09").start_of_day() + 5h)
-  })
-}
-
-// March 7 ends in Pago Pago an hour after March 8 has ended in Kiritimati.
-test "a change of time zone doesn't let a reply date be brought forward" {
-  play(() => {
-    (admin, ann) = (signed_in("admin"), applied("ann"))
-    move_garden(admin, "Pacific/Kiritimati")
-    offer = offer_new_plot(admin, "Plot 1", ann)
-    move_garden(admin, "Pacific/Pago_Pago")
-    expect admin.send(Server.offers.extend(offer, date("2027-03-07"))) fails e
-      and e.field == "reply_by"
-  })
-}
-
 test "an offer that runs out moves on and costs nothing, even if the server was down" {
   play(() => {
     (admin, ann, bo) = (signed_in("admin"), applied("ann"), applied("bo"))

@@ -49,6 +49,15 @@ export mutation change(_: Staff, edit db: State, edited: Edit<Settings>) -> Sett
     )
   }
 
+  // Moving their deadlines instead would let a secretary cut an offer short.
+  if chosen.time_zone != db.settings.time_zone
+      and db.offers.all().values().any(offer => offer.status is :open) {
+    fail calls.invalid(
+      "The time zone can't change while an offer awaits a reply. Wait for it to end, or withdraw it.",
+      field: "time_zone",
+    )
+  }
+
   db.settings = records.Settings {
     name: chosen.name,
     time_zone: chosen.time_zone,

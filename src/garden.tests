@@ -1,7 +1,9 @@
 import test_tabs { open_tab }
 import server/scenarios { TestClient }
 import ./account { signed_in }
+import ./applicants { applied }
 import ./main { play }
+import ./offers { offer_new_plot }
 import ./queue { date }
 
 pub fn move_garden(secretary: TestClient, time_zone: Str) {
@@ -21,6 +23,18 @@ test "a secretary names the garden, and visitors see that" with scenarios, test_
     tab.click("Save")
     expect signed_in("admin").send(Server.garden.settings()).time_zone == "America/New_York"
     expect open_tab("/").is_visible("Mill Lane")
+  })
+}
+
+test "the time zone waits for live offers to end, and the other settings don't" with scenarios {
+  play(() => {
+    admin = signed_in("admin")
+    offer = offer_new_plot(admin, "Plot 1", applied("ann"))
+    expect move_garden(admin, "America/New_York") fails e and e.message.contains("awaits a reply")
+    saved = admin.send(Server.garden.settings())
+    _ = admin.send(Server.garden.change(Edit.of(saved, Settings { ..saved, reply_days: 7 })))
+    admin.send(Server.offers.withdraw(offer))
+    move_garden(admin, "America/New_York")
   })
 }
 

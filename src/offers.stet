@@ -67,16 +67,22 @@ fn deadline(db: State, now: Moment, reply_by: time.Date) -> Moment {
   garden.end_of(db, reply_by)
 }
 
-// Gives the applicant longer to reply.
-export mutation extend(_: Staff, edit db: State, edit tx: Tx, id: Text, reply_by: time.Date) {
-  offer = live_offer(db, id, tx.now)
-  expires_at = deadline(db, tx.now, reply_by)
+fn later_deadline(db: State, now: Moment, offer: Offer, reply_by: time.Date) -> Moment {
+  expires_at = deadline(db, now, reply_by)
 
-  // After a change of time zone, an earlier day can end later.
+  // An older release may have dated the offer in another time zone, so an earlier day can end
+  // later.
   if reply_by < offer.reply_by or expires_at <= offer.expires_at {
     fail calls.invalid("Choose a later day than they have now.", field: "reply_by")
   }
 
+  expires_at
+}
+
+// Gives the applicant longer to reply.
+export mutation extend(_: Staff, edit db: State, edit tx: Tx, id: Text, reply_by: time.Date) {
+  offer = live_offer(db, id, tx.now)
+  expires_at = later_deadline(db, tx.now, offer, reply_by)
   remind_at = expiry.reminder_time(tx.now, expires_at)
   db.offers.put(id, Offer { ..offer, reply_by, expires_at, remind_at })
   history.record(edit db, edit tx, :extended(reply_by), offer.applicant_id, offer.plot.name)

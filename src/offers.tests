@@ -85,3 +85,20 @@ test "an offer holds its plot and its applicant until it's withdrawn, which is f
     _ = admin.send(offering(plot, ann_id))
   })
 }
+
+// March 7 ends in Pago Pago an hour after March 8 has ended in Kiritimati.
+test "a reply date that was set in another time zone isn't brought forward" {
+  var db = State {}
+  db.settings.time_zone = "Pacific/Kiritimati"
+  offer = Offer {
+    plot_id: "1",
+    applicant_id: "ann",
+    plot: plots.PlotDetails { name: "Plot 1", kind: sunny },
+    reply_by: date("2027-03-08"),
+    expires_at: garden.end_of(db, date("2027-03-08")),
+  }
+
+  db.settings.time_zone = "Pacific/Pago_Pago"
+  now = date("2027-03-01").start_of_day()
+  expect later_deadline(db, now, offer, date("2027-03-07")) fails e and e.field == "reply_by"
+}

@@ -75,7 +75,7 @@ pub type OfferStatus = open | accepted | declined | expired | withdrawn
 pub type SkipReason = unsuitable | declined_it | missed_it | has_another_offer
 
 // An offer keeps the plot as it was described, in case that's later edited or deleted.
-// `expires_at` is the midnight that ends `reply_by`, so a later change of time zone can't move it.
+// `expires_at` is the garden's midnight at the end of `reply_by`.
 pub data Offer {
   plot_id: Text,
   applicant_id: Text,
