@@ -1,10 +1,11 @@
 import server/scenarios { checkpoint, day, kill, move_clock, start, wait }
 import ./account { signed_in }
 import ./applicants { applied, entry }
+import ./desk
 import ./garden { move_garden }
 import ./main { play }
 import ./offers { offer_new_plot, offering }
-import ./plots { add_plot, sunny }
+import ./plots { add_plot, seen_plot, sunny }
 import ./queue { date }
 import ./replies
 
@@ -105,6 +106,23 @@ test "asking again brings back those who missed a plot, but not those who declin
     renewed = admin.send(again)
     expect bo.send(Server.replies.accept(missed)) fails e and e.message.contains("has run out")
     bo.send(Server.replies.accept(renewed))
+  })
+}
+
+test "a plot that's kept after all, and given up a year later, starts from the top of the list" {
+  play(() => {
+    (admin, ann, _) = (signed_in("admin"), applied("ann"), applied("bo"))
+    (plot, ann_id) = (add_plot(admin, "Plot 1", sunny, "Olive"), entry(ann).id)
+    admin.send(Server.plots.vacate(seen_plot(admin, plot)))
+    offer = admin.send(offering(plot, ann_id))
+    if each("misses", "declines") == "declines" { ann.send(Server.replies.decline(offer)) }
+    skip_days(8)
+    admin.send(Server.plots.give_back(seen_plot(admin, plot)))
+
+    skip_days(365)
+    secretary = signed_in("admin")
+    secretary.send(Server.plots.vacate(seen_plot(secretary, plot)))
+    expect secretary.send(Server.desk.overview()).openings[0].next?.name == "ann"
   })
 }
 
