@@ -186,7 +186,7 @@ fn Season.give_up(self, edit patch: Patch, gardener: Person, is_by_choice: Bool)
     @admin.send(Server.plots.vacate(seen_plot(@admin, patch.id)))
   }
 
-  patch.given_up_by = gardener
+  patch = Patch { id: patch.id, kind: patch.kind, given_up_by: gardener }
 }
 
 fn Season.follow_up(edit self, edit patch: Patch, asked: Asked, roll: Int) {

@@ -299,6 +299,14 @@ pub fn notes_follow_offers(before: State, after: State, tx: Tx) -> Bool {
   })
 }
 
+pub fn vacancies_start_afresh(before: State, after: State) -> Bool {
+  after.plots.all_changes(before.plots, (_, was, new_row) => {
+    now = new_row else return true
+    if is_vacant(was) or now.holder is not none { return true }
+    now.declined_by.is_empty() and now.missed_by.is_empty()
+  })
+}
+
 pub fn declines_and_misses_are_noted(before: State, after: State) -> Bool {
   after.offers.all_changes(before.offers, (_, _, new_row) => {
     offer = new_row else return true

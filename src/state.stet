@@ -268,6 +268,12 @@ pub State is saved_state.Stored {
     )
     proved require full_notes
 
+    fresh_start = tx.keeps_rule(
+      "nobody is left out of a plot that has just become vacant",
+      rules.vacancies_start_afresh(before, after),
+    )
+    proved require fresh_start
+
     no_jumping = tx.keeps_rule(
       "members join as themselves, at the back",
       rules.newcomers_go_last(before, after, tx),

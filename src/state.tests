@@ -557,6 +557,14 @@ test "only a secretary gives a plot back, and only to its last gardener" {
   expect verdict_on_holders("sec", each("1", "2"), friend, none).contains("by an accepted offer")
 }
 
+test "nobody is left out of a plot that has just become vacant" {
+  before = with_notes(with_olive())
+  (declined_by, missed_by): (List<Text>, List<Text>) = each((["bo"], []), ([], ["cy"]))
+  var after = copy before
+  edit_plot(edit after, "1", plot => { plot = Plot { ..plot.vacated(), declined_by, missed_by } })
+  expect not rules.vacancies_start_afresh(before, after)
+}
+
 test "nobody who has a plot joins the list, or is linked to an entry" {
   joining = verdict(with_olive(), "olive", db => enter(edit db, waiting("olive", "2027-01-01", 4)))
   linking = verdict(with_olive(), "sec", db => edit_applicant(edit db, "cy", row => {
