@@ -9,7 +9,7 @@
 ## Rules that must always hold
 Offers
 1. A plot has only one live offer, and so does a person.
-2. Only a vacant plot is offered, and only to the longest-waiting person it suits. That leaves out anyone who is considering another plot, or who has declined or missed this one since it was last accepted.
+2. Only a vacant plot is offered, and only to the longest-waiting person it suits. That leaves out anyone who is considering another plot, or who has declined or missed this one since it last became vacant.
 3. Nobody can accept or decline an offer after its reply date, whatever their screen shows.
 4. An offer never runs out early, and one that has ended never changes.
 5. A plot can't be edited or deleted while it's on offer.
@@ -35,6 +35,7 @@ Who may see and do what
 - I can reply until the end of the reply date, in the garden's time zone, which can't be changed while any offer is live.
 - A reply date is from tomorrow to 90 days ahead. The secretary can put it back while the offer is live, but never bring it forward.
 - The secretary can go back to those who missed a plot, but not to those who declined it. A plot that's deleted and added again is a new plot, which nobody has declined.
+- A plot that's given back and then given up again starts from the top of the list, even for those who declined it before.
 - I can't leave the list, or be taken off it, while I have an offer. If I come back, I start at the back.
 - My position for a kind counts everyone ahead of me who ticked it, even if they have an offer. My "best chance" is among the kinds that the garden has.
 - People who have waited since the same day go in the order that they were entered.

@@ -35,12 +35,12 @@ pub data Plot {
   holder: Holder? = none,
   last_holder: Holder? = none,  // While it's vacant, this is who gave it up.
 
-  // The applicants who have declined it, or let its offer run out, since it was last accepted.
+  // Who has declined it, or let its offer run out, since it was last accepted or given up.
   declined_by: List<Text> = [],
   missed_by: List<Text> = [],
 }
 
-pub fn Plot.vacated(self) -> Plot { Plot { ..self, holder: none, last_holder: @holder } }
+pub fn Plot.vacated(self) -> Plot { Plot { details: @details, last_holder: @holder } }
 
 // ## Applicants
 

@@ -284,6 +284,7 @@ pub fn notes_follow_offers(before: State, after: State, tx: Tx) -> Bool {
     now = new_row else return true
     is_blank = now.declined_by.is_empty() and now.missed_by.is_empty()
     was = old_row else return is_blank
+    if was.holder is not none and now.holder is none { return is_blank }
     same_declines = now.declined_by == was.declined_by
     same_misses = now.missed_by == was.missed_by
     is_reopened = now.missed_by.is_empty() and access.is_secretary(tx.role)
