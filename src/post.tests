@@ -1,9 +1,10 @@
 import server/scenarios { Checkpoint, checkpoint, kill, last_as_reply, set_peer, start, wait }
 import ./account { signed_in }
-import ./applicants { applied }
+import ./applicants { applied, entry }
 import ./expiry { skip_days }
 import ./main { play }
-import ./offers { offer_new_plot }
+import ./offers { offer_new_plot, offering }
+import ./plots { add_plot, sunny }
 import ./replies
 
 with scenarios
@@ -54,5 +55,20 @@ test "an offer that's withdrawn during an outage isn't mailed afterward" {
     set_peer("smtp", :ok)
     wait(2m)
     expect subjects("ann", since) == ["Your offer has been withdrawn"]
+  })
+}
+
+test "an offer that's withdrawn and made again during an outage is mailed just as it now stands" {
+  play(() => {
+    (admin, ann_id) = (signed_in("admin"), entry(applied("ann")).id)
+    plot = add_plot(admin, "Plot 1", sunny)
+    set_peer("smtp", :down)
+    admin.send(Server.offers.withdraw(admin.send(offering(plot, ann_id, "2027-04-08"))))
+    _ = admin.send(offering(plot, ann_id, "2027-03-08"))
+    since = checkpoint()
+    set_peer("smtp", :ok)
+    wait(2m)
+    expect subjects("ann", since) == ["You've been offered a plot"]
+    expect last_as_reply(since.outgoing_calls("MAIL")).contains("by the end of March 8, 2027")
   })
 }
