@@ -1,11 +1,15 @@
-import server/scenarios { Checkpoint, checkpoint, kill, last_as_reply, set_peer, start, wait }
+import server/scenarios {
+  Checkpoint, TestClient, checkpoint, kill, last_as_reply, set_peer, start, wait,
+}
 import ./account { signed_in }
 import ./applicants { applied, entry }
 import ./expiry { skip_days }
+import ./garden
 import ./main { play }
 import ./offers { offer_new_plot, offering }
 import ./plots { add_plot, sunny }
 import ./replies
+import ./roster
 
 with scenarios
 
@@ -70,5 +74,51 @@ test "an offer that's withdrawn and made again during an outage is mailed just a
     wait(2m)
     expect subjects("ann", since) == ["You've been offered a plot"]
     expect last_as_reply(since.outgoing_calls("MAIL")).contains("by the end of March 8, 2027")
+  })
+}
+
+// What becomes of an offer, and the subjects of the mail that its applicant should get about that.
+table Fate  | news: List<Text> {
+  left_open | ["You've been offered a plot"]
+  extended  | ["You have longer to reply"]
+  withdrawn | ["Your offer has been withdrawn"]
+  missed    | ["Your offer has run out"]
+  taken_off | ["You've been taken off the waiting list"]
+  declined  | []
+  accepted  | []
+}
+
+fn play_offer(admin: TestClient, ann: TestClient, plot_name: Str, fate: Fate) {
+  (ann_id, today) = (entry(ann).id, admin.send(Server.garden.today()))
+  reply_by = today.with_day(today.day + 1)
+  offer = admin.send(offering(add_plot(admin, plot_name, sunny), ann_id, "{reply_by}"))
+  match fate {
+    :left_open => {}
+    :extended => admin.send(Server.offers.extend(offer, today.with_day(20)))
+    :withdrawn => admin.send(Server.offers.withdraw(offer))
+    :missed => skip_days(2)
+    :taken_off => {
+      admin.send(Server.offers.withdraw(offer))
+      admin.send(Server.roster.remove(ann_id, "Moved away"))
+    }
+    :declined => ann.send(Server.replies.decline(offer))
+    :accepted => ann.send(Server.replies.accept(offer))
+  }
+}
+
+test "whatever becomes of two offers during an outage, the applicant gets just the latest news" {
+  first: Fate = each(:withdrawn, :missed, :declined)
+  second = Fate.all[each(0..Fate.all.size)]
+  play(() => {
+    (admin, ann) = (signed_in("admin"), applied("ann"))
+    set_peer("smtp", :down)
+    play_offer(admin, ann, "Plot 1", first)
+    play_offer(admin, ann, "Plot 2", second)
+    since = checkpoint()
+    set_peer("smtp", :ok)
+    wait(15m)
+    expect subjects("ann", since) == second.news
+    expect subjects("admin", since).size
+      == [first, second].count(fate => fate is :missed | :declined | :accepted)
   })
 }
