@@ -50,12 +50,15 @@ pub fn deliver_letters() {
   Outbox {}.run_calls(database, :one_peer, job => deliver(mailer, site_url, job))
 }
 
-// A letter that has been held up mustn't ask for a reply to an offer that has ended.
-fn is_overtaken(db: State, event: Event) -> Bool {
-  if event.what is not :offered(_) | :reminded(_) | :extended(_) { return false }
-  applicant_id = event.applicant_id else return false
-  (_, offer) = db.offers.find(it => it.applicant, applicant_id) else return true
-  offer.plot.name != event.plot_name
+// Letters that were held up go out in any order, so an applicant is only sent their latest news.
+fn is_overtaken(db: State, event_id: Str, event: Event) -> Bool {
+  applicant_id = event.applicant_id else panic("a letter to an applicant is about them")
+  later_events = db.events.all_with_key(it => it.applicant, applicant_id).after(event_id).values()
+  later_events.any(later => match later.what {
+    :reminded(_) => false
+    :accepted | :declined | :sent_to_the_back | :left => true
+    else => letters.to_applicant(later) is not none
+  })
 }
 
 fn deliver(mailer: Mailer, site_url: Href, job: jobs.Job<Delivery>) {
@@ -65,10 +68,10 @@ fn deliver(mailer: Mailer, site_url: Href, job: jobs.Job<Delivery>) {
     smtp.Address.parse_international(member.name) else fail jobs.give_up(error.other("bad address"))
 
   event = database.state().events.get(job.value.event_id) else panic("events are never erased")
-  if is_overtaken(database.state(), event) { return }
   written = if job.value.is_for_secretary {
     letters.to_secretaries(event)
   } else {
+    if is_overtaken(database.state(), job.value.event_id, event) { return }
     letters.to_applicant(event)
   }
 
