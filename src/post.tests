@@ -34,6 +34,23 @@ test "an offer is mailed, even through an outage and a restart" {
   })
 }
 
+test "an offer is mailed after an outage of any length, if it's still live" {
+  play(() => {
+    (admin, ann) = (signed_in("admin"), applied("ann"))
+    set_peer("smtp", :down)
+    _ = admin.send(offering(add_plot(admin, "Plot 1", sunny), entry(ann).id, "2027-05-30"))
+    for _ in 0..each(4, 89) {
+      skip_days(1)
+      wait(15m)
+    }
+
+    since = checkpoint()
+    set_peer("smtp", :ok)
+    wait(15m)
+    expect subjects("ann", since).count(it => it == "You've been offered a plot") == 1
+  })
+}
+
 test "someone who doesn't answer is reminded once, and the secretary hears how each offer ends" {
   play(() => {
     (admin, ann, bo) = (signed_in("admin"), applied("ann"), applied("bo"))
