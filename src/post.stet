@@ -47,7 +47,10 @@ fn account_of(db: State, event: Event) -> Text? {
 pub fn deliver_letters() {
   mailer = mail_settings.mailer() catch _ { return }
   site_url = mail_settings.site_url() catch _ { return }
-  Outbox {}.run_calls(database, :one_peer, job => deliver(mailer, site_url, job))
+
+  // A letter is worth sending for as long as an offer can be live.
+  options = jobs.Options { give_up: :after(24h * 91) }
+  Outbox {}.run_calls(database, :one_peer, job => deliver(mailer, site_url, job), options)
 }
 
 // Letters that were held up go out in any order, so an applicant is only sent their latest news.

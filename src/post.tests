@@ -35,6 +35,7 @@ test "an offer is mailed, even through an outage and a restart" {
 }
 
 test "an offer is mailed after an outage of any length, if it's still live" {
+  set_time_limit(120s)
   play(() => {
     (admin, ann) = (signed_in("admin"), applied("ann"))
     set_peer("smtp", :down)
