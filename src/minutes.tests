@@ -1,7 +1,8 @@
+import calls { Edit }
 import test_tabs { css }
 import server/scenarios { wait }
 import ./account { signed_in }
-import ./applicants { applied, entry }
+import ./applicants { Application, applied, entry }
 import ./main { play }
 import ./offers { offer_new_plot, offering }
 import ./plots { add_plot, shady }
@@ -37,5 +38,17 @@ test "the history leads to the details of someone who now has a plot" with scena
     tab = admin.open_tab("/history?search=accepted")
     tab.click(css("td a"))
     expect tab.is_visible("Got a plot") and tab.is_visible("ann@example.com")
+  })
+}
+
+test "someone whose entry was given another name can still be found in the history" with scenarios {
+  play(() => {
+    admin = signed_in("admin")
+    id = add_from_paper(admin, "Pearl", "2020-01-31")
+    was = admin.send(Server.applicants.one(id)).application
+    _ = admin.send(Server.applicants.change(id, Edit.of(was, Application { ..was, name: "Quin" })))
+    found = admin.send(Server.minutes.list(Query { search: "pearl" })).rows
+    expect found.map(it => "{it.applicant}: {it.text} ({it.done_by})")
+      == ["Quin: Changed the name. It was Pearl. (Admin)"]
   })
 }
