@@ -330,6 +330,7 @@ pub fn changes_are_recorded(before: State, after: State) -> Bool {
     _ => false,
   )
   same_list = after.applicants.all_changes(before.applicants, (_, _, _) => false)
+    and after.contacts.all_changes(before.contacts, (_, _, _) => false)
   same_plots = after.plots.all_changes(before.plots, (_, _, _) => false)
   after.events.size() > before.events.size() or (same_offers and same_list and same_plots)
 }

@@ -343,7 +343,8 @@ test "the history is never rewritten" {
 test "a change to an entry, a plot or an offer adds to the history" {
   expect verdict(with_offer(), "sec", db => {
     db.events.remove("new")
-    match each("entry", "plot", "offer") {
+    match each("entry", "contact", "plot", "offer") {
+      "contact" => db.contacts.put("cy", contact("cy", "555 0101"))
       "entry" => set_status(edit db, "bo", :left)
       "plot" => db.plots.remove("2")
       else => end_offer(edit db, :withdrawn)
