@@ -45,4 +45,5 @@ Who may see and do what
 - I'm mailed when my offer is made, extended or withdrawn or runs out, and if I'm taken off the list. I'm reminded two days before the reply date, unless I've only just been told it.
 - If mail is held up, I get just the latest news, and nothing about an offer that I've already answered. A letter waits up to 91 days for the relay, but one that the relay refuses is only logged.
 - Secretaries are mailed when someone else answers an offer or gives up a plot, and when an offer runs out.
+- The history notes each change to a name, phone or note. It keeps an earlier name, which only secretaries see.
 - An entry's details and history are kept after it leaves the list.

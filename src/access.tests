@@ -56,6 +56,11 @@ test "other applicants can't tell someone's name, phone or note" with scenarios 
       () => ann.post_call(Server.applicants.join(second)),
     )
 
+    // The history keeps the name that she joined with.
+    secret = entry(ann).application
+    renaming = Edit.of(secret, Application { ..secret, name: "{secret.name} Jr" })
+    _ = ann.send(Server.applicants.change(entry(ann).id, renaming))
+
     bo.send(Server.applicants.join(Application { name: "Bo", wishes: only_sun }))
     _ = bo.post_call(Server.applicants.one(entry(ann).id))
     _ = bo.post_call(Server.applicants.change(entry(ann).id, Edit.of(first, first)))

@@ -149,9 +149,15 @@ export mutation change(
 ) -> Application {
   saved = access.applicant_to_speak_for(db, user, id)
   check_is_waiting(saved)
-  application = edited.over(application_of(db, user, saved))
+  was = application_of(db, user, saved)
+  application = edited.over(was)
+  is_renamed = application.name != was.name
+  has_new_details = application.phone != was.phone or application.note != was.note
+
   db.applicants.put(id, Applicant { ..saved, wishes: application.wishes })
-  db.contacts.put(id, private_contact(id, application))
+  if is_renamed or has_new_details { db.contacts.put(id, private_contact(id, application)) }
+  if is_renamed { history.record(edit db, edit tx, :renamed(was.name), id) }
+  if has_new_details { history.record(edit db, edit tx, :changed_phone_or_note, id) }
   if application.wishes != saved.wishes {
     history.record(edit db, edit tx, :changed_ticks(application.wishes), id)
   }

@@ -30,6 +30,8 @@ pub fn describe(event: Event) -> Text {
     :entered(since) => "Added by the secretary, as waiting since {long_date(since)}."
     :linked => "Linked to an account."
     :changed_ticks(wishes) => "Changed ticks to: {wishes.label()}."
+    :renamed(_) => "Changed the name."
+    :changed_phone_or_note => "Changed the phone number or the note."
     :left => "Left the list."
     :removed(reason) => "Taken off the list by the secretary: {reason}"
     :offered(reply_by) => "Offered {plot}, to answer by {long_date(reply_by)}."

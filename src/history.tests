@@ -1,15 +1,17 @@
+import calls { Edit }
 import test_tabs { css }
 import server/scenarios
 import ../share/kinds { anything }
-import ./account { signed_in }
-import ./applicants { applied, entry, tick }
+import ./account { joined, signed_in }
+import ./applicants { Application, applied, entry, tick }
 import ./expiry { skip_days }
 import ./main { play }
 import ./offers { offer_new_plot, offering }
+import ./people { id_of }
 import ./plots { add_plot, shady }
 import ./queue { only_sun }
 import ./replies
-import ./roster
+import ./roster { add_from_paper }
 
 with scenarios, test_tabs
 
@@ -57,5 +59,27 @@ test "the secretary sees who has let offers run out" {
     expect tab.texts(css("td .badge")) == ["Declined once", "Missed 1 offer"]
     tab.click("ann")
     expect tab.is_visible("The offer of Plot 2 ran out. Place kept.")
+  })
+}
+
+test "an applicant sees each change to their details, but not a name that the entry once had" {
+  play(() => {
+    (admin, quin) = (signed_in("admin"), joined("quin"))
+    id = add_from_paper(admin, "Pearl", "2020-01-31")
+    var was = Application { name: "Pearl", wishes: anything }
+    for (phone, note) in [("", ""), ("555 0101", ""), ("555 0101", ""), ("555 0101", "Bad back")] {
+      now = Application { name: "Quin", phone, note, wishes: anything }
+      was = admin.send(Server.applicants.change(id, Edit.of(was, now)))
+    }
+
+    admin.send(Server.roster.link(id, id_of(admin, "quin")))
+    expect entry(quin).application == was
+    expect quin.send(Server.history.mine()).map(it => copy it.text) == [
+      "Linked to an account.",
+      "Changed the phone number or the note.",
+      "Changed the phone number or the note.",
+      "Changed the name.",
+      "Added by the secretary, as waiting since January 31, 2020.",
+    ]
   })
 }

@@ -37,12 +37,14 @@ export query list(staff: Staff, db: State, query: Query) -> ServerPage<Minute> {
 }
 
 fn minute_of(db: State, staff: Staff, id: Str, event: Event) -> Minute {
+  var text = history.describe(event)
+  if event.what is :renamed(was) { text.add(" It was {was}.") }
   Minute {
     id,
     at: event.at,
     applicant_id: event.applicant_id,
     applicant: event.applicant_id.map(it => roster.name_of(db, staff, it)) else "",
-    text: history.describe(event),
+    text,
     done_by: account.name_of(db, event.by_id),
   }
 }

@@ -113,6 +113,8 @@ pub type Happening =
   | plot_given_back
   | plot_deleted
   | plot_reopened
+  | renamed(was: PersonName)
+  | changed_phone_or_note
 
 // `by_id` is the account that did it, or "" if the server did.
 pub data Event { at: Moment, by_id: Text, what: Happening, applicant_id: Text?, plot_name: Text }
