@@ -83,3 +83,21 @@ test "an applicant sees each change to their details, but not a name that the en
     ]
   })
 }
+
+test "a member can change their ticks many times in a day, but not without end" {
+  play(() => {
+    ann = applied("ann")
+    for i in 1..50 {
+      tick(ann, if i % 2 == 1 { only_sun } else { anything })
+    }
+
+    tab = ann.open_tab("/")
+    for label in ["Change my ticks", "Raised beds", "Save"] { tab.click(label) }
+    expect ann.send(Server.history.mine()).size == 50
+    expect tab.is_visible("That's too many changes for one day. Try again tomorrow.")
+
+    skip_days(1)
+    tab.click("Save")
+    expect ann.send(Server.history.mine()).size == 51
+  })
+}
