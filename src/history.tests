@@ -1,6 +1,7 @@
 import calls { Edit }
+import random
 import test_tabs { css }
-import server/scenarios
+import server/scenarios { TestClient, stored_rows }
 import ../share/kinds { anything }
 import ./account { joined, signed_in }
 import ./applicants { Application, applied, entry, tick }
@@ -99,5 +100,39 @@ test "a member can change their ticks many times in a day, but not without end" 
     skip_days(1)
     tab.click("Save")
     expect ann.send(Server.history.mine()).size == 51
+  })
+}
+
+// Takes any step that a member can take alone, whether or not it's refused.
+fn fidget(member: TestClient, edit dice: random.Rng) {
+  application = Application {
+    name: "Name {dice.below(2)}",
+    phone: "{dice.below(2)}",
+    wishes: if dice.below(2) == 0 { anything } else { only_sun },
+  }
+
+  _ = match member.send(Server.applicants.mine()) {
+    none => member.post_call(Server.applicants.join(application))
+    some(own) if dice.below(3) == 0 => member.post_call(Server.applicants.leave(own.id))
+    some(own) =>
+      member.post_call(Server.applicants.change(own.id, Edit.of(own.application, application)))
+  }
+}
+
+// The library's own tables, such as those of sessions and replies, empty themselves.
+fn lasting_row_count() -> Int {
+  stored_rows().count(row => not row.table.starts_with("kit_"))
+}
+
+test "whatever a member does in a day, it leaves few rows behind, and holds up nobody else" {
+  var dice = random.new(each(1, 2, 3))
+  play(() => {
+    ann = joined("ann")
+    at_first = lasting_row_count()
+    for _ in 0..300 { fidget(ann, edit dice) }
+
+    // At most, that's 25 stays with an entry and a contact each, 50 lines, and one for leaving.
+    expect 50 <= lasting_row_count() - at_first <= 101
+    tick(applied("bo"), only_sun)
   })
 }
