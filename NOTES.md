@@ -46,4 +46,5 @@ Who may see and do what
 - If mail is held up, I get just the latest news, and nothing about an offer that I've already answered. A letter waits up to 91 days for the relay, but one that the relay refuses is only logged.
 - Secretaries are mailed when someone else answers an offer or gives up a plot, and when an offer runs out.
 - The history notes each change to a name, phone or note. It keeps an earlier name, which only secretaries see.
+- Once a member has added 50 lines to the history in a day (by UTC), they can't join or edit until the next. They can still answer an offer, leave or give up a plot. Any account, even a secretary's, is held to 10,000 saves in 24 hours.
 - An entry's details and history are kept after it leaves the list.

@@ -34,6 +34,7 @@ The proofs trust Stet's store, sign-in and time zone data.
 - That a valid request is accepted, and that the job which ends offers runs. The rules above only say what can't happen.
 - That random seasons on the server match a list kept on paper (src/model.tests). They have accounts, backdating, changes of ticks, leaving, linking, giving back and asking again.
 - That the store's rules refuse a bad change (src/state.tests).
+- The daily limit on a member's changes, which is checked at every save.
 - Deadlines across real changes of the clocks.
 - The secretary's list and its reasons for skipping people, a newcomer's positions, counts of plots, and the mail. Nothing about the page is proved, including its choice of "best chance".
 - The rest of who may see what (src/access.tests).

@@ -6,10 +6,11 @@ import ../share/kinds { anything }
 import ./account { joined, signed_in }
 import ./applicants { Application, applied, entry, tick }
 import ./expiry { skip_days }
+import ./holdings
 import ./main { play }
 import ./offers { offer_new_plot, offering }
 import ./people { id_of }
-import ./plots { add_plot, shady }
+import ./plots { add_plot, shady, sunny }
 import ./queue { only_sun }
 import ./replies
 import ./roster { add_from_paper }
@@ -134,5 +135,40 @@ test "whatever a member does in a day, it leaves few rows behind, and holds up n
     // At most, that's 25 stays with an entry and a contact each, 50 lines, and one for leaving.
     expect 50 <= lasting_row_count() - at_first <= 101
     tick(applied("bo"), only_sun)
+  })
+}
+
+test "a member who has made too many changes can still answer offers, leave and give up a plot" {
+  play(() => {
+    (admin, ann) = (signed_in("admin"), applied("ann"))
+    for i in 1..50 {
+      tick(ann, if i % 2 == 1 { only_sun } else { anything })
+    }
+
+    expect tick(ann, anything) fails e and e.message.contains("too many changes")
+    for plot in ["Plot 1", "Plot 2"] {
+      ann.send(Server.replies.decline(offer_new_plot(admin, plot, ann)))
+    }
+
+    if each("leaves", "accepts") == "leaves" {
+      ann.send(Server.applicants.leave(entry(ann).id))
+    } else {
+      plot = add_plot(admin, "Plot 3", sunny)
+      ann.send(Server.replies.accept(admin.send(offering(plot, entry(ann).id))))
+      ann.send(Server.holdings.give_up(plot))
+    }
+  })
+}
+
+test "a secretary can open a whole garden in a day, and all its offers can run out together" {
+  play(() => {
+    admin = signed_in("admin")
+    for i in 0..60 {
+      id = add_from_paper(admin, "Person {i}", "2020-01-31")
+      _ = admin.send(offering(add_plot(admin, "Plot {i}", sunny), id))
+    }
+
+    skip_days(8)
+    expect admin.send(Server.roster.list()).count(it => it.missed_count == 1) == 60
   })
 }

@@ -334,3 +334,20 @@ pub fn changes_are_recorded(before: State, after: State) -> Bool {
   same_plots = after.plots.all_changes(before.plots, (_, _, _) => false)
   after.events.size() > before.events.size() or (same_offers and same_list and same_plots)
 }
+
+const max_daily_lines = 50
+
+// Anyone can make an account, and a line is kept for good.
+pub fn is_within_daily_allowance(before: State, after: State) -> Bool {
+  after.events.all_changes(before.events, (_, _, new_row) => {
+    event = new_row else return true
+
+    // These can't be repeated without another offer, stay or plot, and mustn't be held up.
+    if event.what is :accepted | :declined | :sent_to_the_back | :reminded(_) | :expired | :left | :plot_vacated {
+      return true
+    }
+
+    after.events.count_by(it => it.author_and_day, (event.by_id, time.date(event.at)))
+      <= max_daily_lines
+  })
+}

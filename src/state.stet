@@ -69,10 +69,15 @@ pub OfferIndexes is store.Indexes<Text, Offer> {
   }
 }
 
-pub data EventIndexes { applicant: store.Index<Text>, missed_by: store.Index<Text> }
+pub data EventIndexes {
+  applicant: store.Index<Text>,
+  missed_by: store.Index<Text>,
+  author_and_day: store.Index<(Text, time.Date)>,
+}
 
 pub EventIndexes is store.Indexes<Text, Event> {
   fn add_keys(edit self, _id: Text, event: Event) {
+    @author_and_day.add((event.by_id, time.date(event.at)))
     applicant_id = event.applicant_id else return
     @applicant.add(applicant_id)
     if event.what is :expired { @missed_by.add(applicant_id) }
@@ -176,6 +181,8 @@ pub const store_options: saved_state.Options = saved_state.Options {
     // This lets an admin who leaves be removed by another.
     top_role: Role.admin.rank(),
   },
+  // Each save's reply is held in memory for a day, even if it changed nothing.
+  max_idempotency_keys_per_caller: 10_000,
 }
 
 pub State is saved_state.Stored {
@@ -326,6 +333,13 @@ pub State is saved_state.Stored {
     names_guarded =
       tx.keeps_rule("only a secretary sets someone else's name", only_own_name or is_secretary)
     proved require names_guarded
+
+    // No mutation tests this one, so it's the refusal itself, and isn't proved.
+    tx.guard_rule(
+      "a member adds only so much to the history in a day",
+      is_secretary or rules.is_within_daily_allowance(before, after),
+      message: "That's too many changes for one day. Try again tomorrow.",
+    )
   }
 
   // These are also tested on all the rows when a new release starts.
