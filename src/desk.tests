@@ -113,3 +113,30 @@ test "the secretary is told what each decline that they record will cost" {
     expect tab.is_visible("Declined Plot 2. That's a second decline, so moved to the back.")
   })
 }
+
+test "a stray click outside a form's dialog doesn't lose what was typed" {
+  set_time_limit(120s)
+  (address, clicks, field, typed): (Text, List<Text>, Text, Text) = each(
+    ("/list", ["Add someone"], "Full name", "Quin"),
+    ("/list", ["Pearl", "Edit"], "Note for the secretary (optional)", "A bad back"),
+    ("/list", ["Pearl", "Take off the list"], "Reason, which they'll see", "Moved away"),
+    ("/plots", ["Add a plot"], "Plot name", "Plot 3"),
+    ("/plots", ["Actions for Plot 2", "Edit"], "Plot name", "Plot 3"),
+    ("/offers", ["Give more time"], "New reply date", "2027-03-20"),
+  )
+
+  play(() => {
+    admin = signed_in("admin")
+    (plot, _) = (add_plot(admin, "Plot 1", sunny), add_plot(admin, "Plot 2", sunny))
+    _ = admin.send(offering(plot, add_from_paper(admin, "Pearl", "2020-01-01")))
+    tab = admin.open_tab(address)
+    for label in clicks { tab.click(label) }
+    tab.type(field, typed)
+    tab.point_at(css("dialog"), -20.0, 20.0)
+    tab.pointer_down()
+    tab.pointer_up()
+    expect tab.is_visible("Cancel") and tab.value(field) == typed
+    tab.press("escape")
+    expect not tab.is_visible("Cancel")
+  })
+}
