@@ -79,7 +79,7 @@ view Chores(entry: Entry, accounts: [Person]) {
 view LinkDialog(entry: Entry, accounts: [Person], on.close) {
   live options = accounts.map(it => Option { value: it.id, label: "{it.name} ({it.email})" })
 
-  <dialog.Dialog aria-label="Link this entry" on.close={on.close()}>
+  <dialog.AlertDialog role="dialog" aria-label="Link this entry" on.close={on.close()}>
     // allow(unchecked-edit): The server refuses to replace a link.
     <form
       on.submit={
@@ -101,11 +101,11 @@ view LinkDialog(entry: Entry, accounts: [Person], on.close) {
         <button class="primary">"Link"</button>
       </footer>
     </form>
-  </dialog.Dialog>
+  </dialog.AlertDialog>
 }
 
 view RemoveDialog(entry: Entry, on.close) {
-  <dialog.Dialog aria-label="Remove this entry" on.close={on.close()}>
+  <dialog.AlertDialog role="dialog" aria-label="Remove this entry" on.close={on.close()}>
     <form on.submit={await Server.roster.remove(entry.id, form)}>
       <h2>"Take {entry.application.name} off the list?"</h2>
       <p>"If they join again, they'll start at the back."</p>
@@ -115,5 +115,5 @@ view RemoveDialog(entry: Entry, on.close) {
         <button class="danger">"Take them off"</button>
       </footer>
     </form>
-  </dialog.Dialog>
+  </dialog.AlertDialog>
 }

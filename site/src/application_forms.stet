@@ -43,7 +43,7 @@ pub view JoinForm(name: Str, prospects: [Prospect]) {
 pub view ApplicationDialog(entry: Entry, on.close) {
   var draft = Draft.of(entry.application)
 
-  <dialog.Dialog aria-label="Ticks and details" class="roomy" on.close={on.close()}>
+  <dialog.AlertDialog role="dialog" aria-label="Ticks and details" class="roomy" on.close={on.close()}>
     <form
       edits={edit @draft}
       key={entry.id}
@@ -60,13 +60,13 @@ pub view ApplicationDialog(entry: Entry, on.close) {
         <button class="primary">"Save"</button>
       </footer>
     </form>
-  </dialog.Dialog>
+  </dialog.AlertDialog>
 }
 
 pub view PaperEntryDialog(today: time.Date, on.close) {
   var draft = Draft<Application>.blank()
 
-  <dialog.Dialog aria-label="New entry" class="roomy" on.close={on.close()}>
+  <dialog.AlertDialog role="dialog" aria-label="New entry" class="roomy" on.close={on.close()}>
     <form
       edits={edit @draft}
       key="paper"
@@ -89,7 +89,7 @@ pub view PaperEntryDialog(today: time.Date, on.close) {
         <button class="primary">"Add to the list"</button>
       </footer>
     </form>
-  </dialog.Dialog>
+  </dialog.AlertDialog>
 }
 
 view WishFields(edit application: Draft<Application>) {

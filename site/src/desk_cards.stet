@@ -115,7 +115,7 @@ fn withdraw(offer: Awaited) {
 }
 
 view ExtendDialog(offer: Awaited, on.close) {
-  <dialog.Dialog aria-label="More time" on.close={on.close()}>
+  <dialog.AlertDialog role="dialog" aria-label="More time" on.close={on.close()}>
     // allow(unchecked-edit): The server only takes a later day, so this can't undo another's.
     <form
       on.submit={
@@ -130,7 +130,7 @@ view ExtendDialog(offer: Awaited, on.close) {
         <button class="primary">"Save"</button>
       </footer>
     </form>
-  </dialog.Dialog>
+  </dialog.AlertDialog>
 }
 
 view PlotHeading(plot: PlotDetails) {

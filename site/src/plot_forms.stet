@@ -11,7 +11,7 @@ const usual_kind = Kind { size: :medium, sun: :full, beds: :ground }
 pub view NewPlotDialog(on.close) {
   var draft = Draft<PlotDetails>.blank().preset((edit new) => new.kind.set(usual_kind))
 
-  <dialog.Dialog aria-label="New plot" on.close={on.close()}>
+  <dialog.AlertDialog role="dialog" aria-label="New plot" on.close={on.close()}>
     <form
       edits={edit @draft}
       key="new"
@@ -28,13 +28,13 @@ pub view NewPlotDialog(on.close) {
         <button class="primary">"Add plot"</button>
       </footer>
     </form>
-  </dialog.Dialog>
+  </dialog.AlertDialog>
 }
 
 pub view EditPlotDialog(plot: ListedPlot, on.close) {
   var draft = Draft.of(plot.details)
 
-  <dialog.Dialog aria-label="Edit plot" on.close={on.close()}>
+  <dialog.AlertDialog role="dialog" aria-label="Edit plot" on.close={on.close()}>
     <form
       edits={edit @draft}
       key={plot.id}
@@ -50,7 +50,7 @@ pub view EditPlotDialog(plot: ListedPlot, on.close) {
         <button class="primary">"Save"</button>
       </footer>
     </form>
-  </dialog.Dialog>
+  </dialog.AlertDialog>
 }
 
 view PlotFields(edit plot: Draft<PlotDetails>) {
