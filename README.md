@@ -20,7 +20,7 @@ The proofs trust Stet's store, sign-in and time zone data.
 - No offer is answered after its deadline, or runs out before it, and one that has ended never changes.
 - Nothing but declining an offer changes someone's place, though they can leave or be taken off, and a secretary can enter someone ahead of them. A first decline keeps the place, and a second puts them behind everyone. No two people who are waiting share a place.
 - Whoever accepts leaves the list as placed, and nobody else does. The plot goes to their account, if they have one. That it gets their name is only tested.
-- Once a plot is recorded, the only other way that it gets a gardener is for a secretary to give it back to whoever gave it up.
+- Once a plot is recorded, the only other way that it gets a gardener is for a secretary to give it back to whoever gave it up, if their account isn't waiting again. A secretary can still delete a vacant plot and record it anew with any gardener (see NOTES.md).
 - Members and secretaries alike join as themselves, at the back, and not backdated. Only a secretary makes a paper entry or links one, and never to their own account. An account is on the list only once, and can't get on it while it has a plot.
 - If an applicant has an account, only they can answer their offer or change their ticks or contact details. Otherwise only a secretary can. Every entry has contact details, which are never removed.
 - Only a secretary records plots, extends or withdraws an offer, takes someone else off the list, changes the settings or names another's account.

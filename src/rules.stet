@@ -254,6 +254,7 @@ pub fn plots_go_by_offer(before: State, after: State, tx: Tx) -> Bool {
     if now.holder is none or now.holder == was.holder { return true }
     if was.holder is not none { return false }
     if fate_of_offer_of(before, after, id) is some(offer) { return offer.status is :accepted }
+    if now.holder?.account_id is some(account_id) and before.is_waiting(account_id) { return false }
     now.holder == was.last_holder and access.is_secretary(tx.role)
   })
 }

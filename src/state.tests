@@ -558,6 +558,15 @@ test "only a secretary gives a plot back, and only to its last gardener" {
   expect verdict_on_holders("sec", each("1", "2"), friend, none).contains("by an accepted offer")
 }
 
+test "a plot isn't given back to someone who has joined the list again" {
+  var before = with_olive()
+  edit_plot(edit before, "1", plot => { plot.holder = friend })
+  enter(edit before, waiting("olive", "2027-01-01", 4))
+  given_back = Plot { details: offer("2", "olive").plot, holder: olive }
+  expect verdict(before, "sec", db => db.plots.put("2", given_back))
+    .contains("by an accepted offer")
+}
+
 test "nobody is left out of a plot that has just become vacant" {
   before = with_notes(with_olive())
   (declined_by, missed_by): (List<Text>, List<Text>) = each((["bo"], []), ([], ["cy"]))
