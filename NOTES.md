@@ -2,8 +2,11 @@
 
 ## Open questions
 - **Should ignoring an offer cost anything?** The brief says that only turning one down does, so an offer that runs out is free. Someone could stay silent to avoid a decline. The secretary sees how many offers each person has missed, and can take them off the list.
-- **Should a second plot wait for someone who is already considering one?** Here it goes to the next person, so that plots don't stand empty and nobody has to decline twice in one week.
+- **Should a second plot wait for someone who is already considering one?** Here it goes to the next person, so that plots don't stand empty and nobody has to decline twice in one week. But if the first offer is then withdrawn, they've lost both plots, and a secretary could arrange that.
 - **May the secretary backdate someone?** Here they may, since a garden usually has a paper list to bring over. It moves later people down, so the history records who did it.
+- **Should a plot that's deleted and added again count as the same plot?** Here it's a new one. So a secretary can hand a vacant plot to anyone by adding it as theirs, and the history says only that it was deleted and added. Someone can also be sent to the back for declining that one plot twice. The alternative is to refuse to delete a plot that has been given up or offered, though that's now the only way to correct a gardener's name.
+- **Should a decline be forgiven if the plot was described wrongly?** Here it still counts after the plot is corrected, and they aren't asked again. Nothing undoes a decline, even one that the secretary recorded by mistake.
+- **Should someone whose account is disabled be offered plots?** Here they are. They get no mail, nobody can answer for them, and the desk gives no warning, so each plot stands empty until the offer ends. The alternatives are to skip them, or to let the secretary answer.
 - **Is it all right that the time zone can't change while an offer is live?** The secretary has to wait, or withdraw the offers and make them again. The alternative is to move their deadlines, which could end one on the spot.
 
 ## Rules that must always hold
@@ -34,7 +37,7 @@ Who may see and do what
 - An offer that suited me when it was made counts if I decline it, even if I've changed my ticks since.
 - I can reply until the end of the reply date, in the garden's time zone, which can't be changed while any offer is live.
 - A reply date is from tomorrow to 90 days ahead. The secretary can put it back while the offer is live, but never bring it forward.
-- The secretary can go back to those who missed a plot, but not to those who declined it. A plot that's deleted and added again is a new plot, which nobody has declined.
+- The secretary can go back to those who missed a plot, but not to those who declined it.
 - A plot that's given back and then given up again starts from the top of the list, even for those who declined it before.
 - I can't leave the list, or be taken off it, while I have an offer. If I come back, I start at the back.
 - My position for a kind counts everyone ahead of me who ticked it, even if they have an offer. My "best chance" is among the kinds that the garden has.
