@@ -16,7 +16,7 @@ The proofs trust Stet's store, sign-in and time zone data.
 - A plot has at most one live offer, and so does an applicant. While it's live, the applicant is still waiting, and the plot is vacant and isn't edited or deleted.
 - Only a secretary makes an offer, to someone the plot suits who isn't noted as having declined or missed it. Nobody like that who has waited longer is passed over, unless they have another offer.
 - A plot notes everyone who declines or misses it, and nobody else. The notes last until it's accepted, given up again or deleted, though a secretary can clear all of its misses. A plot that has just become vacant has none.
-- When a reply date is set, it's 1 to 90 days ahead, and the deadline is the moment that day ends in the garden. Neither is ever brought forward. No change of time zone parts a live offer's deadline from the end of its reply date.
+- When a reply date is set, it's 1 to 90 days ahead, and the deadline is the moment that day ends in the garden. Neither is ever brought forward. The time zone never changes unless each live offer would still end with its reply date.
 - No offer is answered after its deadline, or runs out before it, and one that has ended never changes.
 - Nothing but declining an offer changes someone's place, though they can leave or be taken off, and a secretary can enter someone ahead of them. A first decline keeps the place, and a second puts them behind everyone. No two people who are waiting share a place.
 - Whoever accepts leaves the list as placed, and nobody else does. The plot goes to their account, if they have one. That it gets their name is only tested.

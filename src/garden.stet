@@ -53,7 +53,7 @@ export mutation change(_: Staff, edit db: State, edited: Edit<Settings>) -> Sett
   if chosen.time_zone != db.settings.time_zone
       and db.offers.all().values().any(offer => offer.status is :open) {
     fail calls.invalid(
-      "The time zone can't change while an offer awaits a reply. Wait for it to end, or withdraw it.",
+      "The time zone can't change while an offer awaits a reply. Wait, or withdraw it.",
       field: "time_zone",
     )
   }

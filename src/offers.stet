@@ -70,8 +70,7 @@ fn deadline(db: State, now: Moment, reply_by: time.Date) -> Moment {
 fn later_deadline(db: State, now: Moment, offer: Offer, reply_by: time.Date) -> Moment {
   expires_at = deadline(db, now, reply_by)
 
-  // An older release may have dated the offer in another time zone, so an earlier day can end
-  // later.
+  // If an older release dated the offer in another time zone, an earlier day can end later.
   if reply_by < offer.reply_by or expires_at <= offer.expires_at {
     fail calls.invalid("Choose a later day than they have now.", field: "reply_by")
   }

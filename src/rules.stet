@@ -5,7 +5,7 @@ import server/saved_state { Tx }
 import ./access
 import ./garden
 import ./queue
-import ./records { Offer, Plot }
+import ./records { Happening, Offer, Plot }
 import ./state { State }
 
 // ## Applicants
@@ -342,13 +342,16 @@ const max_daily_lines = 50
 pub fn is_within_daily_allowance(before: State, after: State) -> Bool {
   after.events.all_changes(before.events, (_, _, new_row) => {
     event = new_row else return true
-
-    // These can't be repeated without another offer, stay or plot, and mustn't be held up.
-    if event.what is :accepted | :declined | :sent_to_the_back | :reminded(_) | :expired | :left | :plot_vacated {
-      return true
-    }
-
+    if is_never_held_up(event.what) { return true }
     after.events.count_by(it => it.author_and_day, (event.by_id, time.date(event.at)))
       <= max_daily_lines
   })
+}
+
+// None of these can be repeated without another offer, stay or plot.
+table is_never_held_up(what: Happening) -> Bool {
+  :accepted or :declined or :sent_to_the_back => true
+  :left or :plot_vacated => true
+  :reminded(_) or :expired => true
+  else => false
 }
