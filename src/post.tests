@@ -102,6 +102,7 @@ table Fate  | news: List<Text> {
   withdrawn | ["Your offer has been withdrawn"]
   missed    | ["Your offer has run out"]
   taken_off | ["You've been taken off the waiting list"]
+  left      | []
   declined  | []
   accepted  | []
 }
@@ -118,6 +119,10 @@ fn play_offer(admin: TestClient, ann: TestClient, plot_name: Str, fate: Fate) {
     :taken_off => {
       admin.send(Server.offers.withdraw(offer))
       admin.send(Server.roster.remove(ann_id, "Moved away"))
+    }
+    :left => {
+      admin.send(Server.offers.withdraw(offer))
+      ann.send(Server.applicants.leave(ann_id))
     }
     :declined => ann.send(Server.replies.decline(offer))
     :accepted => ann.send(Server.replies.accept(offer))
