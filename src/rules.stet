@@ -351,7 +351,7 @@ pub fn is_within_daily_allowance(before: State, after: State) -> Bool {
 // None of these can be repeated without another offer, stay or plot.
 table is_never_held_up(what: Happening) -> Bool {
   :accepted or :declined or :sent_to_the_back => true
-  :left or :plot_vacated => true
-  :reminded(_) or :expired => true
-  else => false
+  :left or :plot_vacated                      => true
+  :reminded(_) or :expired                    => true
+  else                                        => false
 }

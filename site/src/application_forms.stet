@@ -43,7 +43,12 @@ pub view JoinForm(name: Str, prospects: [Prospect]) {
 pub view ApplicationDialog(entry: Entry, on.close) {
   var draft = Draft.of(entry.application)
 
-  <dialog.AlertDialog role="dialog" aria-label="Ticks and details" class="roomy" on.close={on.close()}>
+  <dialog.AlertDialog
+    role="dialog"
+    aria-label="Ticks and details"
+    class="roomy"
+    on.close={on.close()}
+  >
     <form
       edits={edit @draft}
       key={entry.id}
