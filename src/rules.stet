@@ -4,6 +4,7 @@ import time
 import server/saved_state { Tx }
 import ./access
 import ./garden
+import ./legible { is_legible }
 import ./queue
 import ./records { Happening, Offer, Plot }
 import ./state { State }
@@ -318,6 +319,36 @@ pub fn declines_and_misses_are_noted(before: State, after: State) -> Bool {
       :expired => plot.missed_by.has(offer.applicant_id)
       :open | :accepted | :withdrawn => true
     }
+  })
+}
+
+// ## Names and reasons
+
+// A name that's only copied, as to an accepted plot, is left alone, since it may be an old one.
+pub fn new_names_are_legible(before: State, after: State, tx: Tx) -> Bool {
+  of_garden = after.settings.name == before.settings.name or is_legible(after.settings.name)
+  of_accounts = after.names.all_new_values(before.names, name => name, name => is_legible(name))
+  of_plots =
+    after.plots.all_new_values(before.plots, plot => plot.details.name, name => is_legible(name))
+
+  of_gardeners = after.plots.all_changes(before.plots, (_, was, now) => {
+    (none, some(holder)) = (was, now?.holder) else return true
+    is_legible(holder.name)
+  })
+
+  of_applicants = after.contacts.all_changes(before.contacts, (id, _, now) => {
+    if now?.owner != id { return true }  // It can't be read, and an invariant refuses it.
+    contact = access.contact(after, tx.user_id, tx.role, id) catch _ { return false }
+    is_legible(contact.name)
+  })
+
+  of_garden and of_accounts and of_plots and of_gardeners and of_applicants
+}
+
+pub fn new_reasons_are_legible(before: State, after: State) -> Bool {
+  after.events.all_new_values(before.events, event => event.what, what => match what {
+    :removed(reason) => is_legible(reason)
+    else => true
   })
 }
 

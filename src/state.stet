@@ -334,6 +334,13 @@ pub State is saved_state.Stored {
       tx.keeps_rule("only a secretary sets someone else's name", only_own_name or is_secretary)
     proved require names_guarded
 
+    readable = tx.keeps_rule(
+      "a new name or reason has something to read",
+      rules.new_names_are_legible(before, after, tx)
+        and rules.new_reasons_are_legible(before, after),
+    )
+    proved require readable
+
     // No mutation tests this one, so it's the refusal itself, and isn't proved.
     tx.guard_rule(
       "a member adds only so much to the history in a day",

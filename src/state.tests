@@ -617,3 +617,25 @@ test "each entry has contact details of its own" {
   expect verdict(small_garden(), "ann", db => db.contacts.put("ann", contact("bo")))
     .contains("of its own")
 }
+
+// ## Names and reasons
+
+test "a new name or reason has something to read" {
+  (text, expected) =
+    each(("\u{200F}", "a new name or reason has something to read"), ("\u{200F}דנה", "ok"))
+
+  expect verdict(small_garden(), "sec", db => {
+    match each("garden", "account", "plot", "gardener", "applicant", "reason") {
+      "garden" => db.settings.name = text
+      "account" => db.names.put("ann", text)
+      "plot" => edit_plot(edit db, "1", plot => { plot.details.name = text })
+      "gardener" => db.plots.put("3", Plot {
+        details: offer("3", "ann").plot,
+        holder: records.Holder { name: text },
+      })
+      "applicant" =>
+        db.contacts.put("cy", Private("cy", Contact { name: text, phone: "", note: "" }))
+      else => db.events.put("new", Event { ..any_event, what: :removed(text) })
+    }
+  }) == expected
+}
