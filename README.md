@@ -24,6 +24,7 @@ The proofs trust Stet's store, sign-in and time zone data.
 - Members and secretaries alike join as themselves, at the back, and not backdated. Only a secretary makes a paper entry or links one, and never to their own account. An account is on the list only once, and can't get on it while it has a plot.
 - If an applicant has an account, only they can answer their offer or change their ticks or contact details. Otherwise only a secretary can. Every entry has contact details, which are never removed.
 - Only a secretary records plots, extends or withdraws an offer, takes someone else off the list, changes the settings or names another's account.
+- Each new name or reason has something to read, though a name that's already saved may be copied, as to an accepted plot. Which characters count as readable is only tested (src/legible.stet).
 - A line of the history is never edited or removed, and one is added whenever an entry, its contact details, a plot, or an offer's status or deadline changes. That it's the right line is only tested.
 
 **The positions that an applicant is sent** are 1 more than the number of people waiting ahead of them: all of those for the overall one, and those who ticked the kind for each kind (src/applicants.stet). Whoever is first for a kind that they ticked is next for such a plot, and nobody else is, unless someone has another offer or has declined or missed that plot (src/queue.stet).

@@ -7,6 +7,7 @@ import ../share/kinds { Kind, Wishes, every_kind }
 import ./access
 import ./garden
 import ./history
+import ./legible
 import ./plots { PlotDetails }
 import ./queue
 import ./records { Applicant, ApplicantStatus, Contact, Note, PersonName, Phone, Place, Standing }
@@ -128,6 +129,7 @@ pub fn enroll(
   account_id: Text?,
   place: Place,
 ) -> Text {
+  legible.check_name(application.name)
   id = tx.new_id()
   standing = Standing { place }
   db.applicants.insert(id, Applicant { id, account_id, wishes: application.wishes, standing })
@@ -151,6 +153,7 @@ export mutation change(
   check_is_waiting(saved)
   was = application_of(db, user, saved)
   application = edited.over(was)
+  legible.check_name(application.name)
   is_renamed = application.name != was.name
   has_new_details = application.phone != was.phone or application.note != was.note
 

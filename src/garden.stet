@@ -4,6 +4,7 @@ import time
 import tzdata
 import zone
 import server/backend { Now, Staff, User }
+import ./legible
 import ./records { GardenName, ReplyDays }
 import ./state { State }
 
@@ -42,6 +43,7 @@ export query time_zones(_: Staff, _db: State) -> List<Text> { tzdata.names() }
 
 export mutation change(_: Staff, edit db: State, edited: Edit<Settings>) -> Settings {
   chosen = edited.over(shown(db.settings))
+  legible.check_name(chosen.name)
   if tzdata.load(chosen.time_zone) is none {
     fail calls.invalid(
       "Choose a time zone from the list, such as Europe/London.",

@@ -1,5 +1,16 @@
-// A name or a reason needs something to read.
+// A name or a reason needs something to read. Their types can't say so, since older rows that break
+// this still have to be loaded, shown and corrected. So mutations check it, as `State.rules`
+// requires.
+import calls
 import unicode
+
+pub fn check_name(name: Str, field: Str = "name") {
+  if not is_legible(name) { fail calls.invalid("Enter a name.", field) }
+}
+
+pub fn check_reason(reason: Str) {
+  if not is_legible(reason) { fail calls.invalid("Give a reason.", field: "reason") }
+}
 
 pub fn is_legible(text: Str) -> Bool {
   text.chars.any(char => not char.is_space() and unicode.category(char) is not (:control | :format))

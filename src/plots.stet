@@ -3,6 +3,7 @@ import calls { Edit, Seen }
 import unicode
 import server/backend { Staff, Tx }
 import ./history
+import ./legible
 import ./records { Holder, PersonName, Plot }
 import ./state { State }
 
@@ -38,6 +39,8 @@ export mutation add(
   details: PlotDetails,
   holder: PersonName?,
 ) -> Text {
+  legible.check_name(details.name)
+  if holder is some(name) { legible.check_name(name, field: "holder") }
   id = tx.new_id()
   check_name_is_free(db, id, details.name)
   db.plots.insert(id, Plot { details, holder: holder.map(name => Holder { name }) })
@@ -54,6 +57,7 @@ export mutation change(
 ) -> PlotDetails {
   saved = plot_to_change(db, id)
   details = edited.over(saved.details)
+  legible.check_name(details.name)
   check_name_is_free(db, id, details.name)
   db.plots.put(id, Plot { ..saved, details })
   history.record(edit db, edit tx, :plot_changed(details.kind), plot_name: details.name)

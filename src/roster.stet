@@ -7,6 +7,7 @@ import ./access
 import ./applicants { Application }
 import ./garden
 import ./history
+import ./legible
 import ./queue
 import ./records { Applicant, Reason }
 import ./state { State }
@@ -102,6 +103,7 @@ export mutation link(_: Staff, edit db: State, edit tx: Tx, id: Text, account_id
 }
 
 export mutation remove(_: Staff, edit db: State, edit tx: Tx, id: Text, reason: Reason) {
+  legible.check_reason(reason)
   saved = waiting_applicant(db, id)
   if db.has_offer(id) {
     fail calls.invalid("They have an offer. Withdraw that first.")

@@ -346,10 +346,14 @@ pub fn new_names_are_legible(before: State, after: State, tx: Tx) -> Bool {
 }
 
 pub fn new_reasons_are_legible(before: State, after: State) -> Bool {
-  after.events.all_new_values(before.events, event => event.what, what => match what {
-    :removed(reason) => is_legible(reason)
-    else => true
-  })
+  after.events.all_new_values(
+    before.events,
+    event => event.what,
+    what => match what {
+      :removed(reason) => is_legible(reason)
+      else => true
+    },
+  )
 }
 
 // ## History
