@@ -9,7 +9,7 @@ import ./holdings
 import ./main { play }
 import ./offers { offer_new_plot, offering }
 import ./people { invited }
-import ./plots { add_plot, sunny }
+import ./plots { PlotDetails, add_plot, sunny }
 import ./queue { only_sun }
 import ./replies
 
@@ -20,7 +20,7 @@ test "each route keeps users apart" with scenarios {
   access_test.run(play, set_up_users, [
     :shared("/_calls/account/join"),
     :shared("/_calls/reset/*"),
-    // These count the garden's plots and applicants. The last test shows that they name nobody
+    // These count the garden's plots and applicants. A later test shows that they name nobody
     // else.
     :shared_reply("/_calls/applicants/newcomer_prospects"),
     :shared_reply("/_calls/applicants/mine /_calls/applicants/one"),
@@ -65,6 +65,20 @@ test "other applicants can't tell someone's name, phone or note" with scenarios 
     _ = bo.post_call(Server.applicants.one(entry(ann).id))
     _ = bo.post_call(Server.applicants.change(entry(ann).id, Edit.of(first, first)))
     ann.send(Server.replies.accept(offer_new_plot(admin, "Plot 1", ann)))
+  })
+}
+
+test "a member can't tell which gardener a plot was added with" with scenarios {
+  set_time_limit(5m)
+  two_worlds.run(play, worlds => {
+    (admin, bo) = (signed_in("admin"), applied("bo"))
+    details = PlotDetails { name: "Plot 1", kind: sunny }
+    _ = worlds.secretly_either(
+      owner: admin,
+      outsiders: [bo, anonymous()],
+      () => admin.post_call(Server.plots.add(details, "Dee Park")),
+      () => admin.post_call(Server.plots.add(details, "Eve Lane")),
+    )
   })
 }
 

@@ -45,7 +45,7 @@ pub fn describe(event: Event) -> Text {
     :declined => "Declined {plot}. That's a first decline, so place kept."
     :sent_to_the_back => "Declined {plot}. That's a second decline, so moved to the back."
     :expired => "The offer of {plot} ran out. Place kept."
-    :plot_added(kind) => "{plot} was added: {kind.label()}."
+    :plot_added(kind) | :plot_added_in_use(kind, _) => "{plot} was added: {kind.label()}."
     :plot_changed(kind) => "{plot} was edited: {kind.label()}."
     :plot_vacated => "{plot} was given up."
     :plot_given_back => "{plot} went back to its last gardener."

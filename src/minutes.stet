@@ -39,6 +39,10 @@ export query list(staff: Staff, db: State, query: Query) -> ServerPage<Minute> {
 fn minute_of(db: State, staff: Staff, id: Str, event: Event) -> Minute {
   var text = history.describe(event)
   if event.what is :renamed(was) { text.add(" It was {was}.") }
+  if event.what is :plot_added_in_use(_, gardener) {
+    text.add(" Its gardener was entered as {gardener}.")
+  }
+
   Minute {
     id,
     at: event.at,

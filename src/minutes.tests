@@ -5,7 +5,7 @@ import ./account { signed_in }
 import ./applicants { Application, applied, entry }
 import ./main { play }
 import ./offers { offer_new_plot, offering }
-import ./plots { add_plot, shady }
+import ./plots { add_plot, seen_plot, shady }
 import ./queue { only_sun }
 import ./replies
 import ./roster { add_from_paper }
@@ -50,5 +50,23 @@ test "someone whose entry was given another name can still be found in the histo
     found = admin.send(Server.minutes.list(Query { search: "pearl" })).rows
     expect found.map(it => "{it.applicant}: {it.text} ({it.done_by})")
       == ["Quin: Changed the name. It was Pearl. (Admin)"]
+  })
+}
+
+test "a plot that's deleted and added again as someone's can be found by their name"
+    with scenarios, test_tabs {
+  play(() => {
+    admin = signed_in("admin")
+    admin.send(Server.plots.delete(seen_plot(admin, add_plot(admin, "Plot 1", shady))))
+    _ = add_plot(admin, "Plot 1", shady, "Dee Park")
+    tab = admin.open_tab("/history")
+    tab.type("Search", "Dee Park")
+    wait(2s)
+    expect tab.texts(css("td")) == [
+      "Plot 1 was added: Small, shade, raised beds. Its gardener was entered as Dee Park.",
+      "",
+      "Admin",
+      "Mar 1, 2027, 9:00 AM",
+    ]
   })
 }

@@ -4,7 +4,7 @@ import unicode
 import server/backend { Staff, Tx }
 import ./history
 import ./legible
-import ./records { Holder, PersonName, Plot }
+import ./records { Happening, Holder, PersonName, Plot }
 import ./state { State }
 
 pub type PlotDetails = records.PlotDetails
@@ -44,7 +44,12 @@ export mutation add(
   id = tx.new_id()
   check_name_is_free(db, id, details.name)
   db.plots.insert(id, Plot { details, holder: holder.map(name => Holder { name }) })
-  history.record(edit db, edit tx, :plot_added(details.kind), plot_name: details.name)
+  what: Happening = match holder {
+    some(gardener) => :plot_added_in_use(details.kind, gardener)
+    none => :plot_added(details.kind)
+  }
+
+  history.record(edit db, edit tx, what, plot_name: details.name)
   id
 }
 

@@ -6,7 +6,7 @@ import ./access
 import ./garden
 import ./legible { is_legible }
 import ./queue
-import ./records { Happening, Offer, Plot }
+import ./records { Event, Happening, Offer, Plot }
 import ./state { State }
 
 // ## Applicants
@@ -369,6 +369,24 @@ pub fn changes_are_recorded(before: State, after: State) -> Bool {
     and after.contacts.all_changes(before.contacts, (_, _, _) => false)
   same_plots = after.plots.all_changes(before.plots, (_, _, _) => false)
   after.events.size() > before.events.size() or (same_offers and same_list and same_plots)
+}
+
+// Otherwise, deleting a vacant plot and adding it again could hand it to a friend unseen.
+pub fn first_gardeners_are_named(before: State, after: State) -> Bool {
+  after.plots.all_changes(before.plots, (_, was, now) => {
+    (none, some(plot)) = (was, now) else return true
+    holder = plot.holder else return true
+    adds_line(before, after, event => {
+      event.what == :plot_added_in_use(plot.details.kind, holder.name)
+        and event.plot_name == plot.details.name
+    })
+  })
+}
+
+inline fn adds_line(before: State, after: State, is_wanted: fn(Event) -> Bool) -> Bool {
+  not after.events.all_changes(before.events, (_, _, now) => {
+    not (now is some(event) and is_wanted(event))
+  })
 }
 
 const max_daily_lines = 50

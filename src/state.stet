@@ -323,6 +323,12 @@ pub State is saved_state.Stored {
     )
     proved require history_kept
 
+    gardeners_named = tx.keeps_rule(
+      "the history names the gardener that a plot is added with",
+      rules.first_gardeners_are_named(before, after),
+    )
+    proved require gardeners_named
+
     settings_guarded = tx.keeps_rule(
       "only a secretary changes the settings",
       settings == before.settings or is_secretary,

@@ -352,6 +352,26 @@ test "a change to an entry, a plot or an offer adds to the history" {
   }).contains("adds to the history")
 }
 
+// Adds plot 3 as that gardener's, with a line in the history that names `named`.
+fn add_in_use(edit db: State, gardener: Str, named: Str) {
+  db.plots.put("3", Plot {
+    details: offer("3", "ann").plot,
+    holder: records.Holder { name: gardener },
+  })
+
+  db.events.put("new", Event {
+    ..any_event,
+    what: :plot_added_in_use(sunny, named),
+    plot_name: "3",
+  })
+}
+
+test "the history names the gardener that a plot is added with" {
+  expect verdict(small_garden(), "sec", db => add_in_use(edit db, "Dee", "Dee")) == "ok"
+  expect verdict(small_garden(), "sec", db => add_in_use(edit db, "Dee", "Olive"))
+    .contains("names the gardener")
+}
+
 test "someone who has left can't step back into their old place" {
   var before = small_garden()
   edit_applicant(edit before, "ann", row => { row.status = :left })
@@ -629,10 +649,7 @@ test "a new name or reason has something to read" {
       "garden" => db.settings.name = text
       "account" => db.names.put("ann", text)
       "plot" => edit_plot(edit db, "1", plot => { plot.details.name = text })
-      "gardener" => db.plots.put("3", Plot {
-        details: offer("3", "ann").plot,
-        holder: records.Holder { name: text },
-      })
+      "gardener" => add_in_use(edit db, text, text)
       "applicant" =>
         db.contacts.put("cy", Private("cy", Contact { name: text, phone: "", note: "" }))
       else => db.events.put("new", Event { ..any_event, what: :removed(text) })
