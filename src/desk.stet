@@ -5,7 +5,7 @@ import ./offers
 import ./plots { PlotDetails }
 import ./records { Offer, Plot, SkipReason }
 import ./roster { Listed }
-import ./state { State }
+import ./state { State, database }
 
 pub data Skipped { key id: Text, name: Text, reason: SkipReason }
 
@@ -52,4 +52,14 @@ fn awaited(db: State, staff: Staff, id: Str, offer: Offer) -> Awaited {
   applicant = db.applicants.get(offer.applicant_id) else panic("applicants are never erased")
   person = roster.listed(db, staff, db.line(), applicant)
   Awaited { id, plot: offer.plot, person, reply_by: offer.reply_by }
+}
+
+// The ids of those who are waiting, and whose account is disabled. This isn't part of `overview`,
+// since a query that takes `db` can't read accounts.
+export query disabled_applicants(_: Staff) -> List<Text> {
+  db = database.state()
+  database.members()
+    .list().items
+    .filter(member => member.disabled)
+    .flat_map(member => db.applicants.all_with_key(it => it.waiting_account, member.id).keys())
 }

@@ -6,6 +6,7 @@ import ./applicants { applied, entry, tick }
 import ./expiry { skip_days }
 import ./main { play }
 import ./offers { offer_new_plot, offering }
+import ./people { id_of }
 import ./plots { add_plot, shady, sunny }
 import ./queue { only_sun }
 import ./replies
@@ -41,6 +42,29 @@ test "the desk names who is next, and says why each earlier person is skipped" {
 
     tab.click("Go back to those who missed it")
     expect tab.texts(css(".candidate a")) == ["bo", "cy"]
+  })
+}
+
+const disabled_warning = "Their account is disabled, so they can't answer. An admin can enable it, or you can take them off the list, after withdrawing any offer."
+
+test "the desk warns of a disabled account, before and after the offer, until it's enabled" {
+  play(() => {
+    (admin, _, _) = (signed_in("admin"), applied("ann"), applied("bo"))
+    for name in ["Plot 1", "Plot 2"] { _ = add_plot(admin, name, sunny) }
+    admin.send(Server.people.set_disabled(id_of(admin, "ann"), true))
+    tab = admin.open_tab("/")
+    expect tab.texts(css(".candidate a")) == ["ann", "ann"]
+    expect tab.texts(css(".alert")) == [disabled_warning, disabled_warning]
+
+    tab.click("Offer Plot 1 to ann")
+    expect tab.texts(css(".candidate .eyebrow, .candidate a, .alert"))
+      == ["Next in line", "bo", "Offered to", "ann", disabled_warning]
+
+    admin.send(Server.people.set_disabled(id_of(admin, "ann"), false))
+    expect becomes_true(5s, () => tab.count(css(".alert")) == 0)
+    anns_tab = signed_in("ann").open_tab("/")
+    for label in ["Accept", "Yes, accept"] { anns_tab.click(label) }
+    expect anns_tab.is_visible("Plot 1 is yours")
   })
 }
 

@@ -14,11 +14,11 @@ import ./layout { Field }
 import ./offer_reply { ReplyButtons }
 import ./plot_picture { PlotPicture }
 
-pub view OpeningCard(opening: Opening, usual_date: time.Date) {
+pub view OpeningCard(opening: Opening, usual_date: time.Date, disabled_ids: [Text]) {
   <article class="card stack" aria-label={opening.plot.name}>
     <PlotHeading plot={opening.plot}/>
     if opening.next is some(next) {
-      <Candidate heading="Next in line" person={next}/>
+      <Candidate heading="Next in line" person={next} is_disabled={disabled_ids.has(next.id)}/>
       <OfferForm opening={opening} next={next} usual_date={usual_date}/>
     } else {
       <p class="alert warning">"There's nobody to offer it to just now."</p>
@@ -76,12 +76,16 @@ fn why(person: Skipped) -> Str {
   }
 }
 
-pub view AwaitedCard(offer: Awaited, today: time.Date) {
+pub view AwaitedCard(offer: Awaited, today: time.Date, disabled_ids: [Text]) {
   var is_extending = false
 
   <article class="card stack" aria-label={offer.plot.name}>
     <PlotHeading plot={offer.plot}/>
-    <Candidate heading="Offered to" person={offer.person}/>
+    <Candidate
+      heading="Offered to"
+      person={offer.person}
+      is_disabled={disabled_ids.has(offer.person.id)}
+    />
     <p class="row">
       <span>"Reply by {locale.date(offer.reply_by, :full)}"</span>
       <span class="badge warning">{days_left(today, offer.reply_by)}</span>
@@ -140,7 +144,7 @@ view PlotHeading(plot: PlotDetails) {
   </div>
 }
 
-view Candidate(heading: Str, person: Listed) {
+view Candidate(heading: Str, person: Listed, is_disabled: Bool) {
   <div class="candidate">
     <p class="eyebrow">{heading}</p>
     <p class="row">
@@ -152,6 +156,11 @@ view Candidate(heading: Str, person: Listed) {
     </p>
     if not person.has_account {
       <p>"They have no account, so tell them yourself. " <strong>{person.phone}</strong></p>
+    }
+    if is_disabled {
+      <p class="alert warning">
+        "Their account is disabled, so they can't answer. An admin can enable it, or you can take them off the list, after withdrawing any offer."
+      </p>
     }
   </div>
 }

@@ -6,6 +6,7 @@ import ./shell { Shell }
 
 view DeskScreen() at "/offers" in Shell {
   live overview = await Server.desk.overview()
+  live disabled_ids = await Server.desk.disabled_applicants()
   live today = await Server.garden.today()
   live usual_date = @today.plus_days(@overview.reply_days) else @today
 
@@ -34,13 +35,15 @@ view DeskScreen() at "/offers" in Shell {
         </div>
       }
       for opening in @overview.openings {
-        <OpeningCard opening={opening} usual_date={@usual_date}/>
+        <OpeningCard opening={opening} usual_date={@usual_date} disabled_ids={@disabled_ids}/>
       }
     </section>
     <section>
       <h2>"Offered"</h2>
       if @overview.awaited.is_empty() { <p class="empty">"Nobody owes you a reply."</p> }
-      for offer in @overview.awaited { <AwaitedCard offer={offer} today={@today}/> }
+      for offer in @overview.awaited {
+        <AwaitedCard offer={offer} today={@today} disabled_ids={@disabled_ids}/>
+      }
     </section>
   </div>
 }
