@@ -50,6 +50,9 @@ pub data Place { since: time.Date, ticket: Int }
 // `has_declined` is true from a first decline until the second, which wipes the slate.
 pub data Standing { place: Place, has_declined: Bool = false }
 
+// What it takes to undo a decline.
+pub data Decline { offer_id: Text, standing_before: Standing }
+
 pub type ApplicantStatus = waiting | placed | left
 
 // One stay on the list. Someone who leaves and comes back is a new applicant. Those from a paper
@@ -60,6 +63,9 @@ pub data Applicant {
   wishes: Wishes,
   standing: Standing,
   status: ApplicantStatus = :waiting,
+
+  // Those that can still be forgiven, with the latest last. Older releases kept none.
+  declines: List<Decline> = [],
 }
 
 pub type Phone = Text where it.char_count() <= 40, "Enter a number of up to 40 characters."

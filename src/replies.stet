@@ -6,7 +6,7 @@ import ./garden
 import ./history
 import ./offers
 import ./queue
-import ./records { Applicant, Happening, Holder, Offer, Plot }
+import ./records { Applicant, Decline, Happening, Holder, Offer, Plot }
 import ./state { State }
 
 export mutation accept(user: User, edit db: State, edit tx: Tx, id: Text) {
@@ -27,10 +27,11 @@ export mutation decline(user: User, edit db: State, edit tx: Tx, id: Text) {
   (offer, applicant) = access.offer_to_answer(db, user, id)
   offers.check_is_live(offer, tx.now)
   standing = queue.after_declining(db.line(), applicant.standing, garden.day_of(db, tx.now))
+  declines = applicant.declines + [Decline { offer_id: id, standing_before: applicant.standing }]
 
   db.offers.put(id, Offer { ..offer, status: :declined })
   _ = db.plots.update(offer.plot_id, plot => plot.declined_by.push(offer.applicant_id))
-  db.applicants.put(offer.applicant_id, Applicant { ..applicant, standing })
+  db.applicants.put(offer.applicant_id, Applicant { ..applicant, standing, declines })
   what: Happening = if standing.has_declined { :declined } else { :sent_to_the_back }
   history.record(edit db, edit tx, what, offer.applicant_id, offer.plot.name)
 }

@@ -6,7 +6,7 @@ import ./access
 import ./garden
 import ./legible { is_legible }
 import ./queue
-import ./records { Event, Happening, Offer, Plot }
+import ./records { Decline, Event, Happening, Offer, Plot }
 import ./state { State }
 
 // ## Applicants
@@ -71,8 +71,8 @@ pub fn entries_are_their_owners(before: State, after: State, tx: Tx) -> Bool {
 pub fn only_declining_costs(before: State, after: State) -> Bool {
   after.applicants.all_changes(before.applicants, (id, old_row, new_row) => {
     now = new_row else return true
-    was = old_row else return not now.standing.has_declined
-    if now.standing == was.standing { return true }
+    was = old_row else return not now.standing.has_declined and now.declines.is_empty()
+    if now.standing == was.standing and now.declines == was.declines { return true }
     fate_of_offer_to(before, after, id)?.status == :declined
   })
 }
@@ -226,6 +226,16 @@ pub fn declines_are_counted(before: State, after: State) -> Bool {
     if not was.has_declined { return now.has_declined and now.place == was.place }
     not now.has_declined
       and before.line().all(other => queue.is_ahead(other.standing.place, now.place))
+  })
+}
+
+pub fn declines_are_remembered(before: State, after: State) -> Bool {
+  after.offers.all_changes(before.offers, (offer_id, _, new_row) => {
+    offer = new_row else return true
+    if offer.status is not :declined { return true }
+    was = before.applicants.get(offer.applicant_id) else return false
+    now = after.applicants.get(offer.applicant_id) else return false
+    now.declines == was.declines + [Decline { offer_id, standing_before: was.standing }]
   })
 }
 

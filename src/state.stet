@@ -233,6 +233,12 @@ pub State is saved_state.Stored {
     )
     proved require declines_counted
 
+    declines_remembered = tx.keeps_rule(
+      "each decline is kept with the standing that came before it",
+      rules.declines_are_remembered(before, after),
+    )
+    proved require declines_remembered
+
     plot_given = tx.keeps_rule(
       "whoever accepts gets the plot and leaves the list",
       rules.accepting_gives_the_plot(before, after),

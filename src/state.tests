@@ -221,7 +221,10 @@ fn end_offer(edit db: State, status: records.OfferStatus) {
 fn decline(edit db: State, standing: records.Standing) {
   end_offer(edit db, :declined)
   edit_plot(edit db, "1", plot => plot.declined_by.push("ann"))
-  edit_applicant(edit db, "ann", row => { row.standing = standing })
+  edit_applicant(edit db, "ann", row => {
+    row.declines.push(records.Decline { offer_id: "a", standing_before: row.standing })
+    row.standing = standing
+  })
 }
 
 fn standing(since: Str, has_declined: Bool) -> records.Standing {
@@ -313,6 +316,29 @@ test "a first decline is noted, and a second means the back" {
   expect verdict(second, "ann", db => decline(edit db, back)) == "ok"
   expect verdict(second, "ann", db => decline(edit db, each(front, back_and_marked)))
     .contains("a second means the back")
+}
+
+test "each decline is kept with the standing that came before it, and none is made up" {
+  made_up = records.Decline {
+    offer_id: "a",
+    standing_before: standing("1999-01-01", has_declined: false),
+  }
+
+  kept: List<records.Decline> = each([], [made_up])
+  expect verdict(with_offer(), "ann", db => {
+    decline(edit db, standing("2020-01-01", has_declined: true))
+    edit_applicant(edit db, "ann", row => { row.declines = kept })
+  }).contains("each decline is kept")
+
+  expect verdict(
+    with_offer(),
+    "sec",
+    db => edit_applicant(edit db, "ann", row => row.declines.push(made_up)),
+  ).contains("nothing but declining")
+
+  newcomer = Applicant { ..waiting("di", "2027-01-01", 4), declines: [made_up] }
+  expect verdict(small_garden(), "di", db => enter(edit db, newcomer))
+    .contains("nothing but declining")
 }
 
 test "a plot gets a new gardener exactly when its offer is accepted" {
