@@ -24,6 +24,13 @@ pub fn speaks_for(account_id: Str, rank: Int, applicant: Applicant) -> Bool {
   if applicant.account_id is some(owner) { owner == account_id } else { is_secretary(rank) }
 }
 
+pub fn may_forgive(account_id: Str, rank: Int, applicant: Applicant) -> Bool {
+  claim if result { rank > Role.member.rank() }
+  claim if result and applicant.account_id is some(owner) { owner != account_id }
+
+  is_secretary(rank) and applicant.account_id != account_id
+}
+
 fn may_see(account_id: Str, rank: Int, applicant: Applicant) -> Bool {
   is_secretary(rank) or applicant.account_id == account_id
 }

@@ -104,6 +104,7 @@ fn set_up_users(name: Str) -> Customer {
       "/_calls/people/*",
       "/_calls/desk/*",
       "/_calls/expiry/*",
+      "/_calls/forgiveness/*",
       "/_calls/minutes/*",
       "/_calls/offers/*",
       "/_calls/plots/*",

@@ -44,6 +44,7 @@ pub fn describe(event: Event) -> Text {
     :accepted => "Accepted {plot}."
     :declined => "Declined {plot}. That's a first decline, so place kept."
     :sent_to_the_back => "Declined {plot}. That's a second decline, so moved to the back."
+    :forgiven(reason) => "The decline of {plot} was forgiven: {reason}"
     :expired => "The offer of {plot} ran out. Place kept."
     :plot_added(kind) | :plot_added_in_use(kind, _) => "{plot} was added: {kind.label()}."
     :plot_changed(kind) => "{plot} was edited: {kind.label()}."

@@ -122,6 +122,7 @@ pub type Happening =
   | renamed(was: PersonName)
   | changed_phone_or_note
   | plot_added_in_use(kind: Kind, gardener: PersonName)
+  | forgiven(Reason)
 
 // `by_id` is the account that did it, or "" if the server did.
 pub data Event { at: Moment, by_id: Text, what: Happening, applicant_id: Text?, plot_name: Text }

@@ -72,7 +72,7 @@ export mutation add(
   id
 }
 
-fn waiting_applicant(db: State, id: Str) -> Applicant {
+pub fn waiting_applicant(db: State, id: Str) -> Applicant {
   applicant = db.applicants.get(id) else fail calls.not_found("There's no such applicant.")
   applicants.check_is_waiting(applicant)
   applicant

@@ -6,6 +6,7 @@ import ./account_mail
 import ./applicants
 import ./desk
 import ./expiry
+import ./forgiveness
 import ./garden
 import ./history
 import ./holdings
@@ -32,6 +33,7 @@ pub fn add(edit router: backend.Router) {
   applicants.add_routes(edit router)
   desk.add_routes(edit router)
   expiry.add_routes(edit router)
+  forgiveness.add_routes(edit router)
   garden.add_routes(edit router)
   history.add_routes(edit router)
   holdings.add_routes(edit router)

@@ -6,7 +6,7 @@ import ./access
 import ./garden
 import ./legible { is_legible }
 import ./queue
-import ./records { Decline, Event, Happening, Offer, Plot }
+import ./records { Applicant, Decline, Event, Happening, Offer, Plot }
 import ./state { State }
 
 // ## Applicants
@@ -74,6 +74,7 @@ pub fn only_declining_costs(before: State, after: State) -> Bool {
     was = old_row else return not now.standing.has_declined and now.declines.is_empty()
     if now.standing == was.standing and now.declines == was.declines { return true }
     fate_of_offer_to(before, after, id)?.status == :declined
+      or forgiven_decline(before, after, id) is not none
   })
 }
 
@@ -297,17 +298,21 @@ pub fn notes_follow_offers(before: State, after: State, tx: Tx) -> Bool {
     is_blank = now.declined_by.is_empty() and now.missed_by.is_empty()
     was = old_row else return is_blank
     if was.holder is not none and now.holder is none { return is_blank }
-    same_declines = now.declined_by == was.declined_by
+    keeps_declines = now.declined_by == was.declined_by or was.declined_by.any(who => {
+      is_forgiven_for(before, after, who, id)
+        and now.declined_by == was.declined_by.filter(other => other != who)
+    })
+
     same_misses = now.missed_by == was.missed_by
     is_reopened = now.missed_by.is_empty() and access.is_secretary(tx.role)
-    offer =
-      fate_of_offer_of(before, after, id) else return same_declines and (same_misses or is_reopened)
+    offer = fate_of_offer_of(before, after, id)
+      else return keeps_declines and (same_misses or is_reopened)
 
     match offer.status {
       :accepted => is_blank
       :declined => same_misses and now.declined_by == was.declined_by + [offer.applicant_id]
-      :expired => same_declines and now.missed_by == was.missed_by + [offer.applicant_id]
-      :open | :withdrawn => same_declines and same_misses
+      :expired => keeps_declines and now.missed_by == was.missed_by + [offer.applicant_id]
+      :open | :withdrawn => keeps_declines and same_misses
     }
   })
 }
@@ -329,6 +334,51 @@ pub fn declines_and_misses_are_noted(before: State, after: State) -> Bool {
       :expired => plot.missed_by.has(offer.applicant_id)
       :open | :accepted | :withdrawn => true
     }
+  })
+}
+
+// ## Forgiving
+
+// The applicant's latest decline, if this change leaves them with fewer.
+fn forgiven_decline(before: State, after: State, applicant_id: Str) -> Decline? {
+  was = try before.applicants.get(applicant_id)
+  now = try after.applicants.get(applicant_id)
+  if now.declines.size < was.declines.size { copy was.declines.last() } else { none }
+}
+
+fn is_forgiven_for(before: State, after: State, applicant_id: Str, plot_id: Str) -> Bool {
+  decline = forgiven_decline(before, after, applicant_id) else return false
+  before.offers.get(decline.offer_id)?.plot_id == plot_id
+}
+
+pub fn forgiving_undoes_the_latest(before: State, after: State, tx: Tx) -> Bool {
+  after.applicants.all_changes(before.applicants, (id, old_row, new_row) => {
+    (some(was), some(now)) = (old_row, new_row) else return true
+    decline = forgiven_decline(before, after, id) else return true
+    earlier = was.declines[..was.declines.size - 1]
+    access.may_forgive(tx.user_id, tx.role, was)
+      and was.status is :waiting
+      and now == Applicant { ..was, standing: decline.standing_before, declines: earlier }
+  })
+}
+
+pub fn forgiving_harms_nobody(before: State, after: State) -> Bool {
+  after.applicants.all_changes(before.applicants, (id, _, _) => {
+    if forgiven_decline(before, after, id) is none { return true }
+    after.applicants.all_changes(before.applicants, (changed_id, _, _) => changed_id == id)
+      and after.offers.all_changes(before.offers, (_, _, _) => false)
+      and after.plots.all_changes(before.plots, (_, was, now) => now?.holder == was?.holder)
+  })
+}
+
+pub fn forgiving_is_noted(before: State, after: State) -> Bool {
+  after.applicants.all_changes(before.applicants, (id, _, _) => {
+    decline = forgiven_decline(before, after, id) else return true
+    offer = before.offers.get(decline.offer_id) else return false
+    if after.plots.get(offer.plot_id) is some(plot) and plot.declined_by.has(id) { return false }
+    adds_line(before, after, event => {
+      event.what is :forgiven(_) and event.applicant_id == id and event.plot_name == offer.plot.name
+    })
   })
 }
 
@@ -360,7 +410,7 @@ pub fn new_reasons_are_legible(before: State, after: State) -> Bool {
     before.events,
     event => event.what,
     what => match what {
-      :removed(reason) => is_legible(reason)
+      :removed(reason) | :forgiven(reason) => is_legible(reason)
       else => true
     },
   )

@@ -222,7 +222,7 @@ pub State is saved_state.Stored {
     proved require lasting_deadlines
 
     places_kept = tx.keeps_rule(
-      "nothing but declining an offer changes a place",
+      "nothing but declining an offer, or being forgiven, changes a place",
       rules.only_declining_costs(before, after),
     )
     proved require places_kept
@@ -238,6 +238,24 @@ pub State is saved_state.Stored {
       rules.declines_are_remembered(before, after),
     )
     proved require declines_remembered
+
+    undone = tx.keeps_rule(
+      "a secretary forgives another's latest decline, which gives back what they had before it",
+      rules.forgiving_undoes_the_latest(before, after, tx),
+    )
+    proved require undone
+
+    harmless = tx.keeps_rule(
+      "forgiving changes no other entry, no offer and no plot's gardener",
+      rules.forgiving_harms_nobody(before, after),
+    )
+    proved require harmless
+
+    forgiving_noted = tx.keeps_rule(
+      "a forgiven decline comes off its plot, and goes in the history",
+      rules.forgiving_is_noted(before, after),
+    )
+    proved require forgiving_noted
 
     plot_given = tx.keeps_rule(
       "whoever accepts gets the plot and leaves the list",

@@ -561,6 +561,86 @@ test "accepting a plot wipes its notes" {
   }) == false_note
 }
 
+// ## Forgiving
+
+// Ann's second decline, of plot 1, has sent her to the back. Bo declined it too, and is now
+// considering plot 2.
+fn with_decline() -> State {
+  var garden = with_notes(with_offer())
+  edit_applicant(edit garden, "ann", row => {
+    row.declines.push(records.Decline { offer_id: "earlier", standing_before: row.standing })
+    row.standing.has_declined = true
+  })
+
+  decline(edit garden, standing("2027-01-01", has_declined: false))
+  garden.offers.insert("b", offer("2", "bo"))
+  garden
+}
+
+fn forgive(edit db: State, reason: Str = "Our mistake") {
+  edit_applicant(edit db, "ann", row => {
+    _ = row.declines.pop()
+    row.standing = standing("2020-01-01", has_declined: true)
+  })
+
+  set_notes(edit db, ["bo"], ["cy"])
+  db.events.put("new", Event { ..any_event, what: :forgiven(reason), plot_name: "1" })
+}
+
+test "only a secretary forgives, with a reason, and only someone else who is waiting" {
+  expect verdict(with_decline(), "sec", db => forgive(edit db)) == "ok"
+  expect verdict(with_decline(), "sec", db => forgive(edit db, "\u{200F}")).contains("to read")
+  expect verdict(with_decline(), each("ann", "bo", ""), db => forgive(edit db))
+    .contains("a secretary forgives")
+
+  var own = with_decline(), has_left = with_decline()
+  edit_applicant(edit own, "ann", row => { row.account_id = "sec" })
+  set_status(edit has_left, "ann", :left)
+  for before in [own, has_left] {
+    expect verdict(before, "sec", db => forgive(edit db)).contains("a secretary forgives")
+  }
+}
+
+fn verdict_on_forgiving(also: fn(edit State)) -> Text {
+  verdict(with_decline(), "sec", db => {
+    forgive(edit db)
+    also(edit db)
+  })
+}
+
+test "forgiving gives back just what the latest decline cost" {
+  expect verdict_on_forgiving(db => edit_applicant(edit db, "ann", row => {
+    match each("day", "ticket", "count", "both declines") {
+      "day" => row.standing.place.since = date("2019-01-01")
+      "ticket" => row.standing.place.ticket = 9
+      "count" => row.standing.has_declined = false
+      else => row.declines.clear()
+    }
+  })).contains("gives back what they had")
+}
+
+test "a decline isn't kept for forgiving again" {
+  expect verdict(with_decline(), "sec", db => edit_applicant(edit db, "ann", row => {
+    row.standing = standing("2020-01-01", has_declined: true)
+  })).contains("nothing but declining")
+}
+
+test "forgiving changes no other entry, no offer and no plot's gardener" {
+  expect verdict_on_forgiving(db => {
+    match each("entry", "offer", "plot") {
+      "entry" => set_status(edit db, "cy", :left)
+      "offer" => db.offers.put("b", Offer { ..offer("2", "bo"), status: :withdrawn })
+      else => edit_plot(edit db, "1", plot => { plot.holder = friend })
+    }
+  }).contains("no other entry")
+}
+
+test "a forgiven decline, and no other, comes off its plot and goes in the history" {
+  expect verdict_on_forgiving(db => set_notes(edit db, ["bo", "ann"], ["cy"])).contains("comes off")
+  expect verdict_on_forgiving(db => set_notes(edit db, [], ["cy"])) == false_note
+  expect verdict_on_forgiving(db => db.events.put("new", any_event)).contains("in the history")
+}
+
 // ## Giving a plot back
 
 const olive = records.Holder { name: "Olive", account_id: "olive" }
