@@ -1,4 +1,6 @@
-import server/scenarios { TestClient, stored_rows }
+import tasks
+import test_tabs { css }
+import server/scenarios { TestClient, checkpoint, stored_rows, wait }
 import ../share/kinds { Kind, Wishes, anything }
 import ./account { signed_in }
 import ./applicants { Application, applied, entry }
@@ -10,7 +12,7 @@ import ./people { invited }
 import ./plots { add_plot, seen_plot, shady, sunny }
 import ./queue { date }
 import ./replies
-import ./roster { names_in_order }
+import ./roster { add_from_paper, names_in_order }
 
 with scenarios
 
@@ -102,4 +104,92 @@ test "a refusal to forgive changes nothing" {
 
 fn garden_rows() -> List<scenarios.StoredRow> {
   stored_rows().filter(row => not row.table.starts_with("kit_"))
+}
+
+test "when two secretaries forgive at once, just one decline is forgiven" {
+  play(() => {
+    (secretaries, ann) = ([signed_in("admin"), invited("sam", :secretary).0], applied("ann"))
+    offers = ["Plot 1", "Plot 2"].map(name => decline_new_plot(secretaries[0], name, ann))
+    forgiving = Server.forgiveness.forgive(entry(ann).id, offers[1], "Our mistake")
+    simulate(only: [], () => {
+      replies = tasks.map_index(2, i => secretaries[i].post_call(forgiving))
+      expect replies.count(reply => reply.contains("no longer their latest")) == 1
+    })
+
+    expect entry(ann).has_declined
+  })
+}
+
+test "forgiving takes a reason of 200 characters, works for a deleted plot, and sends no mail" {
+  play(() => {
+    (admin, ann) = (signed_in("admin"), applied("ann"))
+    (plot, _) = (add_plot(admin, "Plot 1", sunny), invited("sam", :secretary))
+    ann.send(Server.replies.decline(admin.send(offering(plot, entry(ann).id))))
+    admin.send(Server.plots.delete(seen_plot(admin, plot)))
+    wait(1m)
+    since = checkpoint()
+    forgive_latest(admin, entry(ann).id, "é".repeat(200))
+    wait(1m)
+    expect not entry(ann).has_declined and since.outgoing_calls("MAIL").is_empty()
+  })
+}
+
+// ## Through the page
+
+test "the secretary is told what forgiving will do, and the history says who did it"
+    with test_tabs {
+  play(() => {
+    (admin, _) = (signed_in("admin"), applied("ann"))
+    id = add_from_paper(admin, "Pearl", "2020-01-31")
+    for (name, kind) in [("Plot 1", sunny), ("Plot 2", shady)] {
+      admin.send(Server.replies.decline(admin.send(offering(add_plot(admin, name, kind), id))))
+    }
+
+    tab = admin.open_tab("/list/{id}")
+    tab.click("Forgive a decline")
+    expect tab.texts(css("dialog h2, dialog p"))[..3] == [
+      "Forgive Pearl for declining Plot 2?",
+      "It was offered as: Small, shade, raised beds.",
+      "They'll return to the place that they had, waiting since Jan 31, 2020. Their earlier decline will count again.",
+    ]
+    tab.click("Forgive")
+    expect tab.attribute("Reason, which they'll see", "aria-invalid") == "true"
+    tab.type("Reason, which they'll see", "It has no raised beds")
+    tab.click("Forgive")
+    expect tab.texts(css(".stats dd"))[..5]
+      == ["1st", "of 2 waiting", "7 yr 1 mo", "since Jan 31, 2020", "1 of 2"]
+
+    tab.click("Forgive a decline")
+    expect tab.is_visible("Forgive Pearl for declining Plot 1?")
+    expect tab.is_visible("They'll stay where they are, with a clean slate.")
+    tab.type("Reason, which they'll see", "Misheard")
+    tab.click("Forgive")
+    expect tab.is_visible("0 of 2") and not tab.is_visible("Forgive a decline")
+
+    tab.visit("/history?search=misheard")
+    expect tab.texts(css("td"))[..3]
+      == ["The decline of Plot 1 was forgiven: Misheard", "Pearl", "Admin"]
+  })
+}
+
+test "an open form is refused once another secretary has forgiven its decline" with test_tabs {
+  play(() => {
+    (admin, (sam, _)) = (signed_in("admin"), invited("sam", :secretary))
+    (ann, _) = (applied("ann"), applied("bo"))
+    for name in ["Plot 1", "Plot 2"] { _ = decline_new_plot(admin, name, ann) }
+    tabs = [admin.open_tab("/list/{entry(ann).id}"), sam.open_tab("/list/{entry(ann).id}")]
+    for tab in tabs {
+      tab.click("Forgive a decline")
+      tab.type("Reason, which they'll see", "Our mistake")
+    }
+
+    tabs[0].click("Forgive")
+    wait(5s)  // The second screen catches up.
+    for _ in 0..2 {
+      tabs[1].click("Forgive")
+      expect tabs[1].has_text(css("dialog"), "no longer their latest")
+    }
+
+    expect entry(ann).position == 1 and entry(ann).has_declined
+  })
 }

@@ -2,22 +2,27 @@
 import widgets/combobox { Option, SearchableSelect }
 import widgets/dialog
 import ../../src/applicants { Entry }
+import ../../src/forgiveness { Forgivable }
 import ../../src/garden
 import ../../src/history
 import ../../src/people { Person }
 import ../../src/roster
 import ./application_forms { ApplicationDialog }
+import ./forgive_dialog { ForgiveDialog }
 import ./layout { Field }
 import ./position_grid { PositionGrid }
 import ./shell { Shell }
 import ./standing { Figures }
 import ./timeline { Timeline }
 
-type Chore = editing | linking | removing
+// An open form keeps its decline, so it can't turn into an earlier one when someone else forgives
+// it.
+type Chore = editing | linking | removing | forgiving(Forgivable)
 
 view ApplicantScreen(id: Text) at "/list/{id}" in Shell {
   live entry = await Server.applicants.one(id)
   live milestones = await Server.history.of_applicant(id)
+  live forgivable = await Server.forgiveness.latest(id)
   live accounts = await Server.people.list()
   live today = await Server.garden.today()
   live application = @entry.application
@@ -29,7 +34,7 @@ view ApplicantScreen(id: Text) at "/list/{id}" in Shell {
       <p>{contact_line(@entry, @accounts)}</p>
     </hgroup>
     match @entry.status {
-      :waiting => <Chores entry={@entry} accounts={@accounts}/>
+      :waiting => <Chores entry={@entry} accounts={@accounts} forgivable={@forgivable}/>
       :placed => <span class="badge success">"Got a plot"</span>
       :left => <span class="badge">"No longer on the list"</span>
     }
@@ -56,13 +61,16 @@ fn contact_line(entry: Entry, accounts: [Person]) -> Text {
   if entry.application.phone.is_blank() { email } else { "{email} · {entry.application.phone}" }
 }
 
-view Chores(entry: Entry, accounts: [Person]) {
+view Chores(entry: Entry, accounts: [Person], forgivable: Forgivable?) {
   var chore: Chore? = none
 
   <div class="row">
     if entry.account_id is none {
       <button on.click={@chore = :editing}>"Edit"</button>
       <button on.click={@chore = :linking}>"Link to an account"</button>
+    }
+    if forgivable is some(decline) {
+      <button on.click={@chore = :forgiving(decline)}>"Forgive a decline"</button>
     }
     <button on.click={@chore = :removing}>"Take off the list"</button>
   </div>
@@ -73,6 +81,7 @@ view Chores(entry: Entry, accounts: [Person]) {
     :editing => <ApplicationDialog entry={entry} on.close={@chore = none}/>
     :linking => <LinkDialog entry={entry} accounts={accounts} on.close={@chore = none}/>
     :removing => <RemoveDialog entry={entry} on.close={@chore = none}/>
+    :forgiving(decline) => <ForgiveDialog entry={entry} decline={decline} on.close={@chore = none}/>
   }
 }
 
