@@ -193,3 +193,25 @@ test "an open form is refused once another secretary has forgiven its decline" w
     expect entry(ann).position == 1 and entry(ann).has_declined
   })
 }
+
+test "someone who is forgiven while declining isn't sent to the back unwarned" with test_tabs {
+  play(() => {
+    (admin, ann) = (signed_in("admin"), applied("ann"))
+    for name in ["Plot 1", "Plot 2"] { _ = decline_new_plot(admin, name, ann) }
+    _ = (applied("bo"), offer_new_plot(admin, "Plot 3", ann))
+    tab = ann.open_tab("/")
+    tab.click("Decline")
+    expect tab.has_text(css("dialog"), "A first decline keeps the place")
+
+    forgive_latest(admin, entry(ann).id)
+    wait(5s)
+    tab.click("Yes, decline")
+    expect tab.has_text(css("body"), "this would now be a second decline")
+    expect entry(ann).position == 1 and entry(ann).offer is not none
+
+    tab.click("Decline")
+    expect tab.has_text(css("dialog"), "This is a second decline")
+    tab.click("Yes, decline")
+    expect entry(ann).position == 2
+  })
+}

@@ -1,5 +1,6 @@
-// Accepting and declining. An id is enough to say what was decided, since neither the plot nor the
-// cost of declining it can change while an offer is open.
+// Accepting and declining. An id is enough to say what was offered, since the plot can't change
+// while its offer is open.
+import calls
 import server/backend { Tx, User }
 import ./access
 import ./garden
@@ -23,9 +24,23 @@ export mutation accept(user: User, edit db: State, edit tx: Tx, id: Text) {
   history.record(edit db, edit tx, :accepted, offer.applicant_id, offer.plot.name)
 }
 
-export mutation decline(user: User, edit db: State, edit tx: Tx, id: Text) {
+// Being forgiven can turn a first decline into a second while the offer is open, so the page says
+// whether it promised that they'd keep their place.
+export mutation decline(
+  user: User,
+  edit db: State,
+  edit tx: Tx,
+  id: Text,
+  expects_to_keep_place: Bool = false,
+) {
   (offer, applicant) = access.offer_to_answer(db, user, id)
   offers.check_is_live(offer, tx.now)
+  if expects_to_keep_place and applicant.standing.has_declined {
+    fail calls.invalid(
+      "An earlier place has been given back, so this would now be a second decline. Please choose again."
+    )
+  }
+
   standing = queue.after_declining(db.line(), applicant.standing, garden.day_of(db, tx.now))
   declines = applicant.declines + [Decline { offer_id: id, standing_before: applicant.standing }]
 

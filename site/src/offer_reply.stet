@@ -58,7 +58,7 @@ fn decline(offer_id: Text, subject: Text, has_declined: Bool) {
     accept: "Yes, decline",
     is_destructive: true,
   ) {
-    await Server.replies.decline(offer_id)
+    await Server.replies.decline(offer_id, expects_to_keep_place: not has_declined)
     toasts.show("The offer has been declined.")
   }
 }
