@@ -10,6 +10,7 @@ import ./account { joined, signed_in }
 import ./applicants { Application, entry }
 import ./desk
 import ./expiry { skip_days }
+import ./forgiveness
 import ./holdings
 import ./main { play }
 import ./offers { offering }
@@ -30,13 +31,19 @@ fn calendar(day: Int) -> time.Date {
   date("2027-03-01").plus_days(day) else panic("it's only 2027")
 }
 
+// A decline, and how its person's line read before it.
+data Refusal { offer_id: Text, patch_id: Text, since: Int, written_at: Int, declines: Int }
+
+// `written_at` is the step at which they were given their place.
 data Person {
   id: Text,
   name: Text,
   account: Int?,
   wishes: Wishes,
   since: Int,
+  written_at: Int,
   declines: Int = 0,
+  unforgiven: List<Refusal> = [],
   misses: Int = 0,
 }
 
@@ -61,6 +68,7 @@ data Season {
   admin: TestClient,
   members: List<TestClient>,
   today: Int = 0,
+  step: Int = 0,
   people: List<Person> = [],
   patches: List<Patch> = [],
   diary: Set<Text> = Set(),
@@ -125,13 +133,20 @@ fn Season.add_on_paper(edit self, name: Str, wishes: Wishes, since: Int) {
   id = add_from_paper(@admin, name, "{calendar(since)}", wishes)
   at = @people.count(other => other.since <= since)
   if at < @people.size { _ = @diary.add("backdated") }
-  @people.insert(at, Person { id, name, account: none, wishes, since })
+  @people.insert(at, Person { id, name, account: none, wishes, since, written_at: @step })
 }
 
 fn Season.join(edit self, name: Str, wishes: Wishes, account: Int) {
   joining = Server.applicants.join(Application { name, wishes })
   if @attempt("joined", @members[account], joining, @is_free(account)) {
-    @people.push(Person { id: entry(@members[account]).id, name, account, wishes, since: @today })
+    @people.push(Person {
+      id: entry(@members[account]).id,
+      name,
+      account,
+      wishes,
+      since: @today,
+      written_at: @step,
+    })
   }
 }
 
@@ -204,13 +219,49 @@ fn Season.follow_up(edit self, edit patch: Patch, asked: Asked, roll: Int) {
     else => {
       @voice_of(@people[at]).send(Server.replies.decline(asked.offer_id))
       patch.declined.push(asked.person_id)
+      Person { since, written_at, declines, .. } = @people[at]
+      @people[at].unforgiven.push(Refusal {
+        offer_id: asked.offer_id,
+        patch_id: patch.id,
+        since,
+        written_at,
+        declines,
+      })
+
       @people[at].declines += 1
       if @people[at].declines == 2 {
         person = @people.remove(at)
-        @people.push(Person { ..person, since: @today, declines: 0 })
+        @people.push(Person { ..person, since: @today, written_at: @step, declines: 0 })
         _ = @diary.add("sent to the back")
       }
     }
+  }
+}
+
+// Picks someone who has declined, and tries one of their declines, which is usually the latest.
+fn Season.forgive(edit self, edit dice: random.Rng) {
+  decliners = @people.filter(person => not person.unforgiven.is_empty())
+  if decliners.is_empty() { return }
+  person = decliners[dice.below(decliners.size)]
+  latest = person.unforgiven.size - 1
+  chosen = if dice.below(3) == 0 { 0 } else { latest }
+  Refusal { offer_id, patch_id, since, written_at, declines } = person.unforgiven[chosen]
+  forgiving = Server.forgiveness.forgive(person.id, offer_id, "Our mistake")
+  what = if declines == 0 { "forgiven a first" } else { "forgiven a second" }
+  if not @attempt(what, @admin, forgiving, chosen == latest) { return }
+
+  @people.retain(other => other.id != person.id)
+  at = @people.count(other => (other.since, other.written_at) < (since, written_at))
+  @people.insert(at, Person {
+    ..person,
+    since,
+    written_at,
+    declines,
+    unforgiven: person.unforgiven[..latest],
+  })
+
+  for edit patch in @patches {
+    if patch.id == patch_id { patch.declined.retain(id => id != person.id) }
   }
 }
 
@@ -265,7 +316,7 @@ fn any_wishes(edit dice: random.Rng) -> Wishes {
 
 fn Season.take_any_step(edit self, edit dice: random.Rng, new_name: Str) {
   (account, index) = (dice.below(member_names.size), dice.below(@patches.size))
-  match dice.below(32) {
+  match dice.below(33) {
     0 | 1 => @let_days_pass(1 + dice.below(2))
     2 | 3 => @add_on_paper(new_name, any_wishes(edit dice), @today - dice.below(6))
     4 | 5 => @join(new_name, any_wishes(edit dice), account)
@@ -275,6 +326,7 @@ fn Season.take_any_step(edit self, edit dice: random.Rng, new_name: Str) {
     10 | 11 => @link(dice.below(@people.size), account)
     12..=14 => @give_back(index)
     15 | 16 => @ask_again(index)
+    17 => @forgive(edit dice)
     else => @advance(index, dice.below(6))
   }
 }
@@ -338,7 +390,8 @@ test "the server keeps the same list as a careful secretary would on paper" with
     }
 
     var dice = random.new(seed)
-    for step in 0..400 {
+    for step in 0..800 {
+      season.step = step
       season.take_any_step(edit dice, new_name: "Applicant {step}")
       season.compare_secretarys_screens()
       season.compare_members_screen(step % member_names.size)
@@ -347,7 +400,7 @@ test "the server keeps the same list as a careful secretary would on paper" with
     // A season that never got to one of these would pass without trying it.
     for what in [
       "backdated", "joined", "reticked", "left", "removed", "linked", "sent to the back",
-      "given back", "asked again",
+      "given back", "asked again", "forgiven a first", "forgiven a second",
     ] {
       expect season.diary.has(what)
     }
