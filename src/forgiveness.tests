@@ -77,6 +77,23 @@ test "forgiving doesn't take the plot from whoever was offered it next" {
   })
 }
 
+test "each earlier place is still there to return to, whoever has been entered since" {
+  play(() => {
+    (admin, ann) = (signed_in("admin"), applied("ann"))
+    for number in 1..=4 {
+      _ = decline_new_plot(admin, "Plot {number}", ann)
+      skip_days(1)
+    }
+
+    _ = (add_from_paper(admin, "Pearl", "2027-03-01"), add_from_paper(admin, "Quin", "2027-03-02"))
+    expect names_in_order(admin) == ["Pearl", "Quin", "ann"]
+    for standing in [(2, true), (2, false), (1, true), (1, false)] {
+      forgive_latest(admin, entry(ann).id)
+      expect (entry(ann).position, entry(ann).has_declined) == standing
+    }
+  })
+}
+
 test "a refusal to forgive changes nothing" {
   play(() => {
     (admin, (sam, _)) = (signed_in("admin"), invited("sam", :secretary))

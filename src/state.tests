@@ -762,3 +762,15 @@ test "a new name or reason has something to read" {
     }
   }) == expected
 }
+
+test "a name that was saved with nothing to read doesn't stop its owner from accepting a plot" {
+  var before = with_offer()
+  before.settings.name = "\u{200F}"
+  before.contacts.put("ann", Private("ann", Contact { name: "\u{200F}", phone: "", note: "" }))
+  expect verdict(before, "ann", db => {
+    accept(edit db)
+    edit_plot(edit db, "1", plot => {
+      plot.holder = records.Holder { name: "\u{200F}", account_id: "ann" }
+    })
+  }) == "ok"
+}
