@@ -36,6 +36,7 @@ Who may see and do what
 - A reply date is from tomorrow to 90 days ahead. The secretary can put it back while the offer is live, but never bring it forward.
 - The secretary can go back to those who missed a plot, but not to those who declined it, unless that's forgiven.
 - While I'm waiting, a secretary can forgive my latest decline that isn't forgiven yet, with or without an account, and then the one before it. They give a reason of up to 200 characters, which I can read in my history. No mail is sent.
+- Once my decline is forgiven, I'm offered that plot again if it's vacant, it suits me and I'm next.
 - Forgiving changes no offer, and takes no plot from anyone. It works while I have an offer, or after the plot has been taken or deleted. The plot is named as it was when I declined it.
 - A form for forgiving is refused once its decline is no longer my latest unforgiven one.
 - If I was told that declining would keep my place, and a forgiveness has since made it a second decline, it's refused, and I can choose again.
