@@ -1,13 +1,12 @@
 # Notes
 
 ## Open questions
-- **Should other invisible characters be refused as a name?** Only spaces and control or format characters are. A few that Unicode counts as letters, marks or symbols show nothing too, such as the Hangul filler (U+3164) and the blank Braille pattern (U+2800).
-- **What if a secretary is on the list as a paper entry?** The app only knows that an entry is theirs by its account, so they could forgive that one. The history says who did.
+- **Should resuming answer a roll call?** It doesn't, since it isn't among the five answers. That only matters to someone whose offer outlasts one roll call and ends during the next. The first pauses them, and if they resume without confirming, the second pauses them again.
 
 ## Rules that must always hold
 Offers
 1. A plot has only one live offer, and so does a person.
-2. Only a vacant plot is offered, and only to the longest-waiting person it suits. That leaves out anyone who is considering another plot, or who has declined or missed this one since it last became vacant. A decline that's forgiven doesn't count.
+2. Only a vacant plot is offered, and only to the longest-waiting person it suits. That leaves out anyone who is paused or is considering another plot, or who has declined or missed this one since it last became vacant. A decline that's forgiven doesn't count.
 3. Nobody can accept or decline an offer after its reply date, whatever their screen shows.
 4. An offer never runs out early, and one that has ended never changes.
 5. A plot can't be edited or deleted while it's on offer.
@@ -28,11 +27,19 @@ Who may see and do what
 14. The history is never rewritten.
 15. Only a secretary forgives a decline, never their own, and each only once. It gives back just the place and the count of declines that I had before that decline, and leaves everyone else in the same order.
 
+Pauses and roll calls
+
+16. Nobody who is paused has a live offer.
+17. Pausing, coming back and roll calls never change anyone's place or declines, or take anyone off the list.
+18. I'm only paused at my own word, or because a roll call asked me and my time to answer ran out.
+19. Only I can pause, resume or confirm for myself. The secretary does those for someone who has no account.
+20. Only a secretary starts or cancels a roll call, and only one is open at a time.
+
 ## Other rules
 - A name or a reason that has only spaces and Unicode's control or format characters is refused. That includes an account's name and a plot's gardener. One that's already saved still shows, but has to be corrected at the next edit of its entry, its plot or the settings.
 - A plot suits me if I ticked its size, its sun and its kind of beds.
 - An offer that suited me when it was made counts if I decline it, even if I've changed my ticks since.
-- I can reply until the end of the reply date, in the garden's time zone, which can't be changed while any offer is live.
+- I can reply until the end of the reply date, in the garden's time zone, which can't be changed while any offer is live or a roll call is open.
 - A reply date is from tomorrow to 90 days ahead. The secretary can put it back while the offer is live, but never bring it forward.
 - The secretary can go back to those who missed a plot, but not to those who declined it, unless that's forgiven.
 - While I'm waiting, a secretary can forgive my latest decline that isn't forgiven yet, with or without an account, and then the one before it. They give a reason of up to 200 characters, which I can read in my history. No mail is sent.
@@ -42,16 +49,32 @@ Who may see and do what
 - If I was told that declining would keep my place, and a forgiveness has since made it a second decline, it's refused, and I can choose again.
 - A plot that's given back and then given up again starts from the top of the list, even for those who declined it before.
 - I can't leave the list, or be taken off it, while I have an offer. If I come back, I start at the back.
-- My position for a kind counts everyone ahead of me who ticked it, even if they have an offer. My "best chance" is among the kinds that the garden has.
+- My position for a kind counts everyone ahead of me who ticked it and isn't paused, even if they have an offer. My overall position counts everyone. I'm told how many paused people are ahead, whatever they ticked. My "best chance" is among the kinds that the garden has.
 - A secretary may backdate a paper entry, and the history says who did.
 - People who have waited since the same day go in the order that they were entered.
 - I can't join the list while I have a plot that I got through my account.
 - A paper entry can be linked once, to an account that has no entry or plot. A secretary can't link one to their own.
 - If my account is disabled, I keep my place and my turn, but nobody can answer for me. Wherever the desk names me as next for a plot or as yet to reply, it says so, and what can be done.
 - I'm mailed when my offer is made, extended or withdrawn or runs out, and if I'm taken off the list. I'm reminded two days before the reply date, unless I've only just been told it.
-- If mail is held up, I get just the latest news, and nothing about an offer that I've already answered. A letter waits up to 91 days for the relay, but one that the relay refuses is only logged.
+- If mail is held up, I get just the latest news of my offers, of my pause and of a roll call, and none of those three replaces another. I get nothing about an offer or a roll call that I've already answered, or a pause that I've ended, and I'm not asked about a roll call that has closed or been cancelled. A letter waits up to 91 days for the relay, but one that the relay refuses is only logged.
 - Secretaries are mailed when someone else answers an offer or gives up a plot, and when an offer runs out.
 - The history notes each change to a name, phone or note. It keeps an earlier name, which only secretaries see.
 - When a plot is added with a gardener, the history names them, to secretaries only. A plot that's deleted and added again is a new plot.
-- Once a member has added 50 lines to the history in a day (by UTC), they can't join or edit until the next. They can still answer an offer, leave or give up a plot. Any account, even a secretary's, is held to 10,000 saves in 24 hours.
+- Once a member has added 50 lines to the history in a day (by UTC), they can't join, edit, pause or resume until the next. They can still answer an offer, confirm, leave or give up a plot. Any account, even a secretary's, is held to 10,000 saves in 24 hours.
 - An entry's details and history are kept after it leaves the list.
+
+Pausing
+- Unless I have an offer, I can pause until a day from tomorrow to 365 days ahead. I can change that day, or resume, at any time. If I was paused for not answering, I can give that pause a day too.
+- My pause ends as its day begins in the garden, even in a new time zone, and I'm mailed. That disturbs nobody's offer.
+- While I'm paused, I'm skipped for every plot, and that's the reason given, even if there's another. I can still edit, leave, be taken off, be linked or be forgiven. If I leave and join again, I'm not paused.
+
+Roll calls
+- A roll call closes at the end of a day that's 14 to 90 days ahead. It asks everyone who is waiting and not paused when it starts. Starting is refused if that's no longer the number that the secretary was shown.
+- I'm mailed when I'm asked. If I haven't answered, I'm reminded as the seventh day before the closing date begins.
+- Confirming, pausing, leaving, accepting or declining answers it, and nothing else does. Someone who is taken off the list before answering is counted separately.
+- If I haven't answered by the close, I'm paused with no end date, and mailed how to resume. I can't confirm after that. Someone whose account is disabled is paused too, though they get no mail and can't answer.
+- If I have a live offer at the close, I have until it ends to answer, even if it's extended, or a later roll call is cancelled. If it runs out or is withdrawn first, I'm paused at once.
+- At the close, each secretary gets one letter with the number paused. That leaves out those who still have a live offer.
+- A roll call can be cancelled until its closing date ends, which pauses nobody.
+- Being asked and being reminded are only in the applicant's own history, as being skipped is.
+- Between the end of a pause or a roll call and the server's acting on it, which is usually under a second, a new offer is refused.
