@@ -8,9 +8,10 @@ import ./applicants { Application, applied, entry, tick }
 import ./holdings
 import ./main { play }
 import ./offers { offer_new_plot, offering }
+import ./pauses
 import ./people { invited }
 import ./plots { PlotDetails, add_plot, sunny }
-import ./queue { only_sun }
+import ./queue { date, only_sun }
 import ./replies
 
 // This fails if a user can see or change what's another's, or use what's only for staff. It finds
@@ -116,7 +117,7 @@ fn set_up_users(name: Str) -> Customer {
   }
 }
 
-// The user leaves, gets a plot and gives it up, and ends with an offer to answer.
+// The user leaves, gets a plot and gives it up, pauses, and ends with an offer to answer.
 fn go_through_the_list(name: Str, user: TestClient, admin: TestClient) {
   // Each user wants a plot that nobody else does, so that they're next whoever has joined before.
   kind = Kind { ..sunny, sun: if name == access_test.names[0] { :partial } else { :shade } }
@@ -131,6 +132,8 @@ fn go_through_the_list(name: Str, user: TestClient, admin: TestClient) {
   user.send(Server.holdings.give_up(plot))
   user.send(joining)
   tick(user, Wishes { ..anything, suns: [kind.sun], sizes: [kind.size] })
+  user.send(Server.pauses.pause(entry(user).id, date("2027-04-01")))
+  user.send(Server.pauses.resume(entry(user).id))
   _ = admin.send(offering(plot, entry(user).id))
   _ = user.send(Server.applicants.one(entry(user).id))
 }

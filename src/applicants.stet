@@ -10,7 +10,9 @@ import ./history
 import ./legible
 import ./plots { PlotDetails }
 import ./queue
-import ./records { Applicant, ApplicantStatus, Contact, Note, PersonName, Phone, Place, Standing }
+import ./records {
+  Applicant, ApplicantStatus, Contact, Note, Pause, PersonName, Phone, Place, Standing,
+}
 import ./state { State }
 
 // What an applicant fills in.
@@ -33,6 +35,7 @@ pub data Entry {
   waiting_count: Int,
   prospects: List<Prospect>,
   offer: OpenOffer?,
+  pause: Pause?,
 }
 
 // Whether an entry's figures are those that you'd get by counting the saved rows.
@@ -82,6 +85,7 @@ fn entry_of(db: State, user: User, applicant: Applicant) -> Entry {
     waiting_count: line.size,
     prospects: prospects_at(db, line, place),
     offer: open_offer_to(db, applicant),
+    pause: db.pauses.get(applicant.id),
   }
 }
 
@@ -176,6 +180,7 @@ export mutation leave(user: User, edit db: State, edit tx: Tx, id: Text) {
   }
 
   db.applicants.put(id, Applicant { ..saved, status: :left })
+  db.pauses.remove(id)
   history.record(edit db, edit tx, :left, id)
 }
 

@@ -23,12 +23,12 @@ fn decline_new_plot(secretary: TestClient, name: Str, member: TestClient) -> Tex
   offer
 }
 
-fn forgive_latest(secretary: TestClient, id: Str, reason: Str = "Our mistake") {
+pub fn forgive_latest(secretary: TestClient, id: Str, reason: Str = "Our mistake") {
   shown = secretary.send(Server.forgiveness.latest(id)) else panic("there's nothing to forgive")
   secretary.send(Server.forgiveness.forgive(id, shown.offer_id, reason))
 }
 
-fn next_for_each_plot(secretary: TestClient) -> List<Text> {
+pub fn next_for_each_plot(secretary: TestClient) -> List<Text> {
   secretary.send(Server.desk.overview()).openings
     .map(it => "{it.plot.name}: {it.next?.name else ""}")
 }

@@ -21,6 +21,17 @@ fn time_zone(db: State) -> zone.Zone {
 // The garden's date at that moment.
 pub fn day_of(db: State, moment: Moment) -> time.Date { time_zone(db).to_local(moment).date }
 
+// The first moment of that day in the garden.
+pub fn start_of(db: State, day: time.Date) -> Moment {
+  claim if 1 < day.year < 9998 {
+    day <= day_of(db, result) and every moment: Moment {
+      if moment < result { day_of(db, moment) < day }
+    }
+  }
+
+  time_zone(db).start_of_day(day)
+}
+
 // The garden's midnight at the end of that day.
 pub fn end_of(db: State, day: time.Date) -> Moment {
   // It's the first moment at which the garden's calendar shows a later day.

@@ -37,6 +37,7 @@ pub fn describe(event: Event) -> Text {
     :offered(reply_by) => "Offered {plot}, to answer by {long_date(reply_by)}."
     :skipped(:unsuitable) => "Skipped for {plot}, which didn't suit. Place kept."
     :skipped(:has_another_offer) => "Skipped for {plot} while considering another. Place kept."
+    :skipped(:paused) => "Skipped for {plot} while paused. Place kept."
     :skipped(_) => "Not asked again about {plot}."
     :reminded(_) => "Reminded about {plot}."
     :extended(reply_by) => "Given until {long_date(reply_by)} to answer about {plot}."
@@ -46,6 +47,8 @@ pub fn describe(event: Event) -> Text {
     :sent_to_the_back => "Declined {plot}. That's a second decline, so moved to the back."
     :forgiven(reason) => "The decline of {plot} was forgiven: {reason}"
     :expired => "The offer of {plot} ran out. Place kept."
+    :paused(until) => "Paused until {long_date(until)}. Place kept."
+    :resumed => "Resumed, so plots can be offered again."
     :plot_added(kind) | :plot_added_in_use(kind, _) => "{plot} was added: {kind.label()}."
     :plot_changed(kind) => "{plot} was edited: {kind.label()}."
     :plot_vacated => "{plot} was given up."

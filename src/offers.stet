@@ -52,7 +52,7 @@ fn record_skips(edit db: State, edit tx: Tx, plot: Plot) {
   for (applicant_id, reason) in skipped_for(db, plot) {
     invariant db.events.size() >= (old db).events.size()
 
-    if reason is :unsuitable | :has_another_offer {
+    if reason is :unsuitable | :has_another_offer | :paused {
       history.record(edit db, edit tx, :skipped(reason), applicant_id, plot.details.name)
     }
   }
@@ -126,6 +126,7 @@ pub fn skipped_for(db: State, plot: Plot) -> List<(Text, SkipReason)> {
 }
 
 fn skip_reason(db: State, plot: Plot, applicant: Applicant) -> SkipReason? {
+  if db.is_paused(applicant.id) { return :paused }
   if plot.declined_by.has(applicant.id) { return :declined_it }
   if not plot.details.kind.suits(applicant.wishes) { return :unsuitable }
   if plot.missed_by.has(applicant.id) { return :missed_it }

@@ -73,12 +73,17 @@ pub type Phone = Text where it.char_count() <= 40, "Enter a number of up to 40 c
 // The note may say why someone needs raised beds, so it's only for them and the secretary.
 pub data Contact { name: PersonName, phone: Phone, note: Note }
 
+// ## Pauses
+
+// `ends_at` is the moment that the day begins in the garden.
+pub type Pause = until(day: time.Date, ends_at: Moment) | for_not_answering
+
 // ## Offers
 
 pub type OfferStatus = open | accepted | declined | expired | withdrawn
 
 // Why a plot went past someone who has waited longer.
-pub type SkipReason = unsuitable | declined_it | missed_it | has_another_offer
+pub type SkipReason = unsuitable | declined_it | missed_it | has_another_offer | paused
 
 // An offer keeps the plot as it was described, in case that's later edited or deleted.
 // `expires_at` is the garden's midnight at the end of `reply_by`.
@@ -123,6 +128,8 @@ pub type Happening =
   | changed_phone_or_note
   | plot_added_in_use(kind: Kind, gardener: PersonName)
   | forgiven(Reason)
+  | paused(until: time.Date)
+  | resumed
 
 // `by_id` is the account that did it, or "" if the server did.
 pub data Event { at: Moment, by_id: Text, what: Happening, applicant_id: Text?, plot_name: Text }

@@ -110,5 +110,6 @@ export mutation remove(_: Staff, edit db: State, edit tx: Tx, id: Text, reason: 
   }
 
   db.applicants.put(id, Applicant { ..saved, status: :left })
+  db.pauses.remove(id)
   history.record(edit db, edit tx, :removed(reason), id)
 }

@@ -12,6 +12,7 @@ import ./history
 import ./holdings
 import ./minutes
 import ./offers
+import ./pauses
 import ./people
 import ./plots
 import ./post
@@ -39,6 +40,7 @@ pub fn add(edit router: backend.Router) {
   holdings.add_routes(edit router)
   minutes.add_routes(edit router)
   offers.add_routes(edit router)
+  pauses.add_routes(edit router)
   people.add_routes(edit router)
   plots.add_routes(edit router)
   replies.add_routes(edit router)

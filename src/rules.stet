@@ -382,6 +382,59 @@ pub fn forgiving_is_noted(before: State, after: State) -> Bool {
   })
 }
 
+// ## Pauses
+
+pub fn paused_people_have_no_offer(before: State, after: State) -> Bool {
+  offers_fit = after.offers.all_new_values(
+    before.offers,
+    offer => (offer.status, offer.applicant_id),
+    ((status, id)) => status is not :open or not after.pauses.has(id),
+  )
+
+  pauses_fit = after.pauses.all_changes(before.pauses, (id, was, _) => {
+    was is not none or not after.has_offer(id)
+  })
+
+  offers_fit and pauses_fit
+}
+
+fn is_at_own_word(before: State, tx: Tx, applicant_id: Str) -> Bool {
+  applicant = before.applicants.get(applicant_id) else return false
+  applicant.status is :waiting and access.speaks_for(tx.user_id, tx.role, applicant)
+}
+
+pub fn pauses_begin_properly(before: State, after: State, tx: Tx) -> Bool {
+  after.pauses.all_changes(before.pauses, (id, _, new_row) => {
+    pause = new_row else return true
+    match pause {
+      :until(day, _) => is_at_own_word(before, tx, id)
+        and 1 <= time.days_between(garden.day_of(after, tx.now), day) <= 365
+      :for_not_answering => false
+    }
+  })
+}
+
+pub fn pauses_end_properly(before: State, after: State, tx: Tx) -> Bool {
+  after.pauses.all_changes(before.pauses, (id, _, now) => {
+    now is not none or is_at_own_word(before, tx, id) or goes_off_the_list(before, after, id)
+  })
+}
+
+// Whether they leave or are taken off in this change, and the history says so.
+fn goes_off_the_list(before: State, after: State, applicant_id: Str) -> Bool {
+  after.applicants.get(applicant_id)?.status == :left and adds_line(before, after, event => {
+    event.applicant_id == applicant_id and event.what is :left | :removed(_)
+  })
+}
+
+pub fn pauses_cost_nothing(before: State, after: State) -> Bool {
+  after.applicants.all_changes(before.applicants, (id, _, _) => {
+    after.pauses.all_changes(before.pauses, (paused_id, _, now) => {
+      paused_id == id and now is none and goes_off_the_list(before, after, id)
+    })
+  })
+}
+
 // ## Names and reasons
 
 // A name that's only copied, as to an accepted plot, is left alone, since it may be an old one.

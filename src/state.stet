@@ -8,7 +8,7 @@ import server/saved_state
 import server/store
 import ./access
 import ./queue
-import ./records { Applicant, Contact, Event, Offer, PersonName, Place, Plot, Settings }
+import ./records { Applicant, Contact, Event, Offer, Pause, PersonName, Place, Plot, Settings }
 import ./roles { Role }
 import ./rules
 
@@ -20,6 +20,7 @@ pub type State {
   pub contacts: store.Table<Text, Private<Contact>> = store.Table(),  // by applicant id
   pub offers: store.Table<Text, Offer, store.InMemory, OfferIndexes> = store.Table(),
   pub events: store.Table<Text, Event, store.InMemory, EventIndexes> = store.Table(),
+  pub pauses: store.Table<Text, Pause> = store.Table(),  // by applicant id
 }
 
 pub State is store.Tables
@@ -104,6 +105,8 @@ pub fn State.line(self) -> List<Applicant> {
   @applicants.all().values().filter(applicant => applicant.status is :waiting)
 }
 
+pub fn State.is_paused(self, applicant_id: Str) -> Bool { @pauses.has(applicant_id) }
+
 pub fn State.is_waiting(self, account_id: Str) -> Bool {
   @applicants.count_by(it => it.waiting_account, account_id) > 0
 }
@@ -151,6 +154,7 @@ spec fn could_have(db: State, plot: Plot, applicant: Applicant) -> Bool {
     and not plot.declined_by.has(applicant.id)
     and not plot.missed_by.has(applicant.id)
     and not db.has_offer(applicant.id)
+    and db.pauses.row(applicant.id) is none
 }
 
 pub fn State.next_for(self, plot: Plot) -> Applicant? {
@@ -167,7 +171,7 @@ pub fn State.next_for(self, plot: Plot) -> Applicant? {
     }
   }
 
-  free = @line().filter(applicant => not @has_offer(applicant.id))
+  free = @line().filter(applicant => not @has_offer(applicant.id) and not @is_paused(applicant.id))
   queue.next_for(free, plot.details.kind, plot.declined_by + plot.missed_by)
 }
 
@@ -194,7 +198,8 @@ pub State is saved_state.Stored {
   // that's added later. state.tests breaks each on purpose.
   fn rules(before: State, after: State, edit tx: saved_state.Tx) {
     // A new table won't compile until it's listed here. Give it a rule, or write `name: _`.
-    State { settings, names, plots: _, applicants: _, contacts: _, offers: _, events } = after
+    State { settings, names, plots: _, applicants: _, contacts: _, offers: _, events, pauses: _ } =
+      after
     is_secretary = access.is_secretary(tx.role)
 
     fair_turns = tx.keeps_rule(
@@ -335,6 +340,24 @@ pub State is saved_state.Stored {
     )
     proved require contacts_guarded
 
+    own_pauses = tx.keeps_rule(
+      "someone is only paused at their own word",
+      rules.pauses_begin_properly(before, after, tx),
+    )
+    proved require own_pauses
+
+    own_returns = tx.keeps_rule(
+      "a pause only ends at its owner's word, or with their stay",
+      rules.pauses_end_properly(before, after, tx),
+    )
+    proved require own_returns
+
+    free_pauses = tx.keeps_rule(
+      "pausing and coming back change no entry",
+      rules.pauses_cost_nothing(before, after),
+    )
+    proved require free_pauses
+
     history_fixed = tx.keeps_rule(
       "the history is never rewritten",
       events.all_old_rows(before.events, _ => false),
@@ -414,6 +437,12 @@ pub State is saved_state.Stored {
       rules.offered_people_are_waiting(before, after),
     )
     proved require still_waiting
+
+    not_paused = checks.keeps_rule(
+      "nobody who is paused has a live offer",
+      rules.paused_people_have_no_offer(before, after),
+    )
+    proved require not_paused
 
     still_vacant = checks.keeps_rule(
       "a live offer is of a vacant plot",

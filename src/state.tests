@@ -641,6 +641,64 @@ test "a forgiven decline, and no other, comes off its plot and goes in the histo
   expect verdict_on_forgiving(db => db.events.put("new", any_event)).contains("in the history")
 }
 
+// ## Pauses
+
+fn pause_until(day: Str) -> Pause { :until(date(day), date(day).start_of_day()) }
+
+// Ann is paused until `deadline`.
+fn with_pause() -> State {
+  var garden = small_garden()
+  garden.pauses.put("ann", pause_until("1970-01-03"))
+  garden
+}
+
+fn may_pause(user_id: Str, applicant_id: Str, day: Str) -> Bool {
+  result = verdict(with_pause(), user_id, db => db.pauses.put(applicant_id, pause_until(day)))
+  expect result == "ok" or result.contains("only paused at their own word")
+  result == "ok"
+}
+
+test may_pause {
+  "bo", "bo", "1970-01-02"   => true
+  "ann", "ann", "1971-01-01" => true
+  "sec", "cy", "1970-01-02"  => true
+  "bo", "bo", "1970-01-01"   => false
+  "bo", "bo", "1971-01-02"   => false
+  "sec", "bo", "1970-01-02"  => false
+  "sec", "ann", "1970-01-04" => false
+  "ann", "cy", "1970-01-02"  => false
+  "", "cy", "1970-01-02"     => false
+}
+
+test "nobody else ends a pause" {
+  expect verdict(with_pause(), "ann", db => db.pauses.remove("ann")) == "ok"
+  expect verdict(with_pause(), each("bo", "sec", ""), db => db.pauses.remove("ann"))
+    .contains("a pause only ends")
+}
+
+test "nobody who is paused has a live offer" {
+  expect verdict(with_offer(), "ann", db => db.pauses.put("ann", pause_until("1970-01-03")))
+    == "nobody who is paused has a live offer"
+  expect verdict(with_pause(), "sec", db => db.offers.put("a", offer("1", "bo"))) == "ok"
+
+  before = with_pause()
+  var after = copy before
+  after.offers.put("a", offer("1", "ann"))
+  expect not rules.paused_people_have_no_offer(before, after)
+}
+
+test "pausing and coming back take nobody off the list" {
+  expect verdict(with_pause(), "ann", db => {
+    if each(true, false) {
+      db.pauses.remove("ann")
+    } else {
+      db.pauses.put("ann", pause_until("1970-01-04"))
+    }
+
+    set_status(edit db, "ann", :left)
+  }).contains("change no entry")
+}
+
 // ## Giving a plot back
 
 const olive = records.Holder { name: "Olive", account_id: "olive" }

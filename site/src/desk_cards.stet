@@ -73,6 +73,7 @@ fn why(person: Skipped) -> Str {
     :declined_it => "Declined it"
     :missed_it => "Missed the reply date"
     :has_another_offer => "Considering another plot"
+    :paused => "Paused"
   }
 }
 

@@ -1,0 +1,30 @@
+// Letting plots go past for a while, without losing a place.
+import calls
+import time
+import server/backend { Tx, User }
+import ./access
+import ./applicants
+import ./garden
+import ./history
+import ./state { State }
+
+const max_days = 365
+
+// This also changes the day of a pause that has begun.
+export mutation pause(user: User, edit db: State, edit tx: Tx, id: Text, until: time.Date) {
+  applicants.check_is_waiting(access.applicant_to_speak_for(db, user, id))
+  if db.has_offer(id) { fail calls.invalid("There's an offer to answer first.") }
+  if not (1 <= time.days_between(garden.day_of(db, tx.now), until) <= max_days) {
+    fail calls.invalid("Choose a day from tomorrow to {max_days} days ahead.", field: "until")
+  }
+
+  db.pauses.put(id, :until(until, garden.start_of(db, until)))
+  history.record(edit db, edit tx, :paused(until), id)
+}
+
+export mutation resume(user: User, edit db: State, edit tx: Tx, id: Text) {
+  applicants.check_is_waiting(access.applicant_to_speak_for(db, user, id))
+  if not db.is_paused(id) { fail calls.invalid("That entry isn't paused.") }
+  db.pauses.remove(id)
+  history.record(edit db, edit tx, :resumed, id)
+}

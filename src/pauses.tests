@@ -1,0 +1,162 @@
+import tasks
+import server/scenarios { TestClient }
+import ./account { joined, signed_in }
+import ./applicants { applied, entry, tick }
+import ./desk
+import ./forgiveness { forgive_latest, next_for_each_plot }
+import ./main { play }
+import ./offers { offering }
+import ./people { id_of }
+import ./plots { add_plot, sunny }
+import ./queue { date, only_sun }
+import ./replies
+import ./roster { add_from_paper, names_in_order }
+
+with scenarios
+
+pub data Cast {
+  admin: TestClient,
+  ann: TestClient,
+  bo: TestClient,
+  cy: TestClient,
+  plot_ids: List<Text>,
+}
+
+// Ann, Bo and Cy join in that order and tick everything. Plots 1, 2 and 3 are vacant.
+pub fn new_garden() -> Cast {
+  admin = signed_in("admin")
+  plot_ids = [1, 2, 3].map(number => add_plot(admin, "Plot {number}", sunny))
+  Cast { admin, ann: applied("ann"), bo: applied("bo"), cy: applied("cy"), plot_ids }
+}
+
+pub fn pause_own(member: TestClient, until: Str) {
+  member.send(Server.pauses.pause(entry(member).id, date(until)))
+}
+
+pub fn resume_own(member: TestClient) { member.send(Server.pauses.resume(entry(member).id)) }
+
+pub fn own_history(member: TestClient) -> List<Text> {
+  member.send(Server.history.mine()).map(it => copy it.text)
+}
+
+test "a plot goes past someone who is paused, and the desk and their history say why" {
+  play(() => {
+    Cast { admin, ann, bo, plot_ids, .. } = new_garden()
+    pause_own(ann, "2027-04-01")
+    opening = admin.send(Server.desk.overview()).openings[0]
+    expect opening.next?.name == "bo"
+    expect opening.skipped == [desk.Skipped { id: entry(ann).id, name: "ann", reason: :paused }]
+
+    _ = admin.send(offering(plot_ids[0], entry(bo).id))
+    resume_own(ann)
+    expect resume_own(ann) fails e and e.message == "That entry isn't paused."
+    expect own_history(ann)[..3] == [
+      "Resumed, so plots can be offered again.",
+      "Skipped for Plot 1 while paused. Place kept.",
+      "Paused until April 1, 2027. Place kept.",
+    ]
+  })
+}
+
+test "a pause keeps a decline, outlasts its forgiving, and disturbs nobody's offer" {
+  play(() => {
+    Cast { admin, ann, bo, plot_ids, .. } = new_garden()
+    ann_id = entry(ann).id
+    ann.send(Server.replies.decline(admin.send(offering(plot_ids[0], ann_id))))
+    pause_own(ann, "2027-04-01")
+    bos = admin.send(offering(plot_ids[1], entry(bo).id))
+    expect pause_own(bo, "2027-04-01") fails e and e.message == "There's an offer to answer first."
+    resume_own(ann)
+    expect entry(bo).offer?.id == bos
+
+    ann.send(Server.replies.decline(admin.send(offering(plot_ids[2], ann_id))))
+    expect names_in_order(admin) == ["bo", "cy", "ann"]
+    pause_own(ann, "2027-04-01")
+    forgive_latest(admin, ann_id)
+    expect names_in_order(admin) == ["ann", "bo", "cy"]
+    expect entry(ann).has_declined and entry(ann).pause is not none
+    expect next_for_each_plot(admin) == ["Plot 1: cy", "Plot 3: cy"]
+  })
+}
+
+test "a pause is until a day from tomorrow to 365 days ahead, and stops an old desk's offer" {
+  play(() => {
+    Cast { admin, ann, plot_ids, .. } = new_garden()
+    for day in ["0001-01-01", "2027-03-01", "2028-03-01", "9999-12-31"] {
+      expect pause_own(ann, day) fails e and e.field == "until"
+    }
+
+    for day in ["2027-03-02", "2028-02-29"] {
+      pause_own(ann, day)
+      expect entry(ann).pause is some(:until(saved, _)) and saved == date(day)
+    }
+
+    expect admin.send(offering(plot_ids[0], entry(ann).id)) fails e
+      and e.message.contains("someone else is next")
+  })
+}
+
+test "nobody else pauses or resumes for someone who has an account" {
+  play(() => {
+    Cast { admin, ann, bo, cy, .. } = new_garden()
+    pause_own(ann, "2027-04-01")
+    for call in [
+      Server.pauses.resume(entry(ann).id),
+      Server.pauses.pause(entry(bo).id, date("2027-04-01")),
+    ] {
+      expect cy.send(call) fails e and e.kind is :not_found
+      expect admin.send(call) fails e and e.kind is :forbidden
+    }
+  })
+}
+
+test "a paused entry can be linked and edited, and its pause ends with its stay" {
+  play(() => {
+    (admin, dee) = (signed_in("admin"), joined("dee"))
+    id = add_from_paper(admin, "Dee", "2020-01-01")
+    pausing = Server.pauses.pause(id, date("2027-04-01"))
+    admin.send(pausing)
+    admin.send(Server.roster.link(id, id_of(admin, "dee")))
+    tick(dee, only_sun)
+    expect entry(dee).pause is not none
+    expect admin.send(Server.pauses.resume(id)) fails e and e.kind is :forbidden
+
+    if each("leaves", "is taken off") == "leaves" {
+      dee.send(Server.applicants.leave(id))
+    } else {
+      admin.send(Server.roster.remove(id, "Moved away"))
+    }
+
+    expect admin.send(Server.applicants.one(id)).pause is none
+    expect dee.send(pausing) fails e and e.message == "That entry is no longer on the list."
+  })
+}
+
+test "of a pause and an offer that are sent at once, just one is taken" {
+  play(() => {
+    (admin, ann) = (signed_in("admin"), applied("ann"))
+    (plot, id) = (add_plot(admin, "Plot 1", sunny), entry(ann).id)
+    simulate(only: [], () => {
+      _ = tasks.map_index(2, i => match i {
+        0 => admin.post_call(offering(plot, id))
+        else => ann.post_call(Server.pauses.pause(id, date("2027-04-01")))
+      })
+    })
+
+    expect (entry(ann).pause is none) != (entry(ann).offer is none)
+  })
+}
+
+test "the daily limit treats pausing and resuming as edits" {
+  play(() => {
+    ann = applied("ann")
+    for _ in 0..24 {
+      pause_own(ann, "2027-04-01")
+      resume_own(ann)
+    }
+
+    pause_own(ann, "2027-04-01")
+    expect pause_own(ann, "2027-05-01") fails e and e.message.contains("too many changes")
+    expect resume_own(ann) fails e and e.message.contains("too many changes")
+  })
+}
