@@ -17,7 +17,7 @@ pub fn skip_days(count: Int) {
   wait(5s)
 }
 
-fn set_clock(moment: Moment) { move_clock(moment - Moment.from_ms(checkpoint().at)) }
+pub fn set_clock(moment: Moment) { move_clock(moment - Moment.from_ms(checkpoint().at)) }
 
 test "an offer lasts until the garden's midnight, and no longer" {
   play(() => {

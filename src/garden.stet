@@ -5,6 +5,7 @@ import tzdata
 import zone
 import server/backend { Now, Staff, User }
 import ./legible
+import ./pauses
 import ./records { GardenName, ReplyDays }
 import ./state { State }
 
@@ -62,9 +63,10 @@ export mutation change(_: Staff, edit db: State, edited: Edit<Settings>) -> Sett
     )
   }
 
+  is_new_zone = chosen.time_zone != db.settings.time_zone
+
   // Moving their deadlines instead would let a secretary cut an offer short.
-  if chosen.time_zone != db.settings.time_zone
-      and db.offers.all().values().any(offer => offer.status is :open) {
+  if is_new_zone and db.offers.all().values().any(offer => offer.status is :open) {
     fail calls.invalid(
       "The time zone can't change while an offer awaits a reply. Wait, or withdraw it.",
       field: "time_zone",
@@ -77,5 +79,6 @@ export mutation change(_: Staff, edit db: State, edited: Edit<Settings>) -> Sett
     reply_days: chosen.reply_days,
   }
 
+  if is_new_zone { pauses.follow_time_zone(edit db) }
   chosen
 }

@@ -49,6 +49,7 @@ pub fn describe(event: Event) -> Text {
     :expired => "The offer of {plot} ran out. Place kept."
     :paused(until) => "Paused until {long_date(until)}. Place kept."
     :resumed => "Resumed, so plots can be offered again."
+    :pause_ended => "The pause ended, so plots can be offered again."
     :plot_added(kind) | :plot_added_in_use(kind, _) => "{plot} was added: {kind.label()}."
     :plot_changed(kind) => "{plot} was edited: {kind.label()}."
     :plot_vacated => "{plot} was given up."

@@ -31,6 +31,10 @@ pub fn to_applicant(event: Event) -> Letter? {
       subject: "You've been taken off the waiting list",
       body: "The secretary gave this reason: {reason}",
     }
+    :pause_ended => Letter {
+      subject: "Your pause has ended",
+      body: "You've kept your place, and can be offered a plot again. If you need longer, sign in and pause again.",
+    }
     else => none
   }
 }

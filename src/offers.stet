@@ -21,6 +21,7 @@ export mutation make(
   seen: Seen<Proposal>,
   reply_by: time.Date,
 ) -> Text {
+  check_is_up_to_date(db, tx.now)
   plot_id = seen.value.plot_id
   if db.is_on_offer(plot_id) { fail calls.invalid("That plot is already on offer.") }
   plot = plots.plot_to_change(db, plot_id)
@@ -45,6 +46,13 @@ export mutation make(
 
   history.record(edit db, edit tx, :offered(reply_by), next.id, plot.details.name)
   id
+}
+
+// A job can run late, as after a restart, and until it has, the wrong person may be next.
+fn check_is_up_to_date(db: State, now: Moment) {
+  if db.pauses.all_by(it => it.ends.index).through(now).count() > 0 {
+    fail calls.invalid("The list is being brought up to date. Try again in a moment.")
+  }
 }
 
 // Those who declined or missed the plot already have that in their history.

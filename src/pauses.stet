@@ -2,11 +2,12 @@
 import calls
 import time
 import server/backend { Tx, User }
+import server/jobs
 import ./access
 import ./applicants
 import ./garden
 import ./history
-import ./state { State }
+import ./state { State, database }
 
 const max_days = 365
 
@@ -27,4 +28,23 @@ export mutation resume(user: User, edit db: State, edit tx: Tx, id: Text) {
   if not db.is_paused(id) { fail calls.invalid("That entry isn't paused.") }
   db.pauses.remove(id)
   history.record(edit db, edit tx, :resumed, id)
+}
+
+// Runs until the server stops.
+pub fn end_pauses() {
+  jobs.when_due(database, db => db.pauses.times(it => it.ends), end)
+}
+
+fn end(edit db: State, edit tx: Tx, id: Str) {
+  some(:until(_, ends_at)) = db.pauses.get(id) else panic("a row that's due has a time")
+  if tx.now < ends_at { return }
+
+  db.pauses.remove(id)
+  history.record(edit db, edit tx, :pause_ended, id)
+}
+
+pub fn follow_time_zone(edit db: State) {
+  for (id, saved) in db.pauses.all().to_list() {
+    if saved is :until(day, _) { db.pauses.put(id, :until(day, garden.start_of(db, day))) }
+  }
 }

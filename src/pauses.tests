@@ -1,13 +1,16 @@
 import tasks
-import server/scenarios { TestClient }
+import server/scenarios { TestClient, checkpoint, kill, set_peer, start, wait }
 import ./account { joined, signed_in }
 import ./applicants { applied, entry, tick }
 import ./desk
+import ./expiry { set_clock }
 import ./forgiveness { forgive_latest, next_for_each_plot }
+import ./garden { move_garden }
 import ./main { play }
-import ./offers { offering }
+import ./offers { offer_new_plot, offering }
 import ./people { id_of }
 import ./plots { add_plot, sunny }
+import ./post { subjects }
 import ./queue { date, only_sun }
 import ./replies
 import ./roster { add_from_paper, names_in_order }
@@ -38,6 +41,14 @@ pub fn resume_own(member: TestClient) { member.send(Server.pauses.resume(entry(m
 pub fn own_history(member: TestClient) -> List<Text> {
   member.send(Server.history.mine()).map(it => copy it.text)
 }
+
+// Moves on to that time in UTC, and gives the server's jobs time to notice.
+pub fn skip_to(day: Str, since_midnight: Duration = 0s) {
+  set_clock(date(day).start_of_day() + since_midnight)
+  wait(5s)
+}
+
+pub const late = 24h - 1m
 
 test "a plot goes past someone who is paused, and the desk and their history say why" {
   play(() => {
@@ -158,5 +169,66 @@ test "the daily limit treats pausing and resuming as edits" {
     pause_own(ann, "2027-04-01")
     expect pause_own(ann, "2027-05-01") fails e and e.message.contains("too many changes")
     expect resume_own(ann) fails e and e.message.contains("too many changes")
+  })
+}
+
+test "a pause ends as its day begins, with one letter" {
+  play(() => {
+    Cast { ann, .. } = new_garden()
+    since = checkpoint()
+    pause_own(ann, each("2027-03-02", "2027-06-01"))
+    pause_own(ann, "2027-04-01")
+    skip_to("2027-03-31", late)
+    admin = signed_in("admin")
+    expect next_for_each_plot(admin)[0] == "Plot 1: bo"
+
+    skip_to("2027-04-01")
+    expect next_for_each_plot(admin)[0] == "Plot 1: ann"
+    expect entry(signed_in("ann")).since == date("2027-03-01")
+    expect own_history(signed_in("ann"))[0] == "The pause ended, so plots can be offered again."
+    kill()
+    start([])
+    wait(1m)
+    expect subjects("ann", since) == ["Your pause has ended"]
+  })
+}
+
+test "a pause follows the garden to a new time zone" {
+  (time_zone, hours) = each(("Australia/Sydney", 13h), ("America/Los_Angeles", 32h))
+  play(() => {
+    Cast { admin, ann, bo, .. } = new_garden()
+    for member in [ann, bo] { pause_own(member, "2027-03-05") }
+    move_garden(admin, time_zone)
+    skip_to("2027-03-04", hours - 1m)
+    expect [ann, bo].all(member => entry(member).pause is not none)
+    skip_to("2027-03-04", hours)
+    expect [ann, bo].all(member => entry(member).pause is none)
+  })
+}
+
+test "a pause ends at once if its day has begun in the new time zone" {
+  play(() => {
+    Cast { admin, ann, .. } = new_garden()
+    pause_own(ann, "2027-03-02")
+    skip_to("2027-03-01", 20h)
+    move_garden(admin, "Australia/Sydney")
+    wait(1s)
+    expect entry(ann).pause is none
+  })
+}
+
+test "a held letter about a pause's end goes beside an offer's, but not after another pause" {
+  play(() => {
+    Cast { admin, ann, bo, .. } = new_garden()
+    for member in [ann, bo] { pause_own(member, "2027-03-02") }
+    set_peer("smtp", :down)
+    skip_to("2027-03-02")
+    _ = offer_new_plot(admin, "Plot 4", ann)
+    pause_own(bo, "2027-04-01")
+    since = checkpoint()
+    set_peer("smtp", :ok)
+    wait(15m)
+    expect subjects("ann", since).sorted() == ["You've been offered a plot", "Your pause has ended"]
+    expect subjects("bo", since).is_empty()
   })
 }

@@ -9,7 +9,7 @@ import server/mail
 import ./access
 import ./letters
 import ./mail_settings { Mailer }
-import ./records { Event }
+import ./records { Event, Happening }
 import ./state { State, database }
 
 data Delivery { event_id: Text, account_id: Text, is_for_secretary: Bool }
@@ -53,15 +53,28 @@ pub fn deliver_letters() {
   Outbox {}.run_calls(database, :one_peer, job => deliver(mailer, site_url, job), options)
 }
 
-// Letters that were held up go out in any order, so an applicant is only sent their latest news.
+// Letters that were held up go out in any order, so an applicant is only sent their latest news on
+// each topic.
 fn is_overtaken(db: State, event_id: Str, event: Event) -> Bool {
   applicant_id = event.applicant_id else panic("a letter to an applicant is about them")
   later_events = db.events.all_with_key(it => it.applicant, applicant_id).after(event_id).values()
-  later_events.any(later => match later.what {
-    :reminded(_) => false
-    :accepted | :declined | :sent_to_the_back | :left => true
-    else => letters.to_applicant(later) is not none
-  })
+  later_events.any(later => overtakes(topic_of(event.what), later.what))
+}
+
+type Topic = offer | pause
+
+table topic_of(what: Happening) -> Topic {
+  :pause_ended => :pause
+  else         => :offer
+}
+
+// Whether a letter on that topic is out of date once this has happened.
+table overtakes(topic: Topic, later: Happening) -> Bool {
+  _      | :accepted or :left or :removed(_)      => true
+  :offer | :offered(_) or :extended(_) or :withdrawn or :expired => true
+  :offer | :declined or :sent_to_the_back         => true
+  :pause | :paused(_) or :resumed or :pause_ended => true
+  _      | _                                      => false
 }
 
 fn deliver(mailer: Mailer, site_url: Href, job: jobs.Job<Delivery>) {

@@ -13,7 +13,7 @@ import ./roster
 
 with scenarios
 
-fn subjects(name: Str, since: Checkpoint) -> List<Text> {
+pub fn subjects(name: Str, since: Checkpoint) -> List<Text> {
   sent = since.outgoing_calls("MAIL {name}@example.com")
   List.filled_by(sent.size, i => Text(last_as_reply(sent[..i + 1]).header("subject")))
 }

@@ -130,6 +130,7 @@ pub type Happening =
   | forgiven(Reason)
   | paused(until: time.Date)
   | resumed
+  | pause_ended
 
 // `by_id` is the account that did it, or "" if the server did.
 pub data Event { at: Moment, by_id: Text, what: Happening, applicant_id: Text?, plot_name: Text }

@@ -49,6 +49,7 @@ pub fn add(edit router: backend.Router) {
   backend.add_sign_out(edit router, database)
   router.background(() => expiry.expire_offers())
   router.background(() => expiry.send_reminders())
+  router.background(() => pauses.end_pauses())
   router.background(() => post.deliver_letters())
   router.background(() => account_mail.send_codes(database))
   router.background(() => account_mail.send_links(database))

@@ -6,7 +6,7 @@ import ./access
 import ./garden
 import ./legible { is_legible }
 import ./queue
-import ./records { Applicant, Decline, Event, Happening, Offer, Plot }
+import ./records { Applicant, Decline, Event, Happening, Offer, Pause, Plot }
 import ./state { State }
 
 // ## Applicants
@@ -404,9 +404,10 @@ fn is_at_own_word(before: State, tx: Tx, applicant_id: Str) -> Bool {
 }
 
 pub fn pauses_begin_properly(before: State, after: State, tx: Tx) -> Bool {
-  after.pauses.all_changes(before.pauses, (id, _, new_row) => {
+  after.pauses.all_changes(before.pauses, (id, was, new_row) => {
     pause = new_row else return true
     match pause {
+      :until(day, _) if was is some(:until(same_day, _)) and same_day == day => true  // a new zone
       :until(day, _) => is_at_own_word(before, tx, id)
         and 1 <= time.days_between(garden.day_of(after, tx.now), day) <= 365
       :for_not_answering => false
@@ -415,9 +416,24 @@ pub fn pauses_begin_properly(before: State, after: State, tx: Tx) -> Bool {
 }
 
 pub fn pauses_end_properly(before: State, after: State, tx: Tx) -> Bool {
-  after.pauses.all_changes(before.pauses, (id, _, now) => {
-    now is not none or is_at_own_word(before, tx, id) or goes_off_the_list(before, after, id)
+  after.pauses.all_changes(before.pauses, (id, was, now) => {
+    if now is not none { return true }
+    if was is some(:until(_, ends_at)) and ends_at <= tx.now { return true }
+    is_at_own_word(before, tx, id) or goes_off_the_list(before, after, id)
   })
+}
+
+pub fn pauses_follow_the_calendar(before: State, after: State) -> Bool {
+  if after.settings.time_zone == before.settings.time_zone {
+    after.pauses.all_new_values(before.pauses, pause => pause, pause => is_timed(after, pause))
+  } else {
+    after.pauses.all().values().all(pause => is_timed(after, pause))
+  }
+}
+
+fn is_timed(db: State, pause: Pause) -> Bool {
+  :until(day, ends_at) = pause else return true
+  ends_at == garden.start_of(db, day)
 }
 
 // Whether they leave or are taken off in this change, and the history says so.
@@ -514,10 +530,11 @@ pub fn is_within_daily_allowance(before: State, after: State) -> Bool {
   })
 }
 
-// None of these can be repeated without another offer, stay or plot.
+// None of these can be repeated without another offer, stay, plot or pause.
 table is_never_held_up(what: Happening) -> Bool {
   :accepted or :declined or :sent_to_the_back => true
   :left or :plot_vacated                      => true
   :reminded(_) or :expired                    => true
+  :pause_ended                                => true
   else                                        => false
 }

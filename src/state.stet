@@ -20,7 +20,9 @@ pub type State {
   pub contacts: store.Table<Text, Private<Contact>> = store.Table(),  // by applicant id
   pub offers: store.Table<Text, Offer, store.InMemory, OfferIndexes> = store.Table(),
   pub events: store.Table<Text, Event, store.InMemory, EventIndexes> = store.Table(),
-  pub pauses: store.Table<Text, Pause> = store.Table(),  // by applicant id
+
+  // by applicant id
+  pub pauses: store.Table<Text, Pause, store.InMemory, PauseIndexes> = store.Table(),
 }
 
 pub State is store.Tables
@@ -82,6 +84,14 @@ pub EventIndexes is store.Indexes<Text, Event> {
     applicant_id = event.applicant_id else return
     @applicant.add(applicant_id)
     if event.what is :expired { @missed_by.add(applicant_id) }
+  }
+}
+
+pub data PauseIndexes { ends: store.Due }
+
+pub PauseIndexes is store.Indexes<Text, Pause> {
+  fn add_keys(edit self, _id: Text, pause: Pause) {
+    if pause is :until(_, ends_at) { @ends.add(ends_at) }
   }
 }
 
@@ -347,10 +357,16 @@ pub State is saved_state.Stored {
     proved require own_pauses
 
     own_returns = tx.keeps_rule(
-      "a pause only ends at its owner's word, or with their stay",
+      "a pause only ends at its owner's word, on its day or with their stay",
       rules.pauses_end_properly(before, after, tx),
     )
     proved require own_returns
+
+    true_returns = tx.keeps_rule(
+      "a pause is due to end as its day begins in the garden",
+      rules.pauses_follow_the_calendar(before, after),
+    )
+    proved require true_returns
 
     free_pauses = tx.keeps_rule(
       "pausing and coming back change no entry",

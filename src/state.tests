@@ -676,6 +676,19 @@ test "nobody else ends a pause" {
     .contains("a pause only ends")
 }
 
+test "the server ends a pause once its day has begun, and no sooner" {
+  expect verdict(with_pause(), "", deadline, db => db.pauses.remove("ann")) == "ok"
+  expect verdict(with_pause(), "", deadline - 1ms, db => db.pauses.remove("ann"))
+    .contains("a pause only ends")
+}
+
+test "a pause is due to end as its day begins in the garden" {
+  mistimed: Pause = :until(date("1970-01-03"), deadline + 1ms)
+  expect verdict(with_pause(), "ann", db => db.pauses.put("ann", mistimed)).contains("due to end")
+  expect verdict(with_pause(), "sec", db => { db.settings.time_zone = "Europe/Paris" })
+    .contains("due to end")
+}
+
 test "nobody who is paused has a live offer" {
   expect verdict(with_offer(), "ann", db => db.pauses.put("ann", pause_until("1970-01-03")))
     == "nobody who is paused has a live offer"
