@@ -18,8 +18,8 @@ import ./state { State }
 // What an applicant fills in.
 pub data Application { name: PersonName, phone: Phone = "", note: Note = "", wishes: Wishes }
 
-// Where someone stands for one kind of plot, or would if they ticked it. The garden has
-// `plot_count` plots of that kind.
+// Where someone stands for one kind of plot, or would if they ticked it and weren't paused. The
+// garden has `plot_count` plots of that kind.
 pub data Prospect { kind: Kind, position: Int, plot_count: Int }
 
 pub data OpenOffer { id: Text, plot: PlotDetails, reply_by: time.Date }
@@ -33,6 +33,7 @@ pub data Entry {
   has_declined: Bool,
   position: Int,
   waiting_count: Int,
+  paused_ahead: Int,
   prospects: List<Prospect>,
   offer: OpenOffer?,
   pause: Pause?,
@@ -41,11 +42,14 @@ pub data Entry {
 // Whether an entry's figures are those that you'd get by counting the saved rows.
 spec fn has_real_positions(db: State, entry: Entry, place: Place) -> Bool {
   waiting = db.applicants.entries().map(row => row.1).filter(other => other.status is :waiting)
+  paused = waiting.filter(other => db.pauses.row(other.id) is not none)
+  active = waiting.filter(other => db.pauses.row(other.id) is none)
   entry.waiting_count == waiting.size
     and entry.position == 1 + waiting.count(other => queue.is_ahead(other.standing.place, place))
+    and entry.paused_ahead == paused.count(other => queue.is_ahead(other.standing.place, place))
     and every prospect in entry.prospects {
       prospect.position
-        == 1 + waiting.count(
+        == 1 + active.count(
           other => queue.is_ahead(other.standing.place, place) and prospect.kind.suits(other.wishes)
         )
     }
@@ -53,9 +57,10 @@ spec fn has_real_positions(db: State, entry: Entry, place: Place) -> Bool {
 
 fn prospects_at(db: State, line: [Applicant], place: Place) -> List<Prospect> {
   plots = db.plots.all().values()
+  active = line.filter(other => not db.is_paused(other.id))
   every_kind().map(kind => Prospect {
     kind,
-    position: queue.position_for(line, place, kind),
+    position: queue.position_for(active, place, kind),
     plot_count: plots.count(plot => plot.details.kind == kind),
   })
 }
@@ -74,6 +79,7 @@ fn entry_of(db: State, user: User, applicant: Applicant) -> Entry {
   claim if succeeds { has_real_positions(db, result, applicant.standing.place) }
 
   (line, place) = (db.line(), applicant.standing.place)
+  paused = line.filter(other => db.is_paused(other.id))
   Entry {
     id: applicant.id,
     account_id: applicant.account_id,
@@ -83,6 +89,7 @@ fn entry_of(db: State, user: User, applicant: Applicant) -> Entry {
     has_declined: applicant.standing.has_declined,
     position: queue.position(line, place),
     waiting_count: line.size,
+    paused_ahead: paused.count(other => queue.is_ahead(other.standing.place, place)),
     prospects: prospects_at(db, line, place),
     offer: open_offer_to(db, applicant),
     pause: db.pauses.get(applicant.id),

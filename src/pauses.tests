@@ -1,4 +1,5 @@
 import tasks
+import test_tabs { css }
 import server/scenarios { TestClient, checkpoint, kill, set_peer, start, wait }
 import ./account { joined, signed_in }
 import ./applicants { applied, entry, tick }
@@ -9,7 +10,7 @@ import ./garden { move_garden }
 import ./main { play }
 import ./offers { offer_new_plot, offering }
 import ./people { id_of }
-import ./plots { add_plot, sunny }
+import ./plots { add_plot, shady, sunny }
 import ./post { subjects }
 import ./queue { date, only_sun }
 import ./replies
@@ -40,6 +41,13 @@ pub fn resume_own(member: TestClient) { member.send(Server.pauses.resume(entry(m
 
 pub fn own_history(member: TestClient) -> List<Text> {
   member.send(Server.history.mine()).map(it => copy it.text)
+}
+
+// Their overall position, and the one that they have for every kind.
+pub fn positions(member: TestClient) -> (Int, Int) {
+  own = entry(member)
+  expect own.prospects.all(it => it.position == own.prospects[0].position)
+  (own.position, own.prospects[0].position)
 }
 
 // Moves on to that time in UTC, and gives the server's jobs time to notice.
@@ -230,5 +238,47 @@ test "a held letter about a pause's end goes beside an offer's, but not after an
     wait(15m)
     expect subjects("ann", since).sorted() == ["You've been offered a plot", "Your pause has ended"]
     expect subjects("bo", since).is_empty()
+  })
+}
+
+test "a position for a kind leaves out others who are paused, and the overall one doesn't" {
+  play(() => {
+    Cast { ann, bo, cy, .. } = new_garden()
+    pause_own(ann, "2027-04-01")
+    expect [ann, bo, cy].map(it => positions(it)) == [(1, 1), (2, 1), (3, 2)]
+    expect joined("di").send(Server.applicants.newcomer_prospects()).all(it => it.position == 3)
+    pause_own(cy, "2027-04-01")
+    expect [ann, bo, cy].map(it => entry(it).paused_ahead) == [0, 1, 1]
+  })
+}
+
+// ## Through the page
+
+test "an applicant is told how many paused people are ahead, but not who" with test_tabs {
+  play(() => {
+    Cast { admin, ann, bo, .. } = new_garden()
+    pause_own(ann, "2027-04-01")
+    tab = bo.open_tab("/")
+    expect tab.texts(css(".banner h1, .banner p:not([class])"))
+      == ["You're 1st in line", "1 paused person is ahead of you, and may come back."]
+    expect not tab.has_text(css("main"), "ann")
+
+    _ = offer_new_plot(admin, "Plot 4", bo)
+    wait(5s)
+    expect tab.texts(css(".stats dd"))[..3]
+      == ["2nd", "of 3 waiting", "1 paused ahead, who may come back"]
+  })
+}
+
+test "those who are paused aren't counted among those whom a plot wouldn't suit" with test_tabs {
+  play(() => {
+    _ = add_plot(signed_in("admin"), "Plot 1", shady)
+    for member in [applied("ann"), applied("bo", only_sun)] { pause_own(member, "2027-04-01") }
+    _ = (applied("cy", only_sun), applied("di"))
+    expect applied("ed").open_tab("/").texts(css(".banner h1, .banner p:not([class])")) == [
+      "You're 2nd in line",
+      "Of the 4 ahead of you overall, 1 wouldn't take a plot like this.",
+      "2 paused people are ahead of you, and may come back.",
+    ]
   })
 }

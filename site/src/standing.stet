@@ -22,10 +22,7 @@ pub view Headline(entry: Entry) {
         <h1>"You're {ordinal(best.position)} in line"</h1>
         <p class="lead">{best.kind.label()}</p>
         if best.position < entry.position {
-          <Crowd rivals={best.position - 1} bystanders={entry.position - best.position}/>
-          <p>
-            "Of the {entry.position - 1} ahead of you overall, {entry.position - best.position} wouldn't take a plot like this."
-          </p>
+          <PeopleAhead entry={entry} rivals={best.position - 1}/>
         }
       </div>
     } else {
@@ -39,14 +36,33 @@ pub view Headline(entry: Entry) {
   </div>
 }
 
+// Says why only `rivals` of those ahead are in the way.
+view PeopleAhead(entry: Entry, rivals: Int) {
+  (ahead, paused) = (entry.position - 1, entry.paused_ahead)
+  bystanders = ahead - rivals - paused
+
+  <Crowd rivals={rivals} paused={paused} bystanders={bystanders}/>
+  if bystanders > 0 {
+    <p>"Of the {ahead} ahead of you overall, {bystanders} wouldn't take a plot like this."</p>
+  }
+  if paused > 0 {
+    <p>
+      "{paused.with_noun("paused person is", "paused people are")} ahead of you, and may come back."
+    </p>
+  }
+}
+
 // Beyond this, the figures would fill a phone's screen.
 const largest_crowd = 60
 
 // A figure for each person who is ahead. Those who wouldn't take the plot are faint.
-view Crowd(rivals: Int, bystanders: Int) {
-  if rivals + bystanders > largest_crowd { return }
+view Crowd(rivals: Int, paused: Int, bystanders: Int) {
+  if rivals + paused + bystanders > largest_crowd { return }
   <div class="crowd" aria-hidden="true">
     for _ in 0..rivals { <span class="rival"><Icon name={icons.user_round}/></span> }
+    for _ in 0..paused {
+      <span class="muted"><Icon name={icons.circle_pause}/></span>
+    }
     for _ in 0..bystanders {
       <span class="bystander"><Icon name={icons.user_round}/></span>
     }
@@ -60,6 +76,9 @@ pub view Figures(entry: Entry, today: time.Date) {
       <dt>"Overall"</dt>
       <dd>{ordinal(entry.position)}</dd>
       <dd>"of {entry.waiting_count} waiting"</dd>
+      if entry.paused_ahead > 0 {
+        <dd>"{entry.paused_ahead} paused ahead, who may come back"</dd>
+      }
     </div>
     <div>
       <dt>"Waiting for"</dt>
