@@ -37,6 +37,7 @@ section { border-top: 1px solid var(--border) }
 }
 
 .banner.sunny { background: var(--sun-wash); box-shadow: inset 0 0 0 2px #e9b53a }
+.banner.resting { background: var(--card); box-shadow: inset 0 0 0 2px var(--border) }
 .banner > div { display: grid; gap: 0.35rem }
 .banner > div > * { margin: 0 }
 .banner .actions { margin-top: 0.6rem }

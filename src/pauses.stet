@@ -7,7 +7,10 @@ import ./access
 import ./applicants
 import ./garden
 import ./history
+import ./records
 import ./state { State, database }
+
+pub type Pause = records.Pause
 
 const max_days = 365
 

@@ -282,3 +282,28 @@ test "those who are paused aren't counted among those whom a plot wouldn't suit"
     ]
   })
 }
+
+test "a paused person's page leads with the pause, and says where they'd stand" with test_tabs {
+  play(() => {
+    Cast { ann, .. } = new_garden()
+    tab = ann.open_tab("/")
+    tab.click("Pause for a while")
+    tab.type("Pause until", "2027-03-01")
+    tab.click("Save")
+    expect tab.is_visible("Choose a day from tomorrow to 365 days ahead.")
+    tab.type("Pause until", "2027-04-01")
+    tab.click("Save")
+    expect tab.texts(css("h1, .lead")) == [
+      "You're paused until April 1, 2027",
+      "If you resume now, you'll be 1st in line for: Large, full sun, open ground.",
+    ]
+
+    tab.click("Change the date")
+    expect tab.value("Pause until") == "2027-04-01"
+    tab.type("Pause until", "2027-03-20")
+    tab.click("Save")
+    expect tab.texts(css("h1")) == ["You're paused until March 20, 2027"]
+    tab.click("Resume")
+    expect tab.texts(css("h1")) == ["You're 1st in line"]
+  })
+}

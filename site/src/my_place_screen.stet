@@ -8,6 +8,7 @@ import ../../src/history { Milestone }
 import ../../src/holdings { Holding }
 import ./application_forms { ApplicationDialog, JoinForm }
 import ./offer_reply { OfferBanner }
+import ./pausing { PauseBanner, PauseDialog }
 import ./plot_picture { PlotPicture }
 import ./position_grid { PositionGrid }
 import ./shell { Shell }
@@ -37,9 +38,12 @@ view MyPlaceScreen() at "/my-place" in Shell {
 
 view Waiting(entry: Entry, today: time.Date, milestones: [Milestone]) {
   var is_editing = false
+  var is_pausing = false
 
   if entry.offer is some(offer) {
     <OfferBanner offer={offer} has_declined={entry.has_declined} today={today}/>
+  } else if entry.pause is some(pause) {
+    <PauseBanner entry={entry} pause={pause} on.change_date={@is_pausing = true}/>
   } else {
     <Headline entry={entry}/>
   }
@@ -47,7 +51,10 @@ view Waiting(entry: Entry, today: time.Date, milestones: [Milestone]) {
   <section>
     <header>
       <hgroup>
-        <h2>"Your position for each kind of plot"</h2>
+        <h2>
+          "Your position for each kind of plot"
+          if entry.pause is not none { ", if you resume" }
+        </h2>
         <p>"The green ones suit you. The others show where you'd be if you ticked them."</p>
       </hgroup>
       <button on.click={@is_editing = true}>"Change my ticks"</button>
@@ -60,11 +67,19 @@ view Waiting(entry: Entry, today: time.Date, milestones: [Milestone]) {
     <section>
       <h2>"How the list works"</h2>
       <HowItWorks/>
-      <p><button on.click={await leave(entry.id)}>"Leave the list"</button></p>
+      <p class="row">
+        if entry.offer is none and entry.pause is none {
+          <button on.click={@is_pausing = true}>"Pause for a while"</button>
+        }
+        <button on.click={await leave(entry.id)}>"Leave the list"</button>
+      </p>
     </section>
   </div>
   if @is_editing {
     <ApplicationDialog entry={entry} on.close={@is_editing = false}/>
+  }
+  if @is_pausing {
+    <PauseDialog entry={entry} on.close={@is_pausing = false}/>
   }
 }
 

@@ -7,7 +7,7 @@ import ../../src/applicants { Entry, Prospect }
 import ./plot_picture { PlotPicture }
 
 // The kind that they're nearest to getting. If several tie, it's the one with the most plots.
-fn best_prospect(entry: Entry) -> Prospect? {
+pub fn best_prospect(entry: Entry) -> Prospect? {
   entry.prospects
     .filter(it => it.plot_count > 0 and it.kind.suits(entry.application.wishes))
     .min_by(it => (it.position, -it.plot_count))
