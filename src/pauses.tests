@@ -307,3 +307,30 @@ test "a paused person's page leads with the pause, and says where they'd stand" 
     expect tab.texts(css("h1")) == ["You're 1st in line"]
   })
 }
+
+test "the secretary pauses a paper entry, and narrows the list to those who are paused"
+    with test_tabs {
+  play(() => {
+    Cast { admin, bo, .. } = new_garden()
+    _ = add_from_paper(admin, "Dee", "2020-01-01")
+    tab = admin.open_tab("/list")
+    tab.click("Only paused (0)")
+    expect tab.count(css("td a")) == 0 and not tab.has_text(css("main"), "Nobody is waiting")
+
+    pause_own(bo, "2027-06-01")
+    tab.reload()
+    for label in ["Dee", "Pause"] { tab.click(label) }
+    tab.type("Pause until", "2027-04-01")
+    for label in ["Save", "Waiting list", "Only paused (2)"] { tab.click(label) }
+    expect tab.texts(css("td a, td .badge"))
+      == ["Dee", "Paused until Apr 1, 2027", "No account", "bo", "Paused until Jun 1, 2027"]
+
+    tab.click("bo")
+    expect tab.has_text(css(".alert"), "Paused until Jun 1, 2027") and not tab.is_visible("Resume")
+    tab.click("Offers")
+    tab.click(css("article:first-of-type summary"))
+    expect tab.texts(css("details[open] small")) == ["Paused"]
+    for label in ["Waiting list", "Dee", "Resume"] { tab.click(label) }
+    expect next_for_each_plot(admin)[0] == "Plot 1: Dee"
+  })
+}

@@ -9,7 +9,7 @@ import ./garden
 import ./history
 import ./legible
 import ./queue
-import ./records { Applicant, Reason }
+import ./records { Applicant, Pause, Reason }
 import ./state { State }
 
 pub data Listed {
@@ -23,6 +23,7 @@ pub data Listed {
   has_declined: Bool,
   has_offer: Bool,
   missed_count: Int,
+  pause: Pause?,
 }
 
 pub fn name_of(db: State, staff: Staff, applicant_id: Str) -> Text {
@@ -42,6 +43,7 @@ pub fn listed(db: State, staff: Staff, line: [Applicant], applicant: Applicant) 
     has_declined: applicant.standing.has_declined,
     has_offer: db.has_offer(applicant.id),
     missed_count: db.events.count_by(it => it.missed_by, applicant.id),
+    pause: db.pauses.get(applicant.id),
   }
 }
 

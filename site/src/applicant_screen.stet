@@ -10,6 +10,7 @@ import ../../src/roster
 import ./application_forms { ApplicationDialog }
 import ./forgive_dialog { ForgiveDialog }
 import ./layout { Field }
+import ./pausing { PauseDialog, pause_label }
 import ./position_grid { PositionGrid }
 import ./shell { Shell }
 import ./standing { Figures }
@@ -17,7 +18,7 @@ import ./timeline { Timeline }
 
 // An open form keeps its decline, so it can't turn into an earlier one when someone else forgives
 // it.
-type Chore = editing | linking | removing | forgiving(Forgivable)
+type Chore = editing | linking | pausing | removing | forgiving(Forgivable)
 
 view ApplicantScreen(id: Text) at "/list/{id}" in Shell {
   live entry = await Server.applicants.one(id)
@@ -41,9 +42,17 @@ view ApplicantScreen(id: Text) at "/list/{id}" in Shell {
   </header>
   if not @application.note.is_blank() { <blockquote>{@application.note}</blockquote> }
   if @entry.status is :waiting {
+    if @entry.pause is some(pause) {
+      <p class="alert">
+        "{pause_label(pause)}. Their place is kept, and each plot goes past them."
+      </p>
+    }
     <Figures entry={@entry} today={@today}/>
     <section>
-      <h2>"Position for each kind of plot"</h2>
+      <h2>
+        "Position for each kind of plot"
+        if @entry.pause is not none { ", if they resume" }
+      </h2>
       <p>"Would accept: " <strong>{@application.wishes.label()}</strong></p>
       <PositionGrid prospects={@entry.prospects} wishes={@application.wishes}/>
     </section>
@@ -68,6 +77,12 @@ view Chores(entry: Entry, accounts: [Person], forgivable: Forgivable?) {
     if entry.account_id is none {
       <button on.click={@chore = :editing}>"Edit"</button>
       <button on.click={@chore = :linking}>"Link to an account"</button>
+      if entry.pause is some(pause) {
+        <button on.click={await pausing.resume(entry.id)}>"Resume"</button>
+        <button on.click={@chore = :pausing}>{pausing.date_action(pause)}</button>
+      } else if entry.offer is none {
+        <button on.click={@chore = :pausing}>"Pause"</button>
+      }
     }
     if forgivable is some(decline) {
       <button on.click={@chore = :forgiving(decline)}>"Forgive a decline"</button>
@@ -80,6 +95,7 @@ view Chores(entry: Entry, accounts: [Person], forgivable: Forgivable?) {
   match open {
     :editing => <ApplicationDialog entry={entry} on.close={@chore = none}/>
     :linking => <LinkDialog entry={entry} accounts={accounts} on.close={@chore = none}/>
+    :pausing => <PauseDialog entry={entry} on.close={@chore = none}/>
     :removing => <RemoveDialog entry={entry} on.close={@chore = none}/>
     :forgiving(decline) => <ForgiveDialog entry={entry} decline={decline} on.close={@chore = none}/>
   }

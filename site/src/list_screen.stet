@@ -2,10 +2,11 @@
 import fields
 import icons { Icon }
 import locale
-import extra/data_table { DataTable, column }
+import extra/data_table { DataTable, Query, column }
 import ../../src/garden
 import ../../src/roster { Listed }
 import ./application_forms { PaperEntryDialog }
+import ./pausing { pause_label }
 import ./shell { Shell }
 
 data Row { person: Listed, accepts: Text }
@@ -22,9 +23,20 @@ view ListScreen() at "/list" in Shell {
     column("accepts", "Would accept", cell_class: "wrap"),
     column("notes", "Notes", has_data: false),
   ]
-  live rows = @everyone.map(person => Row { person, accepts: person.wishes.label() })
-  live table =
-    data_table.table(@rows, row => row.person.id, @columns, default_sort: "person.position")
+  var query = Query {}
+  live only_paused = @query.filter_value("paused") == "yes"
+  live paused = @everyone.filter(person => person.pause is not none)
+  live shown = if @only_paused { @paused } else { @everyone }
+  live rows = @shown.map(person => Row { person, accepts: person.wishes.label() })
+  live table = data_table.table(
+    @rows,
+    row => row.person.id,
+    @columns,
+    @query,
+    default_sort: "person.position",
+    own_filters: ["paused"],
+    on.query: @query = value,
+  )
   var is_adding = false
 
   <title>"Waiting list"</title>
@@ -42,6 +54,18 @@ view ListScreen() at "/list" in Shell {
     label="Waiting list"
     empty="Nobody is waiting. Share this site's address, or add people from your paper list."
   >
+    view filters() {
+      <label>
+        <input
+          type="checkbox"
+          checked={@only_paused}
+          on.change={@table.show(
+            @query.with_filter_value("paused", if checked { "yes" } else { "" })
+          )}
+        />
+        "Only paused ({@paused.size})"
+      </label>
+    }
     view cell(row, field) {
       match field {
         "person.name" => <a class="row-link" href="/list/{row.person.id}">
@@ -61,6 +85,7 @@ view ListScreen() at "/list" in Shell {
 view Badges(person: Listed) {
   <span class="row">
     if person.has_offer { <span class="badge success">"Has an offer"</span> }
+    if person.pause is some(pause) { <span class="badge hue-1">{pause_label(pause)}</span> }
     if person.has_declined { <span class="badge warning">"Declined once"</span> }
     if person.missed_count > 0 {
       <span class="badge">"Missed {person.missed_count.with_noun("offer", "offers")}"</span>
