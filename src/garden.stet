@@ -73,6 +73,13 @@ export mutation change(_: Staff, edit db: State, edited: Edit<Settings>) -> Sett
     )
   }
 
+  if is_new_zone and db.roll_calls.size() > 0 {
+    fail calls.invalid(
+      "The time zone can't change during a roll call. Wait, or cancel it.",
+      field: "time_zone",
+    )
+  }
+
   db.settings = records.Settings {
     name: chosen.name,
     time_zone: chosen.time_zone,

@@ -50,6 +50,10 @@ pub fn describe(event: Event) -> Text {
     :paused(until) => "Paused until {long_date(until)}. Place kept."
     :resumed => "Resumed, so plots can be offered again."
     :pause_ended => "The pause ended, so plots can be offered again."
+    :roll_call_started(closes_on, count) => "A roll call was started, asking {count.with_noun("person", "people")} to answer by {long_date(closes_on)}."
+    :roll_call_cancelled => "The roll call was cancelled."
+    :asked(closes_on) =>
+      "Asked in a roll call whether a plot is still wanted, to answer by {long_date(closes_on)}."
     :plot_added(kind) | :plot_added_in_use(kind, _) => "{plot} was added: {kind.label()}."
     :plot_changed(kind) => "{plot} was edited: {kind.label()}."
     :plot_vacated => "{plot} was given up."

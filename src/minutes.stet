@@ -21,13 +21,14 @@ pub data Minute {
 
 pub Minute is fields.Fields
 
-// Gives the newest first. Skips would swamp the rest, so they're only in each applicant's history.
+// Gives the newest first. Skips and a roll call's questions would swamp the rest, so they're only
+// in each applicant's history.
 export query list(staff: Staff, db: State, query: Query) -> ServerPage<Minute> {
   words = query.search_words()
   var found = List<Minute>()
   for row in db.events.all().reversed() {
     event = row.value()
-    if event.what is :skipped(_) { continue }
+    if event.what is :skipped(_) | :asked(_) { continue }
     minute = minute_of(db, staff, row.key(), event)
     searched: Text = "{minute.applicant} {minute.text} {minute.done_by}"
     if words.all(word => text_search.contains(searched, word)) { found.push(minute) }

@@ -73,10 +73,13 @@ pub type Phone = Text where it.char_count() <= 40, "Enter a number of up to 40 c
 // The note may say why someone needs raised beds, so it's only for them and the secretary.
 pub data Contact { name: PersonName, phone: Phone, note: Note }
 
-// ## Pauses
+// ## Pauses and roll calls
 
 // `ends_at` is the moment that the day begins in the garden.
 pub type Pause = until(day: time.Date, ends_at: Moment) | for_not_answering
+
+// `closes_at` is the garden's midnight at the end of `closes_on`.
+pub data RollCall { closes_on: time.Date, closes_at: Moment, asked_count: Int }
 
 // ## Offers
 
@@ -131,6 +134,9 @@ pub type Happening =
   | paused(until: time.Date)
   | resumed
   | pause_ended
+  | roll_call_started(closes_on: time.Date, asked_count: Int)
+  | roll_call_cancelled
+  | asked(closes_on: time.Date)
 
 // `by_id` is the account that did it, or "" if the server did.
 pub data Event { at: Moment, by_id: Text, what: Happening, applicant_id: Text?, plot_name: Text }

@@ -18,6 +18,7 @@ import ./plots
 import ./post
 import ./replies
 import ./reset
+import ./roll_calls
 import ./roster
 import ./state { database }
 
@@ -45,6 +46,7 @@ pub fn add(edit router: backend.Router) {
   plots.add_routes(edit router)
   replies.add_routes(edit router)
   reset.add_routes(edit router)
+  roll_calls.add_routes(edit router)
   roster.add_routes(edit router)
   backend.add_sign_out(edit router, database)
   router.background(() => expiry.expire_offers())

@@ -451,6 +451,31 @@ pub fn pauses_cost_nothing(before: State, after: State) -> Bool {
   })
 }
 
+// ## Roll calls
+
+pub fn roll_calls_run_properly(before: State, after: State, tx: Tx) -> Bool {
+  after.roll_calls.all_changes(before.roll_calls, (_, old_row, new_row) => {
+    match (old_row, new_row) {
+      (none, some(now)) => access.is_secretary(tx.role)
+        and now.closes_at == garden.end_of(after, now.closes_on)
+        and 14 <= time.days_between(garden.day_of(after, tx.now), now.closes_on) <= 90
+      (some(was), some(now)) => now.closes_on == was.closes_on and now.closes_at == was.closes_at
+      (some(_), none) => access.is_secretary(tx.role)
+      (none, none) => true
+    }
+  })
+}
+
+pub fn only_the_active_are_asked(before: State, after: State) -> Bool {
+  after.unanswered.all_changes(before.unanswered, (id, _, new_row) => {
+    roll_call_id = new_row else return true
+    after.roll_calls.has(roll_call_id)
+      and not before.roll_calls.has(roll_call_id)
+      and before.applicants.get(id)?.status == :waiting
+      and not before.pauses.has(id)
+  })
+}
+
 // ## Names and reasons
 
 // A name that's only copied, as to an accepted plot, is left alone, since it may be an old one.

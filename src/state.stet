@@ -8,7 +8,9 @@ import server/saved_state
 import server/store
 import ./access
 import ./queue
-import ./records { Applicant, Contact, Event, Offer, Pause, PersonName, Place, Plot, Settings }
+import ./records {
+  Applicant, Contact, Event, Offer, Pause, PersonName, Place, Plot, RollCall, Settings,
+}
 import ./roles { Role }
 import ./rules
 
@@ -23,6 +25,12 @@ pub type State {
 
   // by applicant id
   pub pauses: store.Table<Text, Pause, store.InMemory, PauseIndexes> = store.Table(),
+
+  // This has just the one that's open, if any is. The others are in the history.
+  pub roll_calls: store.Table<Text, RollCall> = store.Table(),
+
+  // The open roll call's id, under the id of each applicant who was asked and hasn't answered.
+  pub unanswered: store.Table<Text, Text> = store.Table(),
 }
 
 pub State is store.Tables
@@ -208,8 +216,19 @@ pub State is saved_state.Stored {
   // that's added later. state.tests breaks each on purpose.
   fn rules(before: State, after: State, edit tx: saved_state.Tx) {
     // A new table won't compile until it's listed here. Give it a rule, or write `name: _`.
-    State { settings, names, plots: _, applicants: _, contacts: _, offers: _, events, pauses: _ } =
-      after
+    State {
+      settings,
+      names,
+      plots: _,
+      applicants: _,
+      contacts: _,
+      offers: _,
+      events,
+      pauses: _,
+      roll_calls,
+      unanswered: _,
+    } = after
+
     is_secretary = access.is_secretary(tx.role)
 
     fair_turns = tx.keeps_rule(
@@ -374,6 +393,24 @@ pub State is saved_state.Stored {
     )
     proved require free_pauses
 
+    proper_roll_calls = tx.keeps_rule(
+      "a secretary starts or cancels a roll call, which closes at the end of a day 14 to 90 ahead",
+      rules.roll_calls_run_properly(before, after, tx),
+    )
+    proved require proper_roll_calls
+
+    same_zone = tx.keeps_rule(
+      "the time zone doesn't change during a roll call",
+      settings.time_zone == before.settings.time_zone or roll_calls.size() == 0,
+    )
+    proved require same_zone
+
+    fairly_asked = tx.keeps_rule(
+      "a roll call only asks those who are waiting and not paused when it starts",
+      rules.only_the_active_are_asked(before, after),
+    )
+    proved require fairly_asked
+
     history_fixed = tx.keeps_rule(
       "the history is never rewritten",
       events.all_old_rows(before.events, _ => false),
@@ -459,6 +496,12 @@ pub State is saved_state.Stored {
       rules.paused_people_have_no_offer(before, after),
     )
     proved require not_paused
+
+    one_roll_call = checks.keeps_rule(
+      "only one roll call is open",
+      after.roll_calls.size() <= max(1, before.roll_calls.size()),
+    )
+    proved require one_roll_call
 
     still_vacant = checks.keeps_rule(
       "a live offer is of a vacant plot",

@@ -712,6 +712,61 @@ test "pausing and coming back take nobody off the list" {
   }).contains("change no entry")
 }
 
+// ## Roll calls
+
+fn closing_on(day: Str) -> RollCall {
+  RollCall { closes_on: date(day), closes_at: date(day).start_of_day() + 24h, asked_count: 3 }
+}
+
+const roll_call = closing_on("1970-01-15")
+
+// Its id is "r".
+fn ask_everyone(edit db: State, started: RollCall = roll_call) {
+  db.roll_calls.put("r", started)
+  for id in ["ann", "bo", "cy"] { db.unanswered.put(id, "r") }
+}
+
+// Only Bo has answered.
+fn with_roll_call(take garden: State) -> State {
+  ask_everyone(edit garden)
+  garden.unanswered.remove("bo")
+  garden
+}
+
+test "a secretary starts a roll call, which closes at the end of a day 14 to 90 ahead" {
+  expect verdict(small_garden(), "sec", db => ask_everyone(edit db)) == "ok"
+  (user_id, started) = each(
+    ("ann", roll_call),
+    ("sec", closing_on("1970-01-14")),
+    ("sec", closing_on("1970-04-02")),
+    ("sec", RollCall { ..roll_call, closes_at: deadline }),
+  )
+
+  expect verdict(small_garden(), user_id, db => ask_everyone(edit db, started))
+    .contains("a secretary starts")
+}
+
+test "an open roll call isn't moved or doubled, and only a secretary cancels it" {
+  before = with_roll_call(small_garden())
+  expect verdict(before, "sec", db => db.roll_calls.put("r", closing_on("1970-01-16")))
+    .contains("a secretary starts")
+  expect verdict(before, "sec", db => { db.settings.time_zone = "Europe/Paris" })
+    .contains("during a roll call")
+  expect verdict(before, "sec", db => db.roll_calls.put("s", roll_call)).contains("only one")
+  expect verdict(before, each("ann", ""), db => db.roll_calls.remove("r")).contains("or cancels")
+}
+
+test "a roll call doesn't ask someone who is paused or has left, or ask anyone twice" {
+  var has_left = small_garden()
+  set_status(edit has_left, "ann", :left)
+  for before in [with_pause(), has_left] {
+    expect verdict(before, "sec", db => ask_everyone(edit db)).contains("only asks")
+  }
+
+  expect verdict(with_roll_call(small_garden()), "sec", db => db.unanswered.put("bo", "r"))
+    .contains("only asks")
+}
+
 // ## Giving a plot back
 
 const olive = records.Holder { name: "Olive", account_id: "olive" }

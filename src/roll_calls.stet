@@ -1,0 +1,107 @@
+// Asking everyone whether they still want a plot.
+import calls { Seen }
+import time
+import server/backend { Staff, Tx }
+import ./access
+import ./garden
+import ./history
+import ./queue
+import ./records { RollCall }
+import ./state { State }
+
+// ## What secretaries see
+
+// How many people a roll call would ask if it started now.
+pub data Audience { count: Int }
+
+pub data Silent { key id: Text, name: Text, phone: Text, has_account: Bool }
+
+// `silent` has those who haven't answered and are still waiting, in the list's order.
+pub data Progress {
+  id: Text,
+  closes_on: time.Date,
+  asked_count: Int,
+  answered_count: Int,
+  silent: List<Silent>,
+}
+
+pub data Overview { audience: Audience, open: Progress? }
+
+export query overview(staff: Staff, db: State) -> Overview {
+  Overview { audience: Audience { count: ids_to_ask(db).size }, open: progress(db, staff) }
+}
+
+fn progress(db: State, staff: Staff) -> Progress? {
+  (id, roll_call) = try db.roll_calls.all().to_list().first()
+  Progress {
+    id,
+    closes_on: roll_call.closes_on,
+    asked_count: roll_call.asked_count,
+    answered_count: roll_call.asked_count - db.unanswered.size(),
+    silent: still_waiting(db, staff, db.unanswered.all().keys()),
+  }
+}
+
+fn still_waiting(db: State, staff: Staff, ids: [Text]) -> List<Silent> {
+  waiting = ids.filter_map(id => db.applicants.get(id)).filter(it => it.status is :waiting)
+  queue.in_order(waiting).map(applicant => {
+    contact = access.contact(db, staff.id, staff.role, applicant.id)
+    Silent {
+      id: applicant.id,
+      name: contact.name,
+      phone: contact.phone,
+      has_account: applicant.account_id is not none,
+    }
+  })
+}
+
+// ## Starting and cancelling
+
+fn is_active(db: State, applicant_id: Str) -> Bool {
+  db.applicants.get(applicant_id)?.status == :waiting and not db.is_paused(applicant_id)
+}
+
+fn ids_to_ask(db: State) -> List<Text> {
+  db.applicants.all().keys().filter(id => is_active(db, id))
+}
+
+export mutation start(
+  _: Staff,
+  edit db: State,
+  edit tx: Tx,
+  seen: Seen<Audience>,
+  closes_on: time.Date,
+) {
+  if db.roll_calls.size() > 0 { fail calls.invalid("A roll call is already open.") }
+  if not (14 <= time.days_between(garden.day_of(db, tx.now), closes_on) <= 90) {
+    fail calls.invalid("Choose a day from 14 to 90 days ahead.", field: "closes_on")
+  }
+
+  asked_ids = ids_to_ask(db)
+  asked_count = asked_ids.size
+  seen.check_unchanged(
+    Audience { count: asked_count },
+    "The list has changed. Check how many would be asked, and start again.",
+  )
+
+  (id, closes_at) = (tx.new_id(), garden.end_of(db, closes_on))
+  db.roll_calls.insert(id, RollCall { closes_on, closes_at, asked_count })
+  for applicant_id in asked_ids {
+    db.unanswered.put(applicant_id, id)
+    history.record(edit db, edit tx, :asked(closes_on), applicant_id)
+  }
+
+  history.record(edit db, edit tx, :roll_call_started(closes_on, asked_count))
+}
+
+export mutation cancel(_: Staff, edit db: State, edit tx: Tx, id: Text) {
+  if not is_open(db, id, tx.now) { fail calls.invalid("That roll call is already over.") }
+  db.roll_calls.remove(id)
+  for applicant_id in db.unanswered.all().keys() { db.unanswered.remove(applicant_id) }
+  history.record(edit db, edit tx, :roll_call_cancelled)
+}
+
+// This goes by the clock too, since it may not have been closed yet.
+pub fn is_open(db: State, id: Str, now: Moment) -> Bool {
+  db.roll_calls.get(id) is some(roll_call) and now < roll_call.closes_at
+}
