@@ -13,12 +13,14 @@ import ./people { invited }
 import ./plots { PlotDetails, add_plot, sunny }
 import ./queue { date, only_sun }
 import ./replies
+import ./roll_calls { call_roll, cancel_roll_call }
+import ./answers
 
 // This fails if a user can see or change what's another's, or use what's only for staff. It finds
 // each export by itself. What's meant to be shared is listed here.
 test "each route keeps users apart" with scenarios {
   set_time_limit(5m)
-  access_test.run(play, set_up_users, [
+  access_test.run(play_in_roll_call, set_up_users, [
     :shared("/_calls/account/join"),
     :shared("/_calls/reset/*"),
     // These count the garden's plots and applicants. A later test shows that they name nobody
@@ -89,6 +91,15 @@ const only_for_admins = """
   /_calls/people/set_disabled
   """
 
+// A roll call asks the whole garden, so it starts once, with someone to ask for each set-up.
+fn play_in_roll_call(scene: fn()) {
+  play(() => {
+    for name in access_test.names { _ = applied("asked-{name}", only_sun) }
+    call_roll(signed_in("admin"))
+    scene()
+  })
+}
+
 // This is called for each of two users, on one server. If the test can't make an export work, it
 // prints a line to add here, and a release waits for that.
 fn set_up_users(name: Str) -> Customer {
@@ -98,8 +109,10 @@ fn set_up_users(name: Str) -> Customer {
     (invited("clerk-{name}", :secretary), invited("left-{name}", :secretary))
 
   go_through_the_list(name, user, admin)
+  asked = signed_in("asked-{name}")
+  asked.send(Server.answers.confirm(entry(asked).id))
   Customer {
-    people: [user],
+    people: [user, asked],
     staff: [copy admin, copy clerk],  // They may see every user's data.
     staff_only: [
       "/_calls/people/*",

@@ -5,6 +5,7 @@ import server/backend { Tx, User }
 import server/private_rows { Private }
 import ../share/kinds { Kind, Wishes, every_kind }
 import ./access
+import ./answers { Question }
 import ./garden
 import ./history
 import ./legible
@@ -37,6 +38,7 @@ pub data Entry {
   prospects: List<Prospect>,
   offer: OpenOffer?,
   pause: Pause?,
+  question: Question?,
 }
 
 // Whether an entry's figures are those that you'd get by counting the saved rows.
@@ -93,6 +95,7 @@ fn entry_of(db: State, user: User, applicant: Applicant) -> Entry {
     prospects: prospects_at(db, line, place),
     offer: open_offer_to(db, applicant),
     pause: db.pauses.get(applicant.id),
+    question: answers.question_for(db, applicant.id),
   }
 }
 
@@ -188,6 +191,7 @@ export mutation leave(user: User, edit db: State, edit tx: Tx, id: Text) {
 
   db.applicants.put(id, Applicant { ..saved, status: :left })
   db.pauses.remove(id)
+  answers.mark_answered(edit db, id)
   history.record(edit db, edit tx, :left, id)
 }
 

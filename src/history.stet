@@ -54,6 +54,7 @@ pub fn describe(event: Event) -> Text {
     :roll_call_cancelled => "The roll call was cancelled."
     :asked(closes_on) =>
       "Asked in a roll call whether a plot is still wanted, to answer by {long_date(closes_on)}."
+    :confirmed => "Confirmed that a plot is still wanted."
     :plot_added(kind) | :plot_added_in_use(kind, _) => "{plot} was added: {kind.label()}."
     :plot_changed(kind) => "{plot} was edited: {kind.label()}."
     :plot_vacated => "{plot} was given up."

@@ -4,6 +4,7 @@ import time
 import server/backend { Tx, User }
 import server/jobs
 import ./access
+import ./answers
 import ./applicants
 import ./garden
 import ./history
@@ -23,6 +24,7 @@ export mutation pause(user: User, edit db: State, edit tx: Tx, id: Text, until: 
   }
 
   db.pauses.put(id, :until(until, garden.start_of(db, until)))
+  answers.mark_answered(edit db, id)
   history.record(edit db, edit tx, :paused(until), id)
 }
 

@@ -137,6 +137,7 @@ pub type Happening =
   | roll_call_started(closes_on: time.Date, asked_count: Int)
   | roll_call_cancelled
   | asked(closes_on: time.Date)
+  | confirmed
 
 // `by_id` is the account that did it, or "" if the server did.
 pub data Event { at: Moment, by_id: Text, what: Happening, applicant_id: Text?, plot_name: Text }

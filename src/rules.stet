@@ -476,6 +476,34 @@ pub fn only_the_active_are_asked(before: State, after: State) -> Bool {
   })
 }
 
+table is_an_answer(what: Happening) -> Bool {
+  :confirmed or :paused(_) or :left           => true
+  :accepted or :declined or :sent_to_the_back => true
+  else                                        => false
+}
+
+pub fn answers_are_counted(before: State, after: State) -> Bool {
+  after.events.all_changes(before.events, (_, _, new_row) => {
+    event = new_row else return true
+    id = event.applicant_id else return true
+    not (is_an_answer(event.what) and after.unanswered.has(id))
+  })
+}
+
+pub fn answers_are_their_own(before: State, after: State, tx: Tx) -> Bool {
+  after.unanswered.all_changes(before.unanswered, (id, _, now) => {
+    if now is not none or after.roll_calls.size() < before.roll_calls.size() { return true }
+    gives_answer(before, after, tx, id)
+  })
+}
+
+fn gives_answer(before: State, after: State, tx: Tx, applicant_id: Str) -> Bool {
+  applicant = before.applicants.get(applicant_id) else return false
+  access.speaks_for(tx.user_id, tx.role, applicant) and adds_line(before, after, event => {
+    event.applicant_id == applicant_id and is_an_answer(event.what)
+  })
+}
+
 // ## Names and reasons
 
 // A name that's only copied, as to an accepted plot, is left alone, since it may be an old one.
@@ -555,11 +583,11 @@ pub fn is_within_daily_allowance(before: State, after: State) -> Bool {
   })
 }
 
-// None of these can be repeated without another offer, stay, plot or pause.
+// None of these can be repeated without another offer, stay, plot, pause or roll call.
 table is_never_held_up(what: Happening) -> Bool {
   :accepted or :declined or :sent_to_the_back => true
   :left or :plot_vacated                      => true
   :reminded(_) or :expired                    => true
-  :pause_ended                                => true
+  :pause_ended or :confirmed                  => true
   else                                        => false
 }

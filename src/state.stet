@@ -411,6 +411,18 @@ pub State is saved_state.Stored {
     )
     proved require fairly_asked
 
+    answers_counted = tx.keeps_rule(
+      "confirming, pausing, leaving, accepting or declining answers a roll call",
+      rules.answers_are_counted(before, after),
+    )
+    proved require answers_counted
+
+    own_answers = tx.keeps_rule(
+      "nothing else answers a roll call, and nobody else does",
+      rules.answers_are_their_own(before, after, tx),
+    )
+    proved require own_answers
+
     history_fixed = tx.keeps_rule(
       "the history is never rewritten",
       events.all_old_rows(before.events, _ => false),

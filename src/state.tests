@@ -767,6 +767,36 @@ test "a roll call doesn't ask someone who is paused or has left, or ask anyone t
     .contains("only asks")
 }
 
+fn say_that_ann(edit db: State, what: records.Happening) {
+  db.events.put("new", Event { ..any_event, what })
+}
+
+fn may_answer_for_ann(user_id: Str, what: records.Happening) -> Bool {
+  result = verdict(with_roll_call(small_garden()), user_id, db => {
+    say_that_ann(edit db, what)
+    db.unanswered.remove("ann")
+  })
+
+  expect result == "ok" or result.contains("nothing else answers")
+  result == "ok"
+}
+
+test may_answer_for_ann {
+  "ann", :confirmed => true
+  "ann", :resumed   => false
+  "sec", :confirmed => false
+  "bo", :confirmed  => false
+}
+
+test "someone who answers is no longer awaited" {
+  expect verdict(with_roll_call(small_garden()), "ann", db => {
+    say_that_ann(
+      edit db,
+      each(:confirmed, :paused(date("1970-01-03")), :left, :accepted, :declined, :sent_to_the_back),
+    )
+  }).contains("or declining answers")
+}
+
 // ## Giving a plot back
 
 const olive = records.Holder { name: "Olive", account_id: "olive" }

@@ -1,0 +1,34 @@
+// An applicant's side of a roll call.
+import calls
+import time
+import server/backend { Tx, User }
+import ./access
+import ./applicants
+import ./history
+import ./roll_calls
+import ./state { State }
+
+// How long someone who was asked has to answer.
+pub type Question = open(closes_on: time.Date)
+
+pub fn question_for(db: State, applicant_id: Str) -> Question? {
+  roll_call = try db.roll_calls.get(try db.unanswered.get(applicant_id))
+  :open(roll_call.closes_on)
+}
+
+// Call this in each change that answers a roll call, whether or not they were asked.
+pub fn mark_answered(edit db: State, applicant_id: Str) { db.unanswered.remove(applicant_id) }
+
+fn has_time_to_answer(db: State, applicant_id: Str, now: Moment) -> Bool {
+  db.unanswered.get(applicant_id) is some(id) and roll_calls.is_open(db, id, now)
+}
+
+export mutation confirm(user: User, edit db: State, edit tx: Tx, id: Text) {
+  applicants.check_is_waiting(access.applicant_to_speak_for(db, user, id))
+  if not has_time_to_answer(db, id, tx.now) {
+    fail calls.invalid("That roll call is over, or has already been answered.")
+  }
+
+  mark_answered(edit db, id)
+  history.record(edit db, edit tx, :confirmed, id)
+}

@@ -1,0 +1,80 @@
+import server/scenarios { TestClient }
+import ../share/kinds { anything }
+import ./account { joined }
+import ./applicants { applied, entry, tick }
+import ./expiry { skip_days }
+import ./forgiveness { forgive_latest }
+import ./main { play }
+import ./offers { offering }
+import ./pauses { Cast, new_garden, own_history, pause_own, resume_own }
+import ./people { id_of }
+import ./queue { only_sun }
+import ./replies
+import ./roll_calls { call_roll, tally }
+import ./roster { add_from_paper }
+
+with scenarios
+
+pub fn confirm_own(member: TestClient) { member.send(Server.answers.confirm(entry(member).id)) }
+
+test "confirming, pausing, leaving, accepting and declining each answer a roll call" {
+  play(() => {
+    Cast { admin, ann, bo, cy, plot_ids } = new_garden()
+    (di, ed, _) = (applied("di"), applied("ed"), applied("fay"))
+    call_roll(admin)
+    ann.send(Server.replies.accept(admin.send(offering(plot_ids[0], entry(ann).id))))
+    bo.send(Server.replies.decline(admin.send(offering(plot_ids[1], entry(bo).id))))
+    cy.send(Server.applicants.leave(entry(cy).id))
+    pause_own(di, "2027-04-01")
+    resume_own(di)
+    confirm_own(ed)
+    expect tally(admin) == "5 of 6, but not [fay]"
+    expect confirm_own(ed) fails e and e.message.contains("already been answered")
+    expect own_history(ed)[0] == "Confirmed that a plot is still wanted."
+  })
+}
+
+test "nothing else answers it" {
+  play(() => {
+    Cast { admin, ann, bo, cy, plot_ids } = new_garden()
+    (dee_id, _) = (add_from_paper(admin, "Dee", "2027-03-01"), joined("dee"))
+    ann.send(Server.replies.decline(admin.send(offering(plot_ids[0], entry(ann).id))))
+    call_roll(admin)
+    forgive_latest(admin, entry(ann).id)
+    _ = admin.send(offering(plot_ids[0], entry(ann).id, "2027-03-02"))
+    admin.send(Server.offers.withdraw(admin.send(offering(plot_ids[1], entry(bo).id))))
+    tick(bo, only_sun)
+    admin.send(Server.roster.remove(entry(cy).id, "Moved away"))
+    admin.send(Server.roster.link(dee_id, id_of(admin, "dee")))
+    skip_days(2)
+    expect tally(admin) == "0 of 4, but not [ann, bo, Dee]"
+    expect [ann, bo].all(member => entry(member).pause is none)
+  })
+}
+
+test "the secretary confirms only for someone who has no account" {
+  play(() => {
+    Cast { admin, bo, cy, .. } = new_garden()
+    for_dee = Server.answers.confirm(add_from_paper(admin, "Dee", "2027-03-01"))
+    for_bo = Server.answers.confirm(entry(bo).id)
+    call_roll(admin)
+    for call in [for_bo, for_dee] { expect cy.send(call) fails e and e.kind is :not_found }
+    expect admin.send(for_bo) fails e and e.kind is :forbidden
+    admin.send(for_dee)
+    expect tally(admin) == "1 of 4, but not [ann, bo, cy]"
+  })
+}
+
+test "the daily limit never stops confirming" {
+  play(() => {
+    Cast { admin, ann, .. } = new_garden()
+    call_roll(admin)
+    for i in 1..50 {
+      tick(ann, if i % 2 == 1 { only_sun } else { anything })
+    }
+
+    expect pause_own(ann, "2027-04-01") fails e and e.message.contains("too many changes")
+    confirm_own(ann)
+    expect tally(admin) == "1 of 3, but not [bo, cy]"
+  })
+}
