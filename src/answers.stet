@@ -9,17 +9,27 @@ import ./roll_calls
 import ./state { State }
 
 // How long someone who was asked has to answer.
-pub type Question = open(closes_on: time.Date)
+pub type Question = open(closes_on: time.Date) | until_offer_ends
 
 pub fn question_for(db: State, applicant_id: Str) -> Question? {
+  if db.reprieves.has(applicant_id) { return :until_offer_ends }
   roll_call = try db.roll_calls.get(try db.unanswered.get(applicant_id))
   :open(roll_call.closes_on)
 }
 
 // Call this in each change that answers a roll call, whether or not they were asked.
-pub fn mark_answered(edit db: State, applicant_id: Str) { db.unanswered.remove(applicant_id) }
+pub fn mark_answered(edit db: State, applicant_id: Str) {
+  db.unanswered.remove(applicant_id)
+  db.reprieves.remove(applicant_id)
+}
 
+pub fn has_live_offer(db: State, applicant_id: Str, now: Moment) -> Bool {
+  db.offers.find(it => it.applicant, applicant_id) is some((_, offer)) and now < offer.expires_at
+}
+
+// This goes by the clock, since the job that pauses them can run late.
 fn has_time_to_answer(db: State, applicant_id: Str, now: Moment) -> Bool {
+  if has_live_offer(db, applicant_id, now) { return question_for(db, applicant_id) is not none }
   db.unanswered.get(applicant_id) is some(id) and roll_calls.is_open(db, id, now)
 }
 

@@ -8,7 +8,8 @@ import ./main { play }
 import ./offers { offering }
 import ./pauses { Cast, new_garden, own_history, pause_own, resume_own }
 import ./people { id_of }
-import ./queue { only_sun }
+import ./queue { date, only_sun }
+import ./records { RollCall }
 import ./replies
 import ./roll_calls { call_roll, tally }
 import ./roster { add_from_paper }
@@ -77,4 +78,13 @@ test "the daily limit never stops confirming" {
     confirm_own(ann)
     expect tally(admin) == "1 of 3, but not [bo, cy]"
   })
+}
+
+test "the time to answer ends with the closing date, even if the roll call hasn't been closed yet" {
+  closes_at = date("2027-03-16").start_of_day()
+  var db = State {}
+  db.roll_calls.put("r", RollCall { closes_on: date("2027-03-15"), closes_at, asked_count: 1 })
+  db.unanswered.put("ann", "r")
+  expect has_time_to_answer(db, "ann", closes_at - 1ms)
+    and not has_time_to_answer(db, "ann", closes_at)
 }

@@ -5,6 +5,7 @@ import server/jobs
 import ./history
 import ./plots
 import ./records { Offer, Plot }
+import ./roll_calls
 import ./state { State, database }
 
 // Runs until the server stops.
@@ -19,6 +20,7 @@ fn expire(edit db: State, edit tx: Tx, id: Str) {
   db.offers.put(id, Offer { ..offer, status: :expired })
   _ = db.plots.update(offer.plot_id, plot => plot.missed_by.push(offer.applicant_id))
   history.record(edit db, edit tx, :expired, offer.applicant_id, offer.plot.name)
+  roll_calls.end_reprieve(edit db, edit tx, offer.applicant_id)
 }
 
 // That's about noon, two days before the reply date, unless they've only just heard of the offer.

@@ -55,6 +55,10 @@ pub fn describe(event: Event) -> Text {
     :asked(closes_on) =>
       "Asked in a roll call whether a plot is still wanted, to answer by {long_date(closes_on)}."
     :confirmed => "Confirmed that a plot is still wanted."
+    :paused_for_not_answering =>
+      "Paused with no end date, for not answering the roll call. Place kept."
+    :roll_call_closed(count) =>
+      "The roll call closed, and {count.with_noun("person was", "people were")} paused."
     :plot_added(kind) | :plot_added_in_use(kind, _) => "{plot} was added: {kind.label()}."
     :plot_changed(kind) => "{plot} was edited: {kind.label()}."
     :plot_vacated => "{plot} was given up."

@@ -8,6 +8,7 @@ import ./history
 import ./plots
 import ./queue
 import ./records { Applicant, Offer, Plot, ReplyDays, SkipReason }
+import ./roll_calls
 import ./state { State }
 
 // The pairing that the secretary was shown.
@@ -50,7 +51,8 @@ export mutation make(
 
 // A job can run late, as after a restart, and until it has, the wrong person may be next.
 fn check_is_up_to_date(db: State, now: Moment) {
-  if db.pauses.all_by(it => it.ends.index).through(now).count() > 0 {
+  if db.pauses.all_by(it => it.ends.index).through(now).count() > 0
+      or db.roll_calls.all_by(it => it.closes.index).through(now).count() > 0 {
     fail calls.invalid("The list is being brought up to date. Try again in a moment.")
   }
 }
@@ -99,6 +101,7 @@ export mutation withdraw(_: Staff, edit db: State, edit tx: Tx, id: Text) {
   offer = live_offer(db, id, tx.now)
   db.offers.put(id, Offer { ..offer, status: :withdrawn })
   history.record(edit db, edit tx, :withdrawn, offer.applicant_id, offer.plot.name)
+  roll_calls.end_reprieve(edit db, edit tx, offer.applicant_id)
 }
 
 fn live_offer(db: State, id: Str, now: Moment) -> Offer {

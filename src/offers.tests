@@ -110,3 +110,16 @@ test "no offer is made while a pause is overdue to end" {
   check_is_up_to_date(db, midnight - 1ms)
   expect check_is_up_to_date(db, midnight) fails e and e.message.contains("Try again")
 }
+
+test "no offer is made while a roll call is overdue to close" {
+  closes_at = date("2027-03-16").start_of_day()
+  var db = State {}
+  db.roll_calls.put("r", records.RollCall {
+    closes_on: date("2027-03-15"),
+    closes_at,
+    asked_count: 1,
+  })
+
+  check_is_up_to_date(db, closes_at - 1ms)
+  expect check_is_up_to_date(db, closes_at) fails e and e.message.contains("Try again")
+}

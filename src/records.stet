@@ -138,6 +138,8 @@ pub type Happening =
   | roll_call_cancelled
   | asked(closes_on: time.Date)
   | confirmed
+  | paused_for_not_answering
+  | roll_call_closed(paused_count: Int)
 
 // `by_id` is the account that did it, or "" if the server did.
 pub data Event { at: Moment, by_id: Text, what: Happening, applicant_id: Text?, plot_name: Text }

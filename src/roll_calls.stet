@@ -2,12 +2,14 @@
 import calls { Seen }
 import time
 import server/backend { Staff, Tx }
+import server/jobs
 import ./access
+import ./answers
 import ./garden
 import ./history
 import ./queue
 import ./records { RollCall }
-import ./state { State }
+import ./state { State, database }
 
 // ## What secretaries see
 
@@ -96,12 +98,57 @@ export mutation start(
 
 export mutation cancel(_: Staff, edit db: State, edit tx: Tx, id: Text) {
   if not is_open(db, id, tx.now) { fail calls.invalid("That roll call is already over.") }
+  clear(edit db, id)
+  history.record(edit db, edit tx, :roll_call_cancelled)
+}
+
+fn clear(edit db: State, id: Str) {
   db.roll_calls.remove(id)
   for applicant_id in db.unanswered.all().keys() { db.unanswered.remove(applicant_id) }
-  history.record(edit db, edit tx, :roll_call_cancelled)
 }
 
 // This goes by the clock too, since it may not have been closed yet.
 pub fn is_open(db: State, id: Str, now: Moment) -> Bool {
   db.roll_calls.get(id) is some(roll_call) and now < roll_call.closes_at
+}
+
+// ## Closing
+
+// Runs until the server stops.
+pub fn close_when_due() {
+  jobs.when_due(database, db => db.roll_calls.times(it => it.closes), close)
+}
+
+fn close(edit db: State, edit tx: Tx, id: Str) {
+  roll_call = db.roll_calls.get(id) else panic("a row that's due is there")
+  if tx.now < roll_call.closes_at { return }
+
+  silent_ids =
+    db.unanswered.all().keys().filter(it => db.unanswered.get(it) == id and is_active(db, it))
+
+  // An offer may have run out without being marked yet. Marking it will pause them, so they count.
+  paused_count = silent_ids.count(it => not answers.has_live_offer(db, it, tx.now))
+  for applicant_id in silent_ids {
+    if db.has_offer(applicant_id) {
+      db.reprieves.put(applicant_id, id)
+    } else {
+      pause_for_not_answering(edit db, edit tx, applicant_id)
+    }
+  }
+
+  clear(edit db, id)
+  history.record(edit db, edit tx, :roll_call_closed(paused_count))
+}
+
+// Call this when an offer has run out or been withdrawn.
+pub fn end_reprieve(edit db: State, edit tx: Tx, applicant_id: Str) {
+  if not db.reprieves.has(applicant_id) { return }
+  if db.has_offer(applicant_id) { panic("a person has only one live offer") }
+  db.reprieves.remove(applicant_id)
+  pause_for_not_answering(edit db, edit tx, applicant_id)
+}
+
+fn pause_for_not_answering(edit db: State, edit tx: Tx, applicant_id: Str) {
+  db.pauses.put(applicant_id, :for_not_answering)
+  history.record(edit db, edit tx, :paused_for_not_answering, applicant_id)
 }

@@ -1,13 +1,19 @@
 import tasks
 import extra/data_table { Query }
-import server/scenarios { TestClient }
-import ./applicants { applied }
+import server/scenarios { TestClient, kill, wait }
+import ./account { signed_in }
+import ./answers { confirm_own }
+import ./applicants { applied, entry }
+import ./forgiveness { next_for_each_plot }
 import ./garden { move_garden }
 import ./main { play }
 import ./minutes
-import ./pauses { Cast, new_garden, own_history, pause_own, resume_own }
+import ./offers { offering }
+import ./pauses { Cast, late, new_garden, own_history, pause_own, positions, resume_own, skip_to }
 import ./people { invited }
 import ./queue { date }
+import ./replies
+import ./roster { add_from_paper, names_in_order }
 
 with scenarios
 
@@ -31,6 +37,12 @@ pub fn cancel_roll_call(secretary: TestClient) {
 pub fn tally(secretary: TestClient) -> Text {
   Progress { answered_count, asked_count, silent, .. } = open_roll_call(secretary)
   "{answered_count} of {asked_count}, but not [{silent.map(it => copy it.name).join(", ")}]"
+}
+
+fn paused_for_silence(secretary: TestClient) -> List<Text> {
+  secretary.send(Server.roster.list())
+    .filter(it => it.pause == :for_not_answering)
+    .map(it => copy it.name)
 }
 
 fn garden_history(secretary: TestClient) -> List<Text> {
@@ -87,5 +99,140 @@ test "when two secretaries start a roll call at once, everyone is asked once" {
     })
 
     expect own_history(ann).count(it => it.starts_with("Asked")) == 1
+  })
+}
+
+// ## Closing
+
+test "whoever hasn't answered when the closing date ends is paused, and can resume" {
+  play(() => {
+    Cast { admin, ann, bo, cy, .. } = new_garden()
+    dee_id = add_from_paper(admin, "Dee", "2027-03-01")
+    call_roll(admin)
+    skip_to("2027-03-02")
+    eve = applied("eve")
+    confirm_own(bo)
+    pause_own(cy, "2027-06-01")
+    expect tally(admin) == "2 of 4, but not [ann, Dee]"
+    admin.send(Server.answers.confirm(dee_id))
+    skip_to("2027-03-15", late)
+    expect next_for_each_plot(admin)[0] == "Plot 1: ann"
+
+    skip_to("2027-03-16")
+    expect paused_for_silence(admin) == ["ann"]
+    expect garden_history(admin)[0] == "The roll call closed, and 1 person was paused."
+    expect names_in_order(admin) == ["ann", "bo", "cy", "Dee", "eve"]
+    expect next_for_each_plot(admin)[0] == "Plot 1: bo" and positions(eve) == (5, 3)
+    expect confirm_own(ann) fails e and e.message.contains("is over")
+    resume_own(ann)
+    expect next_for_each_plot(admin)[0] == "Plot 1: ann"
+  })
+}
+
+test "someone with a live offer at the close has until it ends to answer" {
+  play(() => {
+    Cast { admin, ann, bo, cy, plot_ids } = new_garden()
+    call_roll(admin)
+    skip_to("2027-03-10")
+    ids = [ann, bo, cy].map(member => entry(member).id)
+    offer_ids = [0, 1, 2].map(i => admin.send(offering(plot_ids[i], ids[i], "2027-03-20")))
+    skip_to("2027-03-16")
+    expect paused_for_silence(admin).is_empty()
+    expect garden_history(admin)[0] == "The roll call closed, and 0 people were paused."
+
+    skip_to("2027-03-17")
+    bo.send(Server.replies.decline(offer_ids[1]))
+    admin.send(Server.offers.withdraw(offer_ids[2]))
+    expect paused_for_silence(admin) == ["cy"]
+
+    skip_to("2027-03-21")
+    expect paused_for_silence(admin) == ["ann", "cy"] and not entry(ann).has_declined
+    expect next_for_each_plot(admin) == ["Plot 1: bo", "Plot 2: ", "Plot 3: bo"]
+  })
+}
+
+test "an offer that's extended after the close leaves longer to confirm" {
+  play(() => {
+    Cast { admin, ann, plot_ids, .. } = new_garden()
+    offer = admin.send(offering(plot_ids[0], entry(ann).id, "2027-03-16"))
+    call_roll(admin)
+    skip_to("2027-03-16")
+    admin.send(Server.offers.extend(offer, date("2027-03-20")))
+    skip_to("2027-03-20", late)
+    confirm_own(ann)
+    skip_to("2027-03-21")
+    expect paused_for_silence(admin) == ["bo", "cy"]
+  })
+}
+
+test "an offer that ends with the closing date gives no more time, whichever job runs first" {
+  play(() => {
+    Cast { admin, ann, plot_ids, .. } = new_garden()
+    _ = admin.send(offering(plot_ids[0], entry(ann).id, "2027-03-15"))
+    call_roll(admin)
+    skip_to("2027-03-15", late)
+    simulate(only: [], () => skip_to("2027-03-16"))
+    expect paused_for_silence(admin) == ["ann", "bo", "cy"]
+    expect garden_history(admin).has("The roll call closed, and 3 people were paused.")
+  })
+}
+
+test "a later roll call doesn't let someone off answering, but one answer does for both" {
+  (meanwhile, is_paused) =
+    each(("nothing", true), ("it's cancelled", true), ("she confirms", false))
+  play(() => {
+    Cast { admin, ann, plot_ids, .. } = new_garden()
+    _ = admin.send(offering(plot_ids[0], entry(ann).id, "2027-03-20"))
+    call_roll(admin)
+    skip_to("2027-03-16")
+    call_roll(admin, "2027-03-30")
+    if meanwhile == "it's cancelled" { cancel_roll_call(admin) }
+    if meanwhile == "she confirms" { confirm_own(ann) }
+    skip_to("2027-03-21")
+    expect (entry(ann).pause is not none) == is_paused
+
+    skip_to("2027-03-31")
+    lines = own_history(signed_in("ann")).count(it => it.starts_with("Paused"))
+    expect lines == if is_paused { 1 } else { 0 }
+  })
+}
+
+test "a roll call that's cancelled pauses nobody, and the next asks everyone again" {
+  play(() => {
+    Cast { admin, ann, bo, .. } = new_garden()
+    call_roll(admin)
+    confirm_own(bo)
+    skip_to("2027-03-05")
+    cancel_roll_call(admin)
+    expect entry(ann).question is none
+    for day in ["2027-03-08", "2027-03-16"] { skip_to(day) }
+    expect paused_for_silence(admin).is_empty()
+    call_roll(admin, "2027-03-30")
+    expect tally(admin) == "0 of 3, but not [ann, bo, cy]"
+  })
+}
+
+test "a roll call that was due to close while the server was stopped pauses all 63, once each" {
+  play(() => {
+    Cast { admin, .. } = new_garden()
+    for i in 0..60 {
+      _ = add_from_paper(admin, "Person {i}", "{2020 - i % 7}-01-31")
+    }
+
+    order = names_in_order(admin)
+    call_roll(admin)
+    skip_to("2027-03-14")
+    kill()
+    skip_to("2027-03-17")
+    scenarios.start([])
+    wait(1m)
+
+    expect paused_for_silence(admin).size == 63 and names_in_order(admin) == order
+    for person in admin.send(Server.roster.list()) {
+      lines = admin.send(Server.history.of_applicant(person.id))
+      expect lines.count(it => it.text.starts_with("Paused with no end date")) == 1
+    }
+
+    expect next_for_each_plot(admin) == ["Plot 1: ", "Plot 2: ", "Plot 3: "]
   })
 }

@@ -403,6 +403,12 @@ fn is_at_own_word(before: State, tx: Tx, applicant_id: Str) -> Bool {
   applicant.status is :waiting and access.speaks_for(tx.user_id, tx.role, applicant)
 }
 
+fn has_missed_the_close(before: State, tx: Tx, applicant_id: Str) -> Bool {
+  roll_call_id = before.unanswered.get(applicant_id) else return false
+  before.roll_calls.get(roll_call_id) is some(roll_call) and roll_call.closes_at <= tx.now
+}
+
+// An invariant adds that their offer has ended, if they had one.
 pub fn pauses_begin_properly(before: State, after: State, tx: Tx) -> Bool {
   after.pauses.all_changes(before.pauses, (id, was, new_row) => {
     pause = new_row else return true
@@ -410,7 +416,7 @@ pub fn pauses_begin_properly(before: State, after: State, tx: Tx) -> Bool {
       :until(day, _) if was is some(:until(same_day, _)) and same_day == day => true  // a new zone
       :until(day, _) => is_at_own_word(before, tx, id)
         and 1 <= time.days_between(garden.day_of(after, tx.now), day) <= 365
-      :for_not_answering => false
+      :for_not_answering => has_missed_the_close(before, tx, id) or before.reprieves.has(id)
     }
   })
 }
@@ -445,9 +451,13 @@ fn goes_off_the_list(before: State, after: State, applicant_id: Str) -> Bool {
 
 pub fn pauses_cost_nothing(before: State, after: State) -> Bool {
   after.applicants.all_changes(before.applicants, (id, _, _) => {
-    after.pauses.all_changes(before.pauses, (paused_id, _, now) => {
+    same_pauses = after.pauses.all_changes(before.pauses, (paused_id, _, now) => {
       paused_id == id and now is none and goes_off_the_list(before, after, id)
     })
+
+    same_pauses
+      and after.roll_calls.all_changes(before.roll_calls, (_, _, _) => false)
+      and not adds_line(before, after, event => event.what is :confirmed)
   })
 }
 
@@ -460,7 +470,7 @@ pub fn roll_calls_run_properly(before: State, after: State, tx: Tx) -> Bool {
         and now.closes_at == garden.end_of(after, now.closes_on)
         and 14 <= time.days_between(garden.day_of(after, tx.now), now.closes_on) <= 90
       (some(was), some(now)) => now.closes_on == was.closes_on and now.closes_at == was.closes_at
-      (some(_), none) => access.is_secretary(tx.role)
+      (some(was), none) => was.closes_at <= tx.now or access.is_secretary(tx.role)
       (none, none) => true
     }
   })
@@ -486,7 +496,7 @@ pub fn answers_are_counted(before: State, after: State) -> Bool {
   after.events.all_changes(before.events, (_, _, new_row) => {
     event = new_row else return true
     id = event.applicant_id else return true
-    not (is_an_answer(event.what) and after.unanswered.has(id))
+    not (is_an_answer(event.what) and (after.unanswered.has(id) or after.reprieves.has(id)))
   })
 }
 
@@ -495,6 +505,31 @@ pub fn answers_are_their_own(before: State, after: State, tx: Tx) -> Bool {
     if now is not none or after.roll_calls.size() < before.roll_calls.size() { return true }
     gives_answer(before, after, tx, id)
   })
+}
+
+pub fn the_silent_are_paused(before: State, after: State, tx: Tx) -> Bool {
+  at_the_close = after.unanswered.all_changes(before.unanswered, (id, _, now) => {
+    if now is not none or not has_missed_the_close(before, tx, id) { return true }
+    after.pauses.has(id)
+      or after.reprieves.has(id)
+      or after.applicants.get(id)?.status != :waiting
+      or gives_answer(before, after, tx, id)
+  })
+
+  reprieves_fit = after.reprieves.all_changes(before.reprieves, (id, _, now) => {
+    if now is none {
+      return after.pauses.has(id) or gives_answer(before, after, tx, id)
+    }
+
+    has_missed_the_close(before, tx, id) and after.has_offer(id)
+  })
+
+  reprieves_end = after.offers.all_changes(before.offers, (_, _, now) => {
+    id = now?.applicant_id else return true
+    after.has_offer(id) or not after.reprieves.has(id)
+  })
+
+  at_the_close and reprieves_fit and reprieves_end
 }
 
 fn gives_answer(before: State, after: State, tx: Tx, applicant_id: Str) -> Bool {
@@ -589,5 +624,6 @@ table is_never_held_up(what: Happening) -> Bool {
   :left or :plot_vacated                      => true
   :reminded(_) or :expired                    => true
   :pause_ended or :confirmed                  => true
+  :paused_for_not_answering or :roll_call_closed(_) => true
   else                                        => false
 }

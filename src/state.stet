@@ -27,10 +27,14 @@ pub type State {
   pub pauses: store.Table<Text, Pause, store.InMemory, PauseIndexes> = store.Table(),
 
   // This has just the one that's open, if any is. The others are in the history.
-  pub roll_calls: store.Table<Text, RollCall> = store.Table(),
+  pub roll_calls: store.Table<Text, RollCall, store.InMemory, RollCallIndexes> = store.Table(),
 
   // The open roll call's id, under the id of each applicant who was asked and hasn't answered.
   pub unanswered: store.Table<Text, Text> = store.Table(),
+
+  // The same for a closed one, and those who have until their offer ends to answer it. An offer can
+  // last into the next roll call, so someone can be in both.
+  pub reprieves: store.Table<Text, Text> = store.Table(),
 }
 
 pub State is store.Tables
@@ -101,6 +105,12 @@ pub PauseIndexes is store.Indexes<Text, Pause> {
   fn add_keys(edit self, _id: Text, pause: Pause) {
     if pause is :until(_, ends_at) { @ends.add(ends_at) }
   }
+}
+
+pub data RollCallIndexes { closes: store.Due }
+
+pub RollCallIndexes is store.Indexes<Text, RollCall> {
+  fn add_keys(edit self, _id: Text, roll_call: RollCall) { @closes.add(roll_call.closes_at) }
 }
 
 // Everyone who is waiting, in no particular order.
@@ -227,6 +237,7 @@ pub State is saved_state.Stored {
       pauses: _,
       roll_calls,
       unanswered: _,
+      reprieves: _,
     } = after
 
     is_secretary = access.is_secretary(tx.role)
@@ -370,7 +381,7 @@ pub State is saved_state.Stored {
     proved require contacts_guarded
 
     own_pauses = tx.keeps_rule(
-      "someone is only paused at their own word",
+      "someone is only paused at their own word, or when their time to answer has run out",
       rules.pauses_begin_properly(before, after, tx),
     )
     proved require own_pauses
@@ -388,7 +399,7 @@ pub State is saved_state.Stored {
     proved require true_returns
 
     free_pauses = tx.keeps_rule(
-      "pausing and coming back change no entry",
+      "pausing, coming back and roll calls change no entry",
       rules.pauses_cost_nothing(before, after),
     )
     proved require free_pauses
@@ -422,6 +433,12 @@ pub State is saved_state.Stored {
       rules.answers_are_their_own(before, after, tx),
     )
     proved require own_answers
+
+    silence_paused = tx.keeps_rule(
+      "whoever hasn't answered is paused at the close, or when their offer ends",
+      rules.the_silent_are_paused(before, after, tx),
+    )
+    proved require silence_paused
 
     history_fixed = tx.keeps_rule(
       "the history is never rewritten",

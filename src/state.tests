@@ -797,6 +797,52 @@ test "someone who answers is no longer awaited" {
   }).contains("or declining answers")
 }
 
+// Ends the roll call, with Ann and Cy yet to answer.
+fn end_roll_call(edit db: State, paused: [Str], reprieved: [Str] = []) {
+  db.roll_calls.remove("r")
+  for id in ["ann", "cy"] { db.unanswered.remove(id) }
+  for id in paused { db.pauses.put(id, :for_not_answering) }
+  for id in reprieved { db.reprieves.put(id, "r") }
+}
+
+test "the close pauses all of those who haven't answered, and only them, and not early" {
+  (before, close) = (with_roll_call(small_garden()), roll_call.closes_at)
+  expect verdict(before, "", close, db => end_roll_call(edit db, ["ann", "cy"])) == "ok"
+  expect verdict(before, "", close, db => end_roll_call(edit db, ["ann", "bo", "cy"]))
+    .contains("only paused")
+  expect verdict(before, "sec", close - 1ms, db => end_roll_call(edit db, ["ann", "cy"]))
+    .contains("only paused")
+  expect verdict(before, "", close, db => end_roll_call(edit db, ["cy"])).contains("whoever hasn't")
+  expect verdict(before, "", close, db => end_roll_call(edit db, ["cy"], reprieved: ["ann"]))
+    .contains("whoever hasn't")
+}
+
+test "a reprieve lasts just as long as its offer" {
+  var before = with_roll_call(with_offer())
+  expect verdict(before, "sec", db => end_roll_call(edit db, [], reprieved: ["ann"]))
+    .contains("whoever hasn't")
+
+  end_roll_call(edit before, ["cy"], reprieved: ["ann"])
+  expect verdict(before, "sec", db => end_offer(edit db, :withdrawn)).contains("whoever hasn't")
+  expect verdict(before, "sec", db => db.reprieves.remove("ann")).contains("whoever hasn't")
+  expect verdict(before, "ann", db => say_that_ann(edit db, :confirmed))
+    .contains("declining answers")
+  expect verdict(before, "", db => db.pauses.put("ann", :for_not_answering))
+    .contains("a live offer")
+}
+
+test "a roll call takes nobody off the list" {
+  expect verdict(with_roll_call(small_garden()), "sec", roll_call.closes_at, db => {
+    if each(true, false) {
+      end_roll_call(edit db, [])
+    } else {
+      db.events.put("new", Event { ..any_event, what: :confirmed, applicant_id: "bo" })
+    }
+
+    for id in ["ann", "cy"] { set_status(edit db, id, :left) }
+  }).contains("change no entry")
+}
+
 // ## Giving a plot back
 
 const olive = records.Holder { name: "Olive", account_id: "olive" }
