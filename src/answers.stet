@@ -30,6 +30,11 @@ pub fn has_live_offer(db: State, applicant_id: Str, now: Moment) -> Bool {
 // This goes by the clock, since the job that pauses them can run late.
 fn has_time_to_answer(db: State, applicant_id: Str, now: Moment) -> Bool {
   if has_live_offer(db, applicant_id, now) { return question_for(db, applicant_id) is not none }
+  is_awaited(db, applicant_id, now)
+}
+
+// Whether they have yet to answer a roll call that's still open.
+pub fn is_awaited(db: State, applicant_id: Str, now: Moment) -> Bool {
   db.unanswered.get(applicant_id) is some(id) and roll_calls.is_open(db, id, now)
 }
 

@@ -54,6 +54,7 @@ pub fn describe(event: Event) -> Text {
     :roll_call_cancelled => "The roll call was cancelled."
     :asked(closes_on) =>
       "Asked in a roll call whether a plot is still wanted, to answer by {long_date(closes_on)}."
+    :reminded_to_answer(_) => "Reminded about the roll call."
     :confirmed => "Confirmed that a plot is still wanted."
     :paused_for_not_answering =>
       "Paused with no end date, for not answering the roll call. Place kept."

@@ -1,4 +1,5 @@
 // What the mail about an event says. Most events get none.
+import time
 import ../share/wording { long_date }
 import ./records { Event }
 
@@ -35,8 +36,24 @@ pub fn to_applicant(event: Event) -> Letter? {
       subject: "Your pause has ended",
       body: "You've kept your place, and can be offered a plot again. If you need longer, sign in and pause again.",
     }
+    :asked(closes_on) => Letter {
+      subject: "Do you still want a plot?",
+      body: how_to_answer(closes_on),
+    }
+    :reminded_to_answer(closes_on) => Letter {
+      subject: "Reminder: do you still want a plot?",
+      body: how_to_answer(closes_on),
+    }
+    :paused_for_not_answering => Letter {
+      subject: "You've been paused on the waiting list",
+      body: "You didn't answer the roll call, so plots will go past you for now. You've kept your place. To be offered plots again, sign in and press Resume.",
+    }
     else => none
   }
+}
+
+fn how_to_answer(closes_on: time.Date) -> Text {
+  "If you still want a plot, please sign in and confirm by the end of {long_date(closes_on)}. Otherwise you'll be paused, and plots will go past you until you resume. You'll keep your place either way."
 }
 
 pub fn to_secretaries(event: Event) -> Letter? {
@@ -49,6 +66,10 @@ pub fn to_secretaries(event: Event) -> Letter? {
     }
     :expired => Letter { subject: "An offer has run out", body: "{plot} can be offered again." }
     :plot_vacated => Letter { subject: "A plot was given up", body: "{plot} can now be offered." }
+    :roll_call_closed(count) => Letter {
+      subject: "The roll call has closed",
+      body: "{count.with_noun("person was", "people were")} paused for not answering.",
+    }
     else => none
   }
 }

@@ -28,7 +28,7 @@ export query list(staff: Staff, db: State, query: Query) -> ServerPage<Minute> {
   var found = List<Minute>()
   for row in db.events.all().reversed() {
     event = row.value()
-    if event.what is :skipped(_) | :asked(_) { continue }
+    if event.what is :skipped(_) | :asked(_) | :reminded_to_answer(_) { continue }
     minute = minute_of(db, staff, row.key(), event)
     searched: Text = "{minute.applicant} {minute.text} {minute.done_by}"
     if words.all(word => text_search.contains(searched, word)) { found.push(minute) }

@@ -7,6 +7,7 @@ import server/backend { Tx }
 import server/jobs
 import server/mail
 import ./access
+import ./answers
 import ./letters
 import ./mail_settings { Mailer }
 import ./records { Event, Happening }
@@ -25,7 +26,10 @@ Outbox is jobs.Queue {
 
 pub fn announce(db: State, edit tx: Tx, event_id: Str, event: Event) {
   if letters.to_applicant(event) is not none and account_of(db, event) is some(account_id) {
-    Outbox {}.add(edit tx, account_id, Delivery { event_id, account_id, is_for_secretary: false })
+    // Owners take turns, so a mailing to the whole list shares one, and can't hold up an offer.
+    is_mailing = event.what is :asked(_) | :reminded_to_answer(_) | :paused_for_not_answering
+    owner: Str = if is_mailing { "roll call" } else { account_id }
+    Outbox {}.add(edit tx, owner, Delivery { event_id, account_id, is_for_secretary: false })
   }
 
   if letters.to_secretaries(event) is none { return }
@@ -57,24 +61,28 @@ pub fn deliver_letters() {
 // each topic.
 fn is_overtaken(db: State, event_id: Str, event: Event) -> Bool {
   applicant_id = event.applicant_id else panic("a letter to an applicant is about them")
+  topic = topic_of(event.what)
+  if topic is :roll_call and not answers.is_awaited(db, applicant_id, Clock.now()) { return true }
   later_events = db.events.all_with_key(it => it.applicant, applicant_id).after(event_id).values()
-  later_events.any(later => overtakes(topic_of(event.what), later.what))
+  later_events.any(later => overtakes(topic, later.what))
 }
 
-type Topic = offer | pause
+type Topic = offer | pause | roll_call
 
 table topic_of(what: Happening) -> Topic {
-  :pause_ended => :pause
-  else         => :offer
+  :pause_ended or :paused_for_not_answering => :pause
+  :asked(_) or :reminded_to_answer(_)       => :roll_call
+  else                                      => :offer
 }
 
 // Whether a letter on that topic is out of date once this has happened.
 table overtakes(topic: Topic, later: Happening) -> Bool {
-  _      | :accepted or :left or :removed(_)      => true
-  :offer | :offered(_) or :extended(_) or :withdrawn or :expired => true
-  :offer | :declined or :sent_to_the_back         => true
-  :pause | :paused(_) or :resumed or :pause_ended => true
-  _      | _                                      => false
+  _          | :accepted or :left or :removed(_)   => true
+  :offer     | :offered(_) or :extended(_) or :withdrawn or :expired => true
+  :offer     | :declined or :sent_to_the_back      => true
+  :pause     | :paused(_) or :resumed or :pause_ended or :paused_for_not_answering => true
+  :roll_call | :asked(_) or :reminded_to_answer(_) => true
+  _          | _                                   => false
 }
 
 fn deliver(mailer: Mailer, site_url: Href, job: jobs.Job<Delivery>) {

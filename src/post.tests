@@ -2,13 +2,17 @@ import server/scenarios {
   Checkpoint, TestClient, checkpoint, kill, last_as_reply, set_peer, start, wait,
 }
 import ./account { signed_in }
+import ./answers { confirm_own }
 import ./applicants { applied, entry }
 import ./expiry { skip_days }
-import ./garden
+import ./garden { move_garden }
 import ./main { play }
 import ./offers { offer_new_plot, offering }
+import ./pauses { Cast, late, new_garden, pause_own, resume_own, skip_to }
+import ./people { invited }
 import ./plots { add_plot, sunny }
 import ./replies
+import ./roll_calls { call_roll, cancel_roll_call }
 import ./roster
 
 with scenarios
@@ -143,5 +147,100 @@ test "whatever becomes of two offers during an outage, the applicant gets just t
     expect subjects("ann", since) == second.news
     expect subjects("admin", since).size
       == [first, second].count(fate => fate is :missed | :declined | :accepted)
+  })
+}
+
+// ## Roll calls
+
+const question: Text = "Do you still want a plot?"
+const reminder: Text = "Reminder: do you still want a plot?"
+const pause_notice: Text = "You've been paused on the waiting list"
+
+pub fn last_letter_has(name: Str, since: Checkpoint, words: Str) -> Bool {
+  last_as_reply(since.outgoing_calls("MAIL {name}@example.com")).contains(words)
+}
+
+// Midnight in Anchorage is 09:00 in UTC, and 08:00 once its clocks go forward on March 14.
+test "a roll call mails those it asks, then those who don't answer, and then each secretary" {
+  play(() => {
+    Cast { admin, bo, cy, .. } = new_garden()
+    (di, _) = (applied("di"), invited("sam", :secretary))
+    move_garden(admin, "America/Anchorage")
+    since = checkpoint()
+    call_roll(admin)
+    wait(1m)
+    confirm_own(bo)
+    pause_own(cy, "2027-06-01")
+    admin.send(Server.roster.remove(entry(di).id, "Moved away"))
+    skip_to("2027-03-07", late + 9h)
+    expect subjects("ann", since) == [question]
+    skip_to("2027-03-08", 9h)
+    expect subjects("ann", since) == [question, reminder]
+    skip_to("2027-03-15", late + 8h)
+    expect last_letter_has("ann", since, "by the end of March 15, 2027")
+
+    skip_to("2027-03-16", 8h)
+    expect subjects("ann", since) == [question, reminder, pause_notice]
+    expect last_letter_has("ann", since, "press Resume")
+    expect subjects("bo", since) == [question] and subjects("cy", since) == [question]
+    expect subjects("di", since) == [question, "You've been taken off the waiting list"]
+    for name in ["admin", "sam"] {
+      expect subjects(name, since) == ["The roll call has closed"]
+      expect last_letter_has(name, since, "1 person was paused")
+    }
+  })
+}
+
+test "cancelling a roll call stops its mail, even what was held up" {
+  play(() => {
+    Cast { admin, .. } = new_garden()
+    set_peer("smtp", :down)
+    call_roll(admin)
+    skip_to(each("2027-03-05", "2027-03-09"))
+    cancel_roll_call(admin)
+    is_followed = each(true, false)
+    if is_followed { call_roll(admin, "2027-04-30") }
+    since = checkpoint()
+    set_peer("smtp", :ok)
+    wait(15m)
+    for day in ["2027-03-10", "2027-03-16"] { skip_to(day) }
+    if is_followed {
+      expect subjects("ann", since) == [question] and last_letter_has("ann", since, "April 30")
+    } else {
+      expect since.outgoing_calls("MAIL").is_empty()
+    }
+  })
+}
+
+test "an offer and a roll call are both mailed after an outage, whichever came first" {
+  is_offer_first = each(true, false)
+  play(() => {
+    Cast { admin, ann, plot_ids, .. } = new_garden()
+    set_peer("smtp", :down)
+    if not is_offer_first { call_roll(admin) }
+    _ = admin.send(offering(plot_ids[0], entry(ann).id, "2027-03-20"))
+    if is_offer_first { call_roll(admin) }
+    wait(1h)
+    since = checkpoint()
+    set_peer("smtp", :ok)
+    wait(15m)
+    expect subjects("ann", since).sorted() == [question, "You've been offered a plot"]
+  })
+}
+
+test "after an outage through a whole roll call, only those who are still paused hear of it" {
+  play(() => {
+    Cast { admin, bo, cy, .. } = new_garden()
+    set_peer("smtp", :down)
+    call_roll(admin)
+    skip_to("2027-03-08")
+    confirm_own(bo)
+    skip_to("2027-03-16")
+    resume_own(cy)
+    since = checkpoint()
+    set_peer("smtp", :ok)
+    wait(15m)
+    expect subjects("ann", since) == [pause_notice]
+    expect subjects("bo", since).is_empty() and subjects("cy", since).is_empty()
   })
 }

@@ -79,7 +79,12 @@ pub data Contact { name: PersonName, phone: Phone, note: Note }
 pub type Pause = until(day: time.Date, ends_at: Moment) | for_not_answering
 
 // `closes_at` is the garden's midnight at the end of `closes_on`.
-pub data RollCall { closes_on: time.Date, closes_at: Moment, asked_count: Int }
+pub data RollCall {
+  closes_on: time.Date,
+  closes_at: Moment,
+  asked_count: Int,
+  remind_at: Moment? = none,
+}
 
 // ## Offers
 
@@ -140,6 +145,7 @@ pub type Happening =
   | confirmed
   | paused_for_not_answering
   | roll_call_closed(paused_count: Int)
+  | reminded_to_answer(closes_on: time.Date)
 
 // `by_id` is the account that did it, or "" if the server did.
 pub data Event { at: Moment, by_id: Text, what: Happening, applicant_id: Text?, plot_name: Text }

@@ -8,7 +8,7 @@ import ./answers
 import ./garden
 import ./history
 import ./queue
-import ./records { RollCall }
+import ./records { Applicant, RollCall }
 import ./state { State, database }
 
 // ## What secretaries see
@@ -40,13 +40,16 @@ fn progress(db: State, staff: Staff) -> Progress? {
     closes_on: roll_call.closes_on,
     asked_count: roll_call.asked_count,
     answered_count: roll_call.asked_count - db.unanswered.size(),
-    silent: still_waiting(db, staff, db.unanswered.all().keys()),
+    silent: listed(db, staff, db.unanswered.all().keys()),
   }
 }
 
-fn still_waiting(db: State, staff: Staff, ids: [Text]) -> List<Silent> {
-  waiting = ids.filter_map(id => db.applicants.get(id)).filter(it => it.status is :waiting)
-  queue.in_order(waiting).map(applicant => {
+fn waiting_among(db: State, ids: [Text]) -> List<Applicant> {
+  ids.filter_map(id => db.applicants.get(id)).filter(it => it.status is :waiting)
+}
+
+fn listed(db: State, staff: Staff, ids: [Text]) -> List<Silent> {
+  queue.in_order(waiting_among(db, ids)).map(applicant => {
     contact = access.contact(db, staff.id, staff.role, applicant.id)
     Silent {
       id: applicant.id,
@@ -87,7 +90,8 @@ export mutation start(
   )
 
   (id, closes_at) = (tx.new_id(), garden.end_of(db, closes_on))
-  db.roll_calls.insert(id, RollCall { closes_on, closes_at, asked_count })
+  remind_at = closes_on.plus_days(-7).map(day => garden.start_of(db, day))
+  db.roll_calls.insert(id, RollCall { closes_on, closes_at, asked_count, remind_at })
   for applicant_id in asked_ids {
     db.unanswered.put(applicant_id, id)
     history.record(edit db, edit tx, :asked(closes_on), applicant_id)
@@ -110,6 +114,25 @@ fn clear(edit db: State, id: Str) {
 // This goes by the clock too, since it may not have been closed yet.
 pub fn is_open(db: State, id: Str, now: Moment) -> Bool {
   db.roll_calls.get(id) is some(roll_call) and now < roll_call.closes_at
+}
+
+// ## Reminding
+
+// Runs until the server stops.
+pub fn send_reminders() {
+  jobs.when_due(database, db => db.roll_calls.times(it => it.reminds), remind)
+}
+
+fn remind(edit db: State, edit tx: Tx, id: Str) {
+  roll_call = db.roll_calls.get(id) else panic("a row that's due is there")
+  db.roll_calls.put(id, RollCall { ..roll_call, remind_at: none })
+  if tx.now >= roll_call.closes_at { return }
+
+  for applicant in waiting_among(db, db.unanswered.all().keys()) {
+    if applicant.account_id is not none {
+      history.record(edit db, edit tx, :reminded_to_answer(roll_call.closes_on), applicant.id)
+    }
+  }
 }
 
 // ## Closing

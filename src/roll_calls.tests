@@ -1,6 +1,6 @@
 import tasks
 import extra/data_table { Query }
-import server/scenarios { TestClient, kill, wait }
+import server/scenarios { TestClient, checkpoint, kill, wait }
 import ./account { signed_in }
 import ./answers { confirm_own }
 import ./applicants { applied, entry }
@@ -11,6 +11,7 @@ import ./minutes
 import ./offers { offering }
 import ./pauses { Cast, late, new_garden, own_history, pause_own, positions, resume_own, skip_to }
 import ./people { invited }
+import ./post { last_letter_has, subjects }
 import ./queue { date }
 import ./replies
 import ./roster { add_from_paper, names_in_order }
@@ -221,8 +222,9 @@ test "a roll call that was due to close while the server was stopped pauses all 
 
     order = names_in_order(admin)
     call_roll(admin)
-    skip_to("2027-03-14")
+    skip_to(each("2027-03-14", "2027-03-07"))  // The second misses the reminder too.
     kill()
+    since = checkpoint()
     skip_to("2027-03-17")
     scenarios.start([])
     wait(1m)
@@ -233,6 +235,8 @@ test "a roll call that was due to close while the server was stopped pauses all 
       expect lines.count(it => it.text.starts_with("Paused with no end date")) == 1
     }
 
+    expect subjects("admin", since).size == 1 and last_letter_has("admin", since, "63 people")
+    expect subjects("ann", since) == ["You've been paused on the waiting list"]
     expect next_for_each_plot(admin) == ["Plot 1: ", "Plot 2: ", "Plot 3: "]
   })
 }

@@ -55,6 +55,7 @@ pub fn add(edit router: backend.Router) {
   router.background(() => expiry.send_reminders())
   router.background(() => pauses.end_pauses())
   router.background(() => roll_calls.close_when_due())
+  router.background(() => roll_calls.send_reminders())
   router.background(() => post.deliver_letters())
   router.background(() => account_mail.send_codes(database))
   router.background(() => account_mail.send_links(database))

@@ -622,7 +622,7 @@ pub fn is_within_daily_allowance(before: State, after: State) -> Bool {
 table is_never_held_up(what: Happening) -> Bool {
   :accepted or :declined or :sent_to_the_back => true
   :left or :plot_vacated                      => true
-  :reminded(_) or :expired                    => true
+  :reminded(_) or :reminded_to_answer(_) or :expired => true
   :pause_ended or :confirmed                  => true
   :paused_for_not_answering or :roll_call_closed(_) => true
   else                                        => false

@@ -107,10 +107,13 @@ pub PauseIndexes is store.Indexes<Text, Pause> {
   }
 }
 
-pub data RollCallIndexes { closes: store.Due }
+pub data RollCallIndexes { closes: store.Due, reminds: store.Due<Reminder> }
 
 pub RollCallIndexes is store.Indexes<Text, RollCall> {
-  fn add_keys(edit self, _id: Text, roll_call: RollCall) { @closes.add(roll_call.closes_at) }
+  fn add_keys(edit self, _id: Text, roll_call: RollCall) {
+    @closes.add(roll_call.closes_at)
+    @reminds.add(roll_call.remind_at)
+  }
 }
 
 // Everyone who is waiting, in no particular order.

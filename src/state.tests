@@ -976,3 +976,13 @@ test "a name that was saved with nothing to read doesn't stop its owner from acc
     })
   }) == "ok"
 }
+
+// ## The daily limit
+
+test "the daily limit doesn't stop any number of pauses from ending, or of reminders" {
+  var before = small_garden()
+  by_server = Event { ..any_event, by_id: "" }
+  for i in 0..50 { before.events.insert("{i}", by_server) }
+  what: records.Happening = each(:pause_ended, :reminded_to_answer(roll_call.closes_on))
+  expect verdict(before, "", db => db.events.put("new", Event { ..by_server, what })) == "ok"
+}
