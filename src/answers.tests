@@ -1,4 +1,5 @@
-import server/scenarios { TestClient }
+import test_tabs { css }
+import server/scenarios { TestClient, becomes_true }
 import ../share/kinds { anything }
 import ./account { joined }
 import ./applicants { applied, entry, tick }
@@ -6,7 +7,7 @@ import ./expiry { skip_days }
 import ./forgiveness { forgive_latest }
 import ./main { play }
 import ./offers { offering }
-import ./pauses { Cast, new_garden, own_history, pause_own, resume_own }
+import ./pauses { Cast, new_garden, own_history, pause_own, resume_own, skip_to }
 import ./people { id_of }
 import ./queue { date, only_sun }
 import ./records { RollCall }
@@ -87,4 +88,59 @@ test "the time to answer ends with the closing date, even if the roll call hasn'
   db.unanswered.put("ann", "r")
   expect has_time_to_answer(db, "ann", closes_at - 1ms)
     and not has_time_to_answer(db, "ann", closes_at)
+}
+
+// ## Through the page
+
+test "a member's page asks whether they still want a plot, until they say so" with test_tabs {
+  play(() => {
+    Cast { admin, ann, .. } = new_garden()
+    call_roll(admin)
+    tab = ann.open_tab("/")
+    expect tab.texts(css(".banner h1, .banner h2"))
+      == ["Do you still want a plot?", "You're 1st in line"]
+    expect tab.has_text(css(".sunny"), "by the end of Monday, March 15, 2027")
+    tab.click("Yes, I still want one")
+    expect not tab.is_visible("Do you still want a plot?")
+    expect tally(admin) == "1 of 3, but not [bo, cy]"
+  })
+}
+
+test "confirming from a screen that's older than the close is refused, and resuming works"
+    with test_tabs {
+  play(() => {
+    Cast { admin, ann, .. } = new_garden()
+    call_roll(admin)
+    skip_to("2027-03-15", 24h - 10s)
+    tab = ann.open_tab("/")
+    tab.set_network(:offline)
+    skip_to("2027-03-16")
+    tab.click("Yes, I still want one")
+    tab.set_network(:ok)
+    expect becomes_true(20s, () => tab.has_text(css("body"), "That roll call is over"))
+    expect becomes_true(20s, () => tab.is_visible("Resume"))
+    expect tab.texts(css(".banner h1, .banner h2"))
+      == ["You're paused, since you didn't answer the roll call"]
+    tab.click("Resume")
+    expect tab.texts(css("h1")) == ["You're 1st in line"]
+  })
+}
+
+test "someone with an offer is still asked after the close, with or without an account"
+    with test_tabs {
+  play(() => {
+    Cast { admin, ann, plot_ids, .. } = new_garden()
+    dee_id = add_from_paper(admin, "Dee", "2020-01-01")
+    for i, id in [dee_id, entry(ann).id] { _ = admin.send(offering(plot_ids[i], id, "2027-03-20")) }
+    call_roll(admin)
+    skip_to("2027-03-16")
+    for (tab, button) in [
+      (ann.open_tab("/"), "Yes, I still want one"),
+      (admin.open_tab("/list/{dee_id}"), "Still wants a plot"),
+    ] {
+      expect tab.has_text(css("main"), "before the offer ends")
+      tab.click(button)
+      expect not tab.has_text(css("main"), "before the offer ends")
+    }
+  })
 }

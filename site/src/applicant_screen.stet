@@ -12,6 +12,7 @@ import ./forgive_dialog { ForgiveDialog }
 import ./layout { Field }
 import ./pausing { PauseDialog, pause_label }
 import ./position_grid { PositionGrid }
+import ./question
 import ./shell { Shell }
 import ./standing { Figures }
 import ./timeline { Timeline }
@@ -47,6 +48,11 @@ view ApplicantScreen(id: Text) at "/list/{id}" in Shell {
         "{pause_label(pause)}. Their place is kept, and each plot goes past them."
       </p>
     }
+    if @entry.question is some(asked) {
+      <p class="alert warning">
+        "They have yet to answer the roll call, {question.deadline_label(asked)}."
+      </p>
+    }
     <Figures entry={@entry} today={@today}/>
     <section>
       <h2>
@@ -75,6 +81,11 @@ view Chores(entry: Entry, accounts: [Person], forgivable: Forgivable?) {
 
   <div class="row">
     if entry.account_id is none {
+      if entry.question is not none {
+        <button class="primary" on.click={await question.confirm(entry.id)}>
+          "Still wants a plot"
+        </button>
+      }
       <button on.click={@chore = :editing}>"Edit"</button>
       <button on.click={@chore = :linking}>"Link to an account"</button>
       if entry.pause is some(pause) {

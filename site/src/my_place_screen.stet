@@ -11,6 +11,7 @@ import ./offer_reply { OfferBanner }
 import ./pausing { PauseBanner, PauseDialog }
 import ./plot_picture { PlotPicture }
 import ./position_grid { PositionGrid }
+import ./question { QuestionBanner }
 import ./shell { Shell }
 import ./standing { Figures, Headline }
 import ./timeline { Timeline }
@@ -39,14 +40,17 @@ view MyPlaceScreen() at "/my-place" in Shell {
 view Waiting(entry: Entry, today: time.Date, milestones: [Milestone]) {
   var is_editing = false
   var is_pausing = false
+  live is_in_line = entry.offer is none and entry.pause is none
 
   if entry.offer is some(offer) {
     <OfferBanner offer={offer} has_declined={entry.has_declined} today={today}/>
   } else if entry.pause is some(pause) {
     <PauseBanner entry={entry} pause={pause} on.change_date={@is_pausing = true}/>
-  } else {
-    <Headline entry={entry}/>
   }
+  if entry.question is some(asked) {
+    <QuestionBanner applicant_id={entry.id} question={asked}/>
+  }
+  if @is_in_line { <Headline entry={entry}/> }
   <Figures entry={entry} today={today}/>
   <section>
     <header>
@@ -68,7 +72,7 @@ view Waiting(entry: Entry, today: time.Date, milestones: [Milestone]) {
       <h2>"How the list works"</h2>
       <HowItWorks/>
       <p class="row">
-        if entry.offer is none and entry.pause is none {
+        if @is_in_line {
           <button on.click={@is_pausing = true}>"Pause for a while"</button>
         }
         <button on.click={await leave(entry.id)}>"Leave the list"</button>
