@@ -1,5 +1,6 @@
 // Asking everyone whether they still want a plot.
 import calls { Seen }
+import fields
 import time
 import server/backend { Staff, Tx }
 import server/jobs
@@ -18,6 +19,8 @@ pub data Audience { count: Int }
 
 pub data Silent { key id: Text, name: Text, phone: Text, has_account: Bool }
 
+pub Silent is fields.Fields
+
 // `silent` has those who haven't answered and are still waiting, in the list's order.
 pub data Progress {
   id: Text,
@@ -27,10 +30,15 @@ pub data Progress {
   silent: List<Silent>,
 }
 
-pub data Overview { audience: Audience, open: Progress? }
+// `reprieved` has those who can answer a closed roll call until their offer ends.
+pub data Overview { audience: Audience, open: Progress?, reprieved: List<Silent> }
 
 export query overview(staff: Staff, db: State) -> Overview {
-  Overview { audience: Audience { count: ids_to_ask(db).size }, open: progress(db, staff) }
+  Overview {
+    audience: Audience { count: ids_to_ask(db).size },
+    open: progress(db, staff),
+    reprieved: listed(db, staff, db.reprieves.all().keys()),
+  }
 }
 
 fn progress(db: State, staff: Staff) -> Progress? {

@@ -1,9 +1,11 @@
 import tasks
+import test_tabs { css }
 import extra/data_table { Query }
 import server/scenarios { TestClient, checkpoint, kill, wait }
+import ../share/kinds { anything }
 import ./account { signed_in }
 import ./answers { confirm_own }
-import ./applicants { applied, entry }
+import ./applicants { Application, applied, entry }
 import ./forgiveness { next_for_each_plot }
 import ./garden { move_garden }
 import ./main { play }
@@ -238,5 +240,48 @@ test "a roll call that was due to close while the server was stopped pauses all 
     expect subjects("admin", since).size == 1 and last_letter_has("admin", since, "63 people")
     expect subjects("ann", since) == ["You've been paused on the waiting list"]
     expect next_for_each_plot(admin) == ["Plot 1: ", "Plot 2: ", "Plot 3: "]
+  })
+}
+
+// ## Through the page
+
+test "the secretary sees how many will be asked, how many have answered and who hasn't"
+    with test_tabs {
+  play(() => {
+    Cast { admin, ann, bo, cy, .. } = new_garden()
+    dees = Application { name: "Dee", phone: "555 0101", wishes: anything }
+    _ = admin.send(Server.roster.add(dees, date("2027-03-01")))
+    tab = admin.open_tab("/")
+    tab.click("Roll call")
+    expect tab.is_visible("It will ask 4 people")
+    tab.type("Closing date, 14 to 90 days ahead", "2027-03-15")
+    tab.click("Start the roll call")
+    confirm_own(bo)
+    pause_own(cy, "2027-06-01")
+    wait(5s)
+    expect tab.texts(css(".stats dd")) == ["2 of 4", "2", "Mar 15, 2027", "14 days left"]
+    expect tab.texts(css("td a, td:nth-child(2), td .badge"))
+      == ["ann", "", "Dee", "555 0101", "No account"]
+
+    admin.send(Server.roster.remove(entry(ann).id, "Moved away"))
+    tab.click("Dee still wants a plot")
+    expect tab.texts(css(".stats dd"))[..3] == ["3 of 4", "0", "not counting 1 taken off the list"]
+    expect tab.is_visible("Nobody is left to answer.")
+    for label in ["Cancel the roll call", "Yes, call it off"] { tab.click(label) }
+    expect tab.is_visible("It will ask 2 people")
+  })
+}
+
+test "after the close, the secretary sees who was paused, and who still has time" with test_tabs {
+  play(() => {
+    Cast { admin, ann, bo, plot_ids, .. } = new_garden()
+    _ = admin.send(offering(plot_ids[0], entry(ann).id, "2027-03-20"))
+    call_roll(admin)
+    confirm_own(bo)
+    skip_to("2027-03-16")
+    tab = admin.open_tab("/roll-call")
+    expect tab.texts(css("section h2, td a")) == ["Still to answer a closed roll call", "ann"]
+    for label in ["Waiting list", "Only paused (1)"] { tab.click(label) }
+    expect tab.texts(css("td a, td .badge")) == ["cy", "Paused for not answering"]
   })
 }

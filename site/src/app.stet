@@ -14,6 +14,7 @@ import ./my_place_screen
 import ./people_screen
 import ./plots_screen
 import ./reset_screens
+import ./roll_call_screen
 import ./settings_screen
 import ./shell { Shell }
 import ./welcome { Welcome }

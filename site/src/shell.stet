@@ -23,6 +23,7 @@ pub view Shell(children: view()) in Layout {
         <nav>
           <NavLink screen="offers" icon={icons.mail}>"Offers"</NavLink>
           <NavLink screen="list" icon={icons.list_ordered}>"Waiting list"</NavLink>
+          <NavLink screen="roll-call" icon={icons.hand}>"Roll call"</NavLink>
           <NavLink screen="plots" icon={icons.fence}>"Plots"</NavLink>
           <NavLink screen="history" icon={icons.scroll_text}>"History"</NavLink>
         </nav>
