@@ -7,6 +7,7 @@ import time
 import server/scenarios { TestClient }
 import ../share/kinds { Beds, Kind, PlotSize, Sun, Wishes }
 import ./account { joined, signed_in }
+import ./answers
 import ./applicants { Application, entry }
 import ./desk
 import ./expiry { skip_days }
@@ -14,11 +15,13 @@ import ./forgiveness
 import ./holdings
 import ./main { play }
 import ./offers { offering }
+import ./pauses
 import ./people { id_of }
 import ./plots { add_plot, seen_plot, shady, sunny }
 import ./queue { date }
-import ./records { SkipReason }
+import ./records { Pause, SkipReason }
 import ./replies
+import ./roll_calls { cancel_roll_call, starting }
 import ./roster { add_from_paper }
 
 // ## The paper list
@@ -34,7 +37,13 @@ fn calendar(day: Int) -> time.Date {
 // A decline, and how its person's line read before it.
 data Refusal { offer_id: Text, patch_id: Text, since: Int, written_at: Int, declines: Int }
 
-// `written_at` is the step at which they were given their place.
+type Absence = back_on(time.Date) | silent
+
+// `number` is the step at which it started.
+data Census { number: Int, last_day: Int, asked: Int, answered: Int = 0 }
+
+// `written_at` is the step at which they were given their place. `owes` has the roll calls that
+// they've yet to answer.
 data Person {
   id: Text,
   name: Text,
@@ -45,10 +54,16 @@ data Person {
   declines: Int = 0,
   unforgiven: List<Refusal> = [],
   misses: Int = 0,
+  absence: Absence? = none,
+  owes: List<Census> = [],
 }
 
 fn Person.would_take(self, kind: Kind) -> Bool {
   @wishes.sizes.has(kind.size) and @wishes.suns.has(kind.sun) and @wishes.beds.has(kind.beds)
+}
+
+fn Person.is_awaited_by(self, census: Census) -> Bool {
+  @owes.any(it => it.number == census.number)
 }
 
 data Asked { offer_id: Text, person_id: Text, last_day: Int }
@@ -71,6 +86,7 @@ data Season {
   step: Int = 0,
   people: List<Person> = [],
   patches: List<Patch> = [],
+  census: Census? = none,
   diary: Set<Text> = Set(),
 }
 
@@ -87,7 +103,9 @@ fn Season.is_free(self, account: Int) -> Bool {
 fn Season.turn(self, patch: Patch) -> (Text?, List<(Text, SkipReason)>) {
   var skipped = List<(Text, SkipReason)>()
   for person in @people {
-    reason: SkipReason = if patch.declined.has(person.id) {
+    reason: SkipReason = if person.absence is not none {
+      :paused
+    } else if patch.declined.has(person.id) {
       :declined_it
     } else if not person.would_take(patch.kind) {
       :unsuitable
@@ -168,6 +186,7 @@ fn Season.leave(edit self, at: Int, is_by_choice: Bool) {
     @attempt("removed", @admin, Server.roster.remove(person.id, "Moved away"), may_go)
   }
 
+  if has_gone and is_by_choice { @hear_from(at) }
   if has_gone { _ = @people.remove(at) }
 }
 
@@ -192,6 +211,7 @@ fn Season.advance(edit self, index: Int, roll: Int) {
   }
 
   @patches[index] = patch
+  @pause_the_silent()
 }
 
 fn Season.give_up(self, edit patch: Patch, gardener: Person, is_by_choice: Bool) {
@@ -214,10 +234,12 @@ fn Season.follow_up(edit self, edit patch: Patch, asked: Asked, roll: Int) {
     }
     2 => {
       @voice_of(@people[at]).send(Server.replies.accept(asked.offer_id))
+      @hear_from(at)
       patch = Patch { id: patch.id, kind: patch.kind, gardener: @people.remove(at) }
     }
     else => {
       @voice_of(@people[at]).send(Server.replies.decline(asked.offer_id))
+      @hear_from(at)
       patch.declined.push(asked.person_id)
       Person { since, written_at, declines, .. } = @people[at]
       @people[at].unforgiven.push(Refusal {
@@ -288,6 +310,77 @@ fn Season.ask_again(edit self, index: Int) {
   }
 }
 
+fn Season.pause(edit self, at: Int, days: Int) {
+  (person, until) = (copy @people[at], calendar(@today + days))
+  is_allowed = days >= 1 and @offer_to(person) is none
+  if @attempt("paused", @voice_of(person), Server.pauses.pause(person.id, until), is_allowed) {
+    @people[at].absence = :back_on(until)
+    @hear_from(at)
+  }
+}
+
+fn Season.resume(edit self, at: Int) {
+  person = copy @people[at]
+  resuming = Server.pauses.resume(person.id)
+  if @attempt("resumed", @voice_of(person), resuming, person.absence is not none) {
+    @people[at].absence = none
+  }
+}
+
+fn Season.call_roll(edit self, days: Int) {
+  asked = @people.count(person => person.absence is none)
+  census = Census { number: @step, last_day: @today + days, asked }
+  calling = starting(asked, "{calendar(census.last_day)}")
+  if not @attempt("called the roll", @admin, calling, days >= 14 and @census is none) { return }
+  @census = census
+  for edit person in @people {
+    if person.absence is none { person.owes.push(census) }
+  }
+}
+
+fn Season.cancel_census(edit self) {
+  census = @census.take() else return
+  cancel_roll_call(@admin)
+  for edit person in @people { person.owes.retain(it => it.number != census.number) }
+  _ = @diary.add("cancelled")
+}
+
+// Few offers would otherwise outlast a roll call.
+fn Season.extend_past_the_close(edit self, index: Int, days: Int) {
+  (some(census), some(asked)) = (copy @census, copy @patches[index].asked) else return
+  last_day = max(census.last_day + days, asked.last_day + 1)
+  @admin.send(Server.offers.extend(asked.offer_id, calendar(last_day)))
+  @patches[index].asked = Asked { ..asked, last_day }
+  @let_days_pass(census.last_day + 1 - @today)
+}
+
+fn Season.confirm(edit self, at: Int) {
+  person = copy @people[at]
+  confirming = Server.answers.confirm(person.id)
+  if @attempt("confirmed", @voice_of(person), confirming, not person.owes.is_empty()) {
+    @hear_from(at)
+  }
+}
+
+fn Season.hear_from(edit self, at: Int) {
+  if edit @census is some(census) and @people[at].is_awaited_by(census) { census.answered += 1 }
+  @people[at].owes.clear()
+}
+
+fn Season.pause_the_silent(edit self) {
+  for at, person in copy @people {
+    if person.owes.all(it => it.last_day >= @today) { continue }
+    if @offer_to(person) is not none {
+      _ = @diary.add("given until an offer ends")
+      continue
+    }
+
+    owes = person.owes.filter(it => it.last_day >= @today)
+    @people[at] = Person { ..person, absence: :silent, owes }
+    _ = @diary.add("paused for silence")
+  }
+}
+
 fn Season.let_days_pass(edit self, count: Int) {
   skip_days(count)
   @today += count
@@ -300,6 +393,16 @@ fn Season.let_days_pass(edit self, count: Int) {
       if person.id == asked.person_id { person.misses += 1 }
     }
   }
+
+  for edit person in @people {
+    if person.absence is some(:back_on(day)) and day <= calendar(@today) {
+      person.absence = none
+      _ = @diary.add("came back")
+    }
+  }
+
+  if @census is some(census) and census.last_day < @today { @census = none }
+  @pause_the_silent()
 
   // A session doesn't last a whole season.
   @admin = signed_in("admin")
@@ -316,7 +419,7 @@ fn any_wishes(edit dice: random.Rng) -> Wishes {
 
 fn Season.take_any_step(edit self, edit dice: random.Rng, new_name: Str) {
   (account, index) = (dice.below(member_names.size), dice.below(@patches.size))
-  match dice.below(33) {
+  match dice.below(45) {
     0 | 1 => @let_days_pass(1 + dice.below(2))
     2 | 3 => @add_on_paper(new_name, any_wishes(edit dice), @today - dice.below(6))
     4 | 5 => @join(new_name, any_wishes(edit dice), account)
@@ -327,11 +430,36 @@ fn Season.take_any_step(edit self, edit dice: random.Rng, new_name: Str) {
     12..=14 => @give_back(index)
     15 | 16 => @ask_again(index)
     17 => @forgive(edit dice)
+    18..=24 if @people.is_empty() => {}
+    18 => @pause(dice.below(@people.size), days: dice.below(6))
+    19..=23 => @resume(dice.below(@people.size))
+    24 => @confirm(dice.below(@people.size))
+    25 | 26 => @call_roll(days: 13 + dice.below(3))
+    27 if dice.below(2) == 0 => @cancel_census()
+    27..=29 => @extend_past_the_close(index, days: dice.below(4))
     else => @advance(index, dice.below(6))
   }
 }
 
 // ## Comparing
+
+fn absence_of(shown: Pause?) -> Absence? {
+  pause = try shown
+  if pause is :until(day, _) { :back_on(day) } else { :silent }
+}
+
+fn Season.compare_roll_call(self) {
+  shown = @admin.send(Server.roll_calls.overview())
+  expect shown.audience.count == @people.count(it => it.absence is none)
+  expect shown.reprieved.map(it => copy it.id)
+    == @people.filter(it => it.owes.any(owed => owed.last_day < @today)).map(it => copy it.id)
+  expect shown.open.map(it => (it.closes_on, it.asked_count, it.answered_count))
+    == @census.map(it => (calendar(it.last_day), it.asked, it.answered))
+  if shown.open is some(open) and @census is some(census) {
+    expect open.silent.map(it => copy it.id)
+      == @people.filter(it => it.is_awaited_by(census)).map(it => copy it.id)
+  }
+}
 
 fn Season.compare_secretarys_screens(self) {
   listed = @admin.send(Server.roster.list()).sorted_by(it => it.position)
@@ -342,6 +470,7 @@ fn Season.compare_secretarys_screens(self) {
     expect row.name == person.name and row.wishes == person.wishes
     expect row.has_declined == (person.declines == 1) and row.missed_count == person.misses
     expect row.has_account == (person.account is not none)
+    expect absence_of(row.pause) == person.absence
   }
 
   openings = @admin.send(Server.desk.overview()).openings
@@ -371,11 +500,15 @@ fn Season.compare_members_screen(self, account: Int) {
 fn Season.compare_entry(self, shown: applicants.Entry, at: Int) {
   expect shown.id == @people[at].id and shown.position == at + 1
   expect shown.waiting_count == @people.size
+  expect absence_of(shown.pause) == @people[at].absence
+  expect (shown.question is none) == @people[at].owes.is_empty()
+  expect shown.paused_ahead == @people[..at].count(it => it.absence is not none)
   expect shown.offer.map(it => (copy it.id, it.reply_by))
     == @offer_to(@people[at]).map(it => (copy it.offer_id, calendar(it.last_day)))
   expect Set.of(shown.prospects.map(it => it.kind)).size == 18
   for prospect in shown.prospects {
-    expect prospect.position == 1 + @people[..at].count(it => it.would_take(prospect.kind))
+    expect prospect.position
+      == 1 + @people[..at].count(it => it.absence is none and it.would_take(prospect.kind))
     expect prospect.plot_count == @patches.count(it => it.kind == prospect.kind)
   }
 }
@@ -390,10 +523,11 @@ test "the server keeps the same list as a careful secretary would on paper" with
     }
 
     var dice = random.new(seed)
-    for step in 0..800 {
+    for step in 0..1100 {
       season.step = step
       season.take_any_step(edit dice, new_name: "Applicant {step}")
       season.compare_secretarys_screens()
+      season.compare_roll_call()
       season.compare_members_screen(step % member_names.size)
     }
 
@@ -401,6 +535,8 @@ test "the server keeps the same list as a careful secretary would on paper" with
     for what in [
       "backdated", "joined", "reticked", "left", "removed", "linked", "sent to the back",
       "given back", "asked again", "forgiven a first", "forgiven a second",
+      "paused", "resumed", "came back", "called the roll", "cancelled", "confirmed",
+      "paused for silence", "given until an offer ends",
     ] {
       expect season.diary.has(what)
     }

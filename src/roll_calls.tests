@@ -20,7 +20,7 @@ import ./roster { add_from_paper, names_in_order }
 
 with scenarios
 
-fn starting(count: Int, closes_on: Str = "2027-03-15") -> calls.ExportCall<()> {
+pub fn starting(count: Int, closes_on: Str = "2027-03-15") -> calls.ExportCall<()> {
   Server.roll_calls.start(Seen.of(Audience { count }), date(closes_on))
 }
 
