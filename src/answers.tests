@@ -106,6 +106,19 @@ test "a member's page asks whether they still want a plot, until they say so" wi
   })
 }
 
+test "the question can also be answered by pausing or leaving" with test_tabs {
+  play(() => {
+    Cast { admin, ann, bo, .. } = new_garden()
+    call_roll(admin)
+    (anns, bos) = (ann.open_tab("/"), bo.open_tab("/"))
+    anns.click("Yes, but pause me")
+    anns.type("Pause until", "2027-06-01")
+    anns.click("Save")
+    for label in ["No, take me off", "Leave"] { bos.click(label) }
+    expect tally(admin) == "2 of 3, but not [cy]"
+  })
+}
+
 test "confirming from a screen that's older than the close is refused, and resuming works"
     with test_tabs {
   play(() => {
@@ -136,7 +149,7 @@ test "someone with an offer is still asked after the close, with or without an a
     skip_to("2027-03-16")
     for (tab, button) in [
       (ann.open_tab("/"), "Yes, I still want one"),
-      (admin.open_tab("/list/{dee_id}"), "Still wants a plot"),
+      (admin.open_tab("/list/{dee_id}"), "Confirm for them"),
     ] {
       expect tab.has_text(css("main"), "before the offer ends")
       tab.click(button)

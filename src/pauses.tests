@@ -299,7 +299,7 @@ test "a paused person's page leads with the pause, and says where they'd stand" 
     ]
 
     tab.click("Change the date")
-    expect tab.value("Pause until") == "2027-04-01"
+    expect tab.value("Pause until") == ""
     tab.type("Pause until", "2027-03-20")
     tab.click("Save")
     expect tab.texts(css("h1")) == ["You're paused until March 20, 2027"]

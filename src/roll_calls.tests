@@ -264,7 +264,7 @@ test "the secretary sees how many will be asked, how many have answered and who 
       == ["ann", "", "Dee", "555 0101", "No account"]
 
     admin.send(Server.roster.remove(entry(ann).id, "Moved away"))
-    tab.click("Dee still wants a plot")
+    tab.click("Confirm for Dee")
     expect tab.texts(css(".stats dd"))[..3] == ["3 of 4", "0", "not counting 1 taken off the list"]
     expect tab.is_visible("Nobody is left to answer.")
     for label in ["Cancel the roll call", "Yes, call it off"] { tab.click(label) }

@@ -83,7 +83,7 @@ view Chores(entry: Entry, accounts: [Person], forgivable: Forgivable?) {
     if entry.account_id is none {
       if entry.question is not none {
         <button class="primary" on.click={await question.confirm(entry.id)}>
-          "Still wants a plot"
+          "Confirm for them"
         </button>
       }
       <button on.click={@chore = :editing}>"Edit"</button>

@@ -48,7 +48,12 @@ view Waiting(entry: Entry, today: time.Date, milestones: [Milestone]) {
     <PauseBanner entry={entry} pause={pause} on.change_date={@is_pausing = true}/>
   }
   if entry.question is some(asked) {
-    <QuestionBanner applicant_id={entry.id} question={asked}/>
+    <QuestionBanner applicant_id={entry.id} question={asked}>
+      if @is_in_line {
+        <button on.click={@is_pausing = true}>"Yes, but pause me"</button>
+        <button on.click={await leave(entry.id)}>"No, take me off"</button>
+      }
+    </QuestionBanner>
   }
   if @is_in_line { <Headline entry={entry}/> }
   <Figures entry={entry} today={today}/>

@@ -1,6 +1,5 @@
 // An applicant's pause, and the form that sets one.
 import locale
-import time
 import widgets/dialog
 import widgets/toasts
 import ../../share/wording { ordinal }
@@ -49,9 +48,8 @@ pub fn resume(id: Text) {
   toasts.show("The pause is over.", kind: :success)
 }
 
+// The date starts blank, so an old screen can't send back one that has since been changed.
 pub view PauseDialog(entry: Entry, on.close) {
-  saved_day: time.Date? = if entry.pause is some(:until(day, _)) { day } else { none }
-
   <dialog.AlertDialog role="dialog" aria-label="Pause offers" on.close={on.close()}>
     <form
       key={entry.id}
@@ -66,7 +64,7 @@ pub view PauseDialog(entry: Entry, on.close) {
           "Plots will go past until that day begins. Pausing never costs a place, and can be ended at any time."
         </p>
       </hgroup>
-      <Field label="Pause until" name="until" type="date" value={saved_day} required/>
+      <Field label="Pause until" name="until" type="date" required/>
       <footer>
         <button type="button" on.click={on.close()}>"Cancel"</button>
         <button class="primary">"Save"</button>

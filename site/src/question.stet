@@ -10,7 +10,8 @@ pub fn deadline_label(question: Question) -> Text {
   }
 }
 
-pub view QuestionBanner(applicant_id: Text, question: Question) {
+// The children are the buttons for any other answers.
+pub view QuestionBanner(applicant_id: Text, question: Question, children: view()) {
   <div class="banner sunny">
     <div>
       <p class="eyebrow">"Roll call"</p>
@@ -18,10 +19,11 @@ pub view QuestionBanner(applicant_id: Text, question: Question) {
       <p>
         "Please answer {deadline_label(question)}. Otherwise you'll be paused, though you'll keep your place."
       </p>
-      <div class="actions">
+      <div class="row actions">
         <button class="primary" on.click={await confirm(applicant_id)}>
           "Yes, I still want one"
         </button>
+        children()
       </div>
     </div>
   </div>

@@ -109,15 +109,15 @@ view SilentTable(label: Str, people: List<Silent>) {
     view cell(person, field) {
       match field {
         "name" => <a href="/list/{person.id}"><strong>{person.name}</strong></a>
-        "has_account" if person.has_account => "Answers online"
+        "has_account" if person.has_account => "Has an account"
         "has_account" => <span class="row">
           <span class="badge">"No account"</span>
           <button
-            class="small"
-            aria-label="{person.name} still wants a plot"
+            class="link"
+            aria-label="Confirm for {person.name}"
             on.click={await question.confirm(person.id)}
           >
-            "Still wants a plot"
+            "Confirm for them"
           </button>
         </span>
         else => "{@table.cell_text(person, field)}"
