@@ -44,8 +44,8 @@ pub data Entry {
 // Whether an entry's figures are those that you'd get by counting the saved rows.
 spec fn has_real_positions(db: State, entry: Entry, place: Place) -> Bool {
   waiting = db.applicants.entries().map(row => row.1).filter(other => other.status is :waiting)
-  paused = waiting.filter(other => db.pauses.row(other.id) is not none)
-  active = waiting.filter(other => db.pauses.row(other.id) is none)
+  paused = waiting.filter(other => db.is_paused(other.id))
+  active = waiting.filter(other => not db.is_paused(other.id))
   entry.waiting_count == waiting.size
     and entry.position == 1 + waiting.count(other => queue.is_ahead(other.standing.place, place))
     and entry.paused_ahead == paused.count(other => queue.is_ahead(other.standing.place, place))
@@ -58,6 +58,15 @@ spec fn has_real_positions(db: State, entry: Entry, place: Place) -> Bool {
 }
 
 fn prospects_at(db: State, line: [Applicant], place: Place) -> List<Prospect> {
+  claim every prospect in result {
+    prospect.position
+      == 1 + line
+        .filter(other => not db.is_paused(other.id))
+        .count(
+          other => queue.is_ahead(other.standing.place, place) and prospect.kind.suits(other.wishes)
+        )
+  }
+
   plots = db.plots.all().values()
   active = line.filter(other => not db.is_paused(other.id))
   every_kind().map(kind => Prospect {

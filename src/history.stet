@@ -22,6 +22,14 @@ pub fn record(
   db.events.insert(id, event)
 }
 
+// Whether every line is as it was, apart from new ones that say this.
+pub spec fn has_only_gained(before: State, after: State, what: Happening) -> Bool {
+  every id: Text {
+    identical(after.events.row(id), before.events.row(id))
+      or (before.events.row(id) is none and after.events.row(id)?.what == what)
+  }
+}
+
 // This names no person, so it can be shown to the applicant as well as the secretary.
 pub fn describe(event: Event) -> Text {
   plot = event.plot_name

@@ -35,6 +35,7 @@ export mutation make(
 
   expires_at = deadline(db, tx.now, reply_by)
   record_skips(edit db, edit tx, plot)
+  prove not db.has_offer(next.id) and not db.is_on_offer(plot_id)
   id = tx.new_id()
   db.offers.insert(id, Offer {
     plot_id,
@@ -61,6 +62,11 @@ fn check_is_up_to_date(db: State, now: Moment) {
 fn record_skips(edit db: State, edit tx: Tx, plot: Plot) {
   for (applicant_id, reason) in skipped_for(db, plot) {
     invariant db.events.size() >= (old db).events.size()
+    invariant every id: Text {
+      if (old db).events.row(id) is not none {
+        identical(db.events.row(id), (old db).events.row(id))
+      }
+    }
 
     if reason is :unsuitable | :has_another_offer | :paused {
       history.record(edit db, edit tx, :skipped(reason), applicant_id, plot.details.name)

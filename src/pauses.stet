@@ -49,7 +49,20 @@ fn end(edit db: State, edit tx: Tx, id: Str) {
 }
 
 pub fn follow_time_zone(edit db: State) {
-  for (id, saved) in db.pauses.all().to_list() {
-    if saved is :until(day, _) { db.pauses.put(id, :until(day, garden.start_of(db, day))) }
+  ids = db.pauses.all().keys()
+  for done, id in ids {
+    invariant every i in 0..done {
+      if db.pauses.row(ids[i]) is some(:until(day, ends_at)) { ends_at == garden.start_of(db, day) }
+    }
+
+    invariant every key: Text {
+      match ((old db).pauses.row(key), db.pauses.row(key)) {
+        (some(:until(was, _)), some(:until(now, _))) => now == was
+        (was, now) => identical(now, was)
+      }
+    }
+
+    some(:until(day, _)) = db.pauses.get(id) else continue
+    db.pauses.put(id, :until(day, garden.start_of(db, day)))
   }
 }

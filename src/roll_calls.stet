@@ -101,7 +101,16 @@ export mutation start(
   remind_at = closes_on.plus_days(-7).map(day => garden.start_of(db, day))
   db.roll_calls.insert(id, RollCall { closes_on, closes_at, asked_count, remind_at })
   for applicant_id in asked_ids {
+    invariant every key: Text {
+      if (old db).unanswered.has(key) { db.unanswered.has(key) }
+    }
+
     db.unanswered.put(applicant_id, id)
+  }
+
+  for applicant_id in asked_ids {
+    invariant history.has_only_gained(old db, db, :asked(closes_on))
+
     history.record(edit db, edit tx, :asked(closes_on), applicant_id)
   }
 
@@ -116,7 +125,22 @@ export mutation cancel(_: Staff, edit db: State, edit tx: Tx, id: Text) {
 
 fn clear(edit db: State, id: Str) {
   db.roll_calls.remove(id)
-  for applicant_id in db.unanswered.all().keys() { db.unanswered.remove(applicant_id) }
+  for applicant_id in awaited_ids(db, id) {
+    invariant every key: Text {
+      was = (old db).unanswered.row(key)
+      db.unanswered.row(key) == was or (was == id and not db.unanswered.has(key))
+    }
+
+    db.unanswered.remove(applicant_id)
+  }
+}
+
+fn awaited_ids(db: State, id: Str) -> List<Text> {
+  claim every applicant_id: Text {
+    result.has(applicant_id) == (db.unanswered.row(applicant_id) == id)
+  }
+
+  db.unanswered.all().keys().filter(applicant_id => db.unanswered.get(applicant_id) == id)
 }
 
 // This goes by the clock too, since it may not have been closed yet.
@@ -136,7 +160,7 @@ fn remind(edit db: State, edit tx: Tx, id: Str) {
   db.roll_calls.put(id, RollCall { ..roll_call, remind_at: none })
   if tx.now >= roll_call.closes_at { return }
 
-  for applicant in waiting_among(db, db.unanswered.all().keys()) {
+  for applicant in waiting_among(db, awaited_ids(db, id)) {
     if applicant.account_id is not none {
       history.record(edit db, edit tx, :reminded_to_answer(roll_call.closes_on), applicant.id)
     }
@@ -154,12 +178,27 @@ fn close(edit db: State, edit tx: Tx, id: Str) {
   roll_call = db.roll_calls.get(id) else panic("a row that's due is there")
   if tx.now < roll_call.closes_at { return }
 
-  silent_ids =
-    db.unanswered.all().keys().filter(it => db.unanswered.get(it) == id and is_active(db, it))
+  silent_ids = awaited_ids(db, id).filter(it => is_active(db, it))
 
   // An offer may have run out without being marked yet. Marking it will pause them, so they count.
   paused_count = silent_ids.count(it => not answers.has_live_offer(db, it, tx.now))
-  for applicant_id in silent_ids {
+  for done, applicant_id in silent_ids {
+    invariant every i in 0..done {
+      db.pauses.has(silent_ids[i]) or db.reprieves.has(silent_ids[i])
+    }
+
+    invariant every key: Text {
+      identical(db.pauses.row(key), (old db).pauses.row(key))
+        or (db.pauses.row(key) == :for_not_answering
+          and silent_ids.has(key)
+          and not db.has_offer(key))
+    }
+
+    invariant every key: Text {
+      identical(db.reprieves.row(key), (old db).reprieves.row(key))
+        or (db.reprieves.has(key) and silent_ids.has(key) and db.has_offer(key))
+    }
+
     if db.has_offer(applicant_id) {
       db.reprieves.put(applicant_id, id)
     } else {

@@ -136,7 +136,11 @@ pub fn State.line(self) -> List<Applicant> {
   @applicants.all().values().filter(applicant => applicant.status is :waiting)
 }
 
-pub fn State.is_paused(self, applicant_id: Str) -> Bool { @pauses.has(applicant_id) }
+pub fn State.is_paused(self, applicant_id: Str) -> Bool {
+  claim result == (@pauses.row(applicant_id) is not none)
+
+  @pauses.has(applicant_id)
+}
 
 pub fn State.is_waiting(self, account_id: Str) -> Bool {
   @applicants.count_by(it => it.waiting_account, account_id) > 0
