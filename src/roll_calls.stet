@@ -109,6 +109,7 @@ export mutation start(
   }
 
   for applicant_id in asked_ids {
+    invariant db.events.size() >= (old db).events.size()
     invariant history.has_only_gained(old db, db, :asked(closes_on))
 
     history.record(edit db, edit tx, :asked(closes_on), applicant_id)
@@ -183,6 +184,7 @@ fn close(edit db: State, edit tx: Tx, id: Str) {
   // An offer may have run out without being marked yet. Marking it will pause them, so they count.
   paused_count = silent_ids.count(it => not answers.has_live_offer(db, it, tx.now))
   for done, applicant_id in silent_ids {
+    invariant db.events.size() >= (old db).events.size()
     invariant every i in 0..done {
       db.pauses.has(silent_ids[i]) or db.reprieves.has(silent_ids[i])
     }

@@ -461,6 +461,11 @@ pub fn pauses_cost_nothing(before: State, after: State) -> Bool {
   })
 }
 
+pub fn coming_back_disturbs_nobody(before: State, after: State) -> Bool {
+  after.pauses.all_changes(before.pauses, (_, _, now) => now is not none)
+    or after.offers.all_changes(before.offers, (_, _, _) => false)
+}
+
 // ## Roll calls
 
 pub fn roll_calls_run_properly(before: State, after: State, tx: Tx) -> Bool {
@@ -586,6 +591,16 @@ pub fn changes_are_recorded(before: State, after: State) -> Bool {
     and after.contacts.all_changes(before.contacts, (_, _, _) => false)
   same_plots = after.plots.all_changes(before.plots, (_, _, _) => false)
   after.events.size() > before.events.size() or (same_offers and same_list and same_plots)
+}
+
+pub fn pauses_are_recorded(before: State, after: State) -> Bool {
+  is_new_zone = after.settings.time_zone != before.settings.time_zone
+  same_pauses = is_new_zone or after.pauses.all_changes(before.pauses, (_, _, _) => false)
+  same_roll_call = after.roll_calls.all_changes(before.roll_calls, (_, was, now) => {
+    was is not none and now is not none
+  })
+
+  after.events.size() > before.events.size() or (same_pauses and same_roll_call)
 }
 
 // Otherwise, deleting a vacant plot and adding it again could hand it to a friend unseen.

@@ -411,6 +411,12 @@ pub State is saved_state.Stored {
     )
     proved require free_pauses
 
+    quiet_returns = tx.keeps_rule(
+      "coming back changes no offer",
+      rules.coming_back_disturbs_nobody(before, after),
+    )
+    proved require quiet_returns
+
     proper_roll_calls = tx.keeps_rule(
       "a secretary starts or cancels a roll call, which closes at the end of a day 14 to 90 ahead",
       rules.roll_calls_run_properly(before, after, tx),
@@ -458,6 +464,12 @@ pub State is saved_state.Stored {
       rules.changes_are_recorded(before, after),
     )
     proved require history_kept
+
+    pauses_noted = tx.keeps_rule(
+      "pausing, coming back, and a roll call's start and end add to the history",
+      rules.pauses_are_recorded(before, after),
+    )
+    proved require pauses_noted
 
     gardeners_named = tx.keeps_rule(
       "the history names the gardener that a plot is added with",

@@ -712,6 +712,15 @@ test "pausing and coming back take nobody off the list" {
   }).contains("change no entry")
 }
 
+test "coming back changes no offer" {
+  var before = with_offer()
+  before.pauses.put("cy", :for_not_answering)
+  expect verdict(before, "sec", db => {
+    db.pauses.remove("cy")
+    end_offer(edit db, :withdrawn)
+  }) == "coming back changes no offer"
+}
+
 // ## Roll calls
 
 fn closing_on(day: Str) -> RollCall {
@@ -841,6 +850,25 @@ test "a roll call takes nobody off the list" {
 
     for id in ["ann", "cy"] { set_status(edit db, id, :left) }
   }).contains("change no entry")
+}
+
+test "pausing, coming back, and a roll call's start and end add to the history" {
+  for (before, user_id, step) in [
+    (small_garden(), "ann", "pause"),
+    (with_pause(), "ann", "resume"),
+    (small_garden(), "sec", "start"),
+    (with_roll_call(small_garden()), "sec", "cancel"),
+  ] {
+    expect verdict(before, user_id, db => {
+      db.events.remove("new")
+      match step {
+        "pause" => db.pauses.put("ann", pause_until("1970-01-03"))
+        "resume" => db.pauses.remove("ann")
+        "start" => ask_everyone(edit db)
+        else => end_roll_call(edit db, [])
+      }
+    }).contains("add to the history")
+  }
 }
 
 // ## Giving a plot back
