@@ -126,7 +126,9 @@ export mutation cancel(_: Staff, edit db: State, edit tx: Tx, id: Text) {
 
 fn clear(edit db: State, id: Str) {
   db.roll_calls.remove(id)
-  for applicant_id in awaited_ids(db, id) {
+  ids = awaited_ids(db, id)
+  for done, applicant_id in ids {
+    invariant every i in 0..done { not db.unanswered.has(ids[i]) }
     invariant every key: Text {
       was = (old db).unanswered.row(key)
       db.unanswered.row(key) == was or (was == id and not db.unanswered.has(key))

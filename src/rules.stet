@@ -513,6 +513,10 @@ pub fn answers_are_their_own(before: State, after: State, tx: Tx) -> Bool {
 }
 
 pub fn the_silent_are_paused(before: State, after: State, tx: Tx) -> Bool {
+  none_is_forgotten = after.roll_calls.all_changes(before.roll_calls, (id, _, now) => {
+    now is not none or after.unanswered.all().values().all(asked_by => asked_by != id)
+  })
+
   at_the_close = after.unanswered.all_changes(before.unanswered, (id, _, now) => {
     if now is not none or not has_missed_the_close(before, tx, id) { return true }
     after.pauses.has(id)
@@ -534,7 +538,7 @@ pub fn the_silent_are_paused(before: State, after: State, tx: Tx) -> Bool {
     after.has_offer(id) or not after.reprieves.has(id)
   })
 
-  at_the_close and reprieves_fit and reprieves_end
+  none_is_forgotten and at_the_close and reprieves_fit and reprieves_end
 }
 
 fn gives_answer(before: State, after: State, tx: Tx, applicant_id: Str) -> Bool {

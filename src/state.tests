@@ -821,6 +821,7 @@ test "the close pauses all of those who haven't answered, and only them, and not
     .contains("only paused")
   expect verdict(before, "sec", close - 1ms, db => end_roll_call(edit db, ["ann", "cy"]))
     .contains("only paused")
+  expect verdict(before, "", close, db => db.roll_calls.remove("r")).contains("whoever hasn't")
   expect verdict(before, "", close, db => end_roll_call(edit db, ["cy"])).contains("whoever hasn't")
   expect verdict(before, "", close, db => end_roll_call(edit db, ["cy"], reprieved: ["ann"]))
     .contains("whoever hasn't")
