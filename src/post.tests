@@ -244,3 +244,18 @@ test "after an outage through a whole roll call, only those who are still paused
     expect subjects("bo", since).is_empty() and subjects("cy", since).is_empty()
   })
 }
+
+test "nothing in a whole roll call replaces a held letter about a live offer" {
+  play(() => {
+    Cast { admin, ann, plot_ids, .. } = new_garden()
+    set_peer("smtp", :down)
+    _ = admin.send(offering(plot_ids[0], entry(ann).id, "2027-03-20"))
+    call_roll(admin)
+    for day in ["2027-03-08", "2027-03-16"] { skip_to(day) }
+    confirm_own(ann)
+    since = checkpoint()
+    set_peer("smtp", :ok)
+    wait(15m)
+    expect subjects("ann", since) == ["You've been offered a plot"]
+  })
+}
