@@ -1,10 +1,14 @@
 # Waiting for a Garden Plot
 
-A community garden's waiting list. Applicants tick the plots that they'd accept, and see their real position for each kind. When a plot is given up, the app names the longest-waiting person it suits, and the secretary makes an offer with a reply date. Being skipped is free, and declining twice means going to the back, though a secretary can forgive a decline from the applicant's page. Offers and reminders go by mail, a paper list can be brought over, and everyone can read the history of their own place. NOTES.md has the rules and the open questions.
+A community garden's waiting list. Applicants tick the plots that they'd accept, and see their real position for each kind. When a plot is given up, the app names the longest-waiting person it suits, and the secretary makes an offer with a reply date. Being skipped is free, and declining twice means going to the back, though a secretary can forgive a decline from the applicant's page. Someone who can't garden yet can pause and keep their place, and a secretary's roll call pauses whoever doesn't say that they still want a plot. Offers and reminders go by mail, a paper list can be brought over, and everyone can read the history of their own place. NOTES.md has the rules and the open questions.
 
     ADMIN_EMAIL=you@example.com ADMIN_PASSWORD=a-long-password stet run --watch
 
 **A decline that was saved before the app could forgive can't be forgiven,** since the place that came before it wasn't kept. It still counts, and the page has no button for it. The same person's later declines can be forgiven.
+
+**A few invisible characters still pass as a name or a reason.** Only spaces and control or format characters are refused, and not others that show nothing, such as the Hangul filler (U+3164) and the blank Braille pattern (U+2800).
+
+**A secretary who is on the list as a paper entry can forgive its declines,** since the app only knows that an entry is theirs by its account. The history says who did.
 
 Open http://127.0.0.1:8081 and sign in with those. The first screen lists the steps for setting up a garden, and People, in the account menu, appoints more secretaries. With no mail settings, mail is printed instead. Admins can demote or disable each other. Running and testing need Node 22.15 or later, and some tests need Chromium.
 
@@ -16,7 +20,7 @@ The proofs trust Stet's store, sign-in and time zone data.
 **Every mutation and job** keeps these rules, which are also checked at each save (src/state.stet and src/rules.stet). Rows from an older release or a backup aren't proved, but a new release tests them against `State.invariants` before it starts.
 
 - A plot has at most one live offer, and so does an applicant. While it's live, the applicant is still waiting, and the plot is vacant and isn't edited or deleted.
-- Only a secretary makes an offer, to someone the plot suits who isn't noted as having declined or missed it. Nobody like that who has waited longer is passed over, unless they have another offer.
+- Only a secretary makes an offer, to someone the plot suits who isn't paused, or noted as having declined or missed it. Nobody like that who has waited longer is passed over, unless they have another offer.
 - A plot notes everyone who declines or misses it, and nobody else. The notes last until it's accepted, given up again or deleted, though a secretary can clear all of its misses, and forgiving a decline takes just that person off just that plot. A plot that has just become vacant has none.
 - When a reply date is set, it's 1 to 90 days ahead, and the deadline is the moment that day ends in the garden. Neither is ever brought forward. The time zone never changes unless each live offer would still end with its reply date.
 - No offer is answered after its deadline, or runs out before it, and one that has ended never changes.
@@ -27,18 +31,26 @@ The proofs trust Stet's store, sign-in and time zone data.
 - Members and secretaries alike join as themselves, at the back, and not backdated. Only a secretary makes a paper entry or links one, and never to their own account. An account is on the list only once, and can't get on it while it has a plot.
 - If an applicant has an account, only they can answer their offer or change their ticks or contact details. Otherwise only a secretary can. Every entry has contact details, which are never removed.
 - Only a secretary records plots, extends or withdraws an offer, takes someone else off the list, changes the settings or names another's account.
+- Nobody who is paused has a live offer.
+- Pausing, coming back, confirming, and starting, cancelling or closing a roll call change nobody's place or declines, and take nobody off the list. Coming back changes no offer.
+- Someone is only paused at their own word (a secretary's, if they have no account), until a day 1 to 365 days ahead, or else because a roll call asked them and they hadn't answered when its closing date ended.
+- A pause only ends at that same word, when they leave or are taken off, or once its day has begun in the garden, even in a new time zone.
+- Only a secretary starts or cancels a roll call, and only one is open. Its deadline is the end of a day 14 to 90 days ahead, and neither that nor the time zone changes meanwhile. It only asks those who are waiting and not paused when it starts. That it asks all of them is only tested.
+- Only the applicant answers a roll call (a secretary, if they have no account), and they do so just when the history says that they confirmed, paused, left, accepted or declined. That those add the right line is only tested.
+- Whoever is still waiting and hasn't answered is paused when it closes, unless they have an offer. They're then paused when that ends, if they still haven't answered.
 - Each new name or reason has something to read, though a name that's already saved may be copied, as to an accepted plot. Which characters count as readable is only tested (src/legible.stet).
-- A line of the history is never edited or removed, and one is added whenever an entry, its contact details, a plot, or an offer's status or deadline changes. Forgiving adds one with the applicant, the plot and a reason. Apart from that and a new plot's gardener, that it's the right line is only tested, as is how any line is shown.
+- A line of the history is never edited or removed, and one is added whenever an entry, its contact details, a plot, or an offer's status or deadline changes, someone is paused or comes back, or a roll call starts or ends. Forgiving adds one with the applicant, the plot and a reason. Apart from that and a new plot's gardener, that it's the right line is only tested, as is how any line is shown.
 
-**The positions that an applicant is sent** are 1 more than the number of people waiting ahead of them: all of those for the overall one, and those who ticked the kind for each kind (src/applicants.stet). Whoever is first for a kind that they ticked is next for such a plot, and nobody else is, unless someone has another offer or has declined or missed that plot (src/queue.stet).
+**The positions that an applicant is sent** are 1 more than the number of people waiting ahead of them: all of those for the overall one, and for each kind, those who ticked it and aren't paused. The number of paused people ahead is right too (src/applicants.stet). Among those who aren't paused, whoever is first for a kind that they ticked is next for such a plot, and nobody else is, unless someone has another offer or has declined or missed that plot (src/queue.stet).
 
 **Another applicant's saved name, phone and note** make no difference to what a member gets from any query about entries, positions, history or their plot, even to a refusal (src/privacy.stet). That leaves out mutations, mail, a query that's added later, the copy of a gardener's name on their plot, and the earlier names and gardeners' names in the history.
 
 ## What's only tested
-- That a valid request is accepted, and that the job which ends offers runs. The rules above only say what can't happen.
-- That random seasons on the server match a list kept on paper (src/model.tests). They have accounts, backdating, changes of ticks, leaving, linking, forgiving, giving back and asking again.
+- That a valid request is accepted, and that the jobs which end offers, pauses and roll calls run. The rules above only say what can't happen.
+- That random seasons on the server match a list kept on paper (src/model.tests). They have accounts, backdating, changes of ticks, leaving, linking, forgiving, giving back, asking again, pauses and roll calls.
 - That the store's rules refuse a bad change (src/state.tests).
 - The daily limit on a member's changes, which is checked at every save.
+- That confirming is refused once the time to answer is up, and a roll call's counts and its list of who hasn't answered.
 - Deadlines across real changes of the clocks.
 - The secretary's list and its reasons for skipping people, a newcomer's positions, counts of plots, the warning about a disabled account, what a secretary is shown before forgiving, and the mail. Nothing about the page is proved, including its choice of "best chance".
 - The rest of who may see what (src/access.tests).
