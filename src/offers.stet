@@ -22,6 +22,14 @@ export mutation make(
   seen: Seen<Proposal>,
   reply_by: time.Date,
 ) -> Text {
+  // No other offer changes, and this is the only live one of its plot, or to its person.
+  claim if succeeds {
+    db.offers.differs_only_at((old db).offers, result)
+      and db.offers.row(result) is some(made)
+      and db.offers.count_by(it => it.plot, made.plot_id) <= 1
+      and db.offers.count_by(it => it.applicant, made.applicant_id) <= 1
+  }
+
   check_is_up_to_date(db, tx.now)
   plot_id = seen.value.plot_id
   if db.is_on_offer(plot_id) { fail calls.invalid("That plot is already on offer.") }
@@ -35,7 +43,6 @@ export mutation make(
 
   expires_at = deadline(db, tx.now, reply_by)
   record_skips(edit db, edit tx, plot)
-  prove not db.has_offer(next.id) and not db.is_on_offer(plot_id)
   id = tx.new_id()
   db.offers.insert(id, Offer {
     plot_id,
