@@ -1,7 +1,8 @@
 # Notes
 
 ## Open questions
-- **Should resuming answer a roll call?** It doesn't, since it isn't among the five answers. That only matters to someone whose offer outlasts one roll call and ends during the next. The first pauses them, and if they resume without confirming, the second pauses them again.
+- **Should putting someone back replace an entry that they've made since?** It doesn't. An account is on the list only once (rule 9), so the secretary is told to take the newer entry off first.
+- **Should a later stay stop an earlier one from being put back?** Each entry goes by how it ended itself. So someone who was taken off, joined again and then left can have their first place back. So can someone who accepted a plot the second time, but only once they've given it up.
 
 ## Rules that must always hold
 Offers
@@ -35,6 +36,11 @@ Pauses and roll calls
 19. Only I can pause, resume or confirm for myself. The secretary does those for someone who has no account.
 20. Only a secretary starts or cancels a roll call, and only one is open at a time.
 
+Putting back
+
+21. Only a secretary puts someone back, never their own account's entry, and only someone who was taken off.
+22. Putting someone back leaves everyone else in the same order, and disturbs no offer.
+
 ## Other rules
 - A name or a reason that has only spaces and Unicode's control or format characters is refused. That includes an account's name and a plot's gardener. One that's already saved still shows, but has to be corrected at the next edit of its entry, its plot or the settings.
 - A plot suits me if I ticked its size, its sun and its kind of beds.
@@ -48,14 +54,14 @@ Pauses and roll calls
 - A form for forgiving is refused once its decline is no longer my latest unforgiven one.
 - If I was told that declining would keep my place, and a forgiveness has since made it a second decline, it's refused, and I can choose again.
 - A plot that's given back and then given up again starts from the top of the list, even for those who declined it before.
-- I can't leave the list, or be taken off it, while I have an offer. If I come back, I start at the back.
+- I can't leave the list, or be taken off it, while I have an offer. If I join again, I start at the back.
 - My position for a kind counts everyone ahead of me who ticked it and isn't paused, even if they have an offer. My overall position counts everyone. I'm told how many paused people are ahead, whatever they ticked. My "best chance" is among the kinds that the garden has.
 - A secretary may backdate a paper entry, and the history says who did.
 - People who have waited since the same day go in the order that they were entered.
 - I can't join the list while I have a plot that I got through my account.
 - A paper entry can be linked once, to an account that has no entry or plot. A secretary can't link one to their own.
 - If my account is disabled, I keep my place and my turn, but nobody can answer for me. Wherever the desk names me as next for a plot or as yet to reply, it says so, and what can be done.
-- I'm mailed when my offer is made, extended or withdrawn or runs out, and if I'm taken off the list. I'm reminded two days before the reply date, unless I've only just been told it.
+- I'm mailed when my offer is made, extended or withdrawn or runs out, and if I'm taken off the list or put back. I'm reminded two days before the reply date, unless I've only just been told it.
 - If mail is held up, I get just the latest news of my offers, of my pause and of a roll call, and none of those three replaces another. I get nothing about an offer or a roll call that I've already answered, or a pause that I've ended, and I'm not asked about a roll call that has closed or been cancelled. A letter waits up to 91 days for the relay, but one that the relay refuses is only logged.
 - Secretaries are mailed when someone else answers an offer or gives up a plot, and when an offer runs out.
 - The history notes each change to a name, phone or note. It keeps an earlier name, which only secretaries see.
@@ -71,10 +77,19 @@ Pausing
 Roll calls
 - A roll call closes at the end of a day that's 14 to 90 days ahead. It asks everyone who is waiting and not paused when it starts. Starting is refused if that's no longer the number that the secretary was shown.
 - I'm mailed when I'm asked. If I haven't answered, I'm reminded as the seventh day before the closing date begins.
-- Confirming, pausing, leaving, accepting or declining answers it, and nothing else does. Someone who is taken off the list before answering is counted separately.
+- Confirming, pausing, resuming, leaving, accepting or declining answers it, and nothing else does, not even a pause that reaches its day. Someone who is taken off the list before answering is counted separately, unless they're put back.
 - If I haven't answered by the close, I'm paused with no end date, and mailed how to resume. I can't confirm after that. Someone whose account is disabled is paused too, though they get no mail and can't answer.
 - If I have a live offer at the close, I have until it ends to answer, even if it's extended, or a later roll call is cancelled. If it runs out or is withdrawn first, I'm paused at once.
 - At the close, each secretary gets one letter with the number paused. That leaves out those who still have a live offer.
 - A roll call can be cancelled until its closing date ends, which pauses nobody.
 - Being asked and being reminded are only in the applicant's own history, as being skipped is.
 - Between the end of a pause or a roll call and the server's acting on it, which is usually under a second, a new offer is refused.
+
+Putting back
+- If I was taken off, however long ago, a secretary can put me back. They give a reason of up to 200 characters, which is mailed to me, and is in my history and the garden's. I can't be put back if I left at my own word or accepted a plot, or while my account is waiting again or has a plot.
+- I get back my day, ticks, details and declines, which can be forgiven as before, and I'm not paused. Among those of the same day, I'm behind whoever got their place before I got mine, and ahead of the rest.
+- If a roll call that asked me is still open and I haven't answered, I still have to, and the letter says so. One that started or closed while I was off the list doesn't affect me.
+- Between the end of a roll call that I hadn't answered and the server's closing it, putting me back is refused, since the close would pause me.
+- If mail is held up, being put back replaces any letter about being taken off, even from another entry of mine. No news of an offer, a pause or a roll call replaces it, unless I've accepted a plot, left or been taken off again.
+- Only secretaries see who was taken off. That's each entry that's still off the list, latest first.
+- A form for putting me back is refused once I've been put back, even if I've since been taken off again.
