@@ -324,6 +324,7 @@ fn Season.resume(edit self, at: Int) {
   resuming = Server.pauses.resume(person.id)
   if @attempt("resumed", @voice_of(person), resuming, person.absence is not none) {
     @people[at].absence = none
+    @hear_from(at)
   }
 }
 

@@ -32,6 +32,7 @@ export mutation resume(user: User, edit db: State, edit tx: Tx, id: Text) {
   applicants.check_is_waiting(access.applicant_to_speak_for(db, user, id))
   if not db.is_paused(id) { fail calls.invalid("That entry isn't paused.") }
   db.pauses.remove(id)
+  answers.mark_answered(edit db, id)
   history.record(edit db, edit tx, :resumed, id)
 }
 

@@ -200,6 +200,26 @@ test "a later roll call doesn't let someone off answering, but one answer does f
   })
 }
 
+test "someone who is paused during the next roll call answers it by resuming" {
+  play(() => {
+    Cast { admin, ann, bo, cy, plot_ids } = new_garden()
+    call_roll(admin)
+    for member in [bo, cy] { confirm_own(member) }
+    skip_to("2027-03-10")
+    _ = admin.send(offering(plot_ids[0], entry(ann).id, "2027-03-20"))
+    skip_to("2027-03-17")
+    call_roll(admin, "2027-03-31")
+    skip_to("2027-03-21")
+    expect paused_for_silence(admin) == ["ann"] and tally(admin) == "0 of 3, but not [ann, bo, cy]"
+
+    skip_to("2027-03-22")
+    resume_own(ann)
+    expect tally(admin) == "1 of 3, but not [bo, cy]"
+    skip_to("2027-04-01")
+    expect paused_for_silence(signed_in("admin")) == ["bo", "cy"]
+  })
+}
+
 test "a roll call that's cancelled pauses nobody, and the next asks everyone again" {
   play(() => {
     Cast { admin, ann, bo, .. } = new_garden()

@@ -492,7 +492,7 @@ pub fn only_the_active_are_asked(before: State, after: State) -> Bool {
 }
 
 table is_an_answer(what: Happening) -> Bool {
-  :confirmed or :paused(_) or :left           => true
+  :confirmed or :paused(_) or :resumed or :left => true
   :accepted or :declined or :sent_to_the_back => true
   else                                        => false
 }

@@ -436,7 +436,7 @@ pub State is saved_state.Stored {
     proved require fairly_asked
 
     answers_counted = tx.keeps_rule(
-      "confirming, pausing, leaving, accepting or declining answers a roll call",
+      "confirming, pausing, resuming, leaving, accepting or declining answers a roll call",
       rules.answers_are_counted(before, after),
     )
     proved require answers_counted

@@ -791,17 +791,27 @@ fn may_answer_for_ann(user_id: Str, what: records.Happening) -> Bool {
 }
 
 test may_answer_for_ann {
-  "ann", :confirmed => true
-  "ann", :resumed   => false
-  "sec", :confirmed => false
-  "bo", :confirmed  => false
+  "ann", :confirmed   => true
+  "ann", :resumed     => true
+  "ann", :pause_ended => false
+  "sec", :resumed     => false
+  "sec", :confirmed   => false
+  "bo", :confirmed    => false
 }
 
 test "someone who answers is no longer awaited" {
   expect verdict(with_roll_call(small_garden()), "ann", db => {
     say_that_ann(
       edit db,
-      each(:confirmed, :paused(date("1970-01-03")), :left, :accepted, :declined, :sent_to_the_back),
+      each(
+        :confirmed,
+        :paused(date("1970-01-03")),
+        :resumed,
+        :left,
+        :accepted,
+        :declined,
+        :sent_to_the_back,
+      ),
     )
   }).contains("or declining answers")
 }
