@@ -8,13 +8,20 @@ pub fn is_ahead(first: Place, second: Place) -> Bool {
   // The other claims call this, so only this one would notice a slip in it.
   claim result
     == (first.since < second.since
-      or (first.since == second.since and first.ticket < second.ticket))
+      or (first.since == second.since and first.ticket < second.ticket)
+      or (first.since == second.since
+        and first.ticket == second.ticket
+        and first.tiebreak < second.tiebreak))
 
-  (first.since, first.ticket) < (second.since, second.ticket)
+  order_of(first) < order_of(second)
+}
+
+fn order_of(place: Place) -> (time.Date, Int, Str) {
+  (place.since, place.ticket, place.tiebreak[..])
 }
 
 pub fn in_order(line: [Applicant]) -> List<Applicant> {
-  line.sorted_by(applicant => (applicant.standing.place.since, applicant.standing.place.ticket))
+  line.sorted_by(applicant => order_of(applicant.standing.place))
 }
 
 // Counts from 1.
@@ -47,7 +54,7 @@ pub fn next_for(line: [Applicant], kind: Kind, left_out: [Text]) -> Applicant? {
 
   line
     .filter(applicant => kind.suits(applicant.wishes) and not left_out.has(applicant.id))
-    .min_by(applicant => (applicant.standing.place.since, applicant.standing.place.ticket))
+    .min_by(applicant => order_of(applicant.standing.place))
 }
 
 // Being shown as first for a kind of plot means being offered the next one, or sharing a place with
@@ -108,4 +115,17 @@ pub fn after_declining(line: [Applicant], standing: Standing, today: time.Date) 
 
   if standing.has_declined { return Standing { place: back_of(line, today) } }
   Standing { place: standing.place, has_declined: true }
+}
+
+// A place, and an id from the change that gave it. Later ids sort after earlier ones.
+pub data Grant { id: Text, place: Place }
+
+// The place for someone who is put back. Their old ticket won't do, since that or a lower one may
+// have been given out again. `held` has the places that those who are waiting have, or could be
+// forgiven back to.
+pub fn place_among(held: [Grant], own: Grant) -> Place {
+  claim result.since == own.place.since
+
+  ticket = held.filter(other => other.id < own.id).map(other => other.place.ticket).max() else 0
+  Place { since: own.place.since, ticket, tiebreak: own.id }
 }

@@ -61,3 +61,32 @@ test "a first decline keeps the place, and a second starts the wait again" {
   expect once.has_declined and position(line, once.place) == 1
   expect after_declining(line, once, today) == Standing { place: Place { since: today, ticket: 5 } }
 }
+
+type Steps = List<u8> where it.size <= 60
+
+// Each step enters a newcomer, or else takes someone off or puts them back. All share one day.
+test "however people are taken off and put back, they stay in the order that they were entered" (
+  steps: Steps,
+) {
+  var line = List<Applicant>(), off = List<Applicant>()
+  for i, step in steps {
+    pick = Int(step) / 3
+    if step % 3 == 1 and not line.is_empty() {
+      off.push(line.remove(pick % line.size))
+    } else if step % 3 == 2 and not off.is_empty() {
+      var back = off.remove(pick % off.size)
+      held = line.map(it => Grant { id: it.id, place: it.standing.place })
+      back.standing.place = place_among(held, Grant { id: back.id, place: back.standing.place })
+      line.push(back)
+    } else {
+      ticket = back_of(line, date("2027-03-01")).ticket
+      line.push(waiting(i.zero_pad(6), "2027-03-01", ticket))
+    }
+
+    for at, applicant in line.sorted_by(it => it.id[..]) {
+      expect position(line, applicant.standing.place) == at + 1
+    }
+
+    expect in_order(line) == line.sorted_by(it => it.id[..])
+  }
+}

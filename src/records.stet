@@ -45,7 +45,8 @@ pub fn Plot.vacated(self) -> Plot { Plot { details: @details, last_holder: @hold
 // ## Applicants
 
 // The list goes by the day that each wait counts from. Tickets settle the order within a day.
-pub data Place { since: time.Date, ticket: Int }
+// Someone who is put back shares the ticket before theirs, and follows it by `tiebreak`.
+pub data Place { since: time.Date, ticket: Int, tiebreak: Text = "" }
 
 // `has_declined` is true from a first decline until the second, which wipes the slate.
 pub data Standing { place: Place, has_declined: Bool = false }

@@ -51,13 +51,16 @@ pub PlotIndexes is store.Indexes<Text, Plot> {
 pub data ApplicantIndexes {
   account: store.Index<Text>,
   waiting_account: store.Index<Text>,
-  waiting_place: store.Index<(time.Date, Int)>,
+  waiting_place: store.Index<(time.Date, Int, Text)>,
 }
 
 pub ApplicantIndexes is store.Indexes<Text, Applicant> {
   fn add_keys(edit self, _id: Text, applicant: Applicant) {
     place = applicant.standing.place
-    if applicant.status is :waiting { @waiting_place.add((place.since, place.ticket)) }
+    if applicant.status is :waiting {
+      @waiting_place.add((place.since, place.ticket, place.tiebreak))
+    }
+
     account_id = applicant.account_id else return
     @account.add(account_id)
     if applicant.status is :waiting { @waiting_account.add(account_id) }
@@ -151,7 +154,9 @@ pub fn State.is_place_shared(self, applicant_id: Str, place: Place) -> Bool {
     id != applicant_id and other.status is :waiting and other.standing.place == place
   }
 
-  ids = @applicants.all_with_key(it => it.waiting_place, (place.since, place.ticket)).keys()
+  ids = @applicants
+    .all_with_key(it => it.waiting_place, (place.since, place.ticket, place.tiebreak))
+    .keys()
   ids.any(id => id != applicant_id)
 }
 
