@@ -122,6 +122,7 @@ fn set_up_users(name: Str) -> Customer {
       "/_calls/minutes/*",
       "/_calls/offers/*",
       "/_calls/plots/*",
+      "/_calls/removals/*",
       "/_calls/roll_calls/*",
       "/_calls/roster/*",
       "/_calls/garden/* except /_calls/garden/name /_calls/garden/today",

@@ -17,6 +17,7 @@ import ./pauses
 import ./people
 import ./plots
 import ./post
+import ./removals
 import ./replies
 import ./reset
 import ./roll_calls
@@ -46,6 +47,7 @@ pub fn add(edit router: backend.Router) {
   pauses.add_routes(edit router)
   people.add_routes(edit router)
   plots.add_routes(edit router)
+  removals.add_routes(edit router)
   replies.add_routes(edit router)
   reset.add_routes(edit router)
   roll_calls.add_routes(edit router)

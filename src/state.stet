@@ -90,6 +90,8 @@ pub OfferIndexes is store.Indexes<Text, Offer> {
 pub data EventIndexes {
   applicant: store.Index<Text>,
   missed_by: store.Index<Text>,
+  left: store.Index<Text>,
+  removed: store.Index<Text>,
   author_and_day: store.Index<(Text, time.Date)>,
 }
 
@@ -99,6 +101,8 @@ pub EventIndexes is store.Indexes<Text, Event> {
     applicant_id = event.applicant_id else return
     @applicant.add(applicant_id)
     if event.what is :expired { @missed_by.add(applicant_id) }
+    if event.what is :left { @left.add(applicant_id) }
+    if event.what is :removed(_) { @removed.add(applicant_id) }
   }
 }
 
@@ -147,6 +151,14 @@ pub fn State.is_paused(self, applicant_id: Str) -> Bool {
 
 pub fn State.is_waiting(self, account_id: Str) -> Bool {
   @applicants.count_by(it => it.waiting_account, account_id) > 0
+}
+
+// Leaving and being taken off give the same status, so this goes by the history. Leaving is final,
+// even for someone who had been taken off and put back.
+pub fn State.is_taken_off(self, applicant_id: Str) -> Bool {
+  @applicants.get(applicant_id)?.status == :left
+    and @events.count_by(it => it.removed, applicant_id) > 0
+    and @events.count_by(it => it.left, applicant_id) == 0
 }
 
 pub fn State.is_place_shared(self, applicant_id: Str, place: Place) -> Bool {

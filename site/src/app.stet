@@ -17,6 +17,7 @@ import ./reset_screens
 import ./roll_call_screen
 import ./settings_screen
 import ./shell { Shell }
+import ./taken_off_screen
 import ./welcome { Welcome }
 
 // The page's settings, which an ordinary app leaves as they are.

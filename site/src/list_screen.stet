@@ -45,9 +45,12 @@ view ListScreen() at "/list" in Shell {
       <h1>"Waiting list"</h1>
       <p>"{@everyone.size.with_noun("person", "people")} waiting"</p>
     </hgroup>
-    <button class="primary" on.click={@is_adding = true}>
-      <Icon name={icons.plus}/>"Add someone"
-    </button>
+    <div class="row">
+      <a class="button" href="/list/taken-off">"Who was taken off"</a>
+      <button class="primary" on.click={@is_adding = true}>
+        <Icon name={icons.plus}/>"Add someone"
+      </button>
+    </div>
   </header>
   <DataTable
     table={@table}

@@ -1,0 +1,34 @@
+// The secretary's table of those who were taken off the list.
+import locale
+import extra/data_table { DataTable, column }
+import ../../src/removals
+import ./shell { Shell }
+
+view TakenOffScreen() at "/list/taken-off" in Shell {
+  live everyone = await Server.removals.list()
+  live columns = [
+    column("name", "Name", cell_class: "card-top"),
+    column("day", "Taken off", sortable: false),
+    column("reason", "Reason", sortable: false, cell_class: "wrap"),
+    column("since", "Had waited since"),
+  ]
+  live table = data_table.table(@everyone, removal => removal.id, @columns)
+
+  <title>"Taken off the list"</title>
+  <hgroup>
+    <h1>"Taken off the list"</h1>
+    <p>"The latest are first. Open someone's page to put them back."</p>
+  </hgroup>
+  <DataTable table={@table} label="Taken off the list" empty="There's nobody to put back.">
+    view cell(removal, field) {
+      match field {
+        "name" => <a class="row-link" href="/list/{removal.applicant_id}">
+          <strong>{removal.name}</strong>
+        </a>
+        "day" => "{locale.date(removal.day)}"
+        "since" => "{locale.date(removal.since)}"
+        else => "{@table.cell_text(removal, field)}"
+      }
+    }
+  </DataTable>
+}
