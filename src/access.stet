@@ -24,7 +24,8 @@ pub fn speaks_for(account_id: Str, rank: Int, applicant: Applicant) -> Bool {
   if applicant.account_id is some(owner) { owner == account_id } else { is_secretary(rank) }
 }
 
-pub fn may_forgive(account_id: Str, rank: Int, applicant: Applicant) -> Bool {
+// Whether this account may forgive the applicant's declines, or put them back on the list.
+pub fn may_undo(account_id: Str, rank: Int, applicant: Applicant) -> Bool {
   claim if result { rank > Role.member.rank() }
   claim if result and applicant.account_id is some(owner) { owner != account_id }
 

@@ -40,7 +40,7 @@ export mutation forgive(
 ) {
   legible.check_reason(reason)
   saved = roster.waiting_applicant(db, id)
-  if not access.may_forgive(tx.user_id, tx.role, saved) {
+  if not access.may_undo(tx.user_id, tx.role, saved) {
     fail calls.forbidden("Ask another secretary to forgive your own decline.")
   }
 

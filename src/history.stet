@@ -42,6 +42,7 @@ pub fn describe(event: Event) -> Text {
     :changed_phone_or_note => "Changed the phone number or the note."
     :left => "Left the list."
     :removed(reason) => "Taken off the list by the secretary: {reason}"
+    :put_back(reason) => "Put back on the list by the secretary: {reason}"
     :offered(reply_by) => "Offered {plot}, to answer by {long_date(reply_by)}."
     :skipped(:unsuitable) => "Skipped for {plot}, which didn't suit. Place kept."
     :skipped(:has_another_offer) => "Skipped for {plot} while considering another. Place kept."

@@ -56,8 +56,8 @@ pub data Decline { offer_id: Text, standing_before: Standing }
 
 pub type ApplicantStatus = waiting | placed | left
 
-// One stay on the list. Someone who leaves and comes back is a new applicant. Those from a paper
-// list may have no account.
+// One stay on the list. Someone who joins again is a new applicant, but someone who is put back
+// isn't. Those from a paper list may have no account.
 pub data Applicant {
   id: Text,
   account_id: Text?,
@@ -147,6 +147,7 @@ pub type Happening =
   | paused_for_not_answering
   | roll_call_closed(paused_count: Int)
   | reminded_to_answer(closes_on: time.Date)
+  | put_back(Reason)
 
 // `by_id` is the account that did it, or "" if the server did.
 pub data Event { at: Moment, by_id: Text, what: Happening, applicant_id: Text?, plot_name: Text }

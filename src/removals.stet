@@ -1,9 +1,15 @@
-// Those who were taken off the list.
+// Those who were taken off the list, and putting them back.
+import calls
 import fields
 import time
-import server/backend { Staff }
+import server/backend { Staff, Tx }
+import ./access
+import ./answers
 import ./garden
-import ./records { Applicant }
+import ./history
+import ./legible
+import ./queue { Grant }
+import ./records { Applicant, Decline, Reason, Standing }
 import ./roster
 import ./state { State }
 
@@ -38,4 +44,80 @@ fn removal_of(db: State, staff: Staff, applicant: Applicant) -> Removal? {
 export query list(staff: Staff, db: State) -> List<Removal> {
   removals = db.applicants.all().values().filter_map(it => removal_of(db, staff, it))
   removals.sorted_by(removal => removal.id[..]).reversed()
+}
+
+// `removal_id` says which taking off the secretary was shown.
+export mutation put_back(
+  staff: Staff,
+  edit db: State,
+  edit tx: Tx,
+  id: Text,
+  removal_id: Text,
+  reason: Reason,
+) {
+  legible.check_reason(reason)
+  saved = db.applicants.get(id) else fail calls.not_found("There's no such applicant.")
+  if saved.status is :waiting { fail calls.invalid("They're already on the list.") }
+  removal = removal_of(db, staff, saved)
+    else fail calls.invalid("They left or accepted a plot, so they can't be put back.")
+  if not access.may_undo(tx.user_id, tx.role, saved) {
+    fail calls.forbidden("Ask another secretary to put back your own entry.")
+  }
+
+  if removal.id != removal_id {
+    fail calls.invalid("They've since been taken off again. Cancel, and look again.")
+  }
+
+  if saved.account_id is some(account_id) { check_is_free(db, account_id) }
+
+  // The job that closes a roll call can run late, and would then pause them.
+  if db.unanswered.has(id) and not answers.is_awaited(db, id, tx.now) {
+    fail calls.invalid("The list is being brought up to date. Try again in a moment.")
+  }
+
+  applicant = restored(db, saved)
+  if db.is_place_shared(id, applicant.standing.place) { panic("nobody else has their tiebreak") }
+  db.applicants.put(id, applicant)
+  history.record(edit db, edit tx, :put_back(reason), id)
+}
+
+fn check_is_free(db: State, account_id: Str) {
+  if db.has_plot(account_id) { fail calls.invalid("They have a plot now.") }
+  if db.is_waiting(account_id) {
+    fail calls.invalid("They're on the list again, with another entry. Take that one off first.")
+  }
+}
+
+// Their earlier places need new tickets too, since forgiving gives those back.
+fn restored(db: State, applicant: Applicant) -> Applicant {
+  held = db.line().flat_map(other => grants_of(db, other))
+  own = grants_of(db, applicant)
+  declines = List.filled_by(applicant.declines.size, i => {
+    decline = applicant.declines[i]
+    Decline { ..decline, standing_before: reticketed(decline.standing_before, own[i].id, held) }
+  })
+
+  standing = reticketed(applicant.standing, own[declines.size].id, held)
+  Applicant { ..applicant, status: :waiting, standing, declines }
+}
+
+fn reticketed(standing: Standing, id: Str, held: [Grant]) -> Standing {
+  Standing { ..standing, place: queue.place_among(held, Grant { id, place: standing.place }) }
+}
+
+// The place that came before each of their `declines`, and then the one that they have.
+fn grants_of(db: State, applicant: Applicant) -> List<Grant> {
+  var ids: List<Text> = [applicant.id]
+  for row in db.events.all_with_key(it => it.applicant, applicant.id) {
+    match row.value().what {
+      :declined => ids.push(ids[ids.size - 1])
+      :sent_to_the_back => ids.push(row.key())
+      :forgiven(_) => { _ = ids.pop() }
+      else => {}
+    }
+  }
+
+  // The history also has the declines that older releases didn't keep.
+  places = applicant.declines.map(it => copy it.standing_before.place) + [applicant.standing.place]
+  List.filled_by(places.size, i => Grant { id: ids[ids.size - places.size + i], place: places[i] })
 }

@@ -6,7 +6,7 @@ import ./access
 import ./garden
 import ./legible { is_legible }
 import ./queue
-import ./records { Applicant, Decline, Event, Happening, Offer, Pause, Plot }
+import ./records { Applicant, Decline, Event, Happening, Offer, Pause, Plot, Standing }
 import ./state { State }
 
 // ## Applicants
@@ -30,11 +30,10 @@ pub fn accounts_wait_once(before: State, after: State) -> Bool {
 }
 
 pub fn gardeners_dont_join(before: State, after: State) -> Bool {
-  after.applicants.all_new_values(
-    before.applicants,
-    applicant => applicant.account_id,
-    account_id => not (account_id is some(id) and after.has_plot(id)),
-  )
+  after.applicants.all_changes(before.applicants, (_, was, now) => {
+    if now?.account_id == was?.account_id and not is_put_back(was, now) { return true }
+    not (now?.account_id is some(id) and after.has_plot(id))
+  })
 }
 
 pub fn places_are_distinct(before: State, after: State) -> Bool {
@@ -64,7 +63,6 @@ pub fn entries_are_their_owners(before: State, after: State, tx: Tx) -> Bool {
     is_linked = was.account_id is none and now.account_id != tx.user_id
     (is_theirs or (access.is_secretary(tx.role) and now.wishes == was.wishes))
       and (now.account_id == was.account_id or is_linked)
-      and (was.status is :waiting or now.status is not :waiting)
   })
 }
 
@@ -75,6 +73,7 @@ pub fn only_declining_costs(before: State, after: State) -> Bool {
     if now.standing == was.standing and now.declines == was.declines { return true }
     fate_of_offer_to(before, after, id)?.status == :declined
       or forgiven_decline(before, after, id) is not none
+      or is_put_back(old_row, new_row)  // A rule below leaves that only their tickets to change.
   })
 }
 
@@ -83,7 +82,7 @@ pub fn only_accepting_places(before: State, after: State) -> Bool {
     now = new_row else return true
     was = old_row else return now.status is :waiting
     if now.status == was.status { return true }
-    if now.status is not :placed { return was.status is :waiting }
+    if now.status is not :placed { return was.status is not :placed }
     fate_of_offer_to(before, after, id)?.status == :accepted
   })
 }
@@ -356,7 +355,7 @@ pub fn forgiving_undoes_the_latest(before: State, after: State, tx: Tx) -> Bool 
     (some(was), some(now)) = (old_row, new_row) else return true
     decline = forgiven_decline(before, after, id) else return true
     earlier = was.declines[..was.declines.size - 1]
-    access.may_forgive(tx.user_id, tx.role, was)
+    access.may_undo(tx.user_id, tx.role, was)
       and was.status is :waiting
       and now == Applicant { ..was, standing: decline.standing_before, declines: earlier }
   })
@@ -379,6 +378,51 @@ pub fn forgiving_is_noted(before: State, after: State) -> Bool {
     adds_line(before, after, event => {
       event.what is :forgiven(_) and event.applicant_id == id and event.plot_name == offer.plot.name
     })
+  })
+}
+
+// ## Putting back
+
+fn is_put_back(old_row: Applicant?, new_row: Applicant?) -> Bool {
+  old_row is some(was) and was.status is not :waiting and new_row?.status == :waiting
+}
+
+pub fn only_the_taken_off_are_put_back(before: State, after: State, tx: Tx) -> Bool {
+  after.applicants.all_changes(before.applicants, (id, old_row, new_row) => {
+    if not is_put_back(old_row, new_row) { return true }
+    was = old_row else return false
+    access.may_undo(tx.user_id, tx.role, was)
+      and before.is_taken_off(id)
+      and adds_line(before, after, event => event.what is :put_back(_) and event.applicant_id == id)
+  })
+}
+
+pub fn putting_back_restores_the_entry(before: State, after: State) -> Bool {
+  after.applicants.all_changes(before.applicants, (_, old_row, new_row) => {
+    if not is_put_back(old_row, new_row) { return true }
+    (some(was), some(now)) = (old_row, new_row) else return false
+    now == Applicant { ..was, status: :waiting, standing: now.standing, declines: now.declines }
+      and is_same_but_for_ticket(was.standing, now.standing)
+      and now.declines.map(it => without_ticket(it)) == was.declines.map(it => without_ticket(it))
+  })
+}
+
+fn is_same_but_for_ticket(was: Standing, now: Standing) -> Bool {
+  now.place.since == was.place.since and now.has_declined == was.has_declined
+}
+
+fn without_ticket(decline: Decline) -> (Text, time.Date, Bool) {
+  (decline.offer_id, decline.standing_before.place.since, decline.standing_before.has_declined)
+}
+
+pub fn putting_back_harms_nobody(before: State, after: State, tx: Tx) -> Bool {
+  after.applicants.all_changes(before.applicants, (id, was, now) => {
+    if not is_put_back(was, now) { return true }
+    after.applicants.all_changes(before.applicants, (changed_id, _, _) => changed_id == id)
+      and after.offers.all_changes(before.offers, (_, _, _) => false)
+      and after.plots.all_changes(before.plots, (_, _, _) => false)
+      and after.pauses.all_changes(before.pauses, (_, _, _) => false)
+      and not has_missed_the_close(before, tx, id)
   })
 }
 
@@ -576,7 +620,7 @@ pub fn new_reasons_are_legible(before: State, after: State) -> Bool {
     before.events,
     event => event.what,
     what => match what {
-      :removed(reason) | :forgiven(reason) => is_legible(reason)
+      :removed(reason) | :forgiven(reason) | :put_back(reason) => is_legible(reason)
       else => true
     },
   )

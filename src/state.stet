@@ -326,6 +326,24 @@ pub State is saved_state.Stored {
     )
     proved require forgiving_noted
 
+    rightly_put_back = tx.keeps_rule(
+      "a secretary puts back someone else who was taken off, and the history says so",
+      rules.only_the_taken_off_are_put_back(before, after, tx),
+    )
+    proved require rightly_put_back
+
+    restored = tx.keeps_rule(
+      "whoever is put back has the day, the ticks and the declines that they had",
+      rules.putting_back_restores_the_entry(before, after),
+    )
+    proved require restored
+
+    quietly_put_back = tx.keeps_rule(
+      "putting back changes no other entry, no offer and no plot, and gets nobody paused",
+      rules.putting_back_harms_nobody(before, after, tx),
+    )
+    proved require quietly_put_back
+
     plot_given = tx.keeps_rule(
       "whoever accepts gets the plot and leaves the list",
       rules.accepting_gives_the_plot(before, after),

@@ -403,7 +403,7 @@ test "someone who has left can't step back into their old place" {
   edit_applicant(edit before, "ann", row => { row.status = :left })
   expect verdict(before, "ann", db => edit_applicant(edit db, "ann", row => {
     row.status = :waiting
-  })).contains("an entry")
+  })).contains("a secretary puts back")
 }
 
 fn set_status(edit db: State, id: Str, status: records.ApplicantStatus) {
@@ -639,6 +639,92 @@ test "a forgiven decline, and no other, comes off its plot and goes in the histo
   expect verdict_on_forgiving(db => set_notes(edit db, ["bo", "ann"], ["cy"])).contains("comes off")
   expect verdict_on_forgiving(db => set_notes(edit db, [], ["cy"])) == false_note
   expect verdict_on_forgiving(db => db.events.put("new", any_event)).contains("in the history")
+}
+
+// ## Putting back
+
+// Ann was taken off after her second decline, and Bo is considering plot 2.
+fn with_removal() -> State {
+  var garden = with_decline()
+  set_status(edit garden, "ann", :left)
+  garden.events.insert("1", Event { ..any_event, what: :removed("Moved away") })
+  garden
+}
+
+fn verdict_on_putting_back(before: State, user_id: Str = "sec", also: fn(edit State)) -> Text {
+  verdict(before, user_id, db => {
+    set_status(edit db, "ann", :waiting)
+    say_that_ann(edit db, :put_back("Wrong person"))
+    also(edit db)
+  })
+}
+
+test "only a secretary puts someone back, with a reason, and never their own entry" {
+  var before = with_removal()
+  expect verdict_on_putting_back(before, "sec", _ => {}) == "ok"
+  expect verdict_on_putting_back(before, "sec", db => say_that_ann(edit db, :put_back("\u{200F}")))
+    .contains("to read")
+  expect verdict_on_putting_back(before, "sec", db => say_that_ann(edit db, :linked))
+    .contains("the history says so")
+  expect verdict_on_putting_back(before, each("ann", "bo", ""), _ => {})
+    .contains("a secretary puts back")
+
+  edit_applicant(edit before, "ann", row => { row.account_id = "sec" })
+  expect verdict_on_putting_back(before, "sec", _ => {}).contains("someone else")
+}
+
+test "nobody is put back after leaving or accepting, even if they were once taken off" {
+  var before = with_removal()
+  match each("never taken off", "left", "accepted") {
+    "never taken off" => before.events.remove("1")
+    "left" => before.events.insert("2", Event { ..any_event, what: :left })
+    else => set_status(edit before, "ann", :placed)
+  }
+
+  expect verdict_on_putting_back(before, "sec", _ => {}).contains("who was taken off")
+}
+
+test "whoever is put back has the day, the ticks and the declines that they had" {
+  expect verdict_on_putting_back(
+    with_removal(),
+    "sec",
+    db => edit_applicant(edit db, "ann", row => {
+      match each("day", "count", "ticks", "earlier day", "earlier count", "offer") {
+        "day" => row.standing.place.since = date("2019-01-01")
+        "count" => row.standing.has_declined = true
+        "ticks" => row.wishes = only_sun
+        "earlier day" => row.declines[1].standing_before.place.since = date("2019-01-01")
+        "earlier count" => row.declines[1].standing_before.has_declined = false
+        else => row.declines[0].offer_id = "b"
+      }
+    }),
+  ).contains("whoever is put back")
+}
+
+test "putting back changes no other entry, no offer and no plot, and gets nobody paused" {
+  expect verdict_on_putting_back(with_removal(), "sec", db => {
+    match each("entry", "offer", "plot", "pause") {
+      "entry" => set_status(edit db, "cy", :left)
+      "offer" => db.offers.put("b", Offer { ..offer("2", "bo"), status: :withdrawn })
+      "plot" => set_notes(edit db, ["bo", "ann"], [])
+      else => db.pauses.put("ann", :for_not_answering)
+    }
+  }).contains("putting back changes no")
+
+  var overdue = with_removal()
+  ask_everyone(edit overdue, RollCall { ..roll_call, closes_at: Moment.epoch() })
+  expect verdict_on_putting_back(overdue, "sec", _ => {}).contains("gets nobody paused")
+}
+
+test "nobody is put back while their account is waiting again, or has a plot" {
+  var rejoined = with_removal(), gardening = with_removal()
+  enter(edit rejoined, Applicant { ..waiting("ann", "2027-02-01", 4), id: "again" })
+  edit_plot(edit gardening, "1", plot => {
+    plot.holder = records.Holder { name: "Ann", account_id: "ann" }
+  })
+
+  expect verdict_on_putting_back(rejoined, "sec", _ => {}).contains("only once")
+  expect verdict_on_putting_back(gardening, "sec", _ => {}).contains("who has a plot")
 }
 
 // ## Pauses
