@@ -69,11 +69,7 @@ export mutation put_back(
   }
 
   if saved.account_id is some(account_id) { check_is_free(db, account_id) }
-
-  // The job that closes a roll call can run late, and would then pause them.
-  if db.unanswered.has(id) and not answers.is_awaited(db, id, tx.now) {
-    fail calls.invalid("The list is being brought up to date. Try again in a moment.")
-  }
+  check_has_time(db, id, tx.now)
 
   applicant = restored(db, saved)
   if db.is_place_shared(id, applicant.standing.place) { panic("nobody else has their tiebreak") }
@@ -85,6 +81,13 @@ fn check_is_free(db: State, account_id: Str) {
   if db.has_plot(account_id) { fail calls.invalid("They have a plot now.") }
   if db.is_waiting(account_id) {
     fail calls.invalid("They're on the list again, with another entry. Take that one off first.")
+  }
+}
+
+// The job that closes a roll call can run late, and would then pause them.
+fn check_has_time(db: State, applicant_id: Str, now: Moment) {
+  if db.unanswered.has(applicant_id) and not answers.is_awaited(db, applicant_id, now) {
+    fail calls.invalid("The list is being brought up to date. Try again in a moment.")
   }
 }
 

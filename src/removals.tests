@@ -1,14 +1,19 @@
+import tasks
 import test_tabs { css }
 import server/scenarios { TestClient }
 import ../share/kinds { anything }
+import ./answers { confirm_own }
 import ./applicants { Application, applied, entry }
 import ./forgiveness { forgive_latest, next_for_each_plot }
 import ./people { invited }
-import ./queue { date }
+import ./queue { date, waiting }
+import ./account { signed_in }
+import ./records { Event, Happening, RollCall }
 import ./main { play }
-import ./offers { offering }
+import ./offers { offer_new_plot, offering }
 import ./pauses { Cast, new_garden, own_history, skip_to }
 import ./replies
+import ./roll_calls { call_roll, tally }
 import ./roster { add_from_paper, names_in_order }
 
 with scenarios
@@ -116,6 +121,150 @@ test "a secretary's own entry is put back by another" {
     put_back_now(admin, id)
     expect entry(sam).position == 4
   })
+}
+
+test "when two secretaries put someone back at once, it's done once" {
+  play(() => {
+    Cast { admin, bo, .. } = new_garden()
+    call = putting_back(admin, take_off(admin, bo))
+    secretaries = [admin, invited("sam", :secretary).0]
+    simulate(only: [], () => {
+      replies = tasks.map_index(2, i => secretaries[i].post_call(call))
+      expect replies.count(reply => reply.contains("already on the list")) == 1
+    })
+
+    expect own_history(bo).count(it => it.starts_with("Put back")) == 1
+  })
+}
+
+// ## Those who have joined again
+
+test "someone who has joined again is put back once their newer entry is off the list" {
+  play(() => {
+    Cast { admin, bo, .. } = new_garden()
+    first_id = take_off(admin, bo)
+    bo.send(Server.applicants.join(Application { name: "bo", wishes: anything }))
+    expect put_back_now(admin, first_id) fails e and e.message.contains("Take that one off first")
+    _ = take_off(admin, bo)
+    put_back_now(admin, first_id)
+    expect names_in_order(admin) == ["ann", "bo", "cy"] and entry(bo).id == first_id
+  })
+}
+
+test "someone who joins again just as they're put back is on the list once" {
+  play(() => {
+    Cast { admin, bo, .. } = new_garden()
+    joining = Server.applicants.join(Application { name: "bo", wishes: anything })
+    (clients, both) = ([copy admin, copy bo], [putting_back(admin, take_off(admin, bo)), joining])
+    simulate(only: [], () => {
+      replies = tasks.map_index(2, i => clients[i].post_call(both[i]))
+      expect replies.count(reply => reply.contains("on the list")) == 1
+    })
+
+    expect names_in_order(admin).sorted() == ["ann", "bo", "cy"]
+  })
+}
+
+test "nobody is put back while they have a plot" {
+  play(() => {
+    (admin, ann) = (signed_in("admin"), applied("ann"))
+    first_id = take_off(admin, ann)
+    ann.send(Server.applicants.join(Application { name: "ann", wishes: anything }))
+    ann.send(Server.replies.accept(offer_new_plot(admin, "Plot 1", ann)))
+    expect put_back_now(admin, first_id) fails e and e.message == "They have a plot now."
+  })
+}
+
+// ## Places within a day
+
+test "those who are put back go ahead of anyone who joined later on the same day" {
+  play(() => {
+    Cast { admin, ann, bo, cy, .. } = new_garden()
+    ids = [ann, bo, cy].map(member => take_off(admin, member))
+    _ = applied("dee")  // She gets Ann's old ticket, which is lower than Bo's and Cy's.
+    for i in each([0, 1, 2], [2, 1, 0], [1, 2, 0]) { put_back_now(admin, ids[i]) }
+    _ = applied("eve")
+    expect names_in_order(admin) == ["ann", "bo", "cy", "dee", "eve"]
+  })
+}
+
+test "the place before a second decline is still there after being put back" {
+  play(() => {
+    Cast { admin, ann, bo, plot_ids, .. } = new_garden()
+    for member in [ann, bo] {
+      for plot_id in plot_ids[..2] {
+        member.send(Server.replies.decline(admin.send(offering(plot_id, entry(member).id))))
+      }
+    }
+
+    bo_id = take_off(admin, bo)
+    _ = applied("dee")
+    put_back_now(admin, bo_id)
+    expect names_in_order(admin) == ["cy", "ann", "bo", "dee"]
+    forgive_latest(admin, bo_id)
+    expect names_in_order(admin) == ["bo", "cy", "ann", "dee"]
+    forgive_latest(admin, entry(ann).id)
+    expect names_in_order(admin) == ["ann", "bo", "cy", "dee"]
+  })
+}
+
+test "declines that an older release didn't keep still say when a place was given" {
+  var db = State {}
+  for (id, what) in [("2", Happening.declined), ("3", :sent_to_the_back), ("4", :declined)] {
+    db.events.insert(id, Event {
+      at: Moment.epoch(),
+      by_id: "",
+      what,
+      applicant_id: "1",
+      plot_name: "",
+    })
+  }
+
+  expect grants_of(db, waiting("1", "2027-03-01", 2)).map(it => copy it.id) == ["3"]
+}
+
+// ## Roll calls
+
+test "a roll call that's still open has to be answered, and one that has closed doesn't" {
+  play(() => {
+    Cast { admin, ann, bo, cy, .. } = new_garden()
+    call_roll(admin)
+    skip_to("2027-03-02")
+    confirm_own(cy)
+    (ann_id, bo_id) = (take_off(admin, ann), take_off(admin, bo))
+    skip_to("2027-03-05")
+    put_back_now(admin, ann_id)
+    expect tally(admin) == "1 of 3, but not [ann]"
+    skip_to("2027-03-16")
+    expect entry(ann).pause == :for_not_answering
+
+    skip_to("2027-03-17")
+    put_back_now(admin, bo_id)
+    expect entry(bo).pause is none and entry(bo).question is none
+    expect names_in_order(admin) == ["ann", "bo", "cy"]
+    expect next_for_each_plot(admin)[0] == "Plot 1: bo"
+  })
+}
+
+test "a roll call doesn't ask again for an answer, or ask someone who was off the list at its start" {
+  play(() => {
+    Cast { admin, ann, bo, .. } = new_garden()
+    ann_id = take_off(admin, ann)
+    call_roll(admin)
+    confirm_own(bo)
+    for id in [ann_id, take_off(admin, bo)] { put_back_now(admin, id) }
+    expect tally(admin) == "1 of 2, but not [cy]"
+  })
+}
+
+test "nobody is put back into a roll call that's overdue to close" {
+  closes_at = date("2027-03-16").start_of_day()
+  var db = State {}
+  db.roll_calls.put("r", RollCall { closes_on: date("2027-03-15"), closes_at, asked_count: 1 })
+  db.unanswered.put("ann", "r")
+  check_has_time(db, "ann", closes_at - 1ms)
+  check_has_time(db, "bo", closes_at)
+  expect check_has_time(db, "ann", closes_at) fails e and e.message.contains("Try again")
 }
 
 // ## Through the page
