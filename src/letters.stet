@@ -32,6 +32,10 @@ pub fn to_applicant(event: Event) -> Letter? {
       subject: "You've been taken off the waiting list",
       body: "The secretary gave this reason: {reason}",
     }
+    :put_back(reason) => Letter {
+      subject: "You've been put back on the waiting list",
+      body: "You have the place that you had before. The secretary gave this reason: {reason}",
+    }
     :pause_ended => Letter {
       subject: "Your pause has ended",
       body: "You've kept your place, and can be offered a plot again. If you need longer, sign in and pause again.",
@@ -50,6 +54,10 @@ pub fn to_applicant(event: Event) -> Letter? {
     }
     else => none
   }
+}
+
+pub fn with_roll_call(letter: Letter, closes_on: time.Date) -> Letter {
+  Letter { ..letter, body: "{letter.body}\n\nA roll call is open. {how_to_answer(closes_on)}" }
 }
 
 fn how_to_answer(closes_on: time.Date) -> Text {

@@ -8,7 +8,7 @@ import server/jobs
 import server/mail
 import ./access
 import ./answers
-import ./letters
+import ./letters { Letter }
 import ./mail_settings { Mailer }
 import ./records { Event, Happening }
 import ./state { State, database }
@@ -63,15 +63,28 @@ fn is_overtaken(db: State, event_id: Str, event: Event) -> Bool {
   applicant_id = event.applicant_id else panic("a letter to an applicant is about them")
   topic = topic_of(event.what)
   if topic is :roll_call and not answers.is_awaited(db, applicant_id, Clock.now()) { return true }
-  later_events = db.events.all_with_key(it => it.applicant, applicant_id).after(event_id).values()
-  later_events.any(later => overtakes(topic, later.what))
+  if topic is :stay and is_put_back_since(db, event_id, event) { return true }
+  lines_after(db, event_id, applicant_id).any(later => overtakes(topic, later.what))
 }
 
-type Topic = offer | pause | roll_call
+fn lines_after(db: State, event_id: Str, applicant_id: Str) -> List<Event> {
+  db.events.all_with_key(it => it.applicant, applicant_id).after(event_id).values()
+}
+
+// This looks at each of the account's entries, since a newer one is taken off to put back an older.
+fn is_put_back_since(db: State, event_id: Str, event: Event) -> Bool {
+  account_id = account_of(db, event) else return false
+  db.applicants.all_with_key(it => it.account, account_id).keys().any(id => {
+    lines_after(db, event_id, id).any(later => later.what is :put_back(_))
+  })
+}
+
+type Topic = offer | pause | roll_call | stay
 
 table topic_of(what: Happening) -> Topic {
   :pause_ended or :paused_for_not_answering => :pause
   :asked(_) or :reminded_to_answer(_)       => :roll_call
+  :removed(_) or :put_back(_)               => :stay
   else                                      => :offer
 }
 
@@ -85,6 +98,19 @@ table overtakes(topic: Topic, later: Happening) -> Bool {
   _          | _                                   => false
 }
 
+// Someone who is put back may have missed a roll call's letters, or think that it no longer
+// applies.
+fn letter_to_applicant(db: State, event: Event) -> Letter? {
+  letter = try letters.to_applicant(event)
+  (:put_back(_), some(id)) = (event.what, event.applicant_id) else return letter
+  if answers.question_for(db, id) is some(:open(closes_on))
+      and answers.is_awaited(db, id, Clock.now()) {
+    return letters.with_roll_call(letter, closes_on)
+  }
+
+  letter
+}
+
 fn deliver(mailer: Mailer, site_url: Href, job: jobs.Job<Delivery>) {
   member = database.members().get(job.value.account_id) else return
   if member.disabled or member.invited { return }
@@ -96,7 +122,7 @@ fn deliver(mailer: Mailer, site_url: Href, job: jobs.Job<Delivery>) {
     letters.to_secretaries(event)
   } else {
     if is_overtaken(database.state(), job.value.event_id, event) { return }
-    letters.to_applicant(event)
+    letter_to_applicant(database.state(), event)
   }
 
   letter = written else return

@@ -1,9 +1,10 @@
 import server/scenarios {
   Checkpoint, TestClient, checkpoint, kill, last_as_reply, set_peer, start, wait,
 }
+import ../share/kinds { anything }
 import ./account { signed_in }
 import ./answers { confirm_own }
-import ./applicants { applied, entry }
+import ./applicants { Application, applied, entry }
 import ./expiry { skip_days }
 import ./garden { move_garden }
 import ./main { play }
@@ -11,6 +12,7 @@ import ./offers { offer_new_plot, offering }
 import ./pauses { Cast, late, new_garden, pause_own, resume_own, skip_to }
 import ./people { invited }
 import ./plots { add_plot, sunny }
+import ./removals { put_back_now, take_off }
 import ./replies
 import ./roll_calls { call_roll, cancel_roll_call }
 import ./roster
@@ -257,5 +259,91 @@ test "nothing in a whole roll call replaces a held letter about a live offer" {
     set_peer("smtp", :ok)
     wait(15m)
     expect subjects("ann", since) == ["You've been offered a plot"]
+  })
+}
+
+// ## Putting back
+
+const removal_notice: Text = "You've been taken off the waiting list"
+const return_notice: Text = "You've been put back on the waiting list"
+
+test "someone who is put back gets one letter, with the reason" {
+  play(() => {
+    Cast { admin, bo, .. } = new_garden()
+    since = checkpoint()
+    bo_id = take_off(admin, bo)
+    skip_to("2027-03-10")
+    put_back_now(admin, bo_id)
+    wait(15m)
+    expect subjects("bo", since) == [removal_notice, return_notice]
+    expect last_letter_has("bo", since, "Wrong person")
+    expect not last_letter_has("bo", since, "roll call") and since.outgoing_calls("MAIL").size == 2
+  })
+}
+
+// What happens after Bo is taken off and before the relay is back, and the mail that he should get.
+table Sequel             | news: List<Text> {
+  put_back               | [return_notice]
+  rejoined_and_put_back  | [return_notice]
+  put_back_twice         | [return_notice]
+  put_back_and_taken_off | [removal_notice]
+  put_back_and_offered   | ["You've been offered a plot", return_notice]
+}
+
+test "being put back replaces a held letter about being taken off, and an offer doesn't replace it" {
+  sequel = Sequel.all[each(0..Sequel.all.size)]
+  play(() => {
+    Cast { admin, ann, bo, plot_ids, .. } = new_garden()
+    pause_own(ann, "2027-04-01")
+    set_peer("smtp", :down)
+    bo_id = take_off(admin, bo)
+    if sequel is :rejoined_and_put_back {
+      bo.send(Server.applicants.join(Application { name: "bo", wishes: anything }))
+      _ = take_off(admin, bo)
+    }
+
+    put_back_now(admin, bo_id)
+    match sequel {
+      :put_back_twice => put_back_now(admin, take_off(admin, bo))
+      :put_back_and_taken_off => { _ = take_off(admin, bo) }
+      :put_back_and_offered => { _ = admin.send(offering(plot_ids[0], bo_id)) }
+      else => {}
+    }
+
+    wait(1h)
+    since = checkpoint()
+    set_peer("smtp", :ok)
+    wait(15m)
+    expect subjects("bo", since).sorted() == sequel.news
+  })
+}
+
+test "the letter about being put back says if a roll call still has to be answered" {
+  play(() => {
+    Cast { admin, ann, bo, .. } = new_garden()
+    set_peer("smtp", :down)
+    call_roll(admin)
+    for member in [ann, bo] { put_back_now(admin, take_off(admin, member)) }
+    confirm_own(bo)
+    since = checkpoint()
+    set_peer("smtp", :ok)
+    wait(15m)
+    for name in ["ann", "bo"] { expect subjects(name, since) == [return_notice] }
+    expect last_letter_has("ann", since, "confirm by the end of March 15, 2027")
+    expect not last_letter_has("bo", since, "roll call")
+  })
+}
+
+test "someone who was paused for not answering isn't told so after being put back" {
+  play(() => {
+    Cast { admin, bo, .. } = new_garden()
+    set_peer("smtp", :down)
+    call_roll(admin)
+    skip_to("2027-03-16")
+    put_back_now(admin, take_off(admin, bo))
+    since = checkpoint()
+    set_peer("smtp", :ok)
+    wait(15m)
+    expect subjects("bo", since) == [return_notice] and entry(bo).pause is none
   })
 }

@@ -1,6 +1,6 @@
 import tasks
 import test_tabs { css }
-import server/scenarios { TestClient }
+import server/scenarios { TestClient, checkpoint, wait }
 import ../share/kinds { anything }
 import ./answers { confirm_own }
 import ./applicants { Application, applied, entry }
@@ -120,6 +120,25 @@ test "a secretary's own entry is put back by another" {
     expect put_back_now(sam, id) fails e and e.message.contains("Ask another secretary")
     put_back_now(admin, id)
     expect entry(sam).position == 4
+  })
+}
+
+test "a paper entry comes back first and not paused, as often as it's taken off, with no mail" {
+  play(() => {
+    Cast { admin, .. } = new_garden()
+    id = add_from_paper(admin, "Dee", "2024-06-05")
+    admin.send(Server.pauses.pause(id, date("2027-06-01")))
+    (application, since) = (admin.send(Server.applicants.one(id)).application, checkpoint())
+    for _ in 0..2 {
+      admin.send(Server.roster.remove(id, "Moved away"))
+      put_back_now(admin, id)
+      dees = admin.send(Server.applicants.one(id))
+      expect dees.position == 1 and dees.since == date("2024-06-05") and dees.pause is none
+      expect dees.application == application and next_for_each_plot(admin)[0] == "Plot 1: Dee"
+    }
+
+    wait(15m)
+    expect since.outgoing_calls("MAIL").is_empty()
   })
 }
 
