@@ -46,6 +46,11 @@ export query list(staff: Staff, db: State) -> List<Removal> {
   removals.sorted_by(removal => removal.id[..]).reversed()
 }
 
+// Returns none unless they're among those in `list`.
+export query latest(staff: Staff, db: State, id: Text) -> Removal? {
+  removal_of(db, staff, try db.applicants.get(id))
+}
+
 // `removal_id` says which taking off the secretary was shown.
 export mutation put_back(
   staff: Staff,

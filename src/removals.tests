@@ -1,6 +1,6 @@
 import tasks
 import test_tabs { css }
-import server/scenarios { TestClient, checkpoint, wait }
+import server/scenarios { TestClient, becomes_true, checkpoint, wait }
 import ../share/kinds { anything }
 import ./answers { confirm_own }
 import ./applicants { Application, applied, entry }
@@ -35,8 +35,7 @@ pub fn putting_back(
   id: Str,
   reason: Str = "Wrong person",
 ) -> calls.ExportCall<()> {
-  shown = secretary.send(Server.removals.list())
-  Server.removals.put_back(id, shown.first_where(it => it.applicant_id == id)?.id else "", reason)
+  Server.removals.put_back(id, secretary.send(Server.removals.latest(id))?.id else "", reason)
 }
 
 pub fn put_back_now(secretary: TestClient, id: Str) { secretary.send(putting_back(secretary, id)) }
@@ -97,6 +96,7 @@ test "only a secretary sees or puts back those who were taken off, and nobody wh
 
     for member in [bo, cy] {
       expect taken_off(member) fails e and e.kind is :forbidden
+      expect member.send(Server.removals.latest(bo_id)) fails e and e.kind is :forbidden
       expect member.send(putting_back(admin, bo_id)) fails e and e.kind is :forbidden
     }
 
@@ -305,5 +305,55 @@ test "the list links to those who were taken off, latest first" with test_tabs {
     expect tab.texts(css("td"))[4..8] == ["Dee", "Mar 2, 2027", "Never answers", "Jun 5, 2024"]
     tab.click("Dee")
     expect tab.address() == "/list/{dee_id}"
+  })
+}
+
+const reason_field = "Reason, which they'll see"
+
+test "the secretary puts someone back from their page, and both histories say why" with test_tabs {
+  play(() => {
+    Cast { admin, bo, .. } = new_garden()
+    skip_to("2027-03-02")
+    _ = take_off(admin, bo)
+    skip_to("2027-03-10")
+    (tab, bos) = (admin.open_tab("/list"), bo.open_tab("/"))
+    for label in ["Who was taken off", "bo", "Put back on the list"] { tab.click(label) }
+    expect tab.texts(css("dialog h2, dialog p"))[..2]
+      == ["Put bo back on the list?", "They were taken off on Mar 2, 2027: Moved away"]
+    expect tab.has_text(css("dialog"), "waiting since Mar 1, 2027")
+    tab.type(reason_field, " \u{200F}")
+    tab.click("Put them back")
+    expect tab.attribute(reason_field, "aria-invalid") == "true"
+    tab.type(reason_field, "Wrong person")
+    tab.click("Put them back")
+
+    expect tab.is_visible("bo is back on the list.") and not tab.is_visible("Put them back")
+    expect tab.texts(css(".stats dd"))[..4]
+      == ["2nd", "of 3 waiting", "9 days", "since Mar 1, 2027"]
+    expect becomes_true(5s, () => bos.is_visible("You're 2nd in line"))
+    tab.visit("/history?search=the list by")
+    expect tab.texts(css("td"))[..3]
+      == ["Put back on the list by the secretary: Wrong person", "bo", "Admin"]
+    expect tab.is_visible("Taken off the list by the secretary: Moved away")
+  })
+}
+
+test "the page of someone who left has no button, and an old screen's is refused" with test_tabs {
+  play(() => {
+    Cast { admin, bo, cy, .. } = new_garden()
+    (bo_id, cy_id) = (take_off(admin, bo), entry(cy).id)
+    cy.send(Server.applicants.leave(cy_id))
+    tab = admin.open_tab("/list/{cy_id}")
+    expect tab.is_visible("No longer on the list") and not tab.is_visible("Put back on the list")
+
+    tab.visit("/list/{bo_id}")
+    tab.click("Put back on the list")
+    tab.type(reason_field, "In hospital")
+    tab.set_network(:offline)
+    put_back_now(admin, bo_id)
+    tab.click("Put them back")
+    tab.set_network(:ok)
+    expect becomes_true(20s, () => tab.has_text(css("body"), "They're already on the list."))
+    expect own_history(bo).count(it => it.starts_with("Put back")) == 1
   })
 }

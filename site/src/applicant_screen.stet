@@ -6,12 +6,14 @@ import ../../src/forgiveness { Forgivable }
 import ../../src/garden
 import ../../src/history
 import ../../src/people { Person }
+import ../../src/removals
 import ../../src/roster
 import ./application_forms { ApplicationDialog }
 import ./forgive_dialog { ForgiveDialog }
 import ./layout { Field }
 import ./pausing { PauseDialog, pause_label }
 import ./position_grid { PositionGrid }
+import ./put_back_dialog { PutBackButton }
 import ./question
 import ./shell { Shell }
 import ./standing { Figures }
@@ -25,6 +27,7 @@ view ApplicantScreen(id: Text) at "/list/{id}" in Shell {
   live entry = await Server.applicants.one(id)
   live milestones = await Server.history.of_applicant(id)
   live forgivable = await Server.forgiveness.latest(id)
+  live removal = await Server.removals.latest(id)
   live accounts = await Server.people.list()
   live today = await Server.garden.today()
   live application = @entry.application
@@ -38,7 +41,10 @@ view ApplicantScreen(id: Text) at "/list/{id}" in Shell {
     match @entry.status {
       :waiting => <Chores entry={@entry} accounts={@accounts} forgivable={@forgivable}/>
       :placed => <span class="badge success">"Got a plot"</span>
-      :left => <span class="badge">"No longer on the list"</span>
+      :left => <div class="row">
+        <span class="badge">"No longer on the list"</span>
+        if @removal is some(removal) { <PutBackButton removal={removal}/> }
+      </div>
     }
   </header>
   if not @application.note.is_blank() { <blockquote>{@application.note}</blockquote> }
@@ -144,7 +150,7 @@ view RemoveDialog(entry: Entry, on.close) {
   <dialog.AlertDialog role="dialog" aria-label="Remove this entry" on.close={on.close()}>
     <form on.submit={await Server.roster.remove(entry.id, form)}>
       <h2>"Take {entry.application.name} off the list?"</h2>
-      <p>"If they join again, they'll start at the back."</p>
+      <p>"If they join again, they'll start at the back. If it's a mistake, they can be put back."</p>
       <Field label="Reason, which they'll see" name="reason" required/>
       <footer>
         <button type="button" on.click={on.close()}>"Cancel"</button>
