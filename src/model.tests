@@ -20,6 +20,7 @@ import ./people { id_of }
 import ./plots { add_plot, seen_plot, shady, sunny }
 import ./queue { date }
 import ./records { Pause, SkipReason }
+import ./removals { putting_back }
 import ./replies
 import ./roll_calls { cancel_roll_call, starting }
 import ./roster { add_from_paper }
@@ -78,13 +79,15 @@ data Patch {
   missed: List<Text> = [],
 }
 
-// `people` is in the list's order, and `diary` has each kind of thing that has happened.
+// `people` is in the list's order. `gone` has those who are off it, latest last, each with whether
+// they were taken off. `diary` has each kind of thing that has happened.
 data Season {
   admin: TestClient,
   members: List<TestClient>,
   today: Int = 0,
   step: Int = 0,
   people: List<Person> = [],
+  gone: List<(Person, Bool)> = [],
   patches: List<Patch> = [],
   census: Census? = none,
   diary: Set<Text> = Set(),
@@ -187,7 +190,21 @@ fn Season.leave(edit self, at: Int, is_by_choice: Bool) {
   }
 
   if has_gone and is_by_choice { @hear_from(at) }
-  if has_gone { _ = @people.remove(at) }
+  if has_gone { @gone.push((@people.remove(at), not is_by_choice)) }
+}
+
+// Tries one of the last few who went.
+fn Season.put_back(edit self, edit dice: random.Rng) {
+  if @gone.is_empty() { return }
+  index = @gone.size - 1 - dice.below(min(4, @gone.size))
+  (person, was_taken_off) = copy @gone[index]
+  is_allowed = was_taken_off and (person.account.map(account => @is_free(account)) else true)
+  if not @attempt("put back", @admin, putting_back(@admin, person.id), is_allowed) { return }
+
+  _ = @gone.remove(index)
+  at = @people.count(other => (other.since, other.written_at) < (person.since, person.written_at))
+  owes = person.owes.filter(it => it.number == @census?.number)
+  @people.insert(at, Person { ..person, absence: none, owes })
 }
 
 fn Season.link(edit self, at: Int, account: Int) {
@@ -235,6 +252,7 @@ fn Season.follow_up(edit self, edit patch: Patch, asked: Asked, roll: Int) {
     2 => {
       @voice_of(@people[at]).send(Server.replies.accept(asked.offer_id))
       @hear_from(at)
+      @gone.push((@people[at], false))
       patch = Patch { id: patch.id, kind: patch.kind, gardener: @people.remove(at) }
     }
     else => {
@@ -420,7 +438,7 @@ fn any_wishes(edit dice: random.Rng) -> Wishes {
 
 fn Season.take_any_step(edit self, edit dice: random.Rng, new_name: Str) {
   (account, index) = (dice.below(member_names.size), dice.below(@patches.size))
-  match dice.below(45) {
+  match dice.below(52) {
     0 | 1 => @let_days_pass(1 + dice.below(2))
     2 | 3 => @add_on_paper(new_name, any_wishes(edit dice), @today - dice.below(6))
     4 | 5 => @join(new_name, any_wishes(edit dice), account)
@@ -431,13 +449,15 @@ fn Season.take_any_step(edit self, edit dice: random.Rng, new_name: Str) {
     12..=14 => @give_back(index)
     15 | 16 => @ask_again(index)
     17 => @forgive(edit dice)
-    18..=24 if @people.is_empty() => {}
+    18..=27 if @people.is_empty() => {}
     18 => @pause(dice.below(@people.size), days: dice.below(6))
     19..=23 => @resume(dice.below(@people.size))
-    24 => @confirm(dice.below(@people.size))
-    25 | 26 => @call_roll(days: 13 + dice.below(3))
-    27 if dice.below(2) == 0 => @cancel_census()
-    27..=29 => @extend_past_the_close(index, days: dice.below(4))
+    24..=26 => @confirm(dice.below(@people.size))
+    27 => @leave(@people.size - 1, is_by_choice: false)  // Their ticket may be given out again.
+    28..=30 => @put_back(edit dice)
+    31 | 32 => @call_roll(days: 13 + dice.below(3))
+    33 if dice.below(2) == 0 => @cancel_census()
+    33..=35 => @extend_past_the_close(index, days: dice.below(4))
     else => @advance(index, dice.below(6))
   }
 }
@@ -473,6 +493,9 @@ fn Season.compare_secretarys_screens(self) {
     expect row.has_account == (person.account is not none)
     expect absence_of(row.pause) == person.absence
   }
+
+  expect @admin.send(Server.removals.list()).map(it => copy it.applicant_id)
+    == @gone.filter(it => it.1).map(it => copy it.0.id).reversed()
 
   openings = @admin.send(Server.desk.overview()).openings
   vacant = @patches.filter(patch => patch.gardener is none and patch.asked is none)
@@ -537,7 +560,7 @@ test "the server keeps the same list as a careful secretary would on paper" with
       "backdated", "joined", "reticked", "left", "removed", "linked", "sent to the back",
       "given back", "asked again", "forgiven a first", "forgiven a second",
       "paused", "resumed", "came back", "called the roll", "cancelled", "confirmed",
-      "paused for silence", "given until an offer ends",
+      "paused for silence", "given until an offer ends", "put back",
     ] {
       expect season.diary.has(what)
     }
