@@ -9,7 +9,7 @@ import ./layout { Field }
 pub view PutBackButton(removal: Removal) {
   var open: Removal? = none
 
-  <button on.click={@open = removal}>"Put back on the list"</button>
+  <button class="primary" on.click={@open = removal}>"Put back on the list"</button>
   if @open is some(shown) { <PutBackDialog removal={shown} on.close={@open = none}/> }
 }
 
