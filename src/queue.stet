@@ -120,11 +120,32 @@ pub fn after_declining(line: [Applicant], standing: Standing, today: time.Date) 
 // A place, and an id from the change that gave it. Later ids sort after earlier ones.
 pub data Grant { id: Text, place: Place }
 
+// Whether tickets and tiebreaks follow the order in which the places were given.
+spec fn is_in_order(held: [Grant]) -> Bool {
+  every later in held {
+    Place { ticket, tiebreak, .. } = later.place
+    ((ticket >= 1 and tiebreak == "") or (ticket >= 0 and tiebreak == later.id))
+      and every earlier in held {
+        if earlier.id < later.id {
+          earlier.place.ticket < ticket or (earlier.place.ticket == ticket and tiebreak == later.id)
+        }
+      }
+  }
+}
+
 // The place for someone who is put back. Their old ticket won't do, since that or a lower one may
 // have been given out again. `held` has the places that those who are waiting have, or could be
 // forgiven back to.
 pub fn place_among(held: [Grant], own: Grant) -> Place {
   claim result.since == own.place.since
+
+  // Within their day, they're behind those who got their places earlier, and ahead of the rest.
+  claim every other in held {
+    if is_in_order(held) and other.place.since == result.since {
+      (if other.id < own.id { is_ahead(other.place, result) })
+        and (if own.id < other.id { is_ahead(result, other.place) })
+    }
+  }
 
   ticket = held.filter(other => other.id < own.id).map(other => other.place.ticket).max() else 0
   Place { since: own.place.since, ticket, tiebreak: own.id }

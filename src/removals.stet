@@ -25,15 +25,16 @@ pub data Removal {
 
 pub Removal is fields.Fields
 
-fn removal_of(db: State, staff: Staff, applicant: Applicant) -> Removal? {
-  if not db.is_taken_off(applicant.id) { return none }
-  (id, event) = db.events.all_with_key(it => it.removed, applicant.id).to_list().last()
+fn removal_of(db: State, staff: Staff, applicant_id: Str) -> Removal? {
+  if not db.is_taken_off(applicant_id) { return none }
+  applicant = try db.applicants.get(applicant_id)
+  (id, event) = db.events.all_with_key(it => it.removed, applicant_id).to_list().last()
     else panic("whoever was taken off has a line that says so")
   :removed(reason) = event.what else panic("the index has just those lines")
   Removal {
     id,
-    applicant_id: applicant.id,
-    name: roster.name_of(db, staff, applicant.id),
+    applicant_id,
+    name: roster.name_of(db, staff, applicant_id),
     day: garden.day_of(db, event.at),
     reason,
     since: applicant.standing.place.since,
@@ -42,14 +43,12 @@ fn removal_of(db: State, staff: Staff, applicant: Applicant) -> Removal? {
 
 // Gives the latest first.
 export query list(staff: Staff, db: State) -> List<Removal> {
-  removals = db.applicants.all().values().filter_map(it => removal_of(db, staff, it))
+  removals = db.applicants.all().keys().filter_map(id => removal_of(db, staff, id))
   removals.sorted_by(removal => removal.id[..]).reversed()
 }
 
 // Returns none unless they're among those in `list`.
-export query latest(staff: Staff, db: State, id: Text) -> Removal? {
-  removal_of(db, staff, try db.applicants.get(id))
-}
+export query latest(staff: Staff, db: State, id: Text) -> Removal? { removal_of(db, staff, id) }
 
 // `removal_id` says which taking off the secretary was shown.
 export mutation put_back(
@@ -63,7 +62,7 @@ export mutation put_back(
   legible.check_reason(reason)
   saved = db.applicants.get(id) else fail calls.not_found("There's no such applicant.")
   if saved.status is :waiting { fail calls.invalid("They're already on the list.") }
-  removal = removal_of(db, staff, saved)
+  removal = removal_of(db, staff, id)
     else fail calls.invalid("They left or accepted a plot, so they can't be put back.")
   if not access.may_undo(tx.user_id, tx.role, saved) {
     fail calls.forbidden("Ask another secretary to put back your own entry.")

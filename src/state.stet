@@ -190,6 +190,15 @@ pub proof fn indexes_match_the_rows(db: State, key: Text) {
     db.applicants.row(id) is some(row) and row.status is :waiting and row.account_id == key
   }
 
+  claim db.is_taken_off(key)
+    == (db.applicants.row(key)?.status == :left
+      and (any id: Text {
+        db.events.row(id) is some(line) and line.applicant_id == key and line.what is :removed(_)
+      })
+      and not (any id: Text {
+        db.events.row(id) is some(line) and line.applicant_id == key and line.what is :left
+      }))
+
   claim db.has_plot(key) == any id: Text { db.plots.row(id)?.holder?.account_id == key }
 
   claim db.is_on_offer(key) == any id: Text {

@@ -150,7 +150,9 @@ view RemoveDialog(entry: Entry, on.close) {
   <dialog.AlertDialog role="dialog" aria-label="Remove this entry" on.close={on.close()}>
     <form on.submit={await Server.roster.remove(entry.id, form)}>
       <h2>"Take {entry.application.name} off the list?"</h2>
-      <p>"If they join again, they'll start at the back. If it's a mistake, they can be put back."</p>
+      <p>
+        "If they join again, they'll start at the back. If it's a mistake, they can be put back."
+      </p>
       <Field label="Reason, which they'll see" name="reason" required/>
       <footer>
         <button type="button" on.click={on.close()}>"Cancel"</button>
