@@ -90,6 +90,6 @@ Putting back
 - I get back my day, ticks, details and declines, which can be forgiven as before, and I'm not paused. Among those of the same day, I'm behind whoever got their place before I got mine, and ahead of the rest.
 - If a roll call that asked me is still open and I haven't answered, I still have to, and the letter says so. One that started or closed while I was off the list doesn't affect me.
 - Between the end of a roll call that I hadn't answered and the server's closing it, putting me back is refused, since the close would pause me.
-- If mail is held up, being put back replaces any letter about being taken off, even from another entry of mine. No news of an offer, a pause or a roll call replaces it, unless I've accepted a plot, left or been taken off again.
+- If mail is held up, being put back replaces any letter about being taken off, even from another entry of mine. That letter is only dropped if I've since accepted a plot, left or been taken off again. Other letters from before I was taken off still aren't sent.
 - Only secretaries see who was taken off. That's each entry that's still off the list, latest first.
 - A form for putting me back is refused once I've been put back, even if I've since been taken off again.

@@ -1,6 +1,6 @@
 # Waiting for a Garden Plot
 
-A community garden's waiting list. Applicants tick the plots that they'd accept, and see their real position for each kind. When a plot is given up, the app names the longest-waiting person it suits, and the secretary makes an offer with a reply date. Being skipped is free, and declining twice means going to the back, though a secretary can forgive a decline from the applicant's page. Someone who can't garden yet can pause and keep their place, and a secretary's roll call pauses whoever doesn't say that they still want a plot. Offers and reminders go by mail, a paper list can be brought over, and everyone can read the history of their own place. NOTES.md has the rules and the open questions.
+A community garden's waiting list. Applicants tick the plots that they'd accept, and see their real position for each kind. When a plot is given up, the app names the longest-waiting person it suits, and the secretary makes an offer with a reply date. Being skipped is free, and declining twice means going to the back, though a secretary can forgive a decline from the applicant's page. Someone who can't garden yet can pause and keep their place, and a secretary's roll call pauses whoever doesn't say that they still want a plot. Someone who was taken off by mistake can be put back in their place. Offers and reminders go by mail, a paper list can be brought over, and everyone can read the history of their own place. NOTES.md has the rules and the open questions.
 
     ADMIN_EMAIL=you@example.com ADMIN_PASSWORD=a-long-password stet run --watch
 
@@ -8,7 +8,7 @@ A community garden's waiting list. Applicants tick the plots that they'd accept,
 
 **A few invisible characters still pass as a name or a reason.** Only spaces and control or format characters are refused, and not others that show nothing, such as the Hangul filler (U+3164) and the blank Braille pattern (U+2800).
 
-**A secretary who is on the list as a paper entry can forgive its declines,** since the app only knows that an entry is theirs by its account. The history says who did.
+**A secretary who is on the list as a paper entry can forgive its declines or put it back,** since the app only knows that an entry is theirs by its account. The history says who did.
 
 Open http://127.0.0.1:8081 and sign in with those. The first screen lists the steps for setting up a garden, and People, in the account menu, appoints more secretaries. With no mail settings, mail is printed instead. Admins can demote or disable each other. Running and testing need Node 22.15 or later, and some tests need Chromium.
 
@@ -24,8 +24,10 @@ The proofs trust Stet's store, sign-in and time zone data.
 - A plot notes everyone who declines or misses it, and nobody else. The notes last until it's accepted, given up again or deleted, though a secretary can clear all of its misses, and forgiving a decline takes just that person off just that plot. A plot that has just become vacant has none.
 - When a reply date is set, it's 1 to 90 days ahead, and the deadline is the moment that day ends in the garden. Neither is ever brought forward. The time zone never changes unless each live offer would still end with its reply date.
 - No offer is answered after its deadline, or runs out before it, and one that has ended never changes.
-- Nothing but declining an offer, or having a decline forgiven, changes someone's place, though they can leave or be taken off, and a secretary can enter someone ahead of them. A first decline keeps the place, and a second puts them behind everyone. No two people who are waiting share a place, though for a place that's given back, that's checked on every call.
+- Nothing but declining an offer, or having a decline forgiven, changes someone's place, though they can leave, be taken off or be put back (below), and a secretary can enter someone ahead of them. A first decline keeps the place, and a second puts them behind everyone. No two people who are waiting share a place, though when someone is forgiven or put back, that's checked on every call.
 - Only a secretary forgives a decline, never their own account's, and only the latest unforgiven one of someone who is waiting, so each only once. It gives back just the place and the count of declines that they had before it, and changes no other entry, no offer and no plot's gardener.
+- Only a secretary puts someone back, never their own account's entry. It's only someone who is off the list without having accepted a plot, and whose history says that they were taken off and never that they left. They have the same day, ticks, details and declines, and the history says why they're back. Their order among those of the same day is only tested.
+- Putting back changes no other entry, so everyone else stays in the same order. It changes no offer, plot or pause, and never returns someone to a roll call whose time has run out. That they come back not paused is only tested.
 - Whoever accepts leaves the list as placed, and nobody else does. The plot goes to their account, if they have one. That it gets their name is only tested.
 - Once a plot is recorded, the only other way that it gets a gardener is for a secretary to give it back to whoever gave it up, if their account isn't waiting again. A secretary can still delete a vacant plot and record it anew with any gardener, whose name is then saved in the history.
 - Members and secretaries alike join as themselves, at the back, and not backdated. Only a secretary makes a paper entry or links one, and never to their own account. An account is on the list only once, and can't get on it while it has a plot.
@@ -36,10 +38,10 @@ The proofs trust Stet's store, sign-in and time zone data.
 - Someone is only paused at their own word (a secretary's, if they have no account), until a day 1 to 365 days ahead, or else because a roll call asked them and they hadn't answered when its closing date ended.
 - A pause only ends at that same word, when they leave or are taken off, or once its day has begun in the garden, even in a new time zone.
 - Only a secretary starts or cancels a roll call, and only one is open. Its deadline is the end of a day 14 to 90 days ahead, and neither that nor the time zone changes meanwhile. It only asks those who are waiting and not paused when it starts. That it asks all of them is only tested.
-- Only the applicant answers a roll call (a secretary, if they have no account), and they do so just when the history says that they confirmed, paused, left, accepted or declined. That those add the right line is only tested.
+- Only the applicant answers a roll call (a secretary, if they have no account), and they do so just when the history says that they confirmed, paused, resumed, left, accepted or declined. That those add the right line is only tested.
 - Whoever is still waiting and hasn't answered is paused when it closes, unless they have an offer. They're then paused when that ends, if they still haven't answered.
 - Each new name or reason has something to read, though a name that's already saved may be copied, as to an accepted plot. Which characters count as readable is only tested (src/legible.stet).
-- A line of the history is never edited or removed, and one is added whenever an entry, its contact details, a plot, or an offer's status or deadline changes, someone is paused or comes back, or a roll call starts or ends. Forgiving adds one with the applicant, the plot and a reason. Apart from that and a new plot's gardener, that it's the right line is only tested, as is how any line is shown.
+- A line of the history is never edited or removed, and one is added whenever an entry, its contact details, a plot, or an offer's status or deadline changes, someone is paused or comes back, or a roll call starts or ends. Forgiving adds one with the applicant, the plot and a reason. Apart from that, putting back and a new plot's gardener, that it's the right line is only tested, as is how any line is shown.
 
 **The positions that an applicant is sent** are 1 more than the number of people waiting ahead of them: all of those for the overall one, and for each kind, those who ticked it and aren't paused. The number of paused people ahead is right too (src/applicants.stet). Among those who aren't paused, whoever is first for a kind that they ticked is next for such a plot, and nobody else is, unless someone has another offer or has declined or missed that plot (src/queue.stet).
 
@@ -47,12 +49,13 @@ The proofs trust Stet's store, sign-in and time zone data.
 
 ## What's only tested
 - That a valid request is accepted, and that the jobs which end offers, pauses and roll calls run. The rules above only say what can't happen.
-- That random seasons on the server match a list kept on paper (src/model.tests). They have accounts, backdating, changes of ticks, leaving, linking, forgiving, giving back, asking again, pauses and roll calls.
+- That random seasons on the server match a list kept on paper (src/model.tests). They have accounts, backdating, changes of ticks, leaving, putting back, linking, forgiving, giving back, asking again, pauses and roll calls.
+- That someone who is put back is in their old order among those of the same day, and is again if a decline is then forgiven. Choosing the place is proved right if the others' places are in the order that they were given (src/queue.stet). That they are, and finding that order in the history, are only tested.
 - That the store's rules refuse a bad change (src/state.tests).
 - The daily limit on a member's changes, which is checked at every save.
 - That confirming is refused once the time to answer is up, and a roll call's counts and its list of who hasn't answered.
 - Deadlines across real changes of the clocks.
-- The secretary's list and its reasons for skipping people, a newcomer's positions, counts of plots, the warning about a disabled account, what a secretary is shown before forgiving, and the mail. Nothing about the page is proved, including its choice of "best chance".
+- The secretary's list and its reasons for skipping people, a newcomer's positions, counts of plots, the warning about a disabled account, what a secretary is shown before forgiving, the list of those who were taken off, and the mail. Nothing about the page is proved, including its choice of "best chance".
 - The rest of who may see what (src/access.tests).
 - Old screens, people acting at once, lost replies, crashes and restarts.
 
