@@ -17,35 +17,53 @@ Open http://127.0.0.1:8081 and sign in with those. The first screen lists the st
 ## What's proved
 The proofs trust Stet's store, sign-in and time zone data.
 
-**Every mutation and job** keeps these rules, which are also checked at each save (src/state.stet and src/rules.stet). Rows from an older release or a backup aren't proved, but a new release tests them against `State.invariants` before it starts.
+**Every mutation and job** keeps the rules below, which are also checked at each save (src/state.stet and src/rules.stet). Rows from an older release or a backup aren't proved, but a new release tests them against `State.invariants` before it starts.
 
+The rules know entries and accounts, and not people. Someone who joins again has a new entry, with its own declines and history. How that one ends doesn't stop the old one from being put back. Someone who is entered from paper twice counts as two applicants.
+
+Offers
 - A plot has at most one live offer, and so does an applicant. While it's live, the applicant is still waiting, and the plot is vacant and isn't edited or deleted.
-- Only a secretary makes an offer, to someone the plot suits who isn't paused, or noted as having declined or missed it. Nobody like that who has waited longer is passed over, unless they have another offer.
-- A plot notes everyone who declines or misses it, and nobody else. The notes last until it's accepted, given up again or deleted, though a secretary can clear all of its misses, and forgiving a decline takes just that person off just that plot. A plot that has just become vacant has none.
-- When a reply date is set, it's 1 to 90 days ahead, and the deadline is the moment that day ends in the garden. Neither is ever brought forward. The time zone never changes unless each live offer would still end with its reply date.
+- Only a secretary makes an offer, and only to whoever is first on the list among those who could have the plot. They're the people it suits, leaving out anyone who is paused, has another offer, or is noted as having declined or missed it.
+- A plot notes everyone who declines or misses it, and nobody else. The notes last until it's accepted, given up again or deleted, so a plot that has just become vacant has none. A secretary can also clear all of its misses, and forgiving a decline removes just that person's note on that plot.
+- When a reply date is set, it's 1 to 90 days ahead, and the deadline is the moment that day ends in the garden. Neither is ever brought forward, even by a change of time zone.
 - No offer is answered after its deadline, or runs out before it, and one that has ended never changes.
-- Nothing but declining an offer, or having a decline forgiven, changes someone's place, though they can leave, be taken off or be put back (below), and a secretary can enter someone ahead of them. A first decline keeps the place, and a second puts them behind everyone. No two people who are waiting share a place, though when someone is forgiven or put back, that's checked on every call.
-- Only a secretary forgives a decline, never their own account's, and only the latest unforgiven one of someone who is waiting, so each only once. It gives back just the place and the count of declines that they had before it, and changes no other entry, no offer and no plot's gardener.
-- Only a secretary puts someone back, never their own account's entry. It's only someone who is off the list without having accepted a plot, and whose history says that they were taken off and never that they left. They have the same day, ticks, details and declines, and the history says why they're back. Their order among those of the same day is only tested.
-- Putting back changes no other entry, so everyone else stays in the same order. It changes no offer, plot or pause, and never returns someone to a roll call whose time has run out. That they come back not paused is only tested.
-- Whoever accepts leaves the list as placed, and nobody else does. The plot goes to their account, if they have one. That it gets their name is only tested.
+- Whoever accepts gets the plot and leaves the list, and nobody else is marked as having got a plot. The plot goes to their account, if they have one. That it gets their name is only tested.
 - Once a plot is recorded, the only other way that it gets a gardener is for a secretary to give it back to whoever gave it up, if their account isn't waiting again. A secretary can still delete a vacant plot and record it anew with any gardener, whose name is then saved in the history.
+
+Places
 - Members and secretaries alike join as themselves, at the back, and not backdated. Only a secretary makes a paper entry or links one, and never to their own account. An account is on the list only once, and can't get on it while it has a plot.
+- While someone is waiting, only declining an offer or having a decline forgiven changes their place, though a secretary can enter or put back someone ahead of them. A first decline keeps the place, and a second puts them behind everyone.
+- No two people who are waiting share a place. For forgiving and putting back, that's checked on every call.
+- Only a secretary forgives a decline, and never their own account's. It has to be the latest unforgiven one of someone who is waiting, so each is forgiven only once. Forgiving gives back just the place and the count of declines that they had before it, and changes no other entry, no offer and no plot's gardener.
+
+Putting back
+- Only a secretary puts an entry back, and never their own account's. The entry has to be off the list without having accepted a plot, and its history has to say that it was taken off, and never that its owner left.
+- It comes back waiting since the same day, with the same ticks, details and declines. Its order among those of the same day, and that it comes back not paused, are only tested.
+- Putting back changes no other entry, so everyone else stays in the same order. It changes no offer, plot or pause, and never returns someone to a roll call whose time has run out.
+
+Who may change what
 - If an applicant has an account, only they can answer their offer or change their ticks or contact details. Otherwise only a secretary can. Every entry has contact details, which are never removed.
 - Only a secretary records plots, extends or withdraws an offer, takes someone else off the list, changes the settings or names another's account.
+- Each new name or reason has something to read, though a name that's already saved may be copied, as to an accepted plot. Which characters count as readable is only tested (src/legible.stet).
+
+Pauses and roll calls
 - Nobody who is paused has a live offer.
 - Pausing, coming back, confirming, and starting, cancelling or closing a roll call change nobody's place or declines, and take nobody off the list. Coming back changes no offer.
-- Someone is only paused at their own word (a secretary's, if they have no account), until a day 1 to 365 days ahead, or else because a roll call asked them and they hadn't answered when its closing date ended.
-- A pause only ends at that same word, when they leave or are taken off, or once its day has begun in the garden, even in a new time zone.
+- Someone is only paused in one of two ways. They ask for it (or a secretary does, if they have no account), until a day 1 to 365 days ahead. Or a roll call asked them, and they hadn't answered when its closing date ended.
+- A pause only ends at their own word (a secretary's, if they have no account), when they leave or are taken off, or once its day has begun in the garden, even in a new time zone.
 - Only a secretary starts or cancels a roll call, and only one is open. Its deadline is the end of a day 14 to 90 days ahead, and neither that nor the time zone changes meanwhile. It only asks those who are waiting and not paused when it starts. That it asks all of them is only tested.
-- Only the applicant answers a roll call (a secretary, if they have no account), and they do so just when the history says that they confirmed, paused, resumed, left, accepted or declined. That those add the right line is only tested.
-- Whoever is still waiting and hasn't answered is paused when it closes, unless they have an offer. They're then paused when that ends, if they still haven't answered.
-- Each new name or reason has something to read, though a name that's already saved may be copied, as to an accepted plot. Which characters count as readable is only tested (src/legible.stet).
-- A line of the history is never edited or removed, and one is added whenever an entry, its contact details, a plot, or an offer's status or deadline changes, someone is paused or comes back, or a roll call starts or ends. Forgiving adds one with the applicant, the plot and a reason. Apart from that, putting back and a new plot's gardener, that it's the right line is only tested, as is how any line is shown.
+- Only the applicant answers a roll call (or a secretary, if they have no account). They've answered just when their history gains a line saying that they confirmed, paused, resumed, left, accepted or declined.
+- When a roll call closes, it pauses everyone it asked who is still waiting and hasn't answered. Someone who has an offer is instead paused when that ends, if they still haven't answered.
 
-**The positions that an applicant is sent** are 1 more than the number of people waiting ahead of them: all of those for the overall one, and for each kind, those who ticked it and aren't paused. The number of paused people ahead is right too (src/applicants.stet). Among those who aren't paused, whoever is first for a kind that they ticked is next for such a plot, and nobody else is, unless someone has another offer or has declined or missed that plot (src/queue.stet).
+The history
+- A line is never edited or removed.
+- Each save adds at least one line if it changes an entry, contact details, a plot, or an offer's status or deadline, pauses someone or brings them back, or starts or ends a roll call.
+- Forgiving adds a line with the applicant, the plot and a reason, and putting back adds one with the applicant and a reason. A plot that's added with a gardener gets a line that names them.
+- For other changes, it's only tested that the line is the right one, and that each person affected gets one. That includes the lines that putting back and roll calls go by. How a line is shown is only tested too.
 
-**Another applicant's saved name, phone and note** make no difference to what a member gets from any query about entries, positions, history or their plot, even to a refusal (src/privacy.stet). That leaves out mutations, mail, a query that's added later, the copy of a gardener's name on their plot, and the earlier names and gardeners' names in the history.
+**The positions that an applicant is sent** are their real ones. The overall position counts everyone who is waiting ahead of them. The position for a kind counts just those who ticked it and aren't paused. The number of paused people ahead is right too (src/applicants.stet). Among those who aren't paused, whoever is first for a kind that they ticked is next for such a plot, and nobody else is, unless someone has another offer or has declined or missed that plot (src/queue.stet).
+
+**A member can't read another applicant's saved name, phone or note** through today's queries about entries, positions, history or their plot. Those details make no difference to the reply, even to a refusal (src/privacy.stet). It's only tested that a member can't read another's ticks or history, including the reason that they were taken off. The proof also leaves out mutations, mail, the copy of a gardener's name on their plot, and the names that are kept in the history.
 
 ## What's only tested
 - That a valid request is accepted, and that the jobs which end offers, pauses and roll calls run. The rules above only say what can't happen.
