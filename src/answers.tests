@@ -1,14 +1,15 @@
 import test_tabs { css }
-import server/scenarios { TestClient, becomes_true }
+import server/scenarios { TestClient, becomes_true, checkpoint, set_peer, wait }
 import ../share/kinds { anything }
-import ./account { joined }
+import ./account { joined, signed_in }
 import ./applicants { applied, entry, tick }
 import ./expiry { skip_days }
-import ./forgiveness { forgive_latest }
+import ./forgiveness { forgive_latest, next_for_each_plot }
 import ./main { play }
 import ./offers { offering }
 import ./pauses { Cast, new_garden, own_history, pause_own, resume_own, skip_to }
 import ./people { id_of }
+import ./post { subjects }
 import ./queue { date, only_sun }
 import ./records { RollCall }
 import ./replies
@@ -88,6 +89,81 @@ test "the time to answer ends with the closing date, even if the roll call hasn'
   db.unanswered.put("ann", "r")
   expect has_time_to_answer(db, "ann", closes_at - 1ms)
     and not has_time_to_answer(db, "ann", closes_at)
+}
+
+// ## Confirming while paused
+
+// That entry, which has to be first, misses one roll call while it has an offer. That gets it
+// paused on March 21, during a second one. It's then March 24.
+fn pause_between_roll_calls(cast: Cast, id: Str) {
+  Cast { admin, bo, cy, plot_ids, .. } = cast
+  call_roll(admin)
+  for member in [bo, cy] { confirm_own(member) }
+  skip_to("2027-03-10")
+  _ = admin.send(offering(plot_ids[0], id, "2027-03-20"))
+  skip_to("2027-03-17")
+  call_roll(admin, "2027-03-31")
+  skip_to("2027-03-21")
+  expect admin.send(Server.applicants.one(id)).pause == :for_not_answering
+  skip_to("2027-03-24")
+}
+
+test "confirming ends a pause for not answering, with or without an account" with test_tabs {
+  is_on_paper = each(false, true)
+  play(() => {
+    cast = new_garden()
+    Cast { admin, ann, .. } = cast
+    if is_on_paper { ann.send(Server.applicants.leave(entry(ann).id)) }
+    id = if is_on_paper { add_from_paper(admin, "ann", "2020-01-01") } else { entry(ann).id }
+    pause_between_roll_calls(cast, id)
+    tab = if is_on_paper { admin.open_tab("/list/{id}") } else { ann.open_tab("/") }
+    tab.click(if is_on_paper { "Confirm for them" } else { "Yes, I still want one" })
+
+    expect not tab.is_visible("Resume")
+    expect next_for_each_plot(admin) == ["Plot 1: bo", "Plot 2: ann", "Plot 3: ann"]
+    expect tally(admin) == "1 of 3, but not [bo, cy]"
+    expect admin.send(Server.history.of_applicant(id))[..2].map(it => copy it.text)
+      == ["Resumed, so plots can be offered again.", "Confirmed that a plot is still wanted."]
+
+    skip_to("2027-04-01")
+    listed = signed_in("admin").send(Server.roster.list())
+    expect listed.filter(it => it.pause is not none).map(it => copy it.name) == ["bo", "cy"]
+  })
+}
+
+test "the daily limit doesn't stop confirming from ending a pause, and no held letter follows" {
+  play(() => {
+    cast = new_garden()
+    set_peer("smtp", :down)
+    pause_between_roll_calls(cast, entry(cast.ann).id)
+    for i in 0..50 {
+      tick(cast.ann, if i % 2 == 0 { only_sun } else { anything })
+    }
+
+    expect resume_own(cast.ann) fails e and e.message.contains("too many changes")
+    confirm_own(cast.ann)
+    expect entry(cast.ann).pause is none
+
+    since = checkpoint()
+    set_peer("smtp", :ok)
+    wait(15m)
+    expect subjects("ann", since) == ["Your offer has run out"]
+  })
+}
+
+test "someone who is paused can't confirm a roll call that didn't ask them" {
+  play(() => {
+    Cast { admin, ann, bo, cy, .. } = new_garden()
+    call_roll(admin)
+    for member in [bo, cy] { confirm_own(member) }
+    skip_to("2027-03-17")
+    call_roll(admin, "2027-03-31")
+    expect tally(admin) == "0 of 2, but not [bo, cy]"
+    expect confirm_own(ann) fails e and e.message.contains("is over")
+    expect entry(ann).pause == :for_not_answering
+    resume_own(ann)
+    expect entry(ann).pause is none
+  })
 }
 
 // ## Through the page
