@@ -384,6 +384,7 @@ fn Season.confirm(edit self, at: Int) {
 fn Season.hear_from(edit self, at: Int) {
   if edit @census is some(census) and @people[at].is_awaited_by(census) { census.answered += 1 }
   @people[at].owes.clear()
+  if @people[at].absence == :silent { @people[at].absence = none }
 }
 
 fn Season.pause_the_silent(edit self) {

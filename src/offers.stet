@@ -72,6 +72,8 @@ fn record_skips(edit db: State, edit tx: Tx, plot: Plot) {
     invariant every id: Text {
       if (old db).events.row(id) is not none {
         identical(db.events.row(id), (old db).events.row(id))
+      } else if db.events.row(id) is some(line) {
+        line.what is :skipped(_)
       }
     }
 

@@ -164,6 +164,8 @@ fn remind(edit db: State, edit tx: Tx, id: Str) {
   if tx.now >= roll_call.closes_at { return }
 
   for applicant in waiting_among(db, awaited_ids(db, id)) {
+    invariant history.has_only_gained(old db, db, :reminded_to_answer(roll_call.closes_on))
+
     if applicant.account_id is not none {
       history.record(edit db, edit tx, :reminded_to_answer(roll_call.closes_on), applicant.id)
     }
@@ -187,6 +189,7 @@ fn close(edit db: State, edit tx: Tx, id: Str) {
   paused_count = silent_ids.count(it => not answers.has_live_offer(db, it, tx.now))
   for done, applicant_id in silent_ids {
     invariant db.events.size() >= (old db).events.size()
+    invariant history.has_only_gained(old db, db, :paused_for_not_answering)
     invariant every i in 0..done {
       db.pauses.has(silent_ids[i]) or db.reprieves.has(silent_ids[i])
     }

@@ -549,6 +549,15 @@ pub fn answers_are_counted(before: State, after: State) -> Bool {
   })
 }
 
+pub fn answering_ends_the_silence(before: State, after: State) -> Bool {
+  after.events.all_changes(before.events, (_, _, new_row) => {
+    event = new_row else return true
+    id = event.applicant_id else return true
+    if before.is_paused(id) and before.has_offer(id) { return true }  // An invariant rules it out.
+    not (is_an_answer(event.what) and after.pauses.get(id) == :for_not_answering)
+  })
+}
+
 pub fn answers_are_their_own(before: State, after: State, tx: Tx) -> Bool {
   after.unanswered.all_changes(before.unanswered, (id, _, now) => {
     if now is not none or after.roll_calls.size() < before.roll_calls.size() { return true }

@@ -485,6 +485,12 @@ pub State is saved_state.Stored {
     )
     proved require answers_counted
 
+    answers_heard = tx.keeps_rule(
+      "nobody who answers is left paused for not answering",
+      rules.answering_ends_the_silence(before, after),
+    )
+    proved require answers_heard
+
     own_answers = tx.keeps_rule(
       "nothing else answers a roll call, and nobody else does",
       rules.answers_are_their_own(before, after, tx),

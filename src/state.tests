@@ -902,6 +902,19 @@ test "someone who answers is no longer awaited" {
   }).contains("or declining answers")
 }
 
+test "nobody who answers is left paused for not answering" {
+  var before = with_roll_call(small_garden())
+  before.pauses.put("ann", :for_not_answering)
+  what: records.Happening = each(:confirmed, :resumed, :paused(date("1970-01-03")), :left)
+  for is_still_paused in [true, false] {
+    expect verdict(before, "ann", db => {
+      say_that_ann(edit db, what)
+      db.unanswered.remove("ann")
+      if not is_still_paused { db.pauses.remove("ann") }
+    }) == if is_still_paused { "nobody who answers is left paused for not answering" } else { "ok" }
+  }
+}
+
 // Ends the roll call, with Ann and Cy yet to answer.
 fn end_roll_call(edit db: State, paused: [Str], reprieved: [Str] = []) {
   db.roll_calls.remove("r")
