@@ -1,6 +1,7 @@
 # Notes
 
 ## Open questions
+- **Should a new release end the pause of someone who confirmed under an older one?** It doesn't, since rule 19 leaves resuming to them. They stay under "Only paused" on the waiting list, and every plot goes past them, until Resume is pressed.
 - **Should putting someone back replace an entry that they've made since?** It doesn't. An account is on the list only once (rule 9), so the secretary is told to take the newer entry off first.
 - **Should a later stay stop an earlier one from being put back?** Each entry goes by how it ended itself. So someone who was taken off, joined again and then left can have their first place back. So can someone who accepted a plot the second time, but only once they've given it up.
 
@@ -35,11 +36,12 @@ Pauses and roll calls
 18. I'm only paused at my own word, or because a roll call asked me and my time to answer ran out.
 19. Only I can pause, resume or confirm for myself. The secretary does those for someone who has no account.
 20. Only a secretary starts or cancels a roll call, and only one is open at a time.
+21. Once my confirming, or any other answer, has been accepted, I'm not left paused for not answering.
 
 Putting back
 
-21. Only a secretary puts someone back, never their own account's entry, and only someone who was taken off.
-22. Putting someone back leaves everyone else in the same order, and disturbs no offer.
+22. Only a secretary puts someone back, never their own account's entry, and only someone who was taken off.
+23. Putting someone back leaves everyone else in the same order, and disturbs no offer.
 
 ## Other rules
 - A name or a reason that has only spaces and Unicode's control or format characters is refused. That includes an account's name and a plot's gardener. One that's already saved still shows, but has to be corrected at the next edit of its entry, its plot or the settings.
@@ -78,8 +80,9 @@ Roll calls
 - A roll call closes at the end of a day that's 14 to 90 days ahead. It asks everyone who is waiting and not paused when it starts. Starting is refused if that's no longer the number that the secretary was shown.
 - I'm mailed when I'm asked. If I haven't answered, I'm reminded as the seventh day before the closing date begins.
 - Confirming, pausing, resuming, leaving, accepting or declining answers it, and nothing else does, not even a pause that reaches its day. Someone who is taken off the list before answering is counted separately, unless they're put back.
-- If I haven't answered by the close, I'm paused with no end date, and mailed how to resume. I can't confirm after that. Someone whose account is disabled is paused too, though they get no mail and can't answer.
+- If I haven't answered by the close, I'm paused with no end date, and mailed how to resume. I can't confirm that roll call after that. Someone whose account is disabled is paused too, though they get no mail and can't answer.
 - If I have a live offer at the close, I have until it ends to answer, even if it's extended, or a later roll call is cancelled. If it runs out or is withdrawn first, I'm paused at once.
+- If I'm paused that way while a later roll call is waiting for me, confirming ends the pause, and my history says that I confirmed and resumed.
 - At the close, each secretary gets one letter with the number paused. That leaves out those who still have a live offer.
 - A roll call can be cancelled until its closing date ends, which pauses nobody.
 - Being asked and being reminded are only in the applicant's own history, as being skipped is.

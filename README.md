@@ -53,6 +53,7 @@ Pauses and roll calls
 - A pause only ends at their own word (a secretary's, if they have no account), when they leave or are taken off, or once its day has begun in the garden, even in a new time zone.
 - Only a secretary starts or cancels a roll call, and only one is open. Its deadline is the end of a day 14 to 90 days ahead, and neither that nor the time zone changes meanwhile. It only asks those who are waiting and not paused when it starts. That it asks all of them is only tested.
 - Only the applicant answers a roll call (or a secretary, if they have no account). They've answered just when their history gains a line saying that they confirmed, paused, resumed, left, accepted or declined.
+- No answer leaves them paused for not answering, even an earlier roll call. Someone whom an older release left that way still has to resume.
 - When a roll call closes, it pauses everyone it asked who is still waiting and hasn't answered. Someone who has an offer is instead paused when that ends, if they still haven't answered.
 
 The history

@@ -46,4 +46,10 @@ export mutation confirm(user: User, edit db: State, edit tx: Tx, id: Text) {
 
   mark_answered(edit db, id)
   history.record(edit db, edit tx, :confirmed, id)
+
+  // An earlier roll call can have paused them since this one asked.
+  if db.pauses.get(id) == :for_not_answering {
+    db.pauses.remove(id)
+    history.record(edit db, edit tx, :resumed, id)
+  }
 }

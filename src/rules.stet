@@ -685,6 +685,10 @@ pub fn is_within_daily_allowance(before: State, after: State) -> Bool {
   after.events.all_changes(before.events, (_, _, new_row) => {
     event = new_row else return true
     if is_never_held_up(event.what) { return true }
+    if event.what is :resumed and adds_line(before, after, it => it.what is :confirmed) {
+      return true
+    }
+
     after.events.count_by(it => it.author_and_day, (event.by_id, time.date(event.at)))
       <= max_daily_lines
   })
