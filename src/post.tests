@@ -2,7 +2,7 @@ import server/scenarios {
   Checkpoint, TestClient, checkpoint, kill, last_as_reply, set_peer, start, wait,
 }
 import ../share/kinds { anything }
-import ./account { signed_in }
+import ./account { joined, signed_in }
 import ./answers { confirm_own }
 import ./applicants { Application, applied, entry }
 import ./expiry { skip_days }
@@ -10,12 +10,13 @@ import ./garden { move_garden }
 import ./main { play }
 import ./offers { offer_new_plot, offering }
 import ./pauses { Cast, late, new_garden, pause_own, resume_own, skip_to }
-import ./people { invited }
+import ./people { id_of, invited }
 import ./plots { add_plot, sunny }
+import ./queue { only_sun }
 import ./removals { put_back_now, take_off }
 import ./replies
 import ./roll_calls { call_roll, cancel_roll_call }
-import ./roster
+import ./roster { add_from_paper }
 
 with scenarios
 
@@ -345,5 +346,52 @@ test "someone who was paused for not answering isn't told so after being put bac
     set_peer("smtp", :ok)
     wait(15m)
     expect subjects("bo", since) == [return_notice] and entry(bo).pause is none
+  })
+}
+
+// ## Linking
+
+const link_notice: Text = "You're on the waiting list"
+
+fn link_dee(admin: TestClient, id: Str) { admin.send(Server.roster.link(id, id_of(admin, "dee"))) }
+
+test "someone who is linked hears that they're on the list, in place of a held letter that they're not" {
+  is_relay_down = each(false, true)
+  play(() => {
+    Cast { admin, .. } = new_garden()
+    (id, dee) = (add_from_paper(admin, "Dee", "2024-06-05"), applied("dee", only_sun))
+    since = checkpoint()
+    if is_relay_down { set_peer("smtp", :down) }
+    _ = take_off(admin, dee)
+    wait(1m)
+    link_dee(admin, id)
+    wait(1h)
+    set_peer("smtp", :ok)
+    wait(15m)
+
+    expect entry(dee).position == 1 and entry(dee).application.wishes == anything
+    expect subjects("dee", since)
+      == if is_relay_down { [link_notice] } else { [removal_notice, link_notice] }
+    for words in ["since June 5, 2024, for: Any plot.", "change your ticks"] {
+      expect last_letter_has("dee", since, words)
+    }
+  })
+}
+
+test "someone who is linked gets one letter, which gives their offer and their roll call" {
+  play(() => {
+    Cast { admin, plot_ids, .. } = new_garden()
+    id = add_from_paper(admin, "Dee", "2024-06-05")
+    call_roll(admin)
+    _ = admin.send(offering(plot_ids[0], id))
+    skip_to("2027-03-02")
+    _ = joined("dee")
+    since = checkpoint()
+    link_dee(admin, id)
+    wait(15m)
+    expect subjects("dee", since) == [link_notice] and since.outgoing_calls("MAIL").size == 1
+    for words in ["Plot 1", "decline by the end of March 8", "confirm by the end of March 15"] {
+      expect last_letter_has("dee", since, words)
+    }
   })
 }
