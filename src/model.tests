@@ -4,8 +4,9 @@
 import calls { Edit, ExportCall }
 import random
 import time
-import server/scenarios { TestClient }
+import server/scenarios { Checkpoint, OutgoingCall, TestClient, checkpoint, wait }
 import ../share/kinds { Beds, Kind, PlotSize, Sun, Wishes }
+import ../share/wording { long_date }
 import ./account { joined, signed_in }
 import ./answers
 import ./applicants { Application, entry }
@@ -80,7 +81,8 @@ data Patch {
 }
 
 // `people` is in the list's order. `gone` has those who are off it, latest last, each with whether
-// they were taken off. `diary` has each kind of thing that has happened.
+// they were taken off. `inboxes` has each account's mail since it last joined. `diary` has each
+// kind of thing that has happened.
 data Season {
   admin: TestClient,
   members: List<TestClient>,
@@ -90,6 +92,7 @@ data Season {
   gone: List<(Person, Bool)> = [],
   patches: List<Patch> = [],
   census: Census? = none,
+  inboxes: Map<Int, List<OutgoingCall>> = Map(),
   diary: Set<Text> = Set(),
 }
 
@@ -160,6 +163,7 @@ fn Season.add_on_paper(edit self, name: Str, wishes: Wishes, since: Int) {
 fn Season.join(edit self, name: Str, wishes: Wishes, account: Int) {
   joining = Server.applicants.join(Application { name, wishes })
   if @attempt("joined", @members[account], joining, @is_free(account)) {
+    @inboxes[account] = []
     @people.push(Person {
       id: entry(@members[account]).id,
       name,
@@ -538,6 +542,38 @@ fn Season.compare_entry(self, shown: applicants.Entry, at: Int) {
   }
 }
 
+// However someone with an account came to be waiting, their mail doesn't leave them thinking that
+// they aren't, and has told them of whatever could cost them a plot.
+fn Season.compare_mail(edit self, since: Checkpoint) {
+  wait(1s)
+  for account, name in member_names {
+    edit inbox = @inboxes.get_or_insert(account, [])
+    inbox.append(since.outgoing_calls("MAIL {name}@example.com"))
+  }
+
+  for person in @people {
+    inbox = @inboxes.get(person.account else continue) else panic("each account has one")
+    expect inbox.last()?.header("subject") != "You've been taken off the waiting list"
+    if person.absence == :silent {
+      expect has_letter(inbox, "plots will go past", "press Resume")
+    }
+
+    if @census is some(census) and person.is_awaited_by(census) {
+      expect has_letter(inbox, "confirm", long_date(calendar(census.last_day)))
+    }
+
+    for i, patch in @patches {
+      if patch.asked is some(asked) and asked.person_id == person.id {
+        expect has_letter(inbox, "Plot {i}", long_date(calendar(asked.last_day)))
+      }
+    }
+  }
+}
+
+fn has_letter(inbox: [OutgoingCall], topic: Str, detail: Str) -> Bool {
+  inbox.any(letter => letter.body.contains(topic) and letter.body.contains(detail))
+}
+
 test "the server keeps the same list as a careful secretary would on paper" with scenarios {
   set_time_limit(5m)
   seed = each(1, 2, 3, 4)
@@ -550,7 +586,9 @@ test "the server keeps the same list as a careful secretary would on paper" with
     var dice = random.new(seed)
     for step in 0..1100 {
       season.step = step
+      since = checkpoint()
       season.take_any_step(edit dice, new_name: "Applicant {step}")
+      season.compare_mail(since)
       season.compare_secretarys_screens()
       season.compare_roll_call()
       season.compare_members_screen(step % member_names.size)
