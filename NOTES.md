@@ -61,7 +61,8 @@ Putting back
 - A secretary may backdate a paper entry, and the history says who did.
 - People who have waited since the same day go in the order that they were entered.
 - I can't join the list while I have a plot that I got through my account.
-- A paper entry can be linked once, to an account that has no entry or plot. A secretary can't link one to their own.
+- A paper entry can be linked once, to an account that has no entry or plot. A secretary can't link one to their own. It keeps its ticks, even if the account chose others for an earlier entry.
+- When I'm linked, I get one letter. It gives my day and my ticks, and says that I can change those. It also tells of any pause, live offer or open roll call that I've yet to answer, with their dates, and of a closed one that I can answer until my offer ends. All of that is as it stands when the letter is sent.
 - If my account is disabled, I keep my place and my turn, but nobody can answer for me. Wherever the desk names me as next for a plot or as yet to reply, it says so, and what can be done.
 - I'm mailed when my offer is made, extended or withdrawn or runs out, and if I'm taken off the list or put back. I'm reminded two days before the reply date, unless I've only just been told it.
 - If mail is held up, I get just the latest news of my offers, of my pause and of a roll call, and none of those three replaces another. I get nothing about an offer or a roll call that I've already answered, or a pause that I've ended, and I'm not asked about a roll call that has closed or been cancelled. A letter waits up to 91 days for the relay, but one that the relay refuses is only logged.
@@ -93,6 +94,6 @@ Putting back
 - I get back my day, ticks, details and declines, which can be forgiven as before, and I'm not paused. Among those of the same day, I'm behind whoever got their place before I got mine, and ahead of the rest.
 - If a roll call that asked me is still open and I haven't answered, I still have to, and the letter says so. One that started or closed while I was off the list doesn't affect me.
 - Between the end of a roll call that I hadn't answered and the server's closing it, putting me back is refused, since the close would pause me.
-- If mail is held up, being put back replaces any letter about being taken off, even from another entry of mine. That letter is only dropped if I've since accepted a plot, left or been taken off again. Other letters from before I was taken off still aren't sent.
+- If mail is held up, being put back or linked replaces any letter about being taken off, even from another entry of mine. That letter is only dropped if I've since accepted a plot, left or been taken off again. Other letters from before I was taken off still aren't sent.
 - Only secretaries see who was taken off. That's each entry that's still off the list, latest first.
 - A form for putting me back is refused once I've been put back, even if I've since been taken off again.

@@ -5,6 +5,7 @@ import server/backend { Tx, User }
 import ./access
 import ./applicants
 import ./history
+import ./records { Offer, RollCall }
 import ./roll_calls
 import ./state { State }
 
@@ -13,8 +14,12 @@ pub type Question = open(closes_on: time.Date) | until_offer_ends
 
 pub fn question_for(db: State, applicant_id: Str) -> Question? {
   if db.reprieves.has(applicant_id) { return :until_offer_ends }
-  roll_call = try db.roll_calls.get(try db.unanswered.get(applicant_id))
-  :open(roll_call.closes_on)
+  :open(try asked_by(db, applicant_id)?.closes_on)
+}
+
+// The roll call that has yet to be closed, if it's waiting for their answer.
+pub fn asked_by(db: State, applicant_id: Str) -> RollCall? {
+  db.roll_calls.get(try db.unanswered.get(applicant_id))
 }
 
 // Call this in each change that answers a roll call, whether or not they were asked.
@@ -23,8 +28,14 @@ pub fn mark_answered(edit db: State, applicant_id: Str) {
   db.reprieves.remove(applicant_id)
 }
 
+// Returns it with its id.
+pub fn live_offer_to(db: State, applicant_id: Str, now: Moment) -> (Text, Offer)? {
+  (id, offer) = try db.offers.find(it => it.applicant, applicant_id)
+  if now < offer.expires_at { (id, offer) } else { none }
+}
+
 pub fn has_live_offer(db: State, applicant_id: Str, now: Moment) -> Bool {
-  db.offers.find(it => it.applicant, applicant_id) is some((_, offer)) and now < offer.expires_at
+  live_offer_to(db, applicant_id, now) is not none
 }
 
 // This goes by the clock, since the job that pauses them can run late.

@@ -63,7 +63,7 @@ fn is_overtaken(db: State, event_id: Str, event: Event) -> Bool {
   applicant_id = event.applicant_id else panic("a letter to an applicant is about them")
   topic = topic_of(event.what)
   if topic is :roll_call and not answers.is_awaited(db, applicant_id, Clock.now()) { return true }
-  if topic is :stay and is_put_back_since(db, event_id, event) { return true }
+  if topic is :stay and is_given_an_entry_since(db, event_id, event) { return true }
   lines_after(db, event_id, applicant_id).any(later => overtakes(topic, later.what))
 }
 
@@ -71,11 +71,11 @@ fn lines_after(db: State, event_id: Str, applicant_id: Str) -> List<Event> {
   db.events.all_with_key(it => it.applicant, applicant_id).after(event_id).values()
 }
 
-// This looks at each of the account's entries, since a newer one is taken off to put back an older.
-fn is_put_back_since(db: State, event_id: Str, event: Event) -> Bool {
+// This looks at each of the account's entries, since one is taken off to put back or link another.
+fn is_given_an_entry_since(db: State, event_id: Str, event: Event) -> Bool {
   account_id = account_of(db, event) else return false
   db.applicants.all_with_key(it => it.account, account_id).keys().any(id => {
-    lines_after(db, event_id, id).any(later => later.what is :put_back(_))
+    lines_after(db, event_id, id).any(later => later.what is :put_back(_) | :linked)
   })
 }
 
@@ -84,7 +84,7 @@ type Topic = offer | pause | roll_call | stay
 table topic_of(what: Happening) -> Topic {
   :pause_ended or :paused_for_not_answering => :pause
   :asked(_) or :reminded_to_answer(_)       => :roll_call
-  :removed(_) or :put_back(_)               => :stay
+  :removed(_) or :put_back(_) or :linked    => :stay
   else                                      => :offer
 }
 
@@ -98,14 +98,23 @@ table overtakes(topic: Topic, later: Happening) -> Bool {
   _          | _                                   => false
 }
 
-// Someone who is put back may have missed a roll call's letters, or think that it no longer
-// applies.
-fn letter_to_applicant(db: State, event: Event) -> Letter? {
-  letter = try letters.to_applicant(event)
-  (:put_back(_), some(id)) = (event.what, event.applicant_id) else return letter
-  if answers.question_for(db, id) is some(:open(closes_on))
-      and answers.is_awaited(db, id, Clock.now()) {
-    return letters.with_roll_call(letter, closes_on)
+// Someone who is linked has had no letters about that entry. Someone who is put back may have
+// missed a roll call's, or think that it no longer applies. Both are told how things stand as it's
+// sent.
+fn letter_to_applicant(db: State, event: Event, now: Moment) -> Letter? {
+  var letter = try letters.to_applicant(event)
+  (:linked | :put_back(_), some(id)) = (event.what, event.applicant_id) else return letter
+  if event.what is :linked {
+    letter.add(letters.about_entry(db.applicants.get(id) else panic("applicants are never erased")))
+    if db.pauses.get(id) is some(pause) { letter.add(letters.about_pause(pause)) }
+    if answers.live_offer_to(db, id, now) is some((_, offer)) {
+      letter.add(letters.about_offer(offer))
+      if db.reprieves.has(id) { letter.add(letters.about_reprieve) }
+    }
+  }
+
+  if answers.is_awaited(db, id, now) and answers.asked_by(db, id) is some(roll_call) {
+    letter.add(letters.about_roll_call(roll_call.closes_on))
   }
 
   letter
@@ -122,7 +131,7 @@ fn deliver(mailer: Mailer, site_url: Href, job: jobs.Job<Delivery>) {
     letters.to_secretaries(event)
   } else {
     if is_overtaken(database.state(), job.value.event_id, event) { return }
-    letter_to_applicant(database.state(), event)
+    letter_to_applicant(database.state(), event, Clock.now())
   }
 
   letter = written else return

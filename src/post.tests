@@ -12,7 +12,7 @@ import ./offers { offer_new_plot, offering }
 import ./pauses { Cast, late, new_garden, pause_own, resume_own, skip_to }
 import ./people { id_of, invited }
 import ./plots { add_plot, sunny }
-import ./queue { only_sun }
+import ./queue { date, only_sun }
 import ./removals { put_back_now, take_off }
 import ./replies
 import ./roll_calls { call_roll, cancel_roll_call }
@@ -393,5 +393,80 @@ test "someone who is linked gets one letter, which gives their offer and their r
     for words in ["Plot 1", "decline by the end of March 8", "confirm by the end of March 15"] {
       expect last_letter_has("dee", since, words)
     }
+  })
+}
+
+const paragraphs: List<Text> = [
+  "paused until June 1, 2027",
+  "paused with no end date",
+  "Plot 1 is yours if you want it. Please accept or decline by the end of March 20, 2027",
+  "a roll call that has closed",
+  "confirm by the end of March 31, 2027",
+]
+
+// What has become of Dee's entry by the time that she's mailed, and which paragraphs she should
+// get.
+table Past            | told: List<Int> {
+  answered            | []
+  paused              | [0]
+  silent              | [1]
+  offered             | [2]
+  reprieved           | [2, 3]
+  reprieved_and_asked | [2, 3, 4]
+  silent_and_asked    | [1, 4]
+}
+
+test "the letter about being linked tells of just the pause, offer and roll calls that still apply" {
+  past = Past.all[each(0..Past.all.size)]
+  play(() => {
+    Cast { admin, plot_ids, .. } = new_garden()
+    (id, _) = (add_from_paper(admin, "Dee", "2024-06-05", only_sun), joined("dee"))
+    call_roll(admin)
+    if past is :answered | :offered { admin.send(Server.answers.confirm(id)) }
+    if past is :paused { admin.send(Server.pauses.pause(id, date("2027-06-01"))) }
+    if past is not (:answered | :paused | :silent) {
+      _ = admin.send(offering(plot_ids[0], id, "2027-03-20"))
+    }
+
+    skip_to("2027-03-17")
+    if past is :reprieved_and_asked | :silent_and_asked { call_roll(admin, "2027-03-31") }
+    if past is :silent_and_asked { skip_to("2027-03-21") }
+    since = checkpoint()
+    link_dee(admin, id)
+    wait(15m)
+    expect subjects("dee", since) == [link_notice] and last_letter_has("dee", since, "Full sun.")
+    for i, words in paragraphs {
+      expect last_letter_has("dee", since, words) == past.told.has(i)
+    }
+  })
+}
+
+test "a held letter about being linked is dropped just as one about being put back is" {
+  (sequel, news): (Text, List<Text>) = each(
+    ("declined", [link_notice]),
+    ("accepted", []),
+    ("left", []),
+    ("taken off", [removal_notice]),
+    ("put back", [return_notice]),
+  )
+
+  play(() => {
+    Cast { admin, plot_ids, .. } = new_garden()
+    (id, dee) = (add_from_paper(admin, "Dee", "2024-06-05"), joined("dee"))
+    set_peer("smtp", :down)
+    link_dee(admin, id)
+    match sequel {
+      "declined" => dee.send(Server.replies.decline(admin.send(offering(plot_ids[0], id))))
+      "accepted" => dee.send(Server.replies.accept(admin.send(offering(plot_ids[0], id))))
+      "left" => dee.send(Server.applicants.leave(id))
+      "taken off" => { _ = take_off(admin, dee) }
+      else => put_back_now(admin, take_off(admin, dee))
+    }
+
+    since = checkpoint()
+    set_peer("smtp", :ok)
+    wait(15m)
+    expect subjects("dee", since) == news
+    if sequel == "declined" { expect not last_letter_has("dee", since, "Plot 1") }
   })
 }
