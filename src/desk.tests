@@ -1,14 +1,15 @@
 import test_tabs { css }
-import server/scenarios { becomes_true, wait }
+import server/scenarios { becomes_true, checkpoint, kill, set_peer, start, wait }
 import ../share/kinds { Kind, Wishes, anything }
 import ./account { signed_in }
 import ./applicants { applied, entry, tick }
 import ./expiry { skip_days }
 import ./main { play }
 import ./offers { offer_new_plot, offering }
+import ./pauses { Cast, new_garden, skip_to }
 import ./people { id_of }
 import ./plots { add_plot, shady, sunny }
-import ./queue { only_sun }
+import ./queue { date, only_sun }
 import ./replies
 import ./roster { add_from_paper }
 
@@ -65,6 +66,37 @@ test "the desk warns of a disabled account, before and after the offer, until it
     anns_tab = signed_in("ann").open_tab("/")
     for label in ["Accept", "Yes, accept"] { anns_tab.click(label) }
     expect anns_tab.is_visible("Plot 1 is yours")
+  })
+}
+
+const undelivered_warning = "A letter about this offer wasn't delivered, so please contact them."
+
+test "the desk warns of an offer whose letter was refused, until a later one is accepted" {
+  play(() => {
+    Cast { admin, ann, bo, cy, plot_ids } = new_garden()
+    (tab, since) = (admin.open_tab("/"), checkpoint())
+    set_peer("smtp", :status(552))
+    anns = admin.send(offering(plot_ids[0], entry(ann).id))
+    wait(1m)
+    expect since.was_logged("552")
+    set_peer("smtp", :ok)
+    _ = admin.send(offering(plot_ids[1], entry(bo).id))
+    wait(1m)
+    shown = css(".candidate a, .alert")
+    expect tab.texts(shown) == ["cy", "ann", undelivered_warning, "bo"]
+    kill()
+    start([])
+    tab.reload()
+    expect tab.texts(shown) == ["cy", "ann", undelivered_warning, "bo"]
+
+    skip_to("2027-03-02")
+    admin.send(Server.offers.extend(anns, date("2027-03-12")))
+    wait(1m)
+    expect tab.texts(shown) == ["cy", "bo", "ann"]
+    set_peer("smtp", :down)
+    _ = admin.send(offering(plot_ids[2], entry(cy).id))
+    wait(15m)
+    expect tab.texts(shown) == ["bo", "cy", "ann"]
   })
 }
 
