@@ -1,7 +1,10 @@
+import random
 import test_tabs { css }
-import server/scenarios { becomes_true, checkpoint, kill, set_peer, start, wait }
+import server/scenarios {
+  PeerResponse, TestClient, becomes_true, checkpoint, kill, set_peer, start, wait,
+}
 import ../share/kinds { Kind, Wishes, anything }
-import ./account { signed_in }
+import ./account { joined, signed_in }
 import ./applicants { applied, entry, tick }
 import ./expiry { skip_days }
 import ./main { play }
@@ -11,7 +14,9 @@ import ./people { id_of }
 import ./plots { add_plot, shady, sunny }
 import ./queue { date, only_sun }
 import ./replies
+import ./roll_calls { call_roll, cancel_roll_call }
 import ./roster { add_from_paper }
+import ./garden
 
 with scenarios, test_tabs
 
@@ -97,6 +102,90 @@ test "the desk warns of an offer whose letter was refused, until a later one is 
     _ = admin.send(offering(plot_ids[2], entry(cy).id))
     wait(15m)
     expect tab.texts(shown) == ["bo", "cy", "ann"]
+  })
+}
+
+type Errand = offer | extend | withdraw | let_time_pass | link | call_roll
+
+table Relay | response: PeerResponse {
+  accepts   | :ok
+  refuses   | :status(552)
+  defers    | :status(451)
+  is_down   | :down
+}
+
+// Dee's offer, if she has one. `is_reminded` is true once the time for its reminder has passed.
+data Pending { id: Text, reply_by: time.Date, is_reminded: Bool = false }
+
+data Dealings { id: Text, has_account: Bool = false, pending: Pending? = none }
+
+fn days_after(day: time.Date, count: Int) -> time.Date {
+  day.plus_days(count) else panic("it's only 2027")
+}
+
+// Does nothing if it can't be done now. Returns whether it should tell Dee of a reply date.
+fn Dealings.run(edit self, admin: TestClient, errand: Errand) -> Bool {
+  today = admin.send(Server.garden.today())
+  match (errand, copy @pending) {
+    (:offer | :extend, none) => {
+      reply_by = days_after(today, 5)
+      id = admin.send(offering(add_plot(admin, "{Clock.now()}", sunny), @id, "{reply_by}"))
+      @pending = Pending { id, reply_by }
+    }
+    (:extend, some(was)) => {
+      reply_by = days_after(was.reply_by, 5)
+      admin.send(Server.offers.extend(was.id, reply_by))
+      @pending = Pending { id: was.id, reply_by }
+    }
+    (:withdraw, some(was)) => {
+      admin.send(Server.offers.withdraw(was.id))
+      @pending = none
+    }
+    (:let_time_pass, some(was)) => {
+      skip_to("{days_after(was.reply_by, if was.is_reminded { 1 } else { -1 })}")
+      @pending = if was.is_reminded { none } else { Pending { ..was, is_reminded: true } }
+    }
+    (:link, _) if not @has_account => {
+      admin.send(Server.roster.link(@id, id_of(admin, "dee")))
+      @has_account = true
+    }
+    (:call_roll, _) => {
+      call_roll(admin, "{days_after(today, 14)}")
+      wait(15m)
+      cancel_roll_call(admin)
+      return false
+    }
+    else => return false
+  }
+
+  @has_account and @pending is not none
+}
+
+test "the desk warns just when the relay's last word on a live offer's reply date was a refusal" {
+  set_time_limit(5m)
+  seed = each(0..12)
+  play(() => {
+    _ = joined("dee")
+    var dealings = Dealings { id: add_from_paper(signed_in("admin"), "Dee", "2024-06-05") }
+    var dice = random.new(seed), is_letter_waiting = false, was_refused = false
+    for _ in 0..25 {
+      (admin, relay) = (signed_in("admin"), Relay.all[dice.below(Relay.all.size)])
+      set_peer("smtp", relay.response, optional: true)
+      if dealings.run(admin, Errand.all[dice.below(Errand.all.size)]) { is_letter_waiting = true }
+      before = admin.send(Server.applicants.one(dealings.id))
+      wait(15m)
+      expect admin.send(Server.applicants.one(dealings.id)) == before
+
+      if dealings.pending is none {
+        (is_letter_waiting, was_refused) = (false, false)
+      } else if is_letter_waiting and relay is :accepts | :refuses {
+        (is_letter_waiting, was_refused) = (false, relay is :refuses)
+      }
+
+      tab = admin.open_tab("/")
+      expect tab.is_visible(undelivered_warning) == was_refused
+      tab.close()
+    }
   })
 }
 
