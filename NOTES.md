@@ -43,6 +43,10 @@ Putting back
 22. Only a secretary puts someone back, never their own account's entry, and only someone who was taken off.
 23. Putting someone back leaves everyone else in the same order, and disturbs no offer.
 
+Mail
+
+24. Nothing that the relay does changes an offer or anyone's place.
+
 ## Other rules
 - A name or a reason that has only spaces and Unicode's control or format characters is refused. That includes an account's name and a plot's gardener. One that's already saved still shows, but has to be corrected at the next edit of its entry, its plot or the settings.
 - A plot suits me if I ticked its size, its sun and its kind of beds.
@@ -65,7 +69,8 @@ Putting back
 - When I'm linked, I get one letter. It gives my day and my ticks, and says that I can change those. It also tells of any pause, live offer or open roll call that I've yet to answer, with their dates, and of a closed one that I can answer until my offer ends. All of that is as it stands when the letter is sent.
 - If my account is disabled, I keep my place and my turn, but nobody can answer for me. Wherever the desk names me as next for a plot or as yet to reply, it says so, and what can be done.
 - I'm mailed when my offer is made, extended or withdrawn or runs out, and if I'm taken off the list or put back. I'm reminded two days before the reply date, unless I've only just been told it.
-- If mail is held up, I get just the latest news of my offers, of my pause and of a roll call, and none of those three replaces another. I get nothing about an offer or a roll call that I've already answered, or a pause that I've ended, and I'm not asked about a roll call that has closed or been cancelled. A letter waits up to 91 days for the relay, but one that the relay refuses is only logged.
+- If mail is held up, I get just the latest news of my offers, of my pause and of a roll call, and none of those three replaces another. I get nothing about an offer or a roll call that I've already answered, or a pause that I've ended, and I'm not asked about a roll call that has closed or been cancelled. A held offer and its reminder may both arrive. A letter waits up to 91 days for the relay.
+- If the relay refuses for good a letter that gives a live offer's reply date, the desk says on that offer that it wasn't delivered, and to contact me. Those are the letters about an offer, an extension, a reminder and being linked. The warning goes when the relay next accepts one that gives the current date. A letter that's only held up gives no warning, and any other that's refused is only logged.
 - Secretaries are mailed when someone else answers an offer or gives up a plot, and when an offer runs out.
 - The history notes each change to a name, phone or note. It keeps an earlier name, which only secretaries see.
 - When a plot is added with a gardener, the history names them, to secretaries only. A plot that's deleted and added again is a new plot.

@@ -10,6 +10,8 @@ A community garden's waiting list. Applicants tick the plots that they'd accept,
 
 **A secretary who is on the list as a paper entry can forgive its declines or put it back,** since the app only knows that an entry is theirs by its account. The history says who did.
 
+**A letter that bounces after the relay has accepted it isn't noticed.** The desk only warns of an offer's letter that the relay itself refuses for good.
+
 Open http://127.0.0.1:8081 and sign in with those. The first screen lists the steps for setting up a garden, and People, in the account menu, appoints more secretaries. With no mail settings, mail is printed instead. Admins can demote or disable each other. Running and testing need Node 22.15 or later, and some tests need Chromium.
 
     stet prove --thorough && stet test --thorough --scripts
@@ -63,6 +65,8 @@ The history
 - For other changes, it's only tested that the line is the right one, and that each person affected gets one. That includes the lines that putting back and roll calls go by. How a line is shown is only tested too.
 
 **The positions that an applicant is sent** are their real ones. The overall position counts everyone who is waiting ahead of them. The position for a kind counts just those who ticked it and aren't paused. The number of paused people ahead is right too (src/applicants.stet). Among those who aren't paused, whoever is first for a kind that they ticked is next for such a plot, and nobody else is, unless someone has another offer or has declined or missed that plot (src/queue.stet).
+
+**Saving the relay's answer to a letter** changes nothing but the desk's warnings, so it changes no offer and nobody's place (src/post.stet). When the desk warns is only tested.
 
 **A member can't read another applicant's saved name, phone or note** through today's queries about entries, positions, history or their plot. Those details make no difference to the reply, even to a refusal (src/privacy.stet). It's only tested that a member can't read another's ticks or history, including the reason that they were taken off. The proof also leaves out mutations, mail, the copy of a gardener's name on their plot, and the names that are kept in the history.
 

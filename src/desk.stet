@@ -12,7 +12,13 @@ pub data Skipped { key id: Text, name: Text, reason: SkipReason }
 // A vacant plot that isn't on offer.
 pub data Opening { key plot_id: Text, plot: PlotDetails, next: Listed?, skipped: List<Skipped> }
 
-pub data Awaited { key id: Text, plot: PlotDetails, person: Listed, reply_by: time.Date }
+pub data Awaited {
+  key id: Text,
+  plot: PlotDetails,
+  person: Listed,
+  reply_by: time.Date,
+  is_undelivered: Bool,
+}
 
 pub data Desk {
   openings: List<Opening>,
@@ -51,7 +57,13 @@ fn opening(db: State, staff: Staff, plot_id: Str, plot: Plot) -> Opening {
 fn awaited(db: State, staff: Staff, id: Str, offer: Offer) -> Awaited {
   applicant = db.applicants.get(offer.applicant_id) else panic("applicants are never erased")
   person = roster.listed(db, staff, db.line(), applicant)
-  Awaited { id, plot: offer.plot, person, reply_by: offer.reply_by }
+  Awaited {
+    id,
+    plot: offer.plot,
+    person,
+    reply_by: offer.reply_by,
+    is_undelivered: db.undelivered.has(id),
+  }
 }
 
 // The ids of those who are waiting, and whose account is disabled. This isn't part of `overview`,

@@ -182,9 +182,7 @@ test "the desk warns just when the relay's last word on a live offer's reply dat
         (is_letter_waiting, was_refused) = (false, relay is :refuses)
       }
 
-      tab = admin.open_tab("/")
-      expect tab.is_visible(undelivered_warning) == was_refused
-      tab.close()
+      expect admin.send(Server.desk.overview()).awaited.any(it => it.is_undelivered) == was_refused
     }
   })
 }

@@ -2,10 +2,13 @@
 // restart or an outage.
 import error
 import json { Json }
+import logging
 import smtp
+import time
 import server/backend { Tx }
 import server/jobs
 import server/mail
+import server/saved_state
 import ./access
 import ./answers
 import ./letters { Letter }
@@ -54,15 +57,15 @@ pub fn deliver_letters() {
 
   // A letter is worth sending for as long as an offer can be live.
   options = jobs.Options { give_up: :after(24h * 91) }
-  Outbox {}.run_calls(database, :one_peer, job => deliver(mailer, site_url, job), options)
+  Outbox {}.run(database, :one_peer, job => deliver(mailer, site_url, job), note_outcome, options)
 }
 
 // Letters that were held up go out in any order, so an applicant is only sent their latest news on
 // each topic.
-fn is_overtaken(db: State, event_id: Str, event: Event) -> Bool {
+fn is_overtaken(db: State, event_id: Str, event: Event, now: Moment) -> Bool {
   applicant_id = event.applicant_id else panic("a letter to an applicant is about them")
   topic = topic_of(event.what)
-  if topic is :roll_call and not answers.is_awaited(db, applicant_id, Clock.now()) { return true }
+  if topic is :roll_call and not answers.is_awaited(db, applicant_id, now) { return true }
   if topic is :stay and is_given_an_entry_since(db, event_id, event) { return true }
   lines_after(db, event_id, applicant_id).any(later => overtakes(topic, later.what))
 }
@@ -120,21 +123,36 @@ fn letter_to_applicant(db: State, event: Event, now: Moment) -> Letter? {
   letter
 }
 
-fn deliver(mailer: Mailer, site_url: Href, job: jobs.Job<Delivery>) {
-  member = database.members().get(job.value.account_id) else return
-  if member.disabled or member.invited { return }
+// A live offer's reply date, as a letter gave it.
+data Deadline { offer_id: Text, reply_by: time.Date }
+
+// A letter that isn't overtaken is about the offer as it now stands.
+fn deadline_in(db: State, event: Event, now: Moment) -> Deadline? {
+  if event.what is not (:offered(_) | :reminded(_) | :extended(_) | :linked) { return none }
+  (offer_id, offer) = try answers.live_offer_to(db, try event.applicant_id, now)
+  Deadline { offer_id, reply_by: offer.reply_by }
+}
+
+// Returns none if it's no longer worth sending.
+fn write(db: State, delivery: Delivery, now: Moment) -> (Letter, Deadline?)? {
+  event = db.events.get(delivery.event_id) else panic("events are never erased")
+  if delivery.is_for_secretary { return (try letters.to_secretaries(event), none) }
+  if is_overtaken(db, delivery.event_id, event, now) { return none }
+  (try letter_to_applicant(db, event, now), deadline_in(db, event, now))
+}
+
+// The relay's last word on a letter that gave a deadline.
+type Outcome = accepted(Deadline) | refused(Deadline)
+
+fn deliver(mailer: Mailer, site_url: Href, job: jobs.Job<Delivery>) -> Outcome? {
+  claim never uses saved_state.Database.change
+
+  member = try database.members().get(job.value.account_id)
+  if member.disabled or member.invited { return none }
   address =
     smtp.Address.parse_international(member.name) else fail jobs.give_up(error.other("bad address"))
 
-  event = database.state().events.get(job.value.event_id) else panic("events are never erased")
-  written = if job.value.is_for_secretary {
-    letters.to_secretaries(event)
-  } else {
-    if is_overtaken(database.state(), job.value.event_id, event) { return }
-    letter_to_applicant(database.state(), event, Clock.now())
-  }
-
-  letter = written else return
+  (letter, deadline) = try write(database.state(), job.value, Clock.now())
   garden_name = database.state().settings.name
   message = smtp.Mail {
     sender: smtp.Mailbox { name: "", address: mailer.sender },
@@ -143,5 +161,27 @@ fn deliver(mailer: Mailer, site_url: Href, job: jobs.Job<Delivery>) {
     text: "{letter.body}\n\n{garden_name}\n{site_url}\n",
   }
 
-  jobs.require_sent(mail.try_send_smtp(mailer.relay, job.idempotency_key, message))
+  verdict = mail.try_send_smtp(mailer.relay, job.idempotency_key, message)
+  if verdict is :give_up(reason, _) and deadline is some(missed) {
+    logging.warn("a letter about an offer wasn't delivered: {reason}")
+    return :refused(missed)
+  }
+
+  jobs.require_sent(verdict)
+  :accepted(try deadline)
+}
+
+fn note_outcome(edit db: State, edit _tx: Tx, _delivery: Delivery, outcome: Outcome?) {
+  // Whatever the relay says, it changes no offer and nobody's place.
+  claim identical(db, State { ..old db, undelivered: db.undelivered })
+
+  some(:accepted(deadline) | :refused(deadline)) = outcome else return
+
+  // The offer may have been extended while the relay was answering.
+  if db.offers.get(deadline.offer_id)?.reply_by != deadline.reply_by { return }
+  if outcome is some(:refused(_)) {
+    db.undelivered.put(deadline.offer_id, deadline.reply_by)
+  } else {
+    db.undelivered.remove(deadline.offer_id)
+  }
 }

@@ -17,6 +17,7 @@ import ./removals { put_back_now, take_off }
 import ./replies
 import ./roll_calls { call_roll, cancel_roll_call }
 import ./roster { add_from_paper }
+import ./desk
 
 with scenarios
 
@@ -468,5 +469,58 @@ test "a held letter about being linked is dropped just as one about being put ba
     wait(15m)
     expect subjects("dee", since) == news
     if sequel == "declined" { expect not last_letter_has("dee", since, "Plot 1") }
+  })
+}
+
+// ## Refusals
+
+test "a letter that gives no live offer's reply date is only logged if it's refused" {
+  play(() => {
+    Cast { admin, ann, plot_ids, .. } = new_garden()
+    _ = admin.send(offering(plot_ids[0], entry(ann).id))
+    wait(1m)
+    since = checkpoint()
+    set_peer("smtp", :status(552))
+    call_roll(admin)
+    wait(15m)
+    expect since.log_lines().count(it => it.contains("the mail was refused")) == 3
+    expect not admin.send(Server.desk.overview()).awaited[0].is_undelivered
+  })
+}
+
+test "a refused letter about being linked gives a warning just if it told of an offer" {
+  is_offer_first = each(true, false)
+  play(() => {
+    Cast { admin, plot_ids, .. } = new_garden()
+    (id, _) = (add_from_paper(admin, "Dee", "2024-06-05"), joined("dee"))
+    if is_offer_first { _ = admin.send(offering(plot_ids[0], id)) }
+    set_peer("smtp", :status(552))
+    link_dee(admin, id)
+    wait(1m)
+    if not is_offer_first {
+      set_peer("smtp", :down)
+      _ = admin.send(offering(plot_ids[0], id))
+      wait(1m)
+    }
+
+    expect admin.send(Server.desk.overview()).awaited[0].is_undelivered == is_offer_first
+  })
+}
+
+test "a slow relay's word on an earlier reply date doesn't end a warning" {
+  play(() => {
+    Cast { admin, ann, plot_ids, .. } = new_garden()
+    since = checkpoint()
+    set_peer("smtp", :slow(20s))
+    offer = admin.send(offering(plot_ids[0], entry(ann).id))
+    wait(5s)
+    set_peer("smtp", :status(552))
+    admin.send(Server.offers.extend(offer, date("2027-03-12")))
+    for time in [5s, 5m] {
+      wait(time)
+      expect admin.send(Server.desk.overview()).awaited[0].is_undelivered
+    }
+
+    expect subjects("ann", since) == ["You've been offered a plot"]
   })
 }

@@ -35,6 +35,9 @@ pub type State {
   // The same for a closed one, and those who have until their offer ends to answer it. An offer can
   // last into the next roll call, so someone can be in both.
   pub reprieves: store.Table<Text, Text> = store.Table(),
+
+  // The reply date in a letter that the relay refused, under its offer's id, until it accepts one.
+  pub undelivered: store.Table<Text, time.Date> = store.Table(),
 }
 
 pub State is store.Tables
@@ -271,6 +274,7 @@ pub State is saved_state.Stored {
       roll_calls,
       unanswered: _,
       reprieves: _,
+      undelivered: _,
     } = after
 
     is_secretary = access.is_secretary(tx.role)

@@ -87,6 +87,12 @@ pub view AwaitedCard(offer: Awaited, today: time.Date, disabled_ids: [Text]) {
       person={offer.person}
       is_disabled={disabled_ids.has(offer.person.id)}
     />
+    if offer.is_undelivered {
+      <p class="alert warning">
+        "A letter about this offer wasn't delivered, so please contact them. "
+        <strong>{offer.person.phone}</strong>
+      </p>
+    }
     <p class="row">
       <span>"Reply by {locale.date(offer.reply_by, :full)}"</span>
       <span class="badge warning">{days_left(today, offer.reply_by)}</span>
