@@ -5,6 +5,7 @@ import ../share/kinds { anything }
 import ./answers { confirm_own }
 import ./applicants { Application, applied, entry }
 import ./forgiveness { forgive_latest, next_for_each_plot }
+import ./holdings
 import ./people { invited }
 import ./queue { date, waiting }
 import ./account { signed_in }
@@ -181,6 +182,48 @@ test "someone who joins again just as they're put back is on the list once" {
     })
 
     expect names_in_order(admin).sorted() == ["ann", "bo", "cy"]
+  })
+}
+
+fn join_again(member: TestClient, name: Str) {
+  member.send(Server.applicants.join(Application { name, wishes: anything }))
+}
+
+test "an entry isn't listed or put back once its account has accepted a plot, though a later one is" {
+  play(() => {
+    Cast { admin, ann, bo, cy, plot_ids } = new_garden()
+    first_id = take_off(admin, ann)
+    old_form = putting_back(admin, first_id)
+    join_again(ann, "ann")
+    for i, member in [bo, cy, ann] {
+      member.send(Server.replies.accept(admin.send(offering(plot_ids[i], entry(member).id))))
+    }
+
+    expect taken_off(admin).is_empty()
+    _ = applied("dee")
+    ann.send(Server.holdings.give_up(plot_ids[2]))
+    expect admin.send(old_form) fails e and e.message.contains("since accepted a plot")
+    expect admin.send(Server.removals.latest(first_id)) is none
+    expect next_for_each_plot(admin) == ["Plot 3: dee"]
+
+    join_again(ann, "ann")
+    expect admin.send(old_form) fails e and e.message.contains("since accepted a plot")
+    third_id = take_off(admin, ann)
+    expect admin.send(Server.removals.list()).map(it => copy it.applicant_id) == [third_id]
+    put_back_now(admin, third_id)
+    expect names_in_order(admin) == ["dee", "ann"]
+  })
+}
+
+test "a later stay that ended in leaving doesn't stop someone from being put back" {
+  play(() => {
+    Cast { admin, bo, .. } = new_garden()
+    first_id = take_off(admin, bo)
+    join_again(bo, "bo")
+    bo.send(Server.applicants.leave(entry(bo).id))
+    expect taken_off(admin) == ["bo"]
+    put_back_now(admin, first_id)
+    expect names_in_order(admin) == ["ann", "bo", "cy"]
   })
 }
 
