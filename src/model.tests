@@ -81,8 +81,8 @@ data Patch {
 }
 
 // `people` is in the list's order. `gone` has those who are off it, latest last, each with whether
-// they were taken off. `inboxes` has each account's mail since it last joined. `diary` has each
-// kind of thing that has happened.
+// they were taken off and have had no plot since. `inboxes` has each account's mail since it last
+// joined. `diary` has each kind of thing that has happened.
 data Season {
   admin: TestClient,
   members: List<TestClient>,
@@ -201,8 +201,8 @@ fn Season.leave(edit self, at: Int, is_by_choice: Bool) {
 fn Season.put_back(edit self, edit dice: random.Rng) {
   if @gone.is_empty() { return }
   index = @gone.size - 1 - dice.below(min(4, @gone.size))
-  (person, was_taken_off) = copy @gone[index]
-  is_allowed = was_taken_off and (person.account.map(account => @is_free(account)) else true)
+  (person, may_return) = copy @gone[index]
+  is_allowed = may_return and (person.account.map(account => @is_free(account)) else true)
   if not @attempt("put back", @admin, putting_back(@admin, person.id), is_allowed) { return }
 
   _ = @gone.remove(index)
@@ -256,6 +256,11 @@ fn Season.follow_up(edit self, edit patch: Patch, asked: Asked, roll: Int) {
     2 => {
       @voice_of(@people[at]).send(Server.replies.accept(asked.offer_id))
       @hear_from(at)
+      account = @people[at].account
+      for edit earlier in @gone {
+        if account is not none and earlier.0.account == account { earlier.1 = false }
+      }
+
       @gone.push((@people[at], false))
       patch = Patch { id: patch.id, kind: patch.kind, gardener: @people.remove(at) }
     }

@@ -95,6 +95,7 @@ pub data EventIndexes {
   missed_by: store.Index<Text>,
   left: store.Index<Text>,
   removed: store.Index<Text>,
+  accepted: store.Index<Text>,
   author_and_day: store.Index<(Text, time.Date)>,
 }
 
@@ -106,6 +107,7 @@ pub EventIndexes is store.Indexes<Text, Event> {
     if event.what is :expired { @missed_by.add(applicant_id) }
     if event.what is :left { @left.add(applicant_id) }
     if event.what is :removed(_) { @removed.add(applicant_id) }
+    if event.what is :accepted { @accepted.add(applicant_id) }
   }
 }
 
@@ -162,6 +164,44 @@ pub fn State.is_taken_off(self, applicant_id: Str) -> Bool {
   @applicants.get(applicant_id)?.status == :left
     and @events.count_by(it => it.removed, applicant_id) > 0
     and @events.count_by(it => it.left, applicant_id) == 0
+}
+
+// Whether any entry of the same account has accepted a plot since this one was last taken off. The
+// history's ids are in the order that its lines were written.
+pub fn State.has_accepted_since_removal(self, applicant_id: Str) -> Bool {
+  claim result
+    == (@applicants.row(applicant_id)?.account_id is some(account_id) and any entry_id: Text {
+      @applicants.row(entry_id)?.account_id == account_id
+        and @has_accepted_since(entry_id, applicant_id)
+    })
+
+  account_id = @applicants.get(applicant_id)?.account_id else return false
+  entry_ids = @applicants.all_with_key(it => it.account, account_id).keys()
+  entry_ids.any(entry_id => @has_accepted_since(entry_id, applicant_id))
+}
+
+fn State.has_accepted_since(self, entry_id: Str, removed_id: Str) -> Bool {
+  claim result == any id: Text {
+    @events.row(id) is some(line)
+      and line.applicant_id == entry_id
+      and line.what is :accepted
+      and @follows_each_removal(id, removed_id)
+  }
+
+  line_ids = @events.all_with_key(it => it.accepted, entry_id).keys()
+  line_ids.any(id => @follows_each_removal(id, removed_id))
+}
+
+fn State.follows_each_removal(self, line_id: Str, applicant_id: Str) -> Bool {
+  claim result == every id: Text {
+    if @events.row(id) is some(line)
+        and line.applicant_id == applicant_id
+        and line.what is :removed(_) {
+      id < line_id
+    }
+  }
+
+  @events.all_with_key(it => it.removed, applicant_id).keys().all(id => id < line_id)
 }
 
 pub fn State.is_place_shared(self, applicant_id: Str, place: Place) -> Bool {
@@ -344,6 +384,12 @@ pub State is saved_state.Stored {
       rules.only_the_taken_off_are_put_back(before, after, tx),
     )
     proved require rightly_put_back
+
+    one_turn = tx.keeps_rule(
+      "no entry is put back if its account has accepted a plot since it was taken off",
+      rules.a_plot_uses_up_earlier_places(before, after),
+    )
+    proved require one_turn
 
     restored = tx.keeps_rule(
       "whoever is put back has the day, the ticks and the declines that they had",

@@ -684,6 +684,35 @@ test "nobody is put back after leaving or accepting, even if they were once take
   expect verdict_on_putting_back(before, "sec", _ => {}).contains("who was taken off")
 }
 
+// Ann was taken off in line "1" of the history, and again in line "3" if `was_taken_off_twice`.
+fn may_put_back_after(line_id: Str, accepted_by: Text?, was_taken_off_twice: Bool) -> Bool {
+  var before = with_removal()
+  other = Applicant {
+    ..waiting("other", "2027-02-01", 4),
+    account_id: accepted_by,
+    status: :placed,
+  }
+
+  enter(edit before, other)
+  before.events.insert(line_id, Event { ..any_event, what: :accepted, applicant_id: "other" })
+  if was_taken_off_twice {
+    before.events.insert("3", Event { ..any_event, what: :removed("Again") })
+  }
+
+  result = verdict_on_putting_back(before, "sec", _ => {})
+  expect result == "ok" or result.contains("has accepted a plot since")
+  result == "ok"
+}
+
+test may_put_back_after {
+  "2", "ann", false => false
+  "4", "ann", true  => false
+  "0", "ann", false => true
+  "2", "ann", true  => true
+  "2", "di", false  => true
+  "2", none, false  => true
+}
+
 test "whoever is put back has the day, the ticks and the declines that they had" {
   expect verdict_on_putting_back(
     with_removal(),
