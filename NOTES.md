@@ -2,8 +2,6 @@
 
 ## Open questions
 - **Should a new release end the pause of someone who confirmed under an older one?** It doesn't, since rule 19 leaves resuming to them. They stay under "Only paused" on the waiting list, and every plot goes past them, until Resume is pressed.
-- **Should putting someone back replace an entry that they've made since?** It doesn't. An account is on the list only once (rule 9), so the secretary is told to take the newer entry off first.
-- **Should a later stay stop an earlier one from being put back?** Each entry goes by how it ended itself. So someone who was taken off, joined again and then left can have their first place back. So can someone who accepted a plot the second time, but only once they've given it up.
 
 ## Rules that must always hold
 Offers
@@ -42,10 +40,11 @@ Putting back
 
 22. Only a secretary puts someone back, never their own account's entry, and only someone who was taken off.
 23. Putting someone back leaves everyone else in the same order, and disturbs no offer.
+24. An entry is never put back if its account has accepted a plot since it was taken off.
 
 Mail
 
-24. Nothing that the relay does changes an offer or anyone's place.
+25. Nothing that the relay does changes an offer or anyone's place.
 
 ## Other rules
 - A name or a reason that has only spaces and Unicode's control or format characters is refused. That includes an account's name and a plot's gardener. One that's already saved still shows, but has to be corrected at the next edit of its entry, its plot or the settings.
@@ -96,9 +95,10 @@ Roll calls
 
 Putting back
 - If I was taken off, however long ago, a secretary can put me back. They give a reason of up to 200 characters, which is mailed to me, and is in my history and the garden's. I can't be put back if I left at my own word or accepted a plot, or while my account is waiting again or has a plot.
+- Putting back never replaces a newer entry, so the secretary is told to take that one off first. A later stay that ended in leaving doesn't stop me from being put back.
 - I get back my day, ticks, details and declines, which can be forgiven as before, and I'm not paused. Among those of the same day, I'm behind whoever got their place before I got mine, and ahead of the rest.
 - If a roll call that asked me is still open and I haven't answered, I still have to, and the letter says so. One that started or closed while I was off the list doesn't affect me.
 - Between the end of a roll call that I hadn't answered and the server's closing it, putting me back is refused, since the close would pause me.
 - If mail is held up, being put back or linked replaces any letter about being taken off, even from another entry of mine. That letter is only dropped if I've since accepted a plot, left or been taken off again. Other letters from before I was taken off still aren't sent.
-- Only secretaries see who was taken off. That's each entry that's still off the list, latest first.
+- Only secretaries see who was taken off. That's each entry that's still off the list, latest first, unless its account has accepted a plot since it was last taken off.
 - A form for putting me back is refused once I've been put back, even if I've since been taken off again.

@@ -21,7 +21,7 @@ The proofs trust Stet's store, sign-in and time zone data.
 
 **Every mutation and job** keeps the rules below, which are also checked at each save (src/state.stet and src/rules.stet). Rows from an older release or a backup aren't proved, but a new release tests them against `State.invariants` before it starts.
 
-The rules know entries and accounts, and not people. Someone who joins again has a new entry, with its own declines and history. How that one ends doesn't stop the old one from being put back. Someone who is entered from paper twice counts as two applicants.
+The rules know entries and accounts, and not people. Someone who joins again has a new entry, with its own declines and history. Only accepting a plot with it stops the old one from being put back for good. Someone who is entered from paper twice counts as two applicants.
 
 Offers
 - A plot has at most one live offer, and so does an applicant. While it's live, the applicant is still waiting, and the plot is vacant and isn't edited or deleted.
@@ -40,6 +40,7 @@ Places
 
 Putting back
 - Only a secretary puts an entry back, and never their own account's. The entry has to be off the list without having accepted a plot, and its history has to say that it was taken off, and never that its owner left.
+- No entry is put back if the history shows that its account has accepted a plot since it was last taken off. That accepting writes that line is only tested.
 - It comes back waiting since the same day, with the same ticks, details and declines. Its order among those of the same day, and that it comes back not paused, are only tested.
 - Putting back changes no other entry, so everyone else stays in the same order. It changes no offer, plot or pause, and never returns someone to a roll call whose time has run out.
 

@@ -26,7 +26,10 @@ pub data Removal {
 pub Removal is fields.Fields
 
 fn removal_of(db: State, staff: Staff, applicant_id: Str) -> Removal? {
-  if not db.is_taken_off(applicant_id) { return none }
+  if not db.is_taken_off(applicant_id) or db.has_accepted_since_removal(applicant_id) {
+    return none
+  }
+
   applicant = try db.applicants.get(applicant_id)
   (id, event) = db.events.all_with_key(it => it.removed, applicant_id).to_list().last()
     else panic("whoever was taken off has a line that says so")
@@ -62,6 +65,10 @@ export mutation put_back(
   legible.check_reason(reason)
   saved = db.applicants.get(id) else fail calls.not_found("There's no such applicant.")
   if saved.status is :waiting { fail calls.invalid("They're already on the list.") }
+  if db.is_taken_off(id) and db.has_accepted_since_removal(id) {
+    fail calls.invalid("They've since accepted a plot, so they can't have their old place too.")
+  }
+
   removal = removal_of(db, staff, id)
     else fail calls.invalid("They left or accepted a plot, so they can't be put back.")
   if not access.may_undo(tx.user_id, tx.role, saved) {

@@ -7,11 +7,12 @@ import ./applicants { Application, applied, entry }
 import ./forgiveness { forgive_latest, next_for_each_plot }
 import ./holdings
 import ./people { invited }
+import ./plots { add_plot, seen_plot, sunny }
 import ./queue { date, waiting }
 import ./account { signed_in }
 import ./records { Event, Happening, RollCall }
 import ./main { play }
-import ./offers { offer_new_plot, offering }
+import ./offers { offering }
 import ./pauses { Cast, new_garden, own_history, skip_to }
 import ./replies
 import ./roll_calls { call_roll, tally }
@@ -230,10 +231,13 @@ test "a later stay that ended in leaving doesn't stop someone from being put bac
 test "nobody is put back while they have a plot" {
   play(() => {
     (admin, ann) = (signed_in("admin"), applied("ann"))
-    first_id = take_off(admin, ann)
-    ann.send(Server.applicants.join(Application { name: "ann", wishes: anything }))
-    ann.send(Server.replies.accept(offer_new_plot(admin, "Plot 1", ann)))
-    expect put_back_now(admin, first_id) fails e and e.message == "They have a plot now."
+    plot_id = add_plot(admin, "Plot 1", sunny)
+    ann.send(Server.replies.accept(admin.send(offering(plot_id, entry(ann).id))))
+    ann.send(Server.holdings.give_up(plot_id))
+    join_again(ann, "ann")
+    id = take_off(admin, ann)
+    admin.send(Server.plots.give_back(seen_plot(admin, plot_id)))
+    expect put_back_now(admin, id) fails e and e.message == "They have a plot now."
   })
 }
 
