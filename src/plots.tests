@@ -46,6 +46,28 @@ test "two plots can't share a name, however it's typed" with scenarios {
   })
 }
 
+fn rename(secretary: TestClient, id: Str, name: Str) {
+  saved = seen_plot(secretary, id).value.details
+  _ = secretary.send(Server.plots.change(id, Edit.of(saved, PlotDetails { ..saved, name })))
+}
+
+test "any run of white space in a plot's name is compared as one space" with scenarios {
+  play(() => {
+    admin = signed_in("admin")
+    (first, second) = (add_plot(admin, "Plot 1", sunny), add_plot(admin, "Plot 2", sunny))
+    for twin in ["Plot  1", "Plot\t1", "Plot\u{A0}1", "plot \n\u{3000}1 "] {
+      expect add_plot(admin, twin, sunny) fails e and e.message == "Another plot has that name."
+      expect rename(admin, second, twin) fails e and e.message == "Another plot has that name."
+    }
+
+    for name in ["Plot1", "Plot 11"] { _ = add_plot(admin, name, sunny) }
+    rename(admin, first, "Plot  1")
+    expect add_plot(admin, "Plot 1", sunny) fails e and e.field == "name"
+    expect admin.send(Server.plots.list()).map(it => copy it.details.name)
+      == ["Plot  1", "Plot 2", "Plot1", "Plot 11"]
+  })
+}
+
 test "a member can't list or add plots" with scenarios {
   play(() => {
     ann = joined("ann")
