@@ -259,6 +259,14 @@ pub fn only_secretaries_record_plots(before: State, after: State, tx: Tx) -> Boo
   })
 }
 
+// Twins that an older release saved can still be offered, accepted, given up and deleted.
+pub fn edited_plots_have_no_twin(before: State, after: State) -> Bool {
+  after.plots.all_changes(before.plots, (id, was, new_row) => {
+    now = new_row else return true
+    was?.details == now.details or not after.is_name_shared(id, now.details.name)
+  })
+}
+
 pub fn plots_go_by_offer(before: State, after: State, tx: Tx) -> Bool {
   after.plots.all_changes(before.plots, (id, old_row, new_row) => {
     (some(was), some(now)) = (old_row, new_row) else return true

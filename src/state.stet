@@ -42,11 +42,26 @@ pub type State {
 
 pub State is store.Tables
 
-pub data PlotIndexes { name: store.Index<Text>, holder: store.Index<Text> }
+// Two plots have the same name if they have the same key.
+fn plot_name_key(name: Str) -> Text { unicode.words(unicode.name_key(name)).join(" ") }
+
+test plot_name_key {
+  " PLOT\t\u{A0}1\u{2028}\n" => "plot 1"
+  "Plot1"                    => "plot1"
+}
+
+pub data PlotIndexes {
+  name: store.Index<Text>,
+  name_key: store.Index<Text>,
+  holder: store.Index<Text>,
+}
 
 pub PlotIndexes is store.Indexes<Text, Plot> {
   fn add_keys(edit self, _id: Text, plot: Plot) {
     @name.add_unique(unicode.name_key(plot.details.name))
+
+    // It isn't unique, since older releases saved twins.
+    @name_key.add(plot_name_key(plot.details.name))
     if plot.holder?.account_id is some(id) { @holder.add_unique(id) }
   }
 }
@@ -213,6 +228,14 @@ pub fn State.is_place_shared(self, applicant_id: Str, place: Place) -> Bool {
     .all_with_key(it => it.waiting_place, (place.since, place.ticket, place.tiebreak))
     .keys()
   ids.any(id => id != applicant_id)
+}
+
+pub fn State.is_name_shared(self, plot_id: Str, name: Str) -> Bool {
+  claim result == any id, other in @plots.contents() {
+    id != plot_id and plot_name_key(other.details.name) == plot_name_key(name)
+  }
+
+  @plots.all_with_key(it => it.name_key, plot_name_key(name)).keys().any(id => id != plot_id)
 }
 
 pub fn State.has_plot(self, account_id: Str) -> Bool {
@@ -426,6 +449,12 @@ pub State is saved_state.Stored {
       rules.only_secretaries_record_plots(before, after, tx),
     )
     proved require plots_guarded
+
+    own_names = tx.keeps_rule(
+      "a plot that's added or edited has a name of its own",
+      rules.edited_plots_have_no_twin(before, after),
+    )
+    proved require own_names
 
     true_last_holder = tx.keeps_rule(
       "a plot's last gardener is whoever gave it up",

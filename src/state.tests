@@ -70,6 +70,18 @@ test "only a secretary records plots" {
     .contains("records plots")
 }
 
+fn plot_named(name: Str) -> Plot { Plot { details: records.PlotDetails { name, kind: sunny } } }
+
+test "a plot that's added or edited has a name of its own, whatever white space is in it" {
+  gaps: List<Text> = [" ", "  ", "\t", "\r\n", "\u{85}", "\u{A0}", " \u{2003}\u{202F}", "\u{3000}"]
+  (first, second, id) = (gaps[each(0..3)], gaps[each(0..gaps.size)], each("2", "3"))
+  var before = small_garden()
+  before.plots.put("1", plot_named("Top{first}bed"))
+  expect verdict(before, "sec", db => db.plots.put(id, plot_named("top{second}bed")))
+    .contains("name of its own")
+  expect verdict(before, "sec", db => db.plots.put(id, plot_named("Topbed"))) == "ok"
+}
+
 test "only a secretary changes the settings" {
   expect verdict(small_garden(), "sec", db => { db.settings.reply_days = 1 }) == "ok"
   expect verdict(small_garden(), "ann", db => { db.settings.reply_days = 1 }).contains("settings")
@@ -539,6 +551,21 @@ fn accept(edit db: State) {
   holder = records.Holder { name: "Ann", account_id: "ann" }
   db.plots.put("1", Plot { details: offer("1", "ann").plot, holder })
   edit_applicant(edit db, "ann", row => { row.status = :placed })
+}
+
+test "a twin that an older release saved can be offered, accepted or deleted, but only edited by renaming it" {
+  var before = with_offer()
+  before.plots.put("2", plot_named("Plot 2"))
+  before.plots.put("3", plot_named("Plot  2"))
+  before.plots.put("4", plot_named("1\u{A0}"))
+  offered = Offer { ..offer("3", "bo"), plot: plot_named("Plot  2").details }
+  expect verdict(before, "sec", db => db.offers.put("b", offered)) == "ok"
+  expect verdict(before, "ann", db => accept(edit db)) == "ok"
+  expect verdict(before, "sec", db => db.plots.remove("3")) == "ok"
+  expect verdict(before, "sec", db => db.plots.put("3", plot_named("Plot 3"))) == "ok"
+  expect verdict(before, "sec", db => edit_plot(edit db, "3", plot => {
+    plot.details.note = "Stony"
+  })).contains("name of its own")
 }
 
 test "whoever accepts is the one who gets the plot, and doesn't stay on the list" {
