@@ -48,6 +48,7 @@ Mail
 
 ## Other rules
 - A name or a reason that has only spaces and Unicode's control or format characters is refused. That includes an account's name and a plot's gardener. One that's already saved still shows, but has to be corrected at the next edit of its entry, its plot or the settings.
+- A plot can't be added or edited to have another's name. Case and white space at the ends are ignored, and any other run of white space is compared as one space. Twins that are already saved keep working, but editing one means renaming it.
 - A plot suits me if I ticked its size, its sun and its kind of beds.
 - An offer that suited me when it was made counts if I decline it, even if I've changed my ticks since.
 - I can reply until the end of the reply date, in the garden's time zone, which can't be changed while any offer is live or a roll call is open.

@@ -8,6 +8,8 @@ A community garden's waiting list. Applicants tick the plots that they'd accept,
 
 **A few invisible characters still pass as a name or a reason.** Only spaces and control or format characters are refused, and not others that show nothing, such as the Hangul filler (U+3164) and the blank Braille pattern (U+2800).
 
+**Two plots can have names that look alike.** Only differences in case and in white space are caught, and not others, such as a Cyrillic "о" for a Latin one, or a character that shows nothing.
+
 **A secretary who is on the list as a paper entry can forgive its declines or put it back,** since the app only knows that an entry is theirs by its account. The history says who did.
 
 **A letter that bounces after the relay has accepted it isn't noticed.** The desk only warns of an offer's letter that the relay itself refuses for good.
@@ -47,6 +49,7 @@ Putting back
 Who may change what
 - If an applicant has an account, only they can answer their offer or change their ticks or contact details. Otherwise only a secretary can. Every entry has contact details, which are never removed.
 - Only a secretary records plots, extends or withdraws an offer, takes someone else off the list, changes the settings or names another's account.
+- A plot that's added or edited doesn't have another's name. Which names count as the same is only tested.
 - Each new name or reason has something to read, though a name that's already saved may be copied, as to an accepted plot. Which characters count as readable is only tested (src/legible.stet).
 
 Pauses and roll calls

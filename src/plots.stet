@@ -1,6 +1,5 @@
 // The secretary's record of the garden's plots.
 import calls { Edit, Seen }
-import unicode
 import server/backend { Staff, Tx }
 import ./history
 import ./legible
@@ -111,8 +110,7 @@ fn plot_as_seen(db: State, seen: Seen<ListedPlot>) -> Plot {
 }
 
 fn check_name_is_free(db: State, id: Str, name: Str) {
-  (other_id, _) = db.plots.find(it => it.name, unicode.name_key(name)) else return
-  if other_id != id {
+  if db.is_name_shared(id, name) {
     fail calls.invalid("Another plot has that name.", field: "name")
   }
 }

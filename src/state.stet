@@ -50,18 +50,12 @@ test plot_name_key {
   "Plot1"                    => "plot1"
 }
 
-pub data PlotIndexes {
-  name: store.Index<Text>,
-  name_key: store.Index<Text>,
-  holder: store.Index<Text>,
-}
+pub data PlotIndexes { name: store.Index<Text>, holder: store.Index<Text> }
 
 pub PlotIndexes is store.Indexes<Text, Plot> {
   fn add_keys(edit self, _id: Text, plot: Plot) {
-    @name.add_unique(unicode.name_key(plot.details.name))
-
-    // It isn't unique, since older releases saved twins.
-    @name_key.add(plot_name_key(plot.details.name))
+    // This isn't unique, since older releases saved names that differ only in their white space.
+    @name.add(plot_name_key(plot.details.name))
     if plot.holder?.account_id is some(id) { @holder.add_unique(id) }
   }
 }
@@ -235,7 +229,7 @@ pub fn State.is_name_shared(self, plot_id: Str, name: Str) -> Bool {
     id != plot_id and plot_name_key(other.details.name) == plot_name_key(name)
   }
 
-  @plots.all_with_key(it => it.name_key, plot_name_key(name)).keys().any(id => id != plot_id)
+  @plots.all_with_key(it => it.name, plot_name_key(name)).keys().any(id => id != plot_id)
 }
 
 pub fn State.has_plot(self, account_id: Str) -> Bool {
