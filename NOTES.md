@@ -70,7 +70,7 @@ Mail
 - If my account is disabled, I keep my place and my turn, but nobody can answer for me. Wherever the desk names me as next for a plot or as yet to reply, it says so, and what can be done.
 - I'm mailed when my offer is made, extended or withdrawn or runs out, and if I'm taken off the list or put back. I'm reminded two days before the reply date, unless I've only just been told it.
 - If mail is held up, I get just the latest news of my offers, of my pause and of a roll call, and none of those three replaces another. I get nothing about an offer or a roll call that I've already answered, or a pause that I've ended, and I'm not asked about a roll call that has closed or been cancelled. A held offer and its reminder may both arrive. A letter waits up to 91 days for the relay.
-- If the relay refuses for good a letter that gives a live offer's reply date, the desk says on that offer that it wasn't delivered, and to contact me. Those are the letters about an offer, an extension, a reminder and being linked. The warning goes when the relay next accepts one that gives the current date. A letter that's only held up gives no warning, and any other that's refused is only logged.
+- If the relay refuses for good a letter that gives a live offer's reply date, the desk says on that offer that it wasn't delivered, and to contact me. Those are the letters about an offer, an extension, a reminder and being linked. The warning goes when the relay next accepts one that gives the current date. A letter that's only held up gives no warning, and that includes one whose refusal looks temporary or like a wrong setting, since it's tried again. Any other letter that's refused is only logged.
 - Secretaries are mailed when someone else answers an offer or gives up a plot, and when an offer runs out.
 - The history notes each change to a name, phone or note. It keeps an earlier name, which only secretaries see.
 - When a plot is added with a gardener, the history names them, to secretaries only. A plot that's deleted and added again is a new plot.
@@ -88,7 +88,7 @@ Roll calls
 - Confirming, pausing, resuming, leaving, accepting or declining answers it, and nothing else does, not even a pause that reaches its day. Someone who is taken off the list before answering is counted separately, unless they're put back.
 - If I haven't answered by the close, I'm paused with no end date, and mailed how to resume. I can't confirm that roll call after that. Someone whose account is disabled is paused too, though they get no mail and can't answer.
 - If I have a live offer at the close, I have until it ends to answer, even if it's extended, or a later roll call is cancelled. If it runs out or is withdrawn first, I'm paused at once.
-- If I'm paused that way while a later roll call is waiting for me, confirming ends the pause, and my history says that I confirmed and resumed.
+- If I'm paused for not answering one roll call while a later one is waiting for me, confirming ends the pause, and my history says that I confirmed and resumed.
 - At the close, each secretary gets one letter with the number paused. That leaves out those who still have a live offer.
 - A roll call can be cancelled until its closing date ends, which pauses nobody.
 - Being asked and being reminded are only in the applicant's own history, as being skipped is.
@@ -100,6 +100,6 @@ Putting back
 - I get back my day, ticks, details and declines, which can be forgiven as before, and I'm not paused. Among those of the same day, I'm behind whoever got their place before I got mine, and ahead of the rest.
 - If a roll call that asked me is still open and I haven't answered, I still have to, and the letter says so. One that started or closed while I was off the list doesn't affect me.
 - Between the end of a roll call that I hadn't answered and the server's closing it, putting me back is refused, since the close would pause me.
-- If mail is held up, being put back or linked replaces any letter about being taken off, even from another entry of mine. That letter is only dropped if I've since accepted a plot, left or been taken off again. Other letters from before I was taken off still aren't sent.
+- If mail is held up, being put back or linked replaces any letter about being taken off, even from another entry of mine. The letter about being put back or linked is only dropped if I've since accepted a plot, left or been taken off again. Other letters from before I was taken off still aren't sent.
 - Only secretaries see who was taken off. That's each entry that's still off the list, latest first, unless its account has accepted a plot since it was last taken off.
 - A form for putting me back is refused once I've been put back, even if I've since been taken off again.

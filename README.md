@@ -14,6 +14,8 @@ A community garden's waiting list. Applicants tick the plots that they'd accept,
 
 **A letter that bounces after the relay has accepted it isn't noticed.** The desk only warns of an offer's letter that the relay itself refuses for good.
 
+**Disabling an account isn't in the history,** and nor is enabling it. So a secretary could keep someone from answering an offer, and the history would only show that it ran out.
+
 Open http://127.0.0.1:8081 and sign in with those. The first screen lists the steps for setting up a garden, and People, in the account menu, appoints more secretaries. With no mail settings, mail is printed instead. Admins can demote or disable each other. Running and testing need Node 22.15 or later, and some tests need Chromium.
 
     stet prove --thorough && stet test --thorough --scripts
@@ -23,7 +25,7 @@ The proofs trust Stet's store, sign-in and time zone data.
 
 **Every mutation and job** keeps the rules below, which are also checked at each save (src/state.stet and src/rules.stet). Rows from an older release or a backup aren't proved, but a new release tests them against `State.invariants` before it starts.
 
-The rules know entries and accounts, and not people. Someone who joins again has a new entry, with its own declines and history. Only accepting a plot with it stops the old one from being put back for good. Someone who is entered from paper twice counts as two applicants.
+The rules know entries and accounts, and not people. Someone who joins again has a new entry, with its own declines and history. If they accept a plot with it, the old one can no longer be put back. Someone who is entered from paper twice counts as two applicants.
 
 Offers
 - A plot has at most one live offer, and so does an applicant. While it's live, the applicant is still waiting, and the plot is vacant and isn't edited or deleted.
@@ -59,7 +61,7 @@ Pauses and roll calls
 - A pause only ends at their own word (a secretary's, if they have no account), when they leave or are taken off, or once its day has begun in the garden, even in a new time zone.
 - Only a secretary starts or cancels a roll call, and only one is open. Its deadline is the end of a day 14 to 90 days ahead, and neither that nor the time zone changes meanwhile. It only asks those who are waiting and not paused when it starts. That it asks all of them is only tested.
 - Only the applicant answers a roll call (or a secretary, if they have no account). They've answered just when their history gains a line saying that they confirmed, paused, resumed, left, accepted or declined.
-- No answer leaves them paused for not answering, even an earlier roll call. Someone whom an older release left that way still has to resume.
+- Whoever answers isn't left paused for not answering, even if that was for an earlier roll call. Someone whom an older release left that way still has to resume.
 - When a roll call closes, it pauses everyone it asked who is still waiting and hasn't answered. Someone who has an offer is instead paused when that ends, if they still haven't answered.
 
 The history
@@ -70,19 +72,19 @@ The history
 
 **The positions that an applicant is sent** are their real ones. The overall position counts everyone who is waiting ahead of them. The position for a kind counts just those who ticked it and aren't paused. The number of paused people ahead is right too (src/applicants.stet). Among those who aren't paused, whoever is first for a kind that they ticked is next for such a plot, and nobody else is, unless someone has another offer or has declined or missed that plot (src/queue.stet).
 
-**Saving the relay's answer to a letter** changes nothing but the desk's warnings, so it changes no offer and nobody's place (src/post.stet). When the desk warns is only tested.
+**Saving the relay's answer to a letter** changes nothing but the desk's warnings, so it changes no offer and nobody's place (src/post.stet).
 
 **A member can't read another applicant's saved name, phone or note** through today's queries about entries, positions, history or their plot. Those details make no difference to the reply, even to a refusal (src/privacy.stet). It's only tested that a member can't read another's ticks or history, including the reason that they were taken off. The proof also leaves out mutations, mail, the copy of a gardener's name on their plot, and the names that are kept in the history.
 
 ## What's only tested
 - That a valid request is accepted, and that the jobs which end offers, pauses and roll calls run. The rules above only say what can't happen.
-- That random seasons on the server match a list kept on paper (src/model.tests). They have accounts, backdating, changes of ticks, leaving, putting back, linking, forgiving, giving back, asking again, pauses and roll calls.
+- That random seasons on the server match a list kept on paper (src/model.tests). They have accounts, backdating, changes of ticks, leaving, putting back, linking, forgiving, giving back, asking again, pauses and roll calls. After each step, everyone who is waiting with an account has to have been mailed their offer's and their roll call's dates.
 - That someone who is put back is in their old order among those of the same day, and is again if a decline is then forgiven. Choosing the place is proved right if the others' places are in the order that they were given (src/queue.stet). That they are, and finding that order in the history, are only tested.
 - That the store's rules refuse a bad change (src/state.tests).
 - The daily limit on a member's changes, which is checked at every save.
 - That confirming is refused once the time to answer is up, and a roll call's counts and its list of who hasn't answered.
 - Deadlines across real changes of the clocks.
-- The secretary's list and its reasons for skipping people, a newcomer's positions, counts of plots, the warning about a disabled account, what a secretary is shown before forgiving, the list of those who were taken off, and the mail. Nothing about the page is proved, including its choice of "best chance".
+- The secretary's list and its reasons for skipping people, a newcomer's positions, counts of plots, the warnings about a disabled account and a refused letter, what a secretary is shown before forgiving, the list of those who were taken off, and the mail. Nothing about the page is proved, including its choice of "best chance".
 - The rest of who may see what (src/access.tests).
 - Old screens, people acting at once, lost replies, crashes and restarts.
 

@@ -145,6 +145,7 @@ fn write(db: State, delivery: Delivery, now: Moment) -> (Letter, Deadline?)? {
 type Outcome = accepted(Deadline) | refused(Deadline)
 
 fn deliver(mailer: Mailer, site_url: Href, job: jobs.Job<Delivery>) -> Outcome? {
+  // Only `note_outcome` saves anything.
   claim never uses saved_state.Database.change
 
   member = try database.members().get(job.value.account_id)
