@@ -89,8 +89,10 @@ pub view AwaitedCard(offer: Awaited, today: time.Date, disabled_ids: [Text]) {
     />
     if offer.is_undelivered {
       <p class="alert warning">
-        "A letter about this offer wasn't delivered, so please contact them. "
-        <strong>{offer.person.phone}</strong>
+        <span>
+          "A letter about this offer wasn't delivered, so please contact them. "
+          <strong>{offer.person.phone}</strong>
+        </span>
       </p>
     }
     <p class="row">
