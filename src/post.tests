@@ -7,7 +7,7 @@ import ./answers { confirm_own }
 import ./applicants { Application, applied, entry }
 import ./expiry { skip_days }
 import ./garden { move_garden }
-import ./main { play }
+import ./main { play, play_with_relay }
 import ./offers { offer_new_plot, offering }
 import ./pauses { Cast, late, new_garden, pause_own, resume_own, skip_to }
 import ./people { id_of, invited }
@@ -504,6 +504,28 @@ test "a refused letter about being linked gives a warning just if it told of an 
     }
 
     expect admin.send(Server.desk.overview()).awaited[0].is_undelivered == is_offer_first
+  })
+}
+
+// The fake relay only refuses an address, and can't word its answer, so this plays one by hand.
+test "a full mailbox gives a warning, whether the relay says so before or after it has the text" {
+  (answer, is_after_text, is_for_good) = each(
+    ("552 5.2.2 Mailbox full", false, true),
+    ("552 5.2.2 Mailbox full", true, true),
+    ("452 4.2.2 Mailbox full", true, false),
+    ("554 5.7.1 Relay access denied", false, false),
+  )
+
+  play_with_relay("127.0.0.1:2525", () => {
+    admin = signed_in("admin")
+    admin.send(Server.applicants.join(Application { name: "Admin", wishes: anything }))
+    scenarios.listen_at("relay", 2525)
+    _ = offer_new_plot(admin, "Plot 1", admin)
+    var replies: List<Text> = ["220 Ready", "250 Hello", "250 Sender OK"]
+    if is_after_text { replies += ["250 Recipient OK", "354 Go on"] }
+    for reply in replies + [answer, "221 Bye"] { _ = scenarios.write("relay", "{reply}\r\n", 1s) }
+    wait(10s)
+    expect admin.send(Server.desk.overview()).awaited[0].is_undelivered == is_for_good
   })
 }
 
