@@ -163,13 +163,23 @@ fn deliver(mailer: Mailer, site_url: Href, job: jobs.Job<Delivery>) -> Outcome? 
   }
 
   verdict = mail.try_send_smtp(mailer.relay, job.idempotency_key, message)
-  if verdict is :give_up(reason, _) and deadline is some(missed) {
+  if final_refusal(verdict) is some(reason) and deadline is some(missed) {
     logging.warn("a letter about an offer wasn't delivered: {reason}")
     return :refused(missed)
   }
 
   jobs.require_sent(verdict)
   :accepted(try deadline)
+}
+
+fn final_refusal(verdict: error.Verdict<Text>) -> error.Error? {
+  match verdict {
+    :give_up(reason, _) => reason
+
+    // Stet's mailer would go on trying a full mailbox that's only reported after the letter's text.
+    :retry(reason) if "{reason}".contains("(552 ") => reason
+    else => none
+  }
 }
 
 fn note_outcome(edit db: State, edit _tx: Tx, _delivery: Delivery, outcome: Outcome?) {
