@@ -12,6 +12,8 @@ A community garden's waiting list. Applicants tick the plots that they'd accept,
 
 **A secretary who is on the list as a paper entry can forgive its declines or put it back,** since the app only knows that an entry is theirs by its account. The history says who did.
 
+**An account that has given up a plot can be linked to an older paper entry,** and then has that entry's place. Linking is only refused while the account has a plot or an entry of its own.
+
 **A letter that bounces after the relay has accepted it isn't noticed.** The desk only warns of an offer's letter that the relay itself refuses for good.
 
 **Disabling an account isn't in the history,** and nor is enabling it. So a secretary could keep someone from answering an offer, and the history would only show that it ran out.
