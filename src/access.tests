@@ -4,17 +4,17 @@ import server/scenarios { TestClient, anonymous }
 import server/two_worlds
 import ../share/kinds { Kind, Wishes, anything }
 import ./account { joined, signed_in }
+import ./answers
 import ./applicants { Application, applied, entry, tick }
+import ./helpers/samples { date, only_sun, sunny }
 import ./holdings
 import ./main { play }
 import ./offers { offer_new_plot, offering }
 import ./pauses
 import ./people { invited }
-import ./plots { PlotDetails, add_plot, sunny }
-import ./queue { date, only_sun }
+import ./plots { PlotDetails, add_plot }
 import ./replies
 import ./roll_calls { call_roll, cancel_roll_call }
-import ./answers
 
 // This fails if a user can see or change what's another's, or use what's only for staff. It finds
 // each export by itself. What's meant to be shared is listed here.

@@ -3,14 +3,14 @@ import server/scenarios { TestClient, becomes_true, checkpoint, set_peer, wait }
 import ../share/kinds { anything }
 import ./account { joined, signed_in }
 import ./applicants { applied, entry, tick }
-import ./expiry { skip_days }
 import ./forgiveness { forgive_latest, next_for_each_plot }
+import ./helpers/clock { skip_days, skip_to }
+import ./helpers/mailbox { subjects }
+import ./helpers/samples { date, only_sun }
 import ./main { play }
 import ./offers { offering }
-import ./pauses { Cast, new_garden, own_history, pause_own, resume_own, skip_to }
+import ./pauses { Cast, new_garden, own_history, pause_own, resume_own }
 import ./people { id_of }
-import ./post { subjects }
-import ./queue { date, only_sun }
 import ./records { RollCall }
 import ./replies
 import ./roll_calls { call_roll, tally }

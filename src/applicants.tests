@@ -3,9 +3,9 @@ import test_tabs { css }
 import server/scenarios { TestClient, anonymous, day, wait }
 import ../share/kinds { anything }
 import ./account { joined, signed_in }
+import ./helpers/samples { only_sun, shady, sunny }
 import ./main { play }
-import ./plots { add_plot, shady, sunny }
-import ./queue { only_sun }
+import ./plots { add_plot }
 
 // Returns a new member who has joined the list.
 pub fn applied(name: Str, wishes: Wishes = anything) -> TestClient {

@@ -6,17 +6,17 @@ import server/scenarios {
 import ../share/kinds { Kind, Wishes, anything }
 import ./account { joined, signed_in }
 import ./applicants { applied, entry, tick }
-import ./expiry { skip_days }
+import ./garden
+import ./helpers/clock { skip_days, skip_to }
+import ./helpers/samples { date, only_sun, shady, sunny }
 import ./main { play }
 import ./offers { offer_new_plot, offering }
-import ./pauses { Cast, new_garden, skip_to }
+import ./pauses { Cast, new_garden }
 import ./people { id_of }
-import ./plots { add_plot, shady, sunny }
-import ./queue { date, only_sun }
+import ./plots { add_plot }
 import ./replies
 import ./roll_calls { call_roll, cancel_roll_call }
 import ./roster { add_from_paper }
-import ./garden
 
 with scenarios, test_tabs
 

@@ -3,21 +3,14 @@ import ./account { signed_in }
 import ./applicants { applied, entry }
 import ./desk
 import ./garden { move_garden }
+import ./helpers/clock { set_clock, skip_days }
+import ./helpers/samples { date, sunny }
 import ./main { play }
 import ./offers { offer_new_plot, offering }
-import ./plots { add_plot, seen_plot, sunny }
-import ./queue { date }
+import ./plots { add_plot, seen_plot }
 import ./replies
 
 with scenarios
-
-// Moves the date on, and gives the server's jobs time to notice.
-pub fn skip_days(count: Int) {
-  move_clock(day * count)
-  wait(5s)
-}
-
-pub fn set_clock(moment: Moment) { move_clock(moment - Moment.from_ms(checkpoint().at)) }
 
 test "an offer lasts until the garden's midnight, and no longer" {
   play(() => {

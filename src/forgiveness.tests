@@ -5,12 +5,12 @@ import ../share/kinds { Kind, Wishes, anything }
 import ./account { signed_in }
 import ./applicants { Application, applied, entry }
 import ./desk
-import ./expiry { skip_days }
+import ./helpers/clock { skip_days }
+import ./helpers/samples { date, shady, sunny }
 import ./main { play }
 import ./offers { offer_new_plot, offering }
 import ./people { invited }
-import ./plots { add_plot, seen_plot, shady, sunny }
-import ./queue { date }
+import ./plots { add_plot, seen_plot }
 import ./replies
 import ./roster { add_from_paper, names_in_order }
 

@@ -2,9 +2,9 @@ import test_tabs { open_tab }
 import server/scenarios { TestClient }
 import ./account { signed_in }
 import ./applicants { applied }
+import ./helpers/samples { date }
 import ./main { play }
 import ./offers { offer_new_plot }
-import ./queue { date }
 
 pub fn move_garden(secretary: TestClient, time_zone: Str) {
   saved = secretary.send(Server.garden.settings())

@@ -5,13 +5,13 @@ import server/scenarios { TestClient, stored_rows }
 import ../share/kinds { anything }
 import ./account { joined, signed_in }
 import ./applicants { Application, applied, entry, tick }
-import ./expiry { skip_days }
+import ./helpers/clock { skip_days }
+import ./helpers/samples { only_sun, shady, sunny }
 import ./holdings
 import ./main { play }
 import ./offers { offer_new_plot, offering }
 import ./people { id_of }
-import ./plots { add_plot, shady, sunny }
-import ./queue { only_sun }
+import ./plots { add_plot }
 import ./replies
 import ./roster { add_from_paper }
 

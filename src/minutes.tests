@@ -3,10 +3,10 @@ import test_tabs { css }
 import server/scenarios { wait }
 import ./account { signed_in }
 import ./applicants { Application, applied, entry }
+import ./helpers/samples { only_sun, shady }
 import ./main { play }
 import ./offers { offer_new_plot, offering }
-import ./plots { add_plot, seen_plot, shady }
-import ./queue { only_sun }
+import ./plots { add_plot, seen_plot }
 import ./replies
 import ./roster { add_from_paper }
 

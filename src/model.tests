@@ -11,15 +11,16 @@ import ./account { joined, signed_in }
 import ./answers
 import ./applicants { Application, entry }
 import ./desk
-import ./expiry { skip_days }
+import ./expiry
 import ./forgiveness
+import ./helpers/clock { skip_days }
+import ./helpers/samples { date, shady, sunny }
 import ./holdings
 import ./main { play }
 import ./offers { offering }
 import ./pauses
 import ./people { id_of }
-import ./plots { add_plot, seen_plot, shady, sunny }
-import ./queue { date }
+import ./plots { add_plot, seen_plot }
 import ./records { Pause, SkipReason }
 import ./removals { putting_back }
 import ./replies

@@ -2,10 +2,10 @@ import tasks
 import server/scenarios { TestClient }
 import ./account { signed_in }
 import ./applicants { applied, entry, tick }
+import ./helpers/samples { date, only_sun, shady, sunny }
 import ./main { play }
 import ./people { invited }
-import ./plots { add_plot, seen_plot, shady, sunny }
-import ./queue { date, only_sun }
+import ./plots { add_plot, seen_plot }
 import ./roster { names_in_order }
 
 pub fn offering(

@@ -4,15 +4,15 @@ import server/scenarios { TestClient, checkpoint, kill, set_peer, start, wait }
 import ./account { joined, signed_in }
 import ./applicants { applied, entry, tick }
 import ./desk
-import ./expiry { set_clock }
 import ./forgiveness { forgive_latest, next_for_each_plot }
 import ./garden { move_garden }
+import ./helpers/clock { late, set_clock, skip_to }
+import ./helpers/mailbox { subjects }
+import ./helpers/samples { date, only_sun, shady, sunny }
 import ./main { play }
 import ./offers { offer_new_plot, offering }
 import ./people { id_of }
-import ./plots { add_plot, shady, sunny }
-import ./post { subjects }
-import ./queue { date, only_sun }
+import ./plots { add_plot }
 import ./replies
 import ./roster { add_from_paper, names_in_order }
 
@@ -49,14 +49,6 @@ pub fn positions(member: TestClient) -> (Int, Int) {
   expect own.prospects.all(it => it.position == own.prospects[0].position)
   (own.position, own.prospects[0].position)
 }
-
-// Moves on to that time in UTC, and gives the server's jobs time to notice.
-pub fn skip_to(day: Str, since_midnight: Duration = 0s) {
-  set_clock(date(day).start_of_day() + since_midnight)
-  wait(5s)
-}
-
-pub const late = 24h - 1m
 
 test "a plot goes past someone who is paused, and the desk and their history say why" {
   play(() => {

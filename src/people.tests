@@ -1,6 +1,7 @@
 import test_tabs { open_tab }
 import server/scenarios { TestClient, anonymous, checkpoint }
-import ./account { mailed_code, signed_in }
+import ./account { signed_in }
+import ./helpers/mailbox { mailed_code }
 import ./main { play }
 import ./people
 import ./reset

@@ -2,10 +2,8 @@ import test_tabs { css }
 import server/scenarios { TestClient }
 import ../share/kinds { Kind }
 import ./account { joined, signed_in }
+import ./helpers/samples { shady, sunny }
 import ./main { play }
-
-pub const sunny = Kind { size: :large, sun: :full, beds: :ground }
-pub const shady = Kind { size: :small, sun: :shade, beds: :raised }
 
 pub fn add_plot(secretary: TestClient, name: Str, kind: Kind, holder: PersonName? = none) -> Text {
   secretary.send(Server.plots.add(PlotDetails { name, kind }, holder))

@@ -5,26 +5,22 @@ import ../share/kinds { anything }
 import ./account { joined, signed_in }
 import ./answers { confirm_own }
 import ./applicants { Application, applied, entry }
-import ./expiry { skip_days }
+import ./desk
 import ./garden { move_garden }
+import ./helpers/clock { late, skip_days, skip_to }
+import ./helpers/mailbox { last_letter_has, subjects }
+import ./helpers/samples { date, only_sun, sunny }
 import ./main { play, play_with_relay }
 import ./offers { offer_new_plot, offering }
-import ./pauses { Cast, late, new_garden, pause_own, resume_own, skip_to }
+import ./pauses { Cast, new_garden, pause_own, resume_own }
 import ./people { id_of, invited }
-import ./plots { add_plot, sunny }
-import ./queue { date, only_sun }
+import ./plots { add_plot }
 import ./removals { put_back_now, take_off }
 import ./replies
 import ./roll_calls { call_roll, cancel_roll_call }
 import ./roster { add_from_paper }
-import ./desk
 
 with scenarios
-
-pub fn subjects(name: Str, since: Checkpoint) -> List<Text> {
-  sent = since.outgoing_calls("MAIL {name}@example.com")
-  List.filled_by(sent.size, i => Text(last_as_reply(sent[..i + 1]).header("subject")))
-}
 
 test "an offer is mailed, even through an outage and a restart" {
   play(() => {
@@ -159,10 +155,6 @@ test "whatever becomes of two offers during an outage, the applicant gets just t
 const question: Text = "Do you still want a plot?"
 const reminder: Text = "Reminder: do you still want a plot?"
 const pause_notice: Text = "You've been paused on the waiting list"
-
-pub fn last_letter_has(name: Str, since: Checkpoint, words: Str) -> Bool {
-  last_as_reply(since.outgoing_calls("MAIL {name}@example.com")).contains(words)
-}
 
 // Midnight in Anchorage is 09:00 in UTC, and 08:00 once its clocks go forward on March 14.
 test "a roll call mails those it asks, then those who don't answer, and then each secretary" {

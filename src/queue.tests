@@ -1,18 +1,5 @@
 import ../share/kinds { Wishes, anything }
-import ./plots { shady, sunny }
-
-pub const only_sun = Wishes { ..anything, suns: [:full] }
-
-pub fn date(text: Str) -> time.Date { time.Date.parse(text) else panic("that isn't a date") }
-
-pub fn waiting(id: Str, since: Str, ticket: Int, wishes: Wishes = anything) -> Applicant {
-  Applicant {
-    id,
-    account_id: Text(id),
-    wishes,
-    standing: Standing { place: Place { since: date(since), ticket } },
-  }
-}
+import ./helpers/samples { date, only_sun, shady, sunny, waiting }
 
 // Their order is Ann, Bo, Cy, Di. Ann was entered last, from a paper list, and Bo and Cy share a
 // day.

@@ -5,8 +5,9 @@ import ../share/kinds { anything }
 import ./account { joined, signed_in }
 import ./applicants { Application }
 import ./garden
+import ./helpers/samples { sunny }
 import ./main { play }
-import ./plots { add_plot, sunny }
+import ./plots { add_plot }
 import ./roster { add_from_paper, names_in_order }
 
 const mark = "\u{200F}"  // right-to-left

@@ -2,18 +2,19 @@ import tasks
 import test_tabs { css }
 import server/scenarios { TestClient, becomes_true, checkpoint, wait }
 import ../share/kinds { anything }
+import ./account { signed_in }
 import ./answers { confirm_own }
 import ./applicants { Application, applied, entry }
 import ./forgiveness { forgive_latest, next_for_each_plot }
+import ./helpers/clock { skip_to }
+import ./helpers/samples { date, sunny, waiting }
 import ./holdings
-import ./people { invited }
-import ./plots { add_plot, seen_plot, sunny }
-import ./queue { date, waiting }
-import ./account { signed_in }
-import ./records { Event, Happening, RollCall }
 import ./main { play }
 import ./offers { offering }
-import ./pauses { Cast, new_garden, own_history, skip_to }
+import ./pauses { Cast, new_garden, own_history }
+import ./people { invited }
+import ./plots { add_plot, seen_plot }
+import ./records { Event, Happening, RollCall }
 import ./replies
 import ./roll_calls { call_roll, tally }
 import ./roster { add_from_paper, names_in_order }

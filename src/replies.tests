@@ -3,11 +3,11 @@ import test_tabs { css }
 import server/scenarios { becomes_true, wait }
 import ./account { signed_in }
 import ./applicants { applied, entry, tick }
-import ./expiry { skip_days }
+import ./helpers/clock { skip_days }
+import ./helpers/samples { only_sun, shady, sunny }
 import ./main { play }
 import ./offers { offer_new_plot, offering }
-import ./plots { add_plot, seen_plot, shady, sunny }
-import ./queue { only_sun }
+import ./plots { add_plot, seen_plot }
 import ./roster { add_from_paper, names_in_order }
 
 with scenarios

@@ -8,13 +8,14 @@ import ./answers { confirm_own }
 import ./applicants { Application, applied, entry }
 import ./forgiveness { next_for_each_plot }
 import ./garden { move_garden }
+import ./helpers/clock { late, skip_to }
+import ./helpers/mailbox { last_letter_has, subjects }
+import ./helpers/samples { date }
 import ./main { play }
 import ./minutes
 import ./offers { offering }
-import ./pauses { Cast, late, new_garden, own_history, pause_own, positions, resume_own, skip_to }
+import ./pauses { Cast, new_garden, own_history, pause_own, positions, resume_own }
 import ./people { invited }
-import ./post { last_letter_has, subjects }
-import ./queue { date }
 import ./replies
 import ./roster { add_from_paper, names_in_order }
 

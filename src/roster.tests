@@ -3,9 +3,9 @@ import server/scenarios { TestClient }
 import ../share/kinds { anything }
 import ./account { joined, signed_in }
 import ./applicants { applied, entry }
+import ./helpers/samples { date, only_sun }
 import ./main { play }
 import ./people { id_of }
-import ./queue { date, only_sun }
 
 pub fn add_from_paper(
   secretary: TestClient,

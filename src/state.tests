@@ -1,7 +1,6 @@
 // These tests break each rule on purpose. The mutations never do, so nothing else would notice if a
 // rule were weakened or removed.
-import ./plots { sunny }
-import ./queue { date, only_sun, waiting }
+import ./helpers/samples { date, only_sun, sunny, waiting }
 
 fn contact(owner: Str, phone: Str = "") -> Private<Contact> {
   Private(owner, Contact { name: "Someone", phone, note: "" })

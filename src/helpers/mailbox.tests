@@ -1,0 +1,20 @@
+// Reading the mail that a scene has sent.
+import server/scenarios { Checkpoint, becomes_true, last_as_reply }
+
+pub fn subjects(name: Str, since: Checkpoint) -> List<Text> {
+  sent = since.outgoing_calls("MAIL {name}@example.com")
+  List.filled_by(sent.size, i => Text(last_as_reply(sent[..i + 1]).header("subject")))
+}
+
+pub fn last_letter_has(name: Str, since: Checkpoint, words: Str) -> Bool {
+  last_as_reply(since.outgoing_calls("MAIL {name}@example.com")).contains(words)
+}
+
+// Returns the code in the newest mail to them, which starts with that or with a link that ends in
+// it.
+pub fn mailed_code(name: Str, since: Checkpoint) -> Text {
+  to_them: Text = "MAIL {name.lower_ascii()}@example.com"
+  expect becomes_true(20s, () => not since.outgoing_calls(to_them).is_empty())
+  line = copy last_as_reply(since.outgoing_calls(to_them)).body.lines()[0]
+  Text(line.cut('#').1 else line)
+}
