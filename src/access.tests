@@ -3,18 +3,17 @@ import server/access_test { Customer }
 import server/scenarios { TestClient, anonymous }
 import server/two_worlds
 import ../share/kinds { Kind, Wishes, anything }
-import ./account { joined, signed_in }
 import ./answers
-import ./applicants { Application, applied, entry, tick }
+import ./applicants { Application }
 import ./helpers/samples { date, only_sun, sunny }
+import ./helpers/steps { add_plot, applied, call_roll, entry, offer_new_plot, offering, tick }
+import ./helpers/users { invited, joined, signed_in }
 import ./holdings
 import ./main { play }
-import ./offers { offer_new_plot, offering }
 import ./pauses
-import ./people { invited }
-import ./plots { PlotDetails, add_plot }
+import ./people
+import ./plots { PlotDetails }
 import ./replies
-import ./roll_calls { call_roll, cancel_roll_call }
 
 // This fails if a user can see or change what's another's, or use what's only for staff. It finds
 // each export by itself. What's meant to be shared is listed here.

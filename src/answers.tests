@@ -1,24 +1,22 @@
 import test_tabs { css }
-import server/scenarios { TestClient, becomes_true, checkpoint, set_peer, wait }
+import server/scenarios { becomes_true, checkpoint, set_peer, wait }
 import ../share/kinds { anything }
-import ./account { joined, signed_in }
-import ./applicants { applied, entry, tick }
-import ./forgiveness { forgive_latest, next_for_each_plot }
+import ./applicants
 import ./helpers/clock { skip_days, skip_to }
 import ./helpers/mailbox { subjects }
 import ./helpers/samples { date, only_sun }
+import ./helpers/steps {
+  Cast, add_from_paper, applied, call_roll, confirm_own, entry, forgive_latest, new_garden,
+  next_for_each_plot, offering, own_history, pause_own, resume_own, tally, tick,
+}
+import ./helpers/users { id_of, joined, signed_in }
 import ./main { play }
-import ./offers { offering }
-import ./pauses { Cast, new_garden, own_history, pause_own, resume_own }
-import ./people { id_of }
+import ./offers
 import ./records { RollCall }
 import ./replies
-import ./roll_calls { call_roll, tally }
-import ./roster { add_from_paper }
+import ./roster
 
 with scenarios
-
-pub fn confirm_own(member: TestClient) { member.send(Server.answers.confirm(entry(member).id)) }
 
 test "confirming, pausing, leaving, accepting and declining each answer a roll call" {
   play(() => {

@@ -1,30 +1,11 @@
 import tasks
 import test_tabs { css }
-import server/scenarios { TestClient, anonymous, day, wait }
+import server/scenarios { anonymous, day, wait }
 import ../share/kinds { anything }
-import ./account { joined, signed_in }
 import ./helpers/samples { only_sun, shady, sunny }
+import ./helpers/steps { add_plot, applied, entry, tick }
+import ./helpers/users { joined, signed_in }
 import ./main { play }
-import ./plots { add_plot }
-
-// Returns a new member who has joined the list.
-pub fn applied(name: Str, wishes: Wishes = anything) -> TestClient {
-  member = joined(name)
-  member.send(Server.applicants.join(Application { name, wishes }))
-  member
-}
-
-pub fn entry(member: TestClient) -> Entry {
-  member.send(Server.applicants.mine()) else panic("they aren't on the list")
-}
-
-pub fn tick(member: TestClient, wishes: Wishes) {
-  Entry { id, application, .. } = entry(member)
-  _ = member.send(Server.applicants.change(id, Edit.of(application, Application {
-    ..application,
-    wishes,
-  })))
-}
 
 test "changing your ticks keeps your place, and moves others up for what you dropped"
     with scenarios {

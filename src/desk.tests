@@ -4,19 +4,20 @@ import server/scenarios {
   PeerResponse, TestClient, becomes_true, checkpoint, kill, set_peer, start, wait,
 }
 import ../share/kinds { Kind, Wishes, anything }
-import ./account { joined, signed_in }
-import ./applicants { applied, entry, tick }
+import ./applicants
 import ./garden
 import ./helpers/clock { skip_days, skip_to }
 import ./helpers/samples { date, only_sun, shady, sunny }
+import ./helpers/steps {
+  Cast, add_from_paper, add_plot, applied, call_roll, cancel_roll_call, entry, new_garden, offering,
+  tick,
+}
+import ./helpers/users { id_of, joined, signed_in }
 import ./main { play }
-import ./offers { offer_new_plot, offering }
-import ./pauses { Cast, new_garden }
-import ./people { id_of }
-import ./plots { add_plot }
+import ./offers
+import ./people
 import ./replies
-import ./roll_calls { call_roll, cancel_roll_call }
-import ./roster { add_from_paper }
+import ./roster
 
 with scenarios, test_tabs
 

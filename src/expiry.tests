@@ -1,13 +1,15 @@
-import server/scenarios { checkpoint, day, kill, move_clock, start, wait }
-import ./account { signed_in }
-import ./applicants { applied, entry }
+import server/scenarios { day, kill, start, wait }
 import ./desk
-import ./garden { move_garden }
+import ./garden
 import ./helpers/clock { set_clock, skip_days }
 import ./helpers/samples { date, sunny }
+import ./helpers/steps {
+  add_plot, applied, entry, move_garden, offer_new_plot, offering, seen_plot,
+}
+import ./helpers/users { signed_in }
 import ./main { play }
-import ./offers { offer_new_plot, offering }
-import ./plots { add_plot, seen_plot }
+import ./offers
+import ./plots
 import ./replies
 
 with scenarios

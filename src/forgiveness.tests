@@ -2,17 +2,17 @@ import tasks
 import test_tabs { css }
 import server/scenarios { TestClient, checkpoint, stored_rows, wait }
 import ../share/kinds { Kind, Wishes, anything }
-import ./account { signed_in }
-import ./applicants { Application, applied, entry }
-import ./desk
+import ./applicants { Application }
 import ./helpers/clock { skip_days }
 import ./helpers/samples { date, shady, sunny }
+import ./helpers/steps {
+  add_from_paper, add_plot, applied, entry, forgive_latest, names_in_order, next_for_each_plot,
+  offer_new_plot, offering, seen_plot,
+}
+import ./helpers/users { invited, signed_in }
 import ./main { play }
-import ./offers { offer_new_plot, offering }
-import ./people { invited }
-import ./plots { add_plot, seen_plot }
+import ./plots
 import ./replies
-import ./roster { add_from_paper, names_in_order }
 
 with scenarios
 
@@ -21,16 +21,6 @@ fn decline_new_plot(secretary: TestClient, name: Str, member: TestClient) -> Tex
   offer = offer_new_plot(secretary, name, member)
   member.send(Server.replies.decline(offer))
   offer
-}
-
-pub fn forgive_latest(secretary: TestClient, id: Str, reason: Str = "Our mistake") {
-  shown = secretary.send(Server.forgiveness.latest(id)) else panic("there's nothing to forgive")
-  secretary.send(Server.forgiveness.forgive(id, shown.offer_id, reason))
-}
-
-pub fn next_for_each_plot(secretary: TestClient) -> List<Text> {
-  secretary.send(Server.desk.overview()).openings
-    .map(it => "{it.plot.name}: {it.next?.name else ""}")
 }
 
 test "a second decline is forgiven, and then the first" {

@@ -1,15 +1,10 @@
 import test_tabs { open_tab }
-import server/scenarios { TestClient }
-import ./account { signed_in }
-import ./applicants { applied }
+import server/scenarios
 import ./helpers/samples { date }
+import ./helpers/steps { applied, move_garden, offer_new_plot }
+import ./helpers/users { signed_in }
 import ./main { play }
-import ./offers { offer_new_plot }
-
-pub fn move_garden(secretary: TestClient, time_zone: Str) {
-  saved = secretary.send(Server.garden.settings())
-  _ = secretary.send(Server.garden.change(Edit.of(saved, Settings { ..saved, time_zone })))
-}
+import ./offers
 
 test "a secretary names the garden, and visitors see that" with scenarios, test_tabs {
   play(() => {

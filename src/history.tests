@@ -3,17 +3,16 @@ import random
 import test_tabs { css }
 import server/scenarios { TestClient, stored_rows }
 import ../share/kinds { anything }
-import ./account { joined, signed_in }
-import ./applicants { Application, applied, entry, tick }
+import ./applicants { Application }
 import ./helpers/clock { skip_days }
 import ./helpers/samples { only_sun, shady, sunny }
+import ./helpers/steps { add_from_paper, add_plot, applied, entry, offer_new_plot, offering, tick }
+import ./helpers/users { id_of, joined, signed_in }
 import ./holdings
 import ./main { play }
-import ./offers { offer_new_plot, offering }
-import ./people { id_of }
-import ./plots { add_plot }
+import ./offers
 import ./replies
-import ./roster { add_from_paper }
+import ./roster
 
 with scenarios, test_tabs
 

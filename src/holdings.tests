@@ -1,15 +1,14 @@
 import test_tabs
 import server/scenarios { TestClient }
 import ../share/kinds { anything }
-import ./account { signed_in }
-import ./applicants { Application, applied }
+import ./applicants { Application }
 import ./desk
+import ./helpers/steps { add_from_paper, applied, offer_new_plot, seen_plot }
+import ./helpers/users { id_of, signed_in }
 import ./main { play }
-import ./offers { offer_new_plot }
-import ./people { id_of }
-import ./plots { seen_plot }
+import ./plots
 import ./replies
-import ./roster { add_from_paper }
+import ./roster
 
 // Returns Ann, who has accepted Plot 1, and its id.
 fn gardener() -> (TestClient, Text) {

@@ -1,6 +1,7 @@
-// Scenes run the real main on a simulated network, disk and clock. items.tests has examples.
+// Scenes run the real main on a simulated network, disk and clock. offers.tests has examples, and
+// helpers/ has what they share.
 import server/scenarios
-import ./account { joined }  // so that stet eval has it
+import ./helpers/users { joined }  // so that stet eval has it
 
 // Starts the server and runs a scene. Put any settings that the server needs here, as in "LIMIT=5".
 pub fn play(scene: fn()) { play_with_relay(scenarios.mail_relay_address("smtp"), scene) }

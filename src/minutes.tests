@@ -1,14 +1,15 @@
 import calls { Edit }
 import test_tabs { css }
 import server/scenarios { wait }
-import ./account { signed_in }
-import ./applicants { Application, applied, entry }
+import ./applicants { Application }
 import ./helpers/samples { only_sun, shady }
+import ./helpers/steps {
+  add_from_paper, add_plot, applied, entry, offer_new_plot, offering, seen_plot,
+}
+import ./helpers/users { signed_in }
 import ./main { play }
-import ./offers { offer_new_plot, offering }
-import ./plots { add_plot, seen_plot }
+import ./plots
 import ./replies
-import ./roster { add_from_paper }
 
 test "the secretary reads and searches who did what, and a member can't" with scenarios, test_tabs {
   play(() => {

@@ -7,25 +7,27 @@ import time
 import server/scenarios { Checkpoint, OutgoingCall, TestClient, checkpoint, wait }
 import ../share/kinds { Beds, Kind, PlotSize, Sun, Wishes }
 import ../share/wording { long_date }
-import ./account { joined, signed_in }
 import ./answers
-import ./applicants { Application, entry }
+import ./applicants { Application }
 import ./desk
 import ./expiry
 import ./forgiveness
 import ./helpers/clock { skip_days }
 import ./helpers/samples { date, shady, sunny }
+import ./helpers/steps {
+  add_from_paper, add_plot, cancel_roll_call, entry, offering, putting_back, seen_plot, starting,
+}
+import ./helpers/users { id_of, joined, signed_in }
 import ./holdings
 import ./main { play }
-import ./offers { offering }
+import ./offers
 import ./pauses
-import ./people { id_of }
-import ./plots { add_plot, seen_plot }
+import ./plots
 import ./records { Pause, SkipReason }
-import ./removals { putting_back }
+import ./removals
 import ./replies
-import ./roll_calls { cancel_roll_call, starting }
-import ./roster { add_from_paper }
+import ./roll_calls
+import ./roster
 
 // ## The paper list
 

@@ -1,25 +1,12 @@
 import tasks
-import server/scenarios { TestClient }
-import ./account { signed_in }
-import ./applicants { applied, entry, tick }
+import server/scenarios
+import ./applicants
 import ./helpers/samples { date, only_sun, shady, sunny }
+import ./helpers/steps { add_plot, applied, entry, names_in_order, offering, seen_plot, tick }
+import ./helpers/users { invited, signed_in }
 import ./main { play }
-import ./people { invited }
-import ./plots { add_plot, seen_plot }
-import ./roster { names_in_order }
-
-pub fn offering(
-  plot_id: Str,
-  applicant_id: Str,
-  reply_by: Str = "2027-03-08",
-) -> calls.ExportCall<Text> {
-  Server.offers.make(Seen.of(Proposal { plot_id, applicant_id }), date(reply_by))
-}
-
-// Adds a sunny plot, offers it to that member until March 8, and returns the offer's id.
-pub fn offer_new_plot(secretary: TestClient, name: Str, member: TestClient) -> Text {
-  secretary.send(offering(add_plot(secretary, name, sunny), entry(member).id))
-}
+import ./plots
+import ./roster
 
 test "a plot can only be offered to the longest-waiting person it suits" with scenarios {
   play(() => {

@@ -1,54 +1,22 @@
 import tasks
 import test_tabs { css }
-import server/scenarios { TestClient, checkpoint, kill, set_peer, start, wait }
-import ./account { joined, signed_in }
-import ./applicants { applied, entry, tick }
+import server/scenarios { checkpoint, kill, set_peer, start, wait }
+import ./applicants
 import ./desk
-import ./forgiveness { forgive_latest, next_for_each_plot }
-import ./garden { move_garden }
-import ./helpers/clock { late, set_clock, skip_to }
+import ./helpers/clock { late, skip_to }
 import ./helpers/mailbox { subjects }
 import ./helpers/samples { date, only_sun, shady, sunny }
+import ./helpers/steps {
+  Cast, add_from_paper, add_plot, applied, entry, forgive_latest, move_garden, names_in_order,
+  new_garden, next_for_each_plot, offer_new_plot, offering, own_history, pause_own, positions,
+  resume_own, tick,
+}
+import ./helpers/users { id_of, joined, signed_in }
 import ./main { play }
-import ./offers { offer_new_plot, offering }
-import ./people { id_of }
-import ./plots { add_plot }
 import ./replies
-import ./roster { add_from_paper, names_in_order }
+import ./roster
 
 with scenarios
-
-pub data Cast {
-  admin: TestClient,
-  ann: TestClient,
-  bo: TestClient,
-  cy: TestClient,
-  plot_ids: List<Text>,
-}
-
-// Ann, Bo and Cy join in that order and tick everything. Plots 1, 2 and 3 are vacant.
-pub fn new_garden() -> Cast {
-  admin = signed_in("admin")
-  plot_ids = [1, 2, 3].map(number => add_plot(admin, "Plot {number}", sunny))
-  Cast { admin, ann: applied("ann"), bo: applied("bo"), cy: applied("cy"), plot_ids }
-}
-
-pub fn pause_own(member: TestClient, until: Str) {
-  member.send(Server.pauses.pause(entry(member).id, date(until)))
-}
-
-pub fn resume_own(member: TestClient) { member.send(Server.pauses.resume(entry(member).id)) }
-
-pub fn own_history(member: TestClient) -> List<Text> {
-  member.send(Server.history.mine()).map(it => copy it.text)
-}
-
-// Their overall position, and the one that they have for every kind.
-pub fn positions(member: TestClient) -> (Int, Int) {
-  own = entry(member)
-  expect own.prospects.all(it => it.position == own.prospects[0].position)
-  (own.position, own.prospects[0].position)
-}
 
 test "a plot goes past someone who is paused, and the desk and their history say why" {
   play(() => {

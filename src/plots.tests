@@ -1,18 +1,9 @@
 import test_tabs { css }
 import server/scenarios { TestClient }
-import ../share/kinds { Kind }
-import ./account { joined, signed_in }
 import ./helpers/samples { shady, sunny }
+import ./helpers/steps { add_plot, seen_plot }
+import ./helpers/users { joined, signed_in }
 import ./main { play }
-
-pub fn add_plot(secretary: TestClient, name: Str, kind: Kind, holder: PersonName? = none) -> Text {
-  secretary.send(Server.plots.add(PlotDetails { name, kind }, holder))
-}
-
-pub fn seen_plot(secretary: TestClient, id: Str) -> Seen<ListedPlot> {
-  all = secretary.send(Server.plots.list())
-  Seen.of(all.first_where(it => it.id == id) else panic("there's no such plot"))
-}
 
 test "a secretary records a plot, which is listed and drawn as it is" with scenarios, test_tabs {
   play(() => {

@@ -1,24 +1,21 @@
-import server/scenarios {
-  Checkpoint, TestClient, checkpoint, kill, last_as_reply, set_peer, start, wait,
-}
+import server/scenarios { TestClient, checkpoint, kill, last_as_reply, set_peer, start, wait }
 import ../share/kinds { anything }
-import ./account { joined, signed_in }
-import ./answers { confirm_own }
-import ./applicants { Application, applied, entry }
+import ./applicants { Application }
 import ./desk
-import ./garden { move_garden }
+import ./garden
 import ./helpers/clock { late, skip_days, skip_to }
 import ./helpers/mailbox { last_letter_has, subjects }
 import ./helpers/samples { date, only_sun, sunny }
+import ./helpers/steps {
+  Cast, add_from_paper, add_plot, applied, call_roll, cancel_roll_call, confirm_own, entry,
+  move_garden, new_garden, offer_new_plot, offering, pause_own, put_back_now, resume_own, take_off,
+}
+import ./helpers/users { id_of, invited, joined, signed_in }
 import ./main { play, play_with_relay }
-import ./offers { offer_new_plot, offering }
-import ./pauses { Cast, new_garden, pause_own, resume_own }
-import ./people { id_of, invited }
-import ./plots { add_plot }
-import ./removals { put_back_now, take_off }
+import ./offers
+import ./pauses
 import ./replies
-import ./roll_calls { call_roll, cancel_roll_call }
-import ./roster { add_from_paper }
+import ./roster
 
 with scenarios
 

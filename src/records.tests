@@ -2,13 +2,14 @@ import calls { Edit }
 import test_tabs { css }
 import server/scenarios { anonymous }
 import ../share/kinds { anything }
-import ./account { joined, signed_in }
+import ./account
 import ./applicants { Application }
 import ./garden
 import ./helpers/samples { sunny }
+import ./helpers/steps { add_from_paper, add_plot, names_in_order }
+import ./helpers/users { joined, signed_in }
 import ./main { play }
-import ./plots { add_plot }
-import ./roster { add_from_paper, names_in_order }
+import ./roster
 
 const mark = "\u{200F}"  // right-to-left
 

@@ -2,46 +2,28 @@ import tasks
 import test_tabs { css }
 import server/scenarios { TestClient, becomes_true, checkpoint, wait }
 import ../share/kinds { anything }
-import ./account { signed_in }
-import ./answers { confirm_own }
-import ./applicants { Application, applied, entry }
-import ./forgiveness { forgive_latest, next_for_each_plot }
+import ./applicants { Application }
 import ./helpers/clock { skip_to }
 import ./helpers/samples { date, sunny, waiting }
+import ./helpers/steps {
+  Cast, add_from_paper, add_plot, applied, call_roll, confirm_own, entry, forgive_latest,
+  names_in_order, new_garden, next_for_each_plot, offering, own_history, put_back_now, putting_back,
+  seen_plot, take_off, tally,
+}
+import ./helpers/users { invited, signed_in }
 import ./holdings
 import ./main { play }
-import ./offers { offering }
-import ./pauses { Cast, new_garden, own_history }
-import ./people { invited }
-import ./plots { add_plot, seen_plot }
+import ./pauses
+import ./plots
 import ./records { Event, Happening, RollCall }
 import ./replies
-import ./roll_calls { call_roll, tally }
-import ./roster { add_from_paper, names_in_order }
+import ./roster
 
 with scenarios
-
-// Returns their entry's id.
-pub fn take_off(secretary: TestClient, member: TestClient) -> Text {
-  id = entry(member).id
-  secretary.send(Server.roster.remove(id, "Moved away"))
-  id
-}
 
 fn taken_off(secretary: TestClient) -> List<Text> {
   secretary.send(Server.removals.list()).map(it => copy it.name)
 }
-
-// The call that their page would make now.
-pub fn putting_back(
-  secretary: TestClient,
-  id: Str,
-  reason: Str = "Wrong person",
-) -> calls.ExportCall<()> {
-  Server.removals.put_back(id, secretary.send(Server.removals.latest(id))?.id else "", reason)
-}
-
-pub fn put_back_now(secretary: TestClient, id: Str) { secretary.send(putting_back(secretary, id)) }
 
 test "someone who is put back has their place and their wait, and both lines in their history" {
   play(() => {

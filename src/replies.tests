@@ -1,14 +1,17 @@
 import tasks
 import test_tabs { css }
 import server/scenarios { becomes_true, wait }
-import ./account { signed_in }
-import ./applicants { applied, entry, tick }
+import ./applicants
 import ./helpers/clock { skip_days }
 import ./helpers/samples { only_sun, shady, sunny }
+import ./helpers/steps {
+  add_from_paper, add_plot, applied, entry, names_in_order, offer_new_plot, offering, seen_plot,
+  tick,
+}
+import ./helpers/users { signed_in }
 import ./main { play }
-import ./offers { offer_new_plot, offering }
-import ./plots { add_plot, seen_plot }
-import ./roster { add_from_paper, names_in_order }
+import ./offers
+import ./plots
 
 with scenarios
 

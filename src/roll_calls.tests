@@ -3,45 +3,24 @@ import test_tabs { css }
 import extra/data_table { Query }
 import server/scenarios { TestClient, checkpoint, kill, wait }
 import ../share/kinds { anything }
-import ./account { signed_in }
-import ./answers { confirm_own }
-import ./applicants { Application, applied, entry }
-import ./forgiveness { next_for_each_plot }
-import ./garden { move_garden }
+import ./answers
+import ./applicants { Application }
 import ./helpers/clock { late, skip_to }
 import ./helpers/mailbox { last_letter_has, subjects }
 import ./helpers/samples { date }
+import ./helpers/steps {
+  Cast, add_from_paper, applied, call_roll, cancel_roll_call, confirm_own, entry, move_garden,
+  names_in_order, new_garden, next_for_each_plot, offering, open_roll_call, own_history, pause_own,
+  positions, resume_own, starting, tally,
+}
+import ./helpers/users { invited, signed_in }
 import ./main { play }
 import ./minutes
-import ./offers { offering }
-import ./pauses { Cast, new_garden, own_history, pause_own, positions, resume_own }
-import ./people { invited }
+import ./offers
 import ./replies
-import ./roster { add_from_paper, names_in_order }
+import ./roster
 
 with scenarios
-
-pub fn starting(count: Int, closes_on: Str = "2027-03-15") -> calls.ExportCall<()> {
-  Server.roll_calls.start(Seen.of(Audience { count }), date(closes_on))
-}
-
-pub fn call_roll(secretary: TestClient, closes_on: Str = "2027-03-15") {
-  secretary.send(starting(secretary.send(Server.roll_calls.overview()).audience.count, closes_on))
-}
-
-fn open_roll_call(secretary: TestClient) -> Progress {
-  secretary.send(Server.roll_calls.overview()).open else panic("no roll call is open")
-}
-
-pub fn cancel_roll_call(secretary: TestClient) {
-  secretary.send(Server.roll_calls.cancel(open_roll_call(secretary).id))
-}
-
-// How many have answered, and who hasn't.
-pub fn tally(secretary: TestClient) -> Text {
-  Progress { answered_count, asked_count, silent, .. } = open_roll_call(secretary)
-  "{answered_count} of {asked_count}, but not [{silent.map(it => copy it.name).join(", ")}]"
-}
 
 fn paused_for_silence(secretary: TestClient) -> List<Text> {
   secretary.send(Server.roster.list())

@@ -1,24 +1,10 @@
 import test_tabs { css }
-import server/scenarios { TestClient }
-import ../share/kinds { anything }
-import ./account { joined, signed_in }
-import ./applicants { applied, entry }
-import ./helpers/samples { date, only_sun }
+import server/scenarios
+import ./helpers/samples { only_sun }
+import ./helpers/steps { add_from_paper, applied, entry, names_in_order }
+import ./helpers/users { id_of, joined, signed_in }
 import ./main { play }
-import ./people { id_of }
-
-pub fn add_from_paper(
-  secretary: TestClient,
-  name: Str,
-  since: Str,
-  wishes: Wishes = anything,
-) -> Text {
-  secretary.send(Server.roster.add(Application { name, wishes }, date(since)))
-}
-
-pub fn names_in_order(secretary: TestClient) -> List<Text> {
-  secretary.send(Server.roster.list()).sorted_by(it => it.position).map(it => copy it.name)
-}
+import ./people
 
 test "someone from the paper list keeps the time that they've waited" with scenarios, test_tabs {
   play(() => {
