@@ -1,9 +1,9 @@
 import test_tabs { css }
-import server/scenarios { becomes_true, checkpoint, set_peer, wait }
+import server/scenarios { becomes_true, set_peer }
 import ../share/kinds { anything }
 import ./applicants
 import ./helpers/clock { skip_days, skip_to }
-import ./helpers/mailbox { subjects }
+import ./helpers/mailbox { end_outage, subjects }
 import ./helpers/samples { date, only_sun }
 import ./helpers/steps {
   Cast, add_from_paper, applied, call_roll, confirm_own, entry, forgive_latest, new_garden,
@@ -142,9 +142,7 @@ test "the daily limit doesn't stop confirming from ending a pause, and no held l
     confirm_own(cast.ann)
     expect entry(cast.ann).pause is none
 
-    since = checkpoint()
-    set_peer("smtp", :ok)
-    wait(15m)
+    since = end_outage()
     expect subjects("ann", since) == ["Your offer has run out"]
   })
 }

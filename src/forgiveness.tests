@@ -1,13 +1,13 @@
 import tasks
 import test_tabs { css }
-import server/scenarios { TestClient, checkpoint, stored_rows, wait }
+import server/scenarios { TestClient, checkpoint, wait }
 import ../share/kinds { Kind, Wishes, anything }
 import ./applicants { Application }
 import ./helpers/clock { skip_days }
 import ./helpers/samples { date, shady, sunny }
 import ./helpers/steps {
-  add_from_paper, add_plot, applied, entry, forgive_latest, names_in_order, next_for_each_plot,
-  offer_new_plot, offering, seen_plot,
+  add_from_paper, add_plot, applied, entry, forgive_latest, garden_rows, names_in_order,
+  next_for_each_plot, offer_new_plot, offering, seen_plot,
 }
 import ./helpers/users { invited, signed_in }
 import ./main { play }
@@ -107,10 +107,6 @@ test "a refusal to forgive changes nothing" {
     expect admin.send(forgiving) fails e and e.message == "That entry is no longer on the list."
     expect garden_rows() == once_left and admin.send(Server.forgiveness.latest(id)) is none
   })
-}
-
-fn garden_rows() -> List<scenarios.StoredRow> {
-  stored_rows().filter(row => not row.table.starts_with("kit_"))
 }
 
 test "when two secretaries forgive at once, just one decline is forgiven" {

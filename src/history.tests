@@ -1,12 +1,14 @@
 import calls { Edit }
 import random
 import test_tabs { css }
-import server/scenarios { TestClient, stored_rows }
+import server/scenarios { TestClient }
 import ../share/kinds { anything }
 import ./applicants { Application }
 import ./helpers/clock { skip_days }
 import ./helpers/samples { only_sun, shady, sunny }
-import ./helpers/steps { add_from_paper, add_plot, applied, entry, offer_new_plot, offering, tick }
+import ./helpers/steps {
+  add_from_paper, add_plot, applied, entry, garden_rows, offer_new_plot, offering, tick,
+}
 import ./helpers/users { id_of, joined, signed_in }
 import ./holdings
 import ./main { play }
@@ -119,20 +121,15 @@ fn fidget(member: TestClient, edit dice: random.Rng) {
   }
 }
 
-// The library's own tables, such as those of sessions and replies, empty themselves.
-fn lasting_row_count() -> Int {
-  stored_rows().count(row => not row.table.starts_with("kit_"))
-}
-
 test "whatever a member does in a day, it leaves few rows behind, and holds up nobody else" {
   var dice = random.new(each(1, 2, 3))
   play(() => {
     ann = joined("ann")
-    at_first = lasting_row_count()
+    at_first = garden_rows().size
     for _ in 0..300 { fidget(ann, edit dice) }
 
     // At most, that's 25 stays with an entry and a contact each, 50 lines, and one for leaving.
-    expect 50 <= lasting_row_count() - at_first <= 101
+    expect 50 <= garden_rows().size - at_first <= 101
     tick(applied("bo"), only_sun)
   })
 }

@@ -4,7 +4,7 @@ import server/scenarios { checkpoint, kill, set_peer, start, wait }
 import ./applicants
 import ./desk
 import ./helpers/clock { late, skip_to }
-import ./helpers/mailbox { subjects }
+import ./helpers/mailbox { end_outage, subjects }
 import ./helpers/samples { date, only_sun, shady, sunny }
 import ./helpers/steps {
   Cast, add_from_paper, add_plot, applied, entry, forgive_latest, move_garden, names_in_order,
@@ -193,9 +193,7 @@ test "a held letter about a pause's end goes beside an offer's, but not after an
     skip_to("2027-03-02")
     _ = offer_new_plot(admin, "Plot 4", ann)
     pause_own(bo, "2027-04-01")
-    since = checkpoint()
-    set_peer("smtp", :ok)
-    wait(15m)
+    since = end_outage()
     expect subjects("ann", since).sorted() == ["You've been offered a plot", "Your pause has ended"]
     expect subjects("bo", since).is_empty()
   })

@@ -4,7 +4,7 @@ import ./applicants { Application }
 import ./desk
 import ./garden
 import ./helpers/clock { late, skip_days, skip_to }
-import ./helpers/mailbox { last_letter_has, subjects }
+import ./helpers/mailbox { end_outage, last_letter_has, subjects }
 import ./helpers/samples { date, only_sun, sunny }
 import ./helpers/steps {
   Cast, add_from_paper, add_plot, applied, call_roll, cancel_roll_call, confirm_own, entry,
@@ -46,9 +46,7 @@ test "an offer is mailed after an outage of any length, if it's still live" {
       wait(15m)
     }
 
-    since = checkpoint()
-    set_peer("smtp", :ok)
-    wait(15m)
+    since = end_outage()
     expect subjects("ann", since).count(it => it == "You've been offered a plot") == 1
   })
 }
@@ -74,9 +72,7 @@ test "an offer that's withdrawn during an outage isn't mailed afterward" {
     (admin, ann) = (signed_in("admin"), applied("ann"))
     set_peer("smtp", :down)
     admin.send(Server.offers.withdraw(offer_new_plot(admin, "Plot 1", ann)))
-    since = checkpoint()
-    set_peer("smtp", :ok)
-    wait(2m)
+    since = end_outage(time_to_send: 2m)
     expect subjects("ann", since) == ["Your offer has been withdrawn"]
   })
 }
@@ -88,9 +84,7 @@ test "an offer that's withdrawn and made again during an outage is mailed just a
     set_peer("smtp", :down)
     admin.send(Server.offers.withdraw(admin.send(offering(plot, ann_id, "2027-04-08"))))
     _ = admin.send(offering(plot, ann_id, "2027-03-08"))
-    since = checkpoint()
-    set_peer("smtp", :ok)
-    wait(2m)
+    since = end_outage(time_to_send: 2m)
     expect subjects("ann", since) == ["You've been offered a plot"]
     expect last_as_reply(since.outgoing_calls("MAIL")).contains("by the end of March 8, 2027")
   })
@@ -138,9 +132,7 @@ test "whatever becomes of two offers during an outage, the applicant gets just t
     set_peer("smtp", :down)
     play_offer(admin, ann, "Plot 1", first)
     play_offer(admin, ann, "Plot 2", second)
-    since = checkpoint()
-    set_peer("smtp", :ok)
-    wait(15m)
+    since = end_outage()
     expect subjects("ann", since) == second.news
     expect subjects("admin", since).size
       == [first, second].count(fate => fate is :missed | :declined | :accepted)
@@ -193,9 +185,7 @@ test "cancelling a roll call stops its mail, even what was held up" {
     cancel_roll_call(admin)
     is_followed = each(true, false)
     if is_followed { call_roll(admin, "2027-04-30") }
-    since = checkpoint()
-    set_peer("smtp", :ok)
-    wait(15m)
+    since = end_outage()
     for day in ["2027-03-10", "2027-03-16"] { skip_to(day) }
     if is_followed {
       expect subjects("ann", since) == [question] and last_letter_has("ann", since, "April 30")
@@ -214,9 +204,7 @@ test "an offer and a roll call are both mailed after an outage, whichever came f
     _ = admin.send(offering(plot_ids[0], entry(ann).id, "2027-03-20"))
     if is_offer_first { call_roll(admin) }
     wait(1h)
-    since = checkpoint()
-    set_peer("smtp", :ok)
-    wait(15m)
+    since = end_outage()
     expect subjects("ann", since).sorted() == [question, "You've been offered a plot"]
   })
 }
@@ -230,9 +218,7 @@ test "after an outage through a whole roll call, only those who are still paused
     confirm_own(bo)
     skip_to("2027-03-16")
     resume_own(cy)
-    since = checkpoint()
-    set_peer("smtp", :ok)
-    wait(15m)
+    since = end_outage()
     expect subjects("ann", since) == [pause_notice]
     expect subjects("bo", since).is_empty() and subjects("cy", since).is_empty()
   })
@@ -246,9 +232,7 @@ test "nothing in a whole roll call replaces a held letter about a live offer" {
     call_roll(admin)
     for day in ["2027-03-08", "2027-03-16"] { skip_to(day) }
     confirm_own(ann)
-    since = checkpoint()
-    set_peer("smtp", :ok)
-    wait(15m)
+    since = end_outage()
     expect subjects("ann", since) == ["You've been offered a plot"]
   })
 }
@@ -302,9 +286,7 @@ test "being put back replaces a held letter about being taken off, and an offer 
     }
 
     wait(1h)
-    since = checkpoint()
-    set_peer("smtp", :ok)
-    wait(15m)
+    since = end_outage()
     expect subjects("bo", since).sorted() == sequel.news
   })
 }
@@ -316,9 +298,7 @@ test "the letter about being put back says if a roll call still has to be answer
     call_roll(admin)
     for member in [ann, bo] { put_back_now(admin, take_off(admin, member)) }
     confirm_own(bo)
-    since = checkpoint()
-    set_peer("smtp", :ok)
-    wait(15m)
+    since = end_outage()
     for name in ["ann", "bo"] { expect subjects(name, since) == [return_notice] }
     expect last_letter_has("ann", since, "confirm by the end of March 15, 2027")
     expect not last_letter_has("bo", since, "roll call")
@@ -332,9 +312,7 @@ test "someone who was paused for not answering isn't told so after being put bac
     call_roll(admin)
     skip_to("2027-03-16")
     put_back_now(admin, take_off(admin, bo))
-    since = checkpoint()
-    set_peer("smtp", :ok)
-    wait(15m)
+    since = end_outage()
     expect subjects("bo", since) == [return_notice] and entry(bo).pause is none
   })
 }
@@ -356,8 +334,7 @@ test "someone who is linked hears that they're on the list, in place of a held l
     wait(1m)
     link_dee(admin, id)
     wait(1h)
-    set_peer("smtp", :ok)
-    wait(15m)
+    _ = end_outage()
 
     expect entry(dee).position == 1 and entry(dee).application.wishes == anything
     expect subjects("dee", since)
@@ -453,9 +430,7 @@ test "a held letter about being linked is dropped just as one about being put ba
       else => put_back_now(admin, take_off(admin, dee))
     }
 
-    since = checkpoint()
-    set_peer("smtp", :ok)
-    wait(15m)
+    since = end_outage()
     expect subjects("dee", since) == news
     if sequel == "declined" { expect not last_letter_has("dee", since, "Plot 1") }
   })

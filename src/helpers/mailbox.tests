@@ -1,5 +1,14 @@
-// Reading the mail that a scene has sent.
-import server/scenarios { Checkpoint, becomes_true, last_as_reply }
+// The mail relay of a scene, and what has been sent through it.
+import server/scenarios { Checkpoint, becomes_true, checkpoint, last_as_reply, set_peer, wait }
+
+// Brings the relay back, and waits for the letters that were held up. Returns the point just before
+// they were sent.
+pub fn end_outage(time_to_send: Duration = 15m) -> Checkpoint {
+  since = checkpoint()
+  set_peer("smtp", :ok)
+  wait(time_to_send)
+  since
+}
 
 pub fn subjects(name: Str, since: Checkpoint) -> List<Text> {
   sent = since.outgoing_calls("MAIL {name}@example.com")

@@ -1,6 +1,6 @@
 // What people do in a scene, and what they're then shown.
 import calls { Edit, Seen }
-import server/scenarios { TestClient }
+import server/scenarios { StoredRow, TestClient, stored_rows }
 import ../../share/kinds { Kind, Wishes, anything }
 import ../answers
 import ../applicants { Application, Entry }
@@ -47,6 +47,12 @@ pub fn add_plot(secretary: TestClient, name: Str, kind: Kind, holder: PersonName
 pub fn seen_plot(secretary: TestClient, id: Str) -> Seen<ListedPlot> {
   all = secretary.send(Server.plots.list())
   Seen.of(all.first_where(it => it.id == id) else panic("there's no such plot"))
+}
+
+// This leaves out the library's own tables, such as those of sessions and replies, which empty
+// themselves.
+pub fn garden_rows() -> List<StoredRow> {
+  stored_rows().filter(row => not row.table.starts_with("kit_"))
 }
 
 // ## The list
