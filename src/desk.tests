@@ -106,6 +106,26 @@ test "the desk warns of an offer whose letter was refused, until a later one is 
   })
 }
 
+test "a refused reminder gives a warning, which a new offer of that plot doesn't inherit" {
+  play(() => {
+    Cast { admin, ann, plot_ids, .. } = new_garden()
+    tab = admin.open_tab("/")
+    offer = admin.send(offering(plot_ids[0], entry(ann).id))
+    wait(1m)
+    expect tab.texts(css(".alert")).is_empty()
+    set_peer("smtp", :status(552))
+    skip_to("2027-03-06", 12h)
+    wait(1m)
+    expect tab.texts(css(".alert")) == [undelivered_warning]
+
+    set_peer("smtp", :down)
+    admin.send(Server.offers.withdraw(offer))
+    _ = admin.send(offering(plot_ids[0], entry(ann).id))
+    wait(15m)
+    expect tab.texts(css(".candidate a, .alert")) == ["bo", "bo", "ann"]
+  })
+}
+
 type Errand = offer | extend | withdraw | let_time_pass | link | call_roll
 
 table Relay | response: PeerResponse {

@@ -8,7 +8,8 @@ import ./helpers/mailbox { end_outage, last_letter_has, subjects }
 import ./helpers/samples { date, only_sun, sunny }
 import ./helpers/steps {
   Cast, add_from_paper, add_plot, applied, call_roll, cancel_roll_call, confirm_own, entry,
-  move_garden, new_garden, offer_new_plot, offering, pause_own, put_back_now, resume_own, take_off,
+  move_garden, new_garden, offer_new_plot, offering, pause_own, put_back_now, resume_own, seen_plot,
+  take_off,
 }
 import ./helpers/users { id_of, invited, joined, signed_in }
 import ./main { play, play_with_relay }
@@ -64,6 +65,54 @@ test "someone who doesn't answer is reminded once, and the secretary hears how e
     expect subjects("ann", since) == ["Your offer runs out soon", "Your offer has run out"]
     expect subjects("admin", since) == ["An offer was accepted", "An offer has run out"]
     expect subjects("bo", since).is_empty()
+  })
+}
+
+test "a reminder comes at noon, again for a later reply date, and not for an offer that's short" {
+  (offered, reminded): (Text, Text) = ("You've been offered a plot", "Your offer runs out soon")
+  play(() => {
+    Cast { admin, ann, bo, plot_ids, .. } = new_garden()
+    since = checkpoint()
+    anns = admin.send(offering(plot_ids[0], entry(ann).id))
+    _ = admin.send(offering(plot_ids[1], entry(bo).id, "2027-03-03"))
+    wait(1m)
+    skip_to("2027-03-06", 11h)
+    expect subjects("ann", since) == [offered]
+    skip_to("2027-03-06", 12h)
+    expect subjects("ann", since) == [offered, reminded]
+
+    skip_to("2027-03-07")
+    admin.send(Server.offers.extend(anns, date("2027-03-12")))
+    skip_to("2027-03-10", 11h + 59m)
+    expect subjects("ann", since) == [offered, reminded, "You have longer to reply"]
+    skip_to("2027-03-10", 12h)
+    expect subjects("ann", since) == [offered, reminded, "You have longer to reply", reminded]
+    expect last_letter_has("ann", since, "March 12, 2027")
+    expect subjects("bo", since) == [offered, "Your offer has run out"]
+  })
+}
+
+test "an acceptance that one secretary records for a paper entry is mailed to just the other" {
+  play(() => {
+    (Cast { admin, plot_ids, .. }, _) = (new_garden(), invited("sam", :secretary))
+    id = add_from_paper(admin, "Dee", "2024-06-05")
+    since = checkpoint()
+    admin.send(Server.replies.accept(admin.send(offering(plot_ids[0], id))))
+    wait(15m)
+    expect seen_plot(admin, plot_ids[0]).value.holder == "Dee"
+    expect subjects("sam", since) == ["An offer was accepted"]
+    expect since.outgoing_calls("MAIL").size == 1
+  })
+}
+
+test "an offer and its reminder are both mailed after an outage, once each" {
+  play(() => {
+    Cast { admin, ann, plot_ids, .. } = new_garden()
+    set_peer("smtp", :down)
+    _ = admin.send(offering(plot_ids[0], entry(ann).id))
+    skip_to("2027-03-07")
+    expect subjects("ann", end_outage()).sorted()
+      == ["You've been offered a plot", "Your offer runs out soon"]
   })
 }
 

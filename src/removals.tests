@@ -211,6 +211,23 @@ test "a later stay that ended in leaving doesn't stop someone from being put bac
   })
 }
 
+test "a decline stays with the entry that made it, when an earlier one is put back" {
+  play(() => {
+    Cast { admin, ann, bo, cy, plot_ids } = new_garden()
+    first_id = take_off(admin, ann)
+    for member in [bo, cy] { member.send(Server.applicants.leave(entry(member).id)) }
+    join_again(ann, "ann")
+    ann.send(Server.replies.decline(admin.send(offering(plot_ids[0], entry(ann).id))))
+    second_id = take_off(admin, ann)
+    put_back_now(admin, first_id)
+
+    expect not entry(ann).has_declined
+    expect next_for_each_plot(admin) == ["Plot 1: ann", "Plot 2: ann", "Plot 3: ann"]
+    expect own_history(ann).has("Declined Plot 1. That's a first decline, so place kept.")
+    expect admin.send(Server.removals.list()).map(it => copy it.applicant_id) == [second_id]
+  })
+}
+
 test "nobody is put back while they have a plot" {
   play(() => {
     (admin, ann) = (signed_in("admin"), applied("ann"))

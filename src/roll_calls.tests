@@ -13,10 +13,11 @@ import ./helpers/steps {
   names_in_order, new_garden, next_for_each_plot, offering, open_roll_call, own_history, pause_own,
   positions, resume_own, starting, tally,
 }
-import ./helpers/users { invited, signed_in }
+import ./helpers/users { id_of, invited, signed_in }
 import ./main { play }
 import ./minutes
 import ./offers
+import ./people
 import ./replies
 import ./roster
 
@@ -109,6 +110,28 @@ test "whoever hasn't answered when the closing date ends is paused, and can resu
     expect confirm_own(ann) fails e and e.message.contains("is over")
     resume_own(ann)
     expect next_for_each_plot(admin)[0] == "Plot 1: ann"
+  })
+}
+
+test "someone whose account is disabled is paused with no mail, and can resume once it's enabled" {
+  play(() => {
+    Cast { admin, ann, cy, .. } = new_garden()
+    admin.send(Server.people.set_disabled(id_of(admin, "bo"), true))
+    since = checkpoint()
+    call_roll(admin)
+    for member in [ann, cy] { confirm_own(member) }
+    expect tally(admin) == "2 of 3, but not [bo]"
+    skip_to("2027-03-16")
+    expect paused_for_silence(admin) == ["bo"]
+    expect last_letter_has("admin", since, "1 person was paused")
+
+    skip_to("2027-03-17")
+    admin.send(Server.people.set_disabled(id_of(admin, "bo"), false))
+    wait(15m)
+    bo = signed_in("bo")
+    expect entry(bo).pause == :for_not_answering and subjects("bo", since).is_empty()
+    resume_own(bo)
+    expect entry(bo).pause is none and positions(bo) == (2, 2)
   })
 }
 

@@ -1,10 +1,14 @@
 import test_tabs { css }
 import server/scenarios
-import ./helpers/samples { only_sun }
-import ./helpers/steps { add_from_paper, applied, entry, names_in_order }
+import ./helpers/samples { date, only_sun }
+import ./helpers/steps {
+  Cast, add_from_paper, applied, entry, names_in_order, new_garden, next_for_each_plot, offering,
+}
 import ./helpers/users { id_of, joined, signed_in }
+import ./holdings
 import ./main { play }
 import ./people
+import ./replies
 
 test "someone from the paper list keeps the time that they've waited" with scenarios, test_tabs {
   play(() => {
@@ -71,6 +75,21 @@ test "an entry is linked only once, to someone else who can use it and isn't wai
 
     expect admin.send(Server.roster.link(entry(ann).id, id_of(admin, "bo"))) fails e
       and e.message == "This entry already has an account."
+  })
+}
+
+test "an account that has given up its plot can be linked to an older paper entry" with scenarios {
+  play(() => {
+    Cast { admin, ann, plot_ids, .. } = new_garden()
+    ann.send(Server.replies.accept(admin.send(offering(plot_ids[0], entry(ann).id))))
+    linking =
+      Server.roster.link(add_from_paper(admin, "Ann on paper", "2024-06-05"), id_of(admin, "ann"))
+    expect admin.send(linking) fails e and e.message == "That account already has a plot."
+
+    ann.send(Server.holdings.give_up(plot_ids[0]))
+    admin.send(linking)
+    expect entry(ann).position == 1 and entry(ann).since == date("2024-06-05")
+    expect next_for_each_plot(admin) == [1, 2, 3].map(number => "Plot {number}: Ann on paper")
   })
 }
 
