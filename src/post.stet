@@ -1,10 +1,9 @@
 // Mails people about what has happened. Each letter is saved with its event, so it outlasts a
-// restart or an outage.
+// restart or an outage. letters.stet words them, stale_news.stet drops those that are out of date,
+// and relay_answers.stet reads what the relay says.
 import error
 import json { Json }
-import logging
 import smtp
-import time
 import server/backend { Tx }
 import server/jobs
 import server/mail
@@ -14,6 +13,7 @@ import ./answers
 import ./letters { Facts }
 import ./mail_settings { Mailer }
 import ./records { Event }
+import ./relay_answers { Deadline, Outcome }
 import ./stale_news
 import ./state { State, database }
 
@@ -61,9 +61,6 @@ pub fn deliver_letters() {
   Outbox {}.run(database, :one_peer, job => deliver(mailer, site_url, job), note_outcome, options)
 }
 
-// A live offer's reply date, as a letter gave it.
-data Deadline { offer_id: Text, reply_by: time.Date }
-
 data Letter { subject: Text, body: Text, deadline: Deadline? = none }
 
 // Returns none if it's no longer worth sending.
@@ -104,9 +101,6 @@ fn write_to_applicant(db: State, event_id: Str, event: Event, now: Moment) -> Le
   Letter { subject: notice.subject, body: notice.body(facts), deadline }
 }
 
-// The relay's last word on a letter that gave a deadline.
-type Outcome = accepted(Deadline) | refused(Deadline)
-
 fn deliver(mailer: Mailer, site_url: Href, job: jobs.Job<Delivery>) -> Outcome? {
   // Only `note_outcome` saves anything.
   claim never uses saved_state.Database.change
@@ -126,36 +120,12 @@ fn deliver(mailer: Mailer, site_url: Href, job: jobs.Job<Delivery>) -> Outcome? 
   }
 
   verdict = mail.try_send_smtp(mailer.relay, job.idempotency_key, message)
-  if final_refusal(verdict) is some(reason) and letter.deadline is some(missed) {
-    logging.warn("a letter about an offer wasn't delivered: {reason}")
-    return :refused(missed)
-  }
-
-  jobs.require_sent(verdict)
-  :accepted(try letter.deadline)
-}
-
-fn final_refusal(verdict: error.Verdict<Text>) -> error.Error? {
-  match verdict {
-    :give_up(reason, _) => reason
-
-    // Stet's mailer would go on trying a full mailbox that's only reported after the letter's text.
-    :retry(reason) if "{reason}".contains("(552 ") => reason
-    else => none
-  }
+  relay_answers.outcome_of(verdict, letter.deadline)
 }
 
 fn note_outcome(edit db: State, edit _tx: Tx, _delivery: Delivery, outcome: Outcome?) {
   // Whatever the relay says, it changes no offer and nobody's place.
   claim identical(db, State { ..old db, undelivered: db.undelivered })
 
-  some(:accepted(deadline) | :refused(deadline)) = outcome else return
-
-  // The offer may have been extended while the relay was answering.
-  if db.offers.get(deadline.offer_id)?.reply_by != deadline.reply_by { return }
-  if outcome is some(:refused(_)) {
-    db.undelivered.put(deadline.offer_id, deadline.reply_by)
-  } else {
-    db.undelivered.remove(deadline.offer_id)
-  }
+  if outcome is some(answer) { relay_answers.save(edit db, answer) }
 }

@@ -37,6 +37,7 @@ pub type State {
   pub reprieves: store.Table<Text, Text> = store.Table(),
 
   // The reply date in a letter that the relay refused, under its offer's id, until it accepts one.
+  // Only whether there's a row is ever read. The date stays because saved rows have it.
   pub undelivered: store.Table<Text, time.Date> = store.Table(),
 }
 
