@@ -5,8 +5,7 @@ import server/backend { Tx, User }
 import ./access
 import ./applicants
 import ./history
-import ./records { Offer, RollCall }
-import ./roll_calls
+import ./records { RollCall }
 import ./state { State }
 
 // How long someone who was asked has to answer.
@@ -28,25 +27,15 @@ pub fn mark_answered(edit db: State, applicant_id: Str) {
   db.reprieves.remove(applicant_id)
 }
 
-// Returns it with its id.
-pub fn live_offer_to(db: State, applicant_id: Str, now: Moment) -> (Text, Offer)? {
-  (id, offer) = try db.offers.find(it => it.applicant, applicant_id)
-  if now < offer.expires_at { (id, offer) } else { none }
-}
-
-pub fn has_live_offer(db: State, applicant_id: Str, now: Moment) -> Bool {
-  live_offer_to(db, applicant_id, now) is not none
-}
-
 // This goes by the clock, since the job that pauses them can run late.
 fn has_time_to_answer(db: State, applicant_id: Str, now: Moment) -> Bool {
-  if has_live_offer(db, applicant_id, now) { return question_for(db, applicant_id) is not none }
+  if db.has_live_offer(applicant_id, now) { return question_for(db, applicant_id) is not none }
   is_awaited(db, applicant_id, now)
 }
 
 // Whether they have yet to answer a roll call that's still open.
 pub fn is_awaited(db: State, applicant_id: Str, now: Moment) -> Bool {
-  db.unanswered.get(applicant_id) is some(id) and roll_calls.is_open(db, id, now)
+  asked_by(db, applicant_id) is some(roll_call) and roll_call.is_live(now)
 }
 
 export mutation confirm(user: User, edit db: State, edit tx: Tx, id: Text) {

@@ -81,8 +81,8 @@ fn application_of(db: State, user: User, applicant: Applicant) -> Application {
   Application { name, phone, note, wishes: applicant.wishes }
 }
 
-fn open_offer_to(db: State, applicant: Applicant) -> OpenOffer? {
-  (id, offer) = try db.offers.find(it => it.applicant, applicant.id)
+fn shown_offer(db: State, applicant: Applicant) -> OpenOffer? {
+  (id, offer) = try db.open_offer_to(applicant.id)
   OpenOffer { id, plot: offer.plot, reply_by: offer.reply_by }
 }
 
@@ -102,7 +102,7 @@ fn entry_of(db: State, user: User, applicant: Applicant) -> Entry {
     waiting_count: line.size,
     paused_ahead: paused.count(other => queue.is_ahead(other.standing.place, place)),
     prospects: prospects_at(db, line, place),
-    offer: open_offer_to(db, applicant),
+    offer: shown_offer(db, applicant),
     pause: db.pauses.get(applicant.id),
     question: answers.question_for(db, applicant.id),
   }
@@ -194,7 +194,7 @@ export mutation change(
 export mutation leave(user: User, edit db: State, edit tx: Tx, id: Text) {
   saved = access.applicant_to_speak_for(db, user, id)
   check_is_waiting(saved)
-  if db.has_offer(id) {
+  if db.has_open_offer(id) {
     fail calls.invalid("You've been offered a plot. Answer that first.")
   }
 

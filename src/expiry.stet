@@ -15,7 +15,7 @@ pub fn expire_offers() {
 
 fn expire(edit db: State, edit tx: Tx, id: Str) {
   offer = db.offers.get(id) else panic("a row that's due is there")
-  if offer.status is not :open or tx.now < offer.expires_at { return }
+  if offer.status is not :open or offer.is_live(tx.now) { return }
 
   db.offers.put(id, Offer { ..offer, status: :expired })
   _ = db.plots.update(offer.plot_id, plot => plot.missed_by.push(offer.applicant_id))
@@ -40,7 +40,7 @@ fn remind(edit db: State, edit tx: Tx, id: Str) {
 
   db.offers.put(id, Offer { ..offer, remind_at: none })
   has_account = db.applicants.get(offer.applicant_id)?.account_id is not none
-  if has_account and tx.now < offer.expires_at {
+  if has_account and offer.is_live(tx.now) {
     history.record(edit db, edit tx, :reminded(offer.reply_by), offer.applicant_id, offer.plot.name)
   }
 }

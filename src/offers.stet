@@ -22,7 +22,7 @@ export mutation make(
   seen: Seen<Proposal>,
   reply_by: time.Date,
 ) -> Text {
-  // No other offer changes, and this is the only live one of its plot, or to its person.
+  // No other offer changes, and this is the only open one of its plot, or to its person.
   claim if succeeds {
     db.offers.differs_only_at((old db).offers, result)
       and db.offers.row(result) is some(made)
@@ -125,12 +125,11 @@ fn live_offer(db: State, id: Str, now: Moment) -> Offer {
   offer
 }
 
-// This goes by the clock too, since an offer may not have been marked as expired yet.
 pub fn check_is_live(offer: Offer, now: Moment) {
   claim succeeds == (offer.status is :open and now < offer.expires_at)
 
   match offer.status {
-    :open if now < offer.expires_at => {}
+    :open if offer.is_live(now) => {}
     :open | :expired =>
       fail calls.invalid("This offer has run out, since its reply date has passed.")
     :accepted => fail calls.invalid("This offer has already been accepted.")
@@ -156,6 +155,6 @@ fn skip_reason(db: State, plot: Plot, applicant: Applicant) -> SkipReason? {
   if plot.declined_by.has(applicant.id) { return :declined_it }
   if not plot.details.kind.suits(applicant.wishes) { return :unsuitable }
   if plot.missed_by.has(applicant.id) { return :missed_it }
-  if db.has_offer(applicant.id) { return :has_another_offer }
+  if db.has_open_offer(applicant.id) { return :has_another_offer }
   none
 }

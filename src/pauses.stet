@@ -18,7 +18,7 @@ const max_days = 365
 // This also changes the day of a pause that has begun.
 export mutation pause(user: User, edit db: State, edit tx: Tx, id: Text, until: time.Date) {
   applicants.check_is_waiting(access.applicant_to_speak_for(db, user, id))
-  if db.has_offer(id) { fail calls.invalid("There's an offer to answer first.") }
+  if db.has_open_offer(id) { fail calls.invalid("There's an offer to answer first.") }
   if not (1 <= time.days_between(garden.day_of(db, tx.now), until) <= max_days) {
     fail calls.invalid("Choose a day from tomorrow to {max_days} days ahead.", field: "until")
   }

@@ -77,7 +77,7 @@ fn write_to_applicant(db: State, event_id: Str, event: Event, now: Moment) -> Le
   applicant = db.applicants.get(id) else panic("applicants are never erased")
   if stale_news.is_stale(db, applicant, event_id, notice.topic, now) { return none }
 
-  live_offer = answers.live_offer_to(db, id, now)
+  live_offer = db.live_offer_to(id, now)
   facts = Facts {
     plot: event.plot_name,
     applicant,

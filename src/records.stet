@@ -1,4 +1,7 @@
 // The rows that the server saves. A form shows the message that follows each `where`.
+//
+// An offer or a roll call is *open* until the server has saved its end. It's *live* while it's open
+// and its time hasn't run out by the clock. They differ when the job that ends one runs late.
 import time
 import ../share/kinds { Kind, Wishes }
 
@@ -87,6 +90,8 @@ pub data RollCall {
   remind_at: Moment? = none,
 }
 
+pub fn RollCall.is_live(self, now: Moment) -> Bool { now < @closes_at }
+
 // ## Offers
 
 pub type OfferStatus = open | accepted | declined | expired | withdrawn
@@ -105,6 +110,8 @@ pub data Offer {
   remind_at: Moment? = none,
   status: OfferStatus = :open,
 }
+
+pub fn Offer.is_live(self, now: Moment) -> Bool { @status is :open and now < @expires_at }
 
 // ## History
 

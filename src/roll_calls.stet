@@ -5,7 +5,6 @@ import time
 import server/backend { Staff, Tx }
 import server/jobs
 import ./access
-import ./answers
 import ./garden
 import ./history
 import ./queue
@@ -119,7 +118,8 @@ export mutation start(
 }
 
 export mutation cancel(_: Staff, edit db: State, edit tx: Tx, id: Text) {
-  if not is_open(db, id, tx.now) { fail calls.invalid("That roll call is already over.") }
+  is_live = db.roll_calls.get(id) is some(roll_call) and roll_call.is_live(tx.now)
+  if not is_live { fail calls.invalid("That roll call is already over.") }
   clear(edit db, id)
   history.record(edit db, edit tx, :roll_call_cancelled)
 }
@@ -146,11 +146,6 @@ fn awaited_ids(db: State, id: Str) -> List<Text> {
   db.unanswered.all().keys().filter(applicant_id => db.unanswered.get(applicant_id) == id)
 }
 
-// This goes by the clock too, since it may not have been closed yet.
-pub fn is_open(db: State, id: Str, now: Moment) -> Bool {
-  db.roll_calls.get(id) is some(roll_call) and now < roll_call.closes_at
-}
-
 // ## Reminding
 
 // Runs until the server stops.
@@ -161,7 +156,7 @@ pub fn send_reminders() {
 fn remind(edit db: State, edit tx: Tx, id: Str) {
   roll_call = db.roll_calls.get(id) else panic("a row that's due is there")
   db.roll_calls.put(id, RollCall { ..roll_call, remind_at: none })
-  if tx.now >= roll_call.closes_at { return }
+  if not roll_call.is_live(tx.now) { return }
 
   for applicant in waiting_among(db, awaited_ids(db, id)) {
     invariant history.has_only_gained(old db, db, :reminded_to_answer(roll_call.closes_on))
@@ -181,12 +176,12 @@ pub fn close_when_due() {
 
 fn close(edit db: State, edit tx: Tx, id: Str) {
   roll_call = db.roll_calls.get(id) else panic("a row that's due is there")
-  if tx.now < roll_call.closes_at { return }
+  if roll_call.is_live(tx.now) { return }
 
   silent_ids = awaited_ids(db, id).filter(it => is_active(db, it))
 
   // An offer may have run out without being marked yet. Marking it will pause them, so they count.
-  paused_count = silent_ids.count(it => not answers.has_live_offer(db, it, tx.now))
+  paused_count = silent_ids.count(it => not db.has_live_offer(it, tx.now))
   for done, applicant_id in silent_ids {
     invariant db.events.size() >= (old db).events.size()
     invariant history.has_only_gained(old db, db, :paused_for_not_answering)
@@ -198,15 +193,15 @@ fn close(edit db: State, edit tx: Tx, id: Str) {
       identical(db.pauses.row(key), (old db).pauses.row(key))
         or (db.pauses.row(key) == :for_not_answering
           and silent_ids.has(key)
-          and not db.has_offer(key))
+          and not db.has_open_offer(key))
     }
 
     invariant every key: Text {
       identical(db.reprieves.row(key), (old db).reprieves.row(key))
-        or (db.reprieves.has(key) and silent_ids.has(key) and db.has_offer(key))
+        or (db.reprieves.has(key) and silent_ids.has(key) and db.has_open_offer(key))
     }
 
-    if db.has_offer(applicant_id) {
+    if db.has_open_offer(applicant_id) {
       db.reprieves.put(applicant_id, id)
     } else {
       pause_for_not_answering(edit db, edit tx, applicant_id)
@@ -220,7 +215,7 @@ fn close(edit db: State, edit tx: Tx, id: Str) {
 // Call this when an offer has run out or been withdrawn.
 pub fn end_reprieve(edit db: State, edit tx: Tx, applicant_id: Str) {
   if not db.reprieves.has(applicant_id) { return }
-  if db.has_offer(applicant_id) { panic("a person has only one live offer") }
+  if db.has_open_offer(applicant_id) { panic("a person has only one open offer") }
   db.reprieves.remove(applicant_id)
   pause_for_not_answering(edit db, edit tx, applicant_id)
 }

@@ -41,7 +41,7 @@ pub fn listed(db: State, staff: Staff, line: [Applicant], applicant: Applicant) 
     wishes: applicant.wishes,
     has_account: applicant.account_id is not none,
     has_declined: applicant.standing.has_declined,
-    has_offer: db.has_offer(applicant.id),
+    has_offer: db.has_open_offer(applicant.id),
     missed_count: db.events.count_by(it => it.missed_by, applicant.id),
     pause: db.pauses.get(applicant.id),
   }
@@ -107,7 +107,7 @@ export mutation link(_: Staff, edit db: State, edit tx: Tx, id: Text, account_id
 export mutation remove(_: Staff, edit db: State, edit tx: Tx, id: Text, reason: Reason) {
   legible.check_reason(reason)
   saved = waiting_applicant(db, id)
-  if db.has_offer(id) {
+  if db.has_open_offer(id) {
     fail calls.invalid("They have an offer. Withdraw that first.")
   }
 

@@ -450,7 +450,7 @@ pub fn paused_people_have_no_offer(before: State, after: State) -> Bool {
   )
 
   pauses_fit = after.pauses.all_changes(before.pauses, (id, was, _) => {
-    was is not none or not after.has_offer(id)
+    was is not none or not after.has_open_offer(id)
   })
 
   offers_fit and pauses_fit
@@ -567,7 +567,9 @@ pub fn answering_ends_the_silence(before: State, after: State) -> Bool {
   after.events.all_changes(before.events, (_, _, new_row) => {
     event = new_row else return true
     id = event.applicant_id else return true
-    if before.is_paused(id) and before.has_offer(id) { return true }  // An invariant rules it out.
+
+    // An invariant rules it out.
+    if before.is_paused(id) and before.has_open_offer(id) { return true }
     not (is_an_answer(event.what) and after.pauses.get(id) == :for_not_answering)
   })
 }
@@ -597,12 +599,12 @@ pub fn the_silent_are_paused(before: State, after: State, tx: Tx) -> Bool {
       return after.pauses.has(id) or gives_answer(before, after, tx, id)
     }
 
-    has_missed_the_close(before, tx, id) and after.has_offer(id)
+    has_missed_the_close(before, tx, id) and after.has_open_offer(id)
   })
 
   reprieves_end = after.offers.all_changes(before.offers, (_, _, now) => {
     id = now?.applicant_id else return true
-    after.has_offer(id) or not after.reprieves.has(id)
+    after.has_open_offer(id) or not after.reprieves.has(id)
   })
 
   none_is_forgotten and at_the_close and reprieves_fit and reprieves_end

@@ -237,12 +237,27 @@ pub fn State.has_plot(self, account_id: Str) -> Bool {
   @plots.count_by(it => it.holder, account_id) > 0
 }
 
+// This goes by whether an offer is open, and not by the clock.
 pub fn State.is_on_offer(self, plot_id: Str) -> Bool {
   @offers.count_by(it => it.plot, plot_id) > 0
 }
 
-pub fn State.has_offer(self, applicant_id: Str) -> Bool {
+pub fn State.has_open_offer(self, applicant_id: Str) -> Bool {
   @offers.count_by(it => it.applicant, applicant_id) > 0
+}
+
+// Returns it with its id.
+pub fn State.open_offer_to(self, applicant_id: Str) -> (Text, Offer)? {
+  @offers.find(it => it.applicant, applicant_id)
+}
+
+pub fn State.live_offer_to(self, applicant_id: Str, now: Moment) -> (Text, Offer)? {
+  (id, offer) = try @open_offer_to(applicant_id)
+  if offer.is_live(now) { (id, offer) } else { none }
+}
+
+pub fn State.has_live_offer(self, applicant_id: Str, now: Moment) -> Bool {
+  @live_offer_to(applicant_id, now) is not none
 }
 
 // The rules rely on the indexes, so this ties those to the rows.
@@ -266,7 +281,7 @@ pub proof fn indexes_match_the_rows(db: State, key: Text) {
     db.offers.row(id) is some(offer) and offer.status is :open and offer.plot_id == key
   }
 
-  claim db.has_offer(key) == any id: Text {
+  claim db.has_open_offer(key) == any id: Text {
     db.offers.row(id) is some(offer) and offer.status is :open and offer.applicant_id == key
   }
 }
@@ -275,7 +290,7 @@ spec fn could_have(db: State, plot: Plot, applicant: Applicant) -> Bool {
   plot.details.kind.suits(applicant.wishes)
     and not plot.declined_by.has(applicant.id)
     and not plot.missed_by.has(applicant.id)
-    and not db.has_offer(applicant.id)
+    and not db.has_open_offer(applicant.id)
     and db.pauses.row(applicant.id) is none
 }
 
@@ -293,7 +308,8 @@ pub fn State.next_for(self, plot: Plot) -> Applicant? {
     }
   }
 
-  free = @line().filter(applicant => not @has_offer(applicant.id) and not @is_paused(applicant.id))
+  free =
+    @line().filter(applicant => not @has_open_offer(applicant.id) and not @is_paused(applicant.id))
   queue.next_for(free, plot.details.kind, plot.declined_by + plot.missed_by)
 }
 
@@ -356,7 +372,7 @@ pub State is saved_state.Stored {
     proved require true_deadlines
 
     lasting_deadlines = tx.keeps_rule(
-      "in a new time zone, each live offer still ends with its reply date",
+      "in a new time zone, each open offer still ends with its reply date",
       rules.deadlines_survive_the_settings(before, after),
     )
     proved require lasting_deadlines
@@ -630,7 +646,7 @@ pub State is saved_state.Stored {
   // These are also tested on all the rows when a new release starts.
   fn invariants(before: State, after: State, edit checks: saved_state.Checks) {
     one_offer = checks.keeps_rule(
-      "a plot has only one live offer, and so does a person",
+      "a plot has only one open offer, and so does a person",
       rules.one_offer_each(before, after),
     )
     proved require one_offer
@@ -658,13 +674,13 @@ pub State is saved_state.Stored {
     proved require has_contact
 
     still_waiting = checks.keeps_rule(
-      "a live offer is to someone who is waiting",
+      "an open offer is to someone who is waiting",
       rules.offered_people_are_waiting(before, after),
     )
     proved require still_waiting
 
     not_paused = checks.keeps_rule(
-      "nobody who is paused has a live offer",
+      "nobody who is paused has an open offer",
       rules.paused_people_have_no_offer(before, after),
     )
     proved require not_paused
@@ -676,7 +692,7 @@ pub State is saved_state.Stored {
     proved require one_roll_call
 
     still_vacant = checks.keeps_rule(
-      "a live offer is of a vacant plot",
+      "an open offer is of a vacant plot",
       rules.offered_plots_are_vacant(before, after),
     )
     proved require still_vacant

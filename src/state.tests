@@ -214,7 +214,7 @@ test "an offer isn't erased, or swapped for another plot" {
   expect verdict(with_offer(), "sec", db => db.offers.remove("a")).contains("an offer ends")
 }
 
-test "a plot has only one live offer, and so does a person" {
+test "a plot has only one open offer, and so does a person" {
   before = with_offer()
   var after = copy before
   after.offers.put("b", each(offer("1", "bo"), offer("2", "ann")))
@@ -281,7 +281,7 @@ test "the deadline that's enforced is the end of the day that's shown" {
   expect verdict(in_paris, "sec", db => db.offers.put("a", by_utc)).contains("is the deadline")
 }
 
-test "in a new time zone, each live offer still ends with its reply date" {
+test "in a new time zone, each open offer still ends with its reply date" {
   time_zone = each("Europe/Paris", "America/New_York")
   var garden = with_offer()
   expect verdict(garden, "sec", db => { db.settings.time_zone = time_zone })
@@ -450,7 +450,7 @@ test "nobody leaves the list while they have an offer" {
 }
 
 // In a change, other rules refuse these first. Only the invariants would find them in a backup.
-test "a live offer needs a vacant plot and someone who is waiting" {
+test "an open offer needs a vacant plot and someone who is waiting" {
   var before = with_olive()
   set_status(edit before, "bo", :left)
   var after = copy before
@@ -830,9 +830,9 @@ test "a pause is due to end as its day begins in the garden" {
     .contains("due to end")
 }
 
-test "nobody who is paused has a live offer" {
+test "nobody who is paused has an open offer" {
   expect verdict(with_offer(), "ann", db => db.pauses.put("ann", pause_until("1970-01-03")))
-    == "nobody who is paused has a live offer"
+    == "nobody who is paused has an open offer"
   expect verdict(with_pause(), "sec", db => db.offers.put("a", offer("1", "bo"))) == "ok"
 
   before = with_pause()
@@ -1002,7 +1002,7 @@ test "a reprieve lasts just as long as its offer" {
   expect verdict(before, "ann", db => say_that_ann(edit db, :confirmed))
     .contains("declining answers")
   expect verdict(before, "", db => db.pauses.put("ann", :for_not_answering))
-    .contains("a live offer")
+    .contains("an open offer")
 }
 
 test "a roll call takes nobody off the list" {
