@@ -4,7 +4,7 @@ import ../share/kinds { anything }
 import ./applicants
 import ./helpers/clock { skip_days, skip_to }
 import ./helpers/mailbox { end_outage, subjects }
-import ./helpers/samples { date, only_sun }
+import ./helpers/samples { only_sun }
 import ./helpers/steps {
   Cast, add_from_paper, applied, call_roll, confirm_own, entry, forgive_latest, new_garden,
   next_for_each_plot, offering, own_history, pause_own, resume_own, tally, tick,
@@ -12,7 +12,6 @@ import ./helpers/steps {
 import ./helpers/users { id_of, joined, signed_in }
 import ./main { play }
 import ./offers
-import ./records { RollCall }
 import ./replies
 import ./roster
 
@@ -78,15 +77,6 @@ test "the daily limit never stops confirming" {
     confirm_own(ann)
     expect tally(admin) == "1 of 3, but not [bo, cy]"
   })
-}
-
-test "the time to answer ends with the closing date, even if the roll call hasn't been closed yet" {
-  closes_at = date("2027-03-16").start_of_day()
-  var db = State {}
-  db.roll_calls.put("r", RollCall { closes_on: date("2027-03-15"), closes_at, asked_count: 1 })
-  db.unanswered.put("ann", "r")
-  expect has_time_to_answer(db, "ann", closes_at - 1ms)
-    and not has_time_to_answer(db, "ann", closes_at)
 }
 
 // ## Confirming while paused

@@ -5,11 +5,11 @@ import server/backend { Tx, User }
 import server/private_rows { Private }
 import ../share/kinds { Kind, Wishes, every_kind }
 import ./access
-import ./answers { Question }
 import ./garden
 import ./history
 import ./legible
 import ./plots { PlotDetails }
+import ./questions { Question }
 import ./queue
 import ./records {
   Applicant, ApplicantStatus, Contact, Note, Pause, PersonName, Phone, Place, Standing,
@@ -104,7 +104,7 @@ fn entry_of(db: State, user: User, applicant: Applicant) -> Entry {
     prospects: prospects_at(db, line, place),
     offer: shown_offer(db, applicant),
     pause: db.pauses.get(applicant.id),
-    question: answers.question_for(db, applicant.id),
+    question: questions.question_for(db, applicant.id),
   }
 }
 
@@ -200,7 +200,7 @@ export mutation leave(user: User, edit db: State, edit tx: Tx, id: Text) {
 
   db.applicants.put(id, Applicant { ..saved, status: :left })
   db.pauses.remove(id)
-  answers.mark_answered(edit db, id)
+  questions.mark_answered(edit db, id)
   history.record(edit db, edit tx, :left, id)
 }
 

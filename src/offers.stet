@@ -5,6 +5,7 @@ import server/backend { Staff, Tx }
 import ./expiry
 import ./garden
 import ./history
+import ./late_jobs
 import ./plots
 import ./queue
 import ./records { Applicant, Offer, Plot, ReplyDays, SkipReason }
@@ -30,7 +31,7 @@ export mutation make(
       and db.offers.count_by(it => it.applicant, made.applicant_id) <= 1
   }
 
-  check_is_up_to_date(db, tx.now)
+  late_jobs.check_before_offering(db, tx.now)
   plot_id = seen.value.plot_id
   if db.is_on_offer(plot_id) { fail calls.invalid("That plot is already on offer.") }
   plot = plots.plot_to_change(db, plot_id)
@@ -55,14 +56,6 @@ export mutation make(
 
   history.record(edit db, edit tx, :offered(reply_by), next.id, plot.details.name)
   id
-}
-
-// A job can run late, as after a restart, and until it has, the wrong person may be next.
-fn check_is_up_to_date(db: State, now: Moment) {
-  if db.pauses.all_by(it => it.ends.index).through(now).count() > 0
-      or db.roll_calls.all_by(it => it.closes.index).through(now).count() > 0 {
-    fail calls.invalid("The list is being brought up to date. Try again in a moment.")
-  }
 }
 
 // Those who declined or missed the plot already have that in their history.

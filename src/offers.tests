@@ -89,24 +89,3 @@ test "a reply date that was set in another time zone isn't brought forward" {
   now = date("2027-03-01").start_of_day()
   expect later_deadline(db, now, offer, date("2027-03-07")) fails e and e.field == "reply_by"
 }
-
-test "no offer is made while a pause is overdue to end" {
-  (day, midnight) = (date("2027-04-01"), date("2027-04-01").start_of_day())
-  var db = State {}
-  db.pauses.put("ann", :until(day, midnight))
-  check_is_up_to_date(db, midnight - 1ms)
-  expect check_is_up_to_date(db, midnight) fails e and e.message.contains("Try again")
-}
-
-test "no offer is made while a roll call is overdue to close" {
-  closes_at = date("2027-03-16").start_of_day()
-  var db = State {}
-  db.roll_calls.put("r", records.RollCall {
-    closes_on: date("2027-03-15"),
-    closes_at,
-    asked_count: 1,
-  })
-
-  check_is_up_to_date(db, closes_at - 1ms)
-  expect check_is_up_to_date(db, closes_at) fails e and e.message.contains("Try again")
-}

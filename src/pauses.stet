@@ -4,10 +4,10 @@ import time
 import server/backend { Tx, User }
 import server/jobs
 import ./access
-import ./answers
 import ./applicants
 import ./garden
 import ./history
+import ./questions
 import ./records
 import ./state { State, database }
 
@@ -24,15 +24,20 @@ export mutation pause(user: User, edit db: State, edit tx: Tx, id: Text, until: 
   }
 
   db.pauses.put(id, :until(until, garden.start_of(db, until)))
-  answers.mark_answered(edit db, id)
+  questions.mark_answered(edit db, id)
   history.record(edit db, edit tx, :paused(until), id)
 }
 
 export mutation resume(user: User, edit db: State, edit tx: Tx, id: Text) {
   applicants.check_is_waiting(access.applicant_to_speak_for(db, user, id))
   if not db.is_paused(id) { fail calls.invalid("That entry isn't paused.") }
+  questions.mark_answered(edit db, id)
+  end_at_own_word(edit db, edit tx, id)
+}
+
+// Resuming does this, and so can confirming.
+pub fn end_at_own_word(edit db: State, edit tx: Tx, id: Text) {
   db.pauses.remove(id)
-  answers.mark_answered(edit db, id)
   history.record(edit db, edit tx, :resumed, id)
 }
 

@@ -9,9 +9,9 @@ import server/jobs
 import server/mail
 import server/saved_state
 import ./access
-import ./answers
 import ./letters { Facts }
 import ./mail_settings { Mailer }
+import ./questions
 import ./records { Event }
 import ./relay_answers { Deadline, Outcome }
 import ./stale_news
@@ -84,11 +84,7 @@ fn write_to_applicant(db: State, event_id: Str, event: Event, now: Moment) -> Le
     pause: db.pauses.get(id),
     live_offer: live_offer?.1,
     has_reprieve: db.reprieves.has(id),
-    confirm_by: if answers.is_awaited(db, id, now) {
-      answers.asked_by(db, id)?.closes_on
-    } else {
-      none
-    },
+    confirm_by: if questions.status_of(db, id, now) is :in_time(day) { day } else { none },
   }
 
   // A letter that isn't stale is about the offer as it now stands.

@@ -1,5 +1,6 @@
 import server/scenarios { TestClient, checkpoint, kill, last_as_reply, set_peer, start, wait }
 import ../share/kinds { anything }
+import ./answers
 import ./applicants { Application }
 import ./desk
 import ./garden

@@ -4,9 +4,9 @@ import fields
 import time
 import server/backend { Staff, Tx }
 import ./access
-import ./answers
 import ./garden
 import ./history
+import ./late_jobs
 import ./legible
 import ./queue { Grant }
 import ./records { Applicant, Decline, Reason, Standing }
@@ -80,7 +80,7 @@ export mutation put_back(
   }
 
   if saved.account_id is some(account_id) { check_is_free(db, account_id) }
-  check_has_time(db, id, tx.now)
+  late_jobs.check_before_putting_back(db, id, tx.now)
 
   applicant = restored(db, saved)
   if db.is_place_shared(id, applicant.standing.place) { panic("nobody else has their tiebreak") }
@@ -92,13 +92,6 @@ fn check_is_free(db: State, account_id: Str) {
   if db.has_plot(account_id) { fail calls.invalid("They have a plot now.") }
   if db.is_waiting(account_id) {
     fail calls.invalid("They're on the list again, with another entry. Take that one off first.")
-  }
-}
-
-// The job that closes a roll call can run late, and would then pause them.
-fn check_has_time(db: State, applicant_id: Str, now: Moment) {
-  if db.unanswered.has(applicant_id) and not answers.is_awaited(db, applicant_id, now) {
-    fail calls.invalid("The list is being brought up to date. Try again in a moment.")
   }
 }
 

@@ -15,7 +15,7 @@ import ./holdings
 import ./main { play }
 import ./pauses
 import ./plots
-import ./records { Event, Happening, RollCall }
+import ./records { Event, Happening }
 import ./replies
 import ./roster
 
@@ -321,16 +321,6 @@ test "a roll call doesn't ask again for an answer, or ask someone who was off th
     for id in [ann_id, take_off(admin, bo)] { put_back_now(admin, id) }
     expect tally(admin) == "1 of 2, but not [cy]"
   })
-}
-
-test "nobody is put back into a roll call that's overdue to close" {
-  closes_at = date("2027-03-16").start_of_day()
-  var db = State {}
-  db.roll_calls.put("r", RollCall { closes_on: date("2027-03-15"), closes_at, asked_count: 1 })
-  db.unanswered.put("ann", "r")
-  check_has_time(db, "ann", closes_at - 1ms)
-  check_has_time(db, "bo", closes_at)
-  expect check_has_time(db, "ann", closes_at) fails e and e.message.contains("Try again")
 }
 
 // ## Through the page

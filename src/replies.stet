@@ -3,10 +3,10 @@
 import calls
 import server/backend { Tx, User }
 import ./access
-import ./answers
 import ./garden
 import ./history
 import ./offers
+import ./questions
 import ./queue
 import ./records { Applicant, Decline, Happening, Holder, Offer, Plot }
 import ./state { State }
@@ -22,7 +22,7 @@ export mutation accept(user: User, edit db: State, edit tx: Tx, id: Text) {
   db.offers.put(id, Offer { ..offer, status: :accepted })
   db.plots.put(offer.plot_id, Plot { details: plot.details, holder })
   db.applicants.put(offer.applicant_id, Applicant { ..applicant, status: :placed })
-  answers.mark_answered(edit db, offer.applicant_id)
+  questions.mark_answered(edit db, offer.applicant_id)
   history.record(edit db, edit tx, :accepted, offer.applicant_id, offer.plot.name)
 }
 
@@ -49,7 +49,7 @@ export mutation decline(
   db.offers.put(id, Offer { ..offer, status: :declined })
   _ = db.plots.update(offer.plot_id, plot => plot.declined_by.push(offer.applicant_id))
   db.applicants.put(offer.applicant_id, Applicant { ..applicant, standing, declines })
-  answers.mark_answered(edit db, offer.applicant_id)
+  questions.mark_answered(edit db, offer.applicant_id)
   what: Happening = if standing.has_declined { :declined } else { :sent_to_the_back }
   history.record(edit db, edit tx, what, offer.applicant_id, offer.plot.name)
 }

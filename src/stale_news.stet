@@ -1,13 +1,16 @@
 // Which letters are no longer worth sending. Those that were held up go out in any order, so an
 // applicant is only sent their latest news on each topic.
-import ./answers
 import ./letters { Topic }
+import ./questions
 import ./records { Applicant, Happening }
 import ./state { State }
 
 // Whether the applicant's letter about that line of the history is out of date.
 pub fn is_stale(db: State, applicant: Applicant, event_id: Str, topic: Topic, now: Moment) -> Bool {
-  if topic is :roll_call and not answers.is_awaited(db, applicant.id, now) { return true }
+  if topic is :roll_call and questions.status_of(db, applicant.id, now) is not :in_time(_) {
+    return true
+  }
+
   account_id = applicant.account_id else panic("an entry that's mailed keeps its account")
   db.applicants.all_with_key(it => it.account, account_id).keys().any(entry_id => {
     is_same_entry = entry_id == applicant.id

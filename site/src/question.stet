@@ -1,7 +1,8 @@
 // What a roll call asks an applicant.
 import locale
 import widgets/toasts
-import ../../src/answers { Question }
+import ../../src/answers
+import ../../src/questions { Question }
 
 pub fn deadline_label(question: Question) -> Text {
   match question {
