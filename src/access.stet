@@ -1,7 +1,7 @@
 // Who may see and do what. An export that's only for secretaries takes `Staff`, and every other
 // gets a person's rows from here.
 import calls
-import server/backend { User }
+import server/backend { Staff, User }
 import server/private_rows
 import ./records { Applicant, Contact, Offer, Plot }
 import ./roles { Role }
@@ -80,4 +80,8 @@ pub fn contact(db: State, account_id: Str, rank: Int, applicant_id: Str) -> Cont
   stored = db.contacts.get(applicant_id) else panic("every applicant has a contact")
   copy (stored.read(private_rows.read_as(applicant_id))
     else panic("an applicant owns their contact"))
+}
+
+pub fn name_of(db: State, staff: Staff, applicant_id: Str) -> Text {
+  contact(db, staff.id, staff.role, applicant_id).name
 }

@@ -207,3 +207,10 @@ export mutation leave(user: User, edit db: State, edit tx: Tx, id: Text) {
 pub fn check_is_waiting(applicant: Applicant) {
   if applicant.status is not :waiting { fail calls.invalid("That entry is no longer on the list.") }
 }
+
+// This is for secretaries' exports, since it doesn't ask whose entry it is.
+pub fn waiting(db: State, id: Str) -> Applicant {
+  applicant = db.applicants.get(id) else fail calls.not_found("There's no such applicant.")
+  check_is_waiting(applicant)
+  applicant
+}

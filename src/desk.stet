@@ -1,6 +1,7 @@
 // What needs the secretary's attention: the vacant plots, and the offers that await a reply.
 import time
 import server/backend { Staff }
+import ./access
 import ./offers
 import ./plots { PlotDetails }
 import ./records { Offer, Plot, SkipReason }
@@ -50,7 +51,7 @@ export query overview(staff: Staff, db: State) -> Desk {
 fn opening(db: State, staff: Staff, plot_id: Str, plot: Plot) -> Opening {
   next = db.next_for(plot).map(applicant => roster.listed(db, staff, db.line(), applicant))
   skipped = offers.skipped_for(db, plot)
-    .map(((id, reason)) => Skipped { id, name: roster.name_of(db, staff, id), reason })
+    .map(((id, reason)) => Skipped { id, name: access.name_of(db, staff, id), reason })
   Opening { plot_id, plot: plot.details, next, skipped }
 }
 

@@ -3,11 +3,11 @@ import calls
 import time
 import server/backend { Staff, Tx }
 import ./access
+import ./applicants
 import ./history
 import ./legible
 import ./plots { PlotDetails }
 import ./records { Applicant, Decline, Offer, Reason }
-import ./roster
 import ./state { State }
 
 // A decline, and what forgiving it would do. The applicant's wait would then count from `since`.
@@ -39,7 +39,7 @@ export mutation forgive(
   reason: Reason,
 ) {
   legible.check_reason(reason)
-  saved = roster.waiting_applicant(db, id)
+  saved = applicants.waiting(db, id)
   if not access.may_undo(tx.user_id, tx.role, saved) {
     fail calls.forbidden("Ask another secretary to forgive your own decline.")
   }

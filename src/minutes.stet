@@ -3,11 +3,11 @@ import fields
 import text_search
 import extra/data_table { Query, ServerPage }
 import server/backend { Staff }
+import ./access
 import ./account
 import ./garden
 import ./history
 import ./records { Event }
-import ./roster
 import ./state { State }
 
 pub data Minute {
@@ -48,7 +48,7 @@ fn minute_of(db: State, staff: Staff, id: Str, event: Event) -> Minute {
     id,
     at: event.at,
     applicant_id: event.applicant_id,
-    applicant: event.applicant_id.map(it => roster.name_of(db, staff, it)) else "",
+    applicant: event.applicant_id.map(it => access.name_of(db, staff, it)) else "",
     text,
     done_by: account.name_of(db, event.by_id),
   }

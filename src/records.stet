@@ -124,7 +124,7 @@ pub type Happening =
   | linked
   | changed_ticks(Wishes)
   | left
-  | removed(Reason)
+  | removed(Reason)  // This is being taken off, under the name that saved lines have.
   | offered(reply_by: time.Date)
   | skipped(SkipReason)
   | reminded(reply_by: time.Date)

@@ -7,9 +7,9 @@ import ./access
 import ./applicants { Application }
 import ./garden
 import ./history
-import ./legible
 import ./queue
 import ./records { Applicant, Pause, Reason }
+import ./removals
 import ./state { State }
 
 pub data Listed {
@@ -24,10 +24,6 @@ pub data Listed {
   has_offer: Bool,
   missed_count: Int,
   pause: Pause?,
-}
-
-pub fn name_of(db: State, staff: Staff, applicant_id: Str) -> Text {
-  access.contact(db, staff.id, staff.role, applicant_id).name
 }
 
 pub fn listed(db: State, staff: Staff, line: [Applicant], applicant: Applicant) -> Listed {
@@ -74,15 +70,9 @@ export mutation add(
   id
 }
 
-pub fn waiting_applicant(db: State, id: Str) -> Applicant {
-  applicant = db.applicants.get(id) else fail calls.not_found("There's no such applicant.")
-  applicants.check_is_waiting(applicant)
-  applicant
-}
-
 // Hands an entry to the account that its applicant has since created.
 export mutation link(_: Staff, edit db: State, edit tx: Tx, id: Text, account_id: Text) {
-  saved = waiting_applicant(db, id)
+  saved = applicants.waiting(db, id)
   if saved.account_id is not none { fail calls.invalid("This entry already has an account.") }
 
   // Otherwise a secretary could backdate an entry, and then take it.
@@ -104,14 +94,7 @@ export mutation link(_: Staff, edit db: State, edit tx: Tx, id: Text, account_id
   history.record(edit db, edit tx, :linked, id)
 }
 
+// This is here for the sake of its address. Taking off is in removals.stet, beside its undoing.
 export mutation remove(_: Staff, edit db: State, edit tx: Tx, id: Text, reason: Reason) {
-  legible.check_reason(reason)
-  saved = waiting_applicant(db, id)
-  if db.has_open_offer(id) {
-    fail calls.invalid("They have an offer. Withdraw that first.")
-  }
-
-  db.applicants.put(id, Applicant { ..saved, status: :left })
-  db.pauses.remove(id)
-  history.record(edit db, edit tx, :removed(reason), id)
+  removals.take_entry_off(edit db, edit tx, id, reason)
 }

@@ -407,7 +407,7 @@ pub fn only_the_taken_off_are_put_back(before: State, after: State, tx: Tx) -> B
 
 pub fn a_plot_uses_up_earlier_places(before: State, after: State) -> Bool {
   after.applicants.all_changes(before.applicants, (id, was, now) => {
-    not (is_put_back(was, now) and before.has_accepted_since_removal(id))
+    not (is_put_back(was, now) and before.has_accepted_since_taken_off(id))
   })
 }
 

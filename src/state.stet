@@ -178,7 +178,7 @@ pub fn State.is_taken_off(self, applicant_id: Str) -> Bool {
 
 // Whether any entry of the same account has accepted a plot since this one was last taken off. The
 // history's ids are in the order that its lines were written.
-pub fn State.has_accepted_since_removal(self, applicant_id: Str) -> Bool {
+pub fn State.has_accepted_since_taken_off(self, applicant_id: Str) -> Bool {
   claim result
     == (@applicants.row(applicant_id)?.account_id is some(account_id) and any entry_id: Text {
       @applicants.row(entry_id)?.account_id == account_id
@@ -190,19 +190,19 @@ pub fn State.has_accepted_since_removal(self, applicant_id: Str) -> Bool {
   entry_ids.any(entry_id => @has_accepted_since(entry_id, applicant_id))
 }
 
-fn State.has_accepted_since(self, entry_id: Str, removed_id: Str) -> Bool {
+fn State.has_accepted_since(self, entry_id: Str, taken_off_id: Str) -> Bool {
   claim result == any id: Text {
     @events.row(id) is some(line)
       and line.applicant_id == entry_id
       and line.what is :accepted
-      and @follows_each_removal(id, removed_id)
+      and @follows_each_taking_off(id, taken_off_id)
   }
 
   line_ids = @events.all_with_key(it => it.accepted, entry_id).keys()
-  line_ids.any(id => @follows_each_removal(id, removed_id))
+  line_ids.any(id => @follows_each_taking_off(id, taken_off_id))
 }
 
-fn State.follows_each_removal(self, line_id: Str, applicant_id: Str) -> Bool {
+fn State.follows_each_taking_off(self, line_id: Str, applicant_id: Str) -> Bool {
   claim result == every id: Text {
     if @events.row(id) is some(line)
         and line.applicant_id == applicant_id

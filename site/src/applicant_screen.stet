@@ -21,13 +21,13 @@ import ./timeline { Timeline }
 
 // An open form keeps its decline, so it can't turn into an earlier one when someone else forgives
 // it.
-type Chore = editing | linking | pausing | removing | forgiving(Forgivable)
+type Chore = editing | linking | pausing | taking_off | forgiving(Forgivable)
 
 view ApplicantScreen(id: Text) at "/list/{id}" in Shell {
   live entry = await Server.applicants.one(id)
   live milestones = await Server.history.of_applicant(id)
   live forgivable = await Server.forgiveness.latest(id)
-  live removal = await Server.removals.latest(id)
+  live taken_off = await Server.removals.latest(id)
   live accounts = await Server.people.list()
   live today = await Server.garden.today()
   live application = @entry.application
@@ -43,7 +43,7 @@ view ApplicantScreen(id: Text) at "/list/{id}" in Shell {
       :placed => <span class="badge success">"Got a plot"</span>
       :left => <div class="row">
         <span class="badge">"No longer on the list"</span>
-        if @removal is some(removal) { <PutBackButton removal={removal}/> }
+        if @taken_off is some(taken_off) { <PutBackButton taken_off={taken_off}/> }
       </div>
     }
   </header>
@@ -104,7 +104,7 @@ view Chores(entry: Entry, accounts: [Person], forgivable: Forgivable?) {
     if forgivable is some(decline) {
       <button on.click={@chore = :forgiving(decline)}>"Forgive a decline"</button>
     }
-    <button on.click={@chore = :removing}>"Take off the list"</button>
+    <button on.click={@chore = :taking_off}>"Take off the list"</button>
   </div>
 
   open = @chore else return
@@ -113,7 +113,7 @@ view Chores(entry: Entry, accounts: [Person], forgivable: Forgivable?) {
     :editing => <ApplicationDialog entry={entry} on.close={@chore = none}/>
     :linking => <LinkDialog entry={entry} accounts={accounts} on.close={@chore = none}/>
     :pausing => <PauseDialog entry={entry} on.close={@chore = none}/>
-    :removing => <RemoveDialog entry={entry} on.close={@chore = none}/>
+    :taking_off => <TakeOffDialog entry={entry} on.close={@chore = none}/>
     :forgiving(decline) => <ForgiveDialog entry={entry} decline={decline} on.close={@chore = none}/>
   }
 }
@@ -146,7 +146,7 @@ view LinkDialog(entry: Entry, accounts: [Person], on.close) {
   </dialog.AlertDialog>
 }
 
-view RemoveDialog(entry: Entry, on.close) {
+view TakeOffDialog(entry: Entry, on.close) {
   <dialog.AlertDialog role="dialog" aria-label="Remove this entry" on.close={on.close()}>
     <form on.submit={await Server.roster.remove(entry.id, form)}>
       <h2>"Take {entry.application.name} off the list?"</h2>

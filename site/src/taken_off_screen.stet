@@ -12,7 +12,7 @@ view TakenOffScreen() at "/list/taken-off" in Shell {
     column("reason", "Reason", sortable: false, cell_class: "wrap"),
     column("since", "Had waited since"),
   ]
-  live table = data_table.table(@everyone, removal => removal.id, @columns)
+  live table = data_table.table(@everyone, taken_off => taken_off.id, @columns)
 
   <title>"Taken off the list"</title>
   <hgroup>
@@ -20,14 +20,14 @@ view TakenOffScreen() at "/list/taken-off" in Shell {
     <p>"The latest are first. Open someone's page to put them back."</p>
   </hgroup>
   <DataTable table={@table} label="Taken off the list" empty="There's nobody to put back.">
-    view cell(removal, field) {
+    view cell(taken_off, field) {
       match field {
-        "name" => <a class="row-link" href="/list/{removal.applicant_id}">
-          <strong>{removal.name}</strong>
+        "name" => <a class="row-link" href="/list/{taken_off.applicant_id}">
+          <strong>{taken_off.name}</strong>
         </a>
-        "day" => "{locale.date(removal.day)}"
-        "since" => "{locale.date(removal.since)}"
-        else => "{@table.cell_text(removal, field)}"
+        "day" => "{locale.date(taken_off.day)}"
+        "since" => "{locale.date(taken_off.since)}"
+        else => "{@table.cell_text(taken_off, field)}"
       }
     }
   </DataTable>
