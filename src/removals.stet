@@ -10,8 +10,8 @@ import ./garden
 import ./history
 import ./late_jobs
 import ./legible
-import ./queue { Grant }
-import ./records { Applicant, Decline, Reason, Standing }
+import ./old_places
+import ./records { Applicant, Reason }
 import ./state { State }
 
 // ## Taking off
@@ -108,7 +108,7 @@ export mutation put_back(
   if saved.account_id is some(account_id) { check_is_free(db, account_id) }
   late_jobs.check_before_putting_back(db, id, tx.now)
 
-  applicant = restored(db, saved)
+  applicant = old_places.restored(db, saved)
   if db.is_place_shared(id, applicant.standing.place) { panic("nobody else has their tiebreak") }
   db.applicants.put(id, applicant)
   history.record(edit db, edit tx, :put_back(reason), id)
@@ -119,38 +119,4 @@ fn check_is_free(db: State, account_id: Str) {
   if db.is_waiting(account_id) {
     fail calls.invalid("They're on the list again, with another entry. Take that one off first.")
   }
-}
-
-// Their earlier places need new tickets too, since forgiving gives those back.
-fn restored(db: State, applicant: Applicant) -> Applicant {
-  held = db.line().flat_map(other => grants_of(db, other))
-  own = grants_of(db, applicant)
-  declines = List.filled_by(applicant.declines.size, i => {
-    decline = applicant.declines[i]
-    Decline { ..decline, standing_before: reticketed(decline.standing_before, own[i].id, held) }
-  })
-
-  standing = reticketed(applicant.standing, own[declines.size].id, held)
-  Applicant { ..applicant, status: :waiting, standing, declines }
-}
-
-fn reticketed(standing: Standing, id: Str, held: [Grant]) -> Standing {
-  Standing { ..standing, place: queue.place_among(held, Grant { id, place: standing.place }) }
-}
-
-// The place that came before each of their `declines`, and then the one that they have.
-fn grants_of(db: State, applicant: Applicant) -> List<Grant> {
-  var ids: List<Text> = [applicant.id]
-  for row in db.events.all_with_key(it => it.applicant, applicant.id) {
-    match row.value().what {
-      :declined => ids.push(ids[ids.size - 1])
-      :sent_to_the_back => ids.push(row.key())
-      :forgiven(_) => { _ = ids.pop() }
-      else => {}
-    }
-  }
-
-  // The history also has the declines that older releases didn't keep.
-  places = applicant.declines.map(it => copy it.standing_before.place) + [applicant.standing.place]
-  List.filled_by(places.size, i => Grant { id: ids[ids.size - places.size + i], place: places[i] })
 }

@@ -15,7 +15,6 @@ import ./holdings
 import ./main { play }
 import ./pauses
 import ./plots
-import ./records { Event, Happening }
 import ./replies
 import ./roster
 
@@ -272,21 +271,6 @@ test "the place before a second decline is still there after being put back" {
     forgive_latest(admin, entry(ann).id)
     expect names_in_order(admin) == ["ann", "bo", "cy", "dee"]
   })
-}
-
-test "declines that an older release didn't keep still say when a place was given" {
-  var db = State {}
-  for (id, what) in [("2", Happening.declined), ("3", :sent_to_the_back), ("4", :declined)] {
-    db.events.insert(id, Event {
-      at: Moment.epoch(),
-      by_id: "",
-      what,
-      applicant_id: "1",
-      plot_name: "",
-    })
-  }
-
-  expect grants_of(db, waiting("1", "2027-03-01", 2)).map(it => copy it.id) == ["3"]
 }
 
 // ## Roll calls
