@@ -1,5 +1,5 @@
-// What the server saves, and the rules that it follows. Rows are held in memory, and each change is
-// synced to a log on disk before the reply is sent.
+// What the server saves. Rows are held in memory, and each change is synced to a log on disk before
+// the reply is sent. The parts in state/ have the indexes, the queries and the list of rules.
 import time
 import unicode
 import server/members
@@ -13,6 +13,8 @@ import ./records {
 }
 import ./roles { Role }
 import ./rules
+
+part state/indexes, state/queries, state/rule_list
 
 pub type State {
   pub settings: Settings = Settings {},
@@ -43,276 +45,6 @@ pub type State {
 
 pub State is store.Tables
 
-// Two plots have the same name if they have the same key.
-fn plot_name_key(name: Str) -> Text { unicode.words(unicode.name_key(name)).join(" ") }
-
-test plot_name_key {
-  " PLOT\t\u{A0}1\u{2028}\n" => "plot 1"
-  "Plot1"                    => "plot1"
-}
-
-pub data PlotIndexes { name: store.Index<Text>, holder: store.Index<Text> }
-
-pub PlotIndexes is store.Indexes<Text, Plot> {
-  fn add_keys(edit self, _id: Text, plot: Plot) {
-    // This isn't unique, since older releases saved names that differ only in their white space.
-    @name.add(plot_name_key(plot.details.name))
-    if plot.holder?.account_id is some(id) { @holder.add_unique(id) }
-  }
-}
-
-pub data ApplicantIndexes {
-  account: store.Index<Text>,
-  waiting_account: store.Index<Text>,
-  waiting_place: store.Index<(time.Date, Int, Text)>,
-}
-
-pub ApplicantIndexes is store.Indexes<Text, Applicant> {
-  fn add_keys(edit self, _id: Text, applicant: Applicant) {
-    place = applicant.standing.place
-    if applicant.status is :waiting {
-      @waiting_place.add((place.since, place.ticket, place.tiebreak))
-    }
-
-    account_id = applicant.account_id else return
-    @account.add(account_id)
-    if applicant.status is :waiting { @waiting_account.add(account_id) }
-  }
-}
-
-pub data Reminder {}
-
-// These have only the offers that are open.
-pub data OfferIndexes {
-  plot: store.Index<Text>,
-  applicant: store.Index<Text>,
-  expires: store.Due,
-  reminds: store.Due<Reminder>,
-}
-
-pub OfferIndexes is store.Indexes<Text, Offer> {
-  fn add_keys(edit self, _id: Text, offer: Offer) {
-    if offer.status is not :open { return }
-    @plot.add_unique(offer.plot_id)
-    @applicant.add_unique(offer.applicant_id)
-    @expires.add(offer.expires_at)
-    @reminds.add(offer.remind_at)
-  }
-}
-
-pub data EventIndexes {
-  applicant: store.Index<Text>,
-  missed_by: store.Index<Text>,
-  left: store.Index<Text>,
-  removed: store.Index<Text>,
-  accepted: store.Index<Text>,
-  author_and_day: store.Index<(Text, time.Date)>,
-}
-
-pub EventIndexes is store.Indexes<Text, Event> {
-  fn add_keys(edit self, _id: Text, event: Event) {
-    @author_and_day.add((event.by_id, time.date(event.at)))
-    applicant_id = event.applicant_id else return
-    @applicant.add(applicant_id)
-    if event.what is :expired { @missed_by.add(applicant_id) }
-    if event.what is :left { @left.add(applicant_id) }
-    if event.what is :removed(_) { @removed.add(applicant_id) }
-    if event.what is :accepted { @accepted.add(applicant_id) }
-  }
-}
-
-pub data PauseIndexes { ends: store.Due }
-
-pub PauseIndexes is store.Indexes<Text, Pause> {
-  fn add_keys(edit self, _id: Text, pause: Pause) {
-    if pause is :until(_, ends_at) { @ends.add(ends_at) }
-  }
-}
-
-pub data RollCallIndexes { closes: store.Due, reminds: store.Due<Reminder> }
-
-pub RollCallIndexes is store.Indexes<Text, RollCall> {
-  fn add_keys(edit self, _id: Text, roll_call: RollCall) {
-    @closes.add(roll_call.closes_at)
-    @reminds.add(roll_call.remind_at)
-  }
-}
-
-// Everyone who is waiting, in no particular order.
-pub fn State.line(self) -> List<Applicant> {
-  claim identical(
-    result,
-    @applicants.entries().map(row => row.1).filter(other => other.status is :waiting),
-  )
-  claim every applicant in result {
-    applicant.status is :waiting
-      and any _, row in @applicants.contents() { identical(row, applicant) }
-  }
-
-  claim every id: Text {
-    if @applicants.row(id) is some(applicant) and applicant.status is :waiting {
-      result.has(applicant)
-    }
-  }
-
-  @applicants.all().values().filter(applicant => applicant.status is :waiting)
-}
-
-pub fn State.is_paused(self, applicant_id: Str) -> Bool {
-  claim result == (@pauses.row(applicant_id) is not none)
-
-  @pauses.has(applicant_id)
-}
-
-pub fn State.is_waiting(self, account_id: Str) -> Bool {
-  @applicants.count_by(it => it.waiting_account, account_id) > 0
-}
-
-// Leaving and being taken off give the same status, so this goes by the history. Leaving is final,
-// even for someone who had been taken off and put back.
-pub fn State.is_taken_off(self, applicant_id: Str) -> Bool {
-  @applicants.get(applicant_id)?.status == :left
-    and @events.count_by(it => it.removed, applicant_id) > 0
-    and @events.count_by(it => it.left, applicant_id) == 0
-}
-
-// Whether any entry of the same account has accepted a plot since this one was last taken off. The
-// history's ids are in the order that its lines were written.
-pub fn State.has_accepted_since_taken_off(self, applicant_id: Str) -> Bool {
-  claim result
-    == (@applicants.row(applicant_id)?.account_id is some(account_id) and any entry_id: Text {
-      @applicants.row(entry_id)?.account_id == account_id
-        and @has_accepted_since(entry_id, applicant_id)
-    })
-
-  account_id = @applicants.get(applicant_id)?.account_id else return false
-  entry_ids = @applicants.all_with_key(it => it.account, account_id).keys()
-  entry_ids.any(entry_id => @has_accepted_since(entry_id, applicant_id))
-}
-
-fn State.has_accepted_since(self, entry_id: Str, taken_off_id: Str) -> Bool {
-  claim result == any id: Text {
-    @events.row(id) is some(line)
-      and line.applicant_id == entry_id
-      and line.what is :accepted
-      and @follows_each_taking_off(id, taken_off_id)
-  }
-
-  line_ids = @events.all_with_key(it => it.accepted, entry_id).keys()
-  line_ids.any(id => @follows_each_taking_off(id, taken_off_id))
-}
-
-fn State.follows_each_taking_off(self, line_id: Str, applicant_id: Str) -> Bool {
-  claim result == every id: Text {
-    if @events.row(id) is some(line)
-        and line.applicant_id == applicant_id
-        and line.what is :removed(_) {
-      id < line_id
-    }
-  }
-
-  @events.all_with_key(it => it.removed, applicant_id).keys().all(id => id < line_id)
-}
-
-pub fn State.is_place_shared(self, applicant_id: Str, place: Place) -> Bool {
-  claim result == any id, other in @applicants.contents() {
-    id != applicant_id and other.status is :waiting and other.standing.place == place
-  }
-
-  ids = @applicants
-    .all_with_key(it => it.waiting_place, (place.since, place.ticket, place.tiebreak))
-    .keys()
-  ids.any(id => id != applicant_id)
-}
-
-pub fn State.is_name_shared(self, plot_id: Str, name: Str) -> Bool {
-  claim result == any id, other in @plots.contents() {
-    id != plot_id and plot_name_key(other.details.name) == plot_name_key(name)
-  }
-
-  @plots.all_with_key(it => it.name, plot_name_key(name)).keys().any(id => id != plot_id)
-}
-
-pub fn State.has_plot(self, account_id: Str) -> Bool {
-  @plots.count_by(it => it.holder, account_id) > 0
-}
-
-// This goes by whether an offer is open, and not by the clock.
-pub fn State.is_on_offer(self, plot_id: Str) -> Bool {
-  @offers.count_by(it => it.plot, plot_id) > 0
-}
-
-pub fn State.has_open_offer(self, applicant_id: Str) -> Bool {
-  @offers.count_by(it => it.applicant, applicant_id) > 0
-}
-
-// Returns it with its id.
-pub fn State.open_offer_to(self, applicant_id: Str) -> (Text, Offer)? {
-  @offers.find(it => it.applicant, applicant_id)
-}
-
-pub fn State.live_offer_to(self, applicant_id: Str, now: Moment) -> (Text, Offer)? {
-  (id, offer) = try @open_offer_to(applicant_id)
-  if offer.is_live(now) { (id, offer) } else { none }
-}
-
-pub fn State.has_live_offer(self, applicant_id: Str, now: Moment) -> Bool {
-  @live_offer_to(applicant_id, now) is not none
-}
-
-// The rules rely on the indexes, so this ties those to the rows.
-pub proof fn indexes_match_the_rows(db: State, key: Text) {
-  claim db.is_waiting(key) == any id: Text {
-    db.applicants.row(id) is some(row) and row.status is :waiting and row.account_id == key
-  }
-
-  claim db.is_taken_off(key)
-    == (db.applicants.row(key)?.status == :left
-      and (any id: Text {
-        db.events.row(id) is some(line) and line.applicant_id == key and line.what is :removed(_)
-      })
-      and not (any id: Text {
-        db.events.row(id) is some(line) and line.applicant_id == key and line.what is :left
-      }))
-
-  claim db.has_plot(key) == any id: Text { db.plots.row(id)?.holder?.account_id == key }
-
-  claim db.is_on_offer(key) == any id: Text {
-    db.offers.row(id) is some(offer) and offer.status is :open and offer.plot_id == key
-  }
-
-  claim db.has_open_offer(key) == any id: Text {
-    db.offers.row(id) is some(offer) and offer.status is :open and offer.applicant_id == key
-  }
-}
-
-spec fn could_have(db: State, plot: Plot, applicant: Applicant) -> Bool {
-  plot.details.kind.suits(applicant.wishes)
-    and not plot.declined_by.has(applicant.id)
-    and not plot.missed_by.has(applicant.id)
-    and not db.has_open_offer(applicant.id)
-    and db.pauses.row(applicant.id) is none
-}
-
-pub fn State.next_for(self, plot: Plot) -> Applicant? {
-  claim if result is some(next) {
-    @line().has(next) and next.status is :waiting and could_have(self, plot, next)
-  }
-
-  // Nobody who could have the plot is passed over.
-  claim every id: Text {
-    if @applicants.row(id) is some(other)
-        and other.status is :waiting
-        and could_have(self, plot, other) {
-      result is some(next) and not queue.is_ahead(other.standing.place, next.standing.place)
-    }
-  }
-
-  free =
-    @line().filter(applicant => not @has_open_offer(applicant.id) and not @is_paused(applicant.id))
-  queue.next_for(free, plot.details.kind, plot.declined_by + plot.missed_by)
-}
-
 pub const database = saved_state.Database<State>.new()
 
 // Users sign in with an email address that they've shown is theirs. Their session is in a cookie.
@@ -325,376 +57,4 @@ pub const store_options: saved_state.Options = saved_state.Options {
   },
   // Each save's reply is held in memory for a day, even if it changed nothing.
   max_idempotency_keys_per_caller: 10_000,
-}
-
-pub State is saved_state.Stored {
-  keeps_members = true
-  keeps_jobs = true
-  staff_role = Role.secretary.rank()  // The lowest rank for an export that takes `Staff`.
-
-  // These are checked after every change, and proved for every mutation and job, including any
-  // that's added later. state.tests breaks each on purpose.
-  fn rules(before: State, after: State, edit tx: saved_state.Tx) {
-    // A new table won't compile until it's listed here. Give it a rule, or write `name: _`.
-    State {
-      settings,
-      names,
-      plots: _,
-      applicants: _,
-      contacts: _,
-      offers: _,
-      events,
-      pauses: _,
-      roll_calls,
-      unanswered: _,
-      reprieves: _,
-      undelivered: _,
-    } = after
-
-    is_secretary = access.is_secretary(tx.role)
-
-    fair_turns = tx.keeps_rule(
-      "a secretary offers a vacant plot to whoever is next for it",
-      rules.offers_go_to_the_next(before, after, tx),
-    )
-    proved require fair_turns
-
-    proper_endings = tx.keeps_rule(
-      "an offer ends once, in time, and at the right person's word",
-      rules.offers_end_properly(before, after, tx),
-    )
-    proved require proper_endings
-
-    true_deadlines = tx.keeps_rule(
-      "a reply date is 1 to 90 days ahead, and its end is the deadline",
-      rules.deadlines_end_the_reply_date(before, after, tx),
-    )
-    proved require true_deadlines
-
-    lasting_deadlines = tx.keeps_rule(
-      "in a new time zone, each open offer still ends with its reply date",
-      rules.deadlines_survive_the_settings(before, after),
-    )
-    proved require lasting_deadlines
-
-    places_kept = tx.keeps_rule(
-      "nothing but declining an offer, or being forgiven, changes a place",
-      rules.only_declining_costs(before, after),
-    )
-    proved require places_kept
-
-    declines_counted = tx.keeps_rule(
-      "a first decline is noted, and a second means the back",
-      rules.declines_are_counted(before, after),
-    )
-    proved require declines_counted
-
-    declines_remembered = tx.keeps_rule(
-      "each decline is kept with the standing that came before it",
-      rules.declines_are_remembered(before, after),
-    )
-    proved require declines_remembered
-
-    undone = tx.keeps_rule(
-      "a secretary forgives another's latest decline, which gives back what they had before it",
-      rules.forgiving_undoes_the_latest(before, after, tx),
-    )
-    proved require undone
-
-    harmless = tx.keeps_rule(
-      "forgiving changes no other entry, no offer and no plot's gardener",
-      rules.forgiving_harms_nobody(before, after),
-    )
-    proved require harmless
-
-    forgiving_noted = tx.keeps_rule(
-      "a forgiven decline comes off its plot, and goes in the history",
-      rules.forgiving_is_noted(before, after),
-    )
-    proved require forgiving_noted
-
-    rightly_put_back = tx.keeps_rule(
-      "a secretary puts back someone else who was taken off, and the history says so",
-      rules.only_the_taken_off_are_put_back(before, after, tx),
-    )
-    proved require rightly_put_back
-
-    one_turn = tx.keeps_rule(
-      "no entry is put back if its account has accepted a plot since it was taken off",
-      rules.a_plot_uses_up_earlier_places(before, after),
-    )
-    proved require one_turn
-
-    restored = tx.keeps_rule(
-      "whoever is put back has the day, the ticks and the declines that they had",
-      rules.putting_back_restores_the_entry(before, after),
-    )
-    proved require restored
-
-    quietly_put_back = tx.keeps_rule(
-      "putting back changes no other entry, no offer and no plot, and gets nobody paused",
-      rules.putting_back_harms_nobody(before, after, tx),
-    )
-    proved require quietly_put_back
-
-    plot_given = tx.keeps_rule(
-      "whoever accepts gets the plot and leaves the list",
-      rules.accepting_gives_the_plot(before, after),
-    )
-    proved require plot_given
-
-    no_favors = tx.keeps_rule(
-      "a plot only gets a new gardener by an accepted offer",
-      rules.plots_go_by_offer(before, after, tx),
-    )
-    proved require no_favors
-
-    plots_fixed = tx.keeps_rule(
-      "a plot doesn't change while it's on offer",
-      rules.offered_plots_are_fixed(before, after),
-    )
-    proved require plots_fixed
-
-    plots_guarded = tx.keeps_rule(
-      "only a secretary records plots",
-      rules.only_secretaries_record_plots(before, after, tx),
-    )
-    proved require plots_guarded
-
-    own_names = tx.keeps_rule(
-      "a plot that's added or edited has a name of its own",
-      rules.edited_plots_have_no_twin(before, after),
-    )
-    proved require own_names
-
-    true_last_holder = tx.keeps_rule(
-      "a plot's last gardener is whoever gave it up",
-      rules.last_holder_gave_it_up(before, after),
-    )
-    proved require true_last_holder
-
-    true_notes = tx.keeps_rule(
-      "a plot notes just those who have declined or missed it",
-      rules.notes_follow_offers(before, after, tx),
-    )
-    proved require true_notes
-
-    full_notes = tx.keeps_rule(
-      "each decline and miss is noted on its plot",
-      rules.declines_and_misses_are_noted(before, after),
-    )
-    proved require full_notes
-
-    fresh_start = tx.keeps_rule(
-      "nobody is left out of a plot that has just become vacant",
-      rules.vacancies_start_afresh(before, after),
-    )
-    proved require fresh_start
-
-    no_jumping = tx.keeps_rule(
-      "members join as themselves, at the back",
-      rules.newcomers_go_last(before, after, tx),
-    )
-    proved require no_jumping
-
-    no_second_plot = tx.keeps_rule(
-      "nobody who has a plot gets on the list",
-      rules.gardeners_dont_join(before, after),
-    )
-    proved require no_second_plot
-
-    entries_guarded = tx.keeps_rule(
-      "an entry and its ticks are its owner's",
-      rules.entries_are_their_owners(before, after, tx),
-    )
-    proved require entries_guarded
-
-    true_status = tx.keeps_rule(
-      "a stay begins as waiting, and only ends as placed by accepting",
-      rules.only_accepting_places(before, after),
-    )
-    proved require true_status
-
-    contacts_guarded = tx.keeps_rule(
-      "contact details are changed only by their owner, while they wait",
-      rules.contacts_are_their_owners(before, after, tx),
-    )
-    proved require contacts_guarded
-
-    own_pauses = tx.keeps_rule(
-      "someone is only paused at their own word, or when their time to answer has run out",
-      rules.pauses_begin_properly(before, after, tx),
-    )
-    proved require own_pauses
-
-    own_returns = tx.keeps_rule(
-      "a pause only ends at its owner's word, on its day or with their stay",
-      rules.pauses_end_properly(before, after, tx),
-    )
-    proved require own_returns
-
-    true_returns = tx.keeps_rule(
-      "a pause is due to end as its day begins in the garden",
-      rules.pauses_follow_the_calendar(before, after),
-    )
-    proved require true_returns
-
-    free_pauses = tx.keeps_rule(
-      "pausing, coming back and roll calls change no entry",
-      rules.pauses_cost_nothing(before, after),
-    )
-    proved require free_pauses
-
-    quiet_returns = tx.keeps_rule(
-      "coming back changes no offer",
-      rules.coming_back_disturbs_nobody(before, after),
-    )
-    proved require quiet_returns
-
-    proper_roll_calls = tx.keeps_rule(
-      "a secretary starts or cancels a roll call, which closes at the end of a day 14 to 90 ahead",
-      rules.roll_calls_run_properly(before, after, tx),
-    )
-    proved require proper_roll_calls
-
-    same_zone = tx.keeps_rule(
-      "the time zone doesn't change during a roll call",
-      settings.time_zone == before.settings.time_zone or roll_calls.size() == 0,
-    )
-    proved require same_zone
-
-    fairly_asked = tx.keeps_rule(
-      "a roll call only asks those who are waiting and not paused when it starts",
-      rules.only_the_active_are_asked(before, after),
-    )
-    proved require fairly_asked
-
-    answers_counted = tx.keeps_rule(
-      "confirming, pausing, resuming, leaving, accepting or declining answers a roll call",
-      rules.answers_are_counted(before, after),
-    )
-    proved require answers_counted
-
-    answers_heard = tx.keeps_rule(
-      "nobody who answers is left paused for not answering",
-      rules.answering_ends_the_silence(before, after),
-    )
-    proved require answers_heard
-
-    own_answers = tx.keeps_rule(
-      "nothing else answers a roll call, and nobody else does",
-      rules.answers_are_their_own(before, after, tx),
-    )
-    proved require own_answers
-
-    silence_paused = tx.keeps_rule(
-      "whoever hasn't answered is paused at the close, or when their offer ends",
-      rules.the_silent_are_paused(before, after, tx),
-    )
-    proved require silence_paused
-
-    history_fixed = tx.keeps_rule(
-      "the history is never rewritten",
-      events.all_old_rows(before.events, _ => false),
-    )
-    proved require history_fixed
-
-    history_kept = tx.keeps_rule(
-      "a change to an entry, a plot or an offer adds to the history",
-      rules.changes_are_recorded(before, after),
-    )
-    proved require history_kept
-
-    pauses_noted = tx.keeps_rule(
-      "pausing, coming back, and a roll call's start and end add to the history",
-      rules.pauses_are_recorded(before, after),
-    )
-    proved require pauses_noted
-
-    gardeners_named = tx.keeps_rule(
-      "the history names the gardener that a plot is added with",
-      rules.first_gardeners_are_named(before, after),
-    )
-    proved require gardeners_named
-
-    settings_guarded = tx.keeps_rule(
-      "only a secretary changes the settings",
-      settings == before.settings or is_secretary,
-    )
-    proved require settings_guarded
-
-    only_own_name = names.all_changes(before.names, (member_id, _, _) => member_id == tx.user_id)
-    names_guarded =
-      tx.keeps_rule("only a secretary sets someone else's name", only_own_name or is_secretary)
-    proved require names_guarded
-
-    readable = tx.keeps_rule(
-      "a new name or reason has something to read",
-      rules.new_names_are_legible(before, after, tx)
-        and rules.new_reasons_are_legible(before, after),
-    )
-    proved require readable
-
-    // No mutation tests this one, so it's the refusal itself, and isn't proved.
-    tx.guard_rule(
-      "a member adds only so much to the history in a day",
-      is_secretary or rules.is_within_daily_allowance(before, after),
-      message: "That's too many changes for one day. Try again tomorrow.",
-    )
-  }
-
-  // These are also tested on all the rows when a new release starts.
-  fn invariants(before: State, after: State, edit checks: saved_state.Checks) {
-    one_offer = checks.keeps_rule(
-      "a plot has only one open offer, and so does a person",
-      rules.one_offer_each(before, after),
-    )
-    proved require one_offer
-
-    one_entry = checks.keeps_rule(
-      "an account is on the list only once",
-      rules.accounts_wait_once(before, after),
-    )
-    proved require one_entry
-
-    own_places = checks.keeps_rule(
-      "no two people who are waiting share a place",
-      rules.places_are_distinct(before, after),
-    )
-    proved require own_places
-
-    own_ids =
-      checks.keeps_rule("an entry is saved under its own id", rules.ids_match_keys(before, after))
-    proved require own_ids
-
-    has_contact = checks.keeps_rule(
-      "each entry has contact details of its own",
-      rules.entries_have_contacts(before, after),
-    )
-    proved require has_contact
-
-    still_waiting = checks.keeps_rule(
-      "an open offer is to someone who is waiting",
-      rules.offered_people_are_waiting(before, after),
-    )
-    proved require still_waiting
-
-    not_paused = checks.keeps_rule(
-      "nobody who is paused has an open offer",
-      rules.paused_people_have_no_offer(before, after),
-    )
-    proved require not_paused
-
-    one_roll_call = checks.keeps_rule(
-      "only one roll call is open",
-      after.roll_calls.size() <= max(1, before.roll_calls.size()),
-    )
-    proved require one_roll_call
-
-    still_vacant = checks.keeps_rule(
-      "an open offer is of a vacant plot",
-      rules.offered_plots_are_vacant(before, after),
-    )
-    proved require still_vacant
-  }
 }
