@@ -1,5 +1,5 @@
-// The tests behind `State.rules` and `State.invariants`, which give each its name. Each compares
-// the State before a change with the State after it.
+// The test behind each rule in state/rule_list.stet, in the same order. Each compares the State
+// before a change with the State after it.
 import time
 import server/saved_state { Tx }
 import ./access
@@ -9,156 +9,7 @@ import ./queue
 import ./records { Applicant, Decline, Event, Happening, Offer, Pause, Plot, Standing }
 import ./state { State }
 
-// ## Applicants
-
-// Offers and plots name an applicant by key, and the queue goes by `id`.
-pub fn ids_match_keys(before: State, after: State) -> Bool {
-  after.applicants.all_changes(before.applicants, (key, was, now) => {
-    now is none or now?.id == (was?.id else key)
-  })
-}
-
-pub fn accounts_wait_once(before: State, after: State) -> Bool {
-  after.applicants.all_new_values(
-    before.applicants,
-    applicant => if applicant.status is :waiting { applicant.account_id } else { none },
-    account_id => {
-      id = account_id else return true
-      after.applicants.count_by(it => it.waiting_account, id) <= 1
-    },
-  )
-}
-
-pub fn gardeners_dont_join(before: State, after: State) -> Bool {
-  after.applicants.all_changes(before.applicants, (_, was, now) => {
-    if now?.account_id == was?.account_id and not is_put_back(was, now) { return true }
-    not (now?.account_id is some(id) and after.has_plot(id))
-  })
-}
-
-pub fn places_are_distinct(before: State, after: State) -> Bool {
-  after.applicants.all_changes(before.applicants, (id, was, new_row) => {
-    now = new_row else return true
-    if now.status is not :waiting { return true }
-    if was?.status == :waiting and was?.standing.place == now.standing.place { return true }
-    not after.is_place_shared(id, now.standing.place)
-  })
-}
-
-pub fn newcomers_go_last(before: State, after: State, tx: Tx) -> Bool {
-  after.applicants.all_changes(before.applicants, (_, was, now) => {
-    (none, some(newcomer)) = (was, now) else return true
-    if newcomer.account_id is none { return access.is_secretary(tx.role) }
-    newcomer.account_id == tx.user_id
-      and newcomer.standing.place.since >= garden.day_of(before, tx.now)
-      and before.line().all(other => queue.is_ahead(other.standing.place, newcomer.standing.place))
-  })
-}
-
-pub fn entries_are_their_owners(before: State, after: State, tx: Tx) -> Bool {
-  after.applicants.all_changes(before.applicants, (_, old_row, new_row) => {
-    was = old_row else return true
-    now = new_row else return false
-    is_theirs = access.speaks_for(tx.user_id, tx.role, was)
-    is_linked = was.account_id is none and now.account_id != tx.user_id
-    (is_theirs or (access.is_secretary(tx.role) and now.wishes == was.wishes))
-      and (now.account_id == was.account_id or is_linked)
-  })
-}
-
-pub fn only_declining_costs(before: State, after: State) -> Bool {
-  after.applicants.all_changes(before.applicants, (id, old_row, new_row) => {
-    now = new_row else return true
-    was = old_row else return not now.standing.has_declined and now.declines.is_empty()
-    if now.standing == was.standing and now.declines == was.declines { return true }
-    fate_of_offer_to(before, after, id)?.status == :declined
-      or forgiven_decline(before, after, id) is not none
-      or is_put_back(old_row, new_row)  // A rule below leaves that only their tickets to change.
-  })
-}
-
-pub fn only_accepting_places(before: State, after: State) -> Bool {
-  after.applicants.all_changes(before.applicants, (id, old_row, new_row) => {
-    now = new_row else return true
-    was = old_row else return now.status is :waiting
-    if now.status == was.status { return true }
-    if now.status is not :placed { return was.status is not :placed }
-    fate_of_offer_to(before, after, id)?.status == :accepted
-  })
-}
-
-// ## Contacts
-
-pub fn contacts_are_their_owners(before: State, after: State, tx: Tx) -> Bool {
-  after.contacts.all_changes(before.contacts, (id, _, now) => {
-    applicant = before.applicants.get(id) else after.applicants.get(id) else return false
-    now is not none
-      and applicant.status is :waiting
-      and access.speaks_for(tx.user_id, tx.role, applicant)
-  })
-}
-
-// Without its contact, one entry would break the secretary's whole list.
-pub fn entries_have_contacts(before: State, after: State) -> Bool {
-  are_added = after.applicants.all_changes(before.applicants, (id, was, _) => {
-    was is not none or after.contacts.has(id)
-  })
-
-  are_added and after.contacts.all_changes(before.contacts, (id, _, now) => now?.owner == id)
-}
-
 // ## Offers
-
-pub fn one_offer_each(before: State, after: State) -> Bool {
-  after.offers.all_new_values(
-    before.offers,
-    offer => (offer.status, offer.plot_id, offer.applicant_id),
-    ((status, plot_id, applicant_id)) => {
-      if status is not :open { return true }
-      after.offers.count_by(it => it.plot, plot_id) <= 1
-        and after.offers.count_by(it => it.applicant, applicant_id) <= 1
-    },
-  )
-}
-
-// This and the next could each be broken from two sides: by the offer, or by what it names.
-pub fn offered_people_are_waiting(before: State, after: State) -> Bool {
-  offers_fit = after.offers.all_new_values(
-    before.offers,
-    offer => (offer.status, offer.applicant_id),
-    ((status, id)) => status is not :open or after.line().any(applicant => applicant.id == id),
-  )
-
-  applicants_stay = after.applicants.all_changes(before.applicants, (id, was, now) => {
-    if was?.status != :waiting or now?.status == :waiting { return true }
-    fate_of_offer_to(before, after, id)?.status != :open
-  })
-
-  offers_fit and applicants_stay
-}
-
-pub fn offered_plots_are_vacant(before: State, after: State) -> Bool {
-  offers_fit = after.offers.all_new_values(
-    before.offers,
-    offer => (offer.status, offer.plot_id),
-    ((status, id)) => status is not :open or is_vacant(after.plots.get(id)),
-  )
-
-  plots_stay = after.plots.all_changes(before.plots, (id, was, now) => {
-    if not is_vacant(was) or is_vacant(now) { return true }
-    fate_of_offer_of(before, after, id)?.status != :open
-  })
-
-  offers_fit and plots_stay
-}
-
-fn is_vacant(row: Plot?) -> Bool { row is some(plot) and plot.holder is none }
-
-// The offer that the applicant had before the change, as it is afterward.
-fn fate_of_offer_to(before: State, after: State, applicant_id: Str) -> Offer? {
-  (offer_id, _) = try before.offers.find(it => it.applicant, applicant_id)
-  after.offers.get(offer_id)
-}
 
 pub fn offers_go_to_the_next(before: State, after: State, tx: Tx) -> Bool {
   after.offers.all_changes(before.offers, (_, old_row, new_row) => {
@@ -217,6 +68,19 @@ pub fn deadlines_survive_the_settings(before: State, after: State) -> Bool {
   })
 }
 
+// ## Declining
+
+pub fn only_declining_costs(before: State, after: State) -> Bool {
+  after.applicants.all_changes(before.applicants, (id, old_row, new_row) => {
+    now = new_row else return true
+    was = old_row else return not now.standing.has_declined and now.declines.is_empty()
+    if now.standing == was.standing and now.declines == was.declines { return true }
+    fate_of_offer_to(before, after, id)?.status == :declined
+      or forgiven_decline(before, after, id) is not none
+      or is_put_back(old_row, new_row)  // A rule below leaves that only their tickets to change.
+  })
+}
+
 pub fn declines_are_counted(before: State, after: State) -> Bool {
   after.offers.all_changes(before.offers, (_, _, new_row) => {
     offer = new_row else return true
@@ -239,124 +103,7 @@ pub fn declines_are_remembered(before: State, after: State) -> Bool {
   })
 }
 
-pub fn accepting_gives_the_plot(before: State, after: State) -> Bool {
-  after.offers.all_changes(before.offers, (_, _, new_row) => {
-    offer = new_row else return true
-    if offer.status is not :accepted { return true }
-    applicant = after.applicants.get(offer.applicant_id) else return false
-    holder = after.plots.get(offer.plot_id)?.holder else return false
-    applicant.status is :placed and holder.account_id == applicant.account_id
-  })
-}
-
-// ## Plots
-
-pub fn only_secretaries_record_plots(before: State, after: State, tx: Tx) -> Bool {
-  access.is_secretary(tx.role) or after.plots.all_changes(before.plots, (_, old_row, new_row) => {
-    (some(was), some(now)) = (old_row, new_row) else return false
-    is_own = was.holder?.account_id == tx.user_id
-    now.details == was.details and (was.holder is none or now.holder == was.holder or is_own)
-  })
-}
-
-// Twins that an older release saved can still be offered, accepted, given up and deleted.
-pub fn edited_plots_have_no_twin(before: State, after: State) -> Bool {
-  after.plots.all_changes(before.plots, (id, was, new_row) => {
-    now = new_row else return true
-    was?.details == now.details or not after.is_name_shared(id, now.details.name)
-  })
-}
-
-pub fn plots_go_by_offer(before: State, after: State, tx: Tx) -> Bool {
-  after.plots.all_changes(before.plots, (id, old_row, new_row) => {
-    (some(was), some(now)) = (old_row, new_row) else return true
-    if now.holder is none or now.holder == was.holder { return true }
-    if was.holder is not none { return false }
-    if fate_of_offer_of(before, after, id) is some(offer) { return offer.status is :accepted }
-    if now.holder?.account_id is some(account_id) and before.is_waiting(account_id) { return false }
-    now.holder == was.last_holder and access.is_secretary(tx.role)
-  })
-}
-
-pub fn last_holder_gave_it_up(before: State, after: State) -> Bool {
-  after.plots.all_changes(before.plots, (_, old_row, new_row) => {
-    now = new_row else return true
-    was = old_row else return now.last_holder is none
-    if now.holder == was.holder { return now.last_holder == was.last_holder }
-    if now.holder is none { now.last_holder == was.holder } else { now.last_holder is none }
-  })
-}
-
-pub fn offered_plots_are_fixed(before: State, after: State) -> Bool {
-  after.plots.all_changes(before.plots, (id, was, now) => {
-    was is none or not before.is_on_offer(id) or now?.details == was?.details
-  })
-}
-
-// The offer that the plot was on before the change, as it is afterward.
-fn fate_of_offer_of(before: State, after: State, plot_id: Str) -> Offer? {
-  (offer_id, _) = try before.offers.find(it => it.plot, plot_id)
-  after.offers.get(offer_id)
-}
-
-pub fn notes_follow_offers(before: State, after: State, tx: Tx) -> Bool {
-  after.plots.all_changes(before.plots, (id, old_row, new_row) => {
-    now = new_row else return true
-    is_blank = now.declined_by.is_empty() and now.missed_by.is_empty()
-    was = old_row else return is_blank
-    if was.holder is not none and now.holder is none { return is_blank }
-    keeps_declines = now.declined_by == was.declined_by or was.declined_by.any(who => {
-      is_forgiven_for(before, after, who, id)
-        and now.declined_by == was.declined_by.filter(other => other != who)
-    })
-
-    same_misses = now.missed_by == was.missed_by
-    is_reopened = now.missed_by.is_empty() and access.is_secretary(tx.role)
-    offer = fate_of_offer_of(before, after, id)
-      else return keeps_declines and (same_misses or is_reopened)
-
-    match offer.status {
-      :accepted => is_blank
-      :declined => same_misses and now.declined_by == was.declined_by + [offer.applicant_id]
-      :expired => keeps_declines and now.missed_by == was.missed_by + [offer.applicant_id]
-      :open | :withdrawn => keeps_declines and same_misses
-    }
-  })
-}
-
-pub fn vacancies_start_afresh(before: State, after: State) -> Bool {
-  after.plots.all_changes(before.plots, (_, was, new_row) => {
-    now = new_row else return true
-    if is_vacant(was) or now.holder is not none { return true }
-    now.declined_by.is_empty() and now.missed_by.is_empty()
-  })
-}
-
-pub fn declines_and_misses_are_noted(before: State, after: State) -> Bool {
-  after.offers.all_changes(before.offers, (_, _, new_row) => {
-    offer = new_row else return true
-    plot = after.plots.get(offer.plot_id) else return true
-    match offer.status {
-      :declined => plot.declined_by.has(offer.applicant_id)
-      :expired => plot.missed_by.has(offer.applicant_id)
-      :open | :accepted | :withdrawn => true
-    }
-  })
-}
-
 // ## Forgiving
-
-// The applicant's latest decline, if this change leaves them with fewer.
-fn forgiven_decline(before: State, after: State, applicant_id: Str) -> Decline? {
-  was = try before.applicants.get(applicant_id)
-  now = try after.applicants.get(applicant_id)
-  if now.declines.size < was.declines.size { copy was.declines.last() } else { none }
-}
-
-fn is_forgiven_for(before: State, after: State, applicant_id: Str, plot_id: Str) -> Bool {
-  decline = forgiven_decline(before, after, applicant_id) else return false
-  before.offers.get(decline.offer_id)?.plot_id == plot_id
-}
 
 pub fn forgiving_undoes_the_latest(before: State, after: State, tx: Tx) -> Bool {
   after.applicants.all_changes(before.applicants, (id, old_row, new_row) => {
@@ -389,11 +136,19 @@ pub fn forgiving_is_noted(before: State, after: State) -> Bool {
   })
 }
 
-// ## Putting back
-
-fn is_put_back(old_row: Applicant?, new_row: Applicant?) -> Bool {
-  old_row is some(was) and was.status is not :waiting and new_row?.status == :waiting
+// The applicant's latest decline, if this change leaves them with fewer.
+fn forgiven_decline(before: State, after: State, applicant_id: Str) -> Decline? {
+  was = try before.applicants.get(applicant_id)
+  now = try after.applicants.get(applicant_id)
+  if now.declines.size < was.declines.size { copy was.declines.last() } else { none }
 }
+
+fn is_forgiven_for(before: State, after: State, applicant_id: Str, plot_id: Str) -> Bool {
+  decline = forgiven_decline(before, after, applicant_id) else return false
+  before.offers.get(decline.offer_id)?.plot_id == plot_id
+}
+
+// ## Putting back
 
 pub fn only_the_taken_off_are_put_back(before: State, after: State, tx: Tx) -> Bool {
   after.applicants.all_changes(before.applicants, (id, old_row, new_row) => {
@@ -440,31 +195,159 @@ pub fn putting_back_harms_nobody(before: State, after: State, tx: Tx) -> Bool {
   })
 }
 
-// ## Pauses
+fn is_put_back(old_row: Applicant?, new_row: Applicant?) -> Bool {
+  old_row is some(was) and was.status is not :waiting and new_row?.status == :waiting
+}
 
-pub fn paused_people_have_no_offer(before: State, after: State) -> Bool {
-  offers_fit = after.offers.all_new_values(
-    before.offers,
-    offer => (offer.status, offer.applicant_id),
-    ((status, id)) => status is not :open or not after.pauses.has(id),
-  )
+// ## Plots
 
-  pauses_fit = after.pauses.all_changes(before.pauses, (id, was, _) => {
-    was is not none or not after.has_open_offer(id)
+pub fn accepting_gives_the_plot(before: State, after: State) -> Bool {
+  after.offers.all_changes(before.offers, (_, _, new_row) => {
+    offer = new_row else return true
+    if offer.status is not :accepted { return true }
+    applicant = after.applicants.get(offer.applicant_id) else return false
+    holder = after.plots.get(offer.plot_id)?.holder else return false
+    applicant.status is :placed and holder.account_id == applicant.account_id
   })
-
-  offers_fit and pauses_fit
 }
 
-fn is_at_own_word(before: State, tx: Tx, applicant_id: Str) -> Bool {
-  applicant = before.applicants.get(applicant_id) else return false
-  applicant.status is :waiting and access.speaks_for(tx.user_id, tx.role, applicant)
+pub fn plots_go_by_offer(before: State, after: State, tx: Tx) -> Bool {
+  after.plots.all_changes(before.plots, (id, old_row, new_row) => {
+    (some(was), some(now)) = (old_row, new_row) else return true
+    if now.holder is none or now.holder == was.holder { return true }
+    if was.holder is not none { return false }
+    if fate_of_offer_of(before, after, id) is some(offer) { return offer.status is :accepted }
+    if now.holder?.account_id is some(account_id) and before.is_waiting(account_id) { return false }
+    now.holder == was.last_holder and access.is_secretary(tx.role)
+  })
 }
 
-fn has_missed_the_close(before: State, tx: Tx, applicant_id: Str) -> Bool {
-  roll_call_id = before.unanswered.get(applicant_id) else return false
-  before.roll_calls.get(roll_call_id) is some(roll_call) and roll_call.closes_at <= tx.now
+pub fn offered_plots_are_fixed(before: State, after: State) -> Bool {
+  after.plots.all_changes(before.plots, (id, was, now) => {
+    was is none or not before.is_on_offer(id) or now?.details == was?.details
+  })
 }
+
+pub fn only_secretaries_record_plots(before: State, after: State, tx: Tx) -> Bool {
+  access.is_secretary(tx.role) or after.plots.all_changes(before.plots, (_, old_row, new_row) => {
+    (some(was), some(now)) = (old_row, new_row) else return false
+    is_own = was.holder?.account_id == tx.user_id
+    now.details == was.details and (was.holder is none or now.holder == was.holder or is_own)
+  })
+}
+
+// Twins that an older release saved can still be offered, accepted, given up and deleted.
+pub fn edited_plots_have_no_twin(before: State, after: State) -> Bool {
+  after.plots.all_changes(before.plots, (id, was, new_row) => {
+    now = new_row else return true
+    was?.details == now.details or not after.is_name_shared(id, now.details.name)
+  })
+}
+
+pub fn last_holder_gave_it_up(before: State, after: State) -> Bool {
+  after.plots.all_changes(before.plots, (_, old_row, new_row) => {
+    now = new_row else return true
+    was = old_row else return now.last_holder is none
+    if now.holder == was.holder { return now.last_holder == was.last_holder }
+    if now.holder is none { now.last_holder == was.holder } else { now.last_holder is none }
+  })
+}
+
+pub fn notes_follow_offers(before: State, after: State, tx: Tx) -> Bool {
+  after.plots.all_changes(before.plots, (id, old_row, new_row) => {
+    now = new_row else return true
+    is_blank = now.declined_by.is_empty() and now.missed_by.is_empty()
+    was = old_row else return is_blank
+    if was.holder is not none and now.holder is none { return is_blank }
+    keeps_declines = now.declined_by == was.declined_by or was.declined_by.any(who => {
+      is_forgiven_for(before, after, who, id)
+        and now.declined_by == was.declined_by.filter(other => other != who)
+    })
+
+    same_misses = now.missed_by == was.missed_by
+    is_reopened = now.missed_by.is_empty() and access.is_secretary(tx.role)
+    offer = fate_of_offer_of(before, after, id)
+      else return keeps_declines and (same_misses or is_reopened)
+
+    match offer.status {
+      :accepted => is_blank
+      :declined => same_misses and now.declined_by == was.declined_by + [offer.applicant_id]
+      :expired => keeps_declines and now.missed_by == was.missed_by + [offer.applicant_id]
+      :open | :withdrawn => keeps_declines and same_misses
+    }
+  })
+}
+
+pub fn declines_and_misses_are_noted(before: State, after: State) -> Bool {
+  after.offers.all_changes(before.offers, (_, _, new_row) => {
+    offer = new_row else return true
+    plot = after.plots.get(offer.plot_id) else return true
+    match offer.status {
+      :declined => plot.declined_by.has(offer.applicant_id)
+      :expired => plot.missed_by.has(offer.applicant_id)
+      :open | :accepted | :withdrawn => true
+    }
+  })
+}
+
+pub fn vacancies_start_afresh(before: State, after: State) -> Bool {
+  after.plots.all_changes(before.plots, (_, was, new_row) => {
+    now = new_row else return true
+    if is_vacant(was) or now.holder is not none { return true }
+    now.declined_by.is_empty() and now.missed_by.is_empty()
+  })
+}
+
+// ## Entries
+
+pub fn newcomers_go_last(before: State, after: State, tx: Tx) -> Bool {
+  after.applicants.all_changes(before.applicants, (_, was, now) => {
+    (none, some(newcomer)) = (was, now) else return true
+    if newcomer.account_id is none { return access.is_secretary(tx.role) }
+    newcomer.account_id == tx.user_id
+      and newcomer.standing.place.since >= garden.day_of(before, tx.now)
+      and before.line().all(other => queue.is_ahead(other.standing.place, newcomer.standing.place))
+  })
+}
+
+pub fn gardeners_dont_join(before: State, after: State) -> Bool {
+  after.applicants.all_changes(before.applicants, (_, was, now) => {
+    if now?.account_id == was?.account_id and not is_put_back(was, now) { return true }
+    not (now?.account_id is some(id) and after.has_plot(id))
+  })
+}
+
+pub fn entries_are_their_owners(before: State, after: State, tx: Tx) -> Bool {
+  after.applicants.all_changes(before.applicants, (_, old_row, new_row) => {
+    was = old_row else return true
+    now = new_row else return false
+    is_theirs = access.speaks_for(tx.user_id, tx.role, was)
+    is_linked = was.account_id is none and now.account_id != tx.user_id
+    (is_theirs or (access.is_secretary(tx.role) and now.wishes == was.wishes))
+      and (now.account_id == was.account_id or is_linked)
+  })
+}
+
+pub fn only_accepting_places(before: State, after: State) -> Bool {
+  after.applicants.all_changes(before.applicants, (id, old_row, new_row) => {
+    now = new_row else return true
+    was = old_row else return now.status is :waiting
+    if now.status == was.status { return true }
+    if now.status is not :placed { return was.status is not :placed }
+    fate_of_offer_to(before, after, id)?.status == :accepted
+  })
+}
+
+pub fn contacts_are_their_owners(before: State, after: State, tx: Tx) -> Bool {
+  after.contacts.all_changes(before.contacts, (id, _, now) => {
+    applicant = before.applicants.get(id) else after.applicants.get(id) else return false
+    now is not none
+      and applicant.status is :waiting
+      and access.speaks_for(tx.user_id, tx.role, applicant)
+  })
+}
+
+// ## Pauses
 
 // An invariant adds that their offer has ended, if they had one.
 pub fn pauses_begin_properly(before: State, after: State, tx: Tx) -> Bool {
@@ -487,6 +370,11 @@ pub fn pauses_end_properly(before: State, after: State, tx: Tx) -> Bool {
   })
 }
 
+fn is_at_own_word(before: State, tx: Tx, applicant_id: Str) -> Bool {
+  applicant = before.applicants.get(applicant_id) else return false
+  applicant.status is :waiting and access.speaks_for(tx.user_id, tx.role, applicant)
+}
+
 pub fn pauses_follow_the_calendar(before: State, after: State) -> Bool {
   if after.settings.time_zone == before.settings.time_zone {
     after.pauses.all_new_values(before.pauses, pause => pause, pause => is_timed(after, pause))
@@ -500,13 +388,6 @@ fn is_timed(db: State, pause: Pause) -> Bool {
   ends_at == garden.start_of(db, day)
 }
 
-// Whether they leave or are taken off in this change, and the history says so.
-fn goes_off_the_list(before: State, after: State, applicant_id: Str) -> Bool {
-  after.applicants.get(applicant_id)?.status == :left and adds_line(before, after, event => {
-    event.applicant_id == applicant_id and event.what is :left | :removed(_)
-  })
-}
-
 pub fn pauses_cost_nothing(before: State, after: State) -> Bool {
   after.applicants.all_changes(before.applicants, (id, _, _) => {
     same_pauses = after.pauses.all_changes(before.pauses, (paused_id, _, now) => {
@@ -516,6 +397,13 @@ pub fn pauses_cost_nothing(before: State, after: State) -> Bool {
     same_pauses
       and after.roll_calls.all_changes(before.roll_calls, (_, _, _) => false)
       and not adds_line(before, after, event => event.what is :confirmed)
+  })
+}
+
+// Whether they leave or are taken off in this change, and the history says so.
+fn goes_off_the_list(before: State, after: State, applicant_id: Str) -> Bool {
+  after.applicants.get(applicant_id)?.status == :left and adds_line(before, after, event => {
+    event.applicant_id == applicant_id and event.what is :left | :removed(_)
   })
 }
 
@@ -539,6 +427,10 @@ pub fn roll_calls_run_properly(before: State, after: State, tx: Tx) -> Bool {
   })
 }
 
+pub fn zone_is_fixed_during_a_roll_call(before: State, after: State) -> Bool {
+  after.settings.time_zone == before.settings.time_zone or after.roll_calls.size() == 0
+}
+
 pub fn only_the_active_are_asked(before: State, after: State) -> Bool {
   after.unanswered.all_changes(before.unanswered, (id, _, new_row) => {
     roll_call_id = new_row else return true
@@ -547,12 +439,6 @@ pub fn only_the_active_are_asked(before: State, after: State) -> Bool {
       and before.applicants.get(id)?.status == :waiting
       and not before.pauses.has(id)
   })
-}
-
-table is_an_answer(what: Happening) -> Bool {
-  :confirmed or :paused(_) or :resumed or :left => true
-  :accepted or :declined or :sent_to_the_back => true
-  else                                        => false
 }
 
 pub fn answers_are_counted(before: State, after: State) -> Bool {
@@ -610,6 +496,12 @@ pub fn the_silent_are_paused(before: State, after: State, tx: Tx) -> Bool {
   none_is_forgotten and at_the_close and reprieves_fit and reprieves_end
 }
 
+table is_an_answer(what: Happening) -> Bool {
+  :confirmed or :paused(_) or :resumed or :left => true
+  :accepted or :declined or :sent_to_the_back => true
+  else                                        => false
+}
+
 fn gives_answer(before: State, after: State, tx: Tx, applicant_id: Str) -> Bool {
   applicant = before.applicants.get(applicant_id) else return false
   access.speaks_for(tx.user_id, tx.role, applicant) and adds_line(before, after, event => {
@@ -617,41 +509,11 @@ fn gives_answer(before: State, after: State, tx: Tx, applicant_id: Str) -> Bool 
   })
 }
 
-// ## Names and reasons
+// ## The history
 
-// A name that's only copied, as to an accepted plot, is left alone, since it may be an old one.
-pub fn new_names_are_legible(before: State, after: State, tx: Tx) -> Bool {
-  of_garden = after.settings.name == before.settings.name or is_legible(after.settings.name)
-  of_accounts = after.names.all_new_values(before.names, name => name, name => is_legible(name))
-  of_plots =
-    after.plots.all_new_values(before.plots, plot => plot.details.name, name => is_legible(name))
-
-  of_gardeners = after.plots.all_changes(before.plots, (_, was, now) => {
-    (none, some(holder)) = (was, now?.holder) else return true
-    is_legible(holder.name)
-  })
-
-  of_applicants = after.contacts.all_changes(before.contacts, (id, _, now) => {
-    if now?.owner != id { return true }  // It can't be read, and an invariant refuses it.
-    contact = access.contact(after, tx.user_id, tx.role, id) catch _ { return false }
-    is_legible(contact.name)
-  })
-
-  of_garden and of_accounts and of_plots and of_gardeners and of_applicants
+pub fn history_is_never_rewritten(before: State, after: State) -> Bool {
+  after.events.all_old_rows(before.events, _ => false)
 }
-
-pub fn new_reasons_are_legible(before: State, after: State) -> Bool {
-  after.events.all_new_values(
-    before.events,
-    event => event.what,
-    what => match what {
-      :removed(reason) | :forgiven(reason) | :put_back(reason) => is_legible(reason)
-      else => true
-    },
-  )
-}
-
-// ## History
 
 // The mail goes by the history, so a change that left no line would tell nobody.
 pub fn changes_are_recorded(before: State, after: State) -> Bool {
@@ -688,11 +550,54 @@ pub fn first_gardeners_are_named(before: State, after: State) -> Bool {
   })
 }
 
-inline fn adds_line(before: State, after: State, is_wanted: fn(Event) -> Bool) -> Bool {
-  not after.events.all_changes(before.events, (_, _, now) => {
-    not (now is some(event) and is_wanted(event))
-  })
+// ## Settings, names and reasons
+
+pub fn only_secretaries_change_settings(before: State, after: State, tx: Tx) -> Bool {
+  after.settings == before.settings or access.is_secretary(tx.role)
 }
+
+pub fn only_secretaries_name_others(before: State, after: State, tx: Tx) -> Bool {
+  after.names.all_changes(before.names, (member_id, _, _) => member_id == tx.user_id)
+    or access.is_secretary(tx.role)
+}
+
+pub fn new_names_and_reasons_are_legible(before: State, after: State, tx: Tx) -> Bool {
+  new_names_are_legible(before, after, tx) and new_reasons_are_legible(before, after)
+}
+
+// A name that's only copied, as to an accepted plot, is left alone, since it may be an old one.
+fn new_names_are_legible(before: State, after: State, tx: Tx) -> Bool {
+  of_garden = after.settings.name == before.settings.name or is_legible(after.settings.name)
+  of_accounts = after.names.all_new_values(before.names, name => name, name => is_legible(name))
+  of_plots =
+    after.plots.all_new_values(before.plots, plot => plot.details.name, name => is_legible(name))
+
+  of_gardeners = after.plots.all_changes(before.plots, (_, was, now) => {
+    (none, some(holder)) = (was, now?.holder) else return true
+    is_legible(holder.name)
+  })
+
+  of_applicants = after.contacts.all_changes(before.contacts, (id, _, now) => {
+    if now?.owner != id { return true }  // It can't be read, and an invariant refuses it.
+    contact = access.contact(after, tx.user_id, tx.role, id) catch _ { return false }
+    is_legible(contact.name)
+  })
+
+  of_garden and of_accounts and of_plots and of_gardeners and of_applicants
+}
+
+fn new_reasons_are_legible(before: State, after: State) -> Bool {
+  after.events.all_new_values(
+    before.events,
+    event => event.what,
+    what => match what {
+      :removed(reason) | :forgiven(reason) | :put_back(reason) => is_legible(reason)
+      else => true
+    },
+  )
+}
+
+// ## The daily limit
 
 const max_daily_lines = 50
 
@@ -718,4 +623,131 @@ table is_never_held_up(what: Happening) -> Bool {
   :pause_ended or :confirmed                  => true
   :paused_for_not_answering or :roll_call_closed(_) => true
   else                                        => false
+}
+
+// ## Invariants
+
+pub fn one_offer_each(before: State, after: State) -> Bool {
+  after.offers.all_new_values(
+    before.offers,
+    offer => (offer.status, offer.plot_id, offer.applicant_id),
+    ((status, plot_id, applicant_id)) => {
+      if status is not :open { return true }
+      after.offers.count_by(it => it.plot, plot_id) <= 1
+        and after.offers.count_by(it => it.applicant, applicant_id) <= 1
+    },
+  )
+}
+
+pub fn accounts_wait_once(before: State, after: State) -> Bool {
+  after.applicants.all_new_values(
+    before.applicants,
+    applicant => if applicant.status is :waiting { applicant.account_id } else { none },
+    account_id => {
+      id = account_id else return true
+      after.applicants.count_by(it => it.waiting_account, id) <= 1
+    },
+  )
+}
+
+pub fn places_are_distinct(before: State, after: State) -> Bool {
+  after.applicants.all_changes(before.applicants, (id, was, new_row) => {
+    now = new_row else return true
+    if now.status is not :waiting { return true }
+    if was?.status == :waiting and was?.standing.place == now.standing.place { return true }
+    not after.is_place_shared(id, now.standing.place)
+  })
+}
+
+// Offers and plots name an applicant by key, and the queue goes by `id`.
+pub fn ids_match_keys(before: State, after: State) -> Bool {
+  after.applicants.all_changes(before.applicants, (key, was, now) => {
+    now is none or now?.id == (was?.id else key)
+  })
+}
+
+// Without its contact, one entry would break the secretary's whole list.
+pub fn entries_have_contacts(before: State, after: State) -> Bool {
+  are_added = after.applicants.all_changes(before.applicants, (id, was, _) => {
+    was is not none or after.contacts.has(id)
+  })
+
+  are_added and after.contacts.all_changes(before.contacts, (id, _, now) => now?.owner == id)
+}
+
+// This and `offered_plots_are_vacant` could each be broken from two sides: by the offer, or by what
+// it names.
+pub fn offered_people_are_waiting(before: State, after: State) -> Bool {
+  offers_fit = after.offers.all_new_values(
+    before.offers,
+    offer => (offer.status, offer.applicant_id),
+    ((status, id)) => status is not :open or after.line().any(applicant => applicant.id == id),
+  )
+
+  applicants_stay = after.applicants.all_changes(before.applicants, (id, was, now) => {
+    if was?.status != :waiting or now?.status == :waiting { return true }
+    fate_of_offer_to(before, after, id)?.status != :open
+  })
+
+  offers_fit and applicants_stay
+}
+
+pub fn paused_people_have_no_offer(before: State, after: State) -> Bool {
+  offers_fit = after.offers.all_new_values(
+    before.offers,
+    offer => (offer.status, offer.applicant_id),
+    ((status, id)) => status is not :open or not after.pauses.has(id),
+  )
+
+  pauses_fit = after.pauses.all_changes(before.pauses, (id, was, _) => {
+    was is not none or not after.has_open_offer(id)
+  })
+
+  offers_fit and pauses_fit
+}
+
+pub fn only_one_roll_call_is_open(before: State, after: State) -> Bool {
+  after.roll_calls.size() <= max(1, before.roll_calls.size())
+}
+
+pub fn offered_plots_are_vacant(before: State, after: State) -> Bool {
+  offers_fit = after.offers.all_new_values(
+    before.offers,
+    offer => (offer.status, offer.plot_id),
+    ((status, id)) => status is not :open or is_vacant(after.plots.get(id)),
+  )
+
+  plots_stay = after.plots.all_changes(before.plots, (id, was, now) => {
+    if not is_vacant(was) or is_vacant(now) { return true }
+    fate_of_offer_of(before, after, id)?.status != :open
+  })
+
+  offers_fit and plots_stay
+}
+
+fn is_vacant(row: Plot?) -> Bool { row is some(plot) and plot.holder is none }
+
+// ## What several rules ask
+
+// The offer that the applicant had before the change, as it is afterward.
+fn fate_of_offer_to(before: State, after: State, applicant_id: Str) -> Offer? {
+  (offer_id, _) = try before.offers.find(it => it.applicant, applicant_id)
+  after.offers.get(offer_id)
+}
+
+// The offer that the plot was on before the change, as it is afterward.
+fn fate_of_offer_of(before: State, after: State, plot_id: Str) -> Offer? {
+  (offer_id, _) = try before.offers.find(it => it.plot, plot_id)
+  after.offers.get(offer_id)
+}
+
+fn has_missed_the_close(before: State, tx: Tx, applicant_id: Str) -> Bool {
+  roll_call_id = before.unanswered.get(applicant_id) else return false
+  before.roll_calls.get(roll_call_id) is some(roll_call) and roll_call.closes_at <= tx.now
+}
+
+inline fn adds_line(before: State, after: State, is_wanted: fn(Event) -> Bool) -> Bool {
+  not after.events.all_changes(before.events, (_, _, now) => {
+    not (now is some(event) and is_wanted(event))
+  })
 }

@@ -1,4 +1,5 @@
-// The rules that every change has to keep.
+// The rules that every change has to keep. rules.stet has the test behind each, and state.tests
+// breaks each on purpose, under the same headings and in the same order.
 part of state
 
 pub State is saved_state.Stored {
@@ -7,25 +8,25 @@ pub State is saved_state.Stored {
   staff_role = Role.secretary.rank()  // The lowest rank for an export that takes `Staff`.
 
   // These are checked after every change, and proved for every mutation and job, including any
-  // that's added later. state.tests breaks each on purpose.
+  // that's added later.
   fn rules(before: State, after: State, edit tx: saved_state.Tx) {
     // A new table won't compile until it's listed here. Give it a rule, or write `name: _`.
     State {
-      settings,
-      names,
+      settings: _,
+      names: _,
       plots: _,
       applicants: _,
       contacts: _,
       offers: _,
-      events,
+      events: _,
       pauses: _,
-      roll_calls,
+      roll_calls: _,
       unanswered: _,
       reprieves: _,
       undelivered: _,
     } = after
 
-    is_secretary = access.is_secretary(tx.role)
+    // ## Offers
 
     fair_turns = tx.keeps_rule(
       "a secretary offers a vacant plot to whoever is next for it",
@@ -51,6 +52,8 @@ pub State is saved_state.Stored {
     )
     proved require lasting_deadlines
 
+    // ## Declining
+
     places_kept = tx.keeps_rule(
       "nothing but declining an offer, or being forgiven, changes a place",
       rules.only_declining_costs(before, after),
@@ -69,6 +72,8 @@ pub State is saved_state.Stored {
     )
     proved require declines_remembered
 
+    // ## Forgiving
+
     undone = tx.keeps_rule(
       "a secretary forgives another's latest decline, which gives back what they had before it",
       rules.forgiving_undoes_the_latest(before, after, tx),
@@ -86,6 +91,8 @@ pub State is saved_state.Stored {
       rules.forgiving_is_noted(before, after),
     )
     proved require forgiving_noted
+
+    // ## Putting back
 
     rightly_put_back = tx.keeps_rule(
       "a secretary puts back someone else who was taken off, and the history says so",
@@ -110,6 +117,8 @@ pub State is saved_state.Stored {
       rules.putting_back_harms_nobody(before, after, tx),
     )
     proved require quietly_put_back
+
+    // ## Plots
 
     plot_given = tx.keeps_rule(
       "whoever accepts gets the plot and leaves the list",
@@ -165,6 +174,8 @@ pub State is saved_state.Stored {
     )
     proved require fresh_start
 
+    // ## Entries
+
     no_jumping = tx.keeps_rule(
       "members join as themselves, at the back",
       rules.newcomers_go_last(before, after, tx),
@@ -194,6 +205,8 @@ pub State is saved_state.Stored {
       rules.contacts_are_their_owners(before, after, tx),
     )
     proved require contacts_guarded
+
+    // ## Pauses
 
     own_pauses = tx.keeps_rule(
       "someone is only paused at their own word, or when their time to answer has run out",
@@ -225,6 +238,8 @@ pub State is saved_state.Stored {
     )
     proved require quiet_returns
 
+    // ## Roll calls
+
     proper_roll_calls = tx.keeps_rule(
       "a secretary starts or cancels a roll call, which closes at the end of a day 14 to 90 ahead",
       rules.roll_calls_run_properly(before, after, tx),
@@ -233,7 +248,7 @@ pub State is saved_state.Stored {
 
     same_zone = tx.keeps_rule(
       "the time zone doesn't change during a roll call",
-      settings.time_zone == before.settings.time_zone or roll_calls.size() == 0,
+      rules.zone_is_fixed_during_a_roll_call(before, after),
     )
     proved require same_zone
 
@@ -267,9 +282,11 @@ pub State is saved_state.Stored {
     )
     proved require silence_paused
 
+    // ## The history
+
     history_fixed = tx.keeps_rule(
       "the history is never rewritten",
-      events.all_old_rows(before.events, _ => false),
+      rules.history_is_never_rewritten(before, after),
     )
     proved require history_fixed
 
@@ -291,31 +308,37 @@ pub State is saved_state.Stored {
     )
     proved require gardeners_named
 
+    // ## Settings, names and reasons
+
     settings_guarded = tx.keeps_rule(
       "only a secretary changes the settings",
-      settings == before.settings or is_secretary,
+      rules.only_secretaries_change_settings(before, after, tx),
     )
     proved require settings_guarded
 
-    only_own_name = names.all_changes(before.names, (member_id, _, _) => member_id == tx.user_id)
-    names_guarded =
-      tx.keeps_rule("only a secretary sets someone else's name", only_own_name or is_secretary)
+    names_guarded = tx.keeps_rule(
+      "only a secretary sets someone else's name",
+      rules.only_secretaries_name_others(before, after, tx),
+    )
     proved require names_guarded
 
     readable = tx.keeps_rule(
       "a new name or reason has something to read",
-      rules.new_names_are_legible(before, after, tx)
-        and rules.new_reasons_are_legible(before, after),
+      rules.new_names_and_reasons_are_legible(before, after, tx),
     )
     proved require readable
+
+    // ## The daily limit
 
     // No mutation tests this one, so it's the refusal itself, and isn't proved.
     tx.guard_rule(
       "a member adds only so much to the history in a day",
-      is_secretary or rules.is_within_daily_allowance(before, after),
+      access.is_secretary(tx.role) or rules.is_within_daily_allowance(before, after),
       message: "That's too many changes for one day. Try again tomorrow.",
     )
   }
+
+  // ## Invariants
 
   // These are also tested on all the rows when a new release starts.
   fn invariants(before: State, after: State, edit checks: saved_state.Checks) {
@@ -361,7 +384,7 @@ pub State is saved_state.Stored {
 
     one_roll_call = checks.keeps_rule(
       "only one roll call is open",
-      after.roll_calls.size() <= max(1, before.roll_calls.size()),
+      rules.only_one_roll_call_is_open(before, after),
     )
     proved require one_roll_call
 
