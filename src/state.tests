@@ -1,6 +1,8 @@
 // These tests break each rule on purpose. The mutations never do, so nothing else would notice if a
-// rule were weakened or removed.
+// rule were weakened or removed. They're in the order of state/rule_list.stet.
 import ./helpers/samples { date, only_sun, sunny, waiting }
+
+// ## Gardens to start from, and edits to them
 
 fn contact(owner: Str, phone: Str = "") -> Private<Contact> {
   Private(owner, Contact { name: "Someone", phone, note: "" })
@@ -56,120 +58,16 @@ fn edit_plot(edit db: State, id: Str, make_edit: fn(edit Plot)) {
   expect db.plots.update(id, make_edit)
 }
 
-test "only a secretary sets someone else's name" {
-  expect verdict(small_garden(), each("ann", "sec"), db => db.names.put("ann", "Ann")) == "ok"
-  expect verdict(small_garden(), "bo", db => db.names.put("ann", "Ann")).contains("else's name")
+fn set_status(edit db: State, id: Str, status: records.ApplicantStatus) {
+  edit_applicant(edit db, id, row => { row.status = status })
 }
 
-test "only a secretary records plots" {
-  expect verdict(small_garden(), "sec", db => db.plots.remove("1")) == "ok"
-  expect verdict(small_garden(), "ann", db => db.plots.remove("1")).contains("records plots")
-  plot = Plot { details: records.PlotDetails { name: "3", kind: sunny } }
-  expect verdict(small_garden(), "ann", db => db.plots.put(each("1", "3"), plot))
-    .contains("records plots")
+fn say_that_ann(edit db: State, what: records.Happening) {
+  db.events.put("new", Event { ..any_event, what })
 }
 
-fn plot_named(name: Str) -> Plot { Plot { details: records.PlotDetails { name, kind: sunny } } }
-
-test "a plot that's added or edited has a name of its own, whatever white space is in it" {
-  gaps: List<Text> = [" ", "  ", "\t", "\r\n", "\u{85}", "\u{A0}", " \u{2003}\u{202F}", "\u{3000}"]
-  (first, second, id) = (gaps[each(0..3)], gaps[each(0..gaps.size)], each("2", "3"))
-  var before = small_garden()
-  before.plots.put("1", plot_named("Top{first}bed"))
-  expect verdict(before, "sec", db => db.plots.put(id, plot_named("top{second}bed")))
-    .contains("name of its own")
-  expect verdict(before, "sec", db => db.plots.put(id, plot_named("Topbed"))) == "ok"
-}
-
-test "only a secretary changes the settings" {
-  expect verdict(small_garden(), "sec", db => { db.settings.reply_days = 1 }) == "ok"
-  expect verdict(small_garden(), "ann", db => { db.settings.reply_days = 1 }).contains("settings")
-}
-
-test "an account is on the list only once" {
-  again = Applicant { ..waiting("ann", "2027-01-01", 4), id: "again" }
-  expect verdict(small_garden(), "ann", db => enter(edit db, again)).contains("only once")
-}
-
-test "no two people who are waiting share a place" {
-  twin = Applicant { ..waiting("di", "2020-01-01", 1), account_id: none }
-  var garden = small_garden()
-  expect verdict(garden, "sec", db => enter(edit db, twin)).contains("share a place")
-  set_status(edit garden, "ann", :left)
-  expect verdict(garden, "sec", db => enter(edit db, twin)) == "ok"
-}
-
-test "nobody moves into a place that's taken" {
-  before = small_garden()
-  var after = copy before
-  edit_applicant(edit after, "bo", row => {
-    row.standing = standing("2020-01-01", has_declined: false)
-  })
-
-  expect not rules.places_are_distinct(before, after)
-}
-
-test "only a secretary makes a paper entry, or takes someone else off the list" {
-  on_paper = Applicant { ..waiting("di", "2027-01-01", 4), account_id: none }
-  expect verdict(small_garden(), "bo", db => enter(edit db, on_paper)).contains("as themselves")
-  expect verdict(small_garden(), "bo", db => set_status(edit db, each("ann", "cy"), :left))
-    .contains("its owner's")
-}
-
-test "members join as themselves, at the back" {
-  (early, late) = (waiting("di", "2021-06-01", 4), waiting("di", "2027-01-01", 4))
-  expect verdict(small_garden(), "di", db => enter(edit db, late)) == "ok"
-  on_paper = Applicant { ..early, account_id: none }
-  expect verdict(small_garden(), "sec", db => enter(edit db, on_paper)) == "ok"
-  expect verdict(small_garden(), "di", db => enter(edit db, early)).contains("at the back")
-  expect verdict(small_garden(), "bo", db => enter(edit db, late)).contains("as themselves")
-}
-
-test "nobody backdates their own entry, even as a secretary or at the back" {
-  (user_id, since) = each(("sec", "2021-06-01"), ("sec", "2026-12-31"), ("di", "2026-12-31"))
-  new_year = date("2027-01-01").start_of_day()
-  expect verdict(
-    small_garden(),
-    user_id,
-    new_year,
-    db => enter(edit db, waiting(user_id, since, 4)),
-  ).contains("at the back")
-}
-
-fn may_link(user_id: Str, applicant_id: Str, account_id: Text) -> Bool {
-  verdict(small_garden(), user_id, db => edit_applicant(edit db, applicant_id, row => {
-    row.account_id = account_id
-  })) == "ok"
-}
-
-test may_link {
-  "sec", "cy", "di"  => true
-  "sec", "cy", "sec" => false
-  "sec", "cy", "ann" => false
-  "sec", "ann", "di" => false
-  "di", "cy", "di"   => false
-}
-
-test "an entry and its ticks are its owner's" {
-  (user_id, owner, may) = each(
-    ("ann", "ann", true),
-    ("sec", "cy", true),
-    ("bo", "ann", false),
-    ("sec", "ann", false),
-    ("bo", "cy", false),
-  )
-  result = verdict(small_garden(), user_id, db => edit_applicant(edit db, owner, row => {
-    row.wishes = only_sun
-  }))
-
-  expect result == if may { "ok" } else { "an entry and its ticks are its owner's" }
-}
-
-test "not even a secretary can erase an entry, or take it from its account" {
-  expect verdict(small_garden(), "sec", db => db.applicants.remove("ann")).contains("its owner's")
-  expect verdict(small_garden(), "sec", db => edit_applicant(edit db, "ann", row => {
-    row.account_id = none
-  })).contains("its owner's")
+fn standing(since: Str, has_declined: Bool) -> records.Standing {
+  records.Standing { place: records.Place { since: date(since), ticket: 1 }, has_declined }
 }
 
 const deadline = Moment.epoch() + 48h
@@ -185,6 +83,51 @@ fn with_offer() -> State {
   garden.offers.insert("a", offer("1", "ann"))
   garden
 }
+
+fn end_offer(edit db: State, status: records.OfferStatus) {
+  expect db.offers.update("a", row => { row.status = status })
+}
+
+fn decline(edit db: State, standing: records.Standing) {
+  end_offer(edit db, :declined)
+  edit_plot(edit db, "1", plot => plot.declined_by.push("ann"))
+  edit_applicant(edit db, "ann", row => {
+    row.declines.push(records.Decline { offer_id: "a", standing_before: row.standing })
+    row.standing = standing
+  })
+}
+
+fn accept(edit db: State) {
+  end_offer(edit db, :accepted)
+  holder = records.Holder { name: "Ann", account_id: "ann" }
+  db.plots.put("1", Plot { details: offer("1", "ann").plot, holder })
+  edit_applicant(edit db, "ann", row => { row.status = :placed })
+}
+
+fn set_notes(edit db: State, declined_by: List<Text>, missed_by: List<Text>) {
+  edit_plot(edit db, "1", plot => { plot = Plot { ..plot, declined_by, missed_by } })
+}
+
+// Bo has declined plot 1, and Cy has missed it.
+fn with_notes(take garden: State) -> State {
+  set_notes(edit garden, ["bo"], ["cy"])
+  garden
+}
+
+const false_note = "a plot notes just those who have declined or missed it"
+
+const olive = records.Holder { name: "Olive", account_id: "olive" }
+const friend = records.Holder { name: "A friend" }
+
+// Olive gardens plot 1, and has given up plot 2.
+fn with_olive() -> State {
+  var garden = small_garden()
+  edit_plot(edit garden, "1", plot => { plot.holder = olive })
+  edit_plot(edit garden, "2", plot => { plot.last_holder = olive })
+  garden
+}
+
+// ## Offers
 
 test "a secretary offers a vacant plot to whoever is next for it" {
   expect verdict(small_garden(), "sec", db => db.offers.put("b", offer("1", "ann"))) == "ok"
@@ -205,41 +148,6 @@ test "a new offer is open, and describes the plot as it is" {
   unfair = each(Offer { ..fair, status: :declined }, Offer { ..fair, plot: offer("2", "ann").plot })
   expect verdict(small_garden(), "sec", db => db.offers.put("a", unfair))
     .contains("a secretary offers")
-}
-
-test "an offer isn't erased, or swapped for another plot" {
-  made = offer("1", "ann")
-  swapped = each(Offer { ..made, plot_id: "2" }, Offer { ..made, plot: offer("2", "ann").plot })
-  expect verdict(with_offer(), "sec", db => db.offers.put("a", swapped)).contains("an offer ends")
-  expect verdict(with_offer(), "sec", db => db.offers.remove("a")).contains("an offer ends")
-}
-
-test "a plot has only one open offer, and so does a person" {
-  before = with_offer()
-  var after = copy before
-  after.offers.put("b", each(offer("1", "bo"), offer("2", "ann")))
-  expect not rules.one_offer_each(before, after)
-}
-
-test "a plot doesn't change while it's on offer" {
-  expect verdict(with_offer(), "sec", db => db.plots.remove("1")).contains("while it's on offer")
-}
-
-fn end_offer(edit db: State, status: records.OfferStatus) {
-  expect db.offers.update("a", row => { row.status = status })
-}
-
-fn decline(edit db: State, standing: records.Standing) {
-  end_offer(edit db, :declined)
-  edit_plot(edit db, "1", plot => plot.declined_by.push("ann"))
-  edit_applicant(edit db, "ann", row => {
-    row.declines.push(records.Decline { offer_id: "a", standing_before: row.standing })
-    row.standing = standing
-  })
-}
-
-fn standing(since: Str, has_declined: Bool) -> records.Standing {
-  records.Standing { place: records.Place { since: date(since), ticket: 1 }, has_declined }
 }
 
 test "an offer ends once, in time, and at the right person's word" {
@@ -264,6 +172,22 @@ test "an offer ends once, in time, and at the right person's word" {
   expect verdict(ended, "sec", db => end_offer(edit db, :open)).contains("ends once")
 }
 
+test "an offer isn't erased, or swapped for another plot" {
+  made = offer("1", "ann")
+  swapped = each(Offer { ..made, plot_id: "2" }, Offer { ..made, plot: offer("2", "ann").plot })
+  expect verdict(with_offer(), "sec", db => db.offers.put("a", swapped)).contains("an offer ends")
+  expect verdict(with_offer(), "sec", db => db.offers.remove("a")).contains("an offer ends")
+}
+
+test "only a secretary moves a deadline, and only later" {
+  earlier = each(dated("1970-01-02", deadline - 1h), dated("1970-01-01", deadline + 1h))
+  later = dated("1970-01-03", deadline + 24h)
+  expect verdict(with_offer(), "sec", db => db.offers.put("a", later)) == "ok"
+  expect verdict(with_offer(), "sec", deadline, db => db.offers.put("a", later)).contains("in time")
+  expect verdict(with_offer(), "ann", db => db.offers.put("a", later)).contains("an offer ends")
+  expect verdict(with_offer(), "sec", db => db.offers.put("a", earlier)).contains("an offer ends")
+}
+
 fn dated(reply_by: Str, expires_at: Moment) -> Offer {
   Offer { ..offer("1", "ann"), reply_by: date(reply_by), expires_at }
 }
@@ -281,6 +205,13 @@ test "the deadline that's enforced is the end of the day that's shown" {
   expect verdict(in_paris, "sec", db => db.offers.put("a", by_utc)).contains("is the deadline")
 }
 
+test "a reply date is 1 to 90 days ahead" {
+  (day, is_allowed) = each(("1970-01-01", false), ("1970-04-01", true), ("1970-04-02", false))
+  new_offer = dated(day, date(day).start_of_day() + 24h)
+  result = verdict(small_garden(), "sec", db => db.offers.put("a", new_offer))
+  expect if is_allowed { result == "ok" } else { result.contains("1 to 90 days") }
+}
+
 test "in a new time zone, each open offer still ends with its reply date" {
   time_zone = each("Europe/Paris", "America/New_York")
   var garden = with_offer()
@@ -290,21 +221,7 @@ test "in a new time zone, each open offer still ends with its reply date" {
   expect verdict(garden, "sec", db => { db.settings.time_zone = time_zone }) == "ok"
 }
 
-test "a reply date is 1 to 90 days ahead" {
-  (day, is_allowed) = each(("1970-01-01", false), ("1970-04-01", true), ("1970-04-02", false))
-  new_offer = dated(day, date(day).start_of_day() + 24h)
-  result = verdict(small_garden(), "sec", db => db.offers.put("a", new_offer))
-  expect if is_allowed { result == "ok" } else { result.contains("1 to 90 days") }
-}
-
-test "only a secretary moves a deadline, and only later" {
-  earlier = each(dated("1970-01-02", deadline - 1h), dated("1970-01-01", deadline + 1h))
-  later = dated("1970-01-03", deadline + 24h)
-  expect verdict(with_offer(), "sec", db => db.offers.put("a", later)) == "ok"
-  expect verdict(with_offer(), "sec", deadline, db => db.offers.put("a", later)).contains("in time")
-  expect verdict(with_offer(), "ann", db => db.offers.put("a", later)).contains("an offer ends")
-  expect verdict(with_offer(), "sec", db => db.offers.put("a", earlier)).contains("an offer ends")
-}
+// ## Declining
 
 test "nothing but declining an offer changes a place" {
   changed =
@@ -350,241 +267,6 @@ test "each decline is kept with the standing that came before it, and none is ma
   newcomer = Applicant { ..waiting("di", "2027-01-01", 4), declines: [made_up] }
   expect verdict(small_garden(), "di", db => enter(edit db, newcomer))
     .contains("nothing but declining")
-}
-
-test "a plot gets a new gardener exactly when its offer is accepted" {
-  expect verdict(with_offer(), "ann", db => end_offer(edit db, :accepted)).contains("gets the plot")
-  friends = Plot { details: offer("1", "ann").plot, holder: records.Holder { name: "A friend" } }
-  expect verdict(each(small_garden(), with_offer()), "sec", db => db.plots.put("1", friends))
-    .contains("by an accepted offer")
-}
-
-test "a member can give up only their own plot" {
-  var before = small_garden()
-  bos = Plot {
-    details: offer("1", "bo").plot,
-    holder: records.Holder { name: "Bo", account_id: "bo" },
-  }
-
-  before.plots.put("1", bos)
-  expect verdict(before, each("bo", "sec"), db => db.plots.put("1", bos.vacated())) == "ok"
-  expect verdict(before, "ann", db => db.plots.put("1", bos.vacated())).contains("only a secretary")
-}
-
-test "the history is never rewritten" {
-  var before = small_garden()
-  before.events.insert("1", any_event)
-  expect verdict(before, "sec", db => db.events.remove("1")) == "the history is never rewritten"
-}
-
-test "a change to an entry, a plot or an offer adds to the history" {
-  expect verdict(with_offer(), "sec", db => {
-    db.events.remove("new")
-    match each("entry", "contact", "plot", "offer") {
-      "contact" => db.contacts.put("cy", contact("cy", "555 0101"))
-      "entry" => set_status(edit db, "bo", :left)
-      "plot" => db.plots.remove("2")
-      else => end_offer(edit db, :withdrawn)
-    }
-  }).contains("adds to the history")
-}
-
-// Adds plot 3 as that gardener's, with a line in the history that names `named`.
-fn add_in_use(edit db: State, gardener: Str, named: Str) {
-  db.plots.put("3", Plot {
-    details: offer("3", "ann").plot,
-    holder: records.Holder { name: gardener },
-  })
-
-  db.events.put("new", Event {
-    ..any_event,
-    what: :plot_added_in_use(sunny, named),
-    plot_name: "3",
-  })
-}
-
-test "the history names the gardener that a plot is added with" {
-  expect verdict(small_garden(), "sec", db => add_in_use(edit db, "Dee", "Dee")) == "ok"
-  expect verdict(small_garden(), "sec", db => add_in_use(edit db, "Dee", "Olive"))
-    .contains("names the gardener")
-}
-
-test "someone who has left can't step back into their old place" {
-  var before = small_garden()
-  edit_applicant(edit before, "ann", row => { row.status = :left })
-  expect verdict(before, "ann", db => edit_applicant(edit db, "ann", row => {
-    row.status = :waiting
-  })).contains("a secretary puts back")
-}
-
-fn set_status(edit db: State, id: Str, status: records.ApplicantStatus) {
-  edit_applicant(edit db, id, row => { row.status = status })
-}
-
-test "only accepting marks someone as placed, and that's never undone" {
-  var has_left = small_garden(), is_placed = with_offer()
-  set_status(edit has_left, "ann", :left)
-  accept(edit is_placed)
-  for before in [small_garden(), with_offer(), has_left] {
-    expect verdict(before, "sec", db => set_status(edit db, "ann", :placed)).contains("a stay")
-  }
-
-  expect verdict(is_placed, "sec", db => set_status(edit db, "ann", :left)).contains("a stay")
-}
-
-test "a newcomer is waiting, and has no decline against them" {
-  di = waiting("di", "2027-01-01", 4)
-  not_waiting = Applicant { ..di, status: each(:placed, :left) }
-  marked = Applicant { ..di, standing: standing("2027-01-01", has_declined: true) }
-  expect verdict(small_garden(), "di", db => enter(edit db, not_waiting))
-    .contains("begins as waiting")
-  expect verdict(small_garden(), "di", db => enter(edit db, marked))
-    .contains("nothing but declining")
-}
-
-test "nobody leaves the list while they have an offer" {
-  user_id = each("ann", "sec")
-  expect verdict(small_garden(), user_id, db => set_status(edit db, "ann", :left)) == "ok"
-  expect verdict(with_offer(), user_id, db => set_status(edit db, "ann", :left))
-    .contains("to someone who is waiting")
-}
-
-// In a change, other rules refuse these first. Only the invariants would find them in a backup.
-test "an open offer needs a vacant plot and someone who is waiting" {
-  var before = with_olive()
-  set_status(edit before, "bo", :left)
-  var after = copy before
-  after.offers.put("a", each(offer("1", "bo"), offer("no such plot", "nobody")))
-  expect not rules.offered_people_are_waiting(before, after)
-  expect not rules.offered_plots_are_vacant(before, after)
-}
-
-test "a plot isn't given back or removed while it's on offer" {
-  before = with_offer()
-  var after = copy before
-  if each(true, false) {
-    after.plots.remove("1")
-  } else {
-    edit_plot(edit after, "1", plot => { plot.holder = olive })
-  }
-
-  expect not rules.offered_plots_are_vacant(before, after)
-}
-
-test "an entry can't take another's id, and so its turn" {
-  expect verdict(small_garden(), "sec", db => edit_applicant(edit db, "ann", row => {
-    row.id = "bo"
-  })) == "an entry is saved under its own id"
-}
-
-// ## Who has declined or missed a plot
-
-fn set_notes(edit db: State, declined_by: List<Text>, missed_by: List<Text>) {
-  edit_plot(edit db, "1", plot => { plot = Plot { ..plot, declined_by, missed_by } })
-}
-
-// Bo has declined plot 1, and Cy has missed it.
-fn with_notes(take garden: State) -> State {
-  set_notes(edit garden, ["bo"], ["cy"])
-  garden
-}
-
-const false_note = "a plot notes just those who have declined or missed it"
-
-test "nobody is noted on a plot without declining or missing it" {
-  (declined_by, missed_by): (List<Text>, List<Text>) = each((["ann"], []), ([], ["ann"]))
-  for before in [small_garden(), with_offer()] {
-    expect verdict(before, "sec", db => set_notes(edit db, declined_by, missed_by)) == false_note
-  }
-
-  expect verdict(with_offer(), "sec", db => {
-    end_offer(edit db, :withdrawn)
-    set_notes(edit db, declined_by, missed_by)
-  }) == false_note
-
-  new_plot = Plot { details: offer("3", "ann").plot, declined_by, missed_by }
-  expect verdict(small_garden(), "sec", db => db.plots.put("3", new_plot)) == false_note
-}
-
-fn verdict_on_decline(declined_by: List<Text>, missed_by: List<Text>) -> Text {
-  verdict(with_notes(with_offer()), "ann", db => {
-    decline(edit db, standing("2020-01-01", has_declined: true))
-    set_notes(edit db, declined_by, missed_by)
-  })
-}
-
-test verdict_on_decline {
-  ["bo", "ann"], ["cy"]       => "ok"
-  ["bo"], ["cy"]              => "each decline and miss is noted on its plot"
-  ["ann"], ["cy"]             => false_note
-  ["bo", "ann", "di"], ["cy"] => false_note
-  ["bo", "ann"], []           => false_note
-  ["bo"], ["cy", "ann"]       => false_note
-}
-
-fn verdict_on_miss(declined_by: List<Text>, missed_by: List<Text>) -> Text {
-  verdict(with_notes(with_offer()), "", deadline, db => {
-    end_offer(edit db, :expired)
-    set_notes(edit db, declined_by, missed_by)
-  })
-}
-
-test verdict_on_miss {
-  ["bo"], ["cy", "ann"] => "ok"
-  ["bo"], ["cy"]        => "each decline and miss is noted on its plot"
-  ["bo"], ["ann"]       => false_note
-  [], ["cy", "ann"]     => false_note
-  ["bo", "ann"], ["cy"] => false_note
-}
-
-test "a secretary can reopen a plot to all who missed it, but never to someone who declined it" {
-  before = with_notes(small_garden())
-  expect verdict(before, "sec", db => set_notes(edit db, ["bo"], [])) == "ok"
-  expect verdict(before, each("cy", ""), db => set_notes(edit db, ["bo"], [])) == false_note
-  expect verdict(before, "sec", db => set_notes(edit db, [], ["cy"])) == false_note
-  expect verdict(before, "sec", db => set_notes(edit db, [], [])) == false_note
-}
-
-fn accept(edit db: State) {
-  end_offer(edit db, :accepted)
-  holder = records.Holder { name: "Ann", account_id: "ann" }
-  db.plots.put("1", Plot { details: offer("1", "ann").plot, holder })
-  edit_applicant(edit db, "ann", row => { row.status = :placed })
-}
-
-test "a twin that an older release saved can be offered, accepted or deleted, but only edited by renaming it" {
-  var before = with_offer()
-  before.plots.put("2", plot_named("Plot 2"))
-  before.plots.put("3", plot_named("Plot  2"))
-  before.plots.put("4", plot_named("1\u{A0}"))
-  offered = Offer { ..offer("3", "bo"), plot: plot_named("Plot  2").details }
-  expect verdict(before, "sec", db => db.offers.put("b", offered)) == "ok"
-  expect verdict(before, "ann", db => accept(edit db)) == "ok"
-  expect verdict(before, "sec", db => db.plots.remove("3")) == "ok"
-  expect verdict(before, "sec", db => db.plots.put("3", plot_named("Plot 3"))) == "ok"
-  expect verdict(before, "sec", db => edit_plot(edit db, "3", plot => {
-    plot.details.note = "Stony"
-  })).contains("name of its own")
-}
-
-test "whoever accepts is the one who gets the plot, and doesn't stay on the list" {
-  expect verdict(with_offer(), "ann", db => {
-    accept(edit db)
-    if each(true, false) {
-      edit_plot(edit db, "1", plot => { plot.holder = friend })
-    } else {
-      set_status(edit db, "ann", :waiting)
-    }
-  }).contains("whoever accepts")
-}
-
-test "accepting a plot wipes its notes" {
-  before = with_notes(with_offer())
-  expect verdict(before, "ann", db => accept(edit db)) == "ok"
-  expect verdict(before, "ann", db => {
-    accept(edit db)
-    set_notes(edit db, ["bo"], ["cy"])
-  }) == false_note
 }
 
 // ## Forgiving
@@ -670,7 +352,7 @@ test "a forgiven decline, and no other, comes off its plot and goes in the histo
 // ## Putting back
 
 // Ann was taken off after her second decline, and Bo is considering plot 2.
-fn with_removal() -> State {
+fn with_ann_taken_off() -> State {
   var garden = with_decline()
   set_status(edit garden, "ann", :left)
   garden.events.insert("1", Event { ..any_event, what: :removed("Moved away") })
@@ -685,8 +367,16 @@ fn verdict_on_putting_back(before: State, user_id: Str = "sec", also: fn(edit St
   })
 }
 
+test "someone who has left can't step back into their old place" {
+  var before = small_garden()
+  edit_applicant(edit before, "ann", row => { row.status = :left })
+  expect verdict(before, "ann", db => edit_applicant(edit db, "ann", row => {
+    row.status = :waiting
+  })).contains("a secretary puts back")
+}
+
 test "only a secretary puts someone back, with a reason, and never their own entry" {
-  var before = with_removal()
+  var before = with_ann_taken_off()
   expect verdict_on_putting_back(before, "sec", _ => {}) == "ok"
   expect verdict_on_putting_back(before, "sec", db => say_that_ann(edit db, :put_back("\u{200F}")))
     .contains("to read")
@@ -700,7 +390,7 @@ test "only a secretary puts someone back, with a reason, and never their own ent
 }
 
 test "nobody is put back after leaving or accepting, even if they were once taken off" {
-  var before = with_removal()
+  var before = with_ann_taken_off()
   match each("never taken off", "left", "accepted") {
     "never taken off" => before.events.remove("1")
     "left" => before.events.insert("2", Event { ..any_event, what: :left })
@@ -712,7 +402,7 @@ test "nobody is put back after leaving or accepting, even if they were once take
 
 // Ann was taken off in line "1" of the history, and again in line "3" if `was_taken_off_twice`.
 fn may_put_back_after(line_id: Str, accepted_by: Text?, was_taken_off_twice: Bool) -> Bool {
-  var before = with_removal()
+  var before = with_ann_taken_off()
   other = Applicant {
     ..waiting("other", "2027-02-01", 4),
     account_id: accepted_by,
@@ -741,7 +431,7 @@ test may_put_back_after {
 
 test "whoever is put back has the day, the ticks and the declines that they had" {
   expect verdict_on_putting_back(
-    with_removal(),
+    with_ann_taken_off(),
     "sec",
     db => edit_applicant(edit db, "ann", row => {
       match each("day", "count", "ticks", "earlier day", "earlier count", "offer") {
@@ -757,7 +447,7 @@ test "whoever is put back has the day, the ticks and the declines that they had"
 }
 
 test "putting back changes no other entry, no offer and no plot, and gets nobody paused" {
-  expect verdict_on_putting_back(with_removal(), "sec", db => {
+  expect verdict_on_putting_back(with_ann_taken_off(), "sec", db => {
     match each("entry", "offer", "plot", "pause") {
       "entry" => set_status(edit db, "cy", :left)
       "offer" => db.offers.put("b", Offer { ..offer("2", "bo"), status: :withdrawn })
@@ -766,13 +456,13 @@ test "putting back changes no other entry, no offer and no plot, and gets nobody
     }
   }).contains("putting back changes no")
 
-  var overdue = with_removal()
+  var overdue = with_ann_taken_off()
   ask_everyone(edit overdue, RollCall { ..roll_call, closes_at: Moment.epoch() })
   expect verdict_on_putting_back(overdue, "sec", _ => {}).contains("gets nobody paused")
 }
 
 test "nobody is put back while their account is waiting again, or has a plot" {
-  var rejoined = with_removal(), gardening = with_removal()
+  var rejoined = with_ann_taken_off(), gardening = with_ann_taken_off()
   enter(edit rejoined, Applicant { ..waiting("ann", "2027-02-01", 4), id: "again" })
   edit_plot(edit gardening, "1", plot => {
     plot.holder = records.Holder { name: "Ann", account_id: "ann" }
@@ -780,6 +470,307 @@ test "nobody is put back while their account is waiting again, or has a plot" {
 
   expect verdict_on_putting_back(rejoined, "sec", _ => {}).contains("only once")
   expect verdict_on_putting_back(gardening, "sec", _ => {}).contains("who has a plot")
+}
+
+// ## Plots
+
+test "whoever accepts is the one who gets the plot, and doesn't stay on the list" {
+  expect verdict(with_offer(), "ann", db => {
+    accept(edit db)
+    if each(true, false) {
+      edit_plot(edit db, "1", plot => { plot.holder = friend })
+    } else {
+      set_status(edit db, "ann", :waiting)
+    }
+  }).contains("whoever accepts")
+}
+
+test "a plot gets a new gardener exactly when its offer is accepted" {
+  expect verdict(with_offer(), "ann", db => end_offer(edit db, :accepted)).contains("gets the plot")
+  friends = Plot { details: offer("1", "ann").plot, holder: records.Holder { name: "A friend" } }
+  expect verdict(each(small_garden(), with_offer()), "sec", db => db.plots.put("1", friends))
+    .contains("by an accepted offer")
+}
+
+fn verdict_on_holders(
+  user_id: Str,
+  plot_id: Str,
+  holder: records.Holder?,
+  last_holder: records.Holder?,
+) -> Text {
+  details = records.PlotDetails { name: plot_id, kind: sunny }
+  verdict(with_olive(), user_id, db => db.plots.put(plot_id, Plot { details, holder, last_holder }))
+}
+
+test "only a secretary gives a plot back, and only to its last gardener" {
+  expect verdict_on_holders("sec", "2", olive, none) == "ok"
+  expect verdict_on_holders("olive", "2", olive, none).contains("by an accepted offer")
+  expect verdict_on_holders("sec", each("1", "2"), friend, none).contains("by an accepted offer")
+}
+
+test "a plot isn't given back to someone who has joined the list again" {
+  var before = with_olive()
+  edit_plot(edit before, "1", plot => { plot.holder = friend })
+  enter(edit before, waiting("olive", "2027-01-01", 4))
+  given_back = Plot { details: offer("2", "olive").plot, holder: olive }
+  expect verdict(before, "sec", db => db.plots.put("2", given_back))
+    .contains("by an accepted offer")
+}
+
+test "a plot doesn't change while it's on offer" {
+  expect verdict(with_offer(), "sec", db => db.plots.remove("1")).contains("while it's on offer")
+}
+
+test "only a secretary records plots" {
+  expect verdict(small_garden(), "sec", db => db.plots.remove("1")) == "ok"
+  expect verdict(small_garden(), "ann", db => db.plots.remove("1")).contains("records plots")
+  plot = Plot { details: records.PlotDetails { name: "3", kind: sunny } }
+  expect verdict(small_garden(), "ann", db => db.plots.put(each("1", "3"), plot))
+    .contains("records plots")
+}
+
+test "a member can give up only their own plot" {
+  var before = small_garden()
+  bos = Plot {
+    details: offer("1", "bo").plot,
+    holder: records.Holder { name: "Bo", account_id: "bo" },
+  }
+
+  before.plots.put("1", bos)
+  expect verdict(before, each("bo", "sec"), db => db.plots.put("1", bos.vacated())) == "ok"
+  expect verdict(before, "ann", db => db.plots.put("1", bos.vacated())).contains("only a secretary")
+}
+
+fn plot_named(name: Str) -> Plot { Plot { details: records.PlotDetails { name, kind: sunny } } }
+
+test "a plot that's added or edited has a name of its own, whatever white space is in it" {
+  gaps: List<Text> = [" ", "  ", "\t", "\r\n", "\u{85}", "\u{A0}", " \u{2003}\u{202F}", "\u{3000}"]
+  (first, second, id) = (gaps[each(0..3)], gaps[each(0..gaps.size)], each("2", "3"))
+  var before = small_garden()
+  before.plots.put("1", plot_named("Top{first}bed"))
+  expect verdict(before, "sec", db => db.plots.put(id, plot_named("top{second}bed")))
+    .contains("name of its own")
+  expect verdict(before, "sec", db => db.plots.put(id, plot_named("Topbed"))) == "ok"
+}
+
+test "a twin that an older release saved can be offered, accepted or deleted, but only edited by renaming it" {
+  var before = with_offer()
+  before.plots.put("2", plot_named("Plot 2"))
+  before.plots.put("3", plot_named("Plot  2"))
+  before.plots.put("4", plot_named("1\u{A0}"))
+  offered = Offer { ..offer("3", "bo"), plot: plot_named("Plot  2").details }
+  expect verdict(before, "sec", db => db.offers.put("b", offered)) == "ok"
+  expect verdict(before, "ann", db => accept(edit db)) == "ok"
+  expect verdict(before, "sec", db => db.plots.remove("3")) == "ok"
+  expect verdict(before, "sec", db => db.plots.put("3", plot_named("Plot 3"))) == "ok"
+  expect verdict(before, "sec", db => edit_plot(edit db, "3", plot => {
+    plot.details.note = "Stony"
+  })).contains("name of its own")
+}
+
+test "a plot's last gardener is whoever gave it up" {
+  expect verdict_on_holders("sec", "1", none, olive) == "ok"
+  refusals = [
+    verdict_on_holders("sec", "1", none, friend),
+    verdict_on_holders("sec", "1", none, none),
+    verdict_on_holders("sec", "1", olive, friend),
+    verdict_on_holders("sec", "2", none, friend),
+    verdict_on_holders("sec", "2", olive, olive),
+    verdict_on_holders("sec", "3", none, friend),
+  ]
+
+  for refusal in refusals { expect refusal.contains("last gardener") }
+}
+
+test "nobody is noted on a plot without declining or missing it" {
+  (declined_by, missed_by): (List<Text>, List<Text>) = each((["ann"], []), ([], ["ann"]))
+  for before in [small_garden(), with_offer()] {
+    expect verdict(before, "sec", db => set_notes(edit db, declined_by, missed_by)) == false_note
+  }
+
+  expect verdict(with_offer(), "sec", db => {
+    end_offer(edit db, :withdrawn)
+    set_notes(edit db, declined_by, missed_by)
+  }) == false_note
+
+  new_plot = Plot { details: offer("3", "ann").plot, declined_by, missed_by }
+  expect verdict(small_garden(), "sec", db => db.plots.put("3", new_plot)) == false_note
+}
+
+test "a secretary can reopen a plot to all who missed it, but never to someone who declined it" {
+  before = with_notes(small_garden())
+  expect verdict(before, "sec", db => set_notes(edit db, ["bo"], [])) == "ok"
+  expect verdict(before, each("cy", ""), db => set_notes(edit db, ["bo"], [])) == false_note
+  expect verdict(before, "sec", db => set_notes(edit db, [], ["cy"])) == false_note
+  expect verdict(before, "sec", db => set_notes(edit db, [], [])) == false_note
+}
+
+test "accepting a plot wipes its notes" {
+  before = with_notes(with_offer())
+  expect verdict(before, "ann", db => accept(edit db)) == "ok"
+  expect verdict(before, "ann", db => {
+    accept(edit db)
+    set_notes(edit db, ["bo"], ["cy"])
+  }) == false_note
+}
+
+test "nobody is left out of a plot that has just become vacant" {
+  before = with_notes(with_olive())
+  (declined_by, missed_by): (List<Text>, List<Text>) = each((["bo"], []), ([], ["cy"]))
+  var after = copy before
+  edit_plot(edit after, "1", plot => { plot = Plot { ..plot.vacated(), declined_by, missed_by } })
+  expect not rules.vacancies_start_afresh(before, after)
+}
+
+fn verdict_on_decline(declined_by: List<Text>, missed_by: List<Text>) -> Text {
+  verdict(with_notes(with_offer()), "ann", db => {
+    decline(edit db, standing("2020-01-01", has_declined: true))
+    set_notes(edit db, declined_by, missed_by)
+  })
+}
+
+test verdict_on_decline {
+  ["bo", "ann"], ["cy"]       => "ok"
+  ["bo"], ["cy"]              => "each decline and miss is noted on its plot"
+  ["ann"], ["cy"]             => false_note
+  ["bo", "ann", "di"], ["cy"] => false_note
+  ["bo", "ann"], []           => false_note
+  ["bo"], ["cy", "ann"]       => false_note
+}
+
+fn verdict_on_miss(declined_by: List<Text>, missed_by: List<Text>) -> Text {
+  verdict(with_notes(with_offer()), "", deadline, db => {
+    end_offer(edit db, :expired)
+    set_notes(edit db, declined_by, missed_by)
+  })
+}
+
+test verdict_on_miss {
+  ["bo"], ["cy", "ann"] => "ok"
+  ["bo"], ["cy"]        => "each decline and miss is noted on its plot"
+  ["bo"], ["ann"]       => false_note
+  [], ["cy", "ann"]     => false_note
+  ["bo", "ann"], ["cy"] => false_note
+}
+
+// ## Entries
+
+test "members join as themselves, at the back" {
+  (early, late) = (waiting("di", "2021-06-01", 4), waiting("di", "2027-01-01", 4))
+  expect verdict(small_garden(), "di", db => enter(edit db, late)) == "ok"
+  on_paper = Applicant { ..early, account_id: none }
+  expect verdict(small_garden(), "sec", db => enter(edit db, on_paper)) == "ok"
+  expect verdict(small_garden(), "di", db => enter(edit db, early)).contains("at the back")
+  expect verdict(small_garden(), "bo", db => enter(edit db, late)).contains("as themselves")
+}
+
+test "nobody backdates their own entry, even as a secretary or at the back" {
+  (user_id, since) = each(("sec", "2021-06-01"), ("sec", "2026-12-31"), ("di", "2026-12-31"))
+  new_year = date("2027-01-01").start_of_day()
+  expect verdict(
+    small_garden(),
+    user_id,
+    new_year,
+    db => enter(edit db, waiting(user_id, since, 4)),
+  ).contains("at the back")
+}
+
+test "only a secretary makes a paper entry, or takes someone else off the list" {
+  on_paper = Applicant { ..waiting("di", "2027-01-01", 4), account_id: none }
+  expect verdict(small_garden(), "bo", db => enter(edit db, on_paper)).contains("as themselves")
+  expect verdict(small_garden(), "bo", db => set_status(edit db, each("ann", "cy"), :left))
+    .contains("its owner's")
+}
+
+test "nobody who has a plot joins the list, or is linked to an entry" {
+  joining = verdict(with_olive(), "olive", db => enter(edit db, waiting("olive", "2027-01-01", 4)))
+  linking = verdict(with_olive(), "sec", db => edit_applicant(edit db, "cy", row => {
+    row.account_id = "olive"
+  }))
+
+  expect joining.contains("who has a plot") and linking.contains("who has a plot")
+}
+
+test "an entry and its ticks are its owner's" {
+  (user_id, owner, may) = each(
+    ("ann", "ann", true),
+    ("sec", "cy", true),
+    ("bo", "ann", false),
+    ("sec", "ann", false),
+    ("bo", "cy", false),
+  )
+  result = verdict(small_garden(), user_id, db => edit_applicant(edit db, owner, row => {
+    row.wishes = only_sun
+  }))
+
+  expect result == if may { "ok" } else { "an entry and its ticks are its owner's" }
+}
+
+test "not even a secretary can erase an entry, or take it from its account" {
+  expect verdict(small_garden(), "sec", db => db.applicants.remove("ann")).contains("its owner's")
+  expect verdict(small_garden(), "sec", db => edit_applicant(edit db, "ann", row => {
+    row.account_id = none
+  })).contains("its owner's")
+}
+
+fn may_link(user_id: Str, applicant_id: Str, account_id: Text) -> Bool {
+  verdict(small_garden(), user_id, db => edit_applicant(edit db, applicant_id, row => {
+    row.account_id = account_id
+  })) == "ok"
+}
+
+test may_link {
+  "sec", "cy", "di"  => true
+  "sec", "cy", "sec" => false
+  "sec", "cy", "ann" => false
+  "sec", "ann", "di" => false
+  "di", "cy", "di"   => false
+}
+
+test "only accepting marks someone as placed, and that's never undone" {
+  var has_left = small_garden(), is_placed = with_offer()
+  set_status(edit has_left, "ann", :left)
+  accept(edit is_placed)
+  for before in [small_garden(), with_offer(), has_left] {
+    expect verdict(before, "sec", db => set_status(edit db, "ann", :placed)).contains("a stay")
+  }
+
+  expect verdict(is_placed, "sec", db => set_status(edit db, "ann", :left)).contains("a stay")
+}
+
+test "a newcomer is waiting, and has no decline against them" {
+  di = waiting("di", "2027-01-01", 4)
+  not_waiting = Applicant { ..di, status: each(:placed, :left) }
+  marked = Applicant { ..di, standing: standing("2027-01-01", has_declined: true) }
+  expect verdict(small_garden(), "di", db => enter(edit db, not_waiting))
+    .contains("begins as waiting")
+  expect verdict(small_garden(), "di", db => enter(edit db, marked))
+    .contains("nothing but declining")
+}
+
+fn may_change_phone(user_id: Str, applicant_id: Str) -> Bool {
+  changed = contact(applicant_id, "555 0101")
+  result = verdict(small_garden(), user_id, db => db.contacts.put(applicant_id, changed))
+  expect result == "ok" or result.contains("only by their owner")
+  result == "ok"
+}
+
+test may_change_phone {
+  "ann", "ann"    => true
+  "sec", "cy"     => true
+  "bo", "ann"     => false
+  "sec", "ann"    => false
+  "bo", "cy"      => false
+  "", "cy"        => false
+  "sec", "nobody" => false
+}
+
+test "contact details are kept as they were when someone left" {
+  var garden = small_garden()
+  expect verdict(garden, "ann", db => db.contacts.remove("ann")).contains("contact details")
+  set_status(edit garden, "ann", each(:left, :placed))
+  expect verdict(garden, "ann", db => db.contacts.put("ann", contact("ann", "555 0101")))
+    .contains("while they wait")
 }
 
 // ## Pauses
@@ -828,17 +819,6 @@ test "a pause is due to end as its day begins in the garden" {
   expect verdict(with_pause(), "ann", db => db.pauses.put("ann", mistimed)).contains("due to end")
   expect verdict(with_pause(), "sec", db => { db.settings.time_zone = "Europe/Paris" })
     .contains("due to end")
-}
-
-test "nobody who is paused has an open offer" {
-  expect verdict(with_offer(), "ann", db => db.pauses.put("ann", pause_until("1970-01-03")))
-    == "nobody who is paused has an open offer"
-  expect verdict(with_pause(), "sec", db => db.offers.put("a", offer("1", "bo"))) == "ok"
-
-  before = with_pause()
-  var after = copy before
-  after.offers.put("a", offer("1", "ann"))
-  expect not rules.paused_people_have_no_offer(before, after)
 }
 
 test "pausing and coming back take nobody off the list" {
@@ -917,29 +897,6 @@ test "a roll call doesn't ask someone who is paused or has left, or ask anyone t
     .contains("only asks")
 }
 
-fn say_that_ann(edit db: State, what: records.Happening) {
-  db.events.put("new", Event { ..any_event, what })
-}
-
-fn may_answer_for_ann(user_id: Str, what: records.Happening) -> Bool {
-  result = verdict(with_roll_call(small_garden()), user_id, db => {
-    say_that_ann(edit db, what)
-    db.unanswered.remove("ann")
-  })
-
-  expect result == "ok" or result.contains("nothing else answers")
-  result == "ok"
-}
-
-test may_answer_for_ann {
-  "ann", :confirmed   => true
-  "ann", :resumed     => true
-  "ann", :pause_ended => false
-  "sec", :resumed     => false
-  "sec", :confirmed   => false
-  "bo", :confirmed    => false
-}
-
 test "someone who answers is no longer awaited" {
   expect verdict(with_roll_call(small_garden()), "ann", db => {
     say_that_ann(
@@ -968,6 +925,25 @@ test "nobody who answers is left paused for not answering" {
       if not is_still_paused { db.pauses.remove("ann") }
     }) == if is_still_paused { "nobody who answers is left paused for not answering" } else { "ok" }
   }
+}
+
+fn may_answer_for_ann(user_id: Str, what: records.Happening) -> Bool {
+  result = verdict(with_roll_call(small_garden()), user_id, db => {
+    say_that_ann(edit db, what)
+    db.unanswered.remove("ann")
+  })
+
+  expect result == "ok" or result.contains("nothing else answers")
+  result == "ok"
+}
+
+test may_answer_for_ann {
+  "ann", :confirmed   => true
+  "ann", :resumed     => true
+  "ann", :pause_ended => false
+  "sec", :resumed     => false
+  "sec", :confirmed   => false
+  "bo", :confirmed    => false
 }
 
 // Ends the roll call, with Ann and Cy yet to answer.
@@ -1017,6 +993,26 @@ test "a roll call takes nobody off the list" {
   }).contains("change no entry")
 }
 
+// ## The history
+
+test "the history is never rewritten" {
+  var before = small_garden()
+  before.events.insert("1", any_event)
+  expect verdict(before, "sec", db => db.events.remove("1")) == "the history is never rewritten"
+}
+
+test "a change to an entry, a plot or an offer adds to the history" {
+  expect verdict(with_offer(), "sec", db => {
+    db.events.remove("new")
+    match each("entry", "contact", "plot", "offer") {
+      "contact" => db.contacts.put("cy", contact("cy", "555 0101"))
+      "entry" => set_status(edit db, "bo", :left)
+      "plot" => db.plots.remove("2")
+      else => end_offer(edit db, :withdrawn)
+    }
+  }).contains("adds to the history")
+}
+
 test "pausing, coming back, and a roll call's start and end add to the history" {
   for (before, user_id, step) in [
     (small_garden(), "ann", "pause"),
@@ -1036,110 +1032,37 @@ test "pausing, coming back, and a roll call's start and end add to the history" 
   }
 }
 
-// ## Giving a plot back
+// Adds plot 3 as that gardener's, with a line in the history that names `named`.
+fn add_in_use(edit db: State, gardener: Str, named: Str) {
+  db.plots.put("3", Plot {
+    details: offer("3", "ann").plot,
+    holder: records.Holder { name: gardener },
+  })
 
-const olive = records.Holder { name: "Olive", account_id: "olive" }
-const friend = records.Holder { name: "A friend" }
-
-// Olive gardens plot 1, and has given up plot 2.
-fn with_olive() -> State {
-  var garden = small_garden()
-  edit_plot(edit garden, "1", plot => { plot.holder = olive })
-  edit_plot(edit garden, "2", plot => { plot.last_holder = olive })
-  garden
+  db.events.put("new", Event {
+    ..any_event,
+    what: :plot_added_in_use(sunny, named),
+    plot_name: "3",
+  })
 }
 
-fn verdict_on_holders(
-  user_id: Str,
-  plot_id: Str,
-  holder: records.Holder?,
-  last_holder: records.Holder?,
-) -> Text {
-  details = records.PlotDetails { name: plot_id, kind: sunny }
-  verdict(with_olive(), user_id, db => db.plots.put(plot_id, Plot { details, holder, last_holder }))
+test "the history names the gardener that a plot is added with" {
+  expect verdict(small_garden(), "sec", db => add_in_use(edit db, "Dee", "Dee")) == "ok"
+  expect verdict(small_garden(), "sec", db => add_in_use(edit db, "Dee", "Olive"))
+    .contains("names the gardener")
 }
 
-test "a plot's last gardener is whoever gave it up" {
-  expect verdict_on_holders("sec", "1", none, olive) == "ok"
-  refusals = [
-    verdict_on_holders("sec", "1", none, friend),
-    verdict_on_holders("sec", "1", none, none),
-    verdict_on_holders("sec", "1", olive, friend),
-    verdict_on_holders("sec", "2", none, friend),
-    verdict_on_holders("sec", "2", olive, olive),
-    verdict_on_holders("sec", "3", none, friend),
-  ]
+// ## Settings, names and reasons
 
-  for refusal in refusals { expect refusal.contains("last gardener") }
+test "only a secretary changes the settings" {
+  expect verdict(small_garden(), "sec", db => { db.settings.reply_days = 1 }) == "ok"
+  expect verdict(small_garden(), "ann", db => { db.settings.reply_days = 1 }).contains("settings")
 }
 
-test "only a secretary gives a plot back, and only to its last gardener" {
-  expect verdict_on_holders("sec", "2", olive, none) == "ok"
-  expect verdict_on_holders("olive", "2", olive, none).contains("by an accepted offer")
-  expect verdict_on_holders("sec", each("1", "2"), friend, none).contains("by an accepted offer")
+test "only a secretary sets someone else's name" {
+  expect verdict(small_garden(), each("ann", "sec"), db => db.names.put("ann", "Ann")) == "ok"
+  expect verdict(small_garden(), "bo", db => db.names.put("ann", "Ann")).contains("else's name")
 }
-
-test "a plot isn't given back to someone who has joined the list again" {
-  var before = with_olive()
-  edit_plot(edit before, "1", plot => { plot.holder = friend })
-  enter(edit before, waiting("olive", "2027-01-01", 4))
-  given_back = Plot { details: offer("2", "olive").plot, holder: olive }
-  expect verdict(before, "sec", db => db.plots.put("2", given_back))
-    .contains("by an accepted offer")
-}
-
-test "nobody is left out of a plot that has just become vacant" {
-  before = with_notes(with_olive())
-  (declined_by, missed_by): (List<Text>, List<Text>) = each((["bo"], []), ([], ["cy"]))
-  var after = copy before
-  edit_plot(edit after, "1", plot => { plot = Plot { ..plot.vacated(), declined_by, missed_by } })
-  expect not rules.vacancies_start_afresh(before, after)
-}
-
-test "nobody who has a plot joins the list, or is linked to an entry" {
-  joining = verdict(with_olive(), "olive", db => enter(edit db, waiting("olive", "2027-01-01", 4)))
-  linking = verdict(with_olive(), "sec", db => edit_applicant(edit db, "cy", row => {
-    row.account_id = "olive"
-  }))
-
-  expect joining.contains("who has a plot") and linking.contains("who has a plot")
-}
-
-// ## Contacts
-
-fn may_change_phone(user_id: Str, applicant_id: Str) -> Bool {
-  changed = contact(applicant_id, "555 0101")
-  result = verdict(small_garden(), user_id, db => db.contacts.put(applicant_id, changed))
-  expect result == "ok" or result.contains("only by their owner")
-  result == "ok"
-}
-
-test may_change_phone {
-  "ann", "ann"    => true
-  "sec", "cy"     => true
-  "bo", "ann"     => false
-  "sec", "ann"    => false
-  "bo", "cy"      => false
-  "", "cy"        => false
-  "sec", "nobody" => false
-}
-
-test "contact details are kept as they were when someone left" {
-  var garden = small_garden()
-  expect verdict(garden, "ann", db => db.contacts.remove("ann")).contains("contact details")
-  set_status(edit garden, "ann", each(:left, :placed))
-  expect verdict(garden, "ann", db => db.contacts.put("ann", contact("ann", "555 0101")))
-    .contains("while they wait")
-}
-
-test "each entry has contact details of its own" {
-  di = waiting("di", "2027-01-01", 4)
-  expect verdict(small_garden(), "di", db => db.applicants.put("di", di)).contains("of its own")
-  expect verdict(small_garden(), "ann", db => db.contacts.put("ann", contact("bo")))
-    .contains("of its own")
-}
-
-// ## Names and reasons
 
 test "a new name or reason has something to read" {
   (text, expected) =
@@ -1178,4 +1101,89 @@ test "the daily limit doesn't stop any number of pauses from ending, or of remin
   for i in 0..50 { before.events.insert("{i}", by_server) }
   what: records.Happening = each(:pause_ended, :reminded_to_answer(roll_call.closes_on))
   expect verdict(before, "", db => db.events.put("new", Event { ..by_server, what })) == "ok"
+}
+
+// ## Invariants
+
+test "a plot has only one open offer, and so does a person" {
+  before = with_offer()
+  var after = copy before
+  after.offers.put("b", each(offer("1", "bo"), offer("2", "ann")))
+  expect not rules.one_offer_each(before, after)
+}
+
+test "an account is on the list only once" {
+  again = Applicant { ..waiting("ann", "2027-01-01", 4), id: "again" }
+  expect verdict(small_garden(), "ann", db => enter(edit db, again)).contains("only once")
+}
+
+test "no two people who are waiting share a place" {
+  twin = Applicant { ..waiting("di", "2020-01-01", 1), account_id: none }
+  var garden = small_garden()
+  expect verdict(garden, "sec", db => enter(edit db, twin)).contains("share a place")
+  set_status(edit garden, "ann", :left)
+  expect verdict(garden, "sec", db => enter(edit db, twin)) == "ok"
+}
+
+test "nobody moves into a place that's taken" {
+  before = small_garden()
+  var after = copy before
+  edit_applicant(edit after, "bo", row => {
+    row.standing = standing("2020-01-01", has_declined: false)
+  })
+
+  expect not rules.places_are_distinct(before, after)
+}
+
+test "an entry can't take another's id, and so its turn" {
+  expect verdict(small_garden(), "sec", db => edit_applicant(edit db, "ann", row => {
+    row.id = "bo"
+  })) == "an entry is saved under its own id"
+}
+
+test "each entry has contact details of its own" {
+  di = waiting("di", "2027-01-01", 4)
+  expect verdict(small_garden(), "di", db => db.applicants.put("di", di)).contains("of its own")
+  expect verdict(small_garden(), "ann", db => db.contacts.put("ann", contact("bo")))
+    .contains("of its own")
+}
+
+test "nobody leaves the list while they have an offer" {
+  user_id = each("ann", "sec")
+  expect verdict(small_garden(), user_id, db => set_status(edit db, "ann", :left)) == "ok"
+  expect verdict(with_offer(), user_id, db => set_status(edit db, "ann", :left))
+    .contains("to someone who is waiting")
+}
+
+test "nobody who is paused has an open offer" {
+  expect verdict(with_offer(), "ann", db => db.pauses.put("ann", pause_until("1970-01-03")))
+    == "nobody who is paused has an open offer"
+  expect verdict(with_pause(), "sec", db => db.offers.put("a", offer("1", "bo"))) == "ok"
+
+  before = with_pause()
+  var after = copy before
+  after.offers.put("a", offer("1", "ann"))
+  expect not rules.paused_people_have_no_offer(before, after)
+}
+
+// In a change, other rules refuse these first. Only the invariants would find them in a backup.
+test "an open offer needs a vacant plot and someone who is waiting" {
+  var before = with_olive()
+  set_status(edit before, "bo", :left)
+  var after = copy before
+  after.offers.put("a", each(offer("1", "bo"), offer("no such plot", "nobody")))
+  expect not rules.offered_people_are_waiting(before, after)
+  expect not rules.offered_plots_are_vacant(before, after)
+}
+
+test "a plot isn't given back or removed while it's on offer" {
+  before = with_offer()
+  var after = copy before
+  if each(true, false) {
+    after.plots.remove("1")
+  } else {
+    edit_plot(edit after, "1", plot => { plot.holder = olive })
+  }
+
+  expect not rules.offered_plots_are_vacant(before, after)
 }
