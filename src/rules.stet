@@ -253,6 +253,7 @@ pub fn last_holder_gave_it_up(before: State, after: State) -> Bool {
   })
 }
 
+// A plot that has just become vacant has no notes, so nobody is left out of it.
 pub fn notes_follow_offers(before: State, after: State, tx: Tx) -> Bool {
   after.plots.all_changes(before.plots, (id, old_row, new_row) => {
     now = new_row else return true
@@ -287,14 +288,6 @@ pub fn declines_and_misses_are_noted(before: State, after: State) -> Bool {
       :expired => plot.missed_by.has(offer.applicant_id)
       :open | :accepted | :withdrawn => true
     }
-  })
-}
-
-pub fn vacancies_start_afresh(before: State, after: State) -> Bool {
-  after.plots.all_changes(before.plots, (_, was, new_row) => {
-    now = new_row else return true
-    if is_vacant(was) or now.holder is not none { return true }
-    now.declined_by.is_empty() and now.missed_by.is_empty()
   })
 }
 

@@ -617,9 +617,9 @@ test "accepting a plot wipes its notes" {
 test "nobody is left out of a plot that has just become vacant" {
   before = with_notes(with_olive())
   (declined_by, missed_by): (List<Text>, List<Text>) = each((["bo"], []), ([], ["cy"]))
-  var after = copy before
-  edit_plot(edit after, "1", plot => { plot = Plot { ..plot.vacated(), declined_by, missed_by } })
-  expect not rules.vacancies_start_afresh(before, after)
+  expect verdict(before, "sec", db => edit_plot(edit db, "1", plot => {
+    plot = Plot { ..plot.vacated(), declined_by, missed_by }
+  })) == false_note
 }
 
 fn verdict_on_decline(declined_by: List<Text>, missed_by: List<Text>) -> Text {

@@ -168,12 +168,6 @@ pub State is saved_state.Stored {
     )
     proved require full_notes
 
-    fresh_start = tx.keeps_rule(
-      "nobody is left out of a plot that has just become vacant",
-      rules.vacancies_start_afresh(before, after),
-    )
-    proved require fresh_start
-
     // ## Entries
 
     no_jumping = tx.keeps_rule(
