@@ -23,7 +23,7 @@ pub fn offers_go_to_the_next(before: State, after: State, tx: Tx) -> Bool {
   })
 }
 
-pub fn offers_end_properly(before: State, after: State, tx: Tx) -> Bool {
+pub fn offers_end_once_and_in_time(before: State, after: State, tx: Tx) -> Bool {
   after.offers.all_changes(before.offers, (_, old_row, new_row) => {
     was = old_row else return true
     now = new_row else return false
@@ -61,7 +61,7 @@ pub fn deadlines_end_the_reply_date(before: State, after: State, tx: Tx) -> Bool
 }
 
 // A day's end also moves when the garden's calendar does, with no change to any offer.
-pub fn deadlines_survive_the_settings(before: State, after: State) -> Bool {
+pub fn new_zones_keep_reply_dates(before: State, after: State) -> Bool {
   if after.settings.time_zone == before.settings.time_zone { return true }
   after.offers.all().values().all(offer => {
     offer.status is not :open or offer.expires_at == garden.end_of(after, offer.reply_by)
@@ -70,18 +70,20 @@ pub fn deadlines_survive_the_settings(before: State, after: State) -> Bool {
 
 // ## Declining
 
-pub fn only_declining_costs(before: State, after: State) -> Bool {
+// Putting back is let through, since `whoever_is_put_back_has_what_they_had` leaves it only the
+// tickets to change.
+pub fn only_declining_changes_a_place(before: State, after: State) -> Bool {
   after.applicants.all_changes(before.applicants, (id, old_row, new_row) => {
     now = new_row else return true
     was = old_row else return not now.standing.has_declined and now.declines.is_empty()
     if now.standing == was.standing and now.declines == was.declines { return true }
     fate_of_offer_to(before, after, id)?.status == :declined
       or forgiven_decline(before, after, id) is not none
-      or is_put_back(old_row, new_row)  // A rule below leaves that only their tickets to change.
+      or is_put_back(old_row, new_row)
   })
 }
 
-pub fn declines_are_counted(before: State, after: State) -> Bool {
+pub fn a_second_decline_means_the_back(before: State, after: State) -> Bool {
   after.offers.all_changes(before.offers, (_, _, new_row) => {
     offer = new_row else return true
     if offer.status is not :declined { return true }
@@ -93,7 +95,7 @@ pub fn declines_are_counted(before: State, after: State) -> Bool {
   })
 }
 
-pub fn declines_are_remembered(before: State, after: State) -> Bool {
+pub fn each_decline_is_kept(before: State, after: State) -> Bool {
   after.offers.all_changes(before.offers, (offer_id, _, new_row) => {
     offer = new_row else return true
     if offer.status is not :declined { return true }
@@ -105,7 +107,7 @@ pub fn declines_are_remembered(before: State, after: State) -> Bool {
 
 // ## Forgiving
 
-pub fn forgiving_undoes_the_latest(before: State, after: State, tx: Tx) -> Bool {
+pub fn secretaries_forgive_the_latest_decline(before: State, after: State, tx: Tx) -> Bool {
   after.applicants.all_changes(before.applicants, (id, old_row, new_row) => {
     (some(was), some(now)) = (old_row, new_row) else return true
     decline = forgiven_decline(before, after, id) else return true
@@ -116,7 +118,7 @@ pub fn forgiving_undoes_the_latest(before: State, after: State, tx: Tx) -> Bool 
   })
 }
 
-pub fn forgiving_harms_nobody(before: State, after: State) -> Bool {
+pub fn forgiving_changes_nothing_else(before: State, after: State) -> Bool {
   after.applicants.all_changes(before.applicants, (id, _, _) => {
     if forgiven_decline(before, after, id) is none { return true }
     after.applicants.all_changes(before.applicants, (changed_id, _, _) => changed_id == id)
@@ -125,7 +127,7 @@ pub fn forgiving_harms_nobody(before: State, after: State) -> Bool {
   })
 }
 
-pub fn forgiving_is_noted(before: State, after: State) -> Bool {
+pub fn forgiven_declines_come_off_their_plots(before: State, after: State) -> Bool {
   after.applicants.all_changes(before.applicants, (id, _, _) => {
     decline = forgiven_decline(before, after, id) else return true
     offer = before.offers.get(decline.offer_id) else return false
@@ -160,13 +162,13 @@ pub fn only_the_taken_off_are_put_back(before: State, after: State, tx: Tx) -> B
   })
 }
 
-pub fn a_plot_uses_up_earlier_places(before: State, after: State) -> Bool {
+pub fn no_putting_back_after_accepting(before: State, after: State) -> Bool {
   after.applicants.all_changes(before.applicants, (id, was, now) => {
     not (is_put_back(was, now) and before.has_accepted_since_taken_off(id))
   })
 }
 
-pub fn putting_back_restores_the_entry(before: State, after: State) -> Bool {
+pub fn whoever_is_put_back_has_what_they_had(before: State, after: State) -> Bool {
   after.applicants.all_changes(before.applicants, (_, old_row, new_row) => {
     if not is_put_back(old_row, new_row) { return true }
     (some(was), some(now)) = (old_row, new_row) else return false
@@ -184,7 +186,7 @@ fn without_ticket(decline: Decline) -> (Text, time.Date, Bool) {
   (decline.offer_id, decline.standing_before.place.since, decline.standing_before.has_declined)
 }
 
-pub fn putting_back_harms_nobody(before: State, after: State, tx: Tx) -> Bool {
+pub fn putting_back_changes_nothing_else(before: State, after: State, tx: Tx) -> Bool {
   after.applicants.all_changes(before.applicants, (id, was, now) => {
     if not is_put_back(was, now) { return true }
     after.applicants.all_changes(before.applicants, (changed_id, _, _) => changed_id == id)
@@ -201,7 +203,7 @@ fn is_put_back(old_row: Applicant?, new_row: Applicant?) -> Bool {
 
 // ## Plots
 
-pub fn accepting_gives_the_plot(before: State, after: State) -> Bool {
+pub fn whoever_accepts_gets_the_plot(before: State, after: State) -> Bool {
   after.offers.all_changes(before.offers, (_, _, new_row) => {
     offer = new_row else return true
     if offer.status is not :accepted { return true }
@@ -211,7 +213,7 @@ pub fn accepting_gives_the_plot(before: State, after: State) -> Bool {
   })
 }
 
-pub fn plots_go_by_offer(before: State, after: State, tx: Tx) -> Bool {
+pub fn new_gardeners_come_by_offer(before: State, after: State, tx: Tx) -> Bool {
   after.plots.all_changes(before.plots, (id, old_row, new_row) => {
     (some(was), some(now)) = (old_row, new_row) else return true
     if now.holder is none or now.holder == was.holder { return true }
@@ -222,7 +224,7 @@ pub fn plots_go_by_offer(before: State, after: State, tx: Tx) -> Bool {
   })
 }
 
-pub fn offered_plots_are_fixed(before: State, after: State) -> Bool {
+pub fn plots_on_offer_dont_change(before: State, after: State) -> Bool {
   after.plots.all_changes(before.plots, (id, was, now) => {
     was is none or not before.is_on_offer(id) or now?.details == was?.details
   })
@@ -237,14 +239,14 @@ pub fn only_secretaries_record_plots(before: State, after: State, tx: Tx) -> Boo
 }
 
 // Twins that an older release saved can still be offered, accepted, given up and deleted.
-pub fn edited_plots_have_no_twin(before: State, after: State) -> Bool {
+pub fn edited_plots_have_their_own_name(before: State, after: State) -> Bool {
   after.plots.all_changes(before.plots, (id, was, new_row) => {
     now = new_row else return true
     was?.details == now.details or not after.is_name_shared(id, now.details.name)
   })
 }
 
-pub fn last_holder_gave_it_up(before: State, after: State) -> Bool {
+pub fn last_gardener_gave_it_up(before: State, after: State) -> Bool {
   after.plots.all_changes(before.plots, (_, old_row, new_row) => {
     now = new_row else return true
     was = old_row else return now.last_holder is none
@@ -254,7 +256,7 @@ pub fn last_holder_gave_it_up(before: State, after: State) -> Bool {
 }
 
 // A plot that has just become vacant has no notes, so nobody is left out of it.
-pub fn notes_follow_offers(before: State, after: State, tx: Tx) -> Bool {
+pub fn plots_note_just_declines_and_misses(before: State, after: State, tx: Tx) -> Bool {
   after.plots.all_changes(before.plots, (id, old_row, new_row) => {
     now = new_row else return true
     is_blank = now.declined_by.is_empty() and now.missed_by.is_empty()
@@ -293,7 +295,7 @@ pub fn declines_and_misses_are_noted(before: State, after: State) -> Bool {
 
 // ## Entries
 
-pub fn newcomers_go_last(before: State, after: State, tx: Tx) -> Bool {
+pub fn members_join_at_the_back(before: State, after: State, tx: Tx) -> Bool {
   after.applicants.all_changes(before.applicants, (_, was, now) => {
     (none, some(newcomer)) = (was, now) else return true
     if newcomer.account_id is none { return access.is_secretary(tx.role) }
@@ -303,7 +305,7 @@ pub fn newcomers_go_last(before: State, after: State, tx: Tx) -> Bool {
   })
 }
 
-pub fn gardeners_dont_join(before: State, after: State) -> Bool {
+pub fn nobody_with_a_plot_gets_on_the_list(before: State, after: State) -> Bool {
   after.applicants.all_changes(before.applicants, (_, was, now) => {
     if now?.account_id == was?.account_id and not is_put_back(was, now) { return true }
     not (now?.account_id is some(id) and after.has_plot(id))
@@ -321,7 +323,7 @@ pub fn entries_are_their_owners(before: State, after: State, tx: Tx) -> Bool {
   })
 }
 
-pub fn only_accepting_places(before: State, after: State) -> Bool {
+pub fn stays_end_as_placed_by_accepting(before: State, after: State) -> Bool {
   after.applicants.all_changes(before.applicants, (id, old_row, new_row) => {
     now = new_row else return true
     was = old_row else return now.status is :waiting
@@ -342,8 +344,8 @@ pub fn contacts_are_their_owners(before: State, after: State, tx: Tx) -> Bool {
 
 // ## Pauses
 
-// An invariant adds that their offer has ended, if they had one.
-pub fn pauses_begin_properly(before: State, after: State, tx: Tx) -> Bool {
+// `paused_people_have_no_offer` adds that their offer has ended, if they had one.
+pub fn paused_at_own_word_or_out_of_time(before: State, after: State, tx: Tx) -> Bool {
   after.pauses.all_changes(before.pauses, (id, was, new_row) => {
     pause = new_row else return true
     match pause {
@@ -355,7 +357,7 @@ pub fn pauses_begin_properly(before: State, after: State, tx: Tx) -> Bool {
   })
 }
 
-pub fn pauses_end_properly(before: State, after: State, tx: Tx) -> Bool {
+pub fn pauses_end_at_own_word_or_when_due(before: State, after: State, tx: Tx) -> Bool {
   after.pauses.all_changes(before.pauses, (id, was, now) => {
     if now is not none { return true }
     if was is some(:until(_, ends_at)) and ends_at <= tx.now { return true }
@@ -368,7 +370,7 @@ fn is_at_own_word(before: State, tx: Tx, applicant_id: Str) -> Bool {
   applicant.status is :waiting and access.speaks_for(tx.user_id, tx.role, applicant)
 }
 
-pub fn pauses_follow_the_calendar(before: State, after: State) -> Bool {
+pub fn pauses_are_due_as_their_day_begins(before: State, after: State) -> Bool {
   if after.settings.time_zone == before.settings.time_zone {
     after.pauses.all_new_values(before.pauses, pause => pause, pause => is_timed(after, pause))
   } else {
@@ -381,7 +383,7 @@ fn is_timed(db: State, pause: Pause) -> Bool {
   ends_at == garden.start_of(db, day)
 }
 
-pub fn pauses_cost_nothing(before: State, after: State) -> Bool {
+pub fn pausing_changes_no_entry(before: State, after: State) -> Bool {
   after.applicants.all_changes(before.applicants, (id, _, _) => {
     same_pauses = after.pauses.all_changes(before.pauses, (paused_id, _, now) => {
       paused_id == id and now is none and goes_off_the_list(before, after, id)
@@ -400,14 +402,14 @@ fn goes_off_the_list(before: State, after: State, applicant_id: Str) -> Bool {
   })
 }
 
-pub fn coming_back_disturbs_nobody(before: State, after: State) -> Bool {
+pub fn coming_back_changes_no_offer(before: State, after: State) -> Bool {
   after.pauses.all_changes(before.pauses, (_, _, now) => now is not none)
     or after.offers.all_changes(before.offers, (_, _, _) => false)
 }
 
 // ## Roll calls
 
-pub fn roll_calls_run_properly(before: State, after: State, tx: Tx) -> Bool {
+pub fn secretaries_start_or_cancel_roll_calls(before: State, after: State, tx: Tx) -> Bool {
   after.roll_calls.all_changes(before.roll_calls, (_, old_row, new_row) => {
     match (old_row, new_row) {
       (none, some(now)) => access.is_secretary(tx.role)
@@ -424,7 +426,7 @@ pub fn zone_is_fixed_during_a_roll_call(before: State, after: State) -> Bool {
   after.settings.time_zone == before.settings.time_zone or after.roll_calls.size() == 0
 }
 
-pub fn only_the_active_are_asked(before: State, after: State) -> Bool {
+pub fn roll_calls_ask_the_waiting_and_unpaused(before: State, after: State) -> Bool {
   after.unanswered.all_changes(before.unanswered, (id, _, new_row) => {
     roll_call_id = new_row else return true
     after.roll_calls.has(roll_call_id)
@@ -434,7 +436,7 @@ pub fn only_the_active_are_asked(before: State, after: State) -> Bool {
   })
 }
 
-pub fn answers_are_counted(before: State, after: State) -> Bool {
+pub fn confirming_and_the_like_answer(before: State, after: State) -> Bool {
   after.events.all_changes(before.events, (_, _, new_row) => {
     event = new_row else return true
     id = event.applicant_id else return true
@@ -442,25 +444,25 @@ pub fn answers_are_counted(before: State, after: State) -> Bool {
   })
 }
 
-pub fn answering_ends_the_silence(before: State, after: State) -> Bool {
+pub fn nobody_who_answers_is_left_paused(before: State, after: State) -> Bool {
   after.events.all_changes(before.events, (_, _, new_row) => {
     event = new_row else return true
     id = event.applicant_id else return true
 
-    // An invariant rules it out.
+    // `paused_people_have_no_offer` rules this out, but a proof starts from any rows at all.
     if before.is_paused(id) and before.has_open_offer(id) { return true }
     not (is_an_answer(event.what) and after.pauses.get(id) == :for_not_answering)
   })
 }
 
-pub fn answers_are_their_own(before: State, after: State, tx: Tx) -> Bool {
+pub fn nothing_else_answers_a_roll_call(before: State, after: State, tx: Tx) -> Bool {
   after.unanswered.all_changes(before.unanswered, (id, _, now) => {
     if now is not none or after.roll_calls.size() < before.roll_calls.size() { return true }
     gives_answer(before, after, tx, id)
   })
 }
 
-pub fn the_silent_are_paused(before: State, after: State, tx: Tx) -> Bool {
+pub fn whoever_hasnt_answered_is_paused(before: State, after: State, tx: Tx) -> Bool {
   none_is_forgotten = after.roll_calls.all_changes(before.roll_calls, (id, _, now) => {
     now is not none or after.unanswered.all().values().all(asked_by => asked_by != id)
   })
@@ -509,7 +511,7 @@ pub fn history_is_never_rewritten(before: State, after: State) -> Bool {
 }
 
 // The mail goes by the history, so a change that left no line would tell nobody.
-pub fn changes_are_recorded(before: State, after: State) -> Bool {
+pub fn changes_add_to_the_history(before: State, after: State) -> Bool {
   same_offers = after.offers.all_new_values(
     before.offers,
     offer => (offer.status, offer.expires_at),
@@ -521,7 +523,7 @@ pub fn changes_are_recorded(before: State, after: State) -> Bool {
   after.events.size() > before.events.size() or (same_offers and same_list and same_plots)
 }
 
-pub fn pauses_are_recorded(before: State, after: State) -> Bool {
+pub fn pauses_add_to_the_history(before: State, after: State) -> Bool {
   is_new_zone = after.settings.time_zone != before.settings.time_zone
   same_pauses = is_new_zone or after.pauses.all_changes(before.pauses, (_, _, _) => false)
   same_roll_call = after.roll_calls.all_changes(before.roll_calls, (_, was, now) => {
@@ -532,7 +534,7 @@ pub fn pauses_are_recorded(before: State, after: State) -> Bool {
 }
 
 // Otherwise, deleting a vacant plot and adding it again could hand it to a friend unseen.
-pub fn first_gardeners_are_named(before: State, after: State) -> Bool {
+pub fn history_names_first_gardeners(before: State, after: State) -> Bool {
   after.plots.all_changes(before.plots, (_, was, now) => {
     (none, some(plot)) = (was, now) else return true
     holder = plot.holder else return true
@@ -571,7 +573,7 @@ fn new_names_are_legible(before: State, after: State, tx: Tx) -> Bool {
   })
 
   of_applicants = after.contacts.all_changes(before.contacts, (id, _, now) => {
-    if now?.owner != id { return true }  // It can't be read, and an invariant refuses it.
+    if now?.owner != id { return true }  // `entries_have_contacts` refuses it.
     contact = access.contact(after, tx.user_id, tx.role, id) catch _ { return false }
     is_legible(contact.name)
   })
@@ -595,10 +597,13 @@ fn new_reasons_are_legible(before: State, after: State) -> Bool {
 const max_daily_lines = 50
 
 // Anyone can make an account, and a line is kept for good.
-pub fn is_within_daily_allowance(before: State, after: State) -> Bool {
+pub fn only_so_much_history_a_day(before: State, after: State) -> Bool {
   after.events.all_changes(before.events, (_, _, new_row) => {
     event = new_row else return true
     if is_never_held_up(event.what) { return true }
+
+    // Confirming is never held up, and it writes this line too if it ends a pause. Resuming by
+    // itself counts, since pausing and resuming can be repeated at will.
     if event.what is :resumed and adds_line(before, after, it => it.what is :confirmed) {
       return true
     }
@@ -620,7 +625,7 @@ table is_never_held_up(what: Happening) -> Bool {
 
 // ## Invariants
 
-pub fn one_offer_each(before: State, after: State) -> Bool {
+pub fn only_one_open_offer_each(before: State, after: State) -> Bool {
   after.offers.all_new_values(
     before.offers,
     offer => (offer.status, offer.plot_id, offer.applicant_id),
@@ -632,7 +637,7 @@ pub fn one_offer_each(before: State, after: State) -> Bool {
   )
 }
 
-pub fn accounts_wait_once(before: State, after: State) -> Bool {
+pub fn accounts_are_on_the_list_once(before: State, after: State) -> Bool {
   after.applicants.all_new_values(
     before.applicants,
     applicant => if applicant.status is :waiting { applicant.account_id } else { none },
@@ -643,7 +648,7 @@ pub fn accounts_wait_once(before: State, after: State) -> Bool {
   )
 }
 
-pub fn places_are_distinct(before: State, after: State) -> Bool {
+pub fn no_two_share_a_place(before: State, after: State) -> Bool {
   after.applicants.all_changes(before.applicants, (id, was, new_row) => {
     now = new_row else return true
     if now.status is not :waiting { return true }
@@ -653,7 +658,7 @@ pub fn places_are_distinct(before: State, after: State) -> Bool {
 }
 
 // Offers and plots name an applicant by key, and the queue goes by `id`.
-pub fn ids_match_keys(before: State, after: State) -> Bool {
+pub fn entries_are_saved_under_their_ids(before: State, after: State) -> Bool {
   after.applicants.all_changes(before.applicants, (key, was, now) => {
     now is none or now?.id == (was?.id else key)
   })

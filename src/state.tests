@@ -1109,7 +1109,7 @@ test "a plot has only one open offer, and so does a person" {
   before = with_offer()
   var after = copy before
   after.offers.put("b", each(offer("1", "bo"), offer("2", "ann")))
-  expect not rules.one_offer_each(before, after)
+  expect not rules.only_one_open_offer_each(before, after)
 }
 
 test "an account is on the list only once" {
@@ -1132,7 +1132,7 @@ test "nobody moves into a place that's taken" {
     row.standing = standing("2020-01-01", has_declined: false)
   })
 
-  expect not rules.places_are_distinct(before, after)
+  expect not rules.no_two_share_a_place(before, after)
 }
 
 test "an entry can't take another's id, and so its turn" {

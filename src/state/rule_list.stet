@@ -1,5 +1,6 @@
 // The rules that every change has to keep. rules.stet has the test behind each, and state.tests
-// breaks each on purpose, under the same headings and in the same order.
+// breaks each on purpose, under the same headings and in the same order. Each has the same name
+// here as in rules.stet, which is short for its sentence.
 part of state
 
 pub State is saved_state.Stored {
@@ -28,306 +29,306 @@ pub State is saved_state.Stored {
 
     // ## Offers
 
-    fair_turns = tx.keeps_rule(
+    offers_go_to_the_next = tx.keeps_rule(
       "a secretary offers a vacant plot to whoever is next for it",
       rules.offers_go_to_the_next(before, after, tx),
     )
-    proved require fair_turns
+    proved require offers_go_to_the_next
 
-    proper_endings = tx.keeps_rule(
+    offers_end_once_and_in_time = tx.keeps_rule(
       "an offer ends once, in time, and at the right person's word",
-      rules.offers_end_properly(before, after, tx),
+      rules.offers_end_once_and_in_time(before, after, tx),
     )
-    proved require proper_endings
+    proved require offers_end_once_and_in_time
 
-    true_deadlines = tx.keeps_rule(
+    deadlines_end_the_reply_date = tx.keeps_rule(
       "a reply date is 1 to 90 days ahead, and its end is the deadline",
       rules.deadlines_end_the_reply_date(before, after, tx),
     )
-    proved require true_deadlines
+    proved require deadlines_end_the_reply_date
 
-    lasting_deadlines = tx.keeps_rule(
+    new_zones_keep_reply_dates = tx.keeps_rule(
       "in a new time zone, each open offer still ends with its reply date",
-      rules.deadlines_survive_the_settings(before, after),
+      rules.new_zones_keep_reply_dates(before, after),
     )
-    proved require lasting_deadlines
+    proved require new_zones_keep_reply_dates
 
     // ## Declining
 
-    places_kept = tx.keeps_rule(
+    only_declining_changes_a_place = tx.keeps_rule(
       "nothing but declining an offer, or being forgiven, changes a place",
-      rules.only_declining_costs(before, after),
+      rules.only_declining_changes_a_place(before, after),
     )
-    proved require places_kept
+    proved require only_declining_changes_a_place
 
-    declines_counted = tx.keeps_rule(
+    a_second_decline_means_the_back = tx.keeps_rule(
       "a first decline is noted, and a second means the back",
-      rules.declines_are_counted(before, after),
+      rules.a_second_decline_means_the_back(before, after),
     )
-    proved require declines_counted
+    proved require a_second_decline_means_the_back
 
-    declines_remembered = tx.keeps_rule(
+    each_decline_is_kept = tx.keeps_rule(
       "each decline is kept with the standing that came before it",
-      rules.declines_are_remembered(before, after),
+      rules.each_decline_is_kept(before, after),
     )
-    proved require declines_remembered
+    proved require each_decline_is_kept
 
     // ## Forgiving
 
-    undone = tx.keeps_rule(
+    secretaries_forgive_the_latest_decline = tx.keeps_rule(
       "a secretary forgives another's latest decline, which gives back what they had before it",
-      rules.forgiving_undoes_the_latest(before, after, tx),
+      rules.secretaries_forgive_the_latest_decline(before, after, tx),
     )
-    proved require undone
+    proved require secretaries_forgive_the_latest_decline
 
-    harmless = tx.keeps_rule(
+    forgiving_changes_nothing_else = tx.keeps_rule(
       "forgiving changes no other entry, no offer and no plot's gardener",
-      rules.forgiving_harms_nobody(before, after),
+      rules.forgiving_changes_nothing_else(before, after),
     )
-    proved require harmless
+    proved require forgiving_changes_nothing_else
 
-    forgiving_noted = tx.keeps_rule(
+    forgiven_declines_come_off_their_plots = tx.keeps_rule(
       "a forgiven decline comes off its plot, and goes in the history",
-      rules.forgiving_is_noted(before, after),
+      rules.forgiven_declines_come_off_their_plots(before, after),
     )
-    proved require forgiving_noted
+    proved require forgiven_declines_come_off_their_plots
 
     // ## Putting back
 
-    rightly_put_back = tx.keeps_rule(
+    only_the_taken_off_are_put_back = tx.keeps_rule(
       "a secretary puts back someone else who was taken off, and the history says so",
       rules.only_the_taken_off_are_put_back(before, after, tx),
     )
-    proved require rightly_put_back
+    proved require only_the_taken_off_are_put_back
 
-    one_turn = tx.keeps_rule(
+    no_putting_back_after_accepting = tx.keeps_rule(
       "no entry is put back if its account has accepted a plot since it was taken off",
-      rules.a_plot_uses_up_earlier_places(before, after),
+      rules.no_putting_back_after_accepting(before, after),
     )
-    proved require one_turn
+    proved require no_putting_back_after_accepting
 
-    restored = tx.keeps_rule(
+    whoever_is_put_back_has_what_they_had = tx.keeps_rule(
       "whoever is put back has the day, the ticks and the declines that they had",
-      rules.putting_back_restores_the_entry(before, after),
+      rules.whoever_is_put_back_has_what_they_had(before, after),
     )
-    proved require restored
+    proved require whoever_is_put_back_has_what_they_had
 
-    quietly_put_back = tx.keeps_rule(
+    putting_back_changes_nothing_else = tx.keeps_rule(
       "putting back changes no other entry, no offer and no plot, and gets nobody paused",
-      rules.putting_back_harms_nobody(before, after, tx),
+      rules.putting_back_changes_nothing_else(before, after, tx),
     )
-    proved require quietly_put_back
+    proved require putting_back_changes_nothing_else
 
     // ## Plots
 
-    plot_given = tx.keeps_rule(
+    whoever_accepts_gets_the_plot = tx.keeps_rule(
       "whoever accepts gets the plot and leaves the list",
-      rules.accepting_gives_the_plot(before, after),
+      rules.whoever_accepts_gets_the_plot(before, after),
     )
-    proved require plot_given
+    proved require whoever_accepts_gets_the_plot
 
-    no_favors = tx.keeps_rule(
+    new_gardeners_come_by_offer = tx.keeps_rule(
       "a plot only gets a new gardener by an accepted offer",
-      rules.plots_go_by_offer(before, after, tx),
+      rules.new_gardeners_come_by_offer(before, after, tx),
     )
-    proved require no_favors
+    proved require new_gardeners_come_by_offer
 
-    plots_fixed = tx.keeps_rule(
+    plots_on_offer_dont_change = tx.keeps_rule(
       "a plot doesn't change while it's on offer",
-      rules.offered_plots_are_fixed(before, after),
+      rules.plots_on_offer_dont_change(before, after),
     )
-    proved require plots_fixed
+    proved require plots_on_offer_dont_change
 
-    plots_guarded = tx.keeps_rule(
+    only_secretaries_record_plots = tx.keeps_rule(
       "only a secretary records plots",
       rules.only_secretaries_record_plots(before, after, tx),
     )
-    proved require plots_guarded
+    proved require only_secretaries_record_plots
 
-    own_names = tx.keeps_rule(
+    edited_plots_have_their_own_name = tx.keeps_rule(
       "a plot that's added or edited has a name of its own",
-      rules.edited_plots_have_no_twin(before, after),
+      rules.edited_plots_have_their_own_name(before, after),
     )
-    proved require own_names
+    proved require edited_plots_have_their_own_name
 
-    true_last_holder = tx.keeps_rule(
+    last_gardener_gave_it_up = tx.keeps_rule(
       "a plot's last gardener is whoever gave it up",
-      rules.last_holder_gave_it_up(before, after),
+      rules.last_gardener_gave_it_up(before, after),
     )
-    proved require true_last_holder
+    proved require last_gardener_gave_it_up
 
-    true_notes = tx.keeps_rule(
+    plots_note_just_declines_and_misses = tx.keeps_rule(
       "a plot notes just those who have declined or missed it",
-      rules.notes_follow_offers(before, after, tx),
+      rules.plots_note_just_declines_and_misses(before, after, tx),
     )
-    proved require true_notes
+    proved require plots_note_just_declines_and_misses
 
-    full_notes = tx.keeps_rule(
+    declines_and_misses_are_noted = tx.keeps_rule(
       "each decline and miss is noted on its plot",
       rules.declines_and_misses_are_noted(before, after),
     )
-    proved require full_notes
+    proved require declines_and_misses_are_noted
 
     // ## Entries
 
-    no_jumping = tx.keeps_rule(
+    members_join_at_the_back = tx.keeps_rule(
       "members join as themselves, at the back",
-      rules.newcomers_go_last(before, after, tx),
+      rules.members_join_at_the_back(before, after, tx),
     )
-    proved require no_jumping
+    proved require members_join_at_the_back
 
-    no_second_plot = tx.keeps_rule(
+    nobody_with_a_plot_gets_on_the_list = tx.keeps_rule(
       "nobody who has a plot gets on the list",
-      rules.gardeners_dont_join(before, after),
+      rules.nobody_with_a_plot_gets_on_the_list(before, after),
     )
-    proved require no_second_plot
+    proved require nobody_with_a_plot_gets_on_the_list
 
-    entries_guarded = tx.keeps_rule(
+    entries_are_their_owners = tx.keeps_rule(
       "an entry and its ticks are its owner's",
       rules.entries_are_their_owners(before, after, tx),
     )
-    proved require entries_guarded
+    proved require entries_are_their_owners
 
-    true_status = tx.keeps_rule(
+    stays_end_as_placed_by_accepting = tx.keeps_rule(
       "a stay begins as waiting, and only ends as placed by accepting",
-      rules.only_accepting_places(before, after),
+      rules.stays_end_as_placed_by_accepting(before, after),
     )
-    proved require true_status
+    proved require stays_end_as_placed_by_accepting
 
-    contacts_guarded = tx.keeps_rule(
+    contacts_are_their_owners = tx.keeps_rule(
       "contact details are changed only by their owner, while they wait",
       rules.contacts_are_their_owners(before, after, tx),
     )
-    proved require contacts_guarded
+    proved require contacts_are_their_owners
 
     // ## Pauses
 
-    own_pauses = tx.keeps_rule(
+    paused_at_own_word_or_out_of_time = tx.keeps_rule(
       "someone is only paused at their own word, or when their time to answer has run out",
-      rules.pauses_begin_properly(before, after, tx),
+      rules.paused_at_own_word_or_out_of_time(before, after, tx),
     )
-    proved require own_pauses
+    proved require paused_at_own_word_or_out_of_time
 
-    own_returns = tx.keeps_rule(
+    pauses_end_at_own_word_or_when_due = tx.keeps_rule(
       "a pause only ends at its owner's word, on its day or with their stay",
-      rules.pauses_end_properly(before, after, tx),
+      rules.pauses_end_at_own_word_or_when_due(before, after, tx),
     )
-    proved require own_returns
+    proved require pauses_end_at_own_word_or_when_due
 
-    true_returns = tx.keeps_rule(
+    pauses_are_due_as_their_day_begins = tx.keeps_rule(
       "a pause is due to end as its day begins in the garden",
-      rules.pauses_follow_the_calendar(before, after),
+      rules.pauses_are_due_as_their_day_begins(before, after),
     )
-    proved require true_returns
+    proved require pauses_are_due_as_their_day_begins
 
-    free_pauses = tx.keeps_rule(
+    pausing_changes_no_entry = tx.keeps_rule(
       "pausing, coming back and roll calls change no entry",
-      rules.pauses_cost_nothing(before, after),
+      rules.pausing_changes_no_entry(before, after),
     )
-    proved require free_pauses
+    proved require pausing_changes_no_entry
 
-    quiet_returns = tx.keeps_rule(
+    coming_back_changes_no_offer = tx.keeps_rule(
       "coming back changes no offer",
-      rules.coming_back_disturbs_nobody(before, after),
+      rules.coming_back_changes_no_offer(before, after),
     )
-    proved require quiet_returns
+    proved require coming_back_changes_no_offer
 
     // ## Roll calls
 
-    proper_roll_calls = tx.keeps_rule(
+    secretaries_start_or_cancel_roll_calls = tx.keeps_rule(
       "a secretary starts or cancels a roll call, which closes at the end of a day 14 to 90 ahead",
-      rules.roll_calls_run_properly(before, after, tx),
+      rules.secretaries_start_or_cancel_roll_calls(before, after, tx),
     )
-    proved require proper_roll_calls
+    proved require secretaries_start_or_cancel_roll_calls
 
-    same_zone = tx.keeps_rule(
+    zone_is_fixed_during_a_roll_call = tx.keeps_rule(
       "the time zone doesn't change during a roll call",
       rules.zone_is_fixed_during_a_roll_call(before, after),
     )
-    proved require same_zone
+    proved require zone_is_fixed_during_a_roll_call
 
-    fairly_asked = tx.keeps_rule(
+    roll_calls_ask_the_waiting_and_unpaused = tx.keeps_rule(
       "a roll call only asks those who are waiting and not paused when it starts",
-      rules.only_the_active_are_asked(before, after),
+      rules.roll_calls_ask_the_waiting_and_unpaused(before, after),
     )
-    proved require fairly_asked
+    proved require roll_calls_ask_the_waiting_and_unpaused
 
-    answers_counted = tx.keeps_rule(
+    confirming_and_the_like_answer = tx.keeps_rule(
       "confirming, pausing, resuming, leaving, accepting or declining answers a roll call",
-      rules.answers_are_counted(before, after),
+      rules.confirming_and_the_like_answer(before, after),
     )
-    proved require answers_counted
+    proved require confirming_and_the_like_answer
 
-    answers_heard = tx.keeps_rule(
+    nobody_who_answers_is_left_paused = tx.keeps_rule(
       "nobody who answers is left paused for not answering",
-      rules.answering_ends_the_silence(before, after),
+      rules.nobody_who_answers_is_left_paused(before, after),
     )
-    proved require answers_heard
+    proved require nobody_who_answers_is_left_paused
 
-    own_answers = tx.keeps_rule(
+    nothing_else_answers_a_roll_call = tx.keeps_rule(
       "nothing else answers a roll call, and nobody else does",
-      rules.answers_are_their_own(before, after, tx),
+      rules.nothing_else_answers_a_roll_call(before, after, tx),
     )
-    proved require own_answers
+    proved require nothing_else_answers_a_roll_call
 
-    silence_paused = tx.keeps_rule(
+    whoever_hasnt_answered_is_paused = tx.keeps_rule(
       "whoever hasn't answered is paused at the close, or when their offer ends",
-      rules.the_silent_are_paused(before, after, tx),
+      rules.whoever_hasnt_answered_is_paused(before, after, tx),
     )
-    proved require silence_paused
+    proved require whoever_hasnt_answered_is_paused
 
     // ## The history
 
-    history_fixed = tx.keeps_rule(
+    history_is_never_rewritten = tx.keeps_rule(
       "the history is never rewritten",
       rules.history_is_never_rewritten(before, after),
     )
-    proved require history_fixed
+    proved require history_is_never_rewritten
 
-    history_kept = tx.keeps_rule(
+    changes_add_to_the_history = tx.keeps_rule(
       "a change to an entry, a plot or an offer adds to the history",
-      rules.changes_are_recorded(before, after),
+      rules.changes_add_to_the_history(before, after),
     )
-    proved require history_kept
+    proved require changes_add_to_the_history
 
-    pauses_noted = tx.keeps_rule(
+    pauses_add_to_the_history = tx.keeps_rule(
       "pausing, coming back, and a roll call's start and end add to the history",
-      rules.pauses_are_recorded(before, after),
+      rules.pauses_add_to_the_history(before, after),
     )
-    proved require pauses_noted
+    proved require pauses_add_to_the_history
 
-    gardeners_named = tx.keeps_rule(
+    history_names_first_gardeners = tx.keeps_rule(
       "the history names the gardener that a plot is added with",
-      rules.first_gardeners_are_named(before, after),
+      rules.history_names_first_gardeners(before, after),
     )
-    proved require gardeners_named
+    proved require history_names_first_gardeners
 
     // ## Settings, names and reasons
 
-    settings_guarded = tx.keeps_rule(
+    only_secretaries_change_settings = tx.keeps_rule(
       "only a secretary changes the settings",
       rules.only_secretaries_change_settings(before, after, tx),
     )
-    proved require settings_guarded
+    proved require only_secretaries_change_settings
 
-    names_guarded = tx.keeps_rule(
+    only_secretaries_name_others = tx.keeps_rule(
       "only a secretary sets someone else's name",
       rules.only_secretaries_name_others(before, after, tx),
     )
-    proved require names_guarded
+    proved require only_secretaries_name_others
 
-    readable = tx.keeps_rule(
+    new_names_and_reasons_are_legible = tx.keeps_rule(
       "a new name or reason has something to read",
       rules.new_names_and_reasons_are_legible(before, after, tx),
     )
-    proved require readable
+    proved require new_names_and_reasons_are_legible
 
     // ## The daily limit
 
     // No mutation tests this one, so it's the refusal itself, and isn't proved.
     tx.guard_rule(
       "a member adds only so much to the history in a day",
-      access.is_secretary(tx.role) or rules.is_within_daily_allowance(before, after),
+      access.is_secretary(tx.role) or rules.only_so_much_history_a_day(before, after),
       message: "That's too many changes for one day. Try again tomorrow.",
     )
   }
@@ -336,56 +337,58 @@ pub State is saved_state.Stored {
 
   // These are also tested on all the rows when a new release starts.
   fn invariants(before: State, after: State, edit checks: saved_state.Checks) {
-    one_offer = checks.keeps_rule(
+    only_one_open_offer_each = checks.keeps_rule(
       "a plot has only one open offer, and so does a person",
-      rules.one_offer_each(before, after),
+      rules.only_one_open_offer_each(before, after),
     )
-    proved require one_offer
+    proved require only_one_open_offer_each
 
-    one_entry = checks.keeps_rule(
+    accounts_are_on_the_list_once = checks.keeps_rule(
       "an account is on the list only once",
-      rules.accounts_wait_once(before, after),
+      rules.accounts_are_on_the_list_once(before, after),
     )
-    proved require one_entry
+    proved require accounts_are_on_the_list_once
 
-    own_places = checks.keeps_rule(
+    no_two_share_a_place = checks.keeps_rule(
       "no two people who are waiting share a place",
-      rules.places_are_distinct(before, after),
+      rules.no_two_share_a_place(before, after),
     )
-    proved require own_places
+    proved require no_two_share_a_place
 
-    own_ids =
-      checks.keeps_rule("an entry is saved under its own id", rules.ids_match_keys(before, after))
-    proved require own_ids
+    entries_are_saved_under_their_ids = checks.keeps_rule(
+      "an entry is saved under its own id",
+      rules.entries_are_saved_under_their_ids(before, after),
+    )
+    proved require entries_are_saved_under_their_ids
 
-    has_contact = checks.keeps_rule(
+    entries_have_contacts = checks.keeps_rule(
       "each entry has contact details of its own",
       rules.entries_have_contacts(before, after),
     )
-    proved require has_contact
+    proved require entries_have_contacts
 
-    still_waiting = checks.keeps_rule(
+    offered_people_are_waiting = checks.keeps_rule(
       "an open offer is to someone who is waiting",
       rules.offered_people_are_waiting(before, after),
     )
-    proved require still_waiting
+    proved require offered_people_are_waiting
 
-    not_paused = checks.keeps_rule(
+    paused_people_have_no_offer = checks.keeps_rule(
       "nobody who is paused has an open offer",
       rules.paused_people_have_no_offer(before, after),
     )
-    proved require not_paused
+    proved require paused_people_have_no_offer
 
-    one_roll_call = checks.keeps_rule(
+    only_one_roll_call_is_open = checks.keeps_rule(
       "only one roll call is open",
       rules.only_one_roll_call_is_open(before, after),
     )
-    proved require one_roll_call
+    proved require only_one_roll_call_is_open
 
-    still_vacant = checks.keeps_rule(
+    offered_plots_are_vacant = checks.keeps_rule(
       "an open offer is of a vacant plot",
       rules.offered_plots_are_vacant(before, after),
     )
-    proved require still_vacant
+    proved require offered_plots_are_vacant
   }
 }
