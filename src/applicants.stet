@@ -58,6 +58,7 @@ spec fn has_real_positions(db: State, entry: Entry, place: Place) -> Bool {
 }
 
 fn prospects_at(db: State, line: [Applicant], place: Place) -> List<Prospect> {
+  // This is only for the proof of the claim on `entry_of`.
   claim every prospect in result {
     prospect.position
       == 1 + line
@@ -87,6 +88,7 @@ fn shown_offer(db: State, applicant: Applicant) -> OpenOffer? {
 }
 
 fn entry_of(db: State, user: User, applicant: Applicant) -> Entry {
+  // This is only for the proofs of the claims on `mine` and `one`.
   claim if succeeds { has_real_positions(db, result, applicant.standing.place) }
 
   (line, place) = (db.line(), applicant.standing.place)

@@ -22,7 +22,8 @@ pub fn record(
   db.events.insert(id, event)
 }
 
-// Whether every line is as it was, apart from new ones that say this.
+// Whether every line is as it was, apart from new ones that say this. Loops that write lines use it
+// for the proof of `rules.nobody_who_answers_is_left_paused`.
 pub spec fn has_only_gained(before: State, after: State, what: Happening) -> Bool {
   every id: Text {
     identical(after.events.row(id), before.events.row(id))

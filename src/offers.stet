@@ -61,6 +61,8 @@ export mutation make(
 // Those who declined or missed the plot already have that in their history.
 fn record_skips(edit db: State, edit tx: Tx, plot: Plot) {
   for (applicant_id, reason) in skipped_for(db, plot) {
+    // These are only for the proofs of `rules.changes_add_to_the_history` and
+    // `rules.nobody_who_answers_is_left_paused`.
     invariant db.events.size() >= (old db).events.size()
     invariant every id: Text {
       if (old db).events.row(id) is not none {

@@ -57,6 +57,8 @@ fn end(edit db: State, edit tx: Tx, id: Str) {
 pub fn follow_time_zone(edit db: State) {
   ids = db.pauses.all().keys()
   for done, id in ids {
+    // These are only for the proofs of `rules.paused_people_have_no_offer` and the three rules on
+    // when a pause begins, ends and is due.
     invariant every i in 0..done {
       if db.pauses.row(ids[i]) is some(:until(day, ends_at)) { ends_at == garden.start_of(db, day) }
     }

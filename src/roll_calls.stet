@@ -100,6 +100,7 @@ export mutation start(
   remind_at = closes_on.plus_days(-7).map(day => garden.start_of(db, day))
   db.roll_calls.insert(id, RollCall { closes_on, closes_at, asked_count, remind_at })
   for applicant_id in asked_ids {
+    // This is only for the proof of `rules.nothing_else_answers_a_roll_call`.
     invariant every key: Text {
       if (old db).unanswered.has(key) { db.unanswered.has(key) }
     }
@@ -108,6 +109,8 @@ export mutation start(
   }
 
   for applicant_id in asked_ids {
+    // These are only for the proofs of `rules.pauses_add_to_the_history` and
+    // `rules.nobody_who_answers_is_left_paused`.
     invariant db.events.size() >= (old db).events.size()
     invariant history.has_only_gained(old db, db, :asked(closes_on))
 
@@ -128,6 +131,7 @@ fn clear(edit db: State, id: Str) {
   db.roll_calls.remove(id)
   ids = awaited_ids(db, id)
   for done, applicant_id in ids {
+    // These are only for the proof of `rules.whoever_hasnt_answered_is_paused`.
     invariant every i in 0..done { not db.unanswered.has(ids[i]) }
     invariant every key: Text {
       was = (old db).unanswered.row(key)
@@ -139,6 +143,7 @@ fn clear(edit db: State, id: Str) {
 }
 
 fn awaited_ids(db: State, id: Str) -> List<Text> {
+  // This is only for the proof of `rules.whoever_hasnt_answered_is_paused`.
   claim every applicant_id: Text {
     result.has(applicant_id) == (db.unanswered.row(applicant_id) == id)
   }
@@ -159,6 +164,7 @@ fn remind(edit db: State, edit tx: Tx, id: Str) {
   if not roll_call.is_live(tx.now) { return }
 
   for applicant in waiting_among(db, awaited_ids(db, id)) {
+    // This is only for the proof of `rules.nobody_who_answers_is_left_paused`.
     invariant history.has_only_gained(old db, db, :reminded_to_answer(roll_call.closes_on))
 
     if applicant.account_id is not none {
@@ -183,8 +189,14 @@ fn close(edit db: State, edit tx: Tx, id: Str) {
   // An offer may have run out without being marked yet. Marking it will pause them, so they count.
   paused_count = silent_ids.count(it => not db.has_live_offer(it, tx.now))
   for done, applicant_id in silent_ids {
+    // These two are only for the proofs of `rules.pauses_add_to_the_history` and
+    // `rules.nobody_who_answers_is_left_paused`.
     invariant db.events.size() >= (old db).events.size()
     invariant history.has_only_gained(old db, db, :paused_for_not_answering)
+
+    // The rest are only for the proofs of `rules.whoever_hasnt_answered_is_paused`,
+    // `rules.paused_people_have_no_offer` and the three rules on when a pause begins, ends and is
+    // due.
     invariant every i in 0..done {
       db.pauses.has(silent_ids[i]) or db.reprieves.has(silent_ids[i])
     }
