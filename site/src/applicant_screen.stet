@@ -1,6 +1,5 @@
 // One applicant, as the secretary sees them.
 import widgets/combobox { Option, SearchableSelect }
-import widgets/dialog
 import ../../src/applicants { Entry }
 import ../../src/forgiveness { Forgivable }
 import ../../src/garden
@@ -10,7 +9,7 @@ import ../../src/removals
 import ../../src/roster
 import ./application_forms { ApplicationDialog }
 import ./forgive_dialog { ForgiveDialog }
-import ./layout { Field }
+import ./form_dialog { FormDialog, ReasonField }
 import ./pausing { PauseDialog, pause_label }
 import ./position_grid { PositionGrid }
 import ./put_back_dialog { PutBackButton }
@@ -121,43 +120,38 @@ view Chores(entry: Entry, accounts: [Person], forgivable: Forgivable?) {
 view LinkDialog(entry: Entry, accounts: [Person], on.close) {
   live options = accounts.map(it => Option { value: it.id, label: "{it.name} ({it.email})" })
 
-  <dialog.AlertDialog role="dialog" aria-label="Link this entry" on.close={on.close()}>
-    // allow(unchecked-edit): The server refuses to replace a link.
-    <form
-      on.submit={
-        await Server.roster.link(entry.id, form)
-        on.close()
-      }
-    >
-      <h2>"Link this entry"</h2>
-      <p>
-        "{entry.application.name} will keep this place, and answer offers online. A link can't be undone, so check the email address."
-      </p>
-      <div>
-        <label>
-          "Their account" <SearchableSelect name="account_id" options={@options} required/>
-        </label>
-      </div>
-      <footer>
-        <button type="button" on.click={on.close()}>"Cancel"</button>
-        <button class="primary">"Link"</button>
-      </footer>
-    </form>
-  </dialog.AlertDialog>
+  // allow(unchecked-edit): The server refuses to replace a link.
+  <FormDialog
+    label="Link this entry"
+    submit="Link"
+    on.submit={
+      await Server.roster.link(entry.id, form)
+      on.close()
+    }
+    on.close={on.close()}
+  >
+    <h2>"Link this entry"</h2>
+    <p>
+      "{entry.application.name} will keep this place, and answer offers online. A link can't be undone, so check the email address."
+    </p>
+    <div>
+      <label>
+        "Their account" <SearchableSelect name="account_id" options={@options} required/>
+      </label>
+    </div>
+  </FormDialog>
 }
 
 view TakeOffDialog(entry: Entry, on.close) {
-  <dialog.AlertDialog role="dialog" aria-label="Remove this entry" on.close={on.close()}>
-    <form on.submit={await Server.roster.remove(entry.id, form)}>
-      <h2>"Take {entry.application.name} off the list?"</h2>
-      <p>
-        "If they join again, they'll start at the back. If it's a mistake, they can be put back."
-      </p>
-      <Field label="Reason, which they'll see" name="reason" required/>
-      <footer>
-        <button type="button" on.click={on.close()}>"Cancel"</button>
-        <button class="danger">"Take them off"</button>
-      </footer>
-    </form>
-  </dialog.AlertDialog>
+  <FormDialog
+    label="Remove this entry"
+    submit="Take them off"
+    is_destructive
+    on.submit={await Server.roster.remove(entry.id, form)}
+    on.close={on.close()}
+  >
+    <h2>"Take {entry.application.name} off the list?"</h2>
+    <p>"If they join again, they'll start at the back. If it's a mistake, they can be put back."</p>
+    <ReasonField/>
+  </FormDialog>
 }

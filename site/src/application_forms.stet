@@ -1,11 +1,11 @@
 // The forms in which someone ticks what they'd accept.
 import editing { Draft }
 import time
-import widgets/dialog
 import widgets/toasts
 import ../../share/kinds { Beds, PlotSize, Sun }
 import ../../src/applicants { Application, Entry, Prospect }
 import ../../src/roster
+import ./form_dialog { FormDialog }
 import ./layout { Field }
 import ./position_grid { PositionGrid }
 
@@ -43,58 +43,49 @@ pub view JoinForm(name: Str, prospects: [Prospect]) {
 pub view ApplicationDialog(entry: Entry, on.close) {
   var draft = Draft.of(entry.application)
 
-  <dialog.AlertDialog
-    role="dialog"
-    aria-label="Ticks and details"
-    class="roomy"
+  <FormDialog
+    label="Ticks and details"
+    submit="Save"
+    is_roomy
+    edits={edit @draft}
+    key={entry.id}
+    on.submit={
+      await Server.applicants.change(entry.id, form)
+      on.close()
+    }
     on.close={on.close()}
   >
-    <form
-      edits={edit @draft}
-      key={entry.id}
-      on.submit={
-        await Server.applicants.change(entry.id, form)
-        on.close()
-      }
-    >
-      <hgroup><h2>"Ticks and details"</h2><p>"Changing these never costs a place."</p></hgroup>
-      <WishFields application={edit @draft}/>
-      <ContactFields application={edit @draft}/>
-      <footer>
-        <button type="button" on.click={on.close()}>"Cancel"</button>
-        <button class="primary">"Save"</button>
-      </footer>
-    </form>
-  </dialog.AlertDialog>
+    <hgroup><h2>"Ticks and details"</h2><p>"Changing these never costs a place."</p></hgroup>
+    <WishFields application={edit @draft}/>
+    <ContactFields application={edit @draft}/>
+  </FormDialog>
 }
 
 pub view PaperEntryDialog(today: time.Date, on.close) {
   var draft = Draft<Application>.blank()
 
-  <dialog.AlertDialog role="dialog" aria-label="New entry" class="roomy" on.close={on.close()}>
-    <form
-      edits={edit @draft}
-      key="paper"
-      on.submit={
-        _ = await Server.roster.add(form)
-        on.close()
-      }
-    >
-      <hgroup>
-        <h2>"New entry"</h2>
-        <p>
-          "For someone on your paper list, or who isn't online. You'll pass on their offers and record their answers."
-        </p>
-      </hgroup>
-      <ContactFields application={edit @draft}/>
-      <Field label="On the list since" name="since" type="date" value={today} required/>
-      <WishFields application={edit @draft}/>
-      <footer>
-        <button type="button" on.click={on.close()}>"Cancel"</button>
-        <button class="primary">"Add to the list"</button>
-      </footer>
-    </form>
-  </dialog.AlertDialog>
+  <FormDialog
+    label="New entry"
+    submit="Add to the list"
+    is_roomy
+    edits={edit @draft}
+    key="paper"
+    on.submit={
+      _ = await Server.roster.add(form)
+      on.close()
+    }
+    on.close={on.close()}
+  >
+    <hgroup>
+      <h2>"New entry"</h2>
+      <p>
+        "For someone on your paper list, or who isn't online. You'll pass on their offers and record their answers."
+      </p>
+    </hgroup>
+    <ContactFields application={edit @draft}/>
+    <Field label="On the list since" name="since" type="date" value={today} required/>
+    <WishFields application={edit @draft}/>
+  </FormDialog>
 }
 
 view WishFields(edit application: Draft<Application>) {

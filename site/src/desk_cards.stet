@@ -10,6 +10,7 @@ import ../../src/expiry
 import ../../src/offers { Proposal }
 import ../../src/plots { PlotDetails }
 import ../../src/roster { Listed }
+import ./form_dialog { FormDialog }
 import ./layout { Field }
 import ./offer_reply { ReplyButtons }
 import ./plot_picture { PlotPicture }
@@ -128,22 +129,19 @@ fn withdraw(offer: Awaited) {
 }
 
 view ExtendDialog(offer: Awaited, on.close) {
-  <dialog.AlertDialog role="dialog" aria-label="More time" on.close={on.close()}>
-    // allow(unchecked-edit): The server only takes a later day, so this can't undo another's.
-    <form
-      on.submit={
-        await Server.offers.extend(offer.id, form)
-        on.close()
-      }
-    >
-      <h2>"More time for {offer.person.name}"</h2>
-      <Field label="New reply date" name="reply_by" type="date" value={offer.reply_by} required/>
-      <footer>
-        <button type="button" on.click={on.close()}>"Cancel"</button>
-        <button class="primary">"Save"</button>
-      </footer>
-    </form>
-  </dialog.AlertDialog>
+  // allow(unchecked-edit): The server only takes a later day, so this can't undo another's.
+  <FormDialog
+    label="More time"
+    submit="Save"
+    on.submit={
+      await Server.offers.extend(offer.id, form)
+      on.close()
+    }
+    on.close={on.close()}
+  >
+    <h2>"More time for {offer.person.name}"</h2>
+    <Field label="New reply date" name="reply_by" type="date" value={offer.reply_by} required/>
+  </FormDialog>
 }
 
 view PlotHeading(plot: PlotDetails) {

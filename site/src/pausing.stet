@@ -1,10 +1,10 @@
 // An applicant's pause, and the form that sets one.
 import locale
-import widgets/dialog
 import widgets/toasts
 import ../../share/wording { ordinal }
 import ../../src/applicants { Entry }
 import ../../src/pauses { Pause }
+import ./form_dialog { FormDialog }
 import ./layout { Field }
 import ./standing { best_prospect }
 
@@ -50,25 +50,22 @@ pub fn resume(id: Text) {
 
 // The date starts blank, so an old screen can't send back one that has since been changed.
 pub view PauseDialog(entry: Entry, on.close) {
-  <dialog.AlertDialog role="dialog" aria-label="Pause offers" on.close={on.close()}>
-    <form
-      key={entry.id}
-      on.submit={
-        await Server.pauses.pause(entry.id, form)
-        on.close()
-      }
-    >
-      <hgroup>
-        <h2>"Pause offers"</h2>
-        <p>
-          "Plots will go past until that day begins. Pausing never costs a place, and can be ended at any time."
-        </p>
-      </hgroup>
-      <Field label="Pause until" name="until" type="date" required/>
-      <footer>
-        <button type="button" on.click={on.close()}>"Cancel"</button>
-        <button class="primary">"Save"</button>
-      </footer>
-    </form>
-  </dialog.AlertDialog>
+  <FormDialog
+    label="Pause offers"
+    submit="Save"
+    key={entry.id}
+    on.submit={
+      await Server.pauses.pause(entry.id, form)
+      on.close()
+    }
+    on.close={on.close()}
+  >
+    <hgroup>
+      <h2>"Pause offers"</h2>
+      <p>
+        "Plots will go past until that day begins. Pausing never costs a place, and can be ended at any time."
+      </p>
+    </hgroup>
+    <Field label="Pause until" name="until" type="date" required/>
+  </FormDialog>
 }

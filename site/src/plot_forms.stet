@@ -1,8 +1,8 @@
 // The dialogs in which a secretary describes a plot.
 import editing { Draft }
-import widgets/dialog
 import ../../share/kinds { Beds, Kind, PlotSize, Sun }
 import ../../src/plots { ListedPlot, PlotDetails }
+import ./form_dialog { FormDialog }
 import ./layout { Field }
 import ./plot_picture { PlotPicture }
 
@@ -11,46 +11,40 @@ const usual_kind = Kind { size: :medium, sun: :full, beds: :ground }
 pub view NewPlotDialog(on.close) {
   var draft = Draft<PlotDetails>.blank().preset((edit new) => new.kind.set(usual_kind))
 
-  <dialog.AlertDialog role="dialog" aria-label="New plot" on.close={on.close()}>
-    <form
-      edits={edit @draft}
-      key="new"
-      on.submit={
-        _ = await Server.plots.add(form)
-        on.close()
-      }
-    >
-      <h2>"New plot"</h2>
-      <PlotFields plot={edit @draft}/>
-      <Field label="Who gardens it now?" name="holder" placeholder="Leave blank if it's vacant"/>
-      <footer>
-        <button type="button" on.click={on.close()}>"Cancel"</button>
-        <button class="primary">"Add plot"</button>
-      </footer>
-    </form>
-  </dialog.AlertDialog>
+  <FormDialog
+    label="New plot"
+    submit="Add plot"
+    edits={edit @draft}
+    key="new"
+    on.submit={
+      _ = await Server.plots.add(form)
+      on.close()
+    }
+    on.close={on.close()}
+  >
+    <h2>"New plot"</h2>
+    <PlotFields plot={edit @draft}/>
+    <Field label="Who gardens it now?" name="holder" placeholder="Leave blank if it's vacant"/>
+  </FormDialog>
 }
 
 pub view EditPlotDialog(plot: ListedPlot, on.close) {
   var draft = Draft.of(plot.details)
 
-  <dialog.AlertDialog role="dialog" aria-label="Edit plot" on.close={on.close()}>
-    <form
-      edits={edit @draft}
-      key={plot.id}
-      on.submit={
-        await Server.plots.change(plot.id, form)
-        on.close()
-      }
-    >
-      <h2>"Edit plot"</h2>
-      <PlotFields plot={edit @draft}/>
-      <footer>
-        <button type="button" on.click={on.close()}>"Cancel"</button>
-        <button class="primary">"Save"</button>
-      </footer>
-    </form>
-  </dialog.AlertDialog>
+  <FormDialog
+    label="Edit plot"
+    submit="Save"
+    edits={edit @draft}
+    key={plot.id}
+    on.submit={
+      await Server.plots.change(plot.id, form)
+      on.close()
+    }
+    on.close={on.close()}
+  >
+    <h2>"Edit plot"</h2>
+    <PlotFields plot={edit @draft}/>
+  </FormDialog>
 }
 
 view PlotFields(edit plot: Draft<PlotDetails>) {
