@@ -1,21 +1,20 @@
 // One applicant, as the secretary sees them.
-import widgets/combobox { Option, SearchableSelect }
 import ../../src/applicants { Entry }
 import ../../src/forgiveness { Forgivable }
 import ../../src/garden
 import ../../src/history
 import ../../src/people { Person }
 import ../../src/removals
-import ../../src/roster
 import ./application_forms { ApplicationDialog }
 import ./forgive_dialog { ForgiveDialog }
-import ./form_dialog { FormDialog, ReasonField }
+import ./link_dialog { LinkDialog }
 import ./pausing { PauseDialog, pause_label }
 import ./position_grid { PositionGrid }
 import ./put_back_dialog { PutBackButton }
 import ./question
 import ./shell { Shell }
 import ./standing { Figures }
+import ./take_off_dialog { TakeOffDialog }
 import ./timeline { Timeline }
 
 // An open form keeps its decline, so it can't turn into an earlier one when someone else forgives
@@ -115,43 +114,4 @@ view Chores(entry: Entry, accounts: [Person], forgivable: Forgivable?) {
     :taking_off => <TakeOffDialog entry={entry} on.close={@chore = none}/>
     :forgiving(decline) => <ForgiveDialog entry={entry} decline={decline} on.close={@chore = none}/>
   }
-}
-
-view LinkDialog(entry: Entry, accounts: [Person], on.close) {
-  live options = accounts.map(it => Option { value: it.id, label: "{it.name} ({it.email})" })
-
-  // allow(unchecked-edit): The server refuses to replace a link.
-  <FormDialog
-    label="Link this entry"
-    submit="Link"
-    on.submit={
-      await Server.roster.link(entry.id, form)
-      on.close()
-    }
-    on.close={on.close()}
-  >
-    <h2>"Link this entry"</h2>
-    <p>
-      "{entry.application.name} will keep this place, and answer offers online. A link can't be undone, so check the email address."
-    </p>
-    <div>
-      <label>
-        "Their account" <SearchableSelect name="account_id" options={@options} required/>
-      </label>
-    </div>
-  </FormDialog>
-}
-
-view TakeOffDialog(entry: Entry, on.close) {
-  <FormDialog
-    label="Remove this entry"
-    submit="Take them off"
-    is_destructive
-    on.submit={await Server.roster.remove(entry.id, form)}
-    on.close={on.close()}
-  >
-    <h2>"Take {entry.application.name} off the list?"</h2>
-    <p>"If they join again, they'll start at the back. If it's a mistake, they can be put back."</p>
-    <ReasonField/>
-  </FormDialog>
 }
