@@ -13,7 +13,7 @@ Offers
 
 Places
 
-6. Nothing but declining an offer, or having a decline forgiven, changes my place or my count of declines. Being skipped, changing my ticks, missing a reply date, having an offer withdrawn, pausing and roll calls are all free, and take nobody off the list. Nothing that the mail relay does changes a place or an offer.
+6. Nothing but declining an offer, or having a decline forgiven, changes my place or my count of declines. Being skipped, changing my ticks, missing a reply date, having an offer withdrawn, pausing and roll calls are all free, and the last two take nobody off the list. Nothing that the mail relay does changes a place or an offer.
 7. My first decline leaves me where I am. My second puts me behind everyone, with a clean slate.
 8. My account is on the list only once, and nobody shares my place.
 9. While I'm waiting, a secretary can forgive my latest decline that isn't forgiven yet, and then the one before it. Each gives back just the place and the count of declines that I had before it. It leaves everyone else in the same order, changes no offer and takes no plot from anyone.

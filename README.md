@@ -1,97 +1,65 @@
 # Waiting for a Garden Plot
 
-A community garden's waiting list. Applicants tick the plots that they'd accept, and see their real position for each kind. When a plot is given up, the app names the longest-waiting person it suits, and the secretary makes an offer with a reply date. Being skipped is free, and declining twice means going to the back, though a secretary can forgive a decline from the applicant's page. Someone who can't garden yet can pause and keep their place, and a secretary's roll call pauses whoever doesn't say that they still want a plot. Someone who was taken off by mistake can be put back in their place. Offers and reminders go by mail, a paper list can be brought over, and everyone can read the history of their own place. NOTES.md has the rules and the open questions.
+This is a web app that keeps a community garden's waiting list. Applicants tick the kinds of plot that they'd accept, and see their real position for each kind. When a plot is given up, the app names the longest-waiting person it suits, and the garden's secretary makes them an offer with a reply date. Being skipped costs nothing, but declining twice means going to the back.
+
+Someone who can't garden yet can pause and keep their place. A secretary can bring over a paper list, hold a roll call to ask who still wants a plot, forgive a decline, and put back someone who was taken off by mistake. Offers and reminders go by mail, and everyone can read the history of their own place. NOTES.md has the rules.
+
+## Offering your first plot
+You need Stet, and Node 22.15 or later. Start the server from this folder:
 
     ADMIN_EMAIL=you@example.com ADMIN_PASSWORD=a-long-password stet run --watch
 
-**A decline that was saved before the app could forgive can't be forgiven,** since the place that came before it wasn't kept. It still counts, and the page has no button for it. The same person's later declines can be forgiven.
+1. Open http://127.0.0.1:8081, and sign in with that address and password. You're the garden's secretary.
+2. Go to **Plots**, and press **Add a plot**. Name it "Plot 1", leave the rest as it is, and press **Add plot**.
+3. To play an applicant, open the same address in a private window, and press **Create an account**. Enter ann@example.com, the name "Ann" and the password "a-long-password", and press **Join**.
+4. With no mail settings, the server prints its mail in the terminal. Enter the code that it has just printed, and press **Join** again.
+5. Tick **Medium**, **Full sun** and **Open ground**, and press **Join the list**. The page says "You're 1st in line".
+6. In the secretary's window, go to **Offers**, which names Ann as next in line for Plot 1. Press **Offer it**.
+7. In Ann's window, press **Accept**, and then **Yes, accept**. The page says "Plot 1 is yours", and the secretary's table of plots has Ann as its gardener.
 
-**A few invisible characters still pass as a name or a reason.** Only spaces and control or format characters are refused, and not others that show nothing, such as the Hangul filler (U+3164) and the blank Braille pattern (U+2800).
+For a real garden, first set its name and time zone under **Garden settings**, in the account menu. **People**, in the same menu, appoints more secretaries. Admins can demote or disable each other.
 
-**Two plots can have names that look alike.** Only differences in case and in white space are caught, and not others, such as a Cyrillic "о" for a Latin one, or a character that shows nothing.
+## Limits
+- **A decline that was saved before the app could forgive can't be forgiven,** since the place that came before it wasn't kept. It still counts, and the page has no button for it. The same person's later declines can be forgiven.
+- **Someone whom an older release left paused has to resume,** even though they confirmed a later roll call. They're listed under "Only paused" on the waiting list.
+- **A few invisible characters still pass as a name or a reason.** Only spaces and control or format characters are refused, and not others that show nothing, such as the Hangul filler (U+3164) and the blank Braille pattern (U+2800).
+- **Two plots can have names that look alike.** Only differences in case and in white space are caught, and not others, such as a Cyrillic "о" for a Latin one, or a character that shows nothing.
+- **A secretary who is on the list as a paper entry can forgive its declines or put it back,** since the app only knows that an entry is theirs by its account. The history says who did.
+- **The app knows entries and accounts, and not people.** Someone who joins again has a new entry, with its own declines and history. Someone who is entered from paper twice counts as two applicants.
+- **An account that has given up a plot can be linked to an older paper entry,** and then has that entry's place. Linking is only refused while the account has a plot or an entry of its own.
+- **A secretary can delete a vacant plot and record it again with any gardener,** without making an offer. The history names that gardener.
+- **Being first for a kind of plot doesn't always mean being next for the one that's vacant.** A position takes no account of who has another offer, or has declined or missed that plot.
+- **A letter that bounces after the relay has accepted it isn't noticed.** The desk only warns of an offer's letter that the relay itself refuses for good.
+- **Disabling an account isn't in the history,** and nor is enabling it. So a secretary could keep someone from answering an offer, and the history would only show that it ran out.
 
-**A secretary who is on the list as a paper entry can forgive its declines or put it back,** since the app only knows that an entry is theirs by its account. The history says who did.
-
-**An account that has given up a plot can be linked to an older paper entry,** and then has that entry's place. Linking is only refused while the account has a plot or an entry of its own.
-
-**A letter that bounces after the relay has accepted it isn't noticed.** The desk only warns of an offer's letter that the relay itself refuses for good.
-
-**Disabling an account isn't in the history,** and nor is enabling it. So a secretary could keep someone from answering an offer, and the history would only show that it ran out.
-
-Open http://127.0.0.1:8081 and sign in with those. The first screen lists the steps for setting up a garden, and People, in the account menu, appoints more secretaries. With no mail settings, mail is printed instead. Admins can demote or disable each other. Running and testing need Node 22.15 or later, and some tests need Chromium.
+## What's proved
+These commands run the proofs and the tests. Some of the tests need Chromium.
 
     stet prove --thorough && stet test --thorough --scripts
 
-## What's proved
-The proofs trust Stet's store, sign-in and time zone data.
+**No call or background job can break rules 1 to 13 or 16 to 18 in NOTES.md,** apart from giving out roles, which is only tested. They cover offers, places, forgiving, putting back, pauses, roll calls, who may change what, and the history. src/state/rule_list.stet gives the exact rules, which are also checked at each save. It has some smaller ones too, such as how far ahead a date can be, and that a change to the list or a plot adds to the history. There are four things to know about these proofs.
+- They say what can't happen. That a valid request is accepted, and that the jobs which end offers, pauses and roll calls run, is only tested.
+- Rules 10 and 13 go by the lines in the history. That leaving, accepting and the like write the right line is only tested.
+- When someone is forgiven or put back, that nobody shares their place is checked on every call.
+- They trust Stet's store, sign-in and time zone data, and don't cover rows from an older release or a backup. A new release tests those against `State.invariants` before it starts.
 
-**Every mutation and job** keeps the rules below, which are also checked at each save (src/state.stet and src/rules.stet). Rows from an older release or a backup aren't proved, but a new release tests them against `State.invariants` before it starts.
+**The positions that an applicant is sent are their real ones,** overall and for each kind of plot, and so is the number of paused people ahead (src/applicants.stet). Among those who aren't paused, whoever is first for a kind that they ticked is next for such a plot, unless someone has another offer or has declined or missed that plot (src/queue.stet).
 
-The rules know entries and accounts, and not people. Someone who joins again has a new entry, with its own declines and history. If they accept a plot with it, the old one can no longer be put back. Someone who is entered from paper twice counts as two applicants.
-
-Offers
-- A plot has at most one live offer, and so does an applicant. While it's live, the applicant is still waiting, and the plot is vacant and isn't edited or deleted.
-- Only a secretary makes an offer, and only to whoever is first on the list among those who could have the plot. They're the people it suits, leaving out anyone who is paused, has another offer, or is noted as having declined or missed it.
-- A plot notes everyone who declines or misses it, and nobody else. The notes last until it's accepted, given up again or deleted, so a plot that has just become vacant has none. A secretary can also clear all of its misses, and forgiving a decline removes just that person's note on that plot.
-- When a reply date is set, it's 1 to 90 days ahead, and the deadline is the moment that day ends in the garden. Neither is ever brought forward, even by a change of time zone.
-- No offer is answered after its deadline, or runs out before it, and one that has ended never changes.
-- Whoever accepts gets the plot and leaves the list, and nobody else is marked as having got a plot. The plot goes to their account, if they have one. That it gets their name is only tested.
-- Once a plot is recorded, the only other way that it gets a gardener is for a secretary to give it back to whoever gave it up, if their account isn't waiting again. A secretary can still delete a vacant plot and record it anew with any gardener, whose name is then saved in the history.
-
-Places
-- Members and secretaries alike join as themselves, at the back, and not backdated. Only a secretary makes a paper entry or links one, and never to their own account. An account is on the list only once, and can't get on it while it has a plot.
-- While someone is waiting, only declining an offer or having a decline forgiven changes their place, though a secretary can enter or put back someone ahead of them. A first decline keeps the place, and a second puts them behind everyone.
-- No two people who are waiting share a place. For forgiving and putting back, that's checked on every call.
-- Only a secretary forgives a decline, and never their own account's. It has to be the latest unforgiven one of someone who is waiting, so each is forgiven only once. Forgiving gives back just the place and the count of declines that they had before it, and changes no other entry, no offer and no plot's gardener.
-
-Putting back
-- Only a secretary puts an entry back, and never their own account's. The entry has to be off the list without having accepted a plot, and its history has to say that it was taken off, and never that its owner left.
-- No entry is put back if the history shows that its account has accepted a plot since it was last taken off. That accepting writes that line is only tested.
-- It comes back waiting since the same day, with the same ticks, details and declines. Its order among those of the same day, and that it comes back not paused, are only tested.
-- Putting back changes no other entry, so everyone else stays in the same order. It changes no offer, plot or pause, and never returns someone to a roll call whose time has run out.
-
-Who may change what
-- If an applicant has an account, only they can answer their offer or change their ticks or contact details. Otherwise only a secretary can. Every entry has contact details, which are never removed.
-- Only a secretary records plots, extends or withdraws an offer, takes someone else off the list, changes the settings or names another's account.
-- A plot that's added or edited doesn't have another's name. Which names count as the same is only tested.
-- Each new name or reason has something to read, though a name that's already saved may be copied, as to an accepted plot. Which characters count as readable is only tested (src/legible.stet).
-
-Pauses and roll calls
-- Nobody who is paused has a live offer.
-- Pausing, coming back, confirming, and starting, cancelling or closing a roll call change nobody's place or declines, and take nobody off the list. Coming back changes no offer.
-- Someone is only paused in one of two ways. They ask for it (or a secretary does, if they have no account), until a day 1 to 365 days ahead. Or a roll call asked them, and they hadn't answered when its closing date ended.
-- A pause only ends at their own word (a secretary's, if they have no account), when they leave or are taken off, or once its day has begun in the garden, even in a new time zone.
-- Only a secretary starts or cancels a roll call, and only one is open. Its deadline is the end of a day 14 to 90 days ahead, and neither that nor the time zone changes meanwhile. It only asks those who are waiting and not paused when it starts. That it asks all of them is only tested.
-- Only the applicant answers a roll call (or a secretary, if they have no account). They've answered just when their history gains a line saying that they confirmed, paused, resumed, left, accepted or declined.
-- Whoever answers isn't left paused for not answering, even if that was for an earlier roll call. Someone whom an older release left that way still has to resume.
-- When a roll call closes, it pauses everyone it asked who is still waiting and hasn't answered. Someone who has an offer is instead paused when that ends, if they still haven't answered.
-
-The history
-- A line is never edited or removed.
-- Each save adds at least one line if it changes an entry, contact details, a plot, or an offer's status or deadline, pauses someone or brings them back, or starts or ends a roll call.
-- Forgiving adds a line with the applicant, the plot and a reason, and putting back adds one with the applicant and a reason. A plot that's added with a gardener gets a line that names them.
-- For other changes, it's only tested that the line is the right one, and that each person affected gets one. That includes the lines that putting back and roll calls go by. How a line is shown is only tested too.
-
-**The positions that an applicant is sent** are their real ones. The overall position counts everyone who is waiting ahead of them. The position for a kind counts just those who ticked it and aren't paused. The number of paused people ahead is right too (src/applicants.stet). Among those who aren't paused, whoever is first for a kind that they ticked is next for such a plot, and nobody else is, unless someone has another offer or has declined or missed that plot (src/queue.stet).
-
-**Saving the relay's answer to a letter** changes nothing but the desk's warnings, so it changes no offer and nobody's place (src/post.stet).
-
-**A member can't read another applicant's saved name, phone or note** through today's queries about entries, positions, history or their plot. Those details make no difference to the reply, even to a refusal (src/privacy.stet). It's only tested that a member can't read another's ticks or history, including the reason that they were taken off. The proof also leaves out mutations, mail, the copy of a gardener's name on their plot, and the names that are kept in the history.
+**A member can't read another applicant's saved name, phone or note** through today's queries about entries, positions, history or their plot (src/privacy.stet). This proof leaves out mutations, mail, the copy of a gardener's name on their plot, and the names that are kept in the history.
 
 ## What's only tested
-- That a valid request is accepted, and that the jobs which end offers, pauses and roll calls run. The rules above only say what can't happen.
-- That random seasons on the server match a list kept on paper (src/model.tests). They have accounts, backdating, changes of ticks, leaving, putting back, linking, forgiving, giving back, asking again, pauses and roll calls. After each step, everyone who is waiting with an account has to have been mailed their offer's and their roll call's dates.
-- That someone who is put back is in their old order among those of the same day, and is again if a decline is then forgiven. Choosing the place is proved right if the others' places are in the order that they were given (src/queue.stet). That they are, and finding that order in the history, are only tested.
-- That the store's rules refuse a bad change (src/state.tests).
-- The daily limit on a member's changes, which is checked at every save.
-- That confirming is refused once the time to answer is up, and a roll call's counts and its list of who hasn't answered.
-- Deadlines across real changes of the clocks.
-- The secretary's list and its reasons for skipping people, a newcomer's positions, counts of plots, the warnings about a disabled account and a refused letter, what a secretary is shown before forgiving, the list of those who were taken off, and the mail. Nothing about the page is proved, including its choice of "best chance".
-- The rest of who may see what (src/access.tests).
-- Old screens, people acting at once, lost replies, crashes and restarts.
+- Random seasons on the server are compared with a list that's kept on paper (src/model.tests). They use each way of changing the list, and check that everyone who is waiting with an account has been mailed their offer's and their roll call's dates.
+- The rest of who may see what (rules 14 and 15) is tested in src/access.tests. That includes keeping a member from reading another's ticks or history.
+- Tests show that someone who is put back isn't paused, and is in their old order among those of the same day. Choosing that place is proved right if the others' places are in the order that they were given. That they are, and finding that order in the history, are only tested.
+- Tests show that a roll call asks everyone it should, that its counts are right, and that confirming is refused once the time is up.
+- Tests show that each person affected by a change gets the right line in their history, and that an accepted plot gets its gardener's name.
+- Which characters count as readable, and which names of plots count as the same, are only tested. So is the daily limit on a member's changes, which is checked at every save.
+- The mail is only tested, and so is what a secretary is shown, such as the list, the reasons for skipping people and the warnings. So are a newcomer's positions and the counts of plots. Nothing about the page is proved, including its choice of "best chance".
+- Scenes try old screens, people acting at once, lost replies, crashes, restarts, and deadlines across real changes of the clocks.
+- Each of the store's rules is broken on purpose, to show that it refuses a bad change (src/state.tests).
 
 ## Finding your way
-Start at src/records.stet for the data, src/queue.stet for the order of the list, and src/access.stet for who may see what. The other files in src/ export what the screens in site/src/ call, and share/ has what both sides use.
+Start at src/records.stet for the data, src/queue.stet for the order of the list, src/access.stet for who may see what, and src/post.stet for the mail. src/routes.stet lists the files that export what the screens in site/src/ call. share/ has what both sides use, and src/helpers/ has what the tests share.
 
 The page uses Stet's look, data table, dialogs, menus, toasts, comboboxes, avatar and icons. The grid of positions is a plain table and not extra/data_table, since it's a fixed chart of size against sun, with no rows to sort, filter or turn into cards.
 
