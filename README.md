@@ -26,7 +26,7 @@ For a real garden, first set its name and time zone under **Garden settings**, i
 - **Two plots can have names that look alike.** Only differences in case and in white space are caught, and not others, such as a Cyrillic "о" for a Latin one, or a character that shows nothing.
 - **A secretary who is on the list as a paper entry can forgive its declines or put it back,** since the app only knows that an entry is theirs by its account. The history says who did.
 - **The app knows entries and accounts, and not people.** Someone who joins again has a new entry, with its own declines and history. Someone who is entered from paper twice counts as two applicants.
-- **An account that has given up a plot can be linked to an older paper entry,** and then has that entry's place. Linking is only refused while the account has a plot or an entry of its own.
+- **An account that has given up a plot can be linked to an older paper entry,** and then has that entry's place. A plot only prevents linking while the account still has it.
 - **A secretary can delete a vacant plot and record it again with any gardener,** without making an offer. The history names that gardener.
 - **Being first for a kind of plot doesn't always mean being next for the one that's vacant.** A position takes no account of who has another offer, or has declined or missed that plot.
 - **A letter that bounces after the relay has accepted it isn't noticed.** The desk only warns of an offer's letter that the relay itself refuses for good.
